@@ -1,0 +1,55 @@
+// The datagram that an instrument sends. README.md has its layout.
+import crc
+import ./angle { Angle }
+
+pub const size = 26
+
+const checked_size = size - 4
+const magic = "GPC"
+const bad_clock_flag: u8 = 1
+
+// This is wide enough for a 50 or 60 Hz island that's about to collapse.
+pub type Millihertz = Int where 40_000 <= it <= 70_000
+
+pub data Frame {
+  station_id: u16,
+  time: Moment,
+  has_bad_clock: Bool,
+  frequency: Millihertz,
+  angle: Angle,
+}
+
+// Returns none for anything but one whole, undamaged frame whose numbers are in range.
+pub fn decode(bytes: [u8]) -> Frame? {
+  claim never panics
+
+  // The flag can't be lost on the way in.
+  claim if result is some(frame) { frame.has_bad_clock == (bytes[3] != 0) }
+
+  if bytes.size != size or not bytes.starts_with(magic) { return none }
+  if bytes.be32(checked_size) != crc.crc32(0, bytes[..checked_size]) { return none }
+
+  // An unknown flag might mean that the numbers can't be trusted.
+  flags = bytes[3]
+  if flags != 0 and flags != bad_clock_flag { return none }
+
+  Frame {
+    station_id: try bytes.be16(4),
+    time: try Moment.checked_from_micros(Int.wrap(try bytes.be64(6))),
+    has_bad_clock: flags == bad_clock_flag,
+    frequency: try Millihertz.of(try bytes.be32(14)),
+    angle: try Angle.of(i32.wrap(try bytes.be32(18))),
+  }
+}
+
+pub fn Frame.encode(self) -> List<u8> {
+  var bytes = List<u8>()
+  bytes.extend(magic)
+  bytes.push(if @has_bad_clock { bad_clock_flag } else { 0 })
+  bytes.put_be16(@station_id)
+  bytes.put_be64(u64.wrap(@time.micros()))
+  bytes.put_be32(u32(@frequency))
+  bytes.put_be32(u32.wrap(@angle))
+  bytes.put_be32(crc.crc32(0, bytes))
+  bytes
+}

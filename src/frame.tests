@@ -1,0 +1,43 @@
+import codec
+
+const sample = Frame {
+  station_id: 7,
+  time: Moment.from_ms(1_800_000_000_020),
+  has_bad_clock: true,
+  frequency: 49_987,
+  angle: -179_500,
+}
+
+// Overwrites part of the sample, and mends the checksum.
+fn sample_with(at: Size, part: [u8]) -> List<u8> {
+  var bytes = sample.encode()
+  for offset, byte in part { bytes[at + offset] = byte }
+  bytes.truncate(checked_size)
+  bytes.put_be32(crc.crc32(0, bytes))
+  bytes
+}
+
+// These bytes were made by Python's struct and zlib.
+expect codec.hex(sample.encode()) == "475043010007000665172898ce200000c343fffd42d407c3e59c"
+
+test "a frame reads back" (frame: Frame) { expect decode(frame.encode()) == frame }
+
+test "a frame with any bit flipped is refused" {
+  var bytes = sample.encode()
+  bytes[each(0..size)] ^= u8(1) << each(0..8)
+  expect decode(bytes) is none
+}
+
+test "a frame that's cut short or padded is refused" {
+  expect decode(sample.encode()[..each(0..size)]) is none
+  expect decode(sample.encode() + [0]) is none
+}
+
+test "a good checksum doesn't excuse a bad field" {
+  expect decode(sample_with(0, "GPC")) == sample
+  expect decode(sample_with(0, "GPD")) is none
+  expect decode(sample_with(3, [2])) is none
+  expect decode(sample_with(6, [0x7f])) is none
+  expect decode(sample_with(14, u32(each(0, 39_999, 70_001)).be_bytes())) is none
+  expect decode(sample_with(18, u32.wrap(each(180_000, -180_001)).be_bytes())) is none
+}
