@@ -11,9 +11,12 @@ const bad_clock_flag: u8 = 1
 // This is wide enough for a 50 or 60 Hz island that's about to collapse.
 pub type Millihertz = Int where 40_000 <= it <= 70_000
 
+// From 1970 to the end of 9999, so that there's always an instant on each side of it.
+pub type Timestamp = Moment where 0 <= it.micros() < 253_402_300_800_000_000
+
 pub data Frame {
   station_id: u16,
-  time: Moment,
+  time: Timestamp,
   has_bad_clock: Bool,
   frequency: Millihertz,
   angle: Angle,
@@ -35,7 +38,7 @@ pub fn decode(bytes: [u8]) -> Frame? {
 
   Frame {
     station_id: try bytes.be16(4),
-    time: try Moment.checked_from_micros(Int.wrap(try bytes.be64(6))),
+    time: try Timestamp.of(try Moment.checked_from_micros(try Int.of(try bytes.be64(6)))),
     has_bad_clock: flags == bad_clock_flag,
     frequency: try Millihertz.of(try bytes.be32(14)),
     angle: try Angle.of(i32.wrap(try bytes.be32(18))),
@@ -47,7 +50,7 @@ pub fn Frame.encode(self) -> List<u8> {
   bytes.extend(magic)
   bytes.push(if @has_bad_clock { bad_clock_flag } else { 0 })
   bytes.put_be16(@station_id)
-  bytes.put_be64(u64.wrap(@time.micros()))
+  bytes.put_be64(u64(@time.micros()))
   bytes.put_be32(u32(@frequency))
   bytes.put_be32(u32.wrap(@angle))
   bytes.put_be32(crc.crc32(0, bytes))

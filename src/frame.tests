@@ -41,3 +41,8 @@ test "a good checksum doesn't excuse a bad field" {
   expect decode(sample_with(14, u32(each(0, 39_999, 70_001)).be_bytes())) is none
   expect decode(sample_with(18, u32.wrap(each(180_000, -180_001)).be_bytes())) is none
 }
+
+test "a time at the very end of a Moment's range is refused" {
+  micros = each(-(1 << 59), -1, 1 << 59)
+  expect decode(sample_with(6, u64.wrap(micros).be_bytes())) is none
+}

@@ -1,0 +1,41 @@
+// Turns a frame into a station's report for one instant.
+import ./angle { Angle }
+import ./frame { Frame, Millihertz }
+import ./timeline { Instant, Timeline }
+
+pub data Reading { frequency: Millihertz, angle: Angle }
+
+// An angle is measured against the station's clock, and an error of 1 ms is 18° at 50 Hz. So
+// `bad_clock` holds no numbers, and no later step can mistake them for evidence.
+pub type Report = absent | bad_clock | good(Reading)
+
+pub fn of(frame: Frame, timeline: Timeline) -> Report {
+  claim (result is :bad_clock) == frame.has_bad_clock
+  claim result is not :absent
+
+  if frame.has_bad_clock { return :bad_clock }
+
+  // Carry the angle from the frame's own time to the instant's, so that stations can be compared.
+  until_instant = timeline.time_of(timeline.nearest_to(frame.time)) - frame.time
+  gained = timeline.angle_gained(frame.frequency, until_instant)
+  :good(Reading { frequency: frame.frequency, angle: angle.wrap(frame.angle + gained) })
+}
+
+pub fn Report.reading(self) -> Reading? {
+  match self {
+    :good(reading) => reading
+    :absent | :bad_clock => none
+  }
+}
+
+// The positions of the stations that sent nothing.
+pub fn absent_stations(reports: [Report]) -> List<Size> {
+  claim every station in 0..reports.size { result.has(station) == (reports[station] is :absent) }
+
+  var stations = List<Size>()
+  for station, report in reports {
+    if report is :absent { stations.push(station) }
+  }
+
+  stations
+}
