@@ -1,0 +1,166 @@
+// Gathers reports into instants, and decides when each is published. Only the server's clock moves
+// it forward, so no station's timestamps can hurry it or hold it up.
+import ./frame { Frame }
+import ./grid { Grid }
+import ./report { Report }
+import ./timeline { Instant, Timeline }
+
+// How far ahead of the server's clock a report may be.
+const max_lead = 1s
+
+// Further behind than this, as when the clock is set forward by years, empty instants are published
+// together.
+const max_backlog = 10s
+
+pub type Outcome = accepted | duplicate | late | early
+
+// `reports` has an item for each station.
+pub data Row { instant: Instant, reports: List<Report> }
+
+// A gap stands for consecutive instants at which every station was absent.
+pub type Publication = row(Row) | gap(first: Instant, last: Instant)
+
+pub fn Publication.first(self) -> Instant {
+  match self {
+    :row(row) => row.instant
+    :gap(first, _) => first
+  }
+}
+
+pub fn Publication.last(self) -> Instant {
+  match self {
+    :row(row) => row.instant
+    :gap(_, last) => last
+  }
+}
+
+pub type Aligner {
+  timeline: Timeline,
+  wait: Duration,
+  pub readonly station_count: Size,
+  pub readonly next: Instant,  // the first instant that hasn't been published
+  pending: Map<Instant, List<Report>> = Map(),
+}
+  claim @wait >= 0s
+
+  // Nothing is kept for an instant that has been published.
+  claim every instant, reports in @pending { instant >= @next and reports.size == @station_count }
+
+// The first instant is after `now`, so it can't be one that an earlier run published.
+pub fn Aligner.new(grid: Grid, now: Moment) -> Aligner {
+  line = timeline.of(grid)
+  Aligner {
+    timeline: line,
+    wait: Duration.from_ms(grid.wait_ms),
+    station_count: grid.stations.size,
+    next: line.latest_by(now) + 1,
+  }
+}
+
+spec fn Aligner.held(self, instant: Instant, station: Int) -> Report {
+  if @pending.get(instant) is some(reports) { reports.get(station) else :absent } else { :absent }
+}
+
+// A bad clock's timestamp may be anywhere. If it's not near the present, the frame goes by its
+// arrival, so that readers still learn what's wrong with the station.
+fn Aligner.instant_for(self, frame: Frame, now: Moment) -> Instant {
+  claim if not frame.has_bad_clock { result == @timeline.nearest_to(frame.time) }
+
+  is_near = now - @wait <= frame.time <= now + @wait
+  @timeline.nearest_to(if frame.has_bad_clock and not is_near { now } else { frame.time })
+}
+
+// A station's first report for an instant stands, unless another says that its clock was bad.
+pub fn Aligner.offer(edit self, station: Size, frame: Frame, now: Moment) -> Outcome {
+  require station < @station_count
+  spec target = old @instant_for(frame, now)
+
+  claim @next == old @next and @station_count == old @station_count
+  claim (result is :late) == (target < @next)
+  claim (result is :early) == (target >= @next and target > @timeline.latest_by(now + max_lead))
+  claim if result is :duplicate { (old self).held(target, station) is not :absent }
+  claim if result is :accepted { @held(target, station) == report.of(frame, @timeline) }
+  claim if frame.has_bad_clock and result is not :late | :early {
+    @held(target, station) is :bad_clock
+  }
+
+  // No other report is touched.
+  claim every instant: Instant, other: Int {
+    if instant != target or other != station or result is not :accepted {
+      @held(instant, other) == (old self).held(instant, other)
+    }
+  }
+
+  instant = @instant_for(frame, now)
+  if instant < @next { return :late }
+  if instant > @timeline.latest_by(now + max_lead) { return :early }
+
+  edit reports =
+    @pending.get_or_insert_by(instant, () => List.filled(@station_count, Report.absent))
+  is_news = match reports[station] {
+    :absent => true
+    :good(_) => frame.has_bad_clock
+    :bad_clock => false
+  }
+
+  if not is_news { return :duplicate }
+  reports[station] = report.of(frame, @timeline)
+  :accepted
+}
+
+fn Aligner.is_next_complete(self) -> Bool {
+  reports = @pending.get(@next) else return false
+  reports.all(report => report is not :absent)
+}
+
+// Returns what's next, if it's ready. An instant is ready once it has come and every station has
+// reported, or else once its wait is over.
+pub fn Aligner.publish(edit self, now: Moment) -> Publication? {
+  // Each publication begins just where the one before it ended.
+  claim match result {
+    some(publication) => old @next == publication.first() <= publication.last() == @next - 1
+    none => identical(self, old self)
+  }
+
+  // Nothing is published ahead of its time, and nothing waits for a silent station.
+  claim if result is not none { @next - 1 <= @timeline.latest_by(now) }
+  claim if old @next <= @timeline.latest_by(now - @wait) { result is not none }
+
+  // A station is only called absent once it has had its whole wait.
+  claim if result is some(:row(row)) and row.reports.has(:absent) {
+    row.instant <= @timeline.latest_by(now - @wait)
+  }
+
+  claim if result is some(:gap(_, last)) { last <= @timeline.latest_by(now - @wait) }
+
+  // What's published is just what was reported, and later instants keep their reports.
+  claim if result is some(:row(row)) {
+    row.reports.size == @station_count and every station in 0..@station_count {
+      row.reports[station] == (old self).held(row.instant, station)
+    }
+  }
+
+  claim if result is some(:gap(first, last)) {
+    every instant in first..=last { not (old @pending).has(instant) }
+  }
+
+  claim every instant: Instant, station: Int {
+    if instant >= @next { @held(instant, station) == (old self).held(instant, station) }
+  }
+
+  first = @next
+  overdue = @timeline.latest_by(now - @wait)
+  if first > @timeline.latest_by(now) { return none }
+  if first > overdue and not @is_next_complete() { return none }
+
+  if overdue - first > @timeline.count_in(max_backlog) and not @pending.has(first) {
+    var last = overdue
+    for instant, _ in @pending { last = min(last, instant - 1) }
+    @next = last + 1
+    return :gap(first, last)
+  }
+
+  reports = @pending.swap_remove(first) else List.filled(@station_count, Report.absent)
+  @next += 1
+  :row(Row { instant: first, reports })
+}

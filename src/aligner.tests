@@ -1,0 +1,98 @@
+import ./grid { Station }
+import ./report { Reading }
+
+// Instant n is at n tenths of a second, and waits for a quarter of a second.
+fn new_aligner() -> Aligner {
+  stations = [Station { id: 1, name: "a" }, Station { id: 2, name: "b" }]
+  Aligner(Grid { nominal_hz: 50, reports_per_second: 10, wait_ms: 250, stations }, at(0))
+}
+
+fn at(ms: Int) -> Moment { Moment.from_ms(ms) }
+
+fn frame_at(ms: Int, angle: Int = 0, has_bad_clock: Bool = false) -> Frame {
+  Frame { station_id: 0, time: at(ms), has_bad_clock, frequency: 50_000, angle }
+}
+
+fn good(angle: Int) -> Report { :good(Reading { frequency: 50_000, angle }) }
+
+fn row(instant: Instant, a: Report, b: Report) -> Publication {
+  :row(Row { instant, reports: [a, b] })
+}
+
+test "a complete instant is published as soon as it has come" {
+  var aligner = new_aligner()
+  expect aligner.offer(0, frame_at(100, 1), at(90)) == :accepted
+  expect aligner.offer(1, frame_at(101, 2), at(90)) == :accepted
+  expect aligner.publish(at(99)) is none
+  expect aligner.publish(at(100)) == row(1, good(1), good(2))
+  expect aligner.publish(at(100)) is none
+}
+
+test "a complete instant waits its turn behind one with a silent station" {
+  var aligner = new_aligner()
+  for station in 0..2 { _ = aligner.offer(station, frame_at(200, 2), at(200)) }
+  _ = aligner.offer(1, frame_at(100, 1), at(210))
+  expect aligner.publish(at(349)) is none
+  expect aligner.publish(at(350)) == row(1, :absent, good(1))
+  expect aligner.publish(at(350)) == row(2, good(2), good(2))
+  expect aligner.offer(0, frame_at(100), at(351)) == :late
+}
+
+test "the first report stands, unless its clock turns out to be bad" {
+  var aligner = new_aligner()
+  for station in 0..2 { _ = aligner.offer(station, frame_at(100, 1), at(100)) }
+  expect aligner.offer(0, frame_at(100, 2), at(100)) == :duplicate
+  expect aligner.offer(1, frame_at(100, 2, has_bad_clock: true), at(100)) == :accepted
+  expect aligner.offer(1, frame_at(100, 3), at(100)) == :duplicate
+  expect aligner.publish(at(100)) == row(1, good(1), :bad_clock)
+}
+
+test "a report from the future is refused, and a bad clock's goes by its arrival" {
+  var aligner = new_aligner()
+  expect aligner.offer(0, frame_at(1_100), at(100)) == :accepted
+  expect aligner.offer(0, frame_at(1_200), at(100)) == :early
+  expect aligner.offer(1, frame_at(9_000_000, has_bad_clock: true), at(110)) == :accepted
+  expect aligner.publish(at(350)) == row(1, :absent, :bad_clock)
+}
+
+test "a clock that's set forward makes gaps around what was reported" {
+  var aligner = new_aligner()
+  _ = aligner.offer(0, frame_at(50_000, 1), at(100_000))
+  expect aligner.publish(at(100_000)) == :gap(1, 499)
+  expect aligner.publish(at(100_000)) == row(500, good(1), :absent)
+  expect aligner.publish(at(100_000)) == :gap(501, 997)
+  expect aligner.publish(at(100_000)) is none
+}
+
+type Offset = Int where -15 <= it <= 15
+type Step = send(is_first: Bool, tenths: Offset) | pass(u8) | set_clock(seconds: Offset)
+
+test "instants come once and in order, with just what was accepted" (steps: List<Step>) {
+  var aligner = new_aligner(), now = 0, next = 1, accepted = Map<(Int, Int), Int>()
+  for number, step in steps {
+    match step {
+      :send(is_first, tenths) => {
+        (instant, station) = (max(now / 100 + tenths, 0), if is_first { 0 } else { 1 })
+        outcome = aligner.offer(station, frame_at(instant * 100, number), at(now))
+        is_open = next <= instant <= now / 100 + 10
+        expect (outcome is :accepted) == (is_open and not accepted.has((instant, station)))
+        if outcome is :accepted { accepted[(instant, station)] = number }
+      }
+      :pass(ms) => now += ms
+      :set_clock(seconds) => now = max(now + seconds * 1_000, 0)
+    }
+
+    while aligner.publish(at(now)) is some(publication) {
+      expect publication.first() == next
+      next = publication.last() + 1
+      if publication is :row(Row { instant, reports }) {
+        for station, sent in reports {
+          expect sent.reading()?.angle == accepted.swap_remove((instant, station))
+        }
+      }
+    }
+
+    expect next * 100 + 250 > now
+    expect accepted.all((key, _) => key.0 >= next)
+  }
+}
