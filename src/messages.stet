@@ -1,13 +1,63 @@
 // What readers are sent. Each message is one line of JSON.
 import json { Json }
+import ./aligner { Row }
 import ./grid { Grid }
+import ./report
+import ./timeline { Instant }
 
-pub type Message = grid(Grid) | error(Problem)
+// Degrees and hertz are both kept in thousandths.
+type Thousandths = Decimal(3)
+
+pub type Message = grid(Grid) | snapshot(Snapshot) | gap(Gap) | error(Problem)
 
 pub Message is Json { tag = :member("type") }
+
+pub data Snapshot {
+  instant: Instant,
+  time: Moment,
+  absent: List<Text>,
+  bad_clock: List<Text>,
+  stations: List<Measurement>,
+}
+
+pub data Measurement { name: Text, frequency: Thousandths, angle: Thousandths }
+
+pub data Gap { first: Instant, last: Instant, absent: List<Text> }
 
 pub data Problem { reason: Text }
 
 pub fn Message.line(self) -> Text { "{json.encode(self)}\n" }
 
 pub fn error(reason: Str) -> Message { :error(Problem { reason }) }
+
+fn names(grid: Grid, stations: [Size]) -> List<Text> {
+  stations.map(station => grid.stations[station].name)
+}
+
+pub fn snapshot(grid: Grid, row: Row) -> Message {
+  var bad_clock = List<Text>(), stations = List<Measurement>()
+  for station, sent in row.reports {
+    name = grid.stations[station].name
+    match sent {
+      :absent => {}
+      :bad_clock => bad_clock.push(name)
+      :good(reading) => stations.push(Measurement {
+        name,
+        frequency: Thousandths.units(reading.frequency),
+        angle: Thousandths.units(reading.angle),
+      })
+    }
+  }
+
+  :snapshot(Snapshot {
+    instant: row.instant,
+    time: timeline.of(grid).time_of(row.instant),
+    absent: names(grid, report.absent_stations(row.reports)),
+    bad_clock,
+    stations,
+  })
+}
+
+pub fn gap(grid: Grid, first: Instant, last: Instant) -> Message {
+  :gap(Gap { first, last, absent: grid.stations.map(station => station.name) })
+}

@@ -1,7 +1,9 @@
 // Serves one control room reader, which sends a command on each line.
 import net
+import shared_state
 import tasks
 import server/listener
+import ./feed { Published }
 import ./grid { Grid }
 import ./messages { Message }
 
@@ -13,11 +15,12 @@ pub const options: listener.Options = listener.Options {
   limits: tasks.Limits { cpu: :per_slice(10s), memory: 1 << 20 },
 }
 
-type Command = grid
+type Command = grid | latest
 
 fn parse_command(line: [u8]) -> Command? {
   match (try line.utf8()).words().list() {
     ["grid"] => :grid
+    ["latest"] => :latest
     else => none
   }
 }
@@ -32,8 +35,14 @@ pub fn handle_connection(edit connection: listener.Connection, grid: Grid) {
       parse_command(line) else return connection.send(messages.error("unknown command").line())
     match command {
       :grid => connection.send(Message.grid(copy grid).line())
+      :latest => connection.send(latest_line())
     }
   }
+}
+
+fn latest_line() -> Text {
+  shared_state.read(Published, feed => feed.snapshots.latest_line())
+    else messages.error("nothing is published yet").line()
 }
 
 pub fn send_goodbye(socket: net.Conn, reason: listener.EndReason) {

@@ -1,0 +1,72 @@
+// Receives frames and publishes instants. One task does it all and owns all of the working state.
+import net
+import shared_state
+import tasks
+import ./aligner { Aligner, Publication }
+import ./feed { Published }
+import ./frame
+import ./grid { Grid }
+import ./messages
+
+// How often the clock is looked at while no frames arrive.
+const poll_interval = 10ms
+
+// This is more than the socket's buffer holds, but keeps a flood from putting off publication.
+const max_batch = 8_192
+
+pub type Collector {
+  grid: Grid,
+  positions: Map<u16, Size>,  // each station's position in the grid, by its id
+  aligner: Aligner,
+}
+
+pub fn Collector.new(grid: Grid, take aligner: Aligner) -> Collector {
+  var positions = Map<u16, Size>()
+  for position, station in grid.stations { positions[station.id] = position }
+  Collector { grid, positions, aligner }
+}
+
+// Runs until it's canceled, or the socket fails.
+pub fn Collector.run(edit self, socket: net.Socket) {
+  while tasks.yield_now() {
+    var bytes = List<u8>()
+    match tasks.limit_waits(poll_interval, () => Udp.receive(socket, edit bytes, frame.size)) {
+      :ok(_, _) => @take_datagram(bytes)
+      :timed_out | :refused => {}
+      :closed | :canceled | :malformed => return
+    }
+
+    // The clock is read first, so that no station is called absent while its frame is in the
+    // socket's buffer.
+    now = Clock.now()
+    @take_waiting_datagrams(socket)
+    while @aligner.publish(now) is some(publication) { @share(publication) }
+  }
+}
+
+fn Collector.take_waiting_datagrams(edit self, socket: net.Socket) {
+  var bytes = List<u8>()
+  for _ in 0..max_batch {
+    if Udp.receive_now(socket, edit bytes, frame.size) is not :ok(_, _) { return }
+    @take_datagram(bytes)
+    bytes.clear()
+  }
+}
+
+fn Collector.take_datagram(edit self, bytes: [u8]) {
+  received = frame.decode(bytes) else return
+  station = @positions.get(received.station_id) else return
+  _ = @aligner.offer(station, received, Clock.now())
+}
+
+fn Collector.share(self, publication: Publication) {
+  message = match publication {
+    :row(row) => messages.snapshot(@grid, row)
+    :gap(first, last) => messages.gap(@grid, first, last)
+  }
+
+  line = message.line()
+  shared_state.change(Published, (feed, _) => {
+    feed.snapshots.add(publication.first(), publication.last(), line)
+  })
+}

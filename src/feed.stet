@@ -1,0 +1,20 @@
+// What the collector has published. It's the only state that it shares with readers.
+import shared_state { SharedState, Visitor }
+import ./grid { Grid }
+import ./journal { Journal }
+import ./timeline { Instant }
+
+const snapshot_history = 20s
+
+pub shared port Published = SharedState<Feed>
+
+pub data Feed {
+  snapshots: Journal,  // by instant
+}
+
+fn Feed.visit_tables(edit self, edit visitor: Visitor) { @snapshots.visit_tables(edit visitor) }
+
+pub fn new(grid: Grid, first: Instant) -> SharedState<Feed> {
+  snapshots = Journal(timeline.of(grid).count_in(snapshot_history), first)
+  shared_state.new(Feed { snapshots }, Feed.visit_tables)
+}
