@@ -66,7 +66,8 @@ fn Collector.share(self, publication: Publication) {
   }
 
   line = message.line()
-  shared_state.change(Published, (feed, _) => {
-    feed.snapshots.add(publication.first(), publication.last(), line)
+  shared_state.change(Published, (state, tx) => {
+    state.snapshots.add(publication.first(), publication.last(), line)
+    tx.wake_all(feed.changed)
   })
 }

@@ -1,10 +1,13 @@
 // What the collector has published. It's the only state that it shares with readers.
 import shared_state { SharedState, Visitor }
+import tasks
 import ./grid { Grid }
 import ./journal { Journal }
 import ./timeline { Instant }
 
 const snapshot_history = 20s
+
+pub const changed = tasks.Notify.new()
 
 pub shared port Published = SharedState<Feed>
 

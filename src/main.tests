@@ -1,6 +1,10 @@
 // These tests run the real main on a simulated network and clock.
 import json
-import server/scenarios { checkpoint, run_command, send_sigterm, udp_connect_to, wait, write_bytes }
+import tasks
+import server/scenarios {
+  checkpoint, move_clock, start, write_bytes_until, run_command, send_sigterm, udp_connect_to, wait,
+  write_bytes,
+}
 import ./frame { Frame }
 import ./messages { Message, Snapshot }
 
@@ -93,6 +97,107 @@ test "damaged datagrams and strangers change nothing" {
   })
 }
 
+// Like `send`, but goes on listening for the whole time, and parses the lines.
+fn listen(connection: Str, text: Str, time: Duration) -> List<Message> {
+  bytes = write_bytes_until(connection, text, time, _ => false).bytes()
+  bytes.utf8_lossy().lines().map(line => json.decode<Message>(line))
+}
+
+fn snapshots_in(messages: [Message]) -> List<Snapshot> {
+  messages.filter_map(message => if message is :snapshot(snapshot) { snapshot } else { none })
+}
+
+// Checks that the messages cover each instant from `first` on once and in order, and returns the
+// one that follows them.
+fn expect_unbroken(messages: [Message], first: Int) -> Int {
+  var next = first
+  for message in messages {
+    if message is :snapshot(snapshot) {
+      expect snapshot.instant == next
+      next += 1
+    } else if message is :gap(gap) {
+      expect gap.first == next and gap.last >= next and gap.absent == ["north", "south"]
+      next = gap.last + 1
+    } else {
+      expect message is :heartbeat
+    }
+  }
+
+  next
+}
+
+test "readers that watch while stations send all see the same instants, once and in order" {
+  with_server(() => {
+    first = coming_instant()
+    streams = simulate(only: [], () => tasks.map_index(4, client => {
+      if client >= 2 { return listen("reader-{client}", "watch {first}\n", 1500ms) }
+      for offset in [2, 0, 0, 1] { send_frame([north, south][client], first + offset, offset) }
+      []
+    }))
+
+    for stream in streams[2..] {
+      expect expect_unbroken(stream, first) > first + 4
+      expect stream[..4] == streams[2][..4]
+      expect snapshots_in(stream[..4]).map(each => each.absent.size) == [0, 0, 0, 2]
+    }
+  })
+}
+
+test "a reader can resume where it left off, but not from what's gone or still to come" {
+  with_server(() => {
+    first = coming_instant()
+    wait(25s)
+    expect expect_unbroken(listen("a", "watch {first + 100}\n", 1s), first + 100) > first + 245
+    expect listen("b", "watch {first}\n", 1s) is [:error(_)]
+    expect listen("c", "watch {first + 1_000}\n", 1s) is [:error(_)]
+  })
+}
+
+test "a reader that stops reading holds nobody up, and is told rather than skipped ahead" {
+  set_time_limit(120s)
+  with_server(() => {
+    first = coming_instant()
+    var stream = write_bytes("slow", "watch {first}\n", 1s).bytes()
+    wait(90s)
+    expect latest().instant >= first + 890
+    stream.extend(write_bytes_until("slow", "", 5s, _ => false).bytes())
+    messages = stream.utf8_lossy().lines().map(line => json.decode<Message>(line))
+    next = expect_unbroken(messages[..messages.size - 1], first)
+    expect messages.last() is some(:error(problem))
+      and problem.reason.starts_with("{next} isn't kept")
+  })
+}
+
+test "setting the server's clock repeats no instant and skips none" {
+  with_server(() => {
+    first = coming_instant()
+    var messages = listen("reader", "watch {first}\n", 1s)
+    move_clock(24h)
+    messages += listen("reader", "", 1s)
+    move_clock(-7s)
+    messages += listen("reader", "", 9s)
+    expect expect_unbroken(messages, first) >= coming_instant() - 8
+    expect messages.count(message => message is :gap(_)) == 1
+    expect messages.count(message => message is :heartbeat) == 1
+  })
+}
+
+test "a restart repeats no instant, even if the stations are ahead" {
+  with_server(() => {
+    first = coming_instant()
+    for instant in first..first + 8 {
+      for station in [north, south] { send_frame(station, instant, 0) }
+    }
+
+    var before = listen("before", "watch {first}\n", 10ms)
+    send_sigterm()
+    before += listen("before", "", 10ms)
+    start(serve_command.words().map(word => "{word}"))
+    after = snapshots_in(listen("after", "watch\n", 1s))
+    expect after[0].instant >= expect_unbroken(before, first) > first
+  })
+}
+
 test "a reader can ask which stations there are" {
   with_server(() => {
     expect send("reader", "grid\n") == `{"type":"grid",` + "{grid_file[1..]}\n"
@@ -116,8 +221,9 @@ test "a bad grid file stops the server from starting" {
   })
 }
 
-test "a shutdown doesn't wait for an idle reader" {
+test "a shutdown doesn't wait for readers" {
   with_server(() => {
+    _ = send("watcher", "watch\n")
     _ = send("reader", "grid\n")
     since = checkpoint()
     send_sigterm()

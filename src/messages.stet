@@ -8,7 +8,7 @@ import ./timeline { Instant }
 // Degrees and hertz are both kept in thousandths.
 type Thousandths = Decimal(3)
 
-pub type Message = grid(Grid) | snapshot(Snapshot) | gap(Gap) | error(Problem)
+pub type Message = grid(Grid) | snapshot(Snapshot) | gap(Gap) | heartbeat | error(Problem)
 
 pub Message is Json { tag = :member("type") }
 

@@ -6,8 +6,15 @@ import server/listener
 import ./feed { Published }
 import ./grid { Grid }
 import ./messages { Message }
+import ./timeline { Instant }
 
 const max_line_size = 64
+
+// A stream that has nothing to say sends this often, which also finds a reader that has gone.
+const heartbeat_interval = 5s
+
+// A shutdown doesn't wake a stream, so it looks for one this often.
+const shutdown_poll_interval = 500ms
 
 pub const options: listener.Options = listener.Options {
   shutdown_timeout: 4s,
@@ -15,12 +22,14 @@ pub const options: listener.Options = listener.Options {
   limits: tasks.Limits { cpu: :per_slice(10s), memory: 1 << 20 },
 }
 
-type Command = grid | latest
+type Command = grid | latest | watch(from: Instant?)
 
 fn parse_command(line: [u8]) -> Command? {
   match (try line.utf8()).words().list() {
     ["grid"] => :grid
     ["latest"] => :latest
+    ["watch"] => :watch(none)
+    ["watch", from] => :watch(try from.to_int())
     else => none
   }
 }
@@ -36,13 +45,54 @@ pub fn handle_connection(edit connection: listener.Connection, grid: Grid) {
     match command {
       :grid => connection.send(Message.grid(copy grid).line())
       :latest => connection.send(latest_line())
+      :watch(from) => return watch(edit connection, from)
     }
   }
 }
 
 fn latest_line() -> Text {
-  shared_state.read(Published, feed => feed.snapshots.latest_line())
+  shared_state.read(Published, state => state.snapshots.latest_line())
     else messages.error("nothing is published yet").line()
+}
+
+fn watch(edit connection: listener.Connection, from: Instant?) {
+  next = shared_state.read(Published, state => state.snapshots.next)
+  start = from else next
+  if start > next {
+    return connection.send(messages.error("the next instant is {next}").line())
+  }
+
+  follow(edit connection, start)
+}
+
+// Sends every line from `start` on. If one is no longer kept, the stream ends rather than skip it.
+fn follow(edit connection: listener.Connection, start: Int) {
+  var position = start, last_sent = Clock.monotonic()
+  loop {
+    connection.flush()
+    connection.mark_idle()
+    if listener.is_draining() { fail listener.EndReason.draining }
+    _ = connection.wait_for(feed.changed, shutdown_poll_interval, () => has_reached(position))
+    if has_reached(position) {
+      entry = shared_state.read(Published, state => state.snapshots.get(position)) else {
+        oldest = shared_state.read(Published, state => state.snapshots.oldest)
+        return connection.send(
+          messages.error("{position} isn't kept, and the oldest is {oldest}").line()
+        )
+      }
+
+      connection.send(entry.line)
+      position = entry.next
+      last_sent = Clock.monotonic()
+    } else if Clock.monotonic() - last_sent >= heartbeat_interval {
+      connection.send(Message.heartbeat.line())
+      last_sent = Clock.monotonic()
+    }
+  }
+}
+
+fn has_reached(position: Int) -> Bool {
+  shared_state.read(Published, state => position < state.snapshots.next)
 }
 
 pub fn send_goodbye(socket: net.Conn, reason: listener.EndReason) {
