@@ -7,6 +7,7 @@ import ./feed { Published }
 import ./frame
 import ./grid { Grid }
 import ./messages
+import ./monitor { Monitor }
 
 // How often the clock is looked at while no frames arrive.
 const poll_interval = 10ms
@@ -18,12 +19,13 @@ pub type Collector {
   grid: Grid,
   positions: Map<u16, Size>,  // each station's position in the grid, by its id
   aligner: Aligner,
+  monitor: Monitor,
 }
 
 pub fn Collector.new(grid: Grid, take aligner: Aligner) -> Collector {
   var positions = Map<u16, Size>()
   for position, station in grid.stations { positions[station.id] = position }
-  Collector { grid, positions, aligner }
+  Collector { grid, positions, aligner, monitor: Monitor(grid) }
 }
 
 // Runs until it's canceled, or the socket fails.
@@ -59,10 +61,13 @@ fn Collector.take_datagram(edit self, bytes: [u8]) {
   _ = @aligner.offer(station, received, Clock.now())
 }
 
-fn Collector.share(self, publication: Publication) {
+fn Collector.share(edit self, publication: Publication) {
   message = match publication {
-    :row(row) => messages.snapshot(@grid, row)
-    :gap(first, last) => messages.gap(@grid, first, last)
+    :row(row) => messages.snapshot(@grid, row, @monitor.observe(row))
+    :gap(first, last) => {
+      @monitor = Monitor(@grid)
+      messages.gap(@grid, first, last)
+    }
   }
 
   line = message.line()

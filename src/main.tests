@@ -66,7 +66,7 @@ test "a snapshot has what was reported, and lists the absent" {
       == `{"type":"snapshot","instant":`
         + "{instant},\"time\":\"{Moment.from_ms(instant * 100)}\","
         + `"absent":["north"],"bad_clock":[],`
-        + `"stations":[{"name":"south","frequency":50.000,"angle":-12.345}]}`
+        + `"stations":[{"name":"south","frequency":50.000,"angle":-12.345,"unwrapped":-12.345}]}`
         + "\n"
   })
 }
@@ -124,6 +124,16 @@ fn expect_unbroken(messages: [Message], first: Int) -> Int {
   }
 
   next
+}
+
+test "readers see an angle go smoothly through the seam" {
+  with_server(() => {
+    first = coming_instant()
+    for offset, angle in [178_000, -179_000, -176_000] { send_frame(north, first + offset, angle) }
+    snapshots = snapshots_in(listen("reader", "watch {first}\n", 1s))
+    expect snapshots[..3].map(each => each.stations[0].unwrapped) == [178.0, 181.0, 184.0]
+    expect snapshots[..3].map(each => each.stations[0].angle) == [178.0, -179.0, -176.0]
+  })
 }
 
 test "readers that watch while stations send all see the same instants, once and in order" {

@@ -1,12 +1,14 @@
 // What readers are sent. Each message is one line of JSON.
 import json { Json }
 import ./aligner { Row }
+import ./angle
 import ./grid { Grid }
+import ./monitor { Analysis }
 import ./report
 import ./timeline { Instant }
 
 // Degrees and hertz are both kept in thousandths.
-type Thousandths = Decimal(3)
+pub type Thousandths = Decimal(3)
 
 pub type Message = grid(Grid) | snapshot(Snapshot) | gap(Gap) | heartbeat | error(Problem)
 
@@ -20,7 +22,12 @@ pub data Snapshot {
   stations: List<Measurement>,
 }
 
-pub data Measurement { name: Text, frequency: Thousandths, angle: Thousandths }
+pub data Measurement {
+  name: Text,
+  frequency: Thousandths,
+  angle: Thousandths,
+  unwrapped: Thousandths,
+}
 
 pub data Gap { first: Instant, last: Instant, absent: List<Text> }
 
@@ -34,19 +41,18 @@ fn names(grid: Grid, stations: [Size]) -> List<Text> {
   stations.map(station => grid.stations[station].name)
 }
 
-pub fn snapshot(grid: Grid, row: Row) -> Message {
+pub fn snapshot(grid: Grid, row: Row, analysis: Analysis) -> Message {
   var bad_clock = List<Text>(), stations = List<Measurement>()
-  for station, sent in row.reports {
+  for station, sight in analysis.sights {
     name = grid.stations[station].name
-    match sent {
-      :absent => {}
-      :bad_clock => bad_clock.push(name)
-      :good(reading) => stations.push(Measurement {
-        name,
-        frequency: Thousandths.units(reading.frequency),
-        angle: Thousandths.units(reading.angle),
-      })
-    }
+    if row.reports[station] is :bad_clock { bad_clock.push(name) }
+    sample = sight.sample() else continue
+    stations.push(Measurement {
+      name,
+      frequency: Thousandths.units(sample.frequency),
+      angle: Thousandths.units(angle.wrap(sample.angle)),
+      unwrapped: Thousandths.units(sample.angle),
+    })
   }
 
   :snapshot(Snapshot {

@@ -35,6 +35,8 @@ pub fn Timeline.count_in(self, duration: Duration) -> Int {
   duration.micros() * @rate / micros_per_second
 }
 
+pub fn Timeline.duration_of(self, instants: Int) -> Duration { 1s * instants / @rate }
+
 // How far `frequency` is above the nominal one, in millihertz.
 pub fn Timeline.deviation(self, frequency: Millihertz) -> Int { frequency - @nominal_hz * 1_000 }
 

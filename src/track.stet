@@ -1,0 +1,99 @@
+// Follows one station's angle through wraparound.
+import ./angle { degree, turn }
+import ./frame { Millihertz }
+import ./report { Reading, Report }
+import ./timeline { Instant, Timeline }
+
+// After longer than this without a good report, the turns that a station made can't be counted.
+const max_silence = 500ms
+
+pub data Sample {
+  instant: Instant,
+  frequency: Millihertz,
+  angle: Int,  // unwrapped
+}
+
+// What's known of a station at one instant. A station that's `missed` is still being followed. One
+// that's `lost` isn't, and its next angle has no relation to its earlier ones.
+pub type Sight = seen(Sample) | missed | lost
+
+pub fn Sight.sample(self) -> Sample? {
+  if self is :seen(sample) { sample } else { none }
+}
+
+// Where the angle should be by `instant`. It goes by the milder of the frequencies at the two ends,
+// since a fault can spike one reading enough to add a turn that never happened.
+fn Sample.expected_angle(self, instant: Instant, frequency: Millihertz, timeline: Timeline) -> Int {
+  is_milder = timeline.deviation(frequency).abs() < timeline.deviation(@frequency).abs()
+  milder = if is_milder { frequency } else { @frequency }
+  @angle + timeline.angle_gained(milder, timeline.duration_of(instant - @instant))
+}
+
+fn Sample.advance(self, instant: Instant, reading: Reading, timeline: Timeline) -> Sample {
+  claim (result.angle - reading.angle) % turn == 0
+
+  expected = @expected_angle(instant, reading.frequency, timeline)
+  Sample { instant, frequency: reading.frequency, angle: angle.unwrap(reading.angle, expected) }
+}
+
+// Within 2 Hz of nominal, a move of up to 90° from one instant to the next is followed exactly,
+// wherever on the circle it happens.
+pub proof fn wrapping_is_no_jump(last: Sample, actual: Sample, timeline: Timeline) {
+  require actual.instant == last.instant + 1
+  require -90 * degree <= actual.angle - last.angle <= 90 * degree
+  require -2_000 <= actual.frequency - timeline.nominal_hz * 1_000 <= 2_000
+
+  spec reading = Reading { frequency: actual.frequency, angle: angle.wrap(actual.angle) }
+
+  claim last.advance(actual.instant, reading, timeline) == actual
+}
+
+pub type Track { last: Sample? = none }
+
+pub fn Track.new() -> Track { Track {} }
+
+// Call this at every instant.
+pub fn Track.follow(edit self, instant: Instant, report: Report, timeline: Timeline) -> Sight {
+  claim (result is :seen(_)) == (report is :good(_))
+  claim if report is :good(reading) and old @last is some(last) {
+    result == :seen(last.advance(instant, reading, timeline))
+  }
+
+  claim match result {
+    :seen(sample) => @last == sample
+    :missed => @last == old @last
+    :lost => @last is none
+  }
+
+  if report.reading() is some(reading) {
+    sample = match @last {
+      some(last) => last.advance(instant, reading, timeline)
+      none => Sample { instant, frequency: reading.frequency, angle: reading.angle }
+    }
+
+    @last = sample
+    return :seen(sample)
+  }
+
+  if @last is some(last) and instant - last.instant < timeline.count_in(max_silence) {
+    return :missed
+  }
+
+  @last = none
+  :lost
+}
+
+// Whatever a station with a bad clock sends, it's followed exactly as if it had sent nothing.
+pub fn bad_clock_is_silence(
+  track: Track,
+  instant: Instant,
+  frame: frame.Frame,
+  timeline: Timeline,
+) -> Bool {
+  require frame.has_bad_clock
+  claim result
+
+  var flagged = copy track, silent = copy track
+  sight = flagged.follow(instant, report.of(frame, timeline), timeline)
+  sight == silent.follow(instant, :absent, timeline) and flagged == silent
+}

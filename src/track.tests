@@ -1,0 +1,51 @@
+const slowest = Timeline { nominal_hz: 50, rate: 10 }
+
+fn good(frequency: Millihertz, unwrapped: Int) -> Report {
+  :good(Reading { frequency, angle: angle.wrap(unwrapped) })
+}
+
+fn Track.angle_at(edit self, instant: Instant, report: Report) -> Int? {
+  @follow(instant, report, slowest).sample()?.angle
+}
+
+test "an angle is followed through the seam in both directions" {
+  var track = Track()
+  for instant, degrees in [178, 179, 181, 260, 370, 540, 541, 400, 300, 179, 20, -150, -181] {
+    expect track.angle_at(instant, good(50_000, degrees * degree)) == degrees * degree
+  }
+}
+
+type Missed = Int where 0 <= it <= 4
+
+test "whole turns are counted across lost frames, at any steady frequency" (
+  frequency: Millihertz,
+  start: angle.Angle,
+  gaps: List<Missed>,
+) {
+  var track = Track(), instant = 0
+  for missed in gaps {
+    actual = start + (frequency - 50_000) * 36 * instant
+    expect track.angle_at(instant, good(frequency, actual)) == actual
+    for offset in 1..=missed {
+      expect track.follow(instant + offset, :absent, slowest) == :missed
+    }
+
+    instant += missed + 1
+  }
+}
+
+test "a spike in one frequency adds no turn" {
+  var track = Track()
+  for instant, frequency in [50_000, each(40_000, 70_000), 50_000] {
+    expect track.angle_at(instant, good(frequency, 5)) == 5
+  }
+}
+
+test "after half a second without a good report, a station starts afresh" {
+  var track = Track()
+  _ = track.angle_at(0, good(50_000, 179 * degree))
+  unusable = each(Report.absent, Report.bad_clock)
+  for instant in 1..=4 { expect track.follow(instant, unusable, slowest) == :missed }
+  expect track.follow(5, unusable, slowest) == :lost
+  expect track.angle_at(6, good(50_000, 181 * degree)) == -179 * degree
+}
