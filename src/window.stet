@@ -1,0 +1,61 @@
+// Two seconds of every station's angles, for judging how steadily two stations hold together.
+import ./timeline { Timeline }
+import ./track { Sight }
+
+const length = 2s
+
+pub data Comparison {
+  pace: Int,        // the range of their difference, for each second that they were compared
+  difference: Int,  // the latest one
+}
+
+pub type Window {
+  timeline: Timeline,
+  trails: List<List<Int?>>,  // for each station, its unwrapped angle at each instant
+  size: Size = 0,
+}
+
+pub fn Window.new(timeline: Timeline, station_count: Size) -> Window {
+  Window { timeline, trails: List.filled(station_count, List<Int?>()) }
+}
+
+pub fn Window.record(edit self, sights: [Sight]) {
+  for station, sight in sights {
+    edit trail = @trails[station]
+    if sight is :lost {
+      for edit angle in trail { angle = none }
+    }
+
+    trail.push(sight.sample()?.angle)
+  }
+
+  @size += 1
+}
+
+pub fn Window.is_full(self) -> Bool { @size >= @timeline.count_in(length) }
+
+pub fn Window.clear(edit self) {
+  for edit trail in @trails { trail.clear() }
+  @size = 0
+}
+
+pub fn Window.sighting_count(self, station: Size) -> Int {
+  @trails[station].count(angle => angle is not none)
+}
+
+// Compares a station's angle with another's. Returns none unless the instants at which both were
+// seen span half of the window.
+pub fn Window.compare(self, station: Size, other: Size) -> Comparison? {
+  var first: Int? = none, last = 0, difference = 0, low = Int.max_value(), high = Int.min_value()
+  for at, angle in @trails[station] {
+    difference = (angle else continue) - (@trails[other][at] else continue)
+    low = min(low, difference)
+    high = max(high, difference)
+    first = first else at
+    last = at
+  }
+
+  span = last - try first
+  if span < @timeline.count_in(length / 2) { return none }
+  Comparison { pace: (high - low) * @timeline.rate / span, difference }
+}

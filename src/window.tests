@@ -1,0 +1,31 @@
+import ./track { Sample }
+
+fn seen(angle: Int) -> Sight { :seen(Sample { instant: 0, frequency: 50_000, angle }) }
+
+// The first station stands still, and the second does what `sight_at` says.
+fn full_window(sight_at: fn(Int) -> Sight) -> Window {
+  var window = Window(Timeline { nominal_hz: 50, rate: 10 }, 2)
+  for at in 0..20 {
+    expect not window.is_full()
+    window.record([seen(0), sight_at(at)])
+  }
+
+  expect window.is_full()
+  window
+}
+
+test "the pace is how fast two stations move apart, however many frames are lost" {
+  kept = each(1, 2, 3)
+  window = full_window(at => if (19 - at) % kept == 0 { seen(at * 100) } else { :missed })
+  expect window.compare(1, 0) == Comparison { pace: 1_000, difference: 1_900 }
+  expect window.compare(0, 1) == Comparison { pace: 1_000, difference: -1_900 }
+}
+
+test "a station that goes away and comes back wasn't steady" {
+  expect full_window(at => seen(if at == 9 { 1_900 } else { 0 })).compare(1, 0)?.pace == 1_000
+}
+
+test "what came before a station was lost doesn't count" {
+  expect full_window(at => if at == 8 { :lost } else { seen(0) }).compare(1, 0)?.pace == 0
+  expect full_window(at => if at == 9 { :lost } else { seen(0) }).compare(1, 0) is none
+}
