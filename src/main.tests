@@ -66,7 +66,8 @@ test "a snapshot has what was reported, and lists the absent" {
       == `{"type":"snapshot","instant":`
         + "{instant},\"time\":\"{Moment.from_ms(instant * 100)}\","
         + `"absent":["north"],"bad_clock":[],`
-        + `"stations":[{"name":"south","frequency":50.000,"angle":-12.345,"unwrapped":-12.345}]}`
+        + `"stations":[{"name":"south","frequency":50.000,"angle":-12.345,"unwrapped":-12.345}],`
+        + `"groups":[],"events":[]}`
         + "\n"
   })
 }

@@ -3,6 +3,7 @@ import json { Json }
 import ./aligner { Row }
 import ./angle
 import ./grid { Grid }
+import ./groups { Change, Group, GroupId }
 import ./monitor { Analysis }
 import ./report
 import ./timeline { Instant }
@@ -20,6 +21,8 @@ pub data Snapshot {
   absent: List<Text>,
   bad_clock: List<Text>,
   stations: List<Measurement>,
+  groups: List<NamedGroup>,
+  events: List<Event>,
 }
 
 pub data Measurement {
@@ -28,6 +31,14 @@ pub data Measurement {
   angle: Thousandths,
   unwrapped: Thousandths,
 }
+
+pub data NamedGroup { id: GroupId, stations: List<Text> }
+
+pub type Event = split(Split)
+
+pub Event is Json { tag = :member("kind") }
+
+pub data Split { behind: List<Text>, ahead: List<Text> }
 
 pub data Gap { first: Instant, last: Instant, absent: List<Text> }
 
@@ -61,7 +72,20 @@ pub fn snapshot(grid: Grid, row: Row, analysis: Analysis) -> Message {
     absent: names(grid, report.absent_stations(row.reports)),
     bad_clock,
     stations,
+    groups: analysis.groups.map(group => named_group(grid, group)),
+    events: analysis.changes.map(change => change_event(grid, change)),
   })
+}
+
+fn named_group(grid: Grid, group: Group) -> NamedGroup {
+  NamedGroup { id: group.id, stations: names(grid, group.stations) }
+}
+
+fn change_event(grid: Grid, change: Change) -> Event {
+  match change {
+    :split(behind, ahead) =>
+      :split(Split { behind: names(grid, behind), ahead: names(grid, ahead) })
+  }
 }
 
 pub fn gap(grid: Grid, first: Instant, last: Instant) -> Message {

@@ -1,15 +1,17 @@
 // Works out what each instant says about the grid.
 import ./aligner { Row }
 import ./grid { Grid }
+import ./groups { Change, Group, Groups }
 import ./timeline { Timeline }
 import ./track { Sight, Track }
 
-pub data Analysis { sights: List<Sight> }
+pub data Analysis { sights: List<Sight>, groups: List<Group>, changes: List<Change> }
 
-pub type Monitor { timeline: Timeline, tracks: List<Track> }
+pub type Monitor { timeline: Timeline, tracks: List<Track>, groups: Groups }
 
 pub fn Monitor.new(grid: Grid) -> Monitor {
-  Monitor { timeline: timeline.of(grid), tracks: List.filled(grid.stations.size, Track()) }
+  (line, count) = (timeline.of(grid), grid.stations.size)
+  Monitor { timeline: line, tracks: List.filled(count, Track()), groups: Groups(line, count) }
 }
 
 // Call this for consecutive instants. After a gap, start again with a new monitor.
@@ -19,5 +21,6 @@ pub fn Monitor.observe(edit self, row: Row) -> Analysis {
     sights.push(@tracks[station].follow(row.instant, report, @timeline))
   }
 
-  Analysis { sights }
+  changes = @groups.update(sights)
+  Analysis { sights, groups: @groups.visible(sights), changes }
 }

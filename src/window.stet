@@ -43,6 +43,8 @@ pub fn Window.sighting_count(self, station: Size) -> Int {
   @trails[station].count(angle => angle is not none)
 }
 
+pub fn Window.has_watched(self, station: Size) -> Bool { @compare(station, station) is not none }
+
 // Compares a station's angle with another's. Returns none unless the instants at which both were
 // seen span half of the window.
 pub fn Window.compare(self, station: Size, other: Size) -> Comparison? {

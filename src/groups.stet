@@ -1,0 +1,183 @@
+// Groups the stations that stay in step.
+//
+// Each member of a group has an anchor, and its drift is its unwrapped angle less that anchor. The
+// anchors take out the angle differences that a connected grid always has. So members that turn
+// together have the same drift, at any frequency, and a part that breaks away drifts without limit.
+import ./angle { degree }
+import ./timeline { Timeline }
+import ./track { Sight }
+import ./window { Window }
+
+// A group splits when its members have slipped further than this against each other. The swing
+// after a fault that a grid survives is smaller.
+const split_angle = 90 * degree
+
+// The slip has to last this long, so that one wild reading isn't enough.
+const confirmation = 100ms
+
+// Changing loads move angles slowly. This much movement in each second is forgiven.
+const ordinary_pace = 1_500
+
+pub type GroupId = Int
+
+// Every list of stations here has their positions in the grid, in order.
+pub data Group { id: GroupId, stations: List<Size> }
+
+pub type Change = | split(behind: List<Size>, ahead: List<Size>)
+
+data Place {
+  group: GroupId,
+  anchor: Int,
+  strain: Int = 0,  // at how many of its sightings in a row the group was stretched too far
+}
+
+data Member { station: Size, drift: Int }
+
+// A station has at most one place, so it can't be in two groups.
+pub type Groups { timeline: Timeline, places: List<Place?>, last_id: GroupId = 0, window: Window }
+
+pub fn Groups.new(timeline: Timeline, station_count: Size) -> Groups {
+  places = List.filled<Place?>(station_count, none)
+  Groups { timeline, places, window: Window(timeline, station_count) }
+}
+
+// Call this at every instant, with a sight for each station.
+pub fn Groups.update(edit self, sights: [Sight]) -> List<Change> {
+  var changes = List<Change>()
+  for station, sight in sights {
+    if sight is :lost { @places[station] = none }
+  }
+
+  for group in @visible(sights) {
+    if @split_if_torn(group, sights) is some(change) { changes.push(change) }
+  }
+
+  @window.record(sights)
+  if @window.is_full() {
+    @place_newcomers()
+    @window.clear()
+  }
+
+  changes
+}
+
+// The groups as this instant shows them, with only the stations that were seen.
+pub fn Groups.visible(self, sights: [Sight]) -> List<Group> {
+  @gather(station => sights[station] is :seen(_))
+}
+
+fn Groups.gather(self, is_wanted: fn(Size) -> Bool) -> List<Group> {
+  var groups = List<Group>()
+  for station, place in @places {
+    id = place?.group else continue
+    if not is_wanted(station) { continue }
+    match groups.find_where(group => group.id == id) {
+      some(at) => groups[at].stations.push(station)
+      none => groups.push(Group { id, stations: [station] })
+    }
+  }
+
+  groups
+}
+
+fn Groups.place(self, station: Size) -> edit Place {
+  @places[station] else panic("a member has a place")
+}
+
+fn Groups.new_id(edit self) -> GroupId {
+  @last_id += 1
+  @last_id
+}
+
+fn Groups.drift(self, station: Size, sights: [Sight]) -> Int {
+  sample = sights[station].sample() else panic("a visible member was seen")
+  sample.angle - @place(station).anchor
+}
+
+fn Groups.split_if_torn(edit self, group: Group, sights: [Sight]) -> Change? {
+  members = group.stations.map(station => Member { station, drift: @drift(station, sights) })
+  drifts = members.map(member => member.drift).sorted()
+  is_stretched = drifts[drifts.size - 1] - drifts[0] > split_angle
+  is_confirmed = @count_strain(group, is_stretched) > @timeline.count_in(confirmation)
+  if not (is_stretched and is_confirmed) {
+    @forgive(members, drifts[drifts.size / 2])
+    return none
+  }
+
+  boundary = start_of_widest_gap(drifts)
+  behind = group.stations.filter(station => @drift(station, sights) <= boundary)
+  ahead = group.stations.filter(station => @drift(station, sights) > boundary)
+  @divide(group, if behind.has(group.stations[0]) { ahead } else { behind })
+  :split(behind, ahead)
+}
+
+// Returns the highest strain among the group's stations.
+fn Groups.count_strain(edit self, group: Group, is_stretched: Bool) -> Int {
+  var highest = 0
+  for station in group.stations {
+    edit place = @place(station)
+    place.strain = if is_stretched { place.strain + 1 } else { 0 }
+    highest = max(highest, place.strain)
+  }
+
+  highest
+}
+
+// Eases each member's drift toward the median, so that slow changes never add up to a split.
+fn Groups.forgive(edit self, members: [Member], median: Int) {
+  allowance = ordinary_pace / @timeline.rate
+  for member in members {
+    @place(member.station).anchor += (member.drift - median).clamp(-allowance, allowance)
+  }
+}
+
+fn start_of_widest_gap(sorted: [Int]) -> Int {
+  var widest = 0
+  for at in 1..sorted.size - 1 {
+    if sorted[at + 1] - sorted[at] > sorted[widest + 1] - sorted[widest] { widest = at }
+  }
+
+  sorted[widest]
+}
+
+// Moves `leavers` to a new group. A member that wasn't seen could be on either side, so it loses
+// its place.
+fn Groups.divide(edit self, visible: Group, leavers: [Size]) {
+  new_id = @new_id()
+  for station, edit place in @places {
+    Place { group, anchor, .. } = place else continue
+    if group != visible.id { continue }
+    place = if not visible.stations.has(station) {
+      none
+    } else {
+      Place { group: if leavers.has(station) { new_id } else { group }, anchor }
+    }
+  }
+}
+
+// A newcomer takes the group and the drift of the station that it has kept closest pace with. Only
+// the very first founds a group, so there's no way to a second one but a split.
+fn Groups.place_newcomers(edit self) {
+  for station in 0..@places.size {
+    if @places[station] is not none or not @window.has_watched(station) { continue }
+    @places[station] = if @places.all(place => place is none) {
+      Place { group: @new_id(), anchor: 0 }
+    } else {
+      @place_beside_closest(station)
+    }
+  }
+}
+
+fn Groups.place_beside_closest(self, station: Size) -> Place? {
+  var best: Place? = none, best_pace = Int.max_value()
+  for other, place in @places {
+    Place { group, anchor, .. } = place else continue
+    comparison = @window.compare(station, other) else continue
+    if comparison.pace < best_pace {
+      best = Place { group, anchor: anchor + comparison.difference }
+      best_pace = comparison.pace
+    }
+  }
+
+  best
+}

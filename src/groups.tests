@@ -1,0 +1,129 @@
+import math { tau }
+import ./track { Sample }
+
+// Four stations at 50 instants a second, whose angles are far apart to begin with.
+type Rig {
+  groups: Groups = Groups(Timeline { nominal_hz: 50, rate: 50 }, 4),
+  angles: List<Int> = [0, 40_000, -75_000, 150_000],
+  changes: List<Change> = [],
+  shown: List<List<Size>> = [],
+}
+
+// Runs with each station turning at so many degrees a second. The `missed` and `lost` aren't seen.
+fn Rig.run(edit self, time: Duration, speeds: [Int], missed: [Int] = [], lost: [Int] = []) {
+  for _ in 0..time.ms() / 20 {
+    var sights = List<Sight>()
+    for station, edit angle in @angles {
+      angle += speeds[station] * degree / 50
+      seen = Sight.seen(Sample { instant: 0, frequency: 50_000, angle })
+      sights.push(
+        if lost.has(station) { :lost } else if missed.has(station) { :missed } else { seen }
+      )
+    }
+
+    @changes += @groups.update(sights)
+    @shown = @groups.visible(sights).map(group => group.stations)
+  }
+}
+
+const still = [0, 0, 0, 0]
+const whole: List<List<Size>> = [[0, 1, 2, 3]]
+
+fn whole_rig() -> Rig {
+  var rig = Rig {}
+  rig.run(2s, still)
+  expect rig.shown == whole
+  rig
+}
+
+test "stations that turn together are one group, at any frequency" {
+  var rig = whole_rig()
+  speed = each(-700, 0, 36)
+  rig.run(20s, [speed; 4])
+  expect rig.shown == whole and rig.changes.is_empty()
+}
+
+test "a part that slips away splits off, all at once" {
+  var rig = whole_rig()
+  rig.run(1s, [0, 90, 0, 90])
+  expect rig.shown == whole
+  rig.run(200ms, [0, 90, 0, 90])
+  expect rig.shown == [[0, 2], [1, 3]]
+  rig.run(10s, [0, 90, 0, 90])
+  expect rig.changes == [:split([0, 2], [1, 3])]
+}
+
+test "a slip of a hundredth of a hertz is found in the end" {
+  var rig = whole_rig()
+  rig.run(60s, [-4, 0, 0, 0])
+  expect rig.changes == [:split([0], [1, 2, 3])]
+}
+
+test "there can be more than two islands" {
+  var rig = whole_rig()
+  rig.run(5s, [0, 100, -60, 100])
+  expect rig.shown == [[0], [1, 3], [2]] and rig.changes.size == 2
+}
+
+test "slow changes of load never add up to a split" {
+  var rig = whole_rig()
+  rig.run(5m, [0, 1, 0, -1])
+  expect rig.shown == whole and rig.changes.is_empty()
+}
+
+test "a line that trips and sets the grid swinging is no split" {
+  var rig = whole_rig()
+  for at in 0..1_000 {
+    swing = (35_000.0 * (1.0 - (F64(at) * tau / 100.0).cos())).to_int() else panic("it's small")
+    rig.angles = [0, 40_000, -75_000 + swing, 150_000 + swing]
+    rig.run(20ms, still)
+  }
+
+  expect rig.changes.is_empty()
+}
+
+test "one wild reading is no split" {
+  var rig = whole_rig()
+  for _ in 0..20 {
+    rig.angles[2] += 170 * degree
+    rig.run(20ms, still)
+    rig.angles[2] -= 170 * degree
+    rig.run(20ms, still)
+  }
+
+  expect rig.changes.is_empty()
+}
+
+test "a station that isn't seen can't split the grid, wherever its angle goes" {
+  var rig = whole_rig()
+  rig.run(5s, [0, 0, 0, 500], lost: [3])
+  expect rig.shown == [[0, 1, 2]]
+  rig.run(3s, still)
+  expect rig.shown == whole and rig.changes.is_empty()
+}
+
+test "a lone island is found though half of its frames are lost" {
+  var rig = whole_rig()
+  for _ in 0..50 {
+    rig.run(20ms, [0, 0, 0, 90], missed: [3])
+    rig.run(20ms, [0, 0, 0, 90])
+  }
+
+  expect rig.changes == [:split([0, 1, 2], [3])]
+}
+
+test "a station that missed the split is placed on the side that it turns with" {
+  var rig = whole_rig()
+  rig.run(900ms, [0, 90, 0, 90])
+  rig.run(300ms, [0, 90, 0, 90], missed: [3])
+  rig.run(20ms, [0, 90, 0, 90])
+  expect rig.shown == [[0, 2], [1]]
+  rig.run(3s, [0, 90, 0, 90])
+  expect rig.shown == [[0, 2], [1, 3]] and rig.changes == [:split([0, 2], [1])]
+}
+
+test "a split that began before the first report is found too" {
+  var rig = Rig {}
+  rig.run(4s, [0, 0, 90, 90])
+  expect rig.changes == [:split([0, 1], [2, 3])]
+}
