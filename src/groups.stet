@@ -15,7 +15,8 @@ const split_angle = 90 * degree
 // The slip has to last this long, so that one wild reading isn't enough.
 const confirmation = 100ms
 
-// Changing loads move angles slowly. This much movement in each second is forgiven.
+// Changing loads move angles slowly. This much movement in each second is forgiven, and two
+// groups that move no more than this against each other have rejoined.
 const ordinary_pace = 1_500
 
 pub type GroupId = Int
@@ -23,7 +24,10 @@ pub type GroupId = Int
 // Every list of stations here has their positions in the grid, in order.
 pub data Group { id: GroupId, stations: List<Size> }
 
-pub type Change = | split(behind: List<Size>, ahead: List<Size>)
+pub type Change =
+  | split(behind: List<Size>, ahead: List<Size>)
+  | rejoined(older: List<Size>, newer: List<Size>)
+  | out_of_sight(group: GroupId)  // Its last station was lost, which isn't to say that it rejoined.
 
 data Place {
   group: GroupId,
@@ -43,11 +47,7 @@ pub fn Groups.new(timeline: Timeline, station_count: Size) -> Groups {
 
 // Call this at every instant, with a sight for each station.
 pub fn Groups.update(edit self, sights: [Sight]) -> List<Change> {
-  var changes = List<Change>()
-  for station, sight in sights {
-    if sight is :lost { @places[station] = none }
-  }
-
+  var changes = @forget_lost(sights)
   for group in @visible(sights) {
     if @split_if_torn(group, sights) is some(change) { changes.push(change) }
   }
@@ -55,6 +55,7 @@ pub fn Groups.update(edit self, sights: [Sight]) -> List<Change> {
   @window.record(sights)
   if @window.is_full() {
     @place_newcomers()
+    changes += @rejoin_steady_groups()
     @window.clear()
   }
 
@@ -92,6 +93,17 @@ fn Groups.new_id(edit self) -> GroupId {
 fn Groups.drift(self, station: Size, sights: [Sight]) -> Int {
   sample = sights[station].sample() else panic("a visible member was seen")
   sample.angle - @place(station).anchor
+}
+
+fn Groups.forget_lost(edit self, sights: [Sight]) -> List<Change> {
+  var changes = List<Change>()
+  for station, sight in sights {
+    if sight is not :lost { continue }
+    id = @places[station].take()?.group else continue
+    if not @places.any(place => place?.group == id) { changes.push(:out_of_sight(id)) }
+  }
+
+  changes
 }
 
 fn Groups.split_if_torn(edit self, group: Group, sights: [Sight]) -> Change? {
@@ -180,4 +192,36 @@ fn Groups.place_beside_closest(self, station: Size) -> Place? {
   }
 
   best
+}
+
+fn Groups.rejoin_steady_groups(edit self) -> List<Change> {
+  var changes = List<Change>(), hosts = List<Size>()
+  for group in @gather(_ => true).sorted_by(group => group.id) {
+    // The member that was seen most often speaks for the group.
+    witness = group.stations.max_by(station => @window.sighting_count(station))
+      else panic("a group has a member")
+    match hosts.first_where(host => @is_steady(witness, host)) {
+      some(host) => changes.push(@merge(group, witness, host))
+      none => hosts.push(witness)
+    }
+  }
+
+  changes
+}
+
+fn Groups.is_steady(self, station: Size, other: Size) -> Bool {
+  @window.compare(station, other) is some(comparison) and comparison.pace <= ordinary_pace
+}
+
+// Moves a group into the one that `host` is in, and takes their present angles as the usual ones.
+fn Groups.merge(edit self, group: Group, witness: Size, host: Size) -> Change {
+  id = @place(host).group
+  older = @gather(station => @place(station).group == id)[0].stations
+  comparison = @window.compare(witness, host) else panic("they were found steady")
+  shift = @place(host).anchor + comparison.difference - @place(witness).anchor
+  for station in group.stations {
+    @places[station] = Place { group: id, anchor: @place(station).anchor + shift }
+  }
+
+  :rejoined(older, group.stations)
 }

@@ -127,3 +127,45 @@ test "a split that began before the first report is found too" {
   rig.run(4s, [0, 0, 90, 90])
   expect rig.changes == [:split([0, 1], [2, 3])]
 }
+
+fn split_rig() -> Rig {
+  var rig = whole_rig()
+  rig.run(7s, [0, 0, 90, 90])
+  expect rig.changes == [:split([0, 1], [2, 3])]
+  rig.changes.clear()
+  rig
+}
+
+test "islands that hold steady rejoin, and can split another way" {
+  var rig = split_rig()
+  rig.run(10s, [5, 5, 5, 5])
+  expect rig.shown == whole and rig.changes == [:rejoined([0, 1], [2, 3])]
+  rig.run(2s, [0, 90, 90, 90])
+  expect rig.changes[1..] == [:split([0], [1, 2, 3])]
+}
+
+test "islands whose frequencies only pass each other stay apart" {
+  var rig = split_rig()
+  for speed in reverse -40..40 { rig.run(100ms, [0, 0, speed, speed]) }
+  rig.run(60s, [0, 0, 2, 2])
+  expect rig.changes.is_empty()
+}
+
+test "three islands rejoin one at a time" {
+  var rig = split_rig()
+  rig.run(3s, [0, 0, 90, 200])
+  rig.run(4s, [0, 0, 90, 0])
+  expect rig.shown == [[0, 1, 3], [2]]
+  rig.run(4s, still)
+  expect rig.shown == whole and rig.changes.size == 3
+}
+
+test "an island that falls silent hasn't rejoined" {
+  var rig = split_rig()
+  rig.run(10s, still, lost: [2, 3])
+  expect rig.changes == [:out_of_sight(2)]
+
+  // What was known of it before is no longer evidence.
+  rig.run(10s, still)
+  expect rig.shown == whole and rig.changes.size == 1
+}

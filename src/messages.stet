@@ -34,11 +34,15 @@ pub data Measurement {
 
 pub data NamedGroup { id: GroupId, stations: List<Text> }
 
-pub type Event = split(Split)
+pub type Event = split(Split) | rejoined(Rejoined) | out_of_sight(OutOfSight)
 
 pub Event is Json { tag = :member("kind") }
 
 pub data Split { behind: List<Text>, ahead: List<Text> }
+
+pub data Rejoined { sides: List<List<Text>> }
+
+pub data OutOfSight { group: GroupId }
 
 pub data Gap { first: Instant, last: Instant, absent: List<Text> }
 
@@ -85,6 +89,9 @@ fn change_event(grid: Grid, change: Change) -> Event {
   match change {
     :split(behind, ahead) =>
       :split(Split { behind: names(grid, behind), ahead: names(grid, ahead) })
+    :rejoined(older, newer) =>
+      :rejoined(Rejoined { sides: [names(grid, older), names(grid, newer)] })
+    :out_of_sight(group) => :out_of_sight(OutOfSight { group })
   }
 }
 
