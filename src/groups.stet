@@ -67,6 +67,16 @@ pub fn Groups.visible(self, sights: [Sight]) -> List<Group> {
   @gather(station => sights[station] is :seen(_))
 }
 
+// For each station, the first member of its group, whether or not that one was just seen.
+pub fn Groups.references(self) -> List<Size?> {
+  var references = List.filled<Size?>(@places.size, none)
+  for group in @gather(_ => true) {
+    for station in group.stations { references[station] = group.stations[0] }
+  }
+
+  references
+}
+
 fn Groups.gather(self, is_wanted: fn(Size) -> Bool) -> List<Group> {
   var groups = List<Group>()
   for station, place in @places {

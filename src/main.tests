@@ -6,7 +6,7 @@ import server/scenarios {
   write_bytes,
 }
 import ./frame { Frame }
-import ./messages { Message, Snapshot }
+import ./messages { Message, NamedGroup, Snapshot }
 
 with scenarios
 
@@ -134,6 +134,22 @@ test "readers see an angle go smoothly through the seam" {
     snapshots = snapshots_in(listen("reader", "watch {first}\n", 1s))
     expect snapshots[..3].map(each => each.stations[0].unwrapped) == [178.0, 181.0, 184.0]
     expect snapshots[..3].map(each => each.stations[0].angle) == [178.0, -179.0, -176.0]
+  })
+}
+
+test "readers see angle differences once the stations are grouped" {
+  with_server(() => {
+    first = coming_instant()
+    for instant in first..first + 25 {
+      wait_until(instant * 100)
+      send_frame(north, instant, 170_000)
+      send_frame(south, instant, -165_000)
+    }
+
+    snapshot = latest()
+    expect snapshot.stations.map(each => each.difference) == [0.0, 25.0]
+    expect snapshot.groups
+      == [NamedGroup { id: 1, reference: "north", stations: ["north", "south"] }]
   })
 }
 

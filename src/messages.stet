@@ -30,9 +30,10 @@ pub data Measurement {
   frequency: Thousandths,
   angle: Thousandths,
   unwrapped: Thousandths,
+  difference: Thousandths?,  // from the reference of its group
 }
 
-pub data NamedGroup { id: GroupId, stations: List<Text> }
+pub data NamedGroup { id: GroupId, reference: Text?, stations: List<Text> }
 
 pub type Event = split(Split) | rejoined(Rejoined) | out_of_sight(OutOfSight)
 
@@ -67,6 +68,7 @@ pub fn snapshot(grid: Grid, row: Row, analysis: Analysis) -> Message {
       frequency: Thousandths.units(sample.frequency),
       angle: Thousandths.units(angle.wrap(sample.angle)),
       unwrapped: Thousandths.units(sample.angle),
+      difference: analysis.differences[station].map(each => Thousandths.units(each.angle)),
     })
   }
 
@@ -76,13 +78,15 @@ pub fn snapshot(grid: Grid, row: Row, analysis: Analysis) -> Message {
     absent: names(grid, report.absent_stations(row.reports)),
     bad_clock,
     stations,
-    groups: analysis.groups.map(group => named_group(grid, group)),
+    groups: analysis.groups.map(group => named_group(grid, group, analysis)),
     events: analysis.changes.map(change => change_event(grid, change)),
   })
 }
 
-fn named_group(grid: Grid, group: Group) -> NamedGroup {
-  NamedGroup { id: group.id, stations: names(grid, group.stations) }
+fn named_group(grid: Grid, group: Group, analysis: Analysis) -> NamedGroup {
+  reference =
+    analysis.differences[group.stations[0]].map(each => grid.stations[each.reference].name)
+  NamedGroup { id: group.id, reference, stations: names(grid, group.stations) }
 }
 
 fn change_event(grid: Grid, change: Change) -> Event {

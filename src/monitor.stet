@@ -1,17 +1,28 @@
 // Works out what each instant says about the grid.
 import ./aligner { Row }
+import ./differences { Difference, Gauge }
 import ./grid { Grid }
 import ./groups { Change, Group, Groups }
 import ./timeline { Timeline }
 import ./track { Sight, Track }
 
-pub data Analysis { sights: List<Sight>, groups: List<Group>, changes: List<Change> }
+pub data Analysis {
+  sights: List<Sight>,             // for each station
+  differences: List<Difference?>,  // for each station
+  groups: List<Group>,
+  changes: List<Change>,
+}
 
-pub type Monitor { timeline: Timeline, tracks: List<Track>, groups: Groups }
+pub type Monitor { timeline: Timeline, tracks: List<Track>, gauges: List<Gauge>, groups: Groups }
 
 pub fn Monitor.new(grid: Grid) -> Monitor {
   (line, count) = (timeline.of(grid), grid.stations.size)
-  Monitor { timeline: line, tracks: List.filled(count, Track()), groups: Groups(line, count) }
+  Monitor {
+    timeline: line,
+    tracks: List.filled(count, Track()),
+    gauges: List.filled(count, Gauge()),
+    groups: Groups(line, count),
+  }
 }
 
 // Call this for consecutive instants. After a gap, start again with a new monitor.
@@ -22,5 +33,10 @@ pub fn Monitor.observe(edit self, row: Row) -> Analysis {
   }
 
   changes = @groups.update(sights)
-  Analysis { sights, groups: @groups.visible(sights), changes }
+  var differences = List<Difference?>()
+  for station, reference in @groups.references() {
+    differences.push(@gauges[station].measure(station, reference, sights))
+  }
+
+  Analysis { sights, differences, groups: @groups.visible(sights), changes }
 }
