@@ -2,6 +2,7 @@
 import json { Json }
 import ./aligner { Row }
 import ./angle
+import ./disturbance { Notice }
 import ./grid { Grid }
 import ./groups { Change, Group, GroupId }
 import ./monitor { Analysis }
@@ -35,7 +36,12 @@ pub data Measurement {
 
 pub data NamedGroup { id: GroupId, reference: Text?, stations: List<Text> }
 
-pub type Event = split(Split) | rejoined(Rejoined) | out_of_sight(OutOfSight)
+pub type Event =
+  | split(Split)
+  | rejoined(Rejoined)
+  | out_of_sight(OutOfSight)
+  | disturbance(Disturbance)
+  | spread(Spread)
 
 pub Event is Json { tag = :member("kind") }
 
@@ -44,6 +50,12 @@ pub data Split { behind: List<Text>, ahead: List<Text> }
 pub data Rejoined { sides: List<List<Text>> }
 
 pub data OutOfSight { group: GroupId }
+
+pub data Disturbance { first: List<Text>, unseen: List<Text> }
+
+pub data Spread { began: Instant, arrivals: List<Delay> }
+
+pub data Delay { name: Text, after_ms: Int }
 
 pub data Gap { first: Instant, last: Instant, absent: List<Text> }
 
@@ -79,7 +91,7 @@ pub fn snapshot(grid: Grid, row: Row, analysis: Analysis) -> Message {
     bad_clock,
     stations,
     groups: analysis.groups.map(group => named_group(grid, group, analysis)),
-    events: analysis.changes.map(change => change_event(grid, change)),
+    events: events(grid, analysis),
   })
 }
 
@@ -87,6 +99,28 @@ fn named_group(grid: Grid, group: Group, analysis: Analysis) -> NamedGroup {
   reference =
     analysis.differences[group.stations[0]].map(each => grid.stations[each.reference].name)
   NamedGroup { id: group.id, reference, stations: names(grid, group.stations) }
+}
+
+fn events(grid: Grid, analysis: Analysis) -> List<Event> {
+  var found = analysis.changes.map(change => change_event(grid, change))
+  if analysis.notice is some(notice) { found.push(notice_event(grid, notice)) }
+  found
+}
+
+fn notice_event(grid: Grid, notice: Notice) -> Event {
+  match notice {
+    :began(first, unseen) =>
+      :disturbance(Disturbance { first: names(grid, first), unseen: names(grid, unseen) })
+    :spread(arrivals) => {
+      began = arrivals[0].instant
+      delays = arrivals.map(arrival => Delay {
+        name: grid.stations[arrival.station].name,
+        after_ms: timeline.of(grid).duration_of(arrival.instant - began).ms(),
+      })
+
+      :spread(Spread { began, arrivals: delays })
+    }
+  }
 }
 
 fn change_event(grid: Grid, change: Change) -> Event {

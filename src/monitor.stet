@@ -1,6 +1,7 @@
 // Works out what each instant says about the grid.
 import ./aligner { Row }
 import ./differences { Difference, Gauge }
+import ./disturbance { Detector, Notice }
 import ./grid { Grid }
 import ./groups { Change, Group, Groups }
 import ./timeline { Timeline }
@@ -11,9 +12,16 @@ pub data Analysis {
   differences: List<Difference?>,  // for each station
   groups: List<Group>,
   changes: List<Change>,
+  notice: Notice?,
 }
 
-pub type Monitor { timeline: Timeline, tracks: List<Track>, gauges: List<Gauge>, groups: Groups }
+pub type Monitor {
+  timeline: Timeline,
+  tracks: List<Track>,
+  gauges: List<Gauge>,
+  groups: Groups,
+  detector: Detector,
+}
 
 pub fn Monitor.new(grid: Grid) -> Monitor {
   (line, count) = (timeline.of(grid), grid.stations.size)
@@ -22,6 +30,7 @@ pub fn Monitor.new(grid: Grid) -> Monitor {
     tracks: List.filled(count, Track()),
     gauges: List.filled(count, Gauge()),
     groups: Groups(line, count),
+    detector: Detector(line, count),
   }
 }
 
@@ -38,5 +47,6 @@ pub fn Monitor.observe(edit self, row: Row) -> Analysis {
     differences.push(@gauges[station].measure(station, reference, sights))
   }
 
-  Analysis { sights, differences, groups: @groups.visible(sights), changes }
+  notice = @detector.update(row.instant, sights)
+  Analysis { sights, differences, groups: @groups.visible(sights), changes, notice }
 }

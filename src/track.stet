@@ -23,7 +23,12 @@ pub fn Sight.sample(self) -> Sample? {
 
 // Where the angle should be by `instant`. It goes by the milder of the frequencies at the two ends,
 // since a fault can spike one reading enough to add a turn that never happened.
-fn Sample.expected_angle(self, instant: Instant, frequency: Millihertz, timeline: Timeline) -> Int {
+pub fn Sample.expected_angle(
+  self,
+  instant: Instant,
+  frequency: Millihertz,
+  timeline: Timeline,
+) -> Int {
   is_milder = timeline.deviation(frequency).abs() < timeline.deviation(@frequency).abs()
   milder = if is_milder { frequency } else { @frequency }
   @angle + timeline.angle_gained(milder, timeline.duration_of(instant - @instant))
