@@ -1,4 +1,5 @@
 import cli
+import clock
 import net
 import settings
 import tasks
@@ -8,10 +9,13 @@ import ./collector { Collector }
 import ./feed { Published }
 import ./grid { Grid }
 import ./readers
+import ./simulator { Percent, Scene, Simulator }
+import ./timeline
 
 // Aligns substations' voltage angle reports, and recognizes when a grid has split.
 type Command =
-  | serve(Serve)  // collect frames and serve readers
+  | serve(Serve)        // collect frames and serve readers
+  | simulate(Simulate)  // send frames as the grid's instruments would
 
 Command is cli.Cli
 
@@ -21,10 +25,21 @@ data Serve {
   readers: net.Address,  // where control room readers connect, over TCP
 }
 
+data Simulate {
+  grid: cli.File,            // the JSON file that lists the stations
+  to: settings.Peer,         // where the server takes frames
+  scene: Scene = :steady,    // what happens, from 4 seconds in
+  duration: Duration = 15s,  // how long to send for
+  loss: Percent = 0,         // the percentage of frames to drop
+}
+
+Simulate is cli.Cli { scene as "--scene" }
+
 // The exit code is 2 for a bad option or grid file, and 1 for any other failure.
 fn main() {
   match cli.read<Command>("concentrator") {
     :serve(options) => serve(options)
+    :simulate(options) => send_scene(options)
   }
 }
 
@@ -52,5 +67,21 @@ fn collect(socket: net.Socket, grid: Grid, aligner: Aligner) {
   if not tasks.is_canceled() {
     Log.line("the socket for frames failed")
     tasks.quit(1)
+  }
+}
+
+fn send_scene(options: Simulate) {
+  grid = settings.json_file<Grid>(options.grid.path())
+  line = timeline.of(grid)
+  :ok(socket) = Udp.connect(options.to.host, options.to.port) else {
+    Log.line("can't reach the address in --to")
+    tasks.quit(1)
+  }
+
+  (first, last) = (line.latest_by(Clock.now()) + 1, line.latest_by(Clock.now() + options.duration))
+  var simulator = Simulator(grid, options.scene, options.loss, first, Random.below(1 << 32))
+  while simulator.next <= last and clock.sleep_until(line.time_of(simulator.next)) is :woke {
+    // Like a real instrument, it goes on sending whether or not anything is listening.
+    for sent in simulator.step() { _ = Udp.write(socket, sent.encode()) }
   }
 }

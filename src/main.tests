@@ -153,6 +153,17 @@ test "readers see angle differences once the stations are grouped" {
   })
 }
 
+test "the simulator's split reaches a reader" {
+  with_server(() => {
+    first = coming_instant()
+    result =
+      run_command("simulate --grid grid.json --to 127.0.0.1:4713 --scene split --duration 7s")
+    expect result.exit_code == 0
+    snapshots = snapshots_in(listen("reader", "watch {first}\n", 100ms))
+    expect snapshots[60].groups.map(group => group.stations) == [["north"], ["south"]]
+  })
+}
+
 test "readers that watch while stations send all see the same instants, once and in order" {
   with_server(() => {
     first = coming_instant()
