@@ -70,9 +70,10 @@ fn Collector.share(edit self, publication: Publication) {
     }
   }
 
-  line = message.line()
+  (line, event_lines) = (message.line(), message.event_lines())
   shared_state.change(Published, (state, tx) => {
     state.snapshots.add(publication.first(), publication.last(), line)
+    for event_line in event_lines { state.events.push(event_line) }
     tx.wake_all(feed.changed)
   })
 }

@@ -6,6 +6,7 @@ import ./journal { Journal }
 import ./timeline { Instant }
 
 const snapshot_history = 20s
+const event_history = 1_000
 
 pub const changed = tasks.Notify.new()
 
@@ -13,9 +14,22 @@ pub shared port Published = SharedState<Feed>
 
 pub data Feed {
   snapshots: Journal,  // by instant
+  events: Journal = Journal(event_history, 0),
 }
 
-fn Feed.visit_tables(edit self, edit visitor: Visitor) { @snapshots.visit_tables(edit visitor) }
+pub type Stream = snapshots | events
+
+pub fn Feed.journal(self, stream: Stream) -> read Journal {
+  match stream {
+    :snapshots => @snapshots
+    :events => @events
+  }
+}
+
+fn Feed.visit_tables(edit self, edit visitor: Visitor) {
+  @snapshots.visit_tables(edit visitor)
+  @events.visit_tables(edit visitor)
+}
 
 pub fn new(grid: Grid, first: Instant) -> SharedState<Feed> {
   snapshots = Journal(timeline.of(grid).count_in(snapshot_history), first)

@@ -33,6 +33,8 @@ pub fn Journal.add(edit self, first: Int, last: Int, take line: Text) {
   }
 }
 
+pub fn Journal.push(edit self, take line: Text) { @add(@next, @next, line) }
+
 // Returns none unless an entry that's still kept begins at `position`.
 pub fn Journal.get(self, position: Int) -> Entry? { @entries.get(position) }
 

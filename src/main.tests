@@ -6,7 +6,7 @@ import server/scenarios {
   write_bytes,
 }
 import ./frame { Frame }
-import ./messages { Message, NamedGroup, Snapshot }
+import ./messages { Message, NamedGroup, Snapshot, TimedEvent }
 
 with scenarios
 
@@ -161,6 +161,20 @@ test "the simulator's split reaches a reader" {
     expect result.exit_code == 0
     snapshots = snapshots_in(listen("reader", "watch {first}\n", 100ms))
     expect snapshots[60].groups.map(group => group.stations) == [["north"], ["south"]]
+  })
+}
+
+test "a reader of events gets the earlier ones, and then each new one" {
+  with_server(() => {
+    _ = run_command("simulate --grid grid.json --to 127.0.0.1:4713 --scene trip --duration 8s")
+    lines = send("reader", "events\n").lines().map(line => line.cut_text(`"event":`).1 else "")
+    expect lines.size == 2 and lines[0] == `{"kind":"disturbance","first":["south"],"unseen":[]}}`
+    expect lines[1].ends_with(
+      `"arrivals":[{"name":"south","after_ms":0},{"name":"north","after_ms":300}]}}`
+    )
+    expect listen("reader", "", 1s) is [:event(TimedEvent { event: :out_of_sight(_), .. })]
+    move_clock(1h)
+    expect listen("reader", "", 1s) is [:gap(_)]
   })
 }
 

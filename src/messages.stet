@@ -12,7 +12,13 @@ import ./timeline { Instant }
 // Degrees and hertz are both kept in thousandths.
 pub type Thousandths = Decimal(3)
 
-pub type Message = grid(Grid) | snapshot(Snapshot) | gap(Gap) | heartbeat | error(Problem)
+pub type Message =
+  | grid(Grid)
+  | snapshot(Snapshot)
+  | gap(Gap)
+  | event(TimedEvent)
+  | heartbeat
+  | error(Problem)
 
 pub Message is Json { tag = :member("type") }
 
@@ -45,6 +51,8 @@ pub type Event =
 
 pub Event is Json { tag = :member("kind") }
 
+pub data TimedEvent { instant: Instant, time: Moment, event: Event }
+
 pub data Split { behind: List<Text>, ahead: List<Text> }
 
 pub data Rejoined { sides: List<List<Text>> }
@@ -62,6 +70,14 @@ pub data Gap { first: Instant, last: Instant, absent: List<Text> }
 pub data Problem { reason: Text }
 
 pub fn Message.line(self) -> Text { "{json.encode(self)}\n" }
+
+// What a published message adds to the stream of events. A gap is there too, since the grouping
+// starts again after one.
+pub fn Message.event_lines(self) -> List<Text> {
+  if self is :gap(_) { return [@line()] }
+  :snapshot(Snapshot { instant, time, events: found, .. }) = self else return []
+  found.map(event => Message.event(TimedEvent { instant, time, event }).line())
+}
 
 pub fn error(reason: Str) -> Message { :error(Problem { reason }) }
 

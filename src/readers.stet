@@ -3,7 +3,7 @@ import net
 import shared_state
 import tasks
 import server/listener
-import ./feed { Published }
+import ./feed { Published, Stream }
 import ./grid { Grid }
 import ./messages { Message }
 import ./timeline { Instant }
@@ -22,7 +22,7 @@ pub const options: listener.Options = listener.Options {
   limits: tasks.Limits { cpu: :per_slice(10s), memory: 1 << 20 },
 }
 
-type Command = grid | latest | watch(from: Instant?)
+type Command = grid | latest | watch(from: Instant?) | events
 
 fn parse_command(line: [u8]) -> Command? {
   match (try line.utf8()).words().list() {
@@ -30,6 +30,7 @@ fn parse_command(line: [u8]) -> Command? {
     ["latest"] => :latest
     ["watch"] => :watch(none)
     ["watch", from] => :watch(try from.to_int())
+    ["events"] => :events
     else => none
   }
 }
@@ -40,12 +41,12 @@ pub fn handle_connection(edit connection: listener.Connection, grid: Grid) {
     line = connection.read_line(max_line_size)
 
     // A bad line closes the connection, since the client may be speaking some other protocol.
-    command =
-      parse_command(line) else return connection.send(messages.error("unknown command").line())
+    command = parse_command(line) else return refuse(edit connection, "unknown command")
     match command {
       :grid => connection.send(Message.grid(copy grid).line())
       :latest => connection.send(latest_line())
       :watch(from) => return watch(edit connection, from)
+      :events => return follow(edit connection, :events, oldest(:events))
     }
   }
 }
@@ -56,31 +57,29 @@ fn latest_line() -> Text {
 }
 
 fn watch(edit connection: listener.Connection, from: Instant?) {
-  next = shared_state.read(Published, state => state.snapshots.next)
-  start = from else next
-  if start > next {
-    return connection.send(messages.error("the next instant is {next}").line())
+  coming = next(:snapshots)
+  start = from else coming
+  if start > coming {
+    return refuse(edit connection, "the next instant is {coming}")
   }
 
-  follow(edit connection, start)
+  follow(edit connection, :snapshots, start)
 }
 
 // Sends every line from `start` on. If one is no longer kept, the stream ends rather than skip it.
-fn follow(edit connection: listener.Connection, start: Int) {
+fn follow(edit connection: listener.Connection, stream: Stream, start: Int) {
   var position = start, last_sent = Clock.monotonic()
   loop {
     connection.flush()
     connection.mark_idle()
     if listener.is_draining() { fail listener.EndReason.draining }
-    _ = connection.wait_for(feed.changed, shutdown_poll_interval, () => has_reached(position))
-    if has_reached(position) {
-      entry = shared_state.read(Published, state => state.snapshots.get(position)) else {
-        oldest = shared_state.read(Published, state => state.snapshots.oldest)
-        return connection.send(
-          messages.error("{position} isn't kept, and the oldest is {oldest}").line()
+    _ = connection.wait_for(feed.changed, shutdown_poll_interval, () => position < next(stream))
+    if position < next(stream) {
+      entry = shared_state.read(Published, state => state.journal(stream).get(position))
+        else return refuse(
+          edit connection,
+          "{position} isn't kept, and the oldest is {oldest(stream)}",
         )
-      }
-
       connection.send(entry.line)
       position = entry.next
       last_sent = Clock.monotonic()
@@ -91,8 +90,16 @@ fn follow(edit connection: listener.Connection, start: Int) {
   }
 }
 
-fn has_reached(position: Int) -> Bool {
-  shared_state.read(Published, state => position < state.snapshots.next)
+fn oldest(stream: Stream) -> Int {
+  shared_state.read(Published, state => state.journal(stream).oldest)
+}
+
+fn next(stream: Stream) -> Int {
+  shared_state.read(Published, state => state.journal(stream).next)
+}
+
+fn refuse(edit connection: listener.Connection, reason: Str) {
+  connection.send(messages.error(reason).line())
 }
 
 pub fn send_goodbye(socket: net.Conn, reason: listener.EndReason) {
