@@ -6,6 +6,7 @@ import ./aligner { Aligner, Publication }
 import ./feed { Published }
 import ./frame
 import ./grid { Grid }
+import ./intake { Intake }
 import ./messages
 import ./monitor { Monitor }
 
@@ -14,6 +15,9 @@ const poll_interval = 10ms
 
 // This is more than the socket's buffer holds, but keeps a flood from putting off publication.
 const max_batch = 8_192
+
+// Anything up to an Ethernet payload is read, so that it can be counted as damaged.
+const max_datagram_size = 1_500
 
 pub type Collector {
   grid: Grid,
@@ -32,7 +36,10 @@ pub fn Collector.new(grid: Grid, take aligner: Aligner) -> Collector {
 pub fn Collector.run(edit self, socket: net.Socket) {
   while tasks.yield_now() {
     var bytes = List<u8>()
-    match tasks.limit_waits(poll_interval, () => Udp.receive(socket, edit bytes, frame.size)) {
+    match tasks.limit_waits(
+      poll_interval,
+      () => Udp.receive(socket, edit bytes, max_datagram_size),
+    ) {
       :ok(_, _) => @take_datagram(bytes)
       :timed_out | :refused => {}
       :closed | :canceled | :malformed => return
@@ -49,16 +56,16 @@ pub fn Collector.run(edit self, socket: net.Socket) {
 fn Collector.take_waiting_datagrams(edit self, socket: net.Socket) {
   var bytes = List<u8>()
   for _ in 0..max_batch {
-    if Udp.receive_now(socket, edit bytes, frame.size) is not :ok(_, _) { return }
+    if Udp.receive_now(socket, edit bytes, max_datagram_size) is not :ok(_, _) { return }
     @take_datagram(bytes)
     bytes.clear()
   }
 }
 
 fn Collector.take_datagram(edit self, bytes: [u8]) {
-  received = frame.decode(bytes) else return
-  station = @positions.get(received.station_id) else return
-  _ = @aligner.offer(station, received, Clock.now())
+  received = frame.decode(bytes) else return Intake.count_damaged()
+  station = @positions.get(received.station_id) else return Intake.count_unknown()
+  Intake.count_frame(station, @aligner.offer(station, received, Clock.now()))
 }
 
 fn Collector.share(edit self, publication: Publication) {

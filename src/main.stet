@@ -8,6 +8,7 @@ import ./aligner { Aligner }
 import ./collector { Collector }
 import ./feed { Published }
 import ./grid { Grid }
+import ./intake { Intake, Tally }
 import ./readers
 import ./simulator { Percent, Scene, Simulator }
 import ./timeline
@@ -47,7 +48,7 @@ fn serve(options: Serve) {
   grid = settings.json_file<Grid>(options.grid.path())
   socket = net.listen_udp(options.frames.host, options.frames.port)
   aligner = Aligner(grid, Clock.now())
-  with Published = feed.new(grid, aligner.next) {
+  with Published = feed.new(grid, aligner.next), Intake = Tally(grid) {
     has_listened = listener.serve(
       options.readers.host,
       options.readers.port,

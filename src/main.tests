@@ -178,6 +178,21 @@ test "a reader of events gets the earlier ones, and then each new one" {
   })
 }
 
+test "the status says what became of each datagram" {
+  with_server(() => {
+    instant = coming_instant()
+    for offset in [0, 0, 1, -50, -60, -70] { send_frame(north, instant + offset, 0) }
+    send_frame(south, instant + 50, 0)
+    for id in [98, 99] { send_frame(u16(id), instant, 0) }
+    send_datagram("stranger", "x".repeat(100))
+    expect send("reader", "status\n")
+      == `{"type":"status","damaged":1,"unknown_station":2,"stations":[`
+        + `{"name":"north","accepted":2,"duplicate":1,"late":3,"early":0},`
+        + `{"name":"south","accepted":0,"duplicate":0,"late":0,"early":1}]}`
+        + "\n"
+  })
+}
+
 test "readers that watch while stations send all see the same instants, once and in order" {
   with_server(() => {
     first = coming_instant()

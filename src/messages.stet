@@ -5,6 +5,7 @@ import ./angle
 import ./disturbance { Notice }
 import ./grid { Grid }
 import ./groups { Change, Group, GroupId }
+import ./intake { Tally }
 import ./monitor { Analysis }
 import ./report
 import ./timeline { Instant }
@@ -17,6 +18,7 @@ pub type Message =
   | snapshot(Snapshot)
   | gap(Gap)
   | event(TimedEvent)
+  | status(Tally)
   | heartbeat
   | error(Problem)
 

@@ -5,6 +5,7 @@ import tasks
 import server/listener
 import ./feed { Published, Stream }
 import ./grid { Grid }
+import ./intake { Intake }
 import ./messages { Message }
 import ./timeline { Instant }
 
@@ -22,11 +23,12 @@ pub const options: listener.Options = listener.Options {
   limits: tasks.Limits { cpu: :per_slice(10s), memory: 1 << 20 },
 }
 
-type Command = grid | latest | watch(from: Instant?) | events
+type Command = grid | status | latest | watch(from: Instant?) | events
 
 fn parse_command(line: [u8]) -> Command? {
   match (try line.utf8()).words().list() {
     ["grid"] => :grid
+    ["status"] => :status
     ["latest"] => :latest
     ["watch"] => :watch(none)
     ["watch", from] => :watch(try from.to_int())
@@ -44,6 +46,7 @@ pub fn handle_connection(edit connection: listener.Connection, grid: Grid) {
     command = parse_command(line) else return refuse(edit connection, "unknown command")
     match command {
       :grid => connection.send(Message.grid(copy grid).line())
+      :status => connection.send(Message.status(Intake.current()).line())
       :latest => connection.send(latest_line())
       :watch(from) => return watch(edit connection, from)
       :events => return follow(edit connection, :events, oldest(:events))
