@@ -1,7 +1,7 @@
 // Notices disturbances, and the order in which they reach the stations.
 import ./angle { degree }
 import ./timeline { Instant, Timeline }
-import ./track { Sample, Sight }
+import ./track { Sample, Sight, are_seen }
 
 // A station is upset when its frequency is this many millihertz from its recent average…
 const frequency_threshold = 25
@@ -60,6 +60,8 @@ pub fn Detector.new(timeline: Timeline, station_count: Size) -> Detector {
 
 // Call this at every instant, with a sight for each station.
 pub fn Detector.update(edit self, instant: Instant, sights: [Sight]) -> Notice? {
+  claim if result is some(:began(first, _)) { are_seen(first, sights) }
+
   var onsets = List<Size>(), unseen = List<Size>()
   for station, sight in sights {
     if sight is not :seen(_) or @sensors[station]?.last.instant != instant - 1 {

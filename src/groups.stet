@@ -5,7 +5,7 @@
 // together have the same drift, at any frequency, and a part that breaks away drifts without limit.
 import ./angle { degree }
 import ./timeline { Timeline }
-import ./track { Sight }
+import ./track { Sight, are_seen }
 import ./window { Window }
 
 // A group splits when its members have slipped further than this against each other. The swing
@@ -29,6 +29,23 @@ pub type Change =
   | rejoined(older: List<Size>, newer: List<Size>)
   | out_of_sight(group: GroupId)  // Its last station was lost, which isn't to say that it rejoined.
 
+// A split has stations on both sides, and all of them were seen at its instant.
+pub spec fn is_witnessed(change: Change, sights: [Sight]) -> Bool {
+  if change is :split(behind, ahead) {
+    behind.size > 0 and ahead.size > 0 and are_seen(behind, sights) and are_seen(ahead, sights)
+  } else {
+    true
+  }
+}
+
+pub spec fn are_disjoint(groups: [Group]) -> Bool {
+  every at in 0..groups.size {
+    every earlier in 0..at {
+      every station in groups[at].stations { not groups[earlier].stations.has(station) }
+    }
+  }
+}
+
 data Place {
   group: GroupId,
   anchor: Int,
@@ -47,6 +64,8 @@ pub fn Groups.new(timeline: Timeline, station_count: Size) -> Groups {
 
 // Call this at every instant, with a sight for each station.
 pub fn Groups.update(edit self, sights: [Sight]) -> List<Change> {
+  claim every change in result { is_witnessed(change, sights) }
+
   var changes = @forget_lost(sights)
   for group in @visible(sights) {
     if @split_if_torn(group, sights) is some(change) { changes.push(change) }
@@ -64,6 +83,9 @@ pub fn Groups.update(edit self, sights: [Sight]) -> List<Change> {
 
 // The groups as this instant shows them, with only the stations that were seen.
 pub fn Groups.visible(self, sights: [Sight]) -> List<Group> {
+  claim every group in result { group.stations.size > 0 and are_seen(group.stations, sights) }
+  claim are_disjoint(result)
+
   @gather(station => sights[station] is :seen(_))
 }
 
@@ -106,6 +128,8 @@ fn Groups.drift(self, station: Size, sights: [Sight]) -> Int {
 }
 
 fn Groups.forget_lost(edit self, sights: [Sight]) -> List<Change> {
+  claim every change in result { change is :out_of_sight(_) }
+
   var changes = List<Change>()
   for station, sight in sights {
     if sight is not :lost { continue }
@@ -117,20 +141,53 @@ fn Groups.forget_lost(edit self, sights: [Sight]) -> List<Change> {
 }
 
 fn Groups.split_if_torn(edit self, group: Group, sights: [Sight]) -> Change? {
-  members = group.stations.map(station => Member { station, drift: @drift(station, sights) })
-  drifts = members.map(member => member.drift).sorted()
-  is_stretched = drifts[drifts.size - 1] - drifts[0] > split_angle
-  is_confirmed = @count_strain(group, is_stretched) > @timeline.count_in(confirmation)
-  if not (is_stretched and is_confirmed) {
-    @forgive(members, drifts[drifts.size / 2])
-    return none
+  proved require are_seen(group.stations, sights)
+  claim if result is some(change) { is_witnessed(change, sights) }
+
+  // Two of its stations have really slipped further than the split angle.
+  claim if result is not none {
+    any slow in group.stations {
+      any fast in group.stations {
+        (old self).drift(fast, sights) - (old self).drift(slow, sights) > split_angle
+      }
+    }
   }
 
+  members = group.stations.map(station => Member { station, drift: @drift(station, sights) })
+  sides = tear(members)
+  strain = @count_strain(group, is_stretched: sides is not none)
+  if sides is some((behind, ahead)) and strain > @timeline.count_in(confirmation) {
+    @divide(group, if behind.has(group.stations[0]) { ahead } else { behind })
+    return :split(behind, ahead)
+  }
+
+  @forgive(members)
+  none
+}
+
+// If the members are stretched too far, returns the stations behind and ahead of their widest gap.
+fn tear(members: [Member]) -> (List<Size>, List<Size>)? {
+  require members.size > 0
+  claim (result is none) == every slow in members {
+    every fast in members { fast.drift - slow.drift <= split_angle }
+  }
+
+  claim if result is some((behind, ahead)) {
+    behind.size > 0 and ahead.size > 0 and are_among(behind, members) and are_among(ahead, members)
+  }
+
+  drifts = members.map(member => member.drift).sorted()
+  if drifts[drifts.size - 1] - drifts[0] <= split_angle { return none }
   boundary = start_of_widest_gap(drifts)
-  behind = group.stations.filter(station => @drift(station, sights) <= boundary)
-  ahead = group.stations.filter(station => @drift(station, sights) > boundary)
-  @divide(group, if behind.has(group.stations[0]) { ahead } else { behind })
-  :split(behind, ahead)
+  behind = members.filter(member => member.drift <= boundary)
+  ahead = members.filter(member => member.drift > boundary)
+  (behind.map(member => member.station), ahead.map(member => member.station))
+}
+
+spec fn are_among(stations: [Size], members: [Member]) -> Bool {
+  every station in stations {
+    any member in members { member.station == station }
+  }
 }
 
 // Returns the highest strain among the group's stations.
@@ -146,7 +203,8 @@ fn Groups.count_strain(edit self, group: Group, is_stretched: Bool) -> Int {
 }
 
 // Eases each member's drift toward the median, so that slow changes never add up to a split.
-fn Groups.forgive(edit self, members: [Member], median: Int) {
+fn Groups.forgive(edit self, members: [Member]) {
+  median = members.map(member => member.drift).sorted()[members.size / 2]
   allowance = ordinary_pace / @timeline.rate
   for member in members {
     @place(member.station).anchor += (member.drift - median).clamp(-allowance, allowance)
@@ -154,6 +212,9 @@ fn Groups.forgive(edit self, members: [Member], median: Int) {
 }
 
 fn start_of_widest_gap(sorted: [Int]) -> Int {
+  proved require sorted.size > 1 and sorted.is_sorted() and sorted[0] < sorted[sorted.size - 1]
+  claim sorted[0] <= result < sorted[sorted.size - 1]
+
   var widest = 0
   for at in 1..sorted.size - 1 {
     if sorted[at + 1] - sorted[at] > sorted[widest + 1] - sorted[widest] { widest = at }
@@ -205,6 +266,8 @@ fn Groups.place_beside_closest(self, station: Size) -> Place? {
 }
 
 fn Groups.rejoin_steady_groups(edit self) -> List<Change> {
+  claim every change in result { change is :rejoined(_, _) }
+
   var changes = List<Change>(), hosts = List<Size>()
   for group in @gather(_ => true).sorted_by(group => group.id) {
     // The member that was seen most often speaks for the group.

@@ -3,7 +3,7 @@ import ./aligner { Row }
 import ./differences { Difference, Gauge }
 import ./disturbance { Detector, Notice }
 import ./grid { Grid }
-import ./groups { Change, Group, Groups }
+import ./groups { Change, Group, Groups, are_disjoint }
 import ./timeline { Timeline }
 import ./track { Sight, Track }
 
@@ -34,8 +34,27 @@ pub fn Monitor.new(grid: Grid) -> Monitor {
   }
 }
 
+spec fn are_good(stations: [Size], row: Row) -> Bool {
+  every station in stations {
+    station < row.reports.size and row.reports[station] is :good(_)
+  }
+}
+
 // Call this for consecutive instants. After a gap, start again with a new monitor.
 pub fn Monitor.observe(edit self, row: Row) -> Analysis {
+  // Only a station with a good clock at this very instant is ever shown in a group, on a side of a
+  // split, or as the first to be disturbed.
+  claim every group in result.groups { group.stations.size > 0 and are_good(group.stations, row) }
+  claim every change in result.changes {
+    if change is :split(behind, ahead) {
+      behind.size > 0 and ahead.size > 0 and are_good(behind, row) and are_good(ahead, row)
+    }
+  }
+
+  claim if result.notice is some(:began(first, _)) { are_good(first, row) }
+
+  claim are_disjoint(result.groups)
+
   var sights = List<Sight>()
   for station, report in row.reports {
     sights.push(@tracks[station].follow(row.instant, report, @timeline))

@@ -21,6 +21,10 @@ pub fn Sight.sample(self) -> Sample? {
   if self is :seen(sample) { sample } else { none }
 }
 
+pub spec fn are_seen(stations: [Size], sights: [Sight]) -> Bool {
+  every station in stations { station < sights.size and sights[station] is :seen(_) }
+}
+
 // Where the angle should be by `instant`. It goes by the milder of the frequencies at the two ends,
 // since a fault can spike one reading enough to add a turn that never happened.
 pub fn Sample.expected_angle(
