@@ -66,7 +66,7 @@ spec fn Aligner.held(self, instant: Instant, station: Int) -> Report {
 fn Aligner.instant_for(self, frame: Frame, now: Moment) -> Instant {
   claim if not frame.has_bad_clock { result == @timeline.nearest_to(frame.time) }
 
-  is_near = now - @wait <= frame.time <= now + @wait
+  is_near = now - @wait <= frame.time <= now + min(@wait, max_lead / 2)
   @timeline.nearest_to(if frame.has_bad_clock and not is_near { now } else { frame.time })
 }
 

@@ -96,3 +96,8 @@ test "instants come once and in order, with just what was accepted" (steps: List
     expect accepted.all((key, _) => key.0 >= next)
   }
 }
+
+test "a bad clock's frame is never refused as early, however long the wait" (ahead: u16) {
+  var aligner = Aligner { ..new_aligner(), wait: 2s }
+  expect aligner.offer(0, frame_at(160 + Int(ahead), has_bad_clock: true), at(160)) == :accepted
+}
