@@ -1,0 +1,93 @@
+#!/usr/bin/env python3
+"""Runs the built server with the largest grid at the highest rate, over real sockets.
+
+The simulator acts out a split while several readers watch, one never reads, and junk arrives.
+"""
+import json
+import os
+import socket
+import subprocess
+import threading
+
+PROGRAM = os.environ["PROGRAM"]
+READERS = ("127.0.0.1", int(os.environ["PORT"]))
+FRAMES = ("127.0.0.1", READERS[1] + 1)
+NAMES = [f"station-{number:024}" for number in range(256)]
+RATE = 120
+SECONDS = 8
+
+
+def address(pair):
+    return f"{pair[0]}:{pair[1]}"
+
+
+def ask(command):
+    connection = socket.create_connection(READERS, timeout=60)
+    connection.sendall(f"{command}\n".encode())
+    return connection.makefile("rb")
+
+
+def read_until(stream, lines, last_words):
+    for line in stream:
+        lines.append(line)
+        if last_words in line:
+            return
+
+
+def run_scene():
+    """Returns the lines that each watcher got, and the final status."""
+    stalled = ask("watch")
+    first = json.loads(stalled.readline())["instant"]
+
+    # The instruments' silence at the end puts the groups out of sight.
+    streams = [[] for _ in range(4)]
+    watchers = [
+        threading.Thread(target=read_until, args=(ask(f"watch {first}"), lines, b"out_of_sight"), daemon=True)
+        for lines in streams
+    ]
+    for watcher in watchers:
+        watcher.start()
+
+    junk = socket.socket(socket.AF_INET, socket.SOCK_DGRAM)
+    for size in [0, 1, 25, 26, 27, 1500, 65000]:
+        junk.sendto(os.urandom(size), FRAMES)
+
+    scene = ["--to", address(FRAMES), "--scene", "split", "--duration", f"{SECONDS}s"]
+    subprocess.run([PROGRAM, "simulate", "--grid", "grid.json", *scene], check=True, timeout=60)
+    for watcher in watchers:
+        watcher.join(60)
+        assert not watcher.is_alive(), "the groups never went out of sight"
+    return streams, json.loads(ask("status").readline())
+
+
+def check(streams, status):
+    assert all(lines == streams[0] for lines in streams), "readers saw different things"
+    snapshots = [json.loads(line) for line in streams[0]]
+    reports = 0
+    for offset, snapshot in enumerate(snapshots):
+        assert snapshot["instant"] == snapshots[0]["instant"] + offset
+        present = [station["name"] for station in snapshot["stations"]]
+        assert sorted(present + snapshot["absent"]) == NAMES
+        reports += len(present)
+
+    assert reports == sum(station["accepted"] for station in status["stations"])
+    assert status["damaged"] == 6  # The largest is dropped unread.
+
+    [split] = [event for each in snapshots for event in each["events"] if event["kind"] == "split"]
+    assert set(split["behind"]) <= set(NAMES[:128]) and set(split["ahead"]) <= set(NAMES[128:])
+    print(f"{reports} of {len(NAMES) * RATE * SECONDS} frames were published")
+
+
+with open("grid.json", "w") as file:
+    stations = [{"id": 65535 - at, "name": name} for at, name in enumerate(NAMES)]
+    json.dump({"nominal_hz": 60, "reports_per_second": RATE, "wait_ms": 2000, "stations": stations}, file)
+
+ports = ["--frames", address(FRAMES), "--readers", address(READERS)]
+server = subprocess.Popen([PROGRAM, "serve", "--grid", "grid.json", *ports], stdout=subprocess.PIPE)
+try:
+    assert server.stdout.readline().startswith(b"readers on")
+    check(*run_scene())
+    server.terminate()
+    assert server.wait(10) == 0
+finally:
+    server.kill()
