@@ -20,6 +20,7 @@ const shutdown_poll_interval = 500ms
 pub const options: listener.Options = listener.Options {
   shutdown_timeout: 4s,
   files_per_connection: 0,
+  memory_per_connection: 128 << 10,  // The largest snapshot is about half of this.
   limits: tasks.Limits { cpu: :per_slice(10s), memory: 1 << 20 },
 }
 
