@@ -64,6 +64,10 @@ pub fn Track.new() -> Track { Track {} }
 // Call this at every instant.
 pub fn Track.follow(edit self, instant: Instant, report: Report, timeline: Timeline) -> Sight {
   claim (result is :seen(_)) == (report is :good(_))
+  claim if report is :good(reading) and result is :seen(sample) {
+    (sample.angle - reading.angle) % turn == 0
+  }
+
   claim if report is :good(reading) and old @last is some(last) {
     result == :seen(last.advance(instant, reading, timeline))
   }
