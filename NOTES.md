@@ -12,3 +12,23 @@
 4. A station that reports a bad clock is never evidence that the grid has split, or of where a disturbance began.
 5. A split is announced only when stations have really slipped apart, and a station is never in two groups.
 6. A damaged datagram or a slow reader can't stop the collector, or change what others see.
+
+## Other rules that a user would notice
+- An instant is published as soon as it has come, all earlier ones are out and every station has reported. Otherwise it's published within about 10 ms of the end of its wait, even if nobody reported.
+- A frame belongs to the nearest instant, and its angle is carried there at its own frequency.
+- A frame is late if its instant has been published, and early if that's over a second ahead of the server's clock. Both are counted and dropped.
+- A station's first frame for an instant stands, unless another reports a bad clock before that instant is published.
+- A bad clock's numbers aren't shown. If its timestamp isn't near the present, its frame goes to the instant at which it arrived.
+- A frame with a number out of range or an unknown flag counts as damaged. A datagram of over 1,500 bytes is dropped uncounted.
+- Frames that overflow the socket's buffer are lost uncounted, and their stations are absent. At full size, that takes a stall of about a tenth of a second.
+- After half a second without a good report, a station leaves its group, and its `unwrapped` angle starts again from the angle that it reports.
+- A station that's new, back from such a silence, or unseen at the instant of a split is in no group for up to three seconds. It then joins the station that it has kept closest pace with.
+- Stations are taken to be connected until they're seen to slip. So a split that began before the server could see it is announced after a further 90°, and one slower than about 4 to 8 mHz is never announced.
+- A snapshot's groups have only the stations with a good report at that instant, so an island of one drops out when its frame is lost. Events don't flicker that way.
+- In a split, the side with the first station in the grid file keeps the group's id. In a rejoining, the older id is kept.
+- A group's reference is its first member in the grid file. While that one has no good report, the group has no `reference` or `difference`, until it leaves the group and the next takes over.
+- A difference begins as the short way around, and may then grow past 180°.
+- After a `gap`, grouping starts again, with ids from 1. A gap is sent to readers of `events` too.
+- If the server's clock is set back, nothing is published until it has caught up. After a large correction, restart the server.
+- Instants that are still waiting at a shutdown aren't published.
+- An unknown command or a line of over 64 bytes closes the connection, and so does a minute of silence outside `watch` and `events`.

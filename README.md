@@ -1,2 +1,80 @@
 # Grid Phase Concentrator
-Aligns voltage angle reports from substations into common instants, and recognizes when parts of a grid have stopped turning together. It's being built: see SPEC.md and NOTES.md.
+Collects voltage angle reports from substations over UDP, aligns them into common instants, and recognizes when parts of the grid have stopped turning together. Control room readers connect over TCP, and see angle differences, the groups after a split, and where a disturbance appeared first.
+
+## Try it
+Build it with `stet build`. Then, in bash, start the server and the simulated instruments, and read the events:
+
+    tmp/main serve --grid grid.json --frames 127.0.0.1:4713 --readers 127.0.0.1:4714 &
+    sleep 1
+    tmp/main simulate --grid grid.json --to 127.0.0.1:4713 --scene split &
+    exec 3<>/dev/tcp/127.0.0.1/4714; echo events >&3; timeout 15 cat <&3
+    kill %1
+
+Half of the stations break away after four seconds, and later rejoin. The other scenes are `steady`, `trip` (a generator is lost) and `bad-clock`, and `--loss 5` drops 5% of the frames.
+
+[grid.json](grid.json) gives `nominal_hz` (50 or 60), `reports_per_second` (10 to 120), `wait_ms` (10 to 2000, how long an instant waits for missing stations) and up to 256 `stations`. The server needs a well-set clock. It saves nothing and has no sign-in, so keep both ports on a private network.
+
+## Frames
+A datagram holds one frame of 26 bytes. Numbers are big-endian.
+
+| Offset | Size | Field |
+|-|-|-|
+| 0 | 3 | `GPC` |
+| 3 | 1 | 1 if the station's clock is bad, and otherwise 0 |
+| 4 | 2 | The station's id |
+| 6 | 8 | The time, in microseconds since 1970 UTC, before the year 10000 |
+| 14 | 4 | The frequency in millihertz, from 40000 to 70000 |
+| 18 | 4 | The angle in thousandths of a degree, signed, from -180000 to 179999 |
+| 22 | 4 | The CRC-32 (as in zlib) of the bytes before it |
+
+The angle is measured against a wave at the nominal frequency that's locked to UTC.
+
+## Readers
+Send a command on a line. Each message that comes back is a line of JSON with a `type`.
+
+| Command | Reply |
+|-|-|
+| `latest` | The newest instant |
+| `watch` | Every instant from now on |
+| `watch N` | Every instant from number N on. The last 20 seconds are kept |
+| `events` | The last 1,000 events, and then each new one, with its instant and time |
+| `status` | Counts of accepted, duplicate, late and early frames for each station, and of damaged frames and unknown ids |
+| `grid` | The grid file's settings |
+
+`watch` and `events` go on until the connection closes, with a `heartbeat` after five quiet seconds. A reader that falls behind what's kept gets an `error` and is disconnected.
+
+An instant is a `snapshot`, shown here on several lines. Instant N is N / `reports_per_second` seconds after 1970 began. Angles are in degrees.
+
+    {"type":"snapshot","instant":89966829616,"time":"2027-01-07T15:43:12.320Z",
+     "absent":["coldwater","eastgate"],"bad_clock":["fernhill"],
+     "stations":[{"name":"ashford","frequency":50.098,"angle":32.462,"unwrapped":392.462,"difference":0.000},
+                 {"name":"birchley","frequency":50.098,"angle":22.475,"unwrapped":382.475,"difference":-9.987},
+                 {"name":"dunmore","frequency":50.500,"angle":-43.601,"unwrapped":676.399,"difference":0.000}],
+     "groups":[{"id":1,"reference":"ashford","stations":["ashford","birchley"]},
+               {"id":2,"reference":"dunmore","stations":["dunmore"]}],
+     "events":[]}
+
+`unwrapped` counts whole turns, and `difference` is from the group's `reference`. More than one group means that the grid is split. If the server falls over ten seconds behind, as when its clock is set forward, a `gap` with `first` and `last` stands for a run of instants at which every station was absent.
+
+| An event's `kind` | When | It has |
+|-|-|-|
+| `split` | Stations of a group have slipped over 90° against each other for over 100 ms. Movement of 1.5° a second is forgiven | The stations `behind` and `ahead` |
+| `rejoined` | Two groups have moved at most 1.5° a second against each other. This is judged every two seconds | Both `sides` |
+| `out_of_sight` | A group's last station has had no good report for half a second | The `group` |
+| `disturbance` | A station that was calm for two seconds has a frequency 25 mHz from its recent average, or a jolt of 2° | The stations that were `first`, and the `unseen` ones that might have been |
+| `spread` | The disturbance has reached no new station for two seconds | The instant it `began`, and the `arrivals` in order |
+
+## What's proved
+- **Once and in order.** In one run, each instant or gap that's released begins just where the last one ended. None is released before its time, and once its wait is over, no silent station can hold it back.
+- **Absent stations.** A released instant holds just the reports that were accepted for it, and the absent list has exactly the stations without one. No station is called absent before the wait is over.
+- **Wraparound.** An unwrapped angle is always the aligned report's angle plus whole turns. Within 2 Hz of nominal, a move of up to 90° between consecutive instants is followed exactly, wherever it crosses the seam.
+- **Bad clocks.** A frame that reports a bad clock is followed exactly as silence is. Only a station with a good report at that very instant is shown in a group, on a side of a split, or as first to be disturbed.
+- **Splits.** No station is shown in two groups. A split is announced only if two stations of one group, both with good reports at that instant, are over 90° apart in the slip that's kept for them.
+- **Damaged datagrams.** No bytes can make the frame decoder panic.
+
+## What's only tested
+- Choosing a frame's nearest instant and carrying its angle there, and counting turns across lost frames or far from nominal.
+- Keeping each station's slip, and so that real splits are found, with the right sides, and that swings and load changes aren't. That a second group only ever comes from a split.
+- Rejoining, angle differences, and where and when a disturbance is noticed.
+- The checksum, the sockets, the JSON, delivery to readers, and restarts. That instants enter the readers' history in order is also checked on every call.
+- Full size. test/full_size.py runs 256 stations at 120 reports a second, which took about a fifth of one core and 100 to 140 MB when measured by hand.
