@@ -1,7 +1,8 @@
+import math { pi }
 import random
 import ./angle { Angle }
 import ./frame { Millihertz }
-import ./grid { Station }
+import ./grid { Rate, Station }
 import ./report { Reading, Report }
 
 fn new_monitor() -> Monitor {
@@ -77,4 +78,157 @@ fn turned_row(instant: Int, readings: [Reading?], rotation: Angle) -> Row {
   })
 
   Row { instant, reports }
+}
+
+// Six stations, whose angles follow their frequencies whether or not they're reported.
+type Field {
+  monitor: Monitor,
+  rate: Rate,
+  instant: Int = 0,
+  angles: [Int; 6] = [170_000, 160_000, 150_000, -20_000, -30_000, -40_000],
+}
+
+// What a station does at one instant. Its deviation from 50 Hz is in millihertz.
+data Conduct { deviation: Int, is_silent: Bool = false, has_bad_clock: Bool = false }
+
+fn Field.new(rate: Rate) -> Field {
+  stations = List.filled_by(6, at => Station { id: u16(at), name: "s{at}" })
+  grid = Grid { nominal_hz: 50, reports_per_second: rate, wait_ms: 100, stations }
+  Field { monitor: Monitor(grid), rate }
+}
+
+fn Field.step(edit self, conduct_of: fn(Size) -> Conduct) -> Analysis {
+  var reports = List<Report>()
+  for station, edit actual in @angles {
+    conduct = conduct_of(station)
+    actual += conduct.deviation * 360 / @rate
+    reading = Reading { frequency: 50_000 + conduct.deviation, angle: angle.wrap(actual) }
+    reports.push(
+      if conduct.is_silent {
+        :absent
+      } else if conduct.has_bad_clock {
+        :bad_clock
+      } else {
+        :good(reading)
+      }
+    )
+  }
+
+  @instant += 1
+  @monitor.observe(Row { instant: @instant, reports })
+}
+
+// The groups that were shown at each instant from the first frame on, and all of the changes.
+type Story { shown: List<List<Group>> = [], changes: List<Change> = [] }
+
+// `conduct_at` is given a station and the time since the first frame. The server has been up for
+// various times by then, so that its two-second judgments fall at various points of the story.
+fn play(length: Duration, conduct_at: fn(Size, Duration) -> Conduct) -> Story {
+  var field = Field(50), story = Story {}
+  for _ in 0..each(0, 30, 51, 85) {
+    _ = field.step(_ => Conduct { deviation: 0, is_silent: true })
+  }
+
+  for at in 0..=length.ms() / 20 {
+    analysis = field.step(station => conduct_at(station, 20ms * at))
+    story.shown.push(analysis.groups)
+    story.changes += analysis.changes
+  }
+
+  story
+}
+
+fn Story.during(self, from: Duration, to: Duration) -> [List<Group>] {
+  @shown[from.ms() / 20..to.ms() / 20]
+}
+
+fn Story.expect_groups(self, from: Duration, to: Duration, expected: [(Int, List<Size>)]) {
+  for groups in @during(from, to) {
+    expect groups.map(group => (group.id, group.stations)) == expected
+  }
+}
+
+const west: List<Size> = [0, 1, 2]
+const east: List<Size> = [3, 4, 5]
+const dunmore = 3
+const fernhill = 5
+
+// East breaks away at 5 s, and goes on slipping at 7° a second.
+fn breakaway(station: Size, time: Duration) -> Int {
+  if west.has(station) or time < 5s { 0 } else if time < 7s { 500 } else { 20 }
+}
+
+// 20 mHz either way, once in two seconds.
+fn swing(time: Duration) -> Int {
+  (20.0 * (time.float_seconds() * pi).sin()).round().to_int() else panic("it's small")
+}
+
+test "either side of a split comes back as itself after its link drops" {
+  (id, side) = each((1, west), (2, east))
+  story = play(35s, (station, time) => Conduct {
+    deviation: breakaway(station, time),
+    is_silent: side.has(station) and 10s <= time < 10.7s,
+  })
+
+  story.expect_groups(13.7s, 35s, [(1, west), (2, east)])
+  expect story.changes == [:split(west, east), :out_of_sight(id)]
+}
+
+test "an island comes back as itself after its clock was bad" {
+  story = play(20s, (station, time) => Conduct {
+    deviation: if station == fernhill and time >= 5s { 300 } else { 0 },
+    has_bad_clock: station == fernhill and 10s <= time < 11s,
+  })
+
+  story.expect_groups(10s, 11s, [(1, [0, 1, 2, 3, 4])])
+  story.expect_groups(14s, 20s, [(1, [0, 1, 2, 3, 4]), (2, [fernhill])])
+  expect story.changes == [:split([0, 1, 2, 3, 4], [fernhill]), :out_of_sight(2)]
+}
+
+test "an island that was reconnected while it was silent is announced as rejoined" {
+  (id, side) = each((1, west), (2, east))
+  story = play(18.1s, (station, time) => Conduct {
+    deviation: if time < 12s { breakaway(station, time) } else { 0 },
+    is_silent: side.has(station) and 10s <= time < 15s,
+  })
+
+  story.expect_groups(18s, 18.1s, [(1, west + east)])
+  expect story.changes == [:split(west, east), :out_of_sight(id), :rejoined(west, east)]
+}
+
+test "a split outlasts a minute in which every station is silent" {
+  story = play(80s, (station, time) => Conduct {
+    deviation: breakaway(station, time),
+    is_silent: 10s <= time < 70s,
+  })
+
+  story.expect_groups(73s, 80s, [(1, west), (2, east)])
+  expect story.changes == [:split(west, east), :out_of_sight(1), :out_of_sight(2)]
+}
+
+test "any of an island's stations brings it back, and the others follow" {
+  story = play(35s, (station, time) => Conduct {
+    deviation: breakaway(station, time),
+    is_silent: if station == dunmore {
+      10s <= time < 14s
+    } else {
+      east.has(station) and 12s <= time < 20s
+    },
+  })
+
+  story.expect_groups(17s, 20s, [(1, west), (2, [dunmore])])
+  story.expect_groups(23s, 35s, [(1, west), (2, east)])
+  expect story.changes == [:split(west, east), :out_of_sight(2)]
+}
+
+test "stations that come back to a grid that never split join whoever is there" {
+  story = play(25s, (station, time) => if station == fernhill {
+    Conduct { deviation: swing(time), is_silent: time < 6s }
+  } else {
+    Conduct { deviation: 0, is_silent: 5s <= time < 10s }
+  })
+
+  expect story.shown.all(groups => groups.size <= 1)
+  story.expect_groups(13s, 25s, [(2, west + east)])
+  expect story.changes == [:out_of_sight(1)]
 }
