@@ -232,3 +232,64 @@ test "stations that come back to a grid that never split join whoever is there" 
   story.expect_groups(13s, 25s, [(2, west + east)])
   expect story.changes == [:out_of_sight(1)]
 }
+
+// Each island breaks away fast, and then goes on slipping at a pace of its own.
+table Island | breaking: Int | slipping: Int {
+  mainland   | 0             | 0
+  fast       | 500           | 20
+  slow       | -800          | -6
+}
+
+type Pause = Int where 1 <= it <= 30
+data Outage { instants: Pause, healths: [Health; 6], dark: List<Island> }
+
+test "islands that go on slipping stay apart, whichever stations fail and for however long" (
+  islands: [Island; 6],
+  outages: List<Outage>,
+  seed: Int,
+) {
+  var field = Field(10), rng = random.new(seed), homes = [0; 6]
+  for _ in 0..20 { _ = field.step(_ => Conduct { deviation: 0 }) }
+  for _ in 0..20 {
+    analysis = field.step(station => Conduct { deviation: islands[station].breaking })
+    for group in analysis.groups {
+      for station in group.stations { homes[station] = group.id }
+    }
+  }
+
+  // A grid that isn't split has a test of its own.
+  island_count = Set.of(islands).size
+  expect Set.of(homes).size == island_count
+  if island_count == 1 { return }
+
+  var good_for = [0; 6]
+  for outage in outages + [Outage { instants: 30, healths: [:good; 6], dark: [] }] {
+    for _ in 0..outage.instants {
+      analysis = field.step(station => Conduct {
+        deviation: islands[station].slipping,
+        is_silent: outage.dark.has(islands[station]) or match outage.healths[station] {
+          :good | :bad_clock => false
+          :absent => true
+          :patchy => rng.chance(0.5)
+        },
+        has_bad_clock: outage.healths[station] is :bad_clock,
+      })
+
+      expect analysis.changes.all(change => change is :out_of_sight(_))
+      for station, sight in analysis.sights {
+        good_for[station] = if sight is :seen(_) { good_for[station] + 1 } else { 0 }
+        match analysis.groups.first_where(group => group.stations.has(station)) {
+          some(group) => expect group.id == homes[station]
+          none => expect good_for[station] < 30
+        }
+      }
+    }
+  }
+
+  // Only now are they reconnected, and each split ends with its own announcement.
+  var changes = List<Change>()
+  for _ in 0..40 { changes += field.step(_ => Conduct { deviation: 0 }).changes }
+  expect changes.size == island_count - 1 and changes.all(change => change is :rejoined(_, _))
+  expect field.step(_ => Conduct { deviation: 0 }).groups
+    == [Group { id: 1, stations: west + east }]
+}
