@@ -12,6 +12,8 @@
 4. A station that reports a bad clock is never evidence that the grid has split, or of where a disturbance began.
 5. A split is announced only when stations have really slipped apart, and a station is never in two groups.
 6. A damaged datagram or a slow reader can't stop the collector, or change what others see.
+7. A pause in good reports never ends a split. An island that's still slipping is never shown as part of the rest because its reports paused or its clocks were bad.
+8. A grid that has never split never shows two groups, whichever stations come and go.
 
 ## Other rules that a user would notice
 - An instant is published as soon as it has come, all earlier ones are out and every station has reported. Otherwise it's published within about 10 ms of the end of its wait, even if nobody reported.
@@ -22,7 +24,9 @@
 - A frame with a number out of range or an unknown flag counts as damaged. A datagram of over 1,500 bytes is dropped uncounted.
 - Frames that overflow the socket's buffer are lost uncounted, and their stations are absent. At full size, that takes a stall of about a tenth of a second.
 - After half a second without a good report, a station leaves its group, and its `unwrapped` angle starts again from the angle that it reports.
-- A station that's new, back from such a silence, or unseen at the instant of a split is in no group for up to three seconds. It then joins the station that it has kept closest pace with.
+- A station that's new, back from such a silence, or unseen at the instant of a split is in no group for up to three seconds. It then joins the station that it has kept closest pace with, unless it brings back a side of a split, as README.md describes.
+- A returning station that holds steady against nobody also goes back to its side if that was in sight too briefly to compare it with.
+- When a group rejoins another, so do its stations that are out of sight.
 - Stations are taken to be connected until they're seen to slip. So a split that began before the server could see it is announced after a further 90°, and one slower than about 4 to 8 mHz is never announced.
 - A snapshot's groups have only the stations with a good report at that instant, so an island of one drops out when its frame is lost. Events don't flicker that way.
 - In a split, the side with the first station in the grid file keeps the group's id. In a rejoining, the older id is kept.

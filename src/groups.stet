@@ -4,6 +4,7 @@
 // anchors take out the angle differences that a connected grid always has. So members that turn
 // together have the same drift, at any frequency, and a part that breaks away drifts without limit.
 import ./angle { degree }
+import ./sides { Sides }
 import ./timeline { Timeline }
 import ./track { Sight, are_seen }
 import ./window { Window }
@@ -55,11 +56,17 @@ data Place {
 data Member { station: Size, drift: Int }
 
 // A station has at most one place, so it can't be in two groups.
-pub type Groups { timeline: Timeline, places: List<Place?>, last_id: GroupId = 0, window: Window }
+pub type Groups {
+  timeline: Timeline,
+  places: List<Place?>,
+  sides: Sides,
+  last_id: GroupId = 0,
+  window: Window,
+}
 
 pub fn Groups.new(timeline: Timeline, station_count: Size) -> Groups {
   places = List.filled<Place?>(station_count, none)
-  Groups { timeline, places, window: Window(timeline, station_count) }
+  Groups { timeline, places, sides: Sides(station_count), window: Window(timeline, station_count) }
 }
 
 // Call this at every instant, with a sight for each station.
@@ -73,6 +80,7 @@ pub fn Groups.update(edit self, sights: [Sight]) -> List<Change> {
 
   @window.record(sights)
   if @window.is_full() {
+    @bring_back_islands()
     @place_newcomers()
     changes += @rejoin_steady_groups()
     @window.clear()
@@ -117,6 +125,16 @@ fn Groups.place(self, station: Size) -> edit Place {
   @places[station] else panic("a member has a place")
 }
 
+fn Groups.members(self, id: GroupId) -> List<Size> {
+  @stations_where(station => @places[station]?.group == id)
+}
+
+fn Groups.stations_where(self, is_wanted: fn(Size) -> Bool) -> List<Size> {
+  List.filled_by<Size>(@places.size, station => station).filter(is_wanted)
+}
+
+fn Groups.is_in_sight(self, id: GroupId) -> Bool { @places.any(place => place?.group == id) }
+
 fn Groups.new_id(edit self) -> GroupId {
   @last_id += 1
   @last_id
@@ -134,7 +152,7 @@ fn Groups.forget_lost(edit self, sights: [Sight]) -> List<Change> {
   for station, sight in sights {
     if sight is not :lost { continue }
     id = @places[station].take()?.group else continue
-    if not @places.any(place => place?.group == id) { changes.push(:out_of_sight(id)) }
+    if not @is_in_sight(id) { changes.push(:out_of_sight(id)) }
   }
 
   changes
@@ -227,6 +245,7 @@ fn start_of_widest_gap(sorted: [Int]) -> Int {
 // its place.
 fn Groups.divide(edit self, visible: Group, leavers: [Size]) {
   new_id = @new_id()
+  @sides.divide(visible.id, new_id, visible.stations, leavers)
   for station, edit place in @places {
     Place { group, anchor, .. } = place else continue
     if group != visible.id { continue }
@@ -238,31 +257,78 @@ fn Groups.divide(edit self, visible: Group, leavers: [Size]) {
   }
 }
 
-// A newcomer takes the group and the drift of the station that it has kept closest pace with. Only
-// the very first founds a group, so there's no way to a second one but a split.
+// The stations that have no place, and have been watched for long enough to be given one.
+fn Groups.newcomers(self) -> List<Size> {
+  @stations_where(station => @places[station] is none and @window.has_watched(station))
+}
+
+// A side of a split that's out of sight comes back as itself, and then only rejoins as any does.
+fn Groups.bring_back_islands(edit self) {
+  newcomers = @newcomers()
+  for id in @sides.open() {
+    if @is_in_sight(id) { continue }
+    for station in newcomers.filter(station => @sides.of(station) == id) { @place_in(id, station) }
+  }
+}
+
+// Leaves the station without a place if it was never seen together with any of the members.
+fn Groups.place_in(edit self, id: GroupId, station: Size) {
+  members = @members(id)
+  if members.is_empty() { @places[station] = Place { group: id, anchor: 0 } }
+  if members.first_where(member => @window.difference(station, member) is not none)
+      is some(member) {
+    @place_beside(station, member)
+  }
+}
+
+// A newcomer joins the station that it has kept closest pace with. Only the very first founds a
+// group, so there's no way to a second one but a split.
 fn Groups.place_newcomers(edit self) {
-  for station in 0..@places.size {
-    if @places[station] is not none or not @window.has_watched(station) { continue }
-    @places[station] = if @places.all(place => place is none) {
-      Place { group: @new_id(), anchor: 0 }
-    } else {
-      @place_beside_closest(station)
+  open_sides = @sides.open()
+  for station in @newcomers() {
+    closest = @closest_member(station)
+
+    // To be closest means little if the station is slipping, and its own side wasn't in the
+    // running.
+    if not (closest is some(other) and @is_steady(station, other))
+        and @sides.of(station) is some(id)
+        and open_sides.has(id)
+        and not @can_compare(station, id) {
+      @place_in(id, station)
+    } else if closest is some(other) {
+      @place_beside(station, other)
+      @sides.put_beside(station, other)
+    } else if @places.all(place => place is none) {
+      id = @new_id()
+      @places[station] = Place { group: id, anchor: 0 }
+      @sides.found(station, id)
     }
   }
 }
 
-fn Groups.place_beside_closest(self, station: Size) -> Place? {
-  var best: Place? = none, best_pace = Int.max_value()
+fn Groups.can_compare(self, station: Size, id: GroupId) -> Bool {
+  @members(id).any(member => @window.compare(station, member) is not none)
+}
+
+fn Groups.closest_member(self, station: Size) -> Size? {
+  var best: Size? = none, best_pace = Int.max_value()
   for other, place in @places {
-    Place { group, anchor, .. } = place else continue
+    if place is none { continue }
     comparison = @window.compare(station, other) else continue
     if comparison.pace < best_pace {
-      best = Place { group, anchor: anchor + comparison.difference }
+      best = other
       best_pace = comparison.pace
     }
   }
 
   best
+}
+
+// Gives a station the group and the drift of a member.
+fn Groups.place_beside(edit self, station: Size, member: Size) {
+  Place { group, anchor, .. } = @place(member)
+  difference = @window.difference(station, member) else panic("they were seen together")
+  @places[station] = Place { group, anchor: anchor + difference }
 }
 
 fn Groups.rejoin_steady_groups(edit self) -> List<Change> {
@@ -296,5 +362,6 @@ fn Groups.merge(edit self, group: Group, witness: Size, host: Size) -> Change {
     @places[station] = Place { group: id, anchor: @place(station).anchor + shift }
   }
 
+  @sides.merge(group.id, into: id)
   :rejoined(older, group.stations)
 }

@@ -165,7 +165,46 @@ test "an island that falls silent hasn't rejoined" {
   rig.run(10s, still, lost: [2, 3])
   expect rig.changes == [:out_of_sight(2)]
 
-  // What was known of it before is no longer evidence.
+  // It has only rejoined once it's seen to hold steady.
   rig.run(10s, still)
-  expect rig.shown == whole and rig.changes.size == 1
+  expect rig.shown == whole and rig.changes[1..] == [:rejoined([0, 1], [2, 3])]
+}
+
+const apart = [0, 0, 7, 7]
+const halves: List<List<Size>> = [[0, 1], [2, 3]]
+
+test "a station finds its island though their reports only just overlap" {
+  var rig = split_rig()
+  rig.run(1800ms, apart, lost: [2])
+  rig.run(800ms, apart)
+  rig.run(400ms, apart, missed: [3])
+  rig.run(20ms, apart, lost: [3])
+  expect rig.shown == [[0, 1], [2]]
+  rig.run(10s, apart)
+  expect rig.shown == halves and rig.changes.is_empty()
+}
+
+test "a station whose island rejoined without it comes back to the whole grid" {
+  var rig = split_rig()
+  rig.run(4s, still, lost: [3])
+  rig.run(3s, [0, 0, 0, each(0, 5)])
+  expect rig.shown == whole and rig.changes == [:rejoined([0, 1], [2])]
+}
+
+test "a station whose island joined another without it brings that one back" {
+  var rig = whole_rig()
+  rig.run(2s, [0, 90, 90, 90])
+  rig.run(2s, [0, 90, 200, 200])
+  rig.run(4s, [0, 7, 7, 7], lost: [3])
+  expect rig.changes[2..] == [:rejoined([1], [2])]
+  rig.run(3s, [0, 7, 7, 7], lost: [1, 2])
+  expect rig.shown == [[0], [3]] and rig.groups.place(3).group == 2
+  expect rig.changes[3..] == [:out_of_sight(2)]
+}
+
+test "a station that changed sides while its island stayed in sight joins its new one" {
+  var rig = split_rig()
+  rig.run(1s, apart, lost: [3])
+  rig.run(3s, [0, 0, 7, 0])
+  expect rig.shown == [[0, 1, 3], [2]] and rig.changes.is_empty()
 }

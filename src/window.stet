@@ -45,6 +45,15 @@ pub fn Window.sighting_count(self, station: Size) -> Int {
 
 pub fn Window.has_watched(self, station: Size) -> Bool { @compare(station, station) is not none }
 
+// A station's angle less another's, when they were last seen together, however briefly.
+pub fn Window.difference(self, station: Size, other: Size) -> Int? {
+  for at, angle in reverse @trails[station] {
+    return (angle else continue) - (@trails[other][at] else continue)
+  }
+
+  none
+}
+
 // Compares a station's angle with another's. Returns none unless the instants at which both were
 // seen span half of the window.
 pub fn Window.compare(self, station: Size, other: Size) -> Comparison? {
