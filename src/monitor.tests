@@ -293,3 +293,38 @@ test "islands that go on slipping stay apart, whichever stations fail and for ho
   expect field.step(_ => Conduct { deviation: 0 }).groups
     == [Group { id: 1, stations: west + east }]
 }
+
+test "a station that was silent at the split isn't shown with the side that it slips against" {
+  (stray, id, side) = each((0, 1, west), (fernhill, 2, east))
+  story = play(30s, (station, time) => Conduct {
+    deviation: breakaway(station, time),
+    is_silent: if station == stray {
+      4s <= time < 12s
+    } else {
+      side.has(station) and 10s <= time < 20s
+    },
+  })
+
+  story.expect_groups(15s, 20s, if id == 1 { [(1, [0]), (2, east)] } else { [(1, west), (2, [5])] })
+  story.expect_groups(23s, 30s, [(1, west), (2, east)])
+  expect story.changes[1..] == [:out_of_sight(id)]
+}
+
+// Fernhill is in the east, but was last in group 1. If it swings, it seems to be in the west.
+test "a station that was silent at the split can't end it" {
+  swings_until = each(0s, 16s)
+  east_returns = each(10s, 20s)
+  story = play(35s, (station, time) => Conduct {
+    deviation: breakaway(station, time)
+      + if station == fernhill and time < swings_until { swing(time) } else { 0 },
+    is_silent: if station == fernhill {
+      4s <= time < 12s
+    } else {
+      10s <= time < if west.has(station) { 25s } else { east_returns }
+    },
+  })
+
+  story.expect_groups(23s, 25s, [(2, east)])
+  story.expect_groups(28s, 35s, [(1, west), (2, east)])
+  expect story.changes[1..].all(change => change is :out_of_sight(_))
+}
