@@ -245,24 +245,32 @@ data Outage { instants: Pause, healths: [Health; 6], dark: List<Island> }
 
 test "islands that go on slipping stay apart, whichever stations fail and for however long" (
   islands: [Island; 6],
+  strays: [Bool; 6],
   outages: List<Outage>,
   seed: Int,
 ) {
-  var field = Field(10), rng = random.new(seed), homes = [0; 6]
+  // A stray is silent while the grid splits. Each island's last station stays, to be seen
+  // splitting.
+  is_stray = List.filled_by(6, at => strays[at] and islands[at + 1..].has(islands[at]))
+  var field = Field(10), rng = random.new(seed), homes = Map<Island, Int>()
   for _ in 0..20 { _ = field.step(_ => Conduct { deviation: 0 }) }
   for _ in 0..20 {
-    analysis = field.step(station => Conduct { deviation: islands[station].breaking })
+    analysis = field.step(station => Conduct {
+      deviation: islands[station].breaking,
+      is_silent: is_stray[station],
+    })
+
     for group in analysis.groups {
-      for station in group.stations { homes[station] = group.id }
+      for station in group.stations { homes[islands[station]] = group.id }
     }
   }
 
   // A grid that isn't split has a test of its own.
   island_count = Set.of(islands).size
-  expect Set.of(homes).size == island_count
+  expect Set.of(homes.values()).size == island_count
   if island_count == 1 { return }
 
-  var good_for = [0; 6]
+  var good_for = [0; 6], shown = List<Group>()
   for outage in outages + [Outage { instants: 30, healths: [:good; 6], dark: [] }] {
     for _ in 0..outage.instants {
       analysis = field.step(station => Conduct {
@@ -276,15 +284,24 @@ test "islands that go on slipping stay apart, whichever stations fail and for ho
       })
 
       expect analysis.changes.all(change => change is :out_of_sight(_))
+      shown = analysis.groups
+      for group in shown {
+        expect group.stations.all(station => islands[station] == islands[group.stations[0]])
+      }
+
+      // A stray's side can't always be told while others are out of sight.
       for station, sight in analysis.sights {
+        if is_stray[station] { continue }
         good_for[station] = if sight is :seen(_) { good_for[station] + 1 } else { 0 }
-        match analysis.groups.first_where(group => group.stations.has(station)) {
-          some(group) => expect group.id == homes[station]
+        match shown.first_where(group => group.stations.has(station)) {
+          some(group) => expect group.id == homes.get(islands[station])
           none => expect good_for[station] < 30
         }
       }
     }
   }
+
+  expect shown.size == island_count and shown.sum(group => group.stations.size) == 6
 
   // Only now are they reconnected, and each split ends with its own announcement.
   var changes = List<Change>()
