@@ -26,6 +26,8 @@
 - After half a second without a good report, a station leaves its group, and its `unwrapped` angle starts again from the angle that it reports.
 - A station that's new, back from such a silence, or unseen at the instant of a split is in no group for up to three seconds. It then joins the station that it has kept closest pace with, unless it brings back a side of a split, as README.md describes.
 - A returning station that holds steady against nobody also goes back to its side if that was in sight too briefly to compare it with.
+- A station that was unseen at a split could be on either side. If it holds steady against nobody and one of those sides is out of sight, it's shown as that side, or as its last group if both are. If that side is in sight too briefly to compare it with, it waits in no group.
+- That's a guess, which is made again every two seconds and can't end the split. If the station turns out to be with another group, it moves there, and the side is `out_of_sight` again.
 - When a group rejoins another, so do its stations that are out of sight.
 - Stations are taken to be connected until they're seen to slip. So a split that began before the server could see it is announced after a further 90°, and one slower than about 4 to 8 mHz is never announced.
 - A snapshot's groups have only the stations with a good report at that instant, so an island of one drops out when its frame is lost. Events don't flicker that way.

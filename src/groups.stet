@@ -80,8 +80,7 @@ pub fn Groups.update(edit self, sights: [Sight]) -> List<Change> {
 
   @window.record(sights)
   if @window.is_full() {
-    @bring_back_islands()
-    @place_newcomers()
+    changes += @place_stations()
     changes += @rejoin_steady_groups()
     @window.clear()
   }
@@ -257,6 +256,21 @@ fn Groups.divide(edit self, visible: Group, leavers: [Size]) {
   }
 }
 
+fn Groups.place_stations(edit self) -> List<Change> {
+  claim every change in result { change is :out_of_sight(_) }
+
+  // The place of a station in doubt is a guess. It's made afresh each time, and after the others
+  // are placed, so that it can't draw an island into the wrong group.
+  were_in_sight = @gather(_ => true).map(group => group.id)
+  for station, edit place in @places {
+    if @sides.is_in_doubt(station) { place = none }
+  }
+
+  @bring_back_islands()
+  @place_newcomers()
+  were_in_sight.filter(id => not @is_in_sight(id)).map(id => Change.out_of_sight(id))
+}
+
 // The stations that have no place, and have been watched for long enough to be given one.
 fn Groups.newcomers(self) -> List<Size> {
   @stations_where(station => @places[station] is none and @window.has_watched(station))
@@ -267,7 +281,9 @@ fn Groups.bring_back_islands(edit self) {
   newcomers = @newcomers()
   for id in @sides.open() {
     if @is_in_sight(id) { continue }
-    for station in newcomers.filter(station => @sides.of(station) == id) { @place_in(id, station) }
+    for station in newcomers.filter(station => @sides.of(station) == [id]) {
+      @place_in(id, station)
+    }
   }
 }
 
@@ -284,16 +300,17 @@ fn Groups.place_in(edit self, id: GroupId, station: Size) {
 // A newcomer joins the station that it has kept closest pace with. Only the very first founds a
 // group, so there's no way to a second one but a split.
 fn Groups.place_newcomers(edit self) {
-  open_sides = @sides.open()
-  for station in @newcomers() {
+  is_split = not @sides.open().is_empty()
+  for station in @newcomers().sorted_by(station => @turn_of(station)) {
     closest = @closest_member(station)
 
-    // To be closest means little if the station is slipping, and its own side wasn't in the
-    // running.
-    if not (closest is some(other) and @is_steady(station, other))
-        and @sides.of(station) is some(id)
-        and open_sides.has(id)
-        and not @can_compare(station, id) {
+    // To be closest means little if the station is slipping, and its own side may be unseen.
+    is_settled = not is_split or (closest is some(other) and @is_steady(station, other))
+    unseen = @sides.of(station).filter(id => not is_settled and not @can_compare(station, id))
+    if not unseen.is_empty() {
+      // A guess never puts it with stations that it may be slipping against.
+      id = unseen.first_where(id => not @sides.is_in_doubt(station) or not @is_in_sight(id))
+        else continue
       @place_in(id, station)
     } else if closest is some(other) {
       @place_beside(station, other)
@@ -306,8 +323,15 @@ fn Groups.place_newcomers(edit self) {
   }
 }
 
+// The more that's known of a station's side, the sooner it's placed.
+fn Groups.turn_of(self, station: Size) -> (Bool, Int) {
+  (@sides.of(station).is_empty(), @sides.of(station).size)
+}
+
+// Whether the station can be compared with one that's known to be in the group.
 fn Groups.can_compare(self, station: Size, id: GroupId) -> Bool {
-  @members(id).any(member => @window.compare(station, member) is not none)
+  @members(id)
+    .any(member => not @sides.is_in_doubt(member) and @window.compare(station, member) is not none)
 }
 
 fn Groups.closest_member(self, station: Size) -> Size? {
@@ -331,11 +355,12 @@ fn Groups.place_beside(edit self, station: Size, member: Size) {
   @places[station] = Place { group, anchor: anchor + difference }
 }
 
+// A side that's only in sight by a guess can't rejoin.
 fn Groups.rejoin_steady_groups(edit self) -> List<Change> {
   claim every change in result { change is :rejoined(_, _) }
 
   var changes = List<Change>(), hosts = List<Size>()
-  for group in @gather(_ => true).sorted_by(group => group.id) {
+  for group in @gather(station => not @sides.is_in_doubt(station)).sorted_by(group => group.id) {
     // The member that was seen most often speaks for the group.
     witness = group.stations.max_by(station => @window.sighting_count(station))
       else panic("a group has a member")

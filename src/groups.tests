@@ -208,3 +208,29 @@ test "a station that changed sides while its island stayed in sight joins its ne
   rig.run(3s, [0, 0, 7, 0])
   expect rig.shown == [[0, 1, 3], [2]] and rig.changes.is_empty()
 }
+
+test "a guess at a station's side is no evidence that the sides have rejoined" {
+  var rig = whole_rig()
+  rig.run(2s, [0, 0, 0, 90], lost: [0, 1])
+
+  // The first is never seen together with the third, but the second is seen with both.
+  for _ in 0..100 {
+    rig.run(20ms, still, missed: [0], lost: [3])
+    rig.run(20ms, still, missed: [2], lost: [3])
+  }
+
+  rig.run(4s, [0, 0, 0, 7])
+  expect rig.shown == [[0, 1, 2], [3]]
+  expect rig.changes[1..].all(change => change is :out_of_sight(_))
+}
+
+test "a side that was shown by a wrong guess goes out of sight again" {
+  var rig = whole_rig()
+  rig.run(2s, [0, 0, 90, 90], lost: [1])
+  rig.run(2s, [0, 5, 7, 7], lost: [2, 3])
+  expect rig.shown == [[0], [1]]
+  rig.run(2s, apart, lost: [2, 3])
+  expect rig.shown == [[0, 1]] and rig.changes[1..] == [:out_of_sight(2), :out_of_sight(2)]
+  rig.run(2s, apart)
+  expect rig.shown == halves and rig.changes.size == 3
+}

@@ -1,40 +1,50 @@
 // Remembers which side of a split each station is on, however long it's out of sight.
 import ./groups { GroupId }
 
-// For each station, the group that it's in or was last in. While the grid is whole, they're all the
-// same one.
-pub type Sides { groups: List<GroupId?> }
+// For each station, the groups that it may be in, beginning with the one that it was last known to
+// be in. A new station has none. One that wasn't seen when its group split has both sides, and is
+// in doubt. While the grid is whole, there's only one id here.
+pub type Sides { possible: List<List<GroupId>> }
 
 pub fn Sides.new(station_count: Size) -> Sides {
-  Sides { groups: List.filled<GroupId?>(station_count, none) }
+  Sides { possible: List.filled(station_count, List<GroupId>()) }
 }
 
 // The sides of the splits that haven't rejoined.
 pub fn Sides.open(self) -> List<GroupId> {
-  ids = Set.of(@groups.filter_map(id => id)).keys()
-  if ids.size > 1 { ids } else { [] }
+  var ids = Set<GroupId>()
+  for possible in @possible { ids.extend(possible) }
+  if ids.size > 1 { ids.keys() } else { [] }
 }
 
-pub fn Sides.of(self, station: Size) -> GroupId? { @groups[station] }
+pub fn Sides.of(self, station: Size) -> [GroupId] { @possible[station] }
+
+pub fn Sides.is_in_doubt(self, station: Size) -> Bool { @possible[station].size > 1 }
 
 // A whole grid that comes back into sight is still one grid, though it has a new id.
 pub fn Sides.found(edit self, station: Size, id: GroupId) {
-  if @open().is_empty() { @groups = @groups.map(last => last.map(_ => id)) }
-  @groups[station] = id
+  if @open().is_empty() { @possible = @possible.map(ids => ids.map(_ => id)) }
+  @possible[station] = [id]
 }
 
-pub fn Sides.put_beside(edit self, station: Size, other: Size) { @groups[station] = @groups[other] }
+pub fn Sides.put_beside(edit self, station: Size, other: Size) {
+  @possible[station] = @possible[other]
+}
 
-// A station that wasn't `seen` could be on either side, so it has none.
 pub fn Sides.divide(edit self, id: GroupId, new_id: GroupId, seen: [Size], leavers: [Size]) {
-  for station, edit group in @groups {
-    if group != id { continue }
-    group = if leavers.has(station) { new_id } else if seen.has(station) { id } else { none }
+  for station, edit ids in @possible {
+    if not ids.has(id) { continue }
+    if ids.size > 1 or not seen.has(station) {
+      ids.push(new_id)
+    } else if leavers.has(station) {
+      ids = [new_id]
+    }
   }
 }
 
 pub fn Sides.merge(edit self, id: GroupId, into: GroupId) {
-  for edit group in @groups {
-    if group == id { group = into }
+  for edit ids in @possible {
+    at = ids.find(id) else continue
+    if ids.has(into) { ids.remove(at) } else { ids[at] = into }
   }
 }
