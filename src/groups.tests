@@ -234,3 +234,19 @@ test "a side that was shown by a wrong guess goes out of sight again" {
   rig.run(2s, apart)
   expect rig.shown == halves and rig.changes.size == 3
 }
+
+test "a station that was reconnected in a pause doesn't take its slipping island with it" {
+  var rig = split_rig()
+  reconnected = each(0..4)
+  speeds = List.filled_by(4, at => if (at >= 2) != (at == reconnected) { 7 } else { 0 })
+  rig.run(1s, apart, lost: each(halves[reconnected / 2], whole[0]))
+  for _ in 0..20 {
+    rig.run(2s, speeds)
+    expect rig.shown.size == 2
+    for group in rig.shown {
+      expect group.all(station => speeds[station] == speeds[group[0]])
+    }
+  }
+
+  expect rig.changes.all(change => change is :out_of_sight(_))
+}
