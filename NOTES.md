@@ -25,6 +25,7 @@
 - Frames that overflow the socket's buffer are lost uncounted, and their stations are absent. At full size, that takes a stall of about a tenth of a second.
 - After half a second without a good report, a station leaves its group, and its `unwrapped` angle starts again from the angle that it reports.
 - A station that's new, back from such a silence, or unseen at the instant of a split is in no group for up to three seconds. It then joins the station that it has kept closest pace with, unless it brings back a side of a split, as README.md describes.
+- If some of a side's stations come back still slipping, and others steady against another group, the first keep the side. The others are placed as if it had stayed in sight, and there's no `rejoined`.
 - A returning station that holds steady against nobody also goes back to its side if that was in sight too briefly to compare it with.
 - A station that was unseen at a split could be on either side. If it holds steady against nobody and one of those sides is out of sight, it's shown as that side, or as its last group if both are. If that side is in sight too briefly to compare it with, it waits in no group.
 - That's a guess, which is made again every two seconds and can't end the split. If the station turns out to be with another group, it moves there, and the side is `out_of_sight` again.

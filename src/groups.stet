@@ -281,9 +281,13 @@ fn Groups.bring_back_islands(edit self) {
   newcomers = @newcomers()
   for id in @sides.open() {
     if @is_in_sight(id) { continue }
-    for station in newcomers.filter(station => @sides.of(station) == [id]) {
-      @place_in(id, station)
-    }
+    returning = newcomers.filter(station => @sides.of(station) == [id])
+
+    // If only some of them were reconnected, those are left to be placed as newcomers. Otherwise
+    // one of them might speak for the group, and have it rejoin while the others slip.
+    outsiders = @stations_where(station => @sides.of(station) is [side] and side != id)
+    slipping = returning.filter(station => not outsiders.any(other => @is_steady(station, other)))
+    for station in if slipping.is_empty() { returning } else { slipping } { @place_in(id, station) }
   }
 }
 
