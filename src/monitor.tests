@@ -345,3 +345,46 @@ test "a station that was silent at the split can't end it" {
   story.expect_groups(28s, 35s, [(1, west), (2, east)])
   expect story.changes[1..].all(change => change is :out_of_sight(_))
 }
+
+test "a new station that's placed on the wrong side doesn't draw its island after it" {
+  (newcomer, side) = each((0, west), (fernhill, east))
+  story = play(30s, (station, time) => Conduct {
+    deviation: breakaway(station, time),
+    is_silent: if station == newcomer {
+      time < 12s
+    } else {
+      side.has(station) and 10s <= time < 18s + 2s * (station % 3)
+    },
+  })
+
+  // With only the other side to go by, it's taken to be connected, like any new station.
+  expect story.during(15s, 18s).all(groups => groups.size == 1 and groups[0].stations.size == 4)
+  story.expect_groups(25s, 30s, [(1, west), (2, east)])
+  expect story.changes[1..] is [:out_of_sight(_)]
+}
+
+test "a new station that goes on slipping splits off, while its island is out of sight" {
+  story = play(40s, (station, time) => Conduct {
+    deviation: breakaway(station, time),
+    is_silent: if station == fernhill {
+      time < 12s
+    } else {
+      east.has(station) and 10s <= time < 35s
+    },
+  })
+
+  story.expect_groups(33s, 35s, [(1, west), (3, [fernhill])])
+  story.expect_groups(38s, 40s, [(1, west), (2, east)])
+  expect story.changes[2..] == [:split(west, [fernhill]), :rejoined([3, 4], [fernhill])]
+}
+
+test "a new station founds a group while every side is out of sight, and the split lasts" {
+  story = play(25s, (station, time) => Conduct {
+    deviation: breakaway(station, time),
+    is_silent: if station == fernhill { time < 12s } else { 10s <= time < 20s },
+  })
+
+  story.expect_groups(15s, 20s, [(3, [fernhill])])
+  story.expect_groups(23s, 25s, [(1, west), (2, east)])
+  expect story.changes[3..] == [:rejoined([3, 4], [fernhill])]
+}
