@@ -243,6 +243,20 @@ table Island | breaking: Int | slipping: Int {
 type Pause = Int where 1 <= it <= 30
 data Outage { instants: Pause, healths: [Health; 6], dark: List<Island> }
 
+fn Outage.conduct(self, station: Size, island: Island, edit rng: random.Rng) -> Conduct {
+  is_absent = match @healths[station] {
+    :good | :bad_clock => false
+    :absent => true
+    :patchy => rng.chance(0.5)
+  }
+
+  Conduct {
+    deviation: island.slipping,
+    is_silent: is_absent or @dark.has(island),
+    has_bad_clock: @healths[station] is :bad_clock,
+  }
+}
+
 test "islands that go on slipping stay apart, whichever stations fail and for however long" (
   islands: [Island; 6],
   strays: [Bool; 6],
@@ -273,16 +287,7 @@ test "islands that go on slipping stay apart, whichever stations fail and for ho
   var good_for = [0; 6], shown = List<Group>()
   for outage in outages + [Outage { instants: 30, healths: [:good; 6], dark: [] }] {
     for _ in 0..outage.instants {
-      analysis = field.step(station => Conduct {
-        deviation: islands[station].slipping,
-        is_silent: outage.dark.has(islands[station]) or match outage.healths[station] {
-          :good | :bad_clock => false
-          :absent => true
-          :patchy => rng.chance(0.5)
-        },
-        has_bad_clock: outage.healths[station] is :bad_clock,
-      })
-
+      analysis = field.step(station => outage.conduct(station, islands[station], edit rng))
       expect analysis.changes.all(change => change is :out_of_sight(_))
       shown = analysis.groups
       for group in shown {
@@ -309,6 +314,56 @@ test "islands that go on slipping stay apart, whichever stations fail and for ho
   expect changes.size == island_count - 1 and changes.all(change => change is :rejoined(_, _))
   expect field.step(_ => Conduct { deviation: 0 }).groups
     == [Group { id: 1, stations: west + east }]
+}
+
+type Past = witness | stray | new
+
+// A new station may be put with the wrong island and later split off, so less is expected here.
+test "new stations never bring the others of two islands together" (
+  islands: [Island; 6],
+  drawn_pasts: [Past; 6],
+  outages: List<Outage>,
+  seed: Int,
+) {
+  pasts = List.filled_by(6, at => if islands[at + 1..].has(islands[at]) {
+    drawn_pasts[at]
+  } else {
+    :witness
+  })
+
+  var field = Field(10), rng = random.new(seed)
+  for _ in 0..20 {
+    _ = field.step(station => Conduct { deviation: 0, is_silent: pasts[station] is :new })
+  }
+
+  for _ in 0..20 {
+    _ = field.step(station => Conduct {
+      deviation: islands[station].breaking,
+      is_silent: pasts[station] is not :witness,
+    })
+  }
+
+  for outage in outages {
+    for _ in 0..outage.instants {
+      for group in field.step(
+        station => outage.conduct(station, islands[station], edit rng)
+      ).groups {
+        others = group.stations.filter(station => pasts[station] is not :new)
+        expect others.all(station => islands[station] == islands[others[0]])
+      }
+    }
+  }
+
+  // Once they all report, each island is one group.
+  for _ in 0..600 {
+    _ = field.step(station => Conduct { deviation: islands[station].slipping })
+  }
+
+  shown = field.step(station => Conduct { deviation: islands[station].slipping }).groups
+  expect shown.size == Set.of(islands).size and shown.sum(group => group.stations.size) == 6
+  for group in shown {
+    expect Set.of(group.stations.map(station => islands[station])).size == 1
+  }
 }
 
 test "a station that was silent at the split isn't shown with the side that it slips against" {
