@@ -28,7 +28,8 @@
 - If some of a side's stations come back still slipping, and others steady against another group, the first keep the side. The others are placed as if it had stayed in sight, and there's no `rejoined`.
 - A returning station that holds steady against nobody also goes back to its side if that was in sight too briefly to compare it with.
 - A station that was unseen at a split could be on either side. If it holds steady against nobody and one of those sides is out of sight, it's shown as that side, or as its last group if both are. If that side is in sight too briefly to compare it with, it waits in no group.
-- That's a guess, which is made again every two seconds and can't end the split. If the station turns out to be with another group, it moves there, and the side is `out_of_sight` again.
+- That's a guess, and so is the place of a new station that holds steady against nobody while a side is out of sight. Such a station can't make its group rejoin. It's placed again once it holds steady against a station whose side is known, or a side comes back. A group that this leaves empty is `out_of_sight`.
+- A group that a new station founds while every side is out of sight counts as another side, until it rejoins.
 - When a group rejoins another, so do its stations that are out of sight.
 - Stations are taken to be connected until they're seen to slip. So a split that began before the server could see it is announced after a further 90°, and one slower than about 4 to 8 mHz is never announced.
 - A snapshot's groups have only the stations with a good report at that instant, so an island of one drops out when its frame is lost. Events don't flicker that way.

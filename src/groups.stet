@@ -128,6 +128,10 @@ fn Groups.members(self, id: GroupId) -> List<Size> {
   @stations_where(station => @places[station]?.group == id)
 }
 
+fn Groups.known_members(self, id: GroupId) -> List<Size> {
+  @members(id).filter(member => @sides.known(member) is not none)
+}
+
 fn Groups.stations_where(self, is_wanted: fn(Size) -> Bool) -> List<Size> {
   List.filled_by<Size>(@places.size, station => station).filter(is_wanted)
 }
@@ -259,13 +263,8 @@ fn Groups.divide(edit self, visible: Group, leavers: [Size]) {
 fn Groups.place_stations(edit self) -> List<Change> {
   claim every change in result { change is :out_of_sight(_) }
 
-  // The place of a station in doubt is a guess. It's made afresh each time, and after the others
-  // are placed, so that it can't draw an island into the wrong group.
   were_in_sight = @gather(_ => true).map(group => group.id)
-  for station, edit place in @places {
-    if @sides.is_in_doubt(station) { place = none }
-  }
-
+  @drop_guesses()
   @bring_back_islands()
   @place_newcomers()
   were_in_sight.filter(id => not @is_in_sight(id)).map(id => Change.out_of_sight(id))
@@ -276,16 +275,28 @@ fn Groups.newcomers(self) -> List<Size> {
   @stations_where(station => @places[station] is none and @window.has_watched(station))
 }
 
+// The place of a station in doubt is a guess, which lasts until there's more to go by. That's when
+// it holds steady against a station whose side is known, or one of those brings a side back.
+fn Groups.drop_guesses(edit self) {
+  is_side_back =
+    @newcomers().any(station => @sides.known(station) is some(id) and @known_members(id).is_empty())
+  known = @stations_where(station => @sides.known(station) is not none)
+  for station in @stations_where(station => @sides.known(station) is none) {
+    if @places[station] is none { continue }
+    if is_side_back or known.any(other => @is_steady(station, other)) { @places[station] = none }
+  }
+}
+
 // A side of a split that's out of sight comes back as itself, and then only rejoins as any does.
 fn Groups.bring_back_islands(edit self) {
   newcomers = @newcomers()
   for id in @sides.open() {
     if @is_in_sight(id) { continue }
-    returning = newcomers.filter(station => @sides.of(station) == [id])
+    returning = newcomers.filter(station => @sides.known(station) == id)
 
     // If only some of them were reconnected, those are left to be placed as newcomers. Otherwise
     // one of them might speak for the group, and have it rejoin while the others slip.
-    outsiders = @stations_where(station => @sides.of(station) is [side] and side != id)
+    outsiders = @stations_where(station => @sides.known(station) is some(side) and side != id)
     slipping = returning.filter(station => not outsiders.any(other => @is_steady(station, other)))
     for station in if slipping.is_empty() { returning } else { slipping } { @place_in(id, station) }
   }
@@ -301,47 +312,59 @@ fn Groups.place_in(edit self, id: GroupId, station: Size) {
   }
 }
 
+fn Groups.place_newcomers(edit self) {
+  open_sides = @sides.open()
+
+  // The more that's known of a station's side, the sooner it's placed.
+  newcomers = @newcomers().sorted_by(station => (@sides.is_new(station), @sides.of(station).size))
+  for station in newcomers { @place_newcomer(station, open_sides) }
+}
+
 // A newcomer joins the station that it has kept closest pace with. Only the very first founds a
 // group, so there's no way to a second one but a split.
-fn Groups.place_newcomers(edit self) {
-  is_split = not @sides.open().is_empty()
-  for station in @newcomers().sorted_by(station => @turn_of(station)) {
-    closest = @closest_member(station)
+fn Groups.place_newcomer(edit self, station: Size, open_sides: [GroupId]) {
+  is_new = @sides.is_new(station)
+  closest = @closest_member(station, member => is_new or @sides.known(member) is not none)
 
-    // To be closest means little if the station is slipping, and its own side may be unseen.
-    is_settled = not is_split or (closest is some(other) and @is_steady(station, other))
-    unseen = @sides.of(station).filter(id => not is_settled and not @can_compare(station, id))
-    if not unseen.is_empty() {
-      // A guess never puts it with stations that it may be slipping against.
-      id = unseen.first_where(id => not @sides.is_in_doubt(station) or not @is_in_sight(id))
-        else continue
+  // To be closest means little if the station is slipping, and its own side may be unseen.
+  is_steady = closest is some(other) and @is_steady(station, other)
+  possible = if is_steady or open_sides.is_empty() {
+    []
+  } else if is_new {
+    open_sides
+  } else {
+    @sides.of(station)
+  }
+
+  unseen = possible.filter(id => not @can_compare(station, id))
+  if not is_new and not unseen.is_empty() {
+    if (@sides.known(station) else @guess_side(station, unseen)) is some(id) {
       @place_in(id, station)
-    } else if closest is some(other) {
-      @place_beside(station, other)
-      @sides.put_beside(station, other)
-    } else if @places.all(place => place is none) {
-      id = @new_id()
-      @places[station] = Place { group: id, anchor: 0 }
-      @sides.found(station, id)
     }
+  } else if closest is some(other) {
+    @place_beside(station, other)
+    @sides.put_beside(station, other, or_in: unseen)
+  } else if @places.all(place => place is none) {
+    id = @new_id()
+    @places[station] = Place { group: id, anchor: 0 }
+    @sides.found(station, id)
   }
 }
 
-// The more that's known of a station's side, the sooner it's placed.
-fn Groups.turn_of(self, station: Size) -> (Bool, Int) {
-  (@sides.of(station).is_empty(), @sides.of(station).size)
-}
-
-// Whether the station can be compared with one that's known to be in the group.
 fn Groups.can_compare(self, station: Size, id: GroupId) -> Bool {
-  @members(id)
-    .any(member => not @sides.is_in_doubt(member) and @window.compare(station, member) is not none)
+  @known_members(id).any(member => @window.compare(station, member) is not none)
 }
 
-fn Groups.closest_member(self, station: Size) -> Size? {
+// A guess never puts a station with one that it may be slipping against.
+fn Groups.guess_side(self, station: Size, unseen: [GroupId]) -> GroupId? {
+  fitting = unseen.filter(id => @members(id).all(member => @is_steady(station, member)))
+  fitting.first_where(id => @is_in_sight(id)) else fitting.first()
+}
+
+fn Groups.closest_member(self, station: Size, is_wanted: fn(Size) -> Bool) -> Size? {
   var best: Size? = none, best_pace = Int.max_value()
   for other, place in @places {
-    if place is none { continue }
+    if place is none or not is_wanted(other) { continue }
     comparison = @window.compare(station, other) else continue
     if comparison.pace < best_pace {
       best = other
@@ -359,15 +382,15 @@ fn Groups.place_beside(edit self, station: Size, member: Size) {
   @places[station] = Place { group, anchor: anchor + difference }
 }
 
-// A side that's only in sight by a guess can't rejoin.
 fn Groups.rejoin_steady_groups(edit self) -> List<Change> {
   claim every change in result { change is :rejoined(_, _) }
 
   var changes = List<Change>(), hosts = List<Size>()
-  for group in @gather(station => not @sides.is_in_doubt(station)).sorted_by(group => group.id) {
-    // The member that was seen most often speaks for the group.
-    witness = group.stations.max_by(station => @window.sighting_count(station))
-      else panic("a group has a member")
+  for group in @gather(_ => true).sorted_by(group => group.id) {
+    // The member that was seen most often speaks for the group, but never one that's there by a
+    // guess.
+    witness =
+      @known_members(group.id).max_by(station => @window.sighting_count(station)) else continue
     match hosts.first_where(host => @is_steady(witness, host)) {
       some(host) => changes.push(@merge(group, witness, host))
       none => hosts.push(witness)

@@ -19,7 +19,12 @@ pub fn Sides.open(self) -> List<GroupId> {
 
 pub fn Sides.of(self, station: Size) -> [GroupId] { @possible[station] }
 
-pub fn Sides.is_in_doubt(self, station: Size) -> Bool { @possible[station].size > 1 }
+pub fn Sides.is_new(self, station: Size) -> Bool { @possible[station].is_empty() }
+
+// Returns none if the station is new or in doubt.
+pub fn Sides.known(self, station: Size) -> GroupId? {
+  if @possible[station] is [id] { id } else { none }
+}
 
 // A whole grid that comes back into sight is still one grid, though it has a new id.
 pub fn Sides.found(edit self, station: Size, id: GroupId) {
@@ -27,17 +32,20 @@ pub fn Sides.found(edit self, station: Size, id: GroupId) {
   @possible[station] = [id]
 }
 
-pub fn Sides.put_beside(edit self, station: Size, other: Size) {
+pub fn Sides.put_beside(edit self, station: Size, other: Size, or_in: [GroupId]) {
   @possible[station] = @possible[other]
+  for id in or_in { @possible[station].push_unique(id) }
 }
 
+// `leavers` are those of the `seen` members of group `id` that have split off as `new_id`.
 pub fn Sides.divide(edit self, id: GroupId, new_id: GroupId, seen: [Size], leavers: [Size]) {
+  // If they were all there by a guess, it may not be that side which has split.
+  is_known = seen.any(station => @known(station) is not none)
   for station, edit ids in @possible {
-    if not ids.has(id) { continue }
-    if ids.size > 1 or not seen.has(station) {
-      ids.push(new_id)
-    } else if leavers.has(station) {
+    if leavers.has(station) {
       ids = [new_id]
+    } else if is_known and ids.has(id) and not seen.has(station) {
+      ids.push(new_id)
     }
   }
 }
