@@ -164,6 +164,18 @@ test "the simulator's split reaches a reader" {
   })
 }
 
+test "a split is remembered through a silence, but not through a gap" {
+  with_server(() => {
+    has_gap = each(false, true)
+    _ = run_command("simulate --grid grid.json --to 127.0.0.1:4713 --scene split --duration 7s")
+    if has_gap { move_clock(1h) }
+    wait(15s)
+    _ = run_command("simulate --grid grid.json --to 127.0.0.1:4713 --duration 4s")
+    expect latest().groups.map(group => (group.id, group.stations.size)) == [(1, 2)]
+    expect send("reader", "events\n").count(`"kind":"rejoined"`) == if has_gap { 0 } else { 1 }
+  })
+}
+
 test "a reader of events gets the earlier ones, and then each new one" {
   with_server(() => {
     _ = run_command("simulate --grid grid.json --to 127.0.0.1:4713 --scene trip --duration 8s")

@@ -316,6 +316,27 @@ test "islands that go on slipping stay apart, whichever stations fail and for ho
     == [Group { id: 1, stations: west + east }]
 }
 
+// A station that swings holds steady against nobody, so it mustn't be taken for an island.
+test "a grid that never split is one group, however its stations swing, come and go" (
+  swingers: [Bool; 6],
+  outages: List<Outage>,
+  seed: Int,
+) {
+  var field = Field(10), rng = random.new(seed)
+  for outage in outages {
+    for _ in 0..outage.instants {
+      deviation = swing(100ms * field.instant)
+      analysis = field.step(station => Conduct {
+        ..outage.conduct(station, Island.all[station / 2], edit rng),
+        deviation: if swingers[station] { deviation } else { 0 },
+      })
+
+      expect analysis.groups.size <= 1
+      expect analysis.changes.all(change => change is :out_of_sight(_))
+    }
+  }
+}
+
 type Past = witness | stray | new
 
 // A new station may be put with the wrong island and later split off, so less is expected here.
