@@ -60,11 +60,11 @@ An instant is a `snapshot`, shown here on several lines. Instant N is N / `repor
 |-|-|-|
 | `split` | Stations of a group have slipped over 90° against each other for over 100 ms. Movement of 1.5° a second is forgiven | The stations `behind` and `ahead` |
 | `rejoined` | Two groups have moved at most 1.5° a second against each other. This is judged every two seconds | Both `sides` |
-| `out_of_sight` | A group's last station has had no good report for half a second | The `group` |
+| `out_of_sight` | A group's last station has had no good report for half a second, or was only there by a guess and has moved | The `group` |
 | `disturbance` | A station that was calm for two seconds has a frequency 25 mHz from its recent average, or a jolt of 2° | The stations that were `first`, and the `unseen` ones that might have been |
 | `spread` | The disturbance has reached no new station for two seconds | The instant it `began`, and the `arrivals` in order |
 
-A pause in good reports, however long, doesn't end a split. If a side goes `out_of_sight`, the first of its stations to return bring it back within three seconds, with its old id and no new `split`. If it has held steady against another group, `rejoined` is announced. A `gap` or a restart forgets the groups, so a split that's still going on is then shown as one group until it has slipped a further 90°.
+A pause in good reports, however long, doesn't end a split. If a side goes `out_of_sight`, the first of its stations to return bring it back within three seconds, with its old id and no new `split`. If it has held steady against another group, `rejoined` is announced. The side of a station that missed the split itself may have to be guessed, as NOTES.md describes. A `gap` or a restart forgets the groups, so a split that's still going on is then shown as one group until it has slipped a further 90°.
 
 ## What's proved
 - **Once and in order.** In one run, each instant or gap that's released begins just where the last one ended. None is released before its time, and once its wait is over, no silent station can hold it back.
@@ -76,7 +76,7 @@ A pause in good reports, however long, doesn't end a split. If a side goes `out_
 
 ## What's only tested
 - Choosing a frame's nearest instant and carrying its angle there, and counting turns across lost frames or far from nominal.
-- Keeping each station's slip, and so that real splits are found, with the right sides, and that swings and load changes aren't. That a second group only ever comes from a split.
+- Keeping each station's slip, and so that real splits are found, with the right sides, and that swings and load changes aren't. That a grid which has never split never shows two groups.
 - That an island stays apart through pauses and bad clocks, and comes back with its id.
 - Rejoining, angle differences, and where and when a disturbance is noticed.
 - The checksum, the sockets, the JSON, delivery to readers, and restarts. That instants enter the readers' history in order is also checked on every call.
