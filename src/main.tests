@@ -153,6 +153,26 @@ test "readers see angle differences once the stations are grouped" {
   })
 }
 
+test "after a start or a gap, a station that slips has its readings shown, but no group" {
+  with_server(() => {
+    for _ in 0..2 {
+      first = coming_instant()
+      for offset in 0..45 {
+        wait_until((first + offset) * 100)
+        send_frame(north, first + offset, 0)
+        send_frame(south, first + offset, 700 * offset)
+      }
+
+      snapshot = latest()
+      expect snapshot.groups == [NamedGroup { id: 1, reference: "north", stations: ["north"] }]
+      expect snapshot.stations.map(each => (each.angle, each.difference))
+        == [(0.0, 0.0), (30.8, none)]
+      move_clock(1h)
+      wait(1s)
+    }
+  })
+}
+
 test "the simulator's split reaches a reader" {
   with_server(() => {
     first = coming_instant()

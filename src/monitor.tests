@@ -118,8 +118,8 @@ fn Field.step(edit self, conduct_of: fn(Size) -> Conduct) -> Analysis {
   @monitor.observe(Row { instant: @instant, reports })
 }
 
-// The groups that were shown at each instant from the first frame on, and all of the changes.
-type Story { shown: List<List<Group>> = [], changes: List<Change> = [] }
+// What was said of each instant from the first frame on, and all of the changes.
+type Story { analyses: List<Analysis> = [], changes: List<Change> = [] }
 
 // `conduct_at` is given a station and the time since the first frame. The server has been up for
 // various times by then, so that its two-second judgments fall at various points of the story.
@@ -131,20 +131,24 @@ fn play(length: Duration, conduct_at: fn(Size, Duration) -> Conduct) -> Story {
 
   for at in 0..=length.ms() / 20 {
     analysis = field.step(station => conduct_at(station, 20ms * at))
-    story.shown.push(analysis.groups)
     story.changes += analysis.changes
+    story.analyses.push(analysis)
   }
 
   story
 }
 
-fn Story.during(self, from: Duration, to: Duration) -> [List<Group>] {
-  @shown[from.ms() / 20..to.ms() / 20]
+fn Story.during(self, from: Duration, to: Duration) -> [Analysis] {
+  @analyses[from.ms() / 20..to.ms() / 20]
+}
+
+fn Story.time_of(self, change: Change) -> Duration {
+  20ms * (@analyses.find_where(analysis => analysis.changes.has(change)) else panic("it happened"))
 }
 
 fn Story.expect_groups(self, from: Duration, to: Duration, expected: [(Int, List<Size>)]) {
-  for groups in @during(from, to) {
-    expect groups.map(group => (group.id, group.stations)) == expected
+  for analysis in @during(from, to) {
+    expect analysis.groups.map(group => (group.id, group.stations)) == expected
   }
 }
 
@@ -228,7 +232,7 @@ test "stations that come back to a grid that never split join whoever is there" 
     Conduct { deviation: 0, is_silent: 5s <= time < 10s }
   })
 
-  expect story.shown.all(groups => groups.size <= 1)
+  expect story.analyses.all(analysis => analysis.groups.size <= 1)
   story.expect_groups(13s, 25s, [(2, west + east)])
   expect story.changes == [:out_of_sight(1)]
 }
@@ -434,7 +438,7 @@ test "a new station that's placed on the wrong side doesn't draw its island afte
   })
 
   // With only the other side to go by, it's taken to be connected, like any new station.
-  expect story.during(15s, 18s).all(groups => groups.size == 1 and groups[0].stations.size == 4)
+  expect story.during(15s, 18s).all(each => each.groups is [group] and group.stations.size == 4)
   story.expect_groups(25s, 30s, [(1, west), (2, east)])
   expect story.changes[1..] is [:out_of_sight(_)]
 }
@@ -463,4 +467,115 @@ test "a new station founds a group while every side is out of sight, and the spl
   story.expect_groups(15s, 20s, [(3, [fernhill])])
   story.expect_groups(23s, 25s, [(1, west), (2, east)])
   expect story.changes[3..] == [:rejoined([3, 4], [fernhill])]
+}
+
+// Only `members` have differences, and those are from the first of them.
+fn Story.expect_measured(self, from: Duration, to: Duration, members: [Size]) {
+  for analysis in @during(from, to) {
+    for station, difference in analysis.differences {
+      expect analysis.sights[station] is :seen(_)
+      expect difference?.reference == if members.has(station) { members[0] } else { none }
+    }
+  }
+}
+
+test "an island that broke away while silent is in no group until it splits off" {
+  story = play(35s, (station, time) => Conduct {
+    deviation: breakaway(station, time),
+    is_silent: east.has(station) and 5s <= time < 8s,
+  })
+
+  split = story.time_of(:split(west, east))
+  expect story.changes.size == 1 and 23s <= split <= 30s
+  story.expect_groups(5s, split, [(1, west)])
+  story.expect_measured(8s, split, west)
+  story.expect_groups(split, 35s, [(1, west), (2, east)])
+}
+
+test "stations whose clocks were bad as the others broke away wait, and are no reference" {
+  story = play(35s, (station, time) => Conduct {
+    deviation: breakaway(station, time),
+    has_bad_clock: west.has(station) and 5s <= time < 8s,
+  })
+
+  split = story.time_of(:split(west, east))
+  expect story.changes.size == 1 and 23s <= split <= 30s
+  story.expect_groups(6s, split, [(1, east)])
+  story.expect_measured(8s, split, east)
+  story.expect_groups(split, 35s, [(1, west), (2, east)])
+}
+
+test "an island that comes back slipping fast isn't shown as connected even for a moment" {
+  story = play(15s, (station, time) => Conduct {
+    deviation: if east.has(station) and time >= 5s { 500 } else { 0 },
+    is_silent: east.has(station) and 5s <= time < 8s,
+  })
+
+  split = story.time_of(:split(west, east))
+  expect story.changes.size == 1 and 8.5s <= split <= 12s
+  story.expect_groups(5s, split, [(1, west)])
+  story.expect_groups(split, 15s, [(1, west), (2, east)])
+}
+
+test "stations that stop slipping are placed with no event" {
+  story = play(30s, (station, time) => Conduct {
+    deviation: if time < 14s { breakaway(station, time) } else { 0 },
+    is_silent: east.has(station) and 5s <= time < 8s,
+  })
+
+  story.expect_groups(5s, 14s, [(1, west)])
+  story.expect_groups(18s, 30s, [(1, west + east)])
+  expect story.changes.is_empty()
+}
+
+const all_but_fernhill: List<Size> = [0, 1, 2, 3, 4]
+
+test "a station that wasn't reconnected when its side rejoined waits until it splits off" {
+  story = play(42s, (station, time) => Conduct {
+    deviation: if station == fernhill or time < 12s { breakaway(station, time) } else { 0 },
+    is_silent: station == fernhill and 10s <= time < 18s,
+  })
+
+  expect story.changes
+    == [:split(west, east), :rejoined(west, [3, 4]), :split(all_but_fernhill, [fernhill])]
+  (rejoined, split) = (story.time_of(story.changes[1]), story.time_of(story.changes[2]))
+  expect rejoined <= 16s and 33s <= split <= 40s
+  story.expect_groups(rejoined, split, [(1, all_but_fernhill)])
+  story.expect_groups(split, 42s, [(1, all_but_fernhill), (3, [fernhill])])
+}
+
+test "a new station waits for its island to come back into sight" {
+  story = play(35s, (station, time) => Conduct {
+    deviation: breakaway(station, time),
+    is_silent: if station == fernhill {
+      time < 12s
+    } else {
+      east.has(station) and 10s <= time < 20s
+    },
+  })
+
+  story.expect_groups(10s, 20s, [(1, west)])
+  story.expect_groups(23s, 35s, [(1, west), (2, east)])
+  expect story.changes == [:split(west, [3, 4]), :out_of_sight(2)]
+}
+
+test "a grid that's already split at the start isn't shown as whole" {
+  story = play(25s, (station, _) => Conduct { deviation: if east.has(station) { 20 } else { 0 } })
+  split = story.time_of(:split(west, east))
+  expect story.changes.size == 1 and 15s <= split <= 22s
+  story.expect_groups(3s, split, [(1, west)])
+  story.expect_groups(split, 25s, [(1, west), (2, east)])
+}
+
+// 20 mHz either way, once in four seconds, and at its highest at 5 s.
+fn slow_swing(time: Duration) -> Int { swing(time / 2) }
+
+test "a station that only swings is soon placed" {
+  story = play(30s, (station, time) => Conduct {
+    deviation: if station == fernhill and time >= 5s { slow_swing(time) } else { 0 },
+    is_silent: station == fernhill and 5s <= time < 8s,
+  })
+
+  expect story.analyses.all(analysis => analysis.groups.size <= 1) and story.changes.is_empty()
+  story.expect_groups(17s, 30s, [(1, west + east)])
 }
