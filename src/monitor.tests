@@ -337,8 +337,86 @@ test "a grid that never split is one group, however its stations swing, come and
 
       expect analysis.groups.size <= 1
       expect analysis.changes.all(change => change is :out_of_sight(_))
+
+      // Slip that nobody saw counts for nothing.
+      for station, sight in analysis.sights {
+        if sight is :lost { field.angles[station] += rng.below(angle.turn) }
+      }
     }
   }
+
+  // To swing keeps no station out for long.
+  var shown = List<Group>()
+  for _ in 0..100 {
+    deviation = swing(100ms * field.instant)
+    shown = field.step(station => Conduct {
+      deviation: if swingers[station] { deviation } else { 0 },
+    }).groups
+  }
+
+  expect shown is [group] and group.stations == west + east
+}
+
+// Each station that's lost by the end of the outage moves to its island in `moves`, unseen.
+data Storm { outage: Outage, moves: [Island; 6], is_violent: Bool, calm: Pause }
+
+fn Storm.speed(self, island: Island) -> Int {
+  if @is_violent { island.breaking } else { island.slipping }
+}
+
+// No station here is ever seen to break away, so nothing excuses a group of two islands.
+test "stations are only shown with their own island, whatever happened while they were unseen" (
+  first_islands: [Island; 6],
+  storms: List<Storm>,
+  seed: Int,
+) {
+  var field = Field(10), rng = random.new(seed), islands = first_islands
+  for storm in storms {
+    for at in 0..storm.outage.instants + storm.calm {
+      analysis = field.step(station => if at < storm.outage.instants {
+        conduct = storm.outage.conduct(station, islands[station], edit rng)
+        Conduct { ..conduct, deviation: storm.speed(islands[station]) }
+      } else {
+        Conduct { deviation: storm.speed(islands[station]) }
+      })
+
+      expect_only_own_islands(analysis, islands)
+      for station, sight in analysis.sights {
+        if sight is :lost and at == storm.outage.instants - 1 {
+          islands[station] = storm.moves[station]
+        }
+      }
+    }
+  }
+
+  // Nobody is left waiting. Once they've slipped far enough, each island is one group.
+  var shown = List<Group>()
+  for _ in 0..120 {
+    analysis = field.step(station => Conduct { deviation: islands[station].breaking })
+    expect_only_own_islands(analysis, islands)
+    shown = analysis.groups
+  }
+
+  expect shown.size == Set.of(islands).size and shown.sum(group => group.stations.size) == 6
+}
+
+fn expect_only_own_islands(analysis: Analysis, islands: [Island]) {
+  for group in analysis.groups { expect count_islands(group.stations, islands) == 1 }
+  for station, difference in analysis.differences {
+    expect islands[station] == islands[difference?.reference else continue]
+  }
+
+  for change in analysis.changes {
+    match change {
+      :split(behind, ahead) => expect count_islands(behind + ahead, islands) > 1
+      :rejoined(older, newer) => expect count_islands(older + newer, islands) == 1
+      :out_of_sight(_) => {}
+    }
+  }
+}
+
+fn count_islands(stations: [Size], islands: [Island]) -> Int {
+  Set.of(stations.map(station => islands[station])).size
 }
 
 type Past = witness | stray | new
