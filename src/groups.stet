@@ -7,7 +7,7 @@ import ./angle { degree }
 import ./sides { Sides }
 import ./timeline { Timeline }
 import ./track { Sight, are_seen }
-import ./window { Window }
+import ./window { Window, ordinary_pace }
 
 // A group splits when its members have slipped further than this against each other. The swing
 // after a fault that a grid survives is smaller.
@@ -15,10 +15,6 @@ const split_angle = 90 * degree
 
 // The slip has to last this long, so that one wild reading isn't enough.
 const confirmation = 100ms
-
-// Changing loads move angles slowly. This much movement in each second is forgiven, and two
-// groups that move no more than this against each other have rejoined.
-const ordinary_pace = 1_500
 
 pub type GroupId = Int
 
@@ -306,7 +302,7 @@ fn Groups.bring_back_islands(edit self) {
 fn Groups.place_in(edit self, id: GroupId, station: Size) {
   members = @members(id)
   if members.is_empty() { @places[station] = Place { group: id, anchor: 0 } }
-  if members.first_where(member => @window.difference(station, member) is not none)
+  if members.first_where(member => @window.last_meeting(station, member) is not none)
       is some(member) {
     @place_beside(station, member)
   }
@@ -378,8 +374,8 @@ fn Groups.closest_member(self, station: Size, is_wanted: fn(Size) -> Bool) -> Si
 // Gives a station the group and the drift of a member.
 fn Groups.place_beside(edit self, station: Size, member: Size) {
   Place { group, anchor, .. } = @place(member)
-  difference = @window.difference(station, member) else panic("they were seen together")
-  @places[station] = Place { group, anchor: anchor + difference }
+  meeting = @window.last_meeting(station, member) else panic("they were seen together")
+  @places[station] = Place { group, anchor: anchor + meeting.difference }
 }
 
 fn Groups.rejoin_steady_groups(edit self) -> List<Change> {

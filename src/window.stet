@@ -4,6 +4,13 @@ import ./track { Sight }
 
 const length = 2s
 
+// Changing loads move angles slowly. This much movement in each second is forgiven, and two
+// groups that move no more than this against each other have rejoined.
+pub const ordinary_pace = 1_500
+
+// An instant at which two stations were both seen, and the first one's angle less the other's.
+pub data Meeting { at: Int, difference: Int }
+
 pub data Comparison {
   pace: Int,        // the range of their difference, for each second that they were compared
   difference: Int,  // the latest one
@@ -13,6 +20,7 @@ pub type Window {
   timeline: Timeline,
   trails: List<List<Int?>>,  // for each station, its unwrapped angle at each instant
   size: Size = 0,
+  start: Int = 0,            // how many instants came before it
 }
 
 pub fn Window.new(timeline: Timeline, station_count: Size) -> Window {
@@ -36,6 +44,7 @@ pub fn Window.is_full(self) -> Bool { @size >= @timeline.count_in(length) }
 
 pub fn Window.clear(edit self) {
   for edit trail in @trails { trail.clear() }
+  @start += @size
   @size = 0
 }
 
@@ -45,13 +54,18 @@ pub fn Window.sighting_count(self, station: Size) -> Int {
 
 pub fn Window.has_watched(self, station: Size) -> Bool { @compare(station, station) is not none }
 
-// A station's angle less another's, when they were last seen together, however briefly.
-pub fn Window.difference(self, station: Size, other: Size) -> Int? {
-  for at, angle in reverse @trails[station] {
-    return (angle else continue) - (@trails[other][at] else continue)
-  }
-
+pub fn Window.first_meeting(self, station: Size, other: Size) -> Meeting? {
+  for at in 0..@size { return @meeting(station, other, at) else continue }
   none
+}
+
+pub fn Window.last_meeting(self, station: Size, other: Size) -> Meeting? {
+  for at in reverse 0..@size { return @meeting(station, other, at) else continue }
+  none
+}
+
+fn Window.meeting(self, station: Size, other: Size, at: Int) -> Meeting? {
+  Meeting { at: @start + at, difference: (try @trails[station][at]) - (try @trails[other][at]) }
 }
 
 // Compares a station's angle with another's. Returns none unless the instants at which both were

@@ -1,0 +1,48 @@
+// How far any two stations have moved against each other, on balance, since both came into sight.
+// A swing comes to nothing this way, while a slip adds up.
+import ./timeline { Timeline }
+import ./window { Meeting, Window, ordinary_pace }
+
+data Span { first: Meeting, last: Meeting }
+
+pub type Balance {
+  timeline: Timeline,
+  spans: List<List<Span?>>,  // for each station, one for each that comes before it in the grid
+  is_restarting: List<Bool>,
+}
+
+pub fn Balance.new(timeline: Timeline, station_count: Size) -> Balance {
+  Balance {
+    timeline,
+    spans: List.filled_by(station_count, station => List.filled<Span?>(station, none)),
+    is_restarting: List.filled(station_count, false),
+  }
+}
+
+// The station's movement will count from the next window that's added.
+pub fn Balance.restart(edit self, station: Size) { @is_restarting[station] = true }
+
+// Call this with every window, once it's full.
+pub fn Balance.add(edit self, window: Window) {
+  // This saves searching the whole window for each pair with a silent station.
+  was_seen = List.filled_by(@spans.size, station => window.sighting_count(station) > 0)
+  for station, edit spans in @spans {
+    for other, edit span in spans {
+      if @is_restarting[station] or @is_restarting[other] { span = none }
+      if not (was_seen[station] and was_seen[other]) { continue }
+      last = window.last_meeting(station, other) else continue
+      first = span?.first else window.first_meeting(station, other) else panic("they met")
+      span = Span { first, last }
+    }
+  }
+
+  for edit is_restarting in @is_restarting { is_restarting = false }
+}
+
+// Whether two different stations have moved further than the ordinary pace allows. Returns none
+// unless they were seen together at least twice.
+pub fn Balance.has_moved(self, station: Size, other: Size) -> Bool? {
+  Span { first, last } = try @spans[max(station, other)][min(station, other)]
+  if first.at == last.at { return none }
+  (last.difference - first.difference).abs() * @timeline.rate > ordinary_pace * (last.at - first.at)
+}
