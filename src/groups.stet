@@ -3,7 +3,11 @@
 // Each member of a group has an anchor, and its drift is its unwrapped angle less that anchor. The
 // anchors take out the angle differences that a connected grid always has. So members that turn
 // together have the same drift, at any frequency, and a part that breaks away drifts without limit.
+//
+// A station that's being placed waits until it keeps pace with a group. Meanwhile it's a member
+// that isn't shown, so that its slip adds up to a split as any member's does.
 import ./angle { degree }
+import ./balance { Balance }
 import ./sides { Sides }
 import ./timeline { Timeline }
 import ./track { Sight, are_seen }
@@ -46,6 +50,7 @@ pub spec fn are_disjoint(groups: [Group]) -> Bool {
 data Place {
   group: GroupId,
   anchor: Int,
+  is_waiting: Bool,
   strain: Int = 0,  // at how many of its sightings in a row the group was stretched too far
 }
 
@@ -57,12 +62,20 @@ pub type Groups {
   places: List<Place?>,
   sides: Sides,
   last_id: GroupId = 0,
-  window: Window,
+  recording: Window,
+  window: Window,  // the last one that was full, which every judgment goes by
+  balance: Balance,
 }
 
 pub fn Groups.new(timeline: Timeline, station_count: Size) -> Groups {
-  places = List.filled<Place?>(station_count, none)
-  Groups { timeline, places, sides: Sides(station_count), window: Window(timeline, station_count) }
+  Groups {
+    timeline,
+    places: List.filled<Place?>(station_count, none),
+    sides: Sides(station_count),
+    recording: Window(timeline, station_count),
+    window: Window(timeline, station_count),
+    balance: Balance(timeline, station_count),
+  }
 }
 
 // Call this at every instant, with a sight for each station.
@@ -70,32 +83,35 @@ pub fn Groups.update(edit self, sights: [Sight]) -> List<Change> {
   claim every change in result { is_witnessed(change, sights) }
 
   var changes = @forget_lost(sights)
-  for group in @visible(sights) {
+  for group in @gather(station => sights[station] is :seen(_)) {
     if @split_if_torn(group, sights) is some(change) { changes.push(change) }
   }
 
-  @window.record(sights)
-  if @window.is_full() {
+  @recording.record(sights)
+  if @recording.is_full() {
+    @window = @recording
+    @recording.clear()
+    @balance.add(@window)
     changes += @place_stations()
     changes += @rejoin_steady_groups()
-    @window.clear()
   }
 
   changes
 }
 
-// The groups as this instant shows them, with only the stations that were seen.
+// The groups as this instant shows them, with only the stations that were seen and aren't waiting.
 pub fn Groups.visible(self, sights: [Sight]) -> List<Group> {
   claim every group in result { group.stations.size > 0 and are_seen(group.stations, sights) }
   claim are_disjoint(result)
 
-  @gather(station => sights[station] is :seen(_))
+  @gather(station => sights[station] is :seen(_) and @is_shown(station))
 }
 
-// For each station, the first member of its group, whether or not that one was just seen.
+// For each station that's shown, the first member of its group, whether or not that one was just
+// seen.
 pub fn Groups.references(self) -> List<Size?> {
   var references = List.filled<Size?>(@places.size, none)
-  for group in @gather(_ => true) {
+  for group in @shown_groups() {
     for station in group.stations { references[station] = group.stations[0] }
   }
 
@@ -124,15 +140,25 @@ fn Groups.members(self, id: GroupId) -> List<Size> {
   @stations_where(station => @places[station]?.group == id)
 }
 
+fn Groups.is_shown(self, station: Size) -> Bool { @places[station]?.is_waiting == false }
+
+fn Groups.is_waiting(self, station: Size) -> Bool { @places[station]?.is_waiting == true }
+
+fn Groups.shown_groups(self) -> List<Group> { @gather(station => @is_shown(station)) }
+
+fn Groups.shown_members(self, id: GroupId) -> List<Size> {
+  @members(id).filter(member => @is_shown(member))
+}
+
 fn Groups.known_members(self, id: GroupId) -> List<Size> {
-  @members(id).filter(member => @sides.known(member) is not none)
+  @shown_members(id).filter(member => @sides.known(member) is not none)
 }
 
 fn Groups.stations_where(self, is_wanted: fn(Size) -> Bool) -> List<Size> {
   List.filled_by<Size>(@places.size, station => station).filter(is_wanted)
 }
 
-fn Groups.is_in_sight(self, id: GroupId) -> Bool { @places.any(place => place?.group == id) }
+fn Groups.is_in_sight(self, id: GroupId) -> Bool { not @shown_members(id).is_empty() }
 
 fn Groups.new_id(edit self) -> GroupId {
   @last_id += 1
@@ -150,8 +176,9 @@ fn Groups.forget_lost(edit self, sights: [Sight]) -> List<Change> {
   var changes = List<Change>()
   for station, sight in sights {
     if sight is not :lost { continue }
-    id = @places[station].take()?.group else continue
-    if not @is_in_sight(id) { changes.push(:out_of_sight(id)) }
+    @balance.restart(station)
+    Place { group, is_waiting, .. } = @places[station].take() else continue
+    if not is_waiting and not @is_in_sight(group) { changes.push(:out_of_sight(group)) }
   }
 
   changes
@@ -246,23 +273,37 @@ fn Groups.divide(edit self, visible: Group, leavers: [Size]) {
   new_id = @new_id()
   @sides.divide(visible.id, new_id, visible.stations, leavers)
   for station, edit place in @places {
-    Place { group, anchor, .. } = place else continue
+    Place { group, anchor, is_waiting, .. } = place else continue
     if group != visible.id { continue }
-    place = if not visible.stations.has(station) {
-      none
+    if visible.stations.has(station) {
+      place = Place { group: if leavers.has(station) { new_id } else { group }, anchor, is_waiting }
     } else {
-      Place { group: if leavers.has(station) { new_id } else { group }, anchor }
+      place = none
+      @balance.restart(station)
     }
+  }
+
+  for id in [visible.id, new_id] {
+    if not @is_in_sight(id) { @show_side(id) }
+  }
+}
+
+// Shows a side of a split whose stations were all waiting. They may be more than one island.
+fn Groups.show_side(edit self, id: GroupId) {
+  for station in @members(id) {
+    shown = @shown_members(id)
+    if shown.is_empty() or @keeps_pace(station, shown) { @place(station).is_waiting = false }
   }
 }
 
 fn Groups.place_stations(edit self) -> List<Change> {
   claim every change in result { change is :out_of_sight(_) }
 
-  were_in_sight = @gather(_ => true).map(group => group.id)
+  were_in_sight = @shown_groups().map(group => group.id)
   @drop_guesses()
   @bring_back_islands()
   @place_newcomers()
+  for station in @stations_where(station => @is_waiting(station)) { @review_waiting(station) }
   were_in_sight.filter(id => not @is_in_sight(id)).map(id => Change.out_of_sight(id))
 }
 
@@ -301,11 +342,15 @@ fn Groups.bring_back_islands(edit self) {
 // Leaves the station without a place if it was never seen together with any of the members.
 fn Groups.place_in(edit self, id: GroupId, station: Size) {
   members = @members(id)
-  if members.is_empty() { @places[station] = Place { group: id, anchor: 0 } }
-  if members.first_where(member => @window.last_meeting(station, member) is not none)
-      is some(member) {
-    @place_beside(station, member)
+  if members.is_empty() {
+    @places[station] = Place { group: id, anchor: 0, is_waiting: true }
+  } else {
+    met = members.first_where(member => @window.last_meeting(station, member) is not none)
+    @place_beside(station, met else return)
   }
+
+  // The first station to bring a side back has nobody to keep pace with.
+  if not @is_in_sight(id) { @place(station).is_waiting = false }
 }
 
 fn Groups.place_newcomers(edit self) {
@@ -342,7 +387,7 @@ fn Groups.place_newcomer(edit self, station: Size, open_sides: [GroupId]) {
     @sides.put_beside(station, other, or_in: unseen)
   } else if @places.all(place => place is none) {
     id = @new_id()
-    @places[station] = Place { group: id, anchor: 0 }
+    @places[station] = Place { group: id, anchor: 0, is_waiting: false }
     @sides.found(station, id)
   }
 }
@@ -353,7 +398,7 @@ fn Groups.can_compare(self, station: Size, id: GroupId) -> Bool {
 
 // A guess never puts a station with one that it may be slipping against.
 fn Groups.guess_side(self, station: Size, unseen: [GroupId]) -> GroupId? {
-  fitting = unseen.filter(id => @members(id).all(member => @is_steady(station, member)))
+  fitting = unseen.filter(id => @shown_members(id).all(member => @is_steady(station, member)))
   fitting.first_where(id => @is_in_sight(id)) else fitting.first()
 }
 
@@ -371,18 +416,32 @@ fn Groups.closest_member(self, station: Size, is_wanted: fn(Size) -> Bool) -> Si
   best
 }
 
-// Gives a station the group and the drift of a member.
+// Gives a station the group and the drift of a member. It waits there until it's reviewed.
 fn Groups.place_beside(edit self, station: Size, member: Size) {
   Place { group, anchor, .. } = @place(member)
   meeting = @window.last_meeting(station, member) else panic("they were seen together")
-  @places[station] = Place { group, anchor: anchor + meeting.difference }
+  @places[station] = Place { group, anchor: anchor + meeting.difference, is_waiting: true }
+}
+
+fn Groups.review_waiting(edit self, station: Size) {
+  if @keeps_pace(station, @shown_members(@place(station).group)) {
+    @place(station).is_waiting = false
+  }
+}
+
+// Whether a station is seen not to be slipping against a group's shown members. On balance it has
+// to stay with most of them, since any one may happen to have swung the way that it's slipping.
+fn Groups.keeps_pace(self, station: Size, shown: [Size]) -> Bool {
+  verdicts = shown.filter_map(member => @balance.has_moved(station, member))
+  2 * verdicts.count(has_moved => has_moved) < verdicts.size
+    or shown.any(member => @is_steady(station, member))
 }
 
 fn Groups.rejoin_steady_groups(edit self) -> List<Change> {
   claim every change in result { change is :rejoined(_, _) }
 
   var changes = List<Change>(), hosts = List<Size>()
-  for group in @gather(_ => true).sorted_by(group => group.id) {
+  for group in @shown_groups().sorted_by(group => group.id) {
     // The member that was seen most often speaks for the group, but never one that's there by a
     // guess.
     witness =
@@ -403,11 +462,12 @@ fn Groups.is_steady(self, station: Size, other: Size) -> Bool {
 // Moves a group into the one that `host` is in, and takes their present angles as the usual ones.
 fn Groups.merge(edit self, group: Group, witness: Size, host: Size) -> Change {
   id = @place(host).group
-  older = @gather(station => @place(station).group == id)[0].stations
+  older = @shown_members(id)
   comparison = @window.compare(witness, host) else panic("they were found steady")
   shift = @place(host).anchor + comparison.difference - @place(witness).anchor
-  for station in group.stations {
-    @places[station] = Place { group: id, anchor: @place(station).anchor + shift }
+  for station in @members(group.id) {
+    Place { anchor, is_waiting, .. } = @place(station)
+    @places[station] = Place { group: id, anchor: anchor + shift, is_waiting }
   }
 
   @sides.merge(group.id, into: id)

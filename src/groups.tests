@@ -187,7 +187,10 @@ test "a station finds its island though their reports only just overlap" {
 test "a station whose island rejoined without it comes back to the whole grid" {
   var rig = split_rig()
   rig.run(4s, still, lost: [3])
-  rig.run(3s, [0, 0, 0, each(0, 5)])
+  speed = each(0, 5)
+  rig.run(3s, [0, 0, 0, speed])
+  expect rig.shown == if speed == 0 { whole } else { [[0, 1, 2]] }
+  rig.run(2s, still)
   expect rig.shown == whole and rig.changes == [:rejoined([0, 1], [2])]
 }
 
@@ -249,4 +252,45 @@ test "a station that was reconnected in a pause doesn't take its slipping island
   }
 
   expect rig.changes.all(change => change is :out_of_sight(_))
+}
+
+test "a station that slips is kept out though one member moves the same way" {
+  var rig = whole_rig()
+  rig.run(2s, still, lost: [3])
+  rig.run(1s, [0, 0, 14, 7])
+  rig.run(1s, [0, 0, 0, 7])
+  expect rig.shown == [[0, 1, 2]]
+}
+
+test "a station that holds steady against one member is placed, though they both slip" {
+  var rig = whole_rig()
+  rig.run(2s, still, lost: [3])
+  rig.run(2s, apart)
+  expect rig.shown == whole
+}
+
+test "a waiting station is no part of a rejoining, and goes on waiting after it" {
+  var rig = split_rig()
+  rig.run(1s, apart, lost: [2])
+  rig.run(2s, [0, 0, 10, 7])
+  expect rig.shown == [[0, 1], [3]]
+  rig.run(1s, [0, 0, 10, 0])
+  rig.run(20ms, [0, 0, 10, 0], missed: [3])
+  rig.run(1s, [0, 0, 10, 0])
+  expect rig.shown == [[0, 1, 3]] and rig.changes == [:rejoined([0, 1], [3])]
+}
+
+test "stations that wait together aren't shown together at a split if they slip apart" {
+  var rig = Rig {}
+  rig.run(16s, [0, 0, 7, 10])
+  expect rig.shown == [[0, 1], [2]] and rig.changes == [:split([0, 1], [2, 3])]
+}
+
+test "a station that missed the split is judged from then, however long it was in step before" {
+  var rig = whole_rig()
+  rig.run(5m, still)
+  rig.run(900ms, [0, 0, 90, 0])
+  rig.run(300ms, [0, 0, 90, 0], missed: [3])
+  rig.run(4s, [0, 0, 90, -7])
+  expect rig.shown == [[0, 1], [2]]
 }

@@ -233,7 +233,7 @@ test "stations that come back to a grid that never split join whoever is there" 
   })
 
   expect story.analyses.all(analysis => analysis.groups.size <= 1)
-  story.expect_groups(13s, 25s, [(2, west + east)])
+  story.expect_groups(16s, 25s, [(2, west + east)])
   expect story.changes == [:out_of_sight(1)]
 }
 
@@ -504,7 +504,7 @@ test "a station that was silent at the split can't end it" {
   expect story.changes[1..].all(change => change is :out_of_sight(_))
 }
 
-test "a new station that's placed on the wrong side doesn't draw its island after it" {
+test "a new station that waits on the wrong side doesn't draw its island after it" {
   (newcomer, side) = each((0, west), (fernhill, east))
   story = play(30s, (station, time) => Conduct {
     deviation: breakaway(station, time),
@@ -515,8 +515,7 @@ test "a new station that's placed on the wrong side doesn't draw its island afte
     },
   })
 
-  // With only the other side to go by, it's taken to be connected, like any new station.
-  expect story.during(15s, 18s).all(each => each.groups is [group] and group.stations.size == 4)
+  story.expect_groups(10s, 18s, if side == west { [(2, east)] } else { [(1, west)] })
   story.expect_groups(25s, 30s, [(1, west), (2, east)])
   expect story.changes[1..] is [:out_of_sight(_)]
 }

@@ -20,7 +20,7 @@ pub type Window {
   timeline: Timeline,
   trails: List<List<Int?>>,  // for each station, its unwrapped angle at each instant
   size: Size = 0,
-  start: Int = 0,            // how many instants came before it
+  start: Int = 0,  // how many instants came before it
 }
 
 pub fn Window.new(timeline: Timeline, station_count: Size) -> Window {
