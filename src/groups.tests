@@ -294,3 +294,69 @@ test "a station that missed the split is judged from then, however long it was i
   rig.run(4s, [0, 0, 90, -7])
   expect rig.shown == [[0, 1], [2]]
 }
+
+test "a waiting station joins another group that it holds steady against, with no rejoining" {
+  var rig = split_rig()
+  rig.run(1s, apart, lost: [2])
+  rig.run(2s, [0, 0, 10, 7])
+  expect rig.shown == [[0, 1], [3]]
+  rig.run(2s, [0, 0, 0, 7])
+  expect rig.shown == [[0, 1, 2], [3]]
+  rig.run(1m, [0, 0, 0, 7])
+  expect rig.changes.is_empty()
+}
+
+test "a station that swings is placed on its own side, though it first seemed closer to the other" {
+  var rig = split_rig()
+  rig.run(1s, apart, lost: [3])
+  rig.run(2s, [0, 0, 7, 2])
+  expect rig.shown == [[0, 1], [2]]
+  for _ in 0..30 {
+    rig.run(2s, [0, 0, 7, 12])
+    expect rig.shown == halves
+    rig.run(2s, [0, 0, 7, 2])
+  }
+
+  expect rig.changes.is_empty()
+}
+
+test "stations that wait on a whole grid found a new group if the others fall silent" {
+  var rig = Rig {}
+  rig.run(4s, apart)
+  rig.run(4s, apart, lost: [0, 1])
+  expect rig.shown == [[2, 3]] and rig.groups.place(2).group == 2
+  rig.run(4s, apart)
+  expect rig.shown == [[2, 3]] and rig.changes == [:out_of_sight(1)]
+  rig.run(16s, apart)
+  expect rig.shown == halves and rig.changes[1..] == [:split([0, 1], [2, 3])]
+}
+
+test "a station that slipped against a side doesn't stand in for it when it falls silent" {
+  var rig = whole_rig()
+  rig.run(2s, [0, 90, 90, 90], lost: each<List<Int>>([], [3]))
+  rig.run(2s, [0, 7, 7, 7], lost: [3])
+  rig.run(2s, [0, 7, 7, 10])
+  rig.run(10s, [0, 7, 7, 10], lost: [1, 2])
+  expect rig.shown == [[0]] and rig.changes[1..] == [:out_of_sight(2)]
+  rig.run(2s, [0, 7, 7, 10])
+  expect rig.shown == [[0], [1, 2]] and rig.changes.size == 2
+}
+
+test "a new station isn't guessed to be the side that it slipped against" {
+  var rig = Rig {}
+  rig.run(2s, still, lost: [3])
+  rig.run(2s, [0, 0, 90, 0], lost: [3])
+  rig.run(2s, [0, 0, 7, -4], lost: [2])
+  rig.run(4s, [0, 0, 7, -4], lost: [0, 1, 2])
+  expect rig.shown.is_empty()
+  rig.run(4s, [0, 0, 7, -4], lost: [0, 1])
+  expect rig.shown == [[2]]
+}
+
+test "a waiting station doesn't cost a returning one its side" {
+  var rig = split_rig()
+  rig.run(1s, apart, lost: [1, 2, 3])
+  rig.run(2s, [0, 7, 0, 7], lost: [2, 3])
+  rig.run(2s, [0, 7, 0, 7])
+  expect rig.shown == [[0, 2], [1, 3]] and rig.changes == [:out_of_sight(2)]
+}
