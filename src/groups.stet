@@ -300,6 +300,12 @@ fn Groups.place_stations(edit self) -> List<Change> {
   claim every change in result { change is :out_of_sight(_) }
 
   were_in_sight = @shown_groups().map(group => group.id)
+
+  // A whole grid has no side to come back, so the stations that were waiting on it start afresh.
+  if were_in_sight.is_empty() and @sides.open().is_empty() {
+    for edit place in @places { place = none }
+  }
+
   @drop_guesses()
   @bring_back_islands()
   @place_newcomers()
@@ -319,7 +325,8 @@ fn Groups.drop_guesses(edit self) {
     @newcomers().any(station => @sides.known(station) is some(id) and @known_members(id).is_empty())
   known = @stations_where(station => @sides.known(station) is not none)
   for station in @stations_where(station => @sides.known(station) is none) {
-    if @places[station] is none { continue }
+    // One that's waiting on a side that's out of sight mustn't be guessed to be that side.
+    if not @is_in_sight(@places[station]?.group else continue) { continue }
     if is_side_back or known.any(other => @is_steady(station, other)) { @places[station] = none }
   }
 }
@@ -333,7 +340,10 @@ fn Groups.bring_back_islands(edit self) {
 
     // If only some of them were reconnected, those are left to be placed as newcomers. Otherwise
     // one of them might speak for the group, and have it rejoin while the others slip.
-    outsiders = @stations_where(station => @sides.known(station) is some(side) and side != id)
+    outsiders = @stations_where(station => {
+      @sides.known(station) is some(side) and side != id and not @is_waiting(station)
+    })
+
     slipping = returning.filter(station => not outsiders.any(other => @is_steady(station, other)))
     for station in if slipping.is_empty() { returning } else { slipping } { @place_in(id, station) }
   }
@@ -423,10 +433,21 @@ fn Groups.place_beside(edit self, station: Size, member: Size) {
   @places[station] = Place { group, anchor: anchor + meeting.difference, is_waiting: true }
 }
 
+// Shows a station in the group that it's waiting on, or else in another, if it keeps pace with it.
 fn Groups.review_waiting(edit self, station: Size) {
-  if @keeps_pace(station, @shown_members(@place(station).group)) {
-    @place(station).is_waiting = false
+  fitting = @shown_groups().filter(group => @keeps_pace(station, group.stations))
+  if not fitting.any(group => group.id == @place(station).group) {
+    members = Set.of(fitting.flat_map(group => group.stations))
+    other = @closest_member(station, member => members.has(member)) else return
+
+    // As for a newcomer, to be closest means little while the station's own side may be unseen.
+    is_side_unseen = @sides.of(station).any(id => not @can_compare(station, id))
+    if is_side_unseen and not @is_steady(station, other) { return }
+    @place_beside(station, other)
+    @sides.put_beside(station, other, or_in: [])
   }
+
+  @place(station).is_waiting = false
 }
 
 // Whether a station is seen not to be slipping against a group's shown members. On balance it has
