@@ -656,3 +656,35 @@ test "a station that only swings is soon placed" {
   expect story.analyses.all(analysis => analysis.groups.size <= 1) and story.changes.is_empty()
   story.expect_groups(17s, 30s, [(1, west + east)])
 }
+
+// Dunmore speaks for the east, and is reconnected at 16 s. Fernhill isn't.
+test "a rejoining doesn't carry along a station that has slipped ever since its pause" {
+  (is_new, reconnected) = (each(false, true), each<List<Size>>([3], [3, 4]))
+  story = play(45s, (station, time) => Conduct {
+    deviation: if reconnected.has(station) and time >= 16s { 0 } else { breakaway(station, time) },
+    is_silent: east.has(station)
+      and not reconnected.has(station)
+      and time < 10s
+      and (is_new or time >= 8s),
+  })
+
+  story.expect_groups(13s, 16s, [(1, west), (2, east)])
+  (connected, island) = (west + reconnected, east.filter(station => not reconnected.has(station)))
+  expect story.changes[1..] == [:rejoined(west, reconnected), :split(connected, island)]
+  (rejoined, split) = (story.time_of(story.changes[1]), story.time_of(story.changes[2]))
+  story.expect_groups(rejoined, split, [(1, connected)])
+  story.expect_groups(split, 45s, [(1, connected), (3, island)])
+}
+
+test "a station that swings as its side rejoins stays with it, or soon follows if it had paused" {
+  has_paused = each(false, true)
+  story = play(80s, (station, time) => Conduct {
+    deviation: (if time < 60s { breakaway(station, time) } else { 0 })
+      + if station == fernhill and time >= 20s { swing(time) } else { 0 },
+    is_silent: has_paused and station == fernhill and 8s <= time < 10s,
+  })
+
+  expect story.changes is [:split(_, _), :rejoined(_, _)]
+  rejoined = story.time_of(story.changes[1])
+  story.expect_groups(if has_paused { rejoined + 4s } else { rejoined }, 80s, [(1, west + east)])
+}
