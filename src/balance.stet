@@ -3,7 +3,10 @@
 import ./timeline { Timeline }
 import ./window { Meeting, Window, ordinary_pace }
 
-data Span { first: Meeting, last: Meeting }
+// Any two stations may seem to be in step for less time than this.
+const min_time_in_step = 1s
+
+data Span { first: Meeting, last: Meeting, was_in_step: Bool }
 
 pub type Balance {
   timeline: Timeline,
@@ -32,7 +35,9 @@ pub fn Balance.add(edit self, window: Window) {
       if not (was_seen[station] and was_seen[other]) { continue }
       last = window.last_meeting(station, other) else continue
       first = span?.first else window.first_meeting(station, other) else panic("they met")
-      span = Span { first, last }
+      is_in_step = last.at - first.at >= @timeline.count_in(min_time_in_step)
+        and not is_too_fast(first, last, @timeline)
+      span = Span { first, last, was_in_step: is_in_step or span?.was_in_step == true }
     }
   }
 
@@ -42,7 +47,19 @@ pub fn Balance.add(edit self, window: Window) {
 // Whether two different stations have moved further than the ordinary pace allows. Returns none
 // unless they were seen together at least twice.
 pub fn Balance.has_moved(self, station: Size, other: Size) -> Bool? {
-  Span { first, last } = try @spans[max(station, other)][min(station, other)]
-  if first.at == last.at { return none }
-  (last.difference - first.difference).abs() * @timeline.rate > ordinary_pace * (last.at - first.at)
+  Span { first, last, .. } = try @span(station, other)
+  if first.at == last.at { none } else { is_too_fast(first, last, @timeline) }
+}
+
+// Whether two different stations were within the ordinary pace at the end of any window.
+pub fn Balance.was_ever_in_step(self, station: Size, other: Size) -> Bool {
+  @span(station, other)?.was_in_step == true
+}
+
+fn Balance.span(self, station: Size, other: Size) -> Span? {
+  @spans[max(station, other)][min(station, other)]
+}
+
+fn is_too_fast(first: Meeting, last: Meeting, timeline: Timeline) -> Bool {
+  (last.difference - first.difference).abs() * timeline.rate > ordinary_pace * (last.at - first.at)
 }

@@ -484,6 +484,8 @@ fn Groups.is_steady(self, station: Size, other: Size) -> Bool {
 fn Groups.merge(edit self, group: Group, witness: Size, host: Size) -> Change {
   id = @place(host).group
   older = @shown_members(id)
+  for station in group.stations { @hold_back_if_apart(station, older) }
+  newer = @shown_members(group.id)
   comparison = @window.compare(witness, host) else panic("they were found steady")
   shift = @place(host).anchor + comparison.difference - @place(witness).anchor
   for station in @members(group.id) {
@@ -492,5 +494,16 @@ fn Groups.merge(edit self, group: Group, witness: Size, host: Size) -> Change {
   }
 
   @sides.merge(group.id, into: id)
-  :rejoined(older, group.stations)
+  :rejoined(older, newer)
+}
+
+// The station that speaks for a group may be the only one that was reconnected. So one that has
+// slipped against the `hosts` ever since it came into sight is placed afresh.
+fn Groups.hold_back_if_apart(edit self, station: Size, hosts: [Size]) {
+  if hosts.any(host => @balance.was_ever_in_step(station, host) or @is_steady(station, host)) {
+    return
+  }
+
+  @place(station).is_waiting = true
+  @balance.restart(station)
 }
