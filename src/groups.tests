@@ -360,3 +360,21 @@ test "a waiting station doesn't cost a returning one its side" {
   rig.run(2s, [0, 7, 0, 7])
   expect rig.shown == [[0, 2], [1, 3]] and rig.changes == [:out_of_sight(2)]
 }
+
+// The last two are one island. They miss each other as they come back, and the third is last seen
+// 96° of slip before the fourth is.
+test "stations that turn together aren't split because they were last seen at different times" {
+  var rig = Rig {}
+  has_split = each(false, true)
+  rig.run(2s, still)
+  rig.run(2s, if has_split { [0, 90, 90, 90] } else { still })
+  speeds = [0, if has_split { 7 } else { 0 }, 300, 300]
+  rig.run(2s, speeds, lost: if has_split { [1, 2, 3] } else { [2, 3] })
+  for at in 0..100 {
+    rig.run(20ms, speeds, missed: if at < 84 and at % 2 == 1 { [3] } else { [2] })
+  }
+
+  rig.changes.clear()
+  rig.run(4s, speeds)
+  expect rig.changes == [:split(if has_split { [1] } else { [0, 1] }, [2, 3])]
+}
