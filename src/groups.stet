@@ -349,18 +349,29 @@ fn Groups.bring_back_islands(edit self) {
   }
 }
 
-// Leaves the station without a place if it was never seen together with any of the members.
+// Leaves the station without a place if it has no partner among the members.
 fn Groups.place_in(edit self, id: GroupId, station: Size) {
   members = @members(id)
-  if members.is_empty() {
-    @places[station] = Place { group: id, anchor: 0, is_waiting: true }
-  } else {
-    met = members.first_where(member => @window.last_meeting(station, member) is not none)
-    @place_beside(station, met else return)
+  match members.first_where(member => @is_steady(station, member)) else members.first() {
+    some(member) => @place_beside(station, @partner(station, member) else return)
+    none => @places[station] = Place { group: id, anchor: 0, is_waiting: true }
   }
 
   // The first station to bring a side back has nobody to keep pace with.
   if not @is_in_sight(id) { @place(station).is_waiting = false }
+}
+
+// The member whose drift a station takes. That's only a `closest` that it slips against if it's
+// known to turn with none of the others. Otherwise two stations that turn together, but were last
+// seen at different instants, could get drifts that are far apart.
+fn Groups.partner(self, station: Size, closest: Size) -> Size? {
+  if @is_steady(station, closest) { return closest }
+  members = @members(@place(closest).group)
+  if members.all(member => @window.compare(station, member) is not none) { return closest }
+  members.first_where(member => {
+    @window.last_meeting(station, member) is not none
+      and @balance.has_moved(station, member) == false
+  })
 }
 
 fn Groups.place_newcomers(edit self) {
@@ -393,7 +404,7 @@ fn Groups.place_newcomer(edit self, station: Size, open_sides: [GroupId]) {
       @place_in(id, station)
     }
   } else if closest is some(other) {
-    @place_beside(station, other)
+    @place_beside(station, @partner(station, other) else return)
     @sides.put_beside(station, other, or_in: unseen)
   } else if @places.all(place => place is none) {
     id = @new_id()

@@ -376,5 +376,6 @@ test "stations that turn together aren't split because they were last seen at di
 
   rig.changes.clear()
   rig.run(4s, speeds)
-  expect rig.changes == [:split(if has_split { [1] } else { [0, 1] }, [2, 3])]
+  expect rig.changes == [:split(if has_split { [1] } else { [0, 1] }, [2])]
+  expect rig.shown == if has_split { [[0], [1], [2, 3]] } else { halves }
 }
