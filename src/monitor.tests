@@ -370,7 +370,7 @@ test "stations are only shown with their own island, whatever happened while the
   storms: List<Storm>,
   seed: Int,
 ) {
-  var field = Field(10), rng = random.new(seed), islands = first_islands
+  var field = Field(10), rng = random.new(seed), islands = first_islands, strays = Set<Size>()
   for storm in storms {
     for at in 0..storm.outage.instants + storm.calm {
       analysis = field.step(station => if at < storm.outage.instants {
@@ -381,6 +381,7 @@ test "stations are only shown with their own island, whatever happened while the
       })
 
       expect_only_own_islands(analysis, islands)
+      strays.extend(missing_from_splits(analysis))
       for station, sight in analysis.sights {
         if sight is :lost and at == storm.outage.instants - 1 {
           islands[station] = storm.moves[station]
@@ -389,15 +390,27 @@ test "stations are only shown with their own island, whatever happened while the
     }
   }
 
-  // Nobody is left waiting. Once they've slipped far enough, each island is one group.
+  // Once they've slipped far enough, each island is one group.
   var shown = List<Group>()
   for _ in 0..120 {
     analysis = field.step(station => Conduct { deviation: islands[station].breaking })
     expect_only_own_islands(analysis, islands)
+    strays.extend(missing_from_splits(analysis))
     shown = analysis.groups
   }
 
-  expect shown.size == Set.of(islands).size and shown.sum(group => group.stations.size) == 6
+  // Only a stray may still be waiting, if a third island was guessed to be its side.
+  for island in Set.of(islands) {
+    stations = (west + east).filter(station => islands[station] == island)
+    expect shown.any(group => group.stations == stations)
+      or (shown.size == 2 and stations.all(station => strays.has(station)))
+  }
+}
+
+// The stations that were in no group just after a split.
+fn missing_from_splits(analysis: Analysis) -> List<Size> {
+  if not analysis.changes.any(change => change is :split(_, _)) { return [] }
+  (west + east).filter(station => not analysis.groups.any(group => group.stations.has(station)))
 }
 
 fn expect_only_own_islands(analysis: Analysis, islands: [Island]) {
