@@ -417,9 +417,9 @@ fn Groups.can_compare(self, station: Size, id: GroupId) -> Bool {
   @known_members(id).any(member => @window.compare(station, member) is not none)
 }
 
-// A guess never puts a station with one that it may be slipping against.
+// A guess never puts a station in a group that it may be slipping against.
 fn Groups.guess_side(self, station: Size, unseen: [GroupId]) -> GroupId? {
-  fitting = unseen.filter(id => @shown_members(id).all(member => @is_steady(station, member)))
+  fitting = unseen.filter(id => not @is_in_sight(id) or @keeps_pace(station, @shown_members(id)))
   fitting.first_where(id => @is_in_sight(id)) else fitting.first()
 }
 

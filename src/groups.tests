@@ -379,3 +379,14 @@ test "stations that turn together aren't split because they were last seen at di
   expect rig.changes == [:split(if has_split { [1] } else { [0, 1] }, [2])]
   expect rig.shown == if has_split { [[0], [1], [2, 3]] } else { halves }
 }
+
+test "stations that missed the split are soon shown together, though one of them swings" {
+  var rig = whole_rig()
+  rig.run(2s, [0, 90, 90, 90], lost: [2, 3])
+  for _ in 0..4 {
+    rig.run(1s, [0, 7, 7, 12], lost: [1])
+    rig.run(1s, [0, 7, 7, 2], lost: [1])
+  }
+
+  expect rig.shown == [[0], [2, 3]] and rig.changes[1..] == [:out_of_sight(2)]
+}
