@@ -434,8 +434,8 @@ fn count_islands(stations: [Size], islands: [Island]) -> Int {
 
 type Past = witness | stray | new
 
-// A new station may be put with the wrong island and later split off, so less is expected here.
-test "new stations never bring the others of two islands together" (
+// A new station may wait on the wrong island and later split off, so there may be events here.
+test "new stations never bring two islands together" (
   islands: [Island; 6],
   drawn_pasts: [Past; 6],
   outages: List<Outage>,
@@ -464,8 +464,7 @@ test "new stations never bring the others of two islands together" (
       for group in field.step(
         station => outage.conduct(station, islands[station], edit rng)
       ).groups {
-        others = group.stations.filter(station => pasts[station] is not :new)
-        expect others.all(station => islands[station] == islands[others[0]])
+        expect count_islands(group.stations, islands) == 1
       }
     }
   }
@@ -477,9 +476,7 @@ test "new stations never bring the others of two islands together" (
 
   shown = field.step(station => Conduct { deviation: islands[station].slipping }).groups
   expect shown.size == Set.of(islands).size and shown.sum(group => group.stations.size) == 6
-  for group in shown {
-    expect Set.of(group.stations.map(station => islands[station])).size == 1
-  }
+  for group in shown { expect count_islands(group.stations, islands) == 1 }
 }
 
 test "a station that was silent at the split isn't shown with the side that it slips against" {
