@@ -1,10 +1,8 @@
 # Notes
 
 ## Open questions about the spec
-- **Should a station be shown as connected when nothing says otherwise?** It is today, until it has slipped a further 90°, in these cases, which rule 7 might be meant to cover:
-  - It broke away from its group, or began to, while it had no good reports, so no split was ever seen.
-  - It's new, and its island is out of sight.
-  - It was out of sight while the rest of its side rejoined, but wasn't reconnected itself.
+- **What should a waiting station do when the group that it slipped against goes out of sight?** Today it's never shown as that group. On a whole grid it founds a new one, so a later split has new ids. During a split it stays in no group until that side comes back, or it holds steady against another group.
+- **Should a rejoining leave out every station that's still slipping?** One station speaks for its group. Today only those covered by rule 9 are held back. One that has been in sight since before the split is shown as rejoined until it has slipped a further 90°.
 
 ## Rules that must always hold
 1. Within a run, each instant is published once, in order, and none is skipped in silence.
@@ -15,6 +13,8 @@
 6. A damaged datagram or a slow reader can't stop the collector, or change what others see.
 7. A pause in good reports never ends a split. An island that's still slipping is never shown as part of the rest because its reports paused or its clocks were bad.
 8. A grid that has never split never shows two groups, whichever stations come and go.
+9. A station that's new or back from a pause is never shown in a group that it has been slipping against ever since.
+10. Slip that nobody saw never counts toward a split.
 
 ## Other rules that a user would notice
 - "In step" means the thresholds that README.md lists, which the owner has confirmed.
@@ -28,14 +28,19 @@
 - A frame with a number out of range or an unknown flag counts as damaged. A datagram of over 1,500 bytes is dropped uncounted.
 - Frames that overflow the socket's buffer are lost uncounted, and their stations are absent. At full size, that takes a stall of about a tenth of a second.
 - After half a second without a good report, a station leaves its group, and its `unwrapped` angle starts again from the angle that it reports.
-- A station that's new, back from such a silence, or unseen at the instant of a split is in no group for up to three seconds. It then joins the station that it has kept closest pace with, unless it brings back a side of a split, as README.md describes.
+- A station that's new, back from such a silence, or unseen at the instant of a split is first judged within three seconds. It then waits on the group of the station that it has kept closest pace with, unless it brings back a side of a split, as README.md describes.
+- A station has moved against a group on balance if it has moved against at least half of the stations shown there. Each pair counts from when both were in sight, or from about the split that one of them missed.
+- If no group is in sight, the first station in the grid file that can be placed founds one, and the others are judged against it. The same goes for a side of a split whose stations were all waiting.
+- A waiting station is placed in another group if it keeps pace with that one and not with its own. While a side that it may be on is unseen, it has to hold steady against the other group.
+- A `split` names the waiting stations among its sides, and a `rejoined` doesn't. A station that has slipped against the other side ever since it came into sight is left out of a rejoining, and is judged afresh.
+- A station that holds steady against nobody, and can't be compared with all of a group, is left for the next judgment unless it was seen to stay with one of them. Its slip doesn't count until then.
 - If some of a side's stations come back still slipping, and others steady against another group, the first keep the side. The others are placed as if it had stayed in sight, and there's no `rejoined`.
-- A returning station that holds steady against nobody also goes back to its side if that was in sight too briefly to compare it with.
-- A station that was unseen at a split could be on either side. If it holds steady against nobody and one of those sides is out of sight, it's shown as that side, or as its last group if both are. If each side that it couldn't be compared with has a station that it may be slipping against, it waits in no group, for however long that lasts.
+- A returning station that holds steady against nobody also waits on its own side if that was in sight too briefly to compare it with.
+- A station that was unseen at a split could be on either side. If it holds steady against nobody and one of those sides is out of sight, it's shown as that side, or as its last group if both are. If each side that it couldn't be compared with is shown by stations that it may be slipping against, it waits in no group for however long that lasts, and no `split` is announced for it.
 - That's a guess, and so is the place of a new station that holds steady against nobody while a side is out of sight. Such a station can't make its group rejoin. It's placed again once it holds steady against a station whose side is known, or a side comes back. A group that this leaves empty is `out_of_sight`.
 - A group that a new station founds while every side is out of sight counts as another side, until it rejoins.
 - When a group rejoins another, so do its stations that are out of sight.
-- Stations are taken to be connected until they're seen to slip. So a split that began before the server could see it is announced after a further 90°, and one slower than about 4 to 8 mHz is never announced.
+- A split that began before the server could see it is announced after a further 90°, and one slower than about 4 to 8 mHz is never announced. A station that slips that slowly may wait in no group for good.
 - A snapshot's groups have only the stations with a good report at that instant, so an island of one drops out when its frame is lost. Events don't flicker that way.
 - In a split, the side with the first station in the grid file keeps the group's id. In a rejoining, the older id is kept.
 - A group's reference is its first member in the grid file. While that one has no good report, the group has no `reference` or `difference`, until it leaves the group and the next takes over.

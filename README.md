@@ -56,28 +56,35 @@ An instant is a `snapshot`, shown here on several lines. Instant N is N / `repor
 
 `unwrapped` counts whole turns, and `difference` is from the group's `reference`. More than one group means that the grid is split. If the server falls over ten seconds behind, as when its clock is set forward, a `gap` with `first` and `last` stands for a run of instants at which every station was absent.
 
+A station that's among the `stations` but in no group hasn't been placed yet, so nothing is known to connect it to the others. It has no `difference`, is no group's `reference`, and has no say in a rejoining. Any station that's new or back from a pause, also after a start or a `gap`, is like that for up to three seconds. It stays so while it's slipping against the group, which means that both of these hold:
+- It isn't steady against any station shown there, by the rule for `rejoined` below.
+- On balance, its angle against them has moved by over 1.5° for each second since it came into sight.
+
+That's judged every two seconds. Once it's no longer slipping it's placed with no event, so a station that only swings is soon placed. If it slips on, a `split` is announced. So **one group with stations outside it may be a split that hasn't been confirmed yet.** There's a limit: an island that keeps pace with the rest can't be told from a connected one.
+
 | An event's `kind` | When | It has |
 |-|-|-|
-| `split` | Stations of a group have slipped over 90° against each other for over 100 ms. Movement of 1.5° a second is forgiven | The stations `behind` and `ahead` |
+| `split` | Stations of a group, or waiting to join it, have slipped over 90° against each other for over 100 ms. Movement of 1.5° a second is forgiven | The stations `behind` and `ahead` |
 | `rejoined` | Two groups have moved at most 1.5° a second against each other. This is judged every two seconds | Both `sides` |
 | `out_of_sight` | A group's last station has had no good report for half a second, or was only there by a guess and has moved | The `group` |
 | `disturbance` | A station that was calm for two seconds has a frequency 25 mHz from its recent average, or a jolt of 2° | The stations that were `first`, and the `unseen` ones that might have been |
 | `spread` | The disturbance has reached no new station for two seconds | The instant it `began`, and the `arrivals` in order |
 
-A pause in good reports, however long, doesn't end a split. If a side goes `out_of_sight`, the first of its stations to return bring it back within three seconds, with its old id and no new `split`. If it has held steady against another group, `rejoined` is announced. The side of a station that missed the split itself may have to be guessed, as NOTES.md describes. A `gap` or a restart forgets the groups, so a split that's still going on is then shown as one group until it has slipped a further 90°.
+A pause in good reports, however long, doesn't end a split. If a side goes `out_of_sight`, the first of its stations to return bring it back within three seconds, with its old id and no new `split`. If it has held steady against another group, `rejoined` is announced. The side of a station that missed the split itself may have to be guessed, as NOTES.md describes. A `gap` or a restart forgets the groups, so of a split that's still going on, only one side is in a group until they have slipped a further 90°.
 
 ## What's proved
 - **Once and in order.** In one run, each instant or gap that's released begins just where the last one ended. None is released before its time, and once its wait is over, no silent station can hold it back.
 - **Absent stations.** A released instant holds just the reports that were accepted for it, and the absent list has exactly the stations without one. No station is called absent before the wait is over.
 - **Wraparound.** An unwrapped angle is always the aligned report's angle plus whole turns. Within 2 Hz of nominal, a move of up to 90° between consecutive instants is followed exactly, wherever it crosses the seam.
 - **Bad clocks.** A frame that reports a bad clock is followed exactly as silence is. Only a station with a good report at that very instant is shown in a group, on a side of a split, or as first to be disturbed.
-- **Splits.** No station is shown in two groups. A split is announced only if two stations of one group, both with good reports at that instant, are over 90° apart in the slip that's kept for them.
+- **Splits.** No station is shown in two groups. A split is announced only if two stations that are in one group or waiting to join it, both with good reports at that instant, are over 90° apart in the slip that's kept for them.
 - **Damaged datagrams.** No bytes can make the frame decoder panic.
 
 ## What's only tested
 - Choosing a frame's nearest instant and carrying its angle there, and counting turns across lost frames or far from nominal.
 - Keeping each station's slip, and so that real splits are found, with the right sides, and that swings and load changes aren't. That a grid which has never split never shows two groups.
 - That an island stays apart through pauses and bad clocks, and comes back with its id.
+- That a station waits in no group while it slips against one, that one which only swings is soon placed, and that slip which nobody saw isn't counted.
 - Rejoining, angle differences, and where and when a disturbance is noticed.
 - The checksum, the sockets, the JSON, delivery to readers, and restarts. That instants enter the readers' history in order is also checked on every call.
 - Full size. test/full_size.py runs 256 stations at 120 reports a second, which took about a fifth of one core and 100 to 140 MB when measured by hand.
