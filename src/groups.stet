@@ -309,7 +309,11 @@ fn Groups.place_stations(edit self) -> List<Change> {
   @drop_guesses()
   @bring_back_islands()
   @place_newcomers()
-  for station in @stations_where(station => @is_waiting(station)) { @review_waiting(station) }
+  for station in @stations_where(station => @is_waiting(station)) {
+    @review_waiting(station)
+    if @is_waiting(station) { @drop_if_unjudged(station) }
+  }
+
   were_in_sight.filter(id => not @is_in_sight(id)).map(id => Change.out_of_sight(id))
 }
 
@@ -459,6 +463,15 @@ fn Groups.review_waiting(edit self, station: Size) {
   }
 
   @place(station).is_waiting = false
+}
+
+// A station that couldn't be judged against its group is a newcomer again. It hasn't been seen to
+// slip, so it may still bring its side back if that goes out of sight.
+fn Groups.drop_if_unjudged(edit self, station: Size) {
+  shown = @shown_members(@place(station).group)
+  if not shown.is_empty() and shown.all(member => @balance.has_moved(station, member) is none) {
+    @places[station] = none
+  }
 }
 
 // Whether a station is seen not to be slipping against a group's shown members. On balance it has

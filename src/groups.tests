@@ -390,3 +390,19 @@ test "stations that missed the split are soon shown together, though one of them
 
   expect rig.shown == [[0], [2, 3]] and rig.changes[1..] == [:out_of_sight(2)]
 }
+
+test "a station that was never seen to slip against its side can bring it back" {
+  var rig = whole_rig()
+  speeds = [0, 7, 7, 7]
+  rig.run(2s, [0, 90, 90, 90])
+  rig.run(2s, speeds, lost: [1, 2, 3])
+
+  // The second brings the side back, and is never seen together with the third.
+  for _ in 0..50 {
+    rig.run(20ms, speeds, missed: [1])
+    rig.run(20ms, speeds, missed: [2])
+  }
+
+  rig.run(2s, speeds, lost: [1, 3])
+  expect rig.shown == [[0], [2]] and rig.groups.place(2).group == 2
+}
