@@ -423,8 +423,14 @@ fn Groups.can_compare(self, station: Size, id: GroupId) -> Bool {
 
 // A guess never puts a station in a group that it may be slipping against.
 fn Groups.guess_side(self, station: Size, unseen: [GroupId]) -> GroupId? {
-  fitting = unseen.filter(id => not @is_in_sight(id) or @keeps_pace(station, @shown_members(id)))
-  fitting.first_where(id => @is_in_sight(id)) else fitting.first()
+  fitting = @fitting_groups(station).map(group => group.id)
+  unseen.first_where(id => fitting.has(id))
+    else unseen.first_where(id => not @is_in_sight(id))
+    else fitting.first()
+}
+
+fn Groups.fitting_groups(self, station: Size) -> List<Group> {
+  @shown_groups().filter(group => @keeps_pace(station, group.stations))
 }
 
 fn Groups.closest_member(self, station: Size, is_wanted: fn(Size) -> Bool) -> Size? {
@@ -450,7 +456,7 @@ fn Groups.place_beside(edit self, station: Size, member: Size) {
 
 // Shows a station in the group that it's waiting on, or else in another, if it keeps pace with it.
 fn Groups.review_waiting(edit self, station: Size) {
-  fitting = @shown_groups().filter(group => @keeps_pace(station, group.stations))
+  fitting = @fitting_groups(station)
   if not fitting.any(group => group.id == @place(station).group) {
     members = Set.of(fitting.flat_map(group => group.stations))
     other = @closest_member(station, member => members.has(member)) else return

@@ -370,6 +370,32 @@ test "stations are only shown with their own island, whatever happened while the
   storms: List<Storm>,
   seed: Int,
 ) {
+  weather(first_islands, storms, seed)
+}
+
+// Dunmore's only unseen side is taken by a guess at another island, and its own is a third group.
+test "a stray that fits none of its sides joins a group that it keeps pace with" {
+  (m, f, s) = (Island.mainland, Island.fast, Island.slow)
+  first = Outage { instants: 29, healths: [:good, :good, :good, :patchy, :good, :good], dark: [m] }
+  second = Outage { ..first, healths: [:patchy, :patchy, :good, :absent, :good, :good], dark: [s] }
+  third = Outage {
+    instants: 14,
+    healths: [:good, :bad_clock, :good, :good, :good, :good],
+    dark: [],
+  }
+
+  fourth = Outage { instants: 5, healths: [:good, :good, :good, :absent, :good, :good], dark: [] }
+  storms = [
+    Storm { outage: first, moves: [f, f, s, m, m, m], is_violent: false, calm: 2 },
+    Storm { outage: second, moves: [m, m, s, f, m, m], is_violent: true, calm: 1 },
+    Storm { outage: third, moves: [m; 6], is_violent: true, calm: 1 },
+    Storm { outage: fourth, moves: [m, m, m, s, m, m], is_violent: false, calm: 1 },
+  ]
+
+  weather([m; 6], storms, 160_001)
+}
+
+fn weather(first_islands: [Island; 6], storms: [Storm], seed: Int) {
   var field = Field(10), rng = random.new(seed), islands = first_islands, strays = Set<Size>()
   for storm in storms {
     for at in 0..storm.outage.instants + storm.calm {
