@@ -292,7 +292,11 @@ fn Groups.divide(edit self, visible: Group, leavers: [Size]) {
 fn Groups.show_side(edit self, id: GroupId) {
   for station in @members(id) {
     shown = @shown_members(id)
-    if shown.is_empty() or @keeps_pace(station, shown) { @place(station).is_waiting = false }
+    if not shown.is_empty() and not @keeps_pace(station, shown) { continue }
+
+    // Their drifts were taken from others, and say little about how they've moved together.
+    if @companion(station, shown) is some(member) { @place_beside(station, member) }
+    @place(station).is_waiting = false
   }
 }
 
@@ -372,9 +376,14 @@ fn Groups.partner(self, station: Size, closest: Size) -> Size? {
   if @is_steady(station, closest) { return closest }
   members = @members(@place(closest).group)
   if members.all(member => @window.compare(station, member) is not none) { return closest }
+  @companion(station, members)
+}
+
+// One of the members that the station was seen to stay with, however briefly.
+fn Groups.companion(self, station: Size, members: [Size]) -> Size? {
   members.first_where(member => {
     @window.last_meeting(station, member) is not none
-      and @balance.has_moved(station, member) == false
+      and (@balance.has_moved(station, member) == false or @is_steady(station, member))
   })
 }
 

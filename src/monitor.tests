@@ -395,6 +395,35 @@ test "a stray that fits none of its sides joins a group that it keeps pace with"
   weather([m; 6], storms, 160_001)
 }
 
+// Birchley and coldwater are one island. They wait on different sides, tied to them at different
+// instants, and the sides then rejoin.
+test "stations that waited apart aren't split for slip that they never had" {
+  (m, f, s) = (Island.mainland, Island.fast, Island.slow)
+  clear = Outage { instants: 1, healths: [:good; 6], dark: [] }
+  quiet = Storm { outage: clear, moves: [m; 6], is_violent: false, calm: 10 }
+  first = Outage { instants: 5, healths: [:absent, :good, :good, :good, :good, :good], dark: [] }
+  second = Outage {
+    instants: 28,
+    healths: [:good, :absent, :absent, :good, :good, :good],
+    dark: [],
+  }
+
+  third = Outage { instants: 5, healths: [:good, :good, :good, :good, :good, :absent], dark: [f] }
+  storms = [
+    Storm { ..quiet, calm: 12 },
+    Storm { ..quiet, outage: first, moves: [f; 6], calm: 30 },
+    quiet,
+    Storm { ..quiet, outage: second, moves: [m, s, f, m, m, m] },
+    Storm { ..quiet, outage: Outage { ..clear, instants: 4, dark: [f] } },
+    Storm { ..quiet, is_violent: true, calm: 5 },
+    Storm { ..quiet, outage: third, moves: [m, m, s, m, m, s] },
+    Storm { ..quiet, is_violent: true, calm: 3 },
+    Storm { ..quiet, outage: Outage { ..clear, instants: 4, dark: [m] }, is_violent: true },
+  ]
+
+  weather([m; 6], storms, 0)
+}
+
 fn weather(first_islands: [Island; 6], storms: [Storm], seed: Int) {
   var field = Field(10), rng = random.new(seed), islands = first_islands, strays = Set<Size>()
   for storm in storms {
