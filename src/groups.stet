@@ -515,9 +515,7 @@ fn Groups.rejoin_steady_groups(edit self) -> List<Change> {
   changes
 }
 
-fn Groups.is_steady(self, station: Size, other: Size) -> Bool {
-  @window.compare(station, other) is some(comparison) and comparison.pace <= ordinary_pace
-}
+fn Groups.is_steady(self, station: Size, other: Size) -> Bool { @window.is_steady(station, other) }
 
 // Moves a group into the one that `host` is in, and takes their present angles as the usual ones.
 fn Groups.merge(edit self, group: Group, witness: Size, host: Size) -> Change {

@@ -84,3 +84,14 @@ pub fn Window.compare(self, station: Size, other: Size) -> Comparison? {
   if span < @timeline.count_in(length / 2) { return none }
   Comparison { pace: (high - low) * @timeline.rate / span, difference }
 }
+
+pub fn Window.is_steady(self, station: Size, other: Size) -> Bool {
+  // For most stations that slip, the two ends are enough to tell.
+  first = @first_meeting(station, other) else return false
+  last = @last_meeting(station, other) else panic("they met")
+  if (last.difference - first.difference).abs() * @timeline.rate / @size > ordinary_pace {
+    return false
+  }
+
+  @compare(station, other) is some(comparison) and comparison.pace <= ordinary_pace
+}

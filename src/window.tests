@@ -29,3 +29,10 @@ test "what came before a station was lost doesn't count" {
   expect full_window(at => if at == 8 { :lost } else { seen(0) }).compare(1, 0)?.pace == 0
   expect full_window(at => if at == 9 { :lost } else { seen(0) }).compare(1, 0) is none
 }
+
+type Step = Int where -400 <= it <= 400
+
+test "two stations are steady just when their pace is ordinary" (step: Step, misses: [Bool; 20]) {
+  window = full_window(at => if misses[at] { :missed } else { seen(at * step) })
+  expect window.is_steady(1, 0) == (window.compare(1, 0) is not none and step.abs() <= 150)
+}
