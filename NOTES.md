@@ -29,6 +29,7 @@
 - Frames that overflow the socket's buffer are lost uncounted, and their stations are absent. At full size, that takes a stall of about a tenth of a second.
 - After half a second without a good report, a station leaves its group, and its `unwrapped` angle starts again from the angle that it reports.
 - A station that's new, back from such a silence, or unseen at the instant of a split is first judged within three seconds. It then waits on the group of the station that it has kept closest pace with, unless it brings back a side of a split, as README.md describes.
+- A station's slip counts from the median of its last 0.2 seconds' worth of differences from the station that it's placed beside. If the two were seen together just twice in two seconds, and those differences are over 3° apart, they aren't compared.
 - A station has moved against a group on balance if it has moved against at least half of the stations shown there. Each pair counts from when both were in sight, or from about the split that one of them missed.
 - If no group is in sight, the first station in the grid file that can be placed founds one, and the others are judged against it. The same goes for a side of a split whose stations were all waiting.
 - A waiting station is placed in another group if it keeps pace with that one and not with its own. While a side that it may be on is unseen, it has to hold steady against the other group.

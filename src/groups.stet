@@ -11,14 +11,14 @@ import ./balance { Balance }
 import ./sides { Sides }
 import ./timeline { Timeline }
 import ./track { Sight, are_seen }
-import ./window { Window, ordinary_pace }
+import ./window { Window, max_glitch, ordinary_pace }
 
 // A group splits when its members have slipped further than this against each other. The swing
 // after a fault that a grid survives is smaller.
 const split_angle = 90 * degree
 
-// The slip has to last this long, so that one wild reading isn't enough.
-const confirmation = 100ms
+// The slip has to last longer than this, so that one wild reading isn't enough.
+const confirmation = max_glitch
 
 pub type GroupId = Int
 
@@ -382,8 +382,8 @@ fn Groups.partner(self, station: Size, closest: Size) -> Size? {
 // One of the members that the station was seen to stay with, however briefly.
 fn Groups.companion(self, station: Size, members: [Size]) -> Size? {
   members.first_where(member => {
-    @window.last_meeting(station, member) is not none
-      and (@balance.has_moved(station, member) == false or @is_steady(station, member))
+    (@balance.has_moved(station, member) == false or @is_steady(station, member))
+      and @window.usual_difference(station, member) is not none
   })
 }
 
@@ -459,8 +459,8 @@ fn Groups.closest_member(self, station: Size, is_wanted: fn(Size) -> Bool) -> Si
 // Gives a station the group and the drift of a member. It waits there until it's reviewed.
 fn Groups.place_beside(edit self, station: Size, member: Size) {
   Place { group, anchor, .. } = @place(member)
-  meeting = @window.last_meeting(station, member) else panic("they were seen together")
-  @places[station] = Place { group, anchor: anchor + meeting.difference, is_waiting: true }
+  difference = @window.usual_difference(station, member) else panic("they were seen together")
+  @places[station] = Place { group, anchor: anchor + difference, is_waiting: true }
 }
 
 // Shows a station in the group that it's waiting on, or else in another, if it keeps pace with it.

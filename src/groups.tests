@@ -406,3 +406,27 @@ test "a station that was never seen to slip against its side can bring it back" 
   rig.run(2s, speeds, lost: [1, 3])
   expect rig.shown == [[0], [2]] and rig.groups.place(2).group == 2
 }
+
+test "a station isn't placed by two meetings that disagree, since either could be wild" {
+  var rig = Rig {}
+  rig.run(2s, still, lost: [1, 2, 3])
+  wild_at = each(0, 99)
+  for at in 0..100 {
+    rig.angles[1] = if at == wild_at { 120 * degree } else { 0 }
+    rig.run(20ms, still, missed: if at == 0 or at == 99 { [] } else { [at % 2] }, lost: [2, 3])
+  }
+
+  rig.angles[1] = 0
+  rig.run(2s, still, lost: [2, 3])
+  expect rig.shown == [[0, 1]] and rig.changes.is_empty()
+}
+
+test "two meetings that agree are enough to put a station back on its side" {
+  var rig = split_rig()
+  rig.run(1s, apart, lost: [2, 3])
+  for at in 0..100 {
+    rig.run(20ms, apart, missed: if at >= 98 { [] } else { [2 + at % 2] })
+  }
+
+  expect rig.shown == halves
+}

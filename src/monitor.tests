@@ -1,6 +1,6 @@
 import math { pi }
 import random
-import ./angle { Angle }
+import ./angle { Angle, degree }
 import ./frame { Millihertz }
 import ./grid { Rate, Station }
 import ./report { Reading, Report }
@@ -89,7 +89,12 @@ type Field {
 }
 
 // What a station does at one instant. Its deviation from 50 Hz is in millihertz.
-data Conduct { deviation: Int, is_silent: Bool = false, has_bad_clock: Bool = false }
+data Conduct {
+  deviation: Int,
+  is_silent: Bool = false,
+  has_bad_clock: Bool = false,
+  error: Int = 0,  // in the angle that it reports
+}
 
 fn Field.new(rate: Rate) -> Field {
   stations = List.filled_by(6, at => Station { id: u16(at), name: "s{at}" })
@@ -102,7 +107,8 @@ fn Field.step(edit self, conduct_of: fn(Size) -> Conduct) -> Analysis {
   for station, edit actual in @angles {
     conduct = conduct_of(station)
     actual += conduct.deviation * 360 / @rate
-    reading = Reading { frequency: 50_000 + conduct.deviation, angle: angle.wrap(actual) }
+    reported = angle.wrap(actual + conduct.error)
+    reading = Reading { frequency: 50_000 + conduct.deviation, angle: reported }
     reports.push(
       if conduct.is_silent {
         :absent
@@ -752,4 +758,35 @@ test "a station that swings as its side rejoins stays with it, or soon follows i
   expect story.changes is [:split(_, _), :rejoined(_, _)]
   rejoined = story.time_of(story.changes[1])
   story.expect_groups(if has_paused { rejoined + 4s } else { rejoined }, 80s, [(1, west + east)])
+}
+
+// Each case puts the reading on another of the instants at which `play` has stations placed.
+test "one wild reading as a station is placed is no split" {
+  wild_at = each(8.96s, 9.38s, 9.98s, 10.28s)
+  story = play(14s, (station, time) => Conduct {
+    deviation: 0,
+    is_silent: station == fernhill and 5s <= time < 7.5s,
+    error: if station == fernhill and time == wild_at { 120 * degree } else { 0 },
+  })
+
+  expect story.changes.is_empty()
+  story.expect_groups(12.5s, 14s, [(1, west + east)])
+}
+
+test "a tenth of a second of wild readings is no split, even at the station that founds a group" {
+  (rate, wild_station) = (each(10, 50, 120), each(0, fernhill))
+  var field = Field(rate), shown = List<Group>()
+  first_wild = 2 * rate - each(1, rate / 10, rate / 10 + 1)
+  for at in 0..6 * rate {
+    is_wild = first_wild <= at < first_wild + rate / 10
+    analysis = field.step(station => Conduct {
+      deviation: 0,
+      error: if is_wild and station == wild_station { -120 * degree } else { 0 },
+    })
+
+    expect analysis.changes.is_empty()
+    shown = analysis.groups
+  }
+
+  expect shown == [Group { id: 1, stations: west + east }]
 }

@@ -1,4 +1,5 @@
 // Two seconds of every station's angles, for judging how steadily two stations hold together.
+import ./angle { degree }
 import ./timeline { Timeline }
 import ./track { Sight }
 
@@ -7,6 +8,12 @@ const length = 2s
 // Changing loads move angles slowly. This much movement in each second is forgiven, and two
 // groups that move no more than this against each other have rejoined.
 pub const ordinary_pace = 1_500
+
+// Readings may be wild for this long without moving a station's usual difference from another.
+pub const max_glitch = 100ms
+
+// If two stations only met twice, and those differ by more, there's no telling which was wild.
+const max_disagreement = 3 * degree
 
 // An instant at which two stations were both seen, and the first one's angle less the other's.
 pub data Meeting { at: Int, difference: Int }
@@ -68,12 +75,28 @@ fn Window.meeting(self, station: Size, other: Size, at: Int) -> Meeting? {
   Meeting { at: @start + at, difference: (try @trails[station][at]) - (try @trails[other][at]) }
 }
 
+// The median of the differences at two stations' last meetings, which are enough to outvote a
+// glitch. Returns none if they met too seldom to tell a wild reading.
+pub fn Window.usual_difference(self, station: Size, other: Size) -> Int? {
+  var differences = List<Int>()
+  for at in reverse 0..@size {
+    differences.push((@meeting(station, other, at) else continue).difference)
+    if differences.size > 2 * @timeline.count_in(max_glitch) { break }
+  }
+
+  if differences.size < 2 { return none }
+  if differences is [last, first] and (last - first).abs() > max_disagreement { return none }
+  differences.sorted()[differences.size / 2]
+}
+
 // Compares a station's angle with another's. Returns none unless the instants at which both were
-// seen span half of the window.
+// seen span half of the window, and they have a usual difference.
 pub fn Window.compare(self, station: Size, other: Size) -> Comparison? {
   var first: Int? = none, last = 0, difference = 0, low = Int.max_value(), high = Int.min_value()
+  var meetings = 0
   for at, angle in @trails[station] {
     difference = (angle else continue) - (@trails[other][at] else continue)
+    meetings += 1
     low = min(low, difference)
     high = max(high, difference)
     first = first else at
@@ -82,6 +105,7 @@ pub fn Window.compare(self, station: Size, other: Size) -> Comparison? {
 
   span = last - try first
   if span < @timeline.count_in(length / 2) { return none }
+  if meetings == 2 and high - low > max_disagreement { return none }
   Comparison { pace: (high - low) * @timeline.rate / span, difference }
 }
 

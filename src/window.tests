@@ -36,3 +36,9 @@ test "two stations are steady just when their pace is ordinary" (step: Step, mis
   window = full_window(at => if misses[at] { :missed } else { seen(at * step) })
   expect window.is_steady(1, 0) == (window.compare(1, 0) is not none and step.abs() <= 150)
 }
+
+test "the usual difference is a recent one, and never a wild one" {
+  (wild_at, error) = (each(0..20), each(-120_000, 120_000))
+  window = full_window(at => seen(at * 100 + if at == wild_at { error } else { 0 }))
+  expect window.usual_difference(1, 0) is some(usual) and 1_700 <= usual <= 1_900
+}
