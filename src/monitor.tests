@@ -430,8 +430,42 @@ test "stations that waited apart aren't split for slip that they never had" {
   weather([m; 6], storms, 0)
 }
 
+// Coldwater misses a split, and waits on a side whose stations all move to the other while unseen.
+test "a stray goes on waiting on a side that never comes back" {
+  (m, f, s) = (Island.mainland, Island.fast, Island.slow)
+  first = Outage { instants: 16, healths: [:good; 6], dark: [m] }
+  second = Outage { ..first, instants: 7, dark: [s] }
+  healths: [Health; 6] = [:bad_clock, :patchy, :absent, :patchy, :good, :absent]
+  third = Outage { instants: 17, healths, dark: [] }
+  fourth = Outage { ..first, instants: 5, healths: [:good, :good, :good, :good, :absent, :absent] }
+  storms = [
+    Storm { outage: first, moves: [f, s, s, f, s, m], is_violent: false, calm: 10 },
+    Storm { outage: second, moves: [m; 6], is_violent: true, calm: 13 },
+    Storm { outage: third, moves: [m, m, s, m, f, f], is_violent: true, calm: 13 },
+    Storm { outage: fourth, moves: [m; 6], is_violent: false, calm: 1 },
+  ]
+
+  weather([m; 6], storms, 0)
+}
+
+// What may leave a station waiting for good. A stray was in no group just after a split.
+type Excuses { strays: Set<Size> = Set(), sides: Set<Int> = Set(), unseen_sides: Set<Int> = Set() }
+
+fn Excuses.note(edit self, analysis: Analysis) {
+  for change in analysis.changes {
+    if change is :out_of_sight(id) and @sides.has(id) { @unseen_sides.add(id) }
+  }
+
+  for group in analysis.groups { @unseen_sides.swap_remove(group.id) }
+  if not analysis.changes.any(change => change is :split(_, _)) { return }
+  for group in analysis.groups { @sides.add(group.id) }
+  for station in west + east {
+    if not analysis.groups.any(group => group.stations.has(station)) { @strays.add(station) }
+  }
+}
+
 fn weather(first_islands: [Island; 6], storms: [Storm], seed: Int) {
-  var field = Field(10), rng = random.new(seed), islands = first_islands, strays = Set<Size>()
+  var field = Field(10), rng = random.new(seed), islands = first_islands, excuses = Excuses {}
   for storm in storms {
     for at in 0..storm.outage.instants + storm.calm {
       analysis = field.step(station => if at < storm.outage.instants {
@@ -442,7 +476,7 @@ fn weather(first_islands: [Island; 6], storms: [Storm], seed: Int) {
       })
 
       expect_only_own_islands(analysis, islands)
-      strays.extend(missing_from_splits(analysis))
+      excuses.note(analysis)
       for station, sight in analysis.sights {
         if sight is :lost and at == storm.outage.instants - 1 {
           islands[station] = storm.moves[station]
@@ -456,22 +490,18 @@ fn weather(first_islands: [Island; 6], storms: [Storm], seed: Int) {
   for _ in 0..120 {
     analysis = field.step(station => Conduct { deviation: islands[station].breaking })
     expect_only_own_islands(analysis, islands)
-    strays.extend(missing_from_splits(analysis))
+    excuses.note(analysis)
     shown = analysis.groups
   }
 
-  // Only a stray may still be waiting, if a third island was guessed to be its side.
+  // Only a stray may still be waiting, if a third island was guessed to be its side, or a side has
+  // stayed out of sight.
+  may_wait = shown.size == 2 or not excuses.unseen_sides.is_empty()
   for island in Set.of(islands) {
     stations = (west + east).filter(station => islands[station] == island)
     expect shown.any(group => group.stations == stations)
-      or (shown.size == 2 and stations.all(station => strays.has(station)))
+      or (may_wait and stations.all(station => excuses.strays.has(station)))
   }
-}
-
-// The stations that were in no group just after a split.
-fn missing_from_splits(analysis: Analysis) -> List<Size> {
-  if not analysis.changes.any(change => change is :split(_, _)) { return [] }
-  (west + east).filter(station => not analysis.groups.any(group => group.stations.has(station)))
 }
 
 fn expect_only_own_islands(analysis: Analysis, islands: [Island]) {
