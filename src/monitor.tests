@@ -820,3 +820,13 @@ test "a tenth of a second of wild readings is no split, even at the station that
 
   expect shown == [Group { id: 1, stations: west + east }]
 }
+
+test "one reading with its sign flipped is no split, and leaves no turn in a difference" {
+  story = play(6s, (station, time) => Conduct {
+    deviation: 0,
+    error: if station == fernhill and time == 5s { 180 * degree } else { 0 },
+  })
+
+  expect story.changes.is_empty()
+  expect story.analyses.last()?.differences[fernhill]?.angle == 150 * degree
+}

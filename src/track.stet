@@ -38,26 +38,42 @@ pub fn Sample.expected_angle(
   @angle + timeline.angle_gained(milder, timeline.duration_of(instant - @instant))
 }
 
-fn Sample.advance(self, instant: Instant, reading: Reading, timeline: Timeline) -> Sample {
+// How far a sample was from where it was expected.
+pub type Surprise = Int where -190 * degree <= it <= 190 * degree
+
+fn Sample.advance(
+  self,
+  surprise: Surprise,
+  instant: Instant,
+  reading: Reading,
+  timeline: Timeline,
+) -> Sample {
   claim (result.angle - reading.angle) % turn == 0
 
-  expected = @expected_angle(instant, reading.frequency, timeline)
+  // From a wild reading that's half a turn out, the way back is no shorter than the way on. Leaning
+  // back a little keeps it from counting as a whole turn.
+  expected = @expected_angle(instant, reading.frequency, timeline) - surprise / 20
   Sample { instant, frequency: reading.frequency, angle: angle.unwrap(reading.angle, expected) }
 }
 
 // Within 2 Hz of nominal, a move of up to 90° from one instant to the next is followed exactly,
 // wherever on the circle it happens.
-pub proof fn wrapping_is_no_jump(last: Sample, actual: Sample, timeline: Timeline) {
+pub proof fn wrapping_is_no_jump(
+  last: Sample,
+  surprise: Surprise,
+  actual: Sample,
+  timeline: Timeline,
+) {
   require actual.instant == last.instant + 1
   require -90 * degree <= actual.angle - last.angle <= 90 * degree
   require -2_000 <= actual.frequency - timeline.nominal_hz * 1_000 <= 2_000
 
   spec reading = Reading { frequency: actual.frequency, angle: angle.wrap(actual.angle) }
 
-  claim last.advance(actual.instant, reading, timeline) == actual
+  claim last.advance(surprise, actual.instant, reading, timeline) == actual
 }
 
-pub type Track { last: Sample? = none }
+pub type Track { last: Sample? = none, surprise: Surprise = 0 }
 
 pub fn Track.new() -> Track { Track {} }
 
@@ -69,7 +85,7 @@ pub fn Track.follow(edit self, instant: Instant, report: Report, timeline: Timel
   }
 
   claim if report is :good(reading) and old @last is some(last) {
-    result == :seen(last.advance(instant, reading, timeline))
+    result == :seen(last.advance(old @surprise, instant, reading, timeline))
   }
 
   claim match result {
@@ -79,9 +95,10 @@ pub fn Track.follow(edit self, instant: Instant, report: Report, timeline: Timel
   }
 
   if report.reading() is some(reading) {
-    sample = match @last {
-      some(last) => last.advance(instant, reading, timeline)
-      none => Sample { instant, frequency: reading.frequency, angle: reading.angle }
+    var sample = Sample { instant, frequency: reading.frequency, angle: reading.angle }
+    if @last is some(last) {
+      sample = last.advance(@surprise, instant, reading, timeline)
+      @surprise = sample.angle - last.expected_angle(instant, reading.frequency, timeline)
     }
 
     @last = sample
@@ -92,7 +109,7 @@ pub fn Track.follow(edit self, instant: Instant, report: Report, timeline: Timel
     return :missed
   }
 
-  @last = none
+  self = Track()
   :lost
 }
 

@@ -49,3 +49,10 @@ test "after half a second without a good report, a station starts afresh" {
   expect track.follow(5, unusable, slowest) == :lost
   expect track.angle_at(6, good(50_000, 181 * degree)) == -179 * degree
 }
+
+test "one reading that's half a turn out adds no turn" {
+  var track = Track()
+  (wild, after) = (each(179_980, 180_000, 180_020), each(-30, 0, 30))
+  for instant, reported in [0, 0, wild] { _ = track.angle_at(instant, good(50_000, reported)) }
+  expect track.angle_at(3, good(50_000, after)) == after
+}
