@@ -13,6 +13,12 @@ pub fn of(frame: Frame, timeline: Timeline) -> Report {
   claim (result is :bad_clock) == frame.has_bad_clock
   claim result is not :absent
 
+  // The frequency is the frame's own, and so is the angle of a frame that's exactly on its instant.
+  claim if result is :good(reading) {
+    reading.frequency == frame.frequency
+      and if frame.time.micros() * timeline.rate % 1_000_000 == 0 { reading.angle == frame.angle }
+  }
+
   if frame.has_bad_clock { return :bad_clock }
 
   // Carry the angle from the frame's own time to the instant's, so that stations can be compared.

@@ -27,6 +27,8 @@ pub fn Timeline.latest_by(self, time: Moment) -> Instant {
 }
 
 pub fn Timeline.nearest_to(self, time: Moment) -> Instant {
+  claim 2 * (result * micros_per_second - time.micros() * @rate).abs() <= micros_per_second
+
   time.micros().mul_div(@rate, micros_per_second, :half_up) else panic("it's less than the time")
 }
 

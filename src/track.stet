@@ -25,6 +25,13 @@ pub spec fn are_seen(stations: [Size], sights: [Sight]) -> Bool {
   every station in stations { station < sights.size and sights[station] is :seen(_) }
 }
 
+// How far an angle turns in so many instants. Each millihertz above nominal gains 0.36° a second.
+spec fn turning(frequency: Millihertz, instants: Int, timeline: Timeline) -> Int {
+  opaque
+
+  (frequency - timeline.nominal_hz * 1_000) * 360 * instants / timeline.rate
+}
+
 // Where the angle should be by `instant`. It goes by the milder of the frequencies at the two ends,
 // since a fault can spike one reading enough to add a turn that never happened.
 pub fn Sample.expected_angle(
@@ -33,9 +40,41 @@ pub fn Sample.expected_angle(
   frequency: Millihertz,
   timeline: Timeline,
 ) -> Int {
+  spec instants = instant - @instant
+  claim if 0 <= instants <= timeline.rate {
+    (result - @angle - turning(@frequency, instants, timeline)).abs() <= 10
+      or (result - @angle - turning(frequency, instants, timeline)).abs() <= 10
+  }
+
   is_milder = timeline.deviation(frequency).abs() < timeline.deviation(@frequency).abs()
   milder = if is_milder { frequency } else { @frequency }
+  proof if 0 <= instants <= timeline.rate { rounding_is_slight(milder, instants, timeline) }
   @angle + timeline.angle_gained(milder, timeline.duration_of(instant - @instant))
+}
+
+proof fn rounding_is_slight(frequency: Millihertz, instants: Int, timeline: Timeline) {
+  require 0 <= instants <= timeline.rate
+
+  spec duration = timeline.duration_of(instants)
+  spec gained = timeline.angle_gained(frequency, duration)
+  claim (gained - turning(frequency, instants, timeline)).abs() <= 10
+
+  spec (speed, lost) =
+    (timeline.deviation(frequency) * 360, instants * 1_000_000 - duration.micros() * timeline.rate)
+  prove lost.abs() <= timeline.rate
+  prove (speed * lost).abs() <= 7_200_000 * timeline.rate
+  spec rest = speed * duration.micros() - gained * 1_000_000
+  prove rest.abs() <= 1_000_000
+  prove (rest * timeline.rate).abs() <= 1_000_000 * timeline.rate
+  prove (speed * instants - gained * timeline.rate) * 1_000_000
+    == speed * lost + rest * timeline.rate
+  prove (speed * instants - gained * timeline.rate).abs() <= 9 * timeline.rate
+  quotient_is_near(speed * instants, timeline.rate, gained)
+}
+
+proof fn quotient_is_near(total: Int, rate: Int, near: Int) {
+  require rate > 0 and (total - near * rate).abs() <= 9 * rate
+  claim (total / rate - near).abs() <= 10
 }
 
 // How far a sample was from where it was expected.
@@ -73,6 +112,25 @@ pub proof fn wrapping_is_no_jump(
   claim last.advance(surprise, actual.instant, reading, timeline) == actual
 }
 
+// Across half a second of lost frames, and at any frequency, every turn is counted if the frequency
+// at each end explains the move to within 170°.
+pub proof fn lost_frames_lose_no_turn(
+  last: Sample,
+  surprise: Surprise,
+  actual: Sample,
+  timeline: Timeline,
+) {
+  spec (instants, move) = (actual.instant - last.instant, actual.angle - last.angle)
+
+  require 1 <= instants <= timeline.rate / 2
+  require (move - turning(last.frequency, instants, timeline)).abs() <= 170 * degree
+  require (move - turning(actual.frequency, instants, timeline)).abs() <= 170 * degree
+
+  spec reading = Reading { frequency: actual.frequency, angle: angle.wrap(actual.angle) }
+
+  claim last.advance(surprise, actual.instant, reading, timeline) == actual
+}
+
 pub type Track { last: Sample? = none, surprise: Surprise = 0 }
 
 pub fn Track.new() -> Track { Track {} }
@@ -82,6 +140,13 @@ pub fn Track.follow(edit self, instant: Instant, report: Report, timeline: Timel
   claim (result is :seen(_)) == (report is :good(_))
   claim if report is :good(reading) and result is :seen(sample) {
     (sample.angle - reading.angle) % turn == 0
+      and sample.instant == instant
+      and sample.frequency == reading.frequency
+  }
+
+  // A station is followed through half a second without a good report, and no longer.
+  claim if report is not :good(_) {
+    (result is :missed) == (old @last is some(last) and instant - last.instant < timeline.rate / 2)
   }
 
   claim if report is :good(reading) and old @last is some(last) {
@@ -111,6 +176,29 @@ pub fn Track.follow(edit self, instant: Instant, report: Report, timeline: Timel
 
   self = Track()
   :lost
+}
+
+// At a steady frequency, one reading adds no turn, whatever its angle, if the one before it was
+// within 90° of what was expected and the one after it is within 4°.
+pub fn wild_reading_adds_no_turn(
+  track: Track,
+  wild: Reading,
+  actual: Sample,
+  timeline: Timeline,
+) -> Bool {
+  claim if track.last is some(last)
+      and track.surprise.abs() <= 90 * degree
+      and last.instant == actual.instant - 2
+      and last.frequency == wild.frequency == actual.frequency
+      and (actual.angle - last.angle - 2 * turning(wild.frequency, 1, timeline)).abs()
+        <= 4 * degree {
+    result
+  }
+
+  var misled = copy track
+  _ = misled.follow(actual.instant - 1, :good(wild), timeline)
+  reading = Reading { frequency: actual.frequency, angle: angle.wrap(actual.angle) }
+  misled.follow(actual.instant, :good(reading), timeline) == :seen(actual)
 }
 
 // Whatever a station with a bad clock sends, it's followed exactly as if it had sent nothing.
