@@ -6,6 +6,8 @@
 //
 // A station that's being placed waits until it keeps pace with a group. Meanwhile it's a member
 // that isn't shown, so that its slip adds up to a split as any member's does.
+part rules/placing, rules/whole
+
 import ./angle { degree }
 import ./balance { Balance }
 import ./sides { Sides }
@@ -47,6 +49,12 @@ pub spec fn are_disjoint(groups: [Group]) -> Bool {
   }
 }
 
+spec fn are_distinct(groups: [Group]) -> Bool {
+  every at in 0..groups.size {
+    every earlier in 0..at { groups[earlier].id != groups[at].id }
+  }
+}
+
 data Place {
   group: GroupId,
   anchor: Int,
@@ -65,7 +73,10 @@ pub type Groups {
   recording: Window,
   window: Window,  // the last one that was full, which every judgment goes by
   balance: Balance,
+  is_whole: ProofOnly<Bool> = proof_only(true),  // until the first split
 }
+  // Until then, no id but the newest is in use.
+  claim if @is_whole { @sides.are_all(@last_id) and are_all_in(@places, @last_id) }
 
 pub fn Groups.new(timeline: Timeline, station_count: Size) -> Groups {
   Groups {
@@ -81,9 +92,12 @@ pub fn Groups.new(timeline: Timeline, station_count: Size) -> Groups {
 // Call this at every instant, with a sight for each station.
 pub fn Groups.update(edit self, sights: [Sight]) -> List<Change> {
   claim every change in result { is_witnessed(change, sights) }
+  claim if old @is_whole and not has_split(result) { @is_whole and is_quiet(result) }
 
   var changes = @forget_lost(sights)
   for group in @gather(station => sights[station] is :seen(_)) {
+    invariant if old @is_whole and not has_split(changes) { @is_whole and is_quiet(changes) }
+
     if @split_if_torn(group, sights) is some(change) { changes.push(change) }
   }
 
@@ -103,6 +117,7 @@ pub fn Groups.update(edit self, sights: [Sight]) -> List<Change> {
 pub fn Groups.visible(self, sights: [Sight]) -> List<Group> {
   claim every group in result { group.stations.size > 0 and are_seen(group.stations, sights) }
   claim are_disjoint(result)
+  claim if @is_whole { result.size <= 1 }
 
   @gather(station => sights[station] is :seen(_) and @is_shown(station))
 }
@@ -119,8 +134,25 @@ pub fn Groups.references(self) -> List<Size?> {
 }
 
 fn Groups.gather(self, is_wanted: fn(Size) -> Bool) -> List<Group> {
+  claim if @is_whole { result.size <= 1 }
+  claim are_distinct(result)
+  claim every group in result { group.stations.size > 0 }
+  claim every group in result {
+    every station in group.stations {
+      group_of(@places, station) == group.id and is_wanted(station)
+    }
+  }
+
   var groups = List<Group>()
   for station, place in @places {
+    invariant are_distinct(groups)
+    invariant every group in groups { group.stations.size > 0 }
+    invariant every group in groups {
+      every member in group.stations {
+        member < station and group_of(@places, member) == group.id and is_wanted(member)
+      }
+    }
+
     id = place?.group else continue
     if not is_wanted(station) { continue }
     match groups.find_where(group => group.id == id) {
@@ -160,17 +192,13 @@ fn Groups.stations_where(self, is_wanted: fn(Size) -> Bool) -> List<Size> {
 
 fn Groups.is_in_sight(self, id: GroupId) -> Bool { not @shown_members(id).is_empty() }
 
-fn Groups.new_id(edit self) -> GroupId {
-  @last_id += 1
-  @last_id
-}
-
 fn Groups.drift(self, station: Size, sights: [Sight]) -> Int {
   sample = sights[station].sample() else panic("a visible member was seen")
   sample.angle - @place(station).anchor
 }
 
 fn Groups.forget_lost(edit self, sights: [Sight]) -> List<Change> {
+  claim if old @is_whole { @is_whole }
   claim every change in result { change is :out_of_sight(_) }
 
   var changes = List<Change>()
@@ -186,7 +214,8 @@ fn Groups.forget_lost(edit self, sights: [Sight]) -> List<Change> {
 
 fn Groups.split_if_torn(edit self, group: Group, sights: [Sight]) -> Change? {
   proved require are_seen(group.stations, sights)
-  claim if result is some(change) { is_witnessed(change, sights) }
+  claim if result is some(change) { change is :split(_, _) and is_witnessed(change, sights) }
+  claim if result is none and old @is_whole { @is_whole }
 
   // Two of its stations have really slipped further than the split angle.
   claim if result is not none {
@@ -270,7 +299,9 @@ fn start_of_widest_gap(sorted: [Int]) -> Int {
 // Moves `leavers` to a new group. A member that wasn't seen could be on either side, so it loses
 // its place.
 fn Groups.divide(edit self, visible: Group, leavers: [Size]) {
-  new_id = @new_id()
+  @is_whole = proof_only(false)
+  @last_id += 1
+  new_id = @last_id
   @sides.divide(visible.id, new_id, visible.stations, leavers)
   for station, edit place in @places {
     Place { group, anchor, is_waiting, .. } = place else continue
@@ -302,6 +333,7 @@ fn Groups.show_side(edit self, id: GroupId) {
 
 fn Groups.place_stations(edit self) -> List<Change> {
   claim every change in result { change is :out_of_sight(_) }
+  claim @keeps_rules(old self)
 
   were_in_sight = @shown_groups().map(group => group.id)
 
@@ -329,6 +361,8 @@ fn Groups.newcomers(self) -> List<Size> {
 // The place of a station in doubt is a guess, which lasts until there's more to go by. That's when
 // it holds steady against a station whose side is known, or one of those brings a side back.
 fn Groups.drop_guesses(edit self) {
+  claim @keeps_rules(old self)
+
   is_side_back =
     @newcomers().any(station => @sides.known(station) is some(id) and @known_members(id).is_empty())
   known = @stations_where(station => @sides.known(station) is not none)
@@ -341,6 +375,8 @@ fn Groups.drop_guesses(edit self) {
 
 // A side of a split that's out of sight comes back as itself, and then only rejoins as any does.
 fn Groups.bring_back_islands(edit self) {
+  claim @keeps_rules(old self)
+
   newcomers = @newcomers()
   for id in @sides.open() {
     if @is_in_sight(id) { continue }
@@ -359,6 +395,9 @@ fn Groups.bring_back_islands(edit self) {
 
 // Leaves the station without a place if it has no partner among the members.
 fn Groups.place_in(edit self, id: GroupId, station: Size) {
+  proved require not @is_whole
+  claim @keeps_rules(old self)
+
   members = @members(id)
   match members.first_where(member => @is_steady(station, member)) else members.first() {
     some(member) => @place_beside(station, @partner(station, member) else return)
@@ -388,6 +427,8 @@ fn Groups.companion(self, station: Size, members: [Size]) -> Size? {
 }
 
 fn Groups.place_newcomers(edit self) {
+  claim @keeps_rules(old self)
+
   open_sides = @sides.open()
 
   // The more that's known of a station's side, the sooner it's placed.
@@ -398,6 +439,9 @@ fn Groups.place_newcomers(edit self) {
 // A newcomer joins the station that it has kept closest pace with. Only the very first founds a
 // group, so there's no way to a second one but a split.
 fn Groups.place_newcomer(edit self, station: Size, open_sides: [GroupId]) {
+  proved require open_sides.is_empty() or not @is_whole
+  claim @keeps_rules(old self)
+
   is_new = @sides.is_new(station)
   closest = @closest_member(station, member => is_new or @sides.known(member) is not none)
 
@@ -420,10 +464,17 @@ fn Groups.place_newcomer(edit self, station: Size, open_sides: [GroupId]) {
     @place_beside(station, @partner(station, other) else return)
     @sides.put_beside(station, other, or_in: unseen)
   } else if @places.all(place => place is none) {
-    id = @new_id()
-    @places[station] = Place { group: id, anchor: 0, is_waiting: false }
-    @sides.found(station, id)
+    @found_group(station)
   }
+}
+
+fn Groups.found_group(edit self, station: Size) {
+  proved require @places.all(place => place is none)
+  claim @keeps_rules(old self)
+
+  @last_id += 1
+  @places[station] = Place { group: @last_id, anchor: 0, is_waiting: false }
+  @sides.found(station, @last_id)
 }
 
 fn Groups.can_compare(self, station: Size, id: GroupId) -> Bool {
@@ -458,6 +509,8 @@ fn Groups.closest_member(self, station: Size, is_wanted: fn(Size) -> Bool) -> Si
 
 // Gives a station the group and the drift of a member. It waits there until it's reviewed.
 fn Groups.place_beside(edit self, station: Size, member: Size) {
+  claim @keeps_rules(old self)
+
   Place { group, anchor, .. } = @place(member)
   difference = @window.usual_difference(station, member) else panic("they were seen together")
   @places[station] = Place { group, anchor: anchor + difference, is_waiting: true }
@@ -465,6 +518,8 @@ fn Groups.place_beside(edit self, station: Size, member: Size) {
 
 // Shows a station in the group that it's waiting on, or else in another, if it keeps pace with it.
 fn Groups.review_waiting(edit self, station: Size) {
+  claim @keeps_rules(old self)
+
   fitting = @fitting_groups(station)
   if not fitting.any(group => group.id == @place(station).group) {
     members = Set.of(fitting.flat_map(group => group.stations))
@@ -483,6 +538,8 @@ fn Groups.review_waiting(edit self, station: Size) {
 // A station that couldn't be judged against its group is a newcomer again. It hasn't been seen to
 // slip, so it may still bring its side back if that goes out of sight.
 fn Groups.drop_if_unjudged(edit self, station: Size) {
+  claim @keeps_rules(old self)
+
   shown = @shown_members(@place(station).group)
   if not shown.is_empty() and shown.all(member => @balance.has_moved(station, member) is none) {
     @places[station] = none
@@ -499,9 +556,14 @@ fn Groups.keeps_pace(self, station: Size, shown: [Size]) -> Bool {
 
 fn Groups.rejoin_steady_groups(edit self) -> List<Change> {
   claim every change in result { change is :rejoined(_, _) }
+  claim if old @is_whole { result.is_empty() and identical(self, old self) }
 
   var changes = List<Change>(), hosts = List<Size>()
-  for group in @shown_groups().sorted_by(group => group.id) {
+  shown = @shown_groups()
+  if shown.size < 2 { return changes }
+  for group in shown.sorted_by(group => group.id) {
+    invariant not @is_whole
+
     // The member that was seen most often speaks for the group, but never one that's there by a
     // guess.
     witness =
@@ -519,6 +581,8 @@ fn Groups.is_steady(self, station: Size, other: Size) -> Bool { @window.is_stead
 
 // Moves a group into the one that `host` is in, and takes their present angles as the usual ones.
 fn Groups.merge(edit self, group: Group, witness: Size, host: Size) -> Change {
+  proved require not @is_whole
+
   id = @place(host).group
   older = @shown_members(id)
   for station in group.stations { @hold_back_if_apart(station, older) }

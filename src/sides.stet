@@ -10,10 +10,29 @@ pub fn Sides.new(station_count: Size) -> Sides {
   Sides { possible: List.filled(station_count, List<GroupId>()) }
 }
 
+pub spec fn Sides.are_all(self, id: GroupId) -> Bool {
+  every ids in @possible {
+    every each in ids { each == id }
+  }
+}
+
 // The sides of the splits that haven't rejoined.
 pub fn Sides.open(self) -> List<GroupId> {
+  claim every id: GroupId {
+    if @are_all(id) { result.is_empty() }
+  }
+
   var ids = Set<GroupId>()
-  for possible in @possible { ids.extend(possible) }
+  for possible in @possible {
+    invariant every id: GroupId {
+      if @are_all(id) {
+        every each in ids { each == id }
+      }
+    }
+
+    ids.extend(possible)
+  }
+
   if ids.size > 1 { ids.keys() } else { [] }
 }
 

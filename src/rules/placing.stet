@@ -1,0 +1,25 @@
+// What the proofs in this folder share. Each of the other files begins with a function that runs a
+// new Groups through any history of sights, and claims a rule of it. The server never calls those.
+part of groups
+
+// All of a run's changes, and the groups at its last instant.
+pub data Run { changes: List<Change> = [], shown: List<Group> = [] }
+
+spec fn group_of(places: [Place?], station: Int) -> GroupId? {
+  if 0 <= station < places.size and places[station] is some(place) { place.group } else { none }
+}
+
+// What has to be true of each step in placing stations, however it chooses.
+spec fn Groups.keeps_rules(self, was: Groups) -> Bool {
+  opaque
+
+  identical(self, Groups { ..was, places: @places, sides: @sides, last_id: @last_id })
+    and @places.size == was.places.size
+}
+
+proof fn rules_carry_over(first: Groups, second: Groups, third: Groups) {
+  require second.keeps_rules(first), third.keeps_rules(second)
+
+  about second.keeps_rules(first), third.keeps_rules(second)
+  claim third.keeps_rules(first)
+}
