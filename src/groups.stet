@@ -12,7 +12,7 @@ import ./angle { degree }
 import ./balance { Balance }
 import ./sides { Sides }
 import ./timeline { Timeline }
-import ./track { Sight, are_seen }
+import ./track { Sight, are_seen, is_lost }
 import ./window { Window, max_glitch, ordinary_pace }
 
 // A group splits when its members have slipped further than this against each other. The swing
@@ -89,13 +89,28 @@ pub fn Groups.new(timeline: Timeline, station_count: Size) -> Groups {
   }
 }
 
+pub spec fn Groups.station_count(self) -> Int { @places.size }
+
+pub spec fn Groups.has_place(self, station: Int) -> Bool { group_of(@places, station) is not none }
+
+pub spec fn Groups.shows_together(self, station: Int, other: Int) -> Bool {
+  shown_in(@places, station) is some(id) and shown_in(@places, other) == id
+}
+
 // Call this at every instant, with a sight for each station.
 pub fn Groups.update(edit self, sights: [Sight]) -> List<Change> {
+  require sights.size == @places.size
+  claim @station_count() == sights.size
   claim every change in result { is_witnessed(change, sights) }
+  claim every station: Int {
+    if is_lost(sights, station) { not @has_place(station) }
+  }
+
   claim if old @is_whole and not has_split(result) { @is_whole and is_quiet(result) }
 
   var changes = @forget_lost(sights)
   for group in @gather(station => sights[station] is :seen(_)) {
+    invariant are_followed(@places, sights)
     invariant if old @is_whole and not has_split(changes) { @is_whole and is_quiet(changes) }
 
     if @split_if_torn(group, sights) is some(change) { changes.push(change) }
@@ -125,6 +140,11 @@ pub fn Groups.visible(self, sights: [Sight]) -> List<Group> {
 // For each station that's shown, the first member of its group, whether or not that one was just
 // seen.
 pub fn Groups.references(self) -> List<Size?> {
+  claim result.size == @station_count()
+  claim every station, reference in result {
+    if reference is some(other) { @shows_together(station, other) }
+  }
+
   var references = List.filled<Size?>(@places.size, none)
   for group in @shown_groups() {
     for station in group.stations { references[station] = group.stations[0] }
@@ -169,6 +189,8 @@ fn Groups.place(self, station: Size) -> edit Place {
 }
 
 fn Groups.members(self, id: GroupId) -> List<Size> {
+  claim every station: Size { result.has(station) == (group_of(@places, station) == id) }
+
   @stations_where(station => @places[station]?.group == id)
 }
 
@@ -198,6 +220,8 @@ fn Groups.drift(self, station: Size, sights: [Sight]) -> Int {
 }
 
 fn Groups.forget_lost(edit self, sights: [Sight]) -> List<Change> {
+  proved require sights.size == @places.size
+  claim are_followed(@places, sights)
   claim if old @is_whole { @is_whole }
   claim every change in result { change is :out_of_sight(_) }
 
@@ -216,6 +240,7 @@ fn Groups.split_if_torn(edit self, group: Group, sights: [Sight]) -> Change? {
   proved require are_seen(group.stations, sights)
   claim if result is some(change) { change is :split(_, _) and is_witnessed(change, sights) }
   claim if result is none and old @is_whole { @is_whole }
+  claim if are_followed(old @places, sights) { are_followed(@places, sights) }
 
   // Two of its stations have really slipped further than the split angle.
   claim if result is not none {
@@ -299,6 +324,10 @@ fn start_of_widest_gap(sorted: [Int]) -> Int {
 // Moves `leavers` to a new group. A member that wasn't seen could be on either side, so it loses
 // its place.
 fn Groups.divide(edit self, visible: Group, leavers: [Size]) {
+  claim every station: Int {
+    if @has_place(station) { (old self).has_place(station) }
+  }
+
   @is_whole = proof_only(false)
   @last_id += 1
   new_id = @last_id
@@ -321,6 +350,10 @@ fn Groups.divide(edit self, visible: Group, leavers: [Size]) {
 
 // Shows a side of a split whose stations were all waiting. They may be more than one island.
 fn Groups.show_side(edit self, id: GroupId) {
+  claim every station: Int {
+    if @has_place(station) { (old self).has_place(station) }
+  }
+
   for station in @members(id) {
     shown = @shown_members(id)
     if not shown.is_empty() and not @keeps_pace(station, shown) { continue }
@@ -355,6 +388,8 @@ fn Groups.place_stations(edit self) -> List<Change> {
 
 // The stations that have no place, and have been watched for long enough to be given one.
 fn Groups.newcomers(self) -> List<Size> {
+  claim every station in result { @window.has_seen(station) }
+
   @stations_where(station => @places[station] is none and @window.has_watched(station))
 }
 
@@ -395,6 +430,7 @@ fn Groups.bring_back_islands(edit self) {
 
 // Leaves the station without a place if it has no partner among the members.
 fn Groups.place_in(edit self, id: GroupId, station: Size) {
+  proved require @window.has_seen(station)
   proved require not @is_whole
   claim @keeps_rules(old self)
 
@@ -439,6 +475,7 @@ fn Groups.place_newcomers(edit self) {
 // A newcomer joins the station that it has kept closest pace with. Only the very first founds a
 // group, so there's no way to a second one but a split.
 fn Groups.place_newcomer(edit self, station: Size, open_sides: [GroupId]) {
+  proved require @window.has_seen(station)
   proved require open_sides.is_empty() or not @is_whole
   claim @keeps_rules(old self)
 
@@ -469,6 +506,7 @@ fn Groups.place_newcomer(edit self, station: Size, open_sides: [GroupId]) {
 }
 
 fn Groups.found_group(edit self, station: Size) {
+  proved require @window.has_seen(station)
   proved require @places.all(place => place is none)
   claim @keeps_rules(old self)
 
@@ -555,6 +593,7 @@ fn Groups.keeps_pace(self, station: Size, shown: [Size]) -> Bool {
 }
 
 fn Groups.rejoin_steady_groups(edit self) -> List<Change> {
+  claim every station: Int { @has_place(station) == (old self).has_place(station) }
   claim every change in result { change is :rejoined(_, _) }
   claim if old @is_whole { result.is_empty() and identical(self, old self) }
 
@@ -581,6 +620,7 @@ fn Groups.is_steady(self, station: Size, other: Size) -> Bool { @window.is_stead
 
 // Moves a group into the one that `host` is in, and takes their present angles as the usual ones.
 fn Groups.merge(edit self, group: Group, witness: Size, host: Size) -> Change {
+  claim every station: Int { @has_place(station) == (old self).has_place(station) }
   proved require not @is_whole
 
   id = @place(host).group

@@ -1,11 +1,11 @@
 // Works out what each instant says about the grid.
 import ./aligner { Row }
-import ./differences { Difference, Gauge }
+import ./differences { Difference, Gauge, is_measured }
 import ./disturbance { Detector, Notice }
 import ./grid { Grid }
 import ./groups { Change, Group, Groups, are_disjoint }
 import ./timeline { Timeline }
-import ./track { Sight, Track }
+import ./track { Sight, Track, is_lost }
 
 pub data Analysis {
   sights: List<Sight>,             // for each station
@@ -54,6 +54,29 @@ pub fn Monitor.observe(edit self, row: Row) -> Analysis {
   claim if result.notice is some(:began(first, _)) { are_good(first, row) }
 
   claim are_disjoint(result.groups)
+
+  // A difference is from a station of the same group, and never jumps by a turn.
+  claim every station, measured in result.differences {
+    if measured is some(difference) {
+      @groups.shows_together(station, difference.reference)
+        and is_measured(
+          difference,
+          station,
+          result.sights,
+          (old @gauges)[station],
+          @gauges[station],
+        )
+    }
+  }
+
+  // A lost station counts its turns afresh, so its differences have to begin afresh too.
+  claim every station in 0..result.sights.size {
+    every other: Size {
+      if is_lost(result.sights, station) or is_lost(result.sights, other) {
+        @gauges[station].correction(other) is none
+      }
+    }
+  }
 
   var sights = List<Sight>()
   for station, report in row.reports {

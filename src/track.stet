@@ -21,6 +21,10 @@ pub fn Sight.sample(self) -> Sample? {
   if self is :seen(sample) { sample } else { none }
 }
 
+pub spec fn is_lost(sights: [Sight], station: Int) -> Bool {
+  not (0 <= station < sights.size) or sights[station] is :lost
+}
+
 pub spec fn are_seen(stations: [Size], sights: [Sight]) -> Bool {
   every station in stations { station < sights.size and sights[station] is :seen(_) }
 }

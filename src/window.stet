@@ -1,7 +1,7 @@
 // Two seconds of every station's angles, for judging how steadily two stations hold together.
 import ./angle { degree }
 import ./timeline { Timeline }
-import ./track { Sight }
+import ./track { Sight, is_lost }
 
 const length = 2s
 
@@ -27,7 +27,23 @@ pub type Window {
   timeline: Timeline,
   trails: List<List<Int?>>,  // for each station, its unwrapped angle at each instant
   size: Size = 0,
-  start: Int = 0,  // how many instants came before it
+  pub readonly start: Int = 0,  // how many instants came before it
+}
+  claim every trail in @trails { trail.size == @size }
+
+pub spec fn Window.end(self) -> Int { @start + @size }
+
+// `at` counts from the start of the first window.
+pub spec fn Window.angle(self, station: Int, at: Int) -> Int? {
+  if 0 <= station < @trails.size and 0 <= at - @start < @trails[station].size {
+    @trails[station][at - @start]
+  } else {
+    none
+  }
+}
+
+pub spec fn Window.has_seen(self, station: Int) -> Bool {
+  any at in @start..@end() { @angle(station, at) is not none }
 }
 
 pub fn Window.new(timeline: Timeline, station_count: Size) -> Window {
@@ -35,21 +51,55 @@ pub fn Window.new(timeline: Timeline, station_count: Size) -> Window {
 }
 
 pub fn Window.record(edit self, sights: [Sight]) {
+  require sights.size == @trails.size
+  claim @start == old @start and @end() == old @end() + 1
+  claim every station: Int, at: Int {
+    @angle(station, at)
+      == if is_lost(sights, station) {
+        none
+      } else if at == old @end() {
+        sights[station].sample()?.angle
+      } else {
+        (old self).angle(station, at)
+      }
+  }
+
   for station, sight in sights {
-    edit trail = @trails[station]
-    if sight is :lost {
-      for edit angle in trail { angle = none }
+    invariant @trails.size == old @trails.size
+    invariant every later in station..@trails.size { @trails[later] == (old @trails)[later] }
+    invariant every done in 0..station {
+      is_extended(@trails[done], (old @trails)[done], sights[done])
     }
 
-    trail.push(sight.sample()?.angle)
+    extend_trail(edit @trails[station], sight)
   }
 
   @size += 1
 }
 
+fn extend_trail(edit trail: List<Int?>, sight: Sight) {
+  claim is_extended(trail, old trail, sight)
+
+  if sight is :lost {
+    for edit angle in trail { angle = none }
+  }
+
+  trail.push(sight.sample()?.angle)
+}
+
+spec fn is_extended(trail: [Int?], was: [Int?], sight: Sight) -> Bool {
+  trail.size == was.size + 1
+    and trail[was.size] == sight.sample()?.angle
+    and every at in 0..was.size {
+      trail[at] == if sight is :lost { none } else { was[at] }
+    }
+}
+
 pub fn Window.is_full(self) -> Bool { @size >= @timeline.count_in(length) }
 
 pub fn Window.clear(edit self) {
+  claim @start == old @end() and @end() == @start
+
   for edit trail in @trails { trail.clear() }
   @start += @size
   @size = 0
@@ -78,6 +128,8 @@ fn Window.meeting(self, station: Size, other: Size, at: Int) -> Meeting? {
 // The median of the differences at two stations' last meetings, which are enough to outvote a
 // glitch. Returns none if they met too seldom to tell a wild reading.
 pub fn Window.usual_difference(self, station: Size, other: Size) -> Int? {
+  claim if result is not none { @has_seen(station) }
+
   var differences = List<Int>()
   for at in reverse 0..@size {
     differences.push((@meeting(station, other, at) else continue).difference)
@@ -92,6 +144,8 @@ pub fn Window.usual_difference(self, station: Size, other: Size) -> Int? {
 // Compares a station's angle with another's. Returns none unless the instants at which both were
 // seen span half of the window, and they have a usual difference.
 pub fn Window.compare(self, station: Size, other: Size) -> Comparison? {
+  claim if result is not none { @has_seen(station) }
+
   var first: Int? = none, last = 0, difference = 0, low = Int.max_value(), high = Int.min_value()
   var meetings = 0
   for at, angle in @trails[station] {

@@ -9,12 +9,31 @@ spec fn group_of(places: [Place?], station: Int) -> GroupId? {
   if 0 <= station < places.size and places[station] is some(place) { place.group } else { none }
 }
 
+spec fn shown_in(places: [Place?], station: Int) -> GroupId? {
+  if 0 <= station < places.size and places[station] is some(place) and not place.is_waiting {
+    place.group
+  } else {
+    none
+  }
+}
+
+spec fn are_followed(places: [Place?], sights: [Sight]) -> Bool {
+  every station in 0..places.size {
+    if is_lost(sights, station) { places[station] is none }
+  }
+}
+
 // What has to be true of each step in placing stations, however it chooses.
 spec fn Groups.keeps_rules(self, was: Groups) -> Bool {
   opaque
 
   identical(self, Groups { ..was, places: @places, sides: @sides, last_id: @last_id })
     and @places.size == was.places.size
+    and every station in 0..@places.size {
+      if @places[station] is not none {
+        was.places[station] is not none or @window.has_seen(station)
+      }
+    }
 }
 
 proof fn rules_carry_over(first: Groups, second: Groups, third: Groups) {
