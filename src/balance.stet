@@ -14,6 +14,28 @@ pub type Balance {
   is_restarting: List<Bool>,
 }
 
+spec fn span_in(spans: [List<Span?>], station: Int, other: Int) -> Span? {
+  (later, earlier) = (max(station, other), min(station, other))
+  if 0 <= earlier and later < spans.size and earlier < spans[later].size {
+    spans[later][earlier]
+  } else {
+    none
+  }
+}
+
+pub spec fn Balance.remembers_in_step(self, station: Int, other: Int) -> Bool {
+  span_in(@spans, station, other) is some(span) and span.was_in_step
+}
+
+pub spec fn Balance.restarts(self, station: Int) -> Bool { @is_restarting.get(station) else true }
+
+// Nothing has changed, but that more stations may be restarting.
+pub spec fn Balance.continues(self, was: Balance) -> Bool {
+  identical(self, Balance { ..was, is_restarting: @is_restarting }) and every station: Int {
+    if was.restarts(station) { @restarts(station) }
+  }
+}
+
 pub fn Balance.new(timeline: Timeline, station_count: Size) -> Balance {
   Balance {
     timeline,
@@ -23,7 +45,11 @@ pub fn Balance.new(timeline: Timeline, station_count: Size) -> Balance {
 }
 
 // The station's movement will count from the next window that's added.
-pub fn Balance.restart(edit self, station: Size) { @is_restarting[station] = true }
+pub fn Balance.restart(edit self, station: Size) {
+  claim @continues(old self) and @restarts(station)
+
+  @is_restarting[station] = true
+}
 
 // Call this with every window, once it's full.
 pub fn Balance.add(edit self, window: Window) {
@@ -53,6 +79,8 @@ pub fn Balance.has_moved(self, station: Size, other: Size) -> Bool? {
 
 // Whether two different stations were within the ordinary pace at the end of any window.
 pub fn Balance.was_ever_in_step(self, station: Size, other: Size) -> Bool {
+  claim result == @remembers_in_step(station, other)
+
   @span(station, other)?.was_in_step == true
 }
 

@@ -6,7 +6,7 @@
 //
 // A station that's being placed waits until it keeps pace with a group. Meanwhile it's a member
 // that isn't shown, so that its slip adds up to a split as any member's does.
-part rules/placing, rules/whole
+part rules/placing, rules/rejoining, rules/whole
 
 import ./angle { degree }
 import ./balance { Balance }
@@ -102,6 +102,12 @@ pub fn Groups.update(edit self, sights: [Sight]) -> List<Change> {
   require sights.size == @places.size
   claim @station_count() == sights.size
   claim every change in result { is_witnessed(change, sights) }
+  claim every change in result {
+    if change is :rejoined(older, newer) {
+      @window.end() == @recording.end() and @may_rejoin(older, newer)
+    }
+  }
+
   claim every station: Int {
     if is_lost(sights, station) { not @has_place(station) }
   }
@@ -201,6 +207,8 @@ fn Groups.is_waiting(self, station: Size) -> Bool { @places[station]?.is_waiting
 fn Groups.shown_groups(self) -> List<Group> { @gather(station => @is_shown(station)) }
 
 fn Groups.shown_members(self, id: GroupId) -> List<Size> {
+  claim every station: Size { result.has(station) == (shown_in(@places, station) == id) }
+
   @members(id).filter(member => @is_shown(member))
 }
 
@@ -594,21 +602,32 @@ fn Groups.keeps_pace(self, station: Size, shown: [Size]) -> Bool {
 
 fn Groups.rejoin_steady_groups(edit self) -> List<Change> {
   claim every station: Int { @has_place(station) == (old self).has_place(station) }
-  claim every change in result { change is :rejoined(_, _) }
+  claim every change in result {
+    change is :rejoined(older, newer) and @may_rejoin(older, newer)
+  }
+
+  claim @balance.continues(old @balance)
   claim if old @is_whole { result.is_empty() and identical(self, old self) }
 
   var changes = List<Change>(), hosts = List<Size>()
   shown = @shown_groups()
   if shown.size < 2 { return changes }
-  for group in shown.sorted_by(group => group.id) {
-    invariant not @is_whole
+  ids = shown.map(group => group.id).sorted()
+  for at, id in ids {
+    invariant not @is_whole and @balance.continues(old @balance)
+    invariant every change in changes {
+      change is :rejoined(older, newer) and @may_rejoin(older, newer)
+    }
+
+    invariant every host in hosts {
+      shown_in(@places, host) is some(home) and every later in at..ids.size { ids[later] != home }
+    }
 
     // The member that was seen most often speaks for the group, but never one that's there by a
     // guess.
-    witness =
-      @known_members(group.id).max_by(station => @window.sighting_count(station)) else continue
+    witness = @known_members(id).max_by(station => @window.sighting_count(station)) else continue
     match hosts.first_where(host => @is_steady(witness, host)) {
-      some(host) => changes.push(@merge(group, witness, host))
+      some(host) => changes.push(@merge(id, witness, host))
       none => hosts.push(witness)
     }
   }
@@ -619,32 +638,73 @@ fn Groups.rejoin_steady_groups(edit self) -> List<Change> {
 fn Groups.is_steady(self, station: Size, other: Size) -> Bool { @window.is_steady(station, other) }
 
 // Moves a group into the one that `host` is in, and takes their present angles as the usual ones.
-fn Groups.merge(edit self, group: Group, witness: Size, host: Size) -> Change {
+fn Groups.merge(edit self, group: GroupId, witness: Size, host: Size) -> Change {
+  proved require shown_in(@places, witness) == group and @window.holds_steady(witness, host)
+  proved require shown_in(@places, host) is some(home) and home != group
+  claim @balance.continues(old @balance)
+  claim result is :rejoined(older, newer)
+    and @may_rejoin(older, newer)
+    and is_merged(@places, old @places, older, newer, group, host)
   claim every station: Int { @has_place(station) == (old self).has_place(station) }
   proved require not @is_whole
 
   id = @place(host).group
   older = @shown_members(id)
-  for station in group.stations { @hold_back_if_apart(station, older) }
-  newer = @shown_members(group.id)
+  @hold_back_apart(group, witness, older)
+  newer = @shown_members(group)
+  prove older.has(host) and newer.has(witness)
   comparison = @window.compare(witness, host) else panic("they were found steady")
   shift = @place(host).anchor + comparison.difference - @place(witness).anchor
-  for station in @members(group.id) {
-    Place { anchor, is_waiting, .. } = @place(station)
-    @places[station] = Place { group: id, anchor: anchor + shift, is_waiting }
+  for edit place in @places {
+    Place { group: was, anchor, is_waiting, .. } = place else continue
+    if was == group {
+      place = Place { group: id, anchor: anchor + shift, is_waiting }
+    }
   }
 
-  @sides.merge(group.id, into: id)
+  @sides.merge(group, into: id)
   :rejoined(older, newer)
 }
 
 // The station that speaks for a group may be the only one that was reconnected. So one that has
 // slipped against the `hosts` ever since it came into sight is placed afresh.
-fn Groups.hold_back_if_apart(edit self, station: Size, hosts: [Size]) {
-  if hosts.any(host => @balance.was_ever_in_step(station, host) or @is_steady(station, host)) {
-    return
+fn Groups.hold_back_apart(edit self, group: GroupId, witness: Size, hosts: [Size]) {
+  claim @balance.continues(old @balance)
+  claim every station: Int { group_of(@places, station) == group_of(old @places, station) }
+  claim every station: Int {
+    if shown_in(@places, station) != shown_in(old @places, station) {
+      station != witness and shown_in(old @places, station) == group
+    }
   }
 
-  @place(station).is_waiting = true
-  @balance.restart(station)
+  claim every station: Int {
+    if station != witness and shown_in(@places, station) == group { @has_been_with(station, hosts) }
+  }
+
+  members = @shown_members(group)
+  for at, station in members {
+    invariant @balance.continues(old @balance)
+    invariant every other: Int { group_of(@places, other) == group_of(old @places, other) }
+    invariant every other: Int {
+      if shown_in(@places, other) != shown_in(old @places, other) {
+        other != witness and shown_in(old @places, other) == group
+      }
+    }
+
+    invariant every done in 0..at {
+      members[done] == witness
+        or shown_in(@places, members[done]) is none
+        or @has_been_with(members[done], hosts)
+    }
+
+    if station == witness
+        or hosts.any(
+          host => @balance.was_ever_in_step(station, host) or @is_steady(station, host)
+        ) {
+      continue
+    }
+
+    @place(station).is_waiting = true
+    @balance.restart(station)
+  }
 }

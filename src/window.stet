@@ -24,7 +24,7 @@ pub data Comparison {
 }
 
 pub type Window {
-  timeline: Timeline,
+  pub readonly timeline: Timeline,
   trails: List<List<Int?>>,  // for each station, its unwrapped angle at each instant
   size: Size = 0,
   pub readonly start: Int = 0,  // how many instants came before it
@@ -44,6 +44,49 @@ pub spec fn Window.angle(self, station: Int, at: Int) -> Int? {
 
 pub spec fn Window.has_seen(self, station: Int) -> Bool {
   any at in @start..@end() { @angle(station, at) is not none }
+}
+
+pub spec fn Window.difference(self, station: Int, other: Int, at: Int) -> Int? {
+  (try @angle(station, at)) - (try @angle(other, at))
+}
+
+// They met at two instants that are a second or more apart, and all of their differences are within
+// the ordinary pace for that time.
+pub spec fn Window.holds_steady(self, station: Int, other: Int) -> Bool {
+  opaque
+
+  any first in @start..@end() {
+    any last in first + @timeline.rate..@end() {
+      @difference(station, other, first) is not none
+        and @difference(station, other, last) is not none
+        and @stays_within(station, other, last - first)
+    }
+  }
+}
+
+pub spec fn Window.stays_within(self, station: Int, other: Int, instants: Int) -> Bool {
+  every one in @start..@end() {
+    every another in @start..@end() {
+      if @difference(station, other, one) is some(from)
+          and @difference(station, other, another) is some(to) {
+        is_ordinary(to - from, instants, @timeline.rate)
+      }
+    }
+  }
+}
+
+// A move of at most 1.5° a second, to a thousandth of a degree.
+pub spec fn is_ordinary(move: Int, instants: Int, rate: Int) -> Bool {
+  opaque
+
+  move.abs() * rate < 1_501 * instants
+}
+
+proof fn smaller_moves_are_ordinary(range: Int, instants: Int, rate: Int) {
+  require range >= 0, instants > 0, rate > 0
+  claim if range * rate / instants <= ordinary_pace {
+    every move in -range..=range { is_ordinary(move, instants, rate) }
+  }
 }
 
 pub fn Window.new(timeline: Timeline, station_count: Size) -> Window {
@@ -144,11 +187,26 @@ pub fn Window.usual_difference(self, station: Size, other: Size) -> Int? {
 // Compares a station's angle with another's. Returns none unless the instants at which both were
 // seen span half of the window, and they have a usual difference.
 pub fn Window.compare(self, station: Size, other: Size) -> Comparison? {
+  claim if result is some(comparison) and comparison.pace <= ordinary_pace {
+    @holds_steady(station, other)
+  }
+
   claim if result is not none { @has_seen(station) }
 
   var first: Int? = none, last = 0, difference = 0, low = Int.max_value(), high = Int.min_value()
   var meetings = 0
   for at, angle in @trails[station] {
+    invariant if first is some(earliest) {
+      0 <= earliest <= last < at
+        and low <= high
+        and @difference(station, other, @start + earliest) is not none
+        and @difference(station, other, @start + last) is not none
+    }
+
+    invariant every done in @start..@start + at {
+      if @difference(station, other, done) is some(met) { low <= met <= high }
+    }
+
     difference = (angle else continue) - (@trails[other][at] else continue)
     meetings += 1
     low = min(low, difference)
@@ -160,10 +218,17 @@ pub fn Window.compare(self, station: Size, other: Size) -> Comparison? {
   span = last - try first
   if span < @timeline.count_in(length / 2) { return none }
   if meetings == 2 and high - low > max_disagreement { return none }
+  proof smaller_moves_are_ordinary(high - low, span, @timeline.rate)
+  prove if (high - low) * @timeline.rate / span <= ordinary_pace {
+    @stays_within(station, other, span)
+  }
+
   Comparison { pace: (high - low) * @timeline.rate / span, difference }
 }
 
 pub fn Window.is_steady(self, station: Size, other: Size) -> Bool {
+  claim if result { @holds_steady(station, other) }
+
   // For most stations that slip, the two ends are enough to tell.
   first = @first_meeting(station, other) else return false
   last = @last_meeting(station, other) else panic("they met")
