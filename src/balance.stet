@@ -1,5 +1,6 @@
 // How far any two stations have moved against each other, on balance, since both came into sight.
 // A swing comes to nothing this way, while a slip adds up.
+import ./rules/history { History, apart, is_ordinary, is_unbroken, kept_pace, pace_stays_kept }
 import ./timeline { Timeline }
 import ./window { Meeting, Window, ordinary_pace }
 
@@ -9,10 +10,11 @@ const min_time_in_step = 1s
 data Span { first: Meeting, last: Meeting, was_in_step: Bool }
 
 pub type Balance {
-  timeline: Timeline,
+  pub readonly timeline: Timeline,
   spans: List<List<Span?>>,  // for each station, one for each that comes before it in the grid
   is_restarting: List<Bool>,
 }
+  claim every station, row in @spans { row.size == station }
 
 spec fn span_in(spans: [List<Span?>], station: Int, other: Int) -> Span? {
   (later, earlier) = (max(station, other), min(station, other))
@@ -36,7 +38,88 @@ pub spec fn Balance.continues(self, was: Balance) -> Bool {
   }
 }
 
+// Each span's meetings really happened, and neither station was lost between the first and `end`.
+pub spec fn Balance.is_from(self, history: History, end: Int) -> Bool {
+  opaque
+
+  every station in 0..@spans.size {
+    every other in 0..station {
+      is_true(span_in(@spans, station, other), history, station, other, end, @timeline.rate)
+    }
+  }
+}
+
+spec fn is_true(
+  kept: Span?,
+  history: History,
+  station: Int,
+  other: Int,
+  end: Int,
+  rate: Int,
+) -> Bool {
+  Span { first, last, was_in_step } = kept else return true
+  first.at <= last.at
+    and apart(history, station, other, first.at, end) == first.difference
+    and apart(history, station, other, last.at, end) == last.difference
+    and (not was_in_step or kept_pace(history, station, other, end, rate))
+}
+
+// It's true up to the start of the window, and has been told of each station that was lost since.
+pub spec fn Balance.is_ready(self, history: History, window: Window) -> Bool {
+  @timeline == window.timeline
+    and @is_from(history, window.start)
+    and window.is_from(history)
+    and every station: Int {
+      @restarts(station) or is_unbroken(history, station, window.start, window.end())
+    }
+}
+
+spec fn Balance.leads_to(self, span: Span?, window: Window, station: Int, other: Int) -> Bool {
+  kept = if @restarts(station) or @restarts(other) { none } else { span_in(@spans, station, other) }
+  is_extended(span, kept, window, station, other)
+}
+
+spec fn is_extended(span: Span?, was: Span?, window: Window, station: Int, other: Int) -> Bool {
+  if span == was { return true }
+  Span { first, last, was_in_step } = span else return false
+  is_in_step = first.at < last.at
+    and is_ordinary(last.difference - first.difference, last.at - first.at, window.timeline.rate)
+  window.difference(station, other, last.at) == last.difference
+    and (not was_in_step or was?.was_in_step == true or is_in_step)
+    and match was {
+      some(earlier) => first == earlier.first
+      none =>
+        first.at <= last.at and window.difference(station, other, first.at) == first.difference
+    }
+}
+
+proof fn span_stays_true(
+  was: Balance,
+  span: Span?,
+  window: Window,
+  history: History,
+  station: Size,
+  other: Size,
+) {
+  require other < station < was.spans.size
+  require was.is_ready(history, window), was.leads_to(span, window, station, other)
+  claim is_true(span, history, station, other, window.end(), was.timeline.rate)
+
+  prove is_true(
+    span_in(was.spans, station, other),
+    history,
+    station,
+    other,
+    window.start,
+    was.timeline.rate,
+  )
+
+  pace_stays_kept(history, station, other, window.start, window.end(), was.timeline.rate)
+}
+
 pub fn Balance.new(timeline: Timeline, station_count: Size) -> Balance {
+  claim result.timeline == timeline and every history: History { result.is_from(history, 0) }
+
   Balance {
     timeline,
     spans: List.filled_by(station_count, station => List.filled<Span?>(station, none)),
@@ -53,21 +136,58 @@ pub fn Balance.restart(edit self, station: Size) {
 
 // Call this with every window, once it's full.
 pub fn Balance.add(edit self, window: Window) {
+  claim every history: History {
+    if (old self).is_ready(history, window) { @is_from(history, window.end()) }
+  }
+
   // This saves searching the whole window for each pair with a silent station.
   was_seen = List.filled_by(@spans.size, station => window.sighting_count(station) > 0)
-  for station, edit spans in @spans {
-    for other, edit span in spans {
+  for station in 0..@spans.size {
+    invariant @spans.size == old @spans.size
+    invariant every later in station..@spans.size { @spans[later] == (old @spans)[later] }
+    invariant every done in 0..station {
+      @spans[done].size == (old @spans)[done].size and every other in 0..@spans[done].size {
+        (old self).leads_to(@spans[done][other], window, done, other)
+      }
+    }
+
+    spec before = @spans
+    for other in 0..station {
+      invariant @spans.size == old @spans.size and @spans[station].size == station
+      invariant every row in 0..@spans.size { row == station or @spans[row] == before[row] }
+      invariant every later in other..station { @spans[station][later] == before[station][later] }
+      invariant every done in 0..other {
+        (old self).leads_to(@spans[station][done], window, station, done)
+      }
+
+      edit span = @spans[station][other]
       if @is_restarting[station] or @is_restarting[other] { span = none }
-      if not (was_seen[station] and was_seen[other]) { continue }
-      last = window.last_meeting(station, other) else continue
-      first = span?.first else window.first_meeting(station, other) else panic("they met")
-      is_in_step = last.at - first.at >= @timeline.count_in(min_time_in_step)
-        and not is_too_fast(first, last, @timeline)
-      span = Span { first, last, was_in_step: is_in_step or span?.was_in_step == true }
+      if was_seen[station] and was_seen[other] { span = extended(span, window, station, other) }
     }
   }
 
   for edit is_restarting in @is_restarting { is_restarting = false }
+  prove every history: History {
+    if (old self).is_ready(history, window) { @is_from(history, window.end()) }
+  } by {
+    prove every station in 0..@spans.size {
+      every other in 0..station {
+        is_true(@spans[station][other], history, station, other, window.end(), @timeline.rate)
+      }
+    } by {
+      span_stays_true(old self, @spans[station][other], window, history, station, other)
+    }
+  }
+}
+
+fn extended(span: Span?, window: Window, station: Size, other: Size) -> Span? {
+  claim is_extended(result, span, window, station, other)
+
+  last = window.last_meeting(station, other) else return span
+  first = span?.first else window.first_meeting(station, other) else panic("they met")
+  is_in_step = last.at - first.at >= window.timeline.count_in(min_time_in_step)
+    and not is_too_fast(first, last, window.timeline)
+  Span { first, last, was_in_step: is_in_step or span?.was_in_step == true }
 }
 
 // Whether two different stations have moved further than the ordinary pace allows. Returns none
@@ -89,5 +209,9 @@ fn Balance.span(self, station: Size, other: Size) -> Span? {
 }
 
 fn is_too_fast(first: Meeting, last: Meeting, timeline: Timeline) -> Bool {
+  claim if first.at < last.at and not result {
+    is_ordinary(last.difference - first.difference, last.at - first.at, timeline.rate)
+  }
+
   (last.difference - first.difference).abs() * timeline.rate > ordinary_pace * (last.at - first.at)
 }

@@ -1,5 +1,6 @@
 // Two seconds of every station's angles, for judging how steadily two stations hold together.
 import ./angle { degree }
+import ./rules/history { History, followed, is_ordinary }
 import ./timeline { Timeline }
 import ./track { Sight, is_lost }
 
@@ -75,11 +76,15 @@ pub spec fn Window.stays_within(self, station: Int, other: Int, instants: Int) -
   }
 }
 
-// A move of at most 1.5° a second, to a thousandth of a degree.
-pub spec fn is_ordinary(move: Int, instants: Int, rate: Int) -> Bool {
+// It holds just the angles that were seen, and none from before a station was lost.
+pub spec fn Window.is_from(self, history: History) -> Bool {
   opaque
 
-  move.abs() * rate < 1_501 * instants
+  0 <= @start and @end() <= history.size and every station: Int {
+    every at in @start..@end() {
+      @angle(station, at) == followed(history, station, at, @end())
+    }
+  }
 }
 
 proof fn smaller_moves_are_ordinary(range: Int, instants: Int, rate: Int) {
@@ -90,6 +95,9 @@ proof fn smaller_moves_are_ordinary(range: Int, instants: Int, rate: Int) {
 }
 
 pub fn Window.new(timeline: Timeline, station_count: Size) -> Window {
+  claim result.timeline == timeline and result.start == 0 and result.end() == 0
+  claim every history: History { result.is_from(history) }
+
   Window { timeline, trails: List.filled(station_count, List<Int?>()) }
 }
 
@@ -105,6 +113,10 @@ pub fn Window.record(edit self, sights: [Sight]) {
       } else {
         (old self).angle(station, at)
       }
+  }
+
+  claim every history: History {
+    if (old self).is_from(history) and history.get(old @end()) == sights { @is_from(history) }
   }
 
   for station, sight in sights {
@@ -141,6 +153,10 @@ spec fn is_extended(trail: [Int?], was: [Int?], sight: Sight) -> Bool {
 pub fn Window.is_full(self) -> Bool { @size >= @timeline.count_in(length) }
 
 pub fn Window.clear(edit self) {
+  claim every history: History {
+    if (old self).is_from(history) { @is_from(history) }
+  }
+
   claim @start == old @end() and @end() == @start
 
   for edit trail in @trails { trail.clear() }
@@ -155,11 +171,18 @@ pub fn Window.sighting_count(self, station: Size) -> Int {
 pub fn Window.has_watched(self, station: Size) -> Bool { @compare(station, station) is not none }
 
 pub fn Window.first_meeting(self, station: Size, other: Size) -> Meeting? {
+  claim if result is some(met) { @difference(station, other, met.at) == met.difference }
+  claim if result is some(met) {
+    every at in @start..met.at { @difference(station, other, at) is none }
+  }
+
   for at in 0..@size { return @meeting(station, other, at) else continue }
   none
 }
 
 pub fn Window.last_meeting(self, station: Size, other: Size) -> Meeting? {
+  claim if result is some(met) { @difference(station, other, met.at) == met.difference }
+
   for at in reverse 0..@size { return @meeting(station, other, at) else continue }
   none
 }

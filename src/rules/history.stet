@@ -1,0 +1,63 @@
+// Terms for claims about a whole run. A history has each instant's sights, from the first on.
+import ../track { Sight, is_lost }
+
+pub type History = List<List<Sight>>
+
+// A station's angle at instant `at`, unless it was lost between then and `end`.
+pub spec fn followed(history: History, station: Int, at: Int, end: Int) -> Int? {
+  if 0 <= at < end <= history.size and is_unbroken(history, station, at, end) {
+    history[at].get(station)?.sample()?.angle
+  } else {
+    none
+  }
+}
+
+pub spec fn is_unbroken(history: History, station: Int, start: Int, end: Int) -> Bool {
+  every at in start..end { 0 <= at < history.size and not is_lost(history[at], station) }
+}
+
+pub spec fn apart(history: History, station: Int, other: Int, at: Int, end: Int) -> Int? {
+  (try followed(history, station, at, end)) - (try followed(history, other, at, end))
+}
+
+// Since both last came into sight, they were seen to stay within the ordinary pace between some two
+// instants. If not, they've been slipping ever since, or haven't been seen together.
+pub spec fn kept_pace(history: History, station: Int, other: Int, end: Int, rate: Int) -> Bool {
+  opaque
+
+  any first in 0..end {
+    any last in first + 1..end {
+      apart(history, station, other, first, end) is some(from)
+        and apart(history, station, other, last, end) is some(to)
+        and is_ordinary(to - from, last - first, rate)
+    }
+  }
+}
+
+pub proof fn pace_is_mutual(history: History, station: Int, other: Int, end: Int, rate: Int) {
+  claim kept_pace(history, station, other, end, rate)
+    == kept_pace(history, other, station, end, rate)
+}
+
+pub proof fn pace_stays_kept(
+  history: History,
+  station: Int,
+  other: Int,
+  start: Int,
+  end: Int,
+  rate: Int,
+) {
+  claim if start <= end
+      and kept_pace(history, station, other, start, rate)
+      and is_unbroken(history, station, start, end)
+      and is_unbroken(history, other, start, end) {
+    kept_pace(history, station, other, end, rate)
+  }
+}
+
+// A move of at most 1.5° a second, to a thousandth of a degree.
+pub spec fn is_ordinary(move: Int, instants: Int, rate: Int) -> Bool {
+  opaque
+
+  move.abs() * rate < 1_501 * instants
+}
