@@ -1,6 +1,8 @@
 // How far any two stations have moved against each other, on balance, since both came into sight.
 // A swing comes to nothing this way, while a slip adds up.
-import ./rules/history { History, apart, is_ordinary, is_unbroken, kept_pace, pace_stays_kept }
+import ./rules/history {
+  History, apart, is_ordinary, is_unbroken, kept_pace, pace_is_mutual, pace_stays_kept,
+}
 import ./timeline { Timeline }
 import ./window { Meeting, Window, ordinary_pace }
 
@@ -29,13 +31,17 @@ pub spec fn Balance.remembers_in_step(self, station: Int, other: Int) -> Bool {
   span_in(@spans, station, other) is some(span) and span.was_in_step
 }
 
+pub spec fn Balance.station_count(self) -> Int { @is_restarting.size }
+
 pub spec fn Balance.restarts(self, station: Int) -> Bool { @is_restarting.get(station) else true }
 
 // Nothing has changed, but that more stations may be restarting.
 pub spec fn Balance.continues(self, was: Balance) -> Bool {
-  identical(self, Balance { ..was, is_restarting: @is_restarting }) and every station: Int {
-    if was.restarts(station) { @restarts(station) }
-  }
+  identical(self, Balance { ..was, is_restarting: @is_restarting })
+    and @station_count() == was.station_count()
+    and every station: Int {
+      if was.restarts(station) { @restarts(station) }
+    }
 }
 
 // Each span's meetings really happened, and neither station was lost between the first and `end`.
@@ -115,6 +121,26 @@ proof fn span_stays_true(
   )
 
   pace_stays_kept(history, station, other, window.start, window.end(), was.timeline.rate)
+}
+
+pub proof fn pace_was_seen(balance: Balance, history: History, end: Int) {
+  require balance.is_from(history, end)
+  claim every station: Int, other: Int {
+    if balance.remembers_in_step(station, other) {
+      kept_pace(history, station, other, end, balance.timeline.rate)
+    }
+  } by {
+    pace_is_mutual(history, station, other, end, balance.timeline.rate)
+    spec (later, earlier) = (max(station, other), min(station, other))
+    prove is_true(
+      span_in(balance.spans, later, earlier),
+      history,
+      later,
+      earlier,
+      end,
+      balance.timeline.rate,
+    )
+  }
 }
 
 pub fn Balance.new(timeline: Timeline, station_count: Size) -> Balance {

@@ -10,6 +10,7 @@ part rules/placing, rules/rejoining, rules/whole
 
 import ./angle { degree }
 import ./balance { Balance }
+import ./rules/history { History, held_steady, is_unbroken, kept_pace }
 import ./sides { Sides }
 import ./timeline { Timeline }
 import ./track { Sight, are_seen, is_lost }
@@ -75,10 +76,14 @@ pub type Groups {
   balance: Balance,
   is_whole: ProofOnly<Bool> = proof_only(true),  // until the first split
 }
-  // Until then, no id but the newest is in use.
+  claim @balance.station_count() == @places.size
+
+  // While it's whole, no id but the newest is in use.
   claim if @is_whole { @sides.are_all(@last_id) and are_all_in(@places, @last_id) }
 
 pub fn Groups.new(timeline: Timeline, station_count: Size) -> Groups {
+  claim every history: History { result.is_from(history) }
+
   Groups {
     timeline,
     places: List.filled<Place?>(station_count, none),
@@ -100,7 +105,7 @@ pub spec fn Groups.shows_together(self, station: Int, other: Int) -> Bool {
 // Call this at every instant, with a sight for each station.
 pub fn Groups.update(edit self, sights: [Sight]) -> List<Change> {
   require sights.size == @places.size
-  claim @station_count() == sights.size
+  claim @station_count() == sights.size and @timeline == old @timeline
   claim every change in result { is_witnessed(change, sights) }
   claim every change in result {
     if change is :rejoined(older, newer) {
@@ -113,25 +118,41 @@ pub fn Groups.update(edit self, sights: [Sight]) -> List<Change> {
   }
 
   claim if old @is_whole and not has_split(result) { @is_whole and is_quiet(result) }
+  claim @has_recorded(old self, sights)
+  claim if (old self).is_on_time() { @is_on_time() }
 
   var changes = @forget_lost(sights)
-  for group in @gather(station => sights[station] is :seen(_)) {
-    invariant are_followed(@places, sights)
-    invariant if old @is_whole and not has_split(changes) { @is_whole and is_quiet(changes) }
-
-    if @split_if_torn(group, sights) is some(change) { changes.push(change) }
-  }
-
-  @recording.record(sights)
+  changes += @split_torn_groups(sights)
+  @record(sights)
   if @recording.is_full() {
-    @window = @recording
-    @recording.clear()
-    @balance.add(@window)
+    @close_window()
     changes += @place_stations()
     changes += @rejoin_steady_groups()
   }
 
   changes
+}
+
+fn Groups.record(edit self, sights: [Sight]) {
+  proved require sights.size == @places.size and @has_forgotten(sights)
+  claim @has_recorded(old self, sights)
+  claim every station: Int {
+    if is_lost(sights, station) { not @recording.has_seen(station) }
+  }
+
+  @recording.record(sights)
+}
+
+fn Groups.close_window(edit self) {
+  proved require @recording.is_full()
+  claim identical(@window, old @recording) and @recording.start == @window.end() == @recording.end()
+  claim every history: History {
+    if (old self).is_from(history) { @is_from(history) }
+  }
+
+  @window = @recording
+  @recording.clear()
+  @balance.add(@window)
 }
 
 // The groups as this instant shows them, with only the stations that were seen and aren't waiting.
@@ -229,7 +250,7 @@ fn Groups.drift(self, station: Size, sights: [Sight]) -> Int {
 
 fn Groups.forget_lost(edit self, sights: [Sight]) -> List<Change> {
   proved require sights.size == @places.size
-  claim are_followed(@places, sights)
+  claim @continues(old self) and @has_forgotten(sights)
   claim if old @is_whole { @is_whole }
   claim every change in result { change is :out_of_sight(_) }
 
@@ -244,11 +265,26 @@ fn Groups.forget_lost(edit self, sights: [Sight]) -> List<Change> {
   changes
 }
 
+fn Groups.split_torn_groups(edit self, sights: [Sight]) -> List<Change> {
+  claim every change in result { change is :split(_, _) and is_witnessed(change, sights) }
+  claim if result.is_empty() and old @is_whole { @is_whole }
+  claim @continues(old self)
+
+  var changes = List<Change>()
+  for group in @gather(station => sights[station] is :seen(_)) {
+    invariant if changes.is_empty() and old @is_whole { @is_whole }
+
+    if @split_if_torn(group, sights) is some(change) { changes.push(change) }
+  }
+
+  changes
+}
+
 fn Groups.split_if_torn(edit self, group: Group, sights: [Sight]) -> Change? {
   proved require are_seen(group.stations, sights)
   claim if result is some(change) { change is :split(_, _) and is_witnessed(change, sights) }
   claim if result is none and old @is_whole { @is_whole }
-  claim if are_followed(old @places, sights) { are_followed(@places, sights) }
+  claim @continues(old self)
 
   // Two of its stations have really slipped further than the split angle.
   claim if result is not none {
@@ -332,9 +368,7 @@ fn start_of_widest_gap(sorted: [Int]) -> Int {
 // Moves `leavers` to a new group. A member that wasn't seen could be on either side, so it loses
 // its place.
 fn Groups.divide(edit self, visible: Group, leavers: [Size]) {
-  claim every station: Int {
-    if @has_place(station) { (old self).has_place(station) }
-  }
+  claim @continues(old self)
 
   @is_whole = proof_only(false)
   @last_id += 1
@@ -358,9 +392,7 @@ fn Groups.divide(edit self, visible: Group, leavers: [Size]) {
 
 // Shows a side of a split whose stations were all waiting. They may be more than one island.
 fn Groups.show_side(edit self, id: GroupId) {
-  claim every station: Int {
-    if @has_place(station) { (old self).has_place(station) }
-  }
+  claim @continues(old self)
 
   for station in @members(id) {
     shown = @shown_members(id)
@@ -606,7 +638,7 @@ fn Groups.rejoin_steady_groups(edit self) -> List<Change> {
     change is :rejoined(older, newer) and @may_rejoin(older, newer)
   }
 
-  claim @balance.continues(old @balance)
+  claim @continues(old self)
   claim if old @is_whole { result.is_empty() and identical(self, old self) }
 
   var changes = List<Change>(), hosts = List<Size>()
@@ -614,7 +646,7 @@ fn Groups.rejoin_steady_groups(edit self) -> List<Change> {
   if shown.size < 2 { return changes }
   ids = shown.map(group => group.id).sorted()
   for at, id in ids {
-    invariant not @is_whole and @balance.continues(old @balance)
+    invariant not @is_whole and @continues(old self)
     invariant every change in changes {
       change is :rejoined(older, newer) and @may_rejoin(older, newer)
     }
@@ -641,7 +673,7 @@ fn Groups.is_steady(self, station: Size, other: Size) -> Bool { @window.is_stead
 fn Groups.merge(edit self, group: GroupId, witness: Size, host: Size) -> Change {
   proved require shown_in(@places, witness) == group and @window.holds_steady(witness, host)
   proved require shown_in(@places, host) is some(home) and home != group
-  claim @balance.continues(old @balance)
+  claim @continues(old self)
   claim result is :rejoined(older, newer)
     and @may_rejoin(older, newer)
     and is_merged(@places, old @places, older, newer, group, host)
@@ -669,7 +701,7 @@ fn Groups.merge(edit self, group: GroupId, witness: Size, host: Size) -> Change 
 // The station that speaks for a group may be the only one that was reconnected. So one that has
 // slipped against the `hosts` ever since it came into sight is placed afresh.
 fn Groups.hold_back_apart(edit self, group: GroupId, witness: Size, hosts: [Size]) {
-  claim @balance.continues(old @balance)
+  claim @continues(old self)
   claim every station: Int { group_of(@places, station) == group_of(old @places, station) }
   claim every station: Int {
     if shown_in(@places, station) != shown_in(old @places, station) {
@@ -683,7 +715,7 @@ fn Groups.hold_back_apart(edit self, group: GroupId, witness: Size, hosts: [Size
 
   members = @shown_members(group)
   for at, station in members {
-    invariant @balance.continues(old @balance)
+    invariant @continues(old self)
     invariant every other: Int { group_of(@places, other) == group_of(old @places, other) }
     invariant every other: Int {
       if shown_in(@places, other) != shown_in(old @places, other) {

@@ -1,6 +1,6 @@
 // Two seconds of every station's angles, for judging how steadily two stations hold together.
 import ./angle { degree }
-import ./rules/history { History, followed, is_ordinary }
+import ./rules/history { History, followed, held_steady, is_ordinary, kept_pace }
 import ./timeline { Timeline }
 import ./track { Sight, is_lost }
 
@@ -83,6 +83,22 @@ pub spec fn Window.is_from(self, history: History) -> Bool {
   0 <= @start and @end() <= history.size and every station: Int {
     every at in @start..@end() {
       @angle(station, at) == followed(history, station, at, @end())
+    }
+  }
+}
+
+pub proof fn steadiness_was_seen(window: Window, history: History) {
+  spec (end, rate) = (window.end(), window.timeline.rate)
+
+  require window.is_from(history)
+
+  claim every station: Int, other: Int {
+    if window.holds_steady(station, other) { kept_pace(history, station, other, end, rate) }
+  }
+
+  claim every station: Int, other: Int {
+    if window.holds_steady(station, other) and window.start == end - 2 * rate {
+      held_steady(history, station, other, end, rate)
     }
   }
 }

@@ -34,6 +34,28 @@ pub spec fn kept_pace(history: History, station: Int, other: Int, end: Int, rate
   }
 }
 
+// In the two seconds before `end`, they were seen together at two instants a second or more apart,
+// and all of their differences were within the ordinary pace for that time.
+pub spec fn held_steady(history: History, station: Int, other: Int, end: Int, rate: Int) -> Bool {
+  opaque
+
+  start = end - 2 * rate
+  any first in start..end {
+    any last in first + rate..end {
+      apart(history, station, other, first, end) is not none
+        and apart(history, station, other, last, end) is not none
+        and every one in start..end {
+          every another in start..end {
+            if apart(history, station, other, one, end) is some(from)
+                and apart(history, station, other, another, end) is some(to) {
+              is_ordinary(to - from, last - first, rate)
+            }
+          }
+        }
+    }
+  }
+}
+
 pub proof fn pace_is_mutual(history: History, station: Int, other: Int, end: Int, rate: Int) {
   claim kept_pace(history, station, other, end, rate)
     == kept_pace(history, other, station, end, rate)

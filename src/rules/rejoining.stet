@@ -1,6 +1,72 @@
 // When `rejoined` may be announced, and whom it may name.
 part of groups
 
+// A rejoining needs a station on each side that have just held steady against each other. It names
+// no station that's lost, nor one of the newer side that has only ever slipped against the older.
+pub fn run_rejoining(timeline: Timeline, station_count: Size, history: History) -> List<Change> {
+  claim every change in result {
+    if change is :rejoined(older, newer) {
+      is_fair_rejoining(history, history.size, timeline.rate, older, newer)
+    }
+  }
+
+  var groups = Groups(timeline, station_count), latest = List<Change>()
+  for now, sights in history {
+    invariant groups.is_from(history)
+      and groups.recording.end() == now
+      and groups.timeline == timeline
+    invariant groups.is_on_time()
+    invariant every change in latest {
+      if change is :rejoined(older, newer) {
+        is_fair_rejoining(history, now, timeline.rate, older, newer)
+      }
+    }
+
+    latest = groups.update(sights)
+    prove every change in latest {
+      if change is :rejoined(older, newer) {
+        is_fair_rejoining(history, now + 1, timeline.rate, older, newer)
+      }
+    } by {
+      if change is :rejoined(older, newer) { rejoining_is_fair(groups, history, older, newer) }
+    }
+  }
+
+  latest
+}
+
+spec fn is_fair_rejoining(
+  history: History,
+  end: Int,
+  rate: Int,
+  older: [Size],
+  newer: [Size],
+) -> Bool {
+  opaque
+
+  (any witness in newer {
+    any host in older { held_steady(history, witness, host, end, rate) }
+  })
+    and (every station in newer {
+      any host in older { kept_pace(history, station, host, end, rate) }
+    })
+    and every station in older + newer { is_unbroken(history, station, end - 1, end) }
+}
+
+proof fn rejoining_is_fair(groups: Groups, history: History, older: [Size], newer: [Size]) {
+  spec end = groups.window.end()
+
+  require groups.is_from(history), groups.is_on_time(), groups.may_rejoin(older, newer)
+  require every station: Int {
+    if groups.has_place(station) { is_unbroken(history, station, end - 1, end) }
+  }
+
+  claim is_fair_rejoining(history, end, groups.timeline.rate, older, newer)
+
+  window.steadiness_was_seen(groups.window, history)
+  balance.pace_was_seen(groups.balance, history, end)
+}
+
 spec fn Groups.may_rejoin(self, older: [Size], newer: [Size]) -> Bool {
   (any witness in newer {
     any host in older { @window.holds_steady(witness, host) }
