@@ -31,6 +31,12 @@ pub spec fn Balance.remembers_in_step(self, station: Int, other: Int) -> Bool {
   span_in(@spans, station, other) is some(span) and span.was_in_step
 }
 
+pub spec fn Balance.stayed_with(self, station: Int, other: Int) -> Bool {
+  span_in(@spans, station, other) is some(Span { first, last, .. })
+    and first.at < last.at
+    and is_ordinary(last.difference - first.difference, last.at - first.at, @timeline.rate)
+}
+
 pub spec fn Balance.station_count(self) -> Int { @is_restarting.size }
 
 pub spec fn Balance.restarts(self, station: Int) -> Bool { @is_restarting.get(station) else true }
@@ -126,7 +132,7 @@ proof fn span_stays_true(
 pub proof fn pace_was_seen(balance: Balance, history: History, end: Int) {
   require balance.is_from(history, end)
   claim every station: Int, other: Int {
-    if balance.remembers_in_step(station, other) {
+    if balance.remembers_in_step(station, other) or balance.stayed_with(station, other) {
       kept_pace(history, station, other, end, balance.timeline.rate)
     }
   } by {
@@ -219,6 +225,8 @@ fn extended(span: Span?, window: Window, station: Size, other: Size) -> Span? {
 // Whether two different stations have moved further than the ordinary pace allows. Returns none
 // unless they were seen together at least twice.
 pub fn Balance.has_moved(self, station: Size, other: Size) -> Bool? {
+  claim if result == false { @stayed_with(station, other) }
+
   Span { first, last, .. } = try @span(station, other)
   if first.at == last.at { none } else { is_too_fast(first, last, @timeline) }
 }

@@ -6,7 +6,7 @@
 //
 // A station that's being placed waits until it keeps pace with a group. Meanwhile it's a member
 // that isn't shown, so that its slip adds up to a split as any member's does.
-part rules/placing, rules/rejoining, rules/whole
+part rules/apart, rules/placing, rules/rejoining, rules/whole
 
 import ./angle { degree }
 import ./balance { Balance }
@@ -78,6 +78,9 @@ pub type Groups {
 }
   claim @balance.station_count() == @places.size
 
+  // An id is never used before it's given out, so a new group never takes in an old one.
+  claim are_issued(@places, @last_id) and @sides.are_issued(@last_id)
+
   // While it's whole, no id but the newest is in use.
   claim if @is_whole { @sides.are_all(@last_id) and are_all_in(@places, @last_id) }
 
@@ -120,6 +123,11 @@ pub fn Groups.update(edit self, sights: [Sight]) -> List<Change> {
   claim if old @is_whole and not has_split(result) { @is_whole and is_quiet(result) }
   claim @has_recorded(old self, sights)
   claim if (old self).is_on_time() { @is_on_time() }
+  claim every island: List<Size> {
+    if keeps_apart(old @places, island) and (old self).is_cut_off(island) and @is_cut_off(island) {
+      keeps_apart(@places, island)
+    }
+  }
 
   var changes = @forget_lost(sights)
   changes += @split_torn_groups(sights)
@@ -159,6 +167,10 @@ fn Groups.close_window(edit self) {
 pub fn Groups.visible(self, sights: [Sight]) -> List<Group> {
   claim every group in result { group.stations.size > 0 and are_seen(group.stations, sights) }
   claim are_disjoint(result)
+  claim every group in result {
+    every station in group.stations { shown_in(@places, station) == group.id }
+  }
+
   claim if @is_whole { result.size <= 1 }
 
   @gather(station => sights[station] is :seen(_) and @is_shown(station))
@@ -374,7 +386,21 @@ fn Groups.divide(edit self, visible: Group, leavers: [Size]) {
   @last_id += 1
   new_id = @last_id
   @sides.divide(visible.id, new_id, visible.stations, leavers)
-  for station, edit place in @places {
+  for station in 0..@places.size {
+    invariant @balance.continues(old @balance) and @places.size == old @places.size
+    invariant every other: Int {
+      if @has_place(other) { (old self).has_place(other) }
+    }
+
+    invariant every other: Int {
+      if shown_in(@places, other) is some(id) {
+        shown_in(old @places, other) == if id == new_id { visible.id } else { id }
+      }
+    }
+
+    invariant are_issued(@places, new_id)
+
+    edit place = @places[station]
     Place { group, anchor, is_waiting, .. } = place else continue
     if group != visible.id { continue }
     if visible.stations.has(station) {
@@ -394,14 +420,22 @@ fn Groups.divide(edit self, visible: Group, leavers: [Size]) {
 fn Groups.show_side(edit self, id: GroupId) {
   claim @continues(old self)
 
-  for station in @members(id) {
+  for station in 0..@places.size {
+    if @places[station]?.group != id or @is_shown(station) { continue }
     shown = @shown_members(id)
     if not shown.is_empty() and not @keeps_pace(station, shown) { continue }
 
     // Their drifts were taken from others, and say little about how they've moved together.
     if @companion(station, shown) is some(member) { @place_beside(station, member) }
-    @place(station).is_waiting = false
+    @show(station)
   }
+}
+
+fn Groups.show(edit self, station: Size) {
+  proved require @may_show(station)
+  claim @keeps_rules(old self) and @continues(old self)
+
+  @place(station).is_waiting = false
 }
 
 fn Groups.place_stations(edit self) -> List<Change> {
@@ -418,8 +452,8 @@ fn Groups.place_stations(edit self) -> List<Change> {
   @drop_guesses()
   @bring_back_islands()
   @place_newcomers()
-  for station in @stations_where(station => @is_waiting(station)) {
-    @review_waiting(station)
+  for station in 0..@places.size {
+    if @is_waiting(station) { @review_waiting(station) }
     if @is_waiting(station) { @drop_if_unjudged(station) }
   }
 
@@ -471,7 +505,7 @@ fn Groups.bring_back_islands(edit self) {
 // Leaves the station without a place if it has no partner among the members.
 fn Groups.place_in(edit self, id: GroupId, station: Size) {
   proved require @window.has_seen(station)
-  proved require not @is_whole
+  proved require not @is_whole and id <= @last_id
   claim @keeps_rules(old self)
 
   members = @members(id)
@@ -481,7 +515,7 @@ fn Groups.place_in(edit self, id: GroupId, station: Size) {
   }
 
   // The first station to bring a side back has nobody to keep pace with.
-  if not @is_in_sight(id) { @place(station).is_waiting = false }
+  if not @is_in_sight(id) { @show(station) }
 }
 
 // The member whose drift a station takes. That's only a `closest` that it slips against if it's
@@ -517,6 +551,7 @@ fn Groups.place_newcomers(edit self) {
 fn Groups.place_newcomer(edit self, station: Size, open_sides: [GroupId]) {
   proved require @window.has_seen(station)
   proved require open_sides.is_empty() or not @is_whole
+  proved require every id in open_sides { id <= @last_id }
   claim @keeps_rules(old self)
 
   is_new = @sides.is_new(station)
@@ -568,10 +603,20 @@ fn Groups.guess_side(self, station: Size, unseen: [GroupId]) -> GroupId? {
 }
 
 fn Groups.fitting_groups(self, station: Size) -> List<Group> {
+  claim every group in result {
+    any member in group.stations { @links(station, member) }
+  }
+
+  claim every group in result {
+    every member in group.stations { shown_in(@places, member) == group.id }
+  }
+
   @shown_groups().filter(group => @keeps_pace(station, group.stations))
 }
 
 fn Groups.closest_member(self, station: Size, is_wanted: fn(Size) -> Bool) -> Size? {
+  claim if result is some(other) { is_wanted(other) }
+
   var best: Size? = none, best_pace = Int.max_value()
   for other, place in @places {
     if place is none or not is_wanted(other) { continue }
@@ -587,6 +632,11 @@ fn Groups.closest_member(self, station: Size, is_wanted: fn(Size) -> Bool) -> Si
 
 // Gives a station the group and the drift of a member. It waits there until it's reviewed.
 fn Groups.place_beside(edit self, station: Size, member: Size) {
+  claim group_of(@places, station) == group_of(old @places, member) and @has_place(station)
+  claim every other: Int {
+    shown_in(@places, other) == if other == station { none } else { shown_in(old @places, other) }
+  }
+
   claim @keeps_rules(old self)
 
   Place { group, anchor, .. } = @place(member)
@@ -596,6 +646,7 @@ fn Groups.place_beside(edit self, station: Size, member: Size) {
 
 // Shows a station in the group that it's waiting on, or else in another, if it keeps pace with it.
 fn Groups.review_waiting(edit self, station: Size) {
+  proved require shown_in(@places, station) is none
   claim @keeps_rules(old self)
 
   fitting = @fitting_groups(station)
@@ -606,11 +657,18 @@ fn Groups.review_waiting(edit self, station: Size) {
     // As for a newcomer, to be closest means little while the station's own side may be unseen.
     is_side_unseen = @sides.of(station).any(id => not @can_compare(station, id))
     if is_side_unseen and not @is_steady(station, other) { return }
+    prove any member: Size {
+      shown_in(@places, member) is some(id)
+        and shown_in(@places, other) == id
+        and @links(station, member)
+    }
+
     @place_beside(station, other)
+    prove @may_show(station)
     @sides.put_beside(station, other, or_in: [])
   }
 
-  @place(station).is_waiting = false
+  @show(station)
 }
 
 // A station that couldn't be judged against its group is a newcomer again. It hasn't been seen to
@@ -627,6 +685,10 @@ fn Groups.drop_if_unjudged(edit self, station: Size) {
 // Whether a station is seen not to be slipping against a group's shown members. On balance it has
 // to stay with most of them, since any one may happen to have swung the way that it's slipping.
 fn Groups.keeps_pace(self, station: Size, shown: [Size]) -> Bool {
+  claim if result {
+    any member in shown { @links(station, member) }
+  }
+
   verdicts = shown.filter_map(member => @balance.has_moved(station, member))
   2 * verdicts.count(has_moved => has_moved) < verdicts.size
     or shown.any(member => @is_steady(station, member))

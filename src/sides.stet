@@ -16,8 +16,18 @@ pub spec fn Sides.are_all(self, id: GroupId) -> Bool {
   }
 }
 
+pub spec fn Sides.are_issued(self, last_id: GroupId) -> Bool {
+  every ids in @possible {
+    every id in ids { id <= last_id }
+  }
+}
+
 // The sides of the splits that haven't rejoined.
 pub fn Sides.open(self) -> List<GroupId> {
+  claim every id in result {
+    any ids in @possible { ids.has(id) }
+  }
+
   claim every id: GroupId {
     if @are_all(id) { result.is_empty() }
   }
@@ -52,6 +62,14 @@ pub fn Sides.found(edit self, station: Size, id: GroupId) {
 }
 
 pub fn Sides.put_beside(edit self, station: Size, other: Size, or_in: [GroupId]) {
+  claim every last_id: GroupId {
+    if (old self).are_issued(last_id) and or_in.all(id => id <= last_id) { @are_issued(last_id) }
+  }
+
+  claim every id: GroupId {
+    if (old self).are_all(id) and or_in.is_empty() { @are_all(id) }
+  }
+
   @possible[station] = @possible[other]
   for id in or_in { @possible[station].push_unique(id) }
 }

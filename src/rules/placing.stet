@@ -63,6 +63,7 @@ spec fn Groups.continues(self, was: Groups) -> Bool {
     and identical(@recording, was.recording)
     and identical(@window, was.window)
     and @balance.continues(was.balance)
+    and @mixes_no_islands(was)
     and @places.size == was.places.size
     and every station: Int {
       if @has_place(station) { was.has_place(station) }
@@ -74,6 +75,8 @@ spec fn Groups.keeps_rules(self, was: Groups) -> Bool {
   opaque
 
   identical(self, Groups { ..was, places: @places, sides: @sides, last_id: @last_id })
+    and @last_id >= was.last_id
+    and @mixes_no_islands(was)
     and @places.size == was.places.size
     and every station in 0..@places.size {
       if @places[station] is not none {
