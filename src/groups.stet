@@ -6,11 +6,13 @@
 //
 // A station that's being placed waits until it keeps pace with a group. Meanwhile it's a member
 // that isn't shown, so that its slip adds up to a split as any member's does.
-part rules/apart, rules/placing, rules/rejoining, rules/whole
+part rules/apart, rules/in_step, rules/placing, rules/rejoining, rules/whole
 
 import ./angle { degree }
 import ./balance { Balance }
-import ./rules/history { History, held_steady, is_unbroken, kept_pace }
+import ./rules/history {
+  History, Offsets, Truth, are_at, between, held_steady, is_in_step, is_unbroken, kept_pace,
+}
 import ./sides { Sides }
 import ./timeline { Timeline }
 import ./track { Sight, are_seen, is_lost }
@@ -56,11 +58,17 @@ spec fn are_distinct(groups: [Group]) -> Bool {
   }
 }
 
+spec fn is_ascending(stations: [Size]) -> Bool {
+  every at in 0..stations.size {
+    every earlier in 0..at { stations[earlier] < stations[at] }
+  }
+}
+
 data Place {
   group: GroupId,
   anchor: Int,
   is_waiting: Bool,
-  strain: Int = 0,  // at how many of its sightings in a row the group was stretched too far
+  strain: Size = 0,  // at how many of its sightings in a row the group was stretched too far
 }
 
 data Member { station: Size, drift: Int }
@@ -123,6 +131,7 @@ pub fn Groups.update(edit self, sights: [Sight]) -> List<Change> {
   claim if old @is_whole and not has_split(result) { @is_whole and is_quiet(result) }
   claim @has_recorded(old self, sights)
   claim if (old self).is_on_time() { @is_on_time() }
+  claim @stays_calm(old self, sights, result)
   claim every island: List<Size> {
     if keeps_apart(old @places, island) and (old self).is_cut_off(island) and @is_cut_off(island) {
       keeps_apart(@places, island)
@@ -131,6 +140,7 @@ pub fn Groups.update(edit self, sights: [Sight]) -> List<Change> {
 
   var changes = @forget_lost(sights)
   changes += @split_torn_groups(sights)
+  prove @stays_calm(old self, sights, changes)
   @record(sights)
   if @recording.is_full() {
     @close_window()
@@ -195,7 +205,7 @@ pub fn Groups.references(self) -> List<Size?> {
 fn Groups.gather(self, is_wanted: fn(Size) -> Bool) -> List<Group> {
   claim if @is_whole { result.size <= 1 }
   claim are_distinct(result)
-  claim every group in result { group.stations.size > 0 }
+  claim every group in result { group.stations.size > 0 and is_ascending(group.stations) }
   claim every group in result {
     every station in group.stations {
       group_of(@places, station) == group.id and is_wanted(station)
@@ -205,7 +215,7 @@ fn Groups.gather(self, is_wanted: fn(Size) -> Bool) -> List<Group> {
   var groups = List<Group>()
   for station, place in @places {
     invariant are_distinct(groups)
-    invariant every group in groups { group.stations.size > 0 }
+    invariant every group in groups { group.stations.size > 0 and is_ascending(group.stations) }
     invariant every group in groups {
       every member in group.stations {
         member < station and group_of(@places, member) == group.id and is_wanted(member)
@@ -263,6 +273,11 @@ fn Groups.drift(self, station: Size, sights: [Sight]) -> Int {
 fn Groups.forget_lost(edit self, sights: [Sight]) -> List<Change> {
   proved require sights.size == @places.size
   claim @continues(old self) and @has_forgotten(sights)
+  claim identical(@sides, old @sides)
+  claim every offsets: Offsets, was_misled: Bool {
+    if is_calm(old @places, offsets, was_misled) { is_calm(@places, offsets, was_misled) }
+  }
+
   claim if old @is_whole { @is_whole }
   claim every change in result { change is :out_of_sight(_) }
 
@@ -280,10 +295,13 @@ fn Groups.forget_lost(edit self, sights: [Sight]) -> List<Change> {
 fn Groups.split_torn_groups(edit self, sights: [Sight]) -> List<Change> {
   claim every change in result { change is :split(_, _) and is_witnessed(change, sights) }
   claim if result.is_empty() and old @is_whole { @is_whole }
+  claim if old @is_whole { bears(@places, old @places, sights, not result.is_empty()) }
   claim @continues(old self)
 
   var changes = List<Change>()
-  for group in @gather(station => sights[station] is :seen(_)) {
+  for at, group in @gather(station => sights[station] is :seen(_)) {
+    invariant if at == 0 { @places == old @places and changes.is_empty() }
+    invariant if old @is_whole { bears(@places, old @places, sights, not changes.is_empty()) }
     invariant if changes.is_empty() and old @is_whole { @is_whole }
 
     if @split_if_torn(group, sights) is some(change) { changes.push(change) }
@@ -293,12 +311,20 @@ fn Groups.split_torn_groups(edit self, sights: [Sight]) -> List<Change> {
 }
 
 fn Groups.split_if_torn(edit self, group: Group, sights: [Sight]) -> Change? {
-  proved require are_seen(group.stations, sights)
+  proved require are_seen(group.stations, sights) and is_ascending(group.stations)
+  claim bears(@places, old @places, sights, result is not none)
   claim if result is some(change) { change is :split(_, _) and is_witnessed(change, sights) }
   claim if result is none and old @is_whole { @is_whole }
   claim @continues(old self)
 
-  // Two of its stations have really slipped further than the split angle.
+  // The slip that's kept follows the angles, less what's forgiven.
+  claim if result is none {
+    any median: Int {
+      is_eased(@places, old @places, sights, median, @timeline.rate)
+    }
+  }
+
+  // Two of its stations have slipped further than the split angle.
   claim if result is not none {
     any slow in group.stations {
       any fast in group.stations {
@@ -308,6 +334,10 @@ fn Groups.split_if_torn(edit self, group: Group, sights: [Sight]) -> Change? {
   }
 
   members = group.stations.map(station => Member { station, drift: @drift(station, sights) })
+  prove every member in members {
+    member.station < @places.size and drift_of(@places, sights, member.station) == member.drift
+  }
+
   sides = tear(members)
   strain = @count_strain(group, is_stretched: sides is not none)
   if sides is some((behind, ahead)) and strain > @timeline.count_in(confirmation) {
@@ -315,7 +345,9 @@ fn Groups.split_if_torn(edit self, group: Group, sights: [Sight]) -> Change? {
     return :split(behind, ahead)
   }
 
-  @forgive(members)
+  middle = window.median(members.map(member => member.drift))
+  @forgive(group, sights, middle)
+  proof easing_keeps_calm(@places, old @places, sights, middle, @timeline.rate, sides is not none)
   none
 }
 
@@ -346,8 +378,21 @@ spec fn are_among(stations: [Size], members: [Member]) -> Bool {
 
 // Returns the highest strain among the group's stations.
 fn Groups.count_strain(edit self, group: Group, is_stretched: Bool) -> Int {
+  proved require is_ascending(group.stations)
+  claim @continues(old self) and is_strained(@places, old @places, is_stretched)
+  claim every station in 0..@places.size {
+    @places[station]?.anchor == (old @places)[station]?.anchor
+  }
+
+  claim if result > 1 {
+    any place in old @places { place is some(held) and held.strain > 0 }
+  }
+
   var highest = 0
-  for station in group.stations {
+  for at, station in group.stations {
+    invariant is_strained(@places, old @places, is_stretched)
+    invariant every later in group.stations[at..] { @places.get(later) == (old @places).get(later) }
+
     edit place = @place(station)
     place.strain = if is_stretched { place.strain + 1 } else { 0 }
     highest = max(highest, place.strain)
@@ -357,11 +402,18 @@ fn Groups.count_strain(edit self, group: Group, is_stretched: Bool) -> Int {
 }
 
 // Eases each member's drift toward the median, so that slow changes never add up to a split.
-fn Groups.forgive(edit self, members: [Member]) {
-  median = members.map(member => member.drift).sorted()[members.size / 2]
+fn Groups.forgive(edit self, group: Group, sights: [Sight], median: Int) {
+  proved require is_ascending(group.stations)
+  claim @continues(old self) and is_strained(@places, old @places, false)
+  claim is_eased(@places, old @places, sights, median, @timeline.rate)
+
   allowance = ordinary_pace / @timeline.rate
-  for member in members {
-    @place(member.station).anchor += (member.drift - median).clamp(-allowance, allowance)
+  for at, station in group.stations {
+    invariant is_eased(@places, old @places, sights, median, @timeline.rate)
+    invariant every later in group.stations[at..] { @places.get(later) == (old @places).get(later) }
+
+    excess = @drift(station, sights) - median
+    @place(station).anchor += excess.clamp(-allowance, allowance)
   }
 }
 

@@ -830,3 +830,24 @@ test "one reading with its sign flipped is no split, and leaves no turn in a dif
   expect story.changes.is_empty()
   expect story.analyses.last()?.differences[fernhill]?.angle == 150 * degree
 }
+
+// The proof of this has exact angles, and just one wild instant.
+test "noise and a wild reading every few seconds never split a whole grid" (
+  outages: List<Outage>,
+  seed: Int,
+) {
+  var field = Field(10), rng = random.new(seed), next_wild = 19
+  for outage in outages {
+    for _ in 0..outage.instants {
+      wild: Int? = if field.instant == next_wild { rng.below(6) } else { none }
+      if wild is not none { next_wild += rng.between(20, 40) }
+      analysis = field.step(station => Conduct {
+        ..outage.conduct(station, :fast, edit rng),
+        error: rng.between(-20, 20)
+          + if station == wild { rng.between(1, 5) * 60 * degree } else { 0 },
+      })
+
+      expect analysis.changes.all(change => change is :out_of_sight(_))
+    }
+  }
+}

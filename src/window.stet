@@ -1,6 +1,9 @@
 // Two seconds of every station's angles, for judging how steadily two stations hold together.
 import ./angle { degree }
-import ./rules/history { History, followed, held_steady, is_ordinary, kept_pace }
+import ./rules/history {
+  History, Offsets, Truth, between, is_excused, is_in_step, offsets_last, followed, held_steady,
+  is_ordinary, kept_pace,
+}
 import ./timeline { Timeline }
 import ./track { Sight, is_lost }
 
@@ -100,6 +103,37 @@ pub proof fn steadiness_was_seen(window: Window, history: History) {
     if window.holds_steady(station, other) and window.start == end - 2 * rate {
       held_steady(history, station, other, end, rate)
     }
+  }
+}
+
+// Every difference is just what the offsets say, but for the wild ones at one instant.
+pub spec fn Window.is_calm(self, offsets: Offsets, wild_at: Int) -> Bool {
+  opaque
+
+  every station: Size, other: Size {
+    every at in @start..@end() {
+      if @difference(station, other, at) is some(met) {
+        is_excused(met - between(offsets, station, other), at == wild_at)
+      }
+    }
+  }
+}
+
+pub proof fn calm_was_seen(window: Window, history: History, truth: Truth) {
+  spec last = window.end() - 1
+
+  require window.is_from(history), is_in_step(history, truth)
+
+  claim if last >= 0 { window.is_calm(truth.offsets[last], truth.wild_at) }
+
+  prove every station: Size {
+    every at in window.start..window.end() {
+      if window.angle(station, at) is not none {
+        truth.offsets[at].get(station) == truth.offsets[last].get(station)
+      }
+    }
+  } by {
+    offsets_last(history, truth, station, at, last)
   }
 }
 
@@ -210,17 +244,71 @@ fn Window.meeting(self, station: Size, other: Size, at: Int) -> Meeting? {
 // The median of the differences at two stations' last meetings, which are enough to outvote a
 // glitch. Returns none if they met too seldom to tell a wild reading.
 pub fn Window.usual_difference(self, station: Size, other: Size) -> Int? {
+  claim if result is some(usual) {
+    any at in @start..@end() { @difference(station, other, at) == usual }
+  }
+
+  claim every offsets: Offsets, wild_at: Int {
+    if @is_calm(offsets, wild_at) and result is some(usual) {
+      usual == between(offsets, station, other)
+    }
+  }
+
   claim if result is not none { @has_seen(station) }
 
   var differences = List<Int>()
   for at in reverse 0..@size {
+    invariant every offsets: Offsets, wild_at: Int {
+      if @is_calm(offsets, wild_at) {
+        is_outvoted(differences, between(offsets, station, other), Int(wild_at >= @start + at))
+      }
+    }
+
+    invariant every each in differences {
+      any met in @start..@end() { @difference(station, other, met) == each }
+    }
+
     differences.push((@meeting(station, other, at) else continue).difference)
     if differences.size > 2 * @timeline.count_in(max_glitch) { break }
   }
 
   if differences.size < 2 { return none }
   if differences is [last, first] and (last - first).abs() > max_disagreement { return none }
-  differences.sorted()[differences.size / 2]
+  median(differences)
+}
+
+spec fn is_outvoted(differences: [Int], usual: Int, max_wild: Int) -> Bool {
+  differences.count(each => each != usual) <= max_wild
+    and every each in differences { is_excused(each - usual, true) }
+}
+
+// Of an even number, it's the higher of the middle two.
+pub fn median(values: [Int]) -> Int {
+  claim values.has(result)
+  claim every usual: Int {
+    if values.size >= 3 and values.count(each => each != usual) <= 1 { result == usual }
+  }
+
+  sorted = values.sorted()
+  prove every usual: Int {
+    if values.size >= 3 and values.count(each => each != usual) <= 1 {
+      sorted[values.size / 2] == usual
+    }
+  } by {
+    two_are_counted(sorted, usual, 0, values.size / 2)
+    two_are_counted(sorted, usual, values.size / 2, values.size - 1)
+  }
+
+  sorted[values.size / 2]
+}
+
+proof fn two_are_counted(values: [Int], usual: Int, one: Int, another: Int) {
+  require 0 <= one < another < values.size
+  claim if values[one] != usual and values[another] != usual {
+    values.count(each => each != usual) >= 2
+  }
+
+  count_join(values[..another], values[another..], each => each != usual)
 }
 
 // Compares a station's angle with another's. Returns none unless the instants at which both were

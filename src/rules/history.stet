@@ -83,3 +83,50 @@ pub spec fn is_ordinary(move: Int, instants: Int, rate: Int) -> Bool {
 
   move.abs() * rate < 1_501 * instants
 }
+
+// Each station's angle against the rhythm that they all share.
+pub type Offsets = List<Int>
+
+pub spec fn between(offsets: Offsets, station: Int, other: Int) -> Int {
+  (offsets.get(station) else 0) - (offsets.get(other) else 0)
+}
+
+// What really happened on a grid that stayed in step. It has the offsets for each instant, and for
+// the one after the last.
+pub data Truth { offsets: List<Offsets>, wild_at: Int }
+
+// A station's offset only changes when it's lost.
+pub spec fn is_in_step(history: History, truth: Truth) -> Bool {
+  truth.offsets.size == history.size + 1 and every at in 0..history.size {
+    are_at(history[at], truth.offsets[at], at == truth.wild_at) and every station: Int {
+      is_lost(history[at], station)
+        or truth.offsets[at + 1].get(station) == truth.offsets[at].get(station)
+    }
+  }
+}
+
+pub spec fn are_at(sights: [Sight], offsets: Offsets, may_be_wild: Bool) -> Bool {
+  every station in 0..sights.size {
+    every other in 0..sights.size {
+      if sights[station] is :seen(own) and sights[other] is :seen(theirs) {
+        is_excused(own.angle - theirs.angle - between(offsets, station, other), may_be_wild)
+      }
+    }
+  }
+}
+
+// A wild reading is over 3° out.
+pub spec fn is_excused(error: Int, may_be_wild: Bool) -> Bool {
+  error == 0 or (may_be_wild and error.abs() > 3_000)
+}
+
+pub proof fn offsets_last(history: History, truth: Truth, station: Int, start: Int, end: Int) {
+  require is_in_step(history, truth), 0 <= start <= end <= history.size
+  claim if is_unbroken(history, station, start, end) {
+    truth.offsets[start].get(station) == truth.offsets[end].get(station)
+  }
+
+  decreases end - start
+
+  if start < end { offsets_last(history, truth, station, start, end - 1) }
+}

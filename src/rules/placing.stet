@@ -76,6 +76,7 @@ spec fn Groups.keeps_rules(self, was: Groups) -> Bool {
 
   identical(self, Groups { ..was, places: @places, sides: @sides, last_id: @last_id })
     and @last_id >= was.last_id
+    and @adds_no_slip(was)
     and @mixes_no_islands(was)
     and @places.size == was.places.size
     and every station in 0..@places.size {
