@@ -1,13 +1,13 @@
 // What readers are sent. Each message is one line of JSON.
 import json { Json }
-import ./aligner { Row }
+import ./aligner { Publication, Row }
 import ./angle
 import ./disturbance { Notice }
 import ./grid { Grid }
 import ./groups { Change, Group, GroupId }
 import ./intake { Tally }
 import ./monitor { Analysis }
-import ./report
+import ./report { Roll }
 import ./timeline { Instant }
 
 // Degrees and hertz are both kept in thousandths.
@@ -71,7 +71,11 @@ pub data Gap { first: Instant, last: Instant, absent: List<Text> }
 
 pub data Problem { reason: Text }
 
-pub fn Message.line(self) -> Text { "{json.encode(self)}\n" }
+pub fn Message.line(self) -> Text {
+  claim json.means(result, self)
+
+  "{json.encode(self)}\n"
+}
 
 // What a published message adds to the stream of events. A gap is there too, since the grouping
 // starts again after one.
@@ -87,33 +91,71 @@ fn names(grid: Grid, stations: [Size]) -> List<Text> {
   stations.map(station => grid.stations[station].name)
 }
 
-pub fn snapshot(grid: Grid, row: Row, analysis: Analysis) -> Message {
-  var bad_clock = List<Text>(), stations = List<Measurement>()
-  for station, sight in analysis.sights {
-    name = grid.stations[station].name
-    if row.reports[station] is :bad_clock { bad_clock.push(name) }
-    sample = sight.sample() else continue
-    stations.push(Measurement {
-      name,
-      frequency: Thousandths.units(sample.frequency),
-      angle: Thousandths.units(angle.wrap(sample.angle)),
-      unwrapped: Thousandths.units(sample.angle),
-      difference: analysis.differences[station].map(each => Thousandths.units(each.angle)),
-    })
-  }
+spec fn are_named(listed: [Text], grid: Grid, stations: [Size]) -> Bool {
+  listed.size == stations.size
+    and every at, station in stations { grid.stations.get(station)?.name == listed[at] }
+}
 
+// The message has the publication's instants, and accounts for every station at them.
+pub spec fn Message.stands_for(self, grid: Grid, publication: Publication) -> Bool {
+  match publication {
+    :row(row) => self is :snapshot(shown) and shown.accounts_for(grid, row)
+    :gap(first, last) => self is :gap(shown)
+      and shown.first == first
+      and shown.last == last
+      and shown.absent.size == grid.stations.size
+      and every at, station in grid.stations { shown.absent[at] == station.name }
+  }
+}
+
+// Each station is listed once, in the list that its report calls for, and with its own numbers.
+spec fn Snapshot.accounts_for(self, grid: Grid, row: Row) -> Bool {
+  @instant == row.instant and any roll: Roll {
+    roll.is_of(row.reports)
+      and are_named(@absent, grid, roll.absent)
+      and are_named(@bad_clock, grid, roll.bad_clock)
+      and @stations.size == roll.good.size
+      and every at, station in roll.good {
+        row.reports.get(station) is some(:good(reading))
+          and grid.stations.get(station)?.name == @stations[at].name
+          and @stations[at].frequency.units == reading.frequency
+          and @stations[at].angle.units == reading.angle
+      }
+  }
+}
+
+pub fn snapshot(grid: Grid, row: Row, analysis: Analysis) -> Message {
+  claim if analysis.is_of(row) { result.stands_for(grid, :row(row)) }
+
+  roll = report.call_roll(row.reports)
   :snapshot(Snapshot {
     instant: row.instant,
     time: timeline.of(grid).time_of(row.instant),
-    absent: names(grid, report.absent_stations(row.reports)),
-    bad_clock,
-    stations,
+    absent: names(grid, roll.absent),
+    bad_clock: names(grid, roll.bad_clock),
+    stations: roll.good.map(station => measurement(grid, analysis, station)),
     groups: analysis.groups.map(group => named_group(grid, group, analysis)),
     events: events(grid, analysis),
   })
 }
 
+fn measurement(grid: Grid, analysis: Analysis, station: Size) -> Measurement {
+  claim result.unwrapped.units == analysis.sights[station].sample()?.angle
+  claim result.difference?.units == analysis.differences[station]?.angle
+
+  sample = analysis.sights[station].sample() else panic("a station with a good report is seen")
+  Measurement {
+    name: grid.stations[station].name,
+    frequency: Thousandths.units(sample.frequency),
+    angle: Thousandths.units(angle.wrap(sample.angle)),
+    unwrapped: Thousandths.units(sample.angle),
+    difference: analysis.differences[station].map(each => Thousandths.units(each.angle)),
+  }
+}
+
 fn named_group(grid: Grid, group: Group, analysis: Analysis) -> NamedGroup {
+  claim result.id == group.id and are_named(result.stations, grid, group.stations)
+
   reference =
     analysis.differences[group.stations[0]].map(each => grid.stations[each.reference].name)
   NamedGroup { id: group.id, reference, stations: names(grid, group.stations) }
@@ -142,6 +184,17 @@ fn notice_event(grid: Grid, notice: Notice) -> Event {
 }
 
 fn change_event(grid: Grid, change: Change) -> Event {
+  claim match change {
+    :split(behind, ahead) => result is :split(shown)
+      and are_named(shown.behind, grid, behind)
+      and are_named(shown.ahead, grid, ahead)
+    :rejoined(older, newer) => result is :rejoined(shown)
+      and shown.sides is [one, another]
+      and are_named(one, grid, older)
+      and are_named(another, grid, newer)
+    :out_of_sight(group) => result is :out_of_sight(shown) and shown.group == group
+  }
+
   match change {
     :split(behind, ahead) =>
       :split(Split { behind: names(grid, behind), ahead: names(grid, ahead) })
@@ -152,5 +205,7 @@ fn change_event(grid: Grid, change: Change) -> Event {
 }
 
 pub fn gap(grid: Grid, first: Instant, last: Instant) -> Message {
+  claim result.stands_for(grid, :gap(first, last))
+
   :gap(Gap { first, last, absent: grid.stations.map(station => station.name) })
 }

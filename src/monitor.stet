@@ -1,5 +1,6 @@
 // Works out what each instant says about the grid.
 import ./aligner { Row }
+import ./angle
 import ./differences { Difference, Gauge, is_measured }
 import ./disturbance { Detector, Notice }
 import ./grid { Grid }
@@ -40,6 +41,18 @@ spec fn are_good(stations: [Size], row: Row) -> Bool {
   }
 }
 
+// There's a sight for each station, which has the numbers of its own report if that's good.
+pub spec fn Analysis.is_of(self, row: Row) -> Bool {
+  @sights.size == row.reports.size and every station, sight in @sights {
+    match row.reports[station] {
+      :good(reading) => sight is :seen(sample)
+        and sample.frequency == reading.frequency
+        and (sample.angle - reading.angle) % angle.turn == 0
+      :absent | :bad_clock => sight is not :seen(_)
+    }
+  }
+}
+
 // Call this for consecutive instants. After a gap, start again with a new monitor.
 pub fn Monitor.observe(edit self, row: Row) -> Analysis {
   // Only a station with a good clock at this very instant is ever shown in a group, on a side of a
@@ -54,6 +67,15 @@ pub fn Monitor.observe(edit self, row: Row) -> Analysis {
   claim if result.notice is some(:began(first, _)) { are_good(first, row) }
 
   claim are_disjoint(result.groups)
+  claim result.is_of(row)
+
+  // It drives the groups just as the runs in rules/ do.
+  claim Groups.update.calls.size == 1
+  claim any Groups.update(_, given) returned changes {
+    given == result.sights and changes == result.changes
+  }
+
+  claim result.groups == @groups.visible(result.sights)
 
   // A difference is from a station of the same group, and never jumps by a turn.
   claim every station, measured in result.differences {

@@ -34,14 +34,32 @@ pub fn Report.reading(self) -> Reading? {
   }
 }
 
-// The positions of the stations that sent nothing.
-pub fn absent_stations(reports: [Report]) -> List<Size> {
-  claim every station in 0..reports.size { result.has(station) == (reports[station] is :absent) }
+// The positions of the stations that have each kind of report.
+pub data Roll { absent: List<Size> = [], bad_clock: List<Size> = [], good: List<Size> = [] }
 
-  var stations = List<Size>()
+// Each station is in its own list once, and nothing else is in any.
+pub spec fn Roll.is_of(self, reports: [Report]) -> Bool {
+  every station: Size {
+    sent = reports.get(station)
+    @absent.count_of(station) == Int(sent is some(:absent))
+      and @bad_clock.count_of(station) == Int(sent is some(:bad_clock))
+      and @good.count_of(station) == Int(sent is some(:good(_)))
+  }
+}
+
+pub fn call_roll(reports: [Report]) -> Roll {
+  claim result.is_of(reports)
+
+  var roll = Roll {}
   for station, report in reports {
-    if report is :absent { stations.push(station) }
+    invariant roll.is_of(reports[..station])
+
+    match report {
+      :absent => roll.absent.push(station)
+      :bad_clock => roll.bad_clock.push(station)
+      :good(_) => roll.good.push(station)
+    }
   }
 
-  stations
+  roll
 }

@@ -17,7 +17,7 @@ test "an angle is carried to the nearest instant, even across the seam" {
 }
 
 expect of(Frame { ..frame_at(20ms, 0), has_bad_clock: true }, fifty) == :bad_clock
-expect absent_stations([:absent, :bad_clock, :absent]) == [0, 2]
+expect call_roll([:absent, :bad_clock, :absent]) == Roll { absent: [0, 2], bad_clock: [1] }
 
 test "any frame can be turned into a report" (frame: Frame, timeline: Timeline) {
   expect (of(frame, timeline).reading() is none) == frame.has_bad_clock
