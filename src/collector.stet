@@ -1,13 +1,14 @@
 // Receives frames and publishes instants. One task does it all and owns all of the working state.
+import json
 import net
 import shared_state
 import tasks
 import ./aligner { Aligner, Publication }
-import ./feed { Published }
+import ./feed { Feed, Published }
 import ./frame
 import ./grid { Grid }
 import ./intake { Intake }
-import ./messages
+import ./messages { Message }
 import ./monitor { Monitor }
 
 // How often the clock is looked at while no frames arrive.
@@ -34,6 +35,15 @@ pub fn Collector.new(grid: Grid, take aligner: Aligner) -> Collector {
 
 // Runs until it's canceled, or the socket fails.
 pub fn Collector.run(edit self, socket: net.Socket) {
+  // Each publication is shared before the next is asked for, and nothing else is shared.
+  claim after Aligner.publish returned some(released) {
+    Collector.share(publication: released) called
+  }
+
+  claim before Collector.share(_, shared) {
+    last Aligner.publish returned some(released) and shared == released
+  }
+
   while tasks.yield_now() {
     var bytes = List<u8>()
     match tasks.limit_waits(
@@ -69,6 +79,15 @@ fn Collector.take_datagram(edit self, bytes: [u8]) {
 }
 
 fn Collector.share(edit self, publication: Publication) {
+  // What's kept for readers under these instants is the JSON of this very publication.
+  claim before Feed.add(_, first, last, line, _) {
+    first == publication.first() and last == publication.last() and any meant: Message {
+      json.means(line, meant) and meant.stands_for(old @grid, publication)
+    }
+  }
+
+  claim Feed.add called
+
   message = match publication {
     :row(row) => messages.snapshot(@grid, row, @monitor.observe(row))
     :gap(first, last) => {
@@ -79,8 +98,7 @@ fn Collector.share(edit self, publication: Publication) {
 
   (line, event_lines) = (message.line(), message.event_lines())
   shared_state.change(Published, (state, tx) => {
-    state.snapshots.add(publication.first(), publication.last(), line)
-    for event_line in event_lines { state.events.push(event_line) }
+    state.add(publication.first(), publication.last(), line, event_lines)
     tx.wake_all(feed.changed)
   })
 }

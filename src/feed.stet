@@ -20,10 +20,20 @@ pub data Feed {
 pub type Stream = snapshots | events
 
 pub fn Feed.journal(self, stream: Stream) -> read Journal {
+  claim identical(result, if stream is :snapshots { @snapshots } else { @events })
+
   match stream {
     :snapshots => @snapshots
     :events => @events
   }
+}
+
+pub fn Feed.add(edit self, first: Instant, last: Instant, line: Str, event_lines: [Text]) {
+  claim @snapshots.extends(old @snapshots, first, last, line)
+  claim @events.next == old @events.next + event_lines.size
+
+  @snapshots.add(first, last, line)
+  for event_line in event_lines { @events.push(event_line) }
 }
 
 fn Feed.visit_tables(edit self, edit visitor: Visitor) {

@@ -12,6 +12,26 @@ pub type Journal {
   newest: Int? = none,
   pub readonly next: Int,
 }
+  claim every position: Int {
+    if @entries.get(position) is some(entry) { position < entry.next <= @next }
+  }
+
+pub spec fn Journal.entry(self, position: Int) -> Entry? { @entries.get(position) }
+
+// The line has been added at the end. No other has changed, though the oldest may have gone.
+pub spec fn Journal.extends(self, was: Journal, first: Int, last: Int, line: Str) -> Bool {
+  was.next == first and @next == last + 1 and every position: Int {
+    (position == was.oldest and @entry(position) is none)
+      or if position == first {
+        was.entry(first) is none
+          and @entry(first) is some(added)
+          and added.line == line
+          and added.next == @next
+      } else {
+        @entry(position) == was.entry(position)
+      }
+  }
+}
 
 pub fn Journal.new(capacity: Size, start: Int) -> Journal {
   Journal { capacity, oldest: start, next: start }
@@ -22,6 +42,7 @@ pub fn Journal.visit_tables(edit self, edit visitor: Visitor) { @entries.visit(e
 // Adds the line that covers the positions from `first` to `last`.
 pub fn Journal.add(edit self, first: Int, last: Int, take line: Text) {
   require first == @next and first <= last
+  claim @extends(old self, first, last, old line)
 
   @entries.put(first, Entry { line, next: last + 1 })
   @newest = first
@@ -36,7 +57,11 @@ pub fn Journal.add(edit self, first: Int, last: Int, take line: Text) {
 pub fn Journal.push(edit self, take line: Text) { @add(@next, @next, line) }
 
 // Returns none unless an entry that's still kept begins at `position`.
-pub fn Journal.get(self, position: Int) -> Entry? { @entries.get(position) }
+pub fn Journal.get(self, position: Int) -> Entry? {
+  claim result == @entry(position)
+
+  @entries.get(position)
+}
 
 pub fn Journal.latest_line(self) -> Text? { @entries.at(try @newest).line }
 

@@ -6,12 +6,17 @@ import tasks
 import server/listener
 import ./aligner { Aligner }
 import ./collector { Collector }
-import ./feed { Published }
+import ./feed { Feed, Published }
 import ./grid { Grid }
 import ./intake { Intake, Tally }
+import ./journal { Journal }
 import ./readers
 import ./simulator { Percent, Scene, Simulator }
 import ./timeline
+
+// Nothing else adds to what readers are sent.
+claim never uses Feed.add except [Collector.share]
+claim never uses Journal.add except [Feed.add]
 
 // Aligns substations' voltage angle reports, and recognizes when a grid has split.
 type Command =

@@ -6,6 +6,7 @@ import server/listener
 import ./feed { Published, Stream }
 import ./grid { Grid }
 import ./intake { Intake }
+import ./journal { Entry, Journal }
 import ./messages { Message }
 import ./timeline { Instant }
 
@@ -72,26 +73,60 @@ fn watch(edit connection: listener.Connection, from: Instant?) {
 
 // Sends every line from `start` on. If one is no longer kept, the stream ends rather than skip it.
 fn follow(edit connection: listener.Connection, stream: Stream, start: Int) {
+  claim before entry_at(from, position) { from == stream and is_due(position, start) }
+  claim before send_entry(_, sent) {
+    last entry_at returned some(entry)
+      and sent == entry
+      and send_entry.calls.size + 1 == entry_at.calls.size
+  }
+
+  claim never uses listener.Connection.send except [send_entry, send_heartbeat, refuse]
+
   var position = start, last_sent = Clock.monotonic()
   loop {
+    invariant is_due(position, start)
+
     connection.flush()
     connection.mark_idle()
     if listener.is_draining() { fail listener.EndReason.draining }
     _ = connection.wait_for(feed.changed, shutdown_poll_interval, () => position < next(stream))
     if position < next(stream) {
-      entry = shared_state.read(Published, state => state.journal(stream).get(position))
-        else return refuse(
-          edit connection,
-          "{position} isn't kept, and the oldest is {oldest(stream)}",
-        )
-      connection.send(entry.line)
+      entry = entry_at(stream, position) else return refuse(
+        edit connection,
+        "{position} isn't kept, and the oldest is {oldest(stream)}",
+      )
+      send_entry(edit connection, entry)
       position = entry.next
       last_sent = Clock.monotonic()
     } else if Clock.monotonic() - last_sent >= heartbeat_interval {
-      connection.send(Message.heartbeat.line())
+      send_heartbeat(edit connection)
       last_sent = Clock.monotonic()
     }
   }
+}
+
+// Every entry that was fetched has been sent, and `position` is where the last of them ended.
+spec fn is_due(position: Int, start: Int) -> Bool {
+  send_entry.calls.size == entry_at.calls.size
+    and ((not entry_at called and position == start)
+      or (last entry_at returned some(entry) and position == entry.next))
+}
+
+fn entry_at(stream: Stream, position: Int) -> Entry? {
+  claim any Journal.get(_, asked) returned found { asked == position and found == result }
+
+  shared_state.read(Published, state => state.journal(stream).get(position))
+}
+
+fn send_entry(edit connection: listener.Connection, entry: Entry) {
+  claim before listener.Connection.send(_, bytes) { bytes == entry.line.bytes }
+  claim listener.Connection.send.calls.size == 1
+
+  connection.send(entry.line)
+}
+
+fn send_heartbeat(edit connection: listener.Connection) {
+  connection.send(Message.heartbeat.line())
 }
 
 fn oldest(stream: Stream) -> Int {
