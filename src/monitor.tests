@@ -851,3 +851,30 @@ test "noise and a wild reading every few seconds never split a whole grid" (
     }
   }
 }
+
+// The groups look up places and meetings that they expect to find, and a panic there would end the
+// collector.
+test "no run of valid reports stops the monitor, or gives a group two references" (
+  seed: Int,
+  are_patchy: [Bool; 6],
+) {
+  var field = Field(10), rng = random.new(seed), deviations = [0; 6], silent_until = [0; 6]
+  for at in 0..400 {
+    analysis = field.step(station => {
+      if rng.chance(0.02) { deviations[station] = [0, 0, 20, 700][rng.below(4)] }
+      if rng.chance(0.02) { silent_until[station] = at + rng.below(30) }
+      Conduct {
+        deviation: deviations[station],
+        is_silent: at < silent_until[station] or (are_patchy[station] and rng.chance(0.5)),
+        error: if rng.chance(0.02) { rng.below(angle.turn) } else { 0 },
+      }
+    })
+
+    // A snapshot names one reference for each group.
+    for group in analysis.groups {
+      reference = analysis.differences[group.stations[0]]?.reference
+      expect group.stations.all(station => analysis.differences[station]?.reference == reference)
+      expect reference is not some(station) or station == group.stations[0]
+    }
+  }
+}

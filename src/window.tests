@@ -42,3 +42,11 @@ test "the usual difference is a recent one, and never a wild one" {
   window = full_window(at => seen(at * 100 + if at == wild_at { error } else { 0 }))
   expect window.usual_difference(1, 0) is some(usual) and 1_700 <= usual <= 1_900
 }
+
+type Wobble = Int where -4_000 <= it <= 4_000
+
+test "two stations that can be compared have a usual difference" (wobbles: [Wobble?; 4]) {
+  window =
+    full_window(at => if at % 6 == 0 { wobbles[at / 6].map(seen) else :missed } else { :missed })
+  expect window.compare(1, 0) is none or window.usual_difference(1, 0) is not none
+}
