@@ -137,15 +137,6 @@ pub proof fn pace_was_seen(balance: Balance, history: History, end: Int) {
     }
   } by {
     pace_is_mutual(history, station, other, end, balance.timeline.rate)
-    spec (later, earlier) = (max(station, other), min(station, other))
-    prove is_true(
-      span_in(balance.spans, later, earlier),
-      history,
-      later,
-      earlier,
-      end,
-      balance.timeline.rate,
-    )
   }
 }
 
@@ -175,7 +166,6 @@ pub fn Balance.add(edit self, window: Window) {
   // This saves searching the whole window for each pair with a silent station.
   was_seen = List.filled_by(@spans.size, station => window.sighting_count(station) > 0)
   for station in 0..@spans.size {
-    invariant @spans.size == old @spans.size
     invariant every later in station..@spans.size { @spans[later] == (old @spans)[later] }
     invariant every done in 0..station {
       @spans[done].size == (old @spans)[done].size and every other in 0..@spans[done].size {
@@ -185,8 +175,6 @@ pub fn Balance.add(edit self, window: Window) {
 
     spec before = @spans
     for other in 0..station {
-      invariant @spans.size == old @spans.size and @spans[station].size == station
-      invariant every row in 0..@spans.size { row == station or @spans[row] == before[row] }
       invariant every later in other..station { @spans[station][later] == before[station][later] }
       invariant every done in 0..other {
         (old self).leads_to(@spans[station][done], window, station, done)

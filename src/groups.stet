@@ -140,6 +140,8 @@ pub fn Groups.update(edit self, sights: [Sight]) -> List<Change> {
 
   var changes = @forget_lost(sights)
   changes += @split_torn_groups(sights)
+
+  // Only the steps above can split, and those below just have to add no slip.
   prove @stays_calm(old self, sights, changes)
   @record(sights)
   if @recording.is_full() {
@@ -214,14 +216,6 @@ fn Groups.gather(self, is_wanted: fn(Size) -> Bool) -> List<Group> {
 
   var groups = List<Group>()
   for station, place in @places {
-    invariant are_distinct(groups)
-    invariant every group in groups { group.stations.size > 0 and is_ascending(group.stations) }
-    invariant every group in groups {
-      every member in group.stations {
-        member < station and group_of(@places, member) == group.id and is_wanted(member)
-      }
-    }
-
     id = place?.group else continue
     if not is_wanted(station) { continue }
     match groups.find_where(group => group.id == id) {
@@ -301,8 +295,6 @@ fn Groups.split_torn_groups(edit self, sights: [Sight]) -> List<Change> {
   var changes = List<Change>()
   for at, group in @gather(station => sights[station] is :seen(_)) {
     invariant if at == 0 { @places == old @places and changes.is_empty() }
-    invariant if old @is_whole { bears(@places, old @places, sights, not changes.is_empty()) }
-    invariant if changes.is_empty() and old @is_whole { @is_whole }
 
     if @split_if_torn(group, sights) is some(change) { changes.push(change) }
   }
@@ -390,7 +382,6 @@ fn Groups.count_strain(edit self, group: Group, is_stretched: Bool) -> Int {
 
   var highest = 0
   for at, station in group.stations {
-    invariant is_strained(@places, old @places, is_stretched)
     invariant every later in group.stations[at..] { @places.get(later) == (old @places).get(later) }
 
     edit place = @place(station)
@@ -409,7 +400,6 @@ fn Groups.forgive(edit self, group: Group, sights: [Sight], median: Int) {
 
   allowance = ordinary_pace / @timeline.rate
   for at, station in group.stations {
-    invariant is_eased(@places, old @places, sights, median, @timeline.rate)
     invariant every later in group.stations[at..] { @places.get(later) == (old @places).get(later) }
 
     excess = @drift(station, sights) - median
@@ -439,18 +429,11 @@ fn Groups.divide(edit self, visible: Group, leavers: [Size]) {
   new_id = @last_id
   @sides.divide(visible.id, new_id, visible.stations, leavers)
   for station in 0..@places.size {
-    invariant @balance.continues(old @balance) and @places.size == old @places.size
-    invariant every other: Int {
-      if @has_place(other) { (old self).has_place(other) }
-    }
-
     invariant every other: Int {
       if shown_in(@places, other) is some(id) {
         shown_in(old @places, other) == if id == new_id { visible.id } else { id }
       }
     }
-
-    invariant are_issued(@places, new_id)
 
     edit place = @places[station]
     Place { group, anchor, is_waiting, .. } = place else continue
@@ -716,7 +699,6 @@ fn Groups.review_waiting(edit self, station: Size) {
     }
 
     @place_beside(station, other)
-    prove @may_show(station)
     @sides.put_beside(station, other, or_in: [])
   }
 
@@ -761,9 +743,6 @@ fn Groups.rejoin_steady_groups(edit self) -> List<Change> {
   ids = shown.map(group => group.id).sorted()
   for at, id in ids {
     invariant not @is_whole and @continues(old self)
-    invariant every change in changes {
-      change is :rejoined(older, newer) and @may_rejoin(older, newer)
-    }
 
     invariant every host in hosts {
       shown_in(@places, host) is some(home) and every later in at..ids.size { ids[later] != home }
@@ -786,13 +765,12 @@ fn Groups.is_steady(self, station: Size, other: Size) -> Bool { @window.is_stead
 // Moves a group into the one that `host` is in, and takes their present angles as the usual ones.
 fn Groups.merge(edit self, group: GroupId, witness: Size, host: Size) -> Change {
   proved require shown_in(@places, witness) == group and @window.holds_steady(witness, host)
-  proved require shown_in(@places, host) is some(home) and home != group
+  proved require shown_in(@places, host) is some(home) and home != group and not @is_whole
   claim @continues(old self)
   claim result is :rejoined(older, newer)
     and @may_rejoin(older, newer)
     and is_merged(@places, old @places, older, newer, group, host)
   claim every station: Int { @has_place(station) == (old self).has_place(station) }
-  proved require not @is_whole
 
   id = @place(host).group
   older = @shown_members(id)
@@ -829,14 +807,6 @@ fn Groups.hold_back_apart(edit self, group: GroupId, witness: Size, hosts: [Size
 
   members = @shown_members(group)
   for at, station in members {
-    invariant @continues(old self)
-    invariant every other: Int { group_of(@places, other) == group_of(old @places, other) }
-    invariant every other: Int {
-      if shown_in(@places, other) != shown_in(old @places, other) {
-        other != witness and shown_in(old @places, other) == group
-      }
-    }
-
     invariant every done in 0..at {
       members[done] == witness
         or shown_in(@places, members[done]) is none

@@ -84,8 +84,6 @@ fn follow(edit connection: listener.Connection, stream: Stream, start: Int) {
 
   var position = start, last_sent = Clock.monotonic()
   loop {
-    invariant is_due(position, start)
-
     connection.flush()
     connection.mark_idle()
     if listener.is_draining() { fail listener.EndReason.draining }

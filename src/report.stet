@@ -52,8 +52,6 @@ pub fn call_roll(reports: [Report]) -> Roll {
 
   var roll = Roll {}
   for station, report in reports {
-    invariant roll.is_of(reports[..station])
-
     match report {
       :absent => roll.absent.push(station)
       :bad_clock => roll.bad_clock.push(station)

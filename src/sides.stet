@@ -33,15 +33,7 @@ pub fn Sides.open(self) -> List<GroupId> {
   }
 
   var ids = Set<GroupId>()
-  for possible in @possible {
-    invariant every id: GroupId {
-      if @are_all(id) {
-        every each in ids { each == id }
-      }
-    }
-
-    ids.extend(possible)
-  }
+  for possible in @possible { ids.extend(possible) }
 
   if ids.size > 1 { ids.keys() } else { [] }
 }

@@ -66,13 +66,8 @@ proof fn rounding_is_slight(frequency: Millihertz, instants: Int, timeline: Time
   spec (speed, lost) =
     (timeline.deviation(frequency) * 360, instants * 1_000_000 - duration.micros() * timeline.rate)
   prove lost.abs() <= timeline.rate
-  prove (speed * lost).abs() <= 7_200_000 * timeline.rate
   spec rest = speed * duration.micros() - gained * 1_000_000
-  prove rest.abs() <= 1_000_000
   prove (rest * timeline.rate).abs() <= 1_000_000 * timeline.rate
-  prove (speed * instants - gained * timeline.rate) * 1_000_000
-    == speed * lost + rest * timeline.rate
-  prove (speed * instants - gained * timeline.rate).abs() <= 9 * timeline.rate
   quotient_is_near(speed * instants, timeline.rate, gained)
 }
 

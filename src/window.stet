@@ -169,15 +169,7 @@ pub fn Window.record(edit self, sights: [Sight]) {
     if (old self).is_from(history) and history.get(old @end()) == sights { @is_from(history) }
   }
 
-  for station, sight in sights {
-    invariant @trails.size == old @trails.size
-    invariant every later in station..@trails.size { @trails[later] == (old @trails)[later] }
-    invariant every done in 0..station {
-      is_extended(@trails[done], (old @trails)[done], sights[done])
-    }
-
-    extend_trail(edit @trails[station], sight)
-  }
+  for station, sight in sights { extend_trail(edit @trails[station], sight) }
 
   @size += 1
 }
@@ -307,8 +299,6 @@ proof fn two_are_counted(values: [Int], usual: Int, one: Int, another: Int) {
   claim if values[one] != usual and values[another] != usual {
     values.count(each => each != usual) >= 2
   }
-
-  count_join(values[..another], values[another..], each => each != usual)
 }
 
 // Compares a station's angle with another's. Returns none unless the instants at which both were
@@ -346,9 +336,6 @@ pub fn Window.compare(self, station: Size, other: Size) -> Comparison? {
   if span < @timeline.count_in(length / 2) { return none }
   if meetings == 2 and high - low > max_disagreement { return none }
   proof smaller_moves_are_ordinary(high - low, span, @timeline.rate)
-  prove if (high - low) * @timeline.rate / span <= ordinary_pace {
-    @stays_within(station, other, span)
-  }
 
   Comparison { pace: (high - low) * @timeline.rate / span, difference }
 }

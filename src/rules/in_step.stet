@@ -124,8 +124,6 @@ proof fn easing_keeps_calm(
   }
 
   claim bears(places, was, sights, false)
-
-  prove 1_500 / rate <= 150
 }
 
 spec fn drift_of(places: [Place?], sights: [Sight], station: Int) -> Int? {

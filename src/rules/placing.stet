@@ -1,4 +1,4 @@
-// What the proofs in this folder share. Each of the other files begins with a function that runs a
+// What the proofs in this folder share. Each of the other parts begins with a function that runs a
 // new Groups through any history of sights, and claims a rule of it. The server never calls those.
 part of groups
 

@@ -15,7 +15,6 @@ pub fn run_rejoining(timeline: Timeline, station_count: Size, history: History) 
     invariant groups.is_from(history)
       and groups.recording.end() == now
       and groups.timeline == timeline
-    invariant groups.is_on_time()
     invariant every change in latest {
       if change is :rejoined(older, newer) {
         is_fair_rejoining(history, now, timeline.rate, older, newer)
