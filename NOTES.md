@@ -3,6 +3,7 @@
 ## Open questions about the spec
 - **What should a waiting station do when the group that it slipped against goes out of sight?** Today it's never shown as that group. On a whole grid it founds a new one, so a later split has new ids. During a split it stays in no group until that side comes back, or it holds steady against another group.
 - **Should a rejoining leave out every station that's still slipping?** One station speaks for its group. Today only those covered by rule 9 are held back. One that has been in sight since before the split is shown as rejoined until it has slipped a further 90°.
+- **Should several wild readings in a row be able to count as a turn?** One reading can't. But 0°, 120°, 240° and 0° again can't be told from a real turn by the angles alone, so they count as 360° of slip, and a `split` follows. Trusting the reported frequency would rule that out, but could hide a real slip.
 
 ## Rules that must always hold
 1. Within a run, each instant is published once, in order, and none is skipped in silence.
@@ -28,8 +29,9 @@
 - A frame with a number out of range or an unknown flag counts as damaged. A datagram of over 1,500 bytes is dropped uncounted.
 - Frames that overflow the socket's buffer are lost uncounted, and their stations are absent. At full size, that takes a stall of about a tenth of a second.
 - After half a second without a good report, a station leaves its group, and its `unwrapped` angle starts again from the angle that it reports.
+- After a reading that's about half a turn out, the way back is taken as undoing it, so `unwrapped` gains no turn.
 - A station that's new, back from such a silence, or unseen at the instant of a split is first judged within three seconds. It then waits on the group of the station that it has kept closest pace with, unless it brings back a side of a split, as README.md describes.
-- A station's slip counts from the median of its last 0.2 seconds' worth of differences from the station that it's placed beside. If the two were seen together just twice in two seconds, and those differences are over 3° apart, they aren't compared.
+- A station's slip counts from the median of its last 0.2 seconds' worth of differences from the station that it's placed beside. If the two were seen together just twice in two seconds, and those differences are over 3° apart, they aren't compared. A wild reading may leave it waiting until the next judgment.
 - A station has moved against a group on balance if it has moved against at least half of the stations shown there. Each pair counts from when both were in sight, or from about the split that one of them missed.
 - If no group is in sight, the first station in the grid file that can be placed founds one, and the others are judged against it. The same goes for a side of a split whose stations were all waiting.
 - A waiting station is placed in another group if it keeps pace with that one and not with its own. While a side that it may be on is unseen, it has to hold steady against the other group.

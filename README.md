@@ -73,18 +73,29 @@ That's judged every two seconds. Once it's no longer slipping it's placed with n
 A pause in good reports, however long, doesn't end a split. If a side goes `out_of_sight`, the first of its stations to return bring it back within three seconds, with its old id and no new `split`. If it has held steady against another group, `rejoined` is announced. The side of a station that missed the split itself may have to be guessed, as NOTES.md describes. A `gap` or a restart forgets the groups, so of a split that's still going on, only one side is in a group until they have slipped a further 90°.
 
 ## What's proved
-- **Once and in order.** In one run, each instant or gap that's released begins just where the last one ended. None is released before its time, and once its wait is over, no silent station can hold it back.
-- **Absent stations.** A released instant holds just the reports that were accepted for it, and the absent list has exactly the stations without one. No station is called absent before the wait is over.
-- **Wraparound.** An unwrapped angle is always the aligned report's angle plus whole turns. Within 2 Hz of nominal, a move of up to 90° between consecutive instants is followed exactly, wherever it crosses the seam.
+Here a station is *lost* once it has had no good report for half a second. The claims about whole runs are in src/rules/, and each covers the time from a start or a `gap` to the next.
+
+- **Once and in order.** In one run, each instant or gap that's released begins just where the last one ended. None is released before its time, and once its wait is over, no silent station can hold it back. Each one's line is added to the readers' history, which nothing else adds to. A stream sends each line that it fetches once, and then fetches the one that follows it. The proof stops where a line is handed to the connection.
+- **Absent stations.** A released instant holds just the reports that were accepted for it, and no station is called absent before the wait is over. Its line of JSON lists each station exactly once: as `absent`, as `bad_clock`, or with the frequency and angle of its own aligned report. A gap lists every station as absent.
+- **Wraparound.** An unwrapped angle is always the aligned report's angle plus whole turns. The turns are counted exactly in these cases, wherever the angle crosses the seam:
+  - A move of up to 90° between consecutive instants, within 2 Hz of nominal.
+  - A move across up to half a second of lost frames, at any frequency, if the frequencies at both ends explain it to within 170°.
+  - After one wild angle at a steady frequency, if the reading before it was within 90° of what was expected, and the one after it is within 4°.
+- **Differences.** A `difference` is between two stations of one group that both have good reports, and is that of their unwrapped angles plus whole turns. It begins as the short way around. Those turns then stay the same, also through lost frames, until the reference changes or one of the two is lost.
 - **Bad clocks.** A frame that reports a bad clock is followed exactly as silence is. Only a station with a good report at that very instant is shown in a group, on a side of a split, or as first to be disturbed.
-- **Splits.** No station is shown in two groups. A split is announced only if two stations that are in one group or waiting to join it, both with good reports at that instant, are over 90° apart in the slip that's kept for them.
+- **No false split.** If the stations' unwrapped angles keep exactly the same differences, no split is announced, whichever of them come and go. That holds though a lost station comes back at any new angle, and though the differences at one instant of the run are wild, which means over 3° out. On any other grid, a split needs two stations that are in one group or waiting to join it to be over 90° apart in the slip that's kept for them.
+- **Groups.** No station is shown in two groups. Until a split has been announced, there's at most one group and no `rejoined`.
+- **Islands stay apart.** Take any stations that were all lost at once or are new, and that have slipped against each of the others ever since, by over 1.5° a second between any two sightings. None of them is shown in a group with any of the others, whatever pauses follow. On any grid, a waiting station is only shown in a group where nobody else is, or where it was found to keep pace with a station that's shown.
+- **Rejoining.** `rejoined` is announced only if a station on each of its sides has held steady against the other in the last two seconds, at sightings that span at least a second. Its sides were shown in two different groups, which become one. It names no lost station, and none of the second side that has slipped against all of the first ever since it came into sight.
 - **Damaged datagrams.** No bytes can make the frame decoder panic.
 
 ## What's only tested
-- Choosing a frame's nearest instant and carrying its angle there, and counting turns across lost frames or far from nominal.
-- Keeping each station's slip, and so that real splits are found, with the right sides, and that swings and load changes aren't. That a grid which has never split never shows two groups.
-- That an island stays apart through pauses and bad clocks, and comes back with its id.
-- That a station waits in no group while it slips against one, that one which only swings is soon placed, and that slip which nobody saw isn't counted.
-- Rejoining, angle differences, and where and when a disturbance is noticed.
-- The checksum, the sockets, the JSON, delivery to readers, and restarts. That instants enter the readers' history in order is also checked on every call.
+- That anything is ever announced or placed, since the proofs about groups only say what can't happen. So real splits and rejoinings are found, with the right sides, an island comes back with its id, and a station that only swings is soon placed.
+- That swings, load changes, noise, and wild readings that recur or last a tenth of a second cause no split, and that slip which nobody saw isn't counted once stations have moved or split.
+- That a station has to keep pace with most of a group, and not just one member, and which station is the reference.
+- Carrying the angle of a frame that's between two instants to the nearest one.
+- Where and when a disturbance is noticed.
+- That a snapshot has all of its instant's groups and events, and the lines in the `events` stream.
+- The checksum, the sockets, the names of the JSON's members, where a stream begins, how long lines are kept, slow readers, restarts, and that grouping starts again after a gap. That instants enter the readers' history in order is also checked on every call.
+- That no run of valid reports makes the collector panic.
 - Full size. test/full_size.py runs 256 stations at 120 reports a second, which took about a fifth of one core and 100 to 140 MB when measured by hand.
