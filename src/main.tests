@@ -281,6 +281,14 @@ test "setting the server's clock repeats no instant and skips none" {
   })
 }
 
+test "a reader can watch from an instant inside a gap" {
+  with_server(() => {
+    move_clock(15s)
+    wait(1s)
+    expect listen("reader", "watch {coming_instant() - 50}\n", 100ms).first() is some(:gap(_))
+  })
+}
+
 test "a restart repeats no instant, even if the stations are ahead" {
   with_server(() => {
     first = coming_instant()
