@@ -289,6 +289,23 @@ test "a reader can watch from an instant inside a gap" {
   })
 }
 
+test "a stream begins with the line that covers the instant asked for, wherever that falls" {
+  with_server(() => {
+    first = coming_instant()
+    for _ in 0..2 {
+      wait(1s)
+      move_clock(11s)
+    }
+
+    wait(1s)
+    from = first + each(0..244)
+    messages = listen("reader", "watch {from}\n", 20ms)
+    start = if messages[0] is :gap(gap) { gap.first } else { from }
+    expect start <= from < expect_unbroken(messages[..1], start)
+    _ = expect_unbroken(messages, start)
+  })
+}
+
 test "a restart repeats no instant, even if the stations are ahead" {
   with_server(() => {
     first = coming_instant()
