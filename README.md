@@ -36,7 +36,7 @@ Send a command on a line. Each message that comes back is a line of JSON with a 
 |-|-|
 | `latest` | The newest instant |
 | `watch` | Every instant from now on |
-| `watch N` | Every instant from number N on. The last 20 seconds are kept |
+| `watch N` | Every instant from number N on, beginning with the whole `gap` if N is in one. The last 20 seconds are kept |
 | `events` | The last 1,000 events, and then each new one, with its instant and time |
 | `status` | Counts of accepted, duplicate, late and early frames for each station, and of damaged frames and unknown ids |
 | `grid` | The grid file's settings |

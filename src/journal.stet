@@ -63,6 +63,19 @@ pub fn Journal.get(self, position: Int) -> Entry? {
   @entries.get(position)
 }
 
+// Where the entry that covers `position` begins. Returns none unless that entry is kept.
+pub fn Journal.start_of(self, position: Int) -> Int? {
+  claim (result is not none) == (@oldest <= position < @next)
+  claim if result is some(start) {
+    @entry(start) is some(entry) and start <= position < entry.next
+  }
+
+  if position < @oldest or position >= @next { return none }
+  var start = @oldest
+  while @entries.at(start).next <= position { start = @entries.at(start).next }
+  start
+}
+
 pub fn Journal.latest_line(self) -> Text? { @entries.at(try @newest).line }
 
 test "a journal keeps its newest entries, and each leads to the next" {

@@ -63,11 +63,13 @@ fn latest_line() -> Text {
 
 fn watch(edit connection: listener.Connection, from: Instant?) {
   coming = next(:snapshots)
-  start = from else coming
-  if start > coming {
+  wanted = from else coming
+  if wanted > coming {
     return refuse(edit connection, "the next instant is {coming}")
   }
 
+  // It may be in the middle of a gap.
+  start = shared_state.read(Published, state => state.snapshots.start_of(wanted)) else wanted
   follow(edit connection, :snapshots, start)
 }
 
