@@ -101,3 +101,16 @@ test "a bad clock's frame is never refused as early, however long the wait" (ahe
   var aligner = Aligner { ..new_aligner(), wait: 2s }
   expect aligner.offer(0, frame_at(160 + Int(ahead), has_bad_clock: true), at(160)) == :accepted
 }
+
+test "a bad clock's frame is listed though the instant nearest its arrival is out" {
+  var aligner = Aligner { ..new_aligner(), wait: 20ms }
+  expect aligner.publish(at(130)) == row(1, :absent, :absent)
+  expect aligner.offer(0, frame_at(9_000_000, has_bad_clock: true), at(130)) == :accepted
+  expect aligner.publish(at(220)) == row(2, :bad_clock, :absent)
+}
+
+test "a bad clock that's slow by about the wait is listed" {
+  var aligner = new_aligner()
+  expect aligner.publish(at(360)) == row(1, :absent, :absent)
+  expect aligner.offer(0, frame_at(140, has_bad_clock: true), at(360)) == :accepted
+}
