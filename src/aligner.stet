@@ -84,6 +84,9 @@ pub fn Aligner.offer(edit self, station: Size, frame: Frame, now: Moment) -> Out
     @held(target, station) is :bad_clock
   }
 
+  // The end of a wait never costs a bad clock its frame.
+  claim if frame.has_bad_clock and result is :late { target > @timeline.latest_by(now - @wait) }
+
   // No other report is touched.
   claim every instant: Instant, other: Int {
     if instant != target or other != station or result is not :accepted {

@@ -114,3 +114,22 @@ test "a bad clock that's slow by about the wait is listed" {
   expect aligner.publish(at(360)) == row(1, :absent, :absent)
   expect aligner.offer(0, frame_at(140, has_bad_clock: true), at(360)) == :accepted
 }
+
+type ClockError = Int where -3_000 <= it <= 3_000
+type Delay = Int where 0 <= it < 100
+
+test "a station that keeps reporting a bad clock is listed so, wherever its clock is" (
+  wait_ms: grid.WaitMs,
+  error: ClockError,
+  delay: Delay,
+) {
+  var aligner = Aligner { ..new_aligner(), wait: Duration.from_ms(wait_ms) }
+  for tenths in 30..80 {
+    now = tenths * 100 + delay
+    while aligner.publish(at(now)) is some(:row(Row { instant, reports })) {
+      expect instant < 40 or reports[0] is :bad_clock
+    }
+
+    _ = aligner.offer(0, frame_at(now + error, has_bad_clock: true), at(now))
+  }
+}
