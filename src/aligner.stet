@@ -61,13 +61,14 @@ spec fn Aligner.held(self, instant: Instant, station: Int) -> Report {
   if @pending.get(instant) is some(reports) { reports.get(station) else :absent } else { :absent }
 }
 
-// A bad clock's timestamp may be anywhere. If it's not near the present, the frame goes by its
-// arrival, so that readers still learn what's wrong with the station.
+// A bad clock's timestamp may be anywhere. If it's not near the present, the frame goes to the open
+// instant nearest its arrival, so that readers still learn what's wrong with the station.
 fn Aligner.instant_for(self, frame: Frame, now: Moment) -> Instant {
   claim if not frame.has_bad_clock { result == @timeline.nearest_to(frame.time) }
 
-  is_near = now - @wait <= frame.time <= now + min(@wait, max_lead / 2)
-  @timeline.nearest_to(if frame.has_bad_clock and not is_near { now } else { frame.time })
+  own = @timeline.nearest_to(frame.time)
+  is_near = own > @timeline.latest_by(now - @wait) and frame.time <= now + min(@wait, max_lead / 2)
+  if frame.has_bad_clock and not is_near { max(@timeline.nearest_to(now), @next) } else { own }
 }
 
 // A station's first report for an instant stands, unless another says that its clock was bad.
