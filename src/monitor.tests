@@ -878,3 +878,12 @@ test "no run of valid reports stops the monitor, or gives a group two references
     }
   }
 }
+
+test "a station whose clock was bad in a long swing isn't where a new disturbance began" {
+  story = play(25s, (station, time) => Conduct {
+    deviation: if time < 5s { 0 } else { 4 * swing(time) },
+    has_bad_clock: station == fernhill and 15s <= time < 16s,
+  })
+
+  expect story.during(10s, 25s).filter_map(analysis => analysis.notice) == []
+}
