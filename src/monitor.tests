@@ -887,3 +887,60 @@ test "a station whose clock was bad in a long swing isn't where a new disturbanc
 
   expect story.during(10s, 25s).filter_map(analysis => analysis.notice) == []
 }
+
+test "a swing that never dies down is one disturbance, whichever stations come and go" (
+  swingers: [Bool; 6],
+  are_late: [Bool; 6],
+  outages: List<Outage>,
+  seed: Int,
+) {
+  var field = Field(10), rng = random.new(seed), notices = List<Notice>()
+
+  // It's so violent that any two frames in a row show it. The first station sees it begin.
+  deviations = List.filled_by(6, at => if at == 0 or swingers[at] { 200 } else { 0 })
+  for at in 0..60 {
+    analysis = field.step(station => Conduct {
+      deviation: if at < 30 { 0 } else { deviations[station] * (at % 7 - 3) },
+      is_silent: station > 0 and are_late[station],
+    })
+
+    if analysis.notice is some(notice) { notices.push(notice) }
+  }
+
+  expect notices is [:began(_, _), :spread(_)]
+  for outage in outages {
+    for _ in 0..outage.instants {
+      at = field.instant
+      analysis = field.step(station => Conduct {
+        ..outage.conduct(station, Island.all[station / 2], edit rng),
+        deviation: deviations[station] * (at % 7 - 3),
+      })
+
+      expect analysis.notice is none
+    }
+  }
+}
+
+test "a station that has just come back to a calm grid can be the first to be disturbed" {
+  story = play(8s, (station, time) => Conduct {
+    deviation: if station == fernhill and time >= 7s { -50 } else { 0 },
+    is_silent: station == fernhill and 5s <= time < 6.5s,
+  })
+
+  expect story.analyses.filter_map(analysis => analysis.notice) == [:began([fernhill], [])]
+}
+
+// Ashford is never calm, so nothing says that fernhill was.
+test "a station that isn't known to have been calm is named as one that might have been first" {
+  story = play(8s, (station, time) => Conduct {
+    deviation: match station {
+      0 => 4 * swing(time)
+      5 => if time >= 7s { -50 } else { 0 }
+      else => if time >= 7.1s { -50 } else { 0 }
+    },
+    is_silent: station == fernhill and 5s <= time < 6.5s,
+  })
+
+  expect story.during(5s, 8s).filter_map(analysis => analysis.notice)
+    == [:began([1, 2, 3, 4], [fernhill])]
+}
