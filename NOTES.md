@@ -48,6 +48,7 @@
 - In a split, the side with the first station in the grid file keeps the group's id. In a rejoining, the older id is kept.
 - A group's reference is its first member in the grid file. While that one has no good report, the group has no `reference` or `difference`, until it leaves the group and the next takes over.
 - A difference begins as the short way around, and may then grow past 180°.
+- A station that comes into sight counts as calm only if every station was calm when it was last seen. Otherwise it's among the `unseen` of any disturbance until it has been calm for two seconds.
 - After a `gap`, grouping starts again, with ids from 1. A gap is sent to readers of `events` too.
 - If the server's clock is set back, nothing is published until it has caught up. After a large correction, restart the server.
 - Instants that are still waiting at a shutdown aren't published.

@@ -18,7 +18,7 @@ pub data Arrival { station: Size, instant: Instant }
 
 pub type Notice =
   // All of `first` were upset at the same instant. The `unseen` had no good report then or just
-  // before, so it might have begun at one of them.
+  // before, or aren't known to have been calm, so it might have begun at one of them.
   | began(first: List<Size>, unseen: List<Size>)
   | spread(arrivals: List<Arrival>)
 
@@ -26,17 +26,34 @@ pub type Notice =
 data Sensor {
   last: Sample,
   average: Int,  // in microhertz
-  last_upset: Instant? = none,
+  last_upset: Instant?,
+  has_been_calm: Bool,  // since it came into sight
+  is_lost: Bool = false,
+}
+
+// A station that comes into sight while there's unrest may have been upset all along.
+fn Sensor.new(sample: Sample, is_all_calm: Bool) -> Sensor {
+  Sensor {
+    last: sample,
+    average: sample.frequency * 1_000,
+    last_upset: if is_all_calm { none } else { sample.instant },
+    has_been_calm: is_all_calm,
+  }
+}
+
+fn Sensor.is_calm_at(self, instant: Instant, timeline: Timeline) -> Bool {
+  @last_upset is not some(upset) or instant - upset > timeline.count_in(calm_time)
 }
 
 // Returns true if the station has just become upset, after being calm.
 fn Sensor.take_sample(edit self, sample: Sample, timeline: Timeline) -> Bool {
   departure = sample.frequency * 1_000 - @average
   is_upset = departure.abs() >= frequency_threshold * 1_000 or is_jolt(@last, sample, timeline)
-  was_calm = @last_upset is not some(upset) or sample.instant - upset > timeline.count_in(calm_time)
+  was_calm = @is_calm_at(sample.instant, timeline)
 
   @last = sample
   @average += departure / timeline.count_in(averaging_time)
+  if was_calm { @has_been_calm = true }
   if is_upset { @last_upset = sample.instant }
   is_upset and was_calm
 }
@@ -64,10 +81,10 @@ pub fn Detector.update(edit self, instant: Instant, sights: [Sight]) -> Notice? 
 
   var onsets = List<Size>(), unseen = List<Size>()
   for station, sight in sights {
-    if sight is not :seen(_) or @sensors[station]?.last.instant != instant - 1 {
-      unseen.push(station)
-    }
-
+    was_watched = @sensors[station] is some(sensor)
+      and sensor.has_been_calm
+      and sensor.last.instant == instant - 1
+    if sight is not :seen(_) or not was_watched { unseen.push(station) }
     if @sense(station, sight) { onsets.push(station) }
   }
 
@@ -90,12 +107,22 @@ pub fn Detector.update(edit self, instant: Instant, sights: [Sight]) -> Notice? 
 fn Detector.sense(edit self, station: Size, sight: Sight) -> Bool {
   match sight {
     :seen(sample) => {
-      if edit @sensors[station] is some(sensor) { return sensor.take_sample(sample, @timeline) }
-      @sensors[station] = Sensor { last: sample, average: sample.frequency * 1_000 }
+      if edit @sensors[station] is some(sensor) and not sensor.is_lost {
+        return sensor.take_sample(sample, @timeline)
+      }
+
+      @sensors[station] = Sensor(sample, @is_all_calm())
     }
     :missed => {}
-    :lost => @sensors[station] = none
+    :lost => if edit @sensors[station] is some(sensor) { sensor.is_lost = true }
   }
 
   false
+}
+
+// Whether every station was calm when it was last seen.
+fn Detector.is_all_calm(self) -> Bool {
+  @sensors.all(
+    each => each is not some(sensor) or sensor.is_calm_at(sensor.last.instant, @timeline)
+  )
 }
