@@ -944,3 +944,21 @@ test "a station that isn't known to have been calm is named as one that might ha
   expect story.during(5s, 8s).filter_map(analysis => analysis.notice)
     == [:began([1, 2, 3, 4], [fernhill])]
 }
+
+test "a slow move is forgiven though only one frame in five arrives" {
+  story = play(90s, (station, time) => Conduct {
+    deviation: if station == fernhill { 4 } else { 0 },
+    is_silent: station == fernhill and time.ms() % 100 != 0,
+  })
+
+  expect story.changes == []
+}
+
+test "a slow ramp is no disturbance at a station that gets only one frame in five through" {
+  story = play(10s, (station, time) => Conduct {
+    deviation: time.ms() * 15 / 1_000,
+    is_silent: station == fernhill and time.ms() % 100 != 0,
+  })
+
+  expect story.analyses.filter_map(analysis => analysis.notice) == []
+}
