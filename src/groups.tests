@@ -1,5 +1,6 @@
 import math { tau }
 import ./track { Sample }
+import ./grid
 
 // Four stations at 50 instants a second, whose angles are far apart to begin with.
 type Rig {
@@ -429,4 +430,24 @@ test "two meetings that agree are enough to put a station back on its side" {
   }
 
   expect rig.shown == halves
+}
+
+test "a move of 1.5° a second leaves no slip, at any rate and whichever frames a poor link loses" (
+  rate: grid.Rate,
+  are_sparse: [Bool; 4],
+  are_moving: [Bool; 4],
+) {
+  var groups = Groups(Timeline { nominal_hz: 50, rate }, 4), sights = List<Sight>()
+  for at in 0..=30 * rate {
+    sights = List.filled_by(4, station => {
+      if are_sparse[station] and at % 5 != 0 { return Sight.missed }
+      angle = if are_moving[station] { at * 1_500 / rate } else { 0 }
+      :seen(Sample { instant: at, frequency: 50_000, angle })
+    })
+
+    expect groups.update(sights).is_empty()
+  }
+
+  drifts = List.filled_by(4, station => groups.drift(station, sights)).sorted()
+  expect drifts[3] - drifts[0] <= degree
 }

@@ -962,3 +962,27 @@ test "a slow ramp is no disturbance at a station that gets only one frame in fiv
 
   expect story.analyses.filter_map(analysis => analysis.notice) == []
 }
+
+// A poor link carries one frame in so many.
+type Sparseness = Int where 1 <= it <= 5
+
+test "slow changes cause no event, at any rate and whichever stations share a poor link" (
+  rate: Rate,
+  sparseness: Sparseness,
+  are_sparse: [Bool; 6],
+  are_moving: [Bool; 6],
+) {
+  set_time_limit(120s)
+  var field = Field(rate)
+  for at in 0..100 * rate {
+    analysis = field.step(station => Conduct {
+      deviation: min(at * 30 / rate, 300),
+      is_silent: are_sparse[station] and at % sparseness != 0,
+
+      // A move of 1.4° a second.
+      error: if are_moving[station] { at * 1_400 / rate } else { 0 },
+    })
+
+    expect analysis.changes.is_empty() and analysis.notice is none
+  }
+}
