@@ -44,6 +44,7 @@
 - A group that a new station founds while every side is out of sight counts as another side, until it rejoins.
 - When a group rejoins another, so do its stations that are out of sight.
 - A split that began before the server could see it is announced after a further 90°, and one slower than about 4 to 8 mHz is never announced. A station that slips that slowly may wait in no group for good.
+- Slow movement is forgiven through lost frames too, except at an instant when only one station of the group is seen.
 - A snapshot's groups have only the stations with a good report at that instant, so an island of one drops out when its frame is lost. Events don't flicker that way.
 - In a split, the side with the first station in the grid file keeps the group's id. In a rejoining, the older id is kept.
 - A group's reference is its first member in the grid file. While that one has no good report, the group has no `reference` or `difference`, until it leaves the group and the next takes over.

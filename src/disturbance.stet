@@ -47,15 +47,25 @@ fn Sensor.is_calm_at(self, instant: Instant, timeline: Timeline) -> Bool {
 
 // Returns true if the station has just become upset, after being calm.
 fn Sensor.take_sample(edit self, sample: Sample, timeline: Timeline) -> Bool {
+  // The average keeps up through lost frames, as if the frequency had changed evenly.
+  (instants, change) = (sample.instant - @last.instant, sample.frequency - @last.frequency)
+  for missed in 1..instants {
+    @average_in(@last.frequency + change * missed / instants, timeline)
+  }
+
   departure = sample.frequency * 1_000 - @average
   is_upset = departure.abs() >= frequency_threshold * 1_000 or is_jolt(@last, sample, timeline)
   was_calm = @is_calm_at(sample.instant, timeline)
 
   @last = sample
-  @average += departure / timeline.count_in(averaging_time)
+  @average_in(sample.frequency, timeline)
   if was_calm { @has_been_calm = true }
   if is_upset { @last_upset = sample.instant }
   is_upset and was_calm
+}
+
+fn Sensor.average_in(edit self, frequency: Int, timeline: Timeline) {
+  @average += (frequency * 1_000 - @average) / timeline.count_in(averaging_time)
 }
 
 // Across lost frames the frequency isn't known well enough to tell.

@@ -77,6 +77,7 @@ data Member { station: Size, drift: Int }
 pub type Groups {
   timeline: Timeline,
   places: List<Place?>,
+  absences: List<Size>,  // for each station, how many instants in a row it has just missed
   sides: Sides,
   last_id: GroupId = 0,
   recording: Window,
@@ -98,6 +99,7 @@ pub fn Groups.new(timeline: Timeline, station_count: Size) -> Groups {
   Groups {
     timeline,
     places: List.filled<Place?>(station_count, none),
+    absences: List.filled<Size>(station_count, 0),
     sides: Sides(station_count),
     recording: Window(timeline, station_count),
     window: Window(timeline, station_count),
@@ -161,6 +163,9 @@ fn Groups.record(edit self, sights: [Sight]) {
   }
 
   @recording.record(sights)
+  for station, edit absence in @absences {
+    absence = if sights[station] is :seen(_) { 0 } else { absence + 1 }
+  }
 }
 
 fn Groups.close_window(edit self) {
@@ -312,7 +317,7 @@ fn Groups.split_if_torn(edit self, group: Group, sights: [Sight]) -> Change? {
   // The slip that's kept follows the angles, less what's forgiven.
   claim if result is none {
     any median: Int {
-      is_eased(@places, old @places, sights, median, @timeline.rate)
+      is_eased(@places, old @places, sights, median, @timeline.rate, @absences)
     }
   }
 
@@ -337,9 +342,20 @@ fn Groups.split_if_torn(edit self, group: Group, sights: [Sight]) -> Change? {
     return :split(behind, ahead)
   }
 
-  middle = window.median(members.map(member => member.drift))
+  // Those that were missed have more forgiveness due, so it's they who are eased toward the rest.
+  least = members.min_by(member => @absences[member.station]) else panic("a group has a member")
+  regulars = members.filter(member => @absences[member.station] == @absences[least.station])
+  middle = window.median(regulars.map(member => member.drift))
   @forgive(group, sights, middle)
-  proof easing_keeps_calm(@places, old @places, sights, middle, @timeline.rate, sides is not none)
+  proof easing_keeps_calm(
+    @places,
+    old @places,
+    sights,
+    middle,
+    @timeline.rate,
+    @absences,
+    sides is not none,
+  )
   none
 }
 
@@ -396,15 +412,25 @@ fn Groups.count_strain(edit self, group: Group, is_stretched: Bool) -> Int {
 fn Groups.forgive(edit self, group: Group, sights: [Sight], median: Int) {
   proved require is_ascending(group.stations)
   claim @continues(old self) and is_strained(@places, old @places, false)
-  claim is_eased(@places, old @places, sights, median, @timeline.rate)
+  claim is_eased(@places, old @places, sights, median, @timeline.rate, @absences)
 
-  allowance = ordinary_pace / @timeline.rate
   for at, station in group.stations {
     invariant every later in group.stations[at..] { @places.get(later) == (old @places).get(later) }
 
-    excess = @drift(station, sights) - median
+    (excess, allowance) = (@drift(station, sights) - median, @allowance(station))
     @place(station).anchor += excess.clamp(-allowance, allowance)
   }
+}
+
+// The ordinary pace for the time since a station was last seen. It's a difference of two running
+// totals, so that nothing is lost to rounding.
+fn Groups.allowance(self, station: Size) -> Int {
+  claim 0 <= result and is_forgivable(result, @timeline.rate, @absences[station])
+
+  (now, rate) = (@recording.size, @timeline.rate)
+  last_seen = now - 1 - @absences[station]
+  due = (ordinary_pace * now).floor_div(rate) - (ordinary_pace * last_seen).floor_div(rate)
+  min(due, ordinary_pace)
 }
 
 fn start_of_widest_gap(sorted: [Int]) -> Int {

@@ -30,7 +30,7 @@ pub data Comparison {
 pub type Window {
   pub readonly timeline: Timeline,
   trails: List<List<Int?>>,  // for each station, its unwrapped angle at each instant
-  size: Size = 0,
+  pub readonly size: Size = 0,
   pub readonly start: Int = 0,  // how many instants came before it
 }
   claim every trail in @trails { trail.size == @size }

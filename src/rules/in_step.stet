@@ -34,7 +34,7 @@ spec fn is_calm(places: [Place?], offsets: Offsets, was_misled: Bool) -> Bool {
     every other in 0..places.size {
       if places[station] is some(own) and places[other] is some(theirs) {
         slip = own.anchor - theirs.anchor - between(offsets, station, other)
-        if was_misled { slip <= 300 } else { slip == 0 and own.strain == 0 }
+        if was_misled { slip <= 3_000 } else { slip == 0 and own.strain == 0 }
       }
     }
   }
@@ -77,19 +77,32 @@ spec fn bears(places: [Place?], was: [Place?], sights: [Sight], is_split: Bool) 
 
 // Only the seen stations' anchors have moved, each by at most 1.5° a second, and so as to bring its
 // drift toward `median`.
-spec fn is_eased(places: [Place?], was: [Place?], sights: [Sight], median: Int, rate: Int) -> Bool {
+spec fn is_eased(
+  places: [Place?],
+  was: [Place?],
+  sights: [Sight],
+  median: Int,
+  rate: Int,
+  absences: [Size],
+) -> Bool {
   rate > 0 and places.size == was.size and every station in 0..was.size {
     match was[station] {
       none => places[station] is none
       some(before) => places[station] is some(after)
         and (after.anchor == before.anchor
           or (sights.get(station) is some(:seen(sample))
-            and (after.anchor - before.anchor).abs() <= 1_500 / rate
+            and absences.get(station) is some(absence)
+            and is_forgivable(after.anchor - before.anchor, rate, absence)
             and min(before.anchor, sample.angle - median)
               <= after.anchor
               <= max(before.anchor, sample.angle - median)))
     }
   }
+}
+
+// It's at most 1.5° a second since the last sighting, rounded up, and at most one second's worth.
+spec fn is_forgivable(move: Int, rate: Int, absence: Int) -> Bool {
+  move.abs() <= min(1_500 * (absence + 1) / rate + 1, 1_500)
 }
 
 // No strain has grown, unless the group is stretched, and then by one.
@@ -107,10 +120,10 @@ proof fn easing_keeps_calm(
   sights: [Sight],
   median: Int,
   rate: Int,
+  absences: [Size],
   is_stretched: Bool,
 ) {
-  require rate >= 10,
-    is_eased(places, was, sights, median, rate),
+  require is_eased(places, was, sights, median, rate, absences),
     is_strained(places, was, is_stretched)
   require any station in 0..was.size { drift_of(was, sights, station) == median }
   require if is_stretched {
