@@ -986,3 +986,38 @@ test "slow changes cause no event, at any rate and whichever stations share a po
     expect analysis.changes.is_empty() and analysis.notice is none
   }
 }
+
+// The changes on a whole grid whose stations are wild or silent at the given instants.
+fn changes_with(rate: Rate, wild: [(Int, Int)], silent: [(Int, Int)] = []) -> List<Change> {
+  var field = Field(rate), changes = List<Change>()
+  for at in 0..100 {
+    changes += field.step(station => Conduct {
+      deviation: 0,
+      is_silent: silent.has((station, at)),
+      error: if wild.has((station, at)) { 120 * degree } else { 0 },
+    }).changes
+  }
+
+  changes
+}
+
+test "two separate wild readings are no split, though a bystander missed the instant between" {
+  expect changes_with(10, [(fernhill, 30), (fernhill, 32)], silent: [(1, 31)]) == []
+}
+
+test "wild readings at one station and then another are no split" {
+  expect changes_with(10, [(fernhill, 30), (dunmore, 31)]) == []
+}
+
+test "wild readings that span 80 ms are no split at 25 reports a second" {
+  expect changes_with(25, [(fernhill, 70), (fernhill, 71), (fernhill, 72)]) == []
+}
+
+test "two stations are found to split though each loses a frame in four" {
+  story = play(8s, (station, time) => Conduct {
+    deviation: breakaway(station, time),
+    is_silent: station % 5 != 0 or time.ms() / 20 % 4 == station % 4,
+  })
+
+  expect story.changes == [:split([0], [fernhill])]
+}
