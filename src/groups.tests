@@ -1,4 +1,5 @@
 import math { tau }
+import random
 import ./track { Sample }
 import ./grid
 
@@ -451,3 +452,37 @@ test "a move of 1.5° a second leaves no slip, at any rate and whichever frames 
   drifts = List.filled_by(4, station => groups.drift(station, sights)).sorted()
   expect drifts[3] - drifts[0] <= degree
 }
+
+// README.md's rule, worked out for each pair of stations from the angles alone.
+test "a split comes just when two stations have been too far apart for longer than a glitch" (
+  rate: grid.Rate,
+  seed: Int,
+  are_patchy: [Bool; 4],
+) {
+  var groups = Groups(Timeline { nominal_hz: 50, rate }, 4), rng = random.new(seed)
+  for _ in 0..2 * rate { _ = groups.update(List.filled(4, seen_at(0))) }
+
+  var are_out = [false; 4], meetings_apart = [[0; 4]; 4]
+  for _ in 0..4 * rate {
+    for edit is_out in are_out {
+      if rng.below(rate) < if is_out { 9 } else { 2 } { is_out = not is_out }
+    }
+
+    var sights = List<Sight>(), has_lasted = false
+    for station, is_out in are_out {
+      is_missed = are_patchy[station] and rng.chance(0.3)
+      sights.push(if is_missed { :missed } else { seen_at(Int(is_out) * 120 * degree) })
+      for other in 0..station {
+        if is_missed or sights[other] is :missed { continue }
+        edit meetings = meetings_apart[station][other]
+        meetings = if is_out == are_out[other] { 0 } else { meetings + 1 }
+        if 1s * (meetings - 1) / rate >= 100ms { has_lasted = true }
+      }
+    }
+
+    expect groups.update(sights).size == Int(has_lasted)
+    if has_lasted { return }
+  }
+}
+
+fn seen_at(angle: Int) -> Sight { :seen(Sample { instant: 0, frequency: 50_000, angle }) }

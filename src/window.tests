@@ -50,3 +50,13 @@ test "two stations that can be compared have a usual difference" (wobbles: [Wobb
     full_window(at => if at % 6 == 0 { wobbles[at / 6].map(seen) else :missed } else { :missed })
   expect window.compare(1, 0) is none or window.usual_difference(1, 0) is not none
 }
+
+test "a tenth of a second of wild readings is outvoted at every rate" {
+  rate = each(10..=120)
+  var window = Window(Timeline { nominal_hz: 50, rate }, 2)
+  for age in reverse 0..2 * rate {
+    window.record([seen(0), seen(if 1s * age / rate < 100ms { 120_000 } else { 0 })])
+  }
+
+  expect window.usual_difference(1, 0) == 0
+}
