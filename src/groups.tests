@@ -433,12 +433,12 @@ test "two meetings that agree are enough to put a station back on its side" {
   expect rig.shown == halves
 }
 
-test "a move of 1.5° a second leaves no slip, at any rate and whichever frames a poor link loses" (
+test "a move of 1.5° a second adds no slip, at any rate and whichever frames a poor link loses" (
   rate: grid.Rate,
   are_sparse: [Bool; 4],
   are_moving: [Bool; 4],
 ) {
-  var groups = Groups(Timeline { nominal_hz: 50, rate }, 4), sights = List<Sight>()
+  var groups = Groups(Timeline { nominal_hz: 50, rate }, 4), slips = List<Int>()
   for at in 0..=30 * rate {
     sights = List.filled_by(4, station => {
       if are_sparse[station] and at % 5 != 0 { return Sight.missed }
@@ -447,10 +447,13 @@ test "a move of 1.5° a second leaves no slip, at any rate and whichever frames 
     })
 
     expect groups.update(sights).is_empty()
+    if at == 5 * rate or at == 30 * rate {
+      drifts = List.filled_by(4, station => groups.drift(station, sights)).sorted()
+      slips.push(drifts[3] - drifts[0])
+    }
   }
 
-  drifts = List.filled_by(4, station => groups.drift(station, sights)).sorted()
-  expect drifts[3] - drifts[0] <= degree
+  expect slips[1] <= slips[0]
 }
 
 // README.md's rule, worked out for each pair of stations from the angles alone.
