@@ -14,6 +14,7 @@ import ./rules/history {
   History, Offsets, Truth, are_at, between, held_steady, is_in_step, is_unbroken, kept_pace,
 }
 import ./sides { Sides }
+import ./strain { Rift, Strain }
 import ./timeline { Timeline }
 import ./track { Sight, are_seen, is_lost }
 import ./window { Window, max_glitch, ordinary_pace }
@@ -22,7 +23,7 @@ import ./window { Window, max_glitch, ordinary_pace }
 // after a fault that a grid survives is smaller.
 const split_angle = 90 * degree
 
-// The slip has to last longer than this, so that one wild reading isn't enough.
+// The same two stations have to stay that far apart for longer than this, so a glitch isn't enough.
 const confirmation = max_glitch
 
 pub type GroupId = Int
@@ -64,12 +65,7 @@ spec fn is_ascending(stations: [Size]) -> Bool {
   }
 }
 
-data Place {
-  group: GroupId,
-  anchor: Int,
-  is_waiting: Bool,
-  strain: Size = 0,  // at how many of its sightings in a row the group was stretched too far
-}
+data Place { group: GroupId, anchor: Int, is_waiting: Bool }
 
 data Member { station: Size, drift: Int }
 
@@ -78,6 +74,7 @@ pub type Groups {
   timeline: Timeline,
   places: List<Place?>,
   absences: List<Size>,  // for each station, how many instants in a row it has just missed
+  strain: Strain = Strain(),
   sides: Sides,
   last_id: GroupId = 0,
   recording: Window,
@@ -144,11 +141,17 @@ pub fn Groups.update(edit self, sights: [Sight]) -> List<Change> {
   changes += @split_torn_groups(sights)
 
   // Only the steps above can split, and those below just have to add no slip.
-  prove @stays_calm(old self, sights, changes)
+  prove if old @is_whole and not has_split(changes) { @is_whole }
+  prove every offsets: Offsets, wild_at: Int {
+    @is_still_calm(old self, sights, changes, offsets, wild_at)
+  }
+
   @record(sights)
   if @recording.is_full() {
     @close_window()
+    spec (unplaced, earlier) = (self, changes)
     changes += @place_stations()
+    proof calm_outlasts_placing(old self, unplaced, self, sights, earlier, changes)
     changes += @rejoin_steady_groups()
   }
 
@@ -294,11 +297,14 @@ fn Groups.forget_lost(edit self, sights: [Sight]) -> List<Change> {
 fn Groups.split_torn_groups(edit self, sights: [Sight]) -> List<Change> {
   claim every change in result { change is :split(_, _) and is_witnessed(change, sights) }
   claim if result.is_empty() and old @is_whole { @is_whole }
-  claim if old @is_whole { bears(@places, old @places, sights, not result.is_empty()) }
+  claim if old @is_whole { @bears(old self, sights, not result.is_empty()) }
   claim @continues(old self)
 
+  visible = @gather(station => sights[station] is :seen(_))
+  @strain.count(@rifts_among(visible, sights), sights)
+
   var changes = List<Change>()
-  for at, group in @gather(station => sights[station] is :seen(_)) {
+  for at, group in visible {
     invariant if at == 0 { @places == old @places and changes.is_empty() }
 
     if @split_if_torn(group, sights) is some(change) { changes.push(change) }
@@ -307,9 +313,51 @@ fn Groups.split_torn_groups(edit self, sights: [Sight]) -> List<Change> {
   changes
 }
 
+fn Groups.rifts_among(self, visible: [Group], sights: [Sight]) -> List<Rift> {
+  claim result.is_empty() or is_stretched(@places, sights)
+
+  var found = List<Rift>()
+  for group in visible { found += rifts(@measure(group, sights)) }
+  found
+}
+
+fn Groups.measure(self, visible: Group, sights: [Sight]) -> List<Member> {
+  claim result.size == visible.stations.size
+  claim every at, member in result {
+    member.station == visible.stations[at]
+      and member.station < @places.size
+      and drift_of(@places, sights, member.station) == member.drift
+  }
+
+  visible.stations.map(station => Member { station, drift: @drift(station, sights) })
+}
+
+fn rifts(members: [Member]) -> List<Rift> {
+  claim result.is_empty() or any slow in members {
+    any fast in members { fast.drift - slow.drift > split_angle }
+  }
+
+  var found = List<Rift>()
+  slowest = members.min_by(member => member.drift) else return found
+  for fast in members {
+    if fast.drift - slowest.drift <= split_angle { continue }
+    for slow in members {
+      if fast.drift - slow.drift > split_angle {
+        found.push(Rift { behind: slow.station, ahead: fast.station })
+      }
+    }
+  }
+
+  found
+}
+
 fn Groups.split_if_torn(edit self, group: Group, sights: [Sight]) -> Change? {
   proved require are_seen(group.stations, sights) and is_ascending(group.stations)
-  claim bears(@places, old @places, sights, result is not none)
+  claim if result is none { keeps_calm(@places, old @places, sights) }
+  claim if result is not none {
+    is_stretched(old @places, sights) and not @strain.is_within(1)
+  }
+
   claim if result is some(change) { change is :split(_, _) and is_witnessed(change, sights) }
   claim if result is none and old @is_whole { @is_whole }
   claim @continues(old self)
@@ -330,14 +378,10 @@ fn Groups.split_if_torn(edit self, group: Group, sights: [Sight]) -> Change? {
     }
   }
 
-  members = group.stations.map(station => Member { station, drift: @drift(station, sights) })
-  prove every member in members {
-    member.station < @places.size and drift_of(@places, sights, member.station) == member.drift
-  }
-
-  sides = tear(members)
-  strain = @count_strain(group, is_stretched: sides is not none)
-  if sides is some((behind, ahead)) and strain > @timeline.count_in(confirmation) {
+  members = @measure(group, sights)
+  max_meetings = @timeline.most_in(confirmation)
+  if tear(members) is some((behind, ahead))
+      and rifts(members).any(rift => @strain.length(rift) > max_meetings) {
     @divide(group, if behind.has(group.stations[0]) { ahead } else { behind })
     return :split(behind, ahead)
   }
@@ -347,15 +391,7 @@ fn Groups.split_if_torn(edit self, group: Group, sights: [Sight]) -> Change? {
   regulars = members.filter(member => @absences[member.station] == @absences[least.station])
   middle = window.median(regulars.map(member => member.drift))
   @forgive(group, sights, middle)
-  proof easing_keeps_calm(
-    @places,
-    old @places,
-    sights,
-    middle,
-    @timeline.rate,
-    @absences,
-    sides is not none,
-  )
+  proof easing_keeps_calm(@places, old @places, sights, middle, @timeline.rate, @absences)
   none
 }
 
@@ -384,34 +420,10 @@ spec fn are_among(stations: [Size], members: [Member]) -> Bool {
   }
 }
 
-// Returns the highest strain among the group's stations.
-fn Groups.count_strain(edit self, group: Group, is_stretched: Bool) -> Int {
-  proved require is_ascending(group.stations)
-  claim @continues(old self) and is_strained(@places, old @places, is_stretched)
-  claim every station in 0..@places.size {
-    @places[station]?.anchor == (old @places)[station]?.anchor
-  }
-
-  claim if result > 1 {
-    any place in old @places { place is some(held) and held.strain > 0 }
-  }
-
-  var highest = 0
-  for at, station in group.stations {
-    invariant every later in group.stations[at..] { @places.get(later) == (old @places).get(later) }
-
-    edit place = @place(station)
-    place.strain = if is_stretched { place.strain + 1 } else { 0 }
-    highest = max(highest, place.strain)
-  }
-
-  highest
-}
-
 // Eases each member's drift toward the median, so that slow changes never add up to a split.
 fn Groups.forgive(edit self, group: Group, sights: [Sight], median: Int) {
   proved require is_ascending(group.stations)
-  claim @continues(old self) and is_strained(@places, old @places, false)
+  claim @continues(old self)
   claim is_eased(@places, old @places, sights, median, @timeline.rate, @absences)
 
   for at, station in group.stations {
@@ -462,7 +474,7 @@ fn Groups.divide(edit self, visible: Group, leavers: [Size]) {
     }
 
     edit place = @places[station]
-    Place { group, anchor, is_waiting, .. } = place else continue
+    Place { group, anchor, is_waiting } = place else continue
     if group != visible.id { continue }
     if visible.stations.has(station) {
       place = Place { group: if leavers.has(station) { new_id } else { group }, anchor, is_waiting }
@@ -806,7 +818,7 @@ fn Groups.merge(edit self, group: GroupId, witness: Size, host: Size) -> Change 
   comparison = @window.compare(witness, host) else panic("they were found steady")
   shift = @place(host).anchor + comparison.difference - @place(witness).anchor
   for edit place in @places {
-    Place { group: was, anchor, is_waiting, .. } = place else continue
+    Place { group: was, anchor, is_waiting } = place else continue
     if was == group {
       place = Place { group: id, anchor: anchor + shift, is_waiting }
     }

@@ -456,7 +456,6 @@ test "a move of 1.5° a second adds no slip, at any rate and whichever frames a 
   expect slips[1] <= slips[0]
 }
 
-// README.md's rule, worked out for each pair of stations from the angles alone.
 test "a split comes just when two stations have been too far apart for longer than a glitch" (
   rate: grid.Rate,
   seed: Int,
@@ -465,26 +464,35 @@ test "a split comes just when two stations have been too far apart for longer th
   var groups = Groups(Timeline { nominal_hz: 50, rate }, 4), rng = random.new(seed)
   for _ in 0..2 * rate { _ = groups.update(List.filled(4, seen_at(0))) }
 
-  var are_out = [false; 4], meetings_apart = [[0; 4]; 4]
-  for _ in 0..4 * rate {
-    for edit is_out in are_out {
+  // `leads` has the meetings in a row at which one station was ahead of another.
+  var are_out = [false; 4], leads = [[0; 4]; 4]
+  for at in 0..5 * rate {
+    // After four seconds of glitches, the last station stays out for good.
+    for station, edit is_out in are_out {
       if rng.below(rate) < if is_out { 9 } else { 2 } { is_out = not is_out }
+      if at >= 4 * rate { is_out = station == 3 }
     }
 
-    var sights = List<Sight>(), has_lasted = false
-    for station, is_out in are_out {
-      is_missed = are_patchy[station] and rng.chance(0.3)
-      sights.push(if is_missed { :missed } else { seen_at(Int(is_out) * 120 * degree) })
-      for other in 0..station {
-        if is_missed or sights[other] is :missed { continue }
-        edit meetings = meetings_apart[station][other]
-        meetings = if is_out == are_out[other] { 0 } else { meetings + 1 }
+    sights = List.filled_by(4, station => {
+      if are_patchy[station] and at % 2 == 0 and rng.chance(0.6) { return Sight.missed }
+      seen_at(Int(are_out[station]) * 120 * degree)
+    })
+
+    var has_lasted = false
+    for fast in 0..4 {
+      for slow in 0..4 {
+        if sights[fast] is :missed or sights[slow] is :missed { continue }
+        edit meetings = leads[fast][slow]
+        meetings = if are_out[fast] and not are_out[slow] { meetings + 1 } else { 0 }
         if 1s * (meetings - 1) / rate >= 100ms { has_lasted = true }
       }
     }
 
-    expect groups.update(sights).size == Int(has_lasted)
-    if has_lasted { return }
+    // While a frame was lost, a third station may have shown that the lead didn't last.
+    has_split = not groups.update(sights).is_empty()
+    expect if has_split { has_lasted } else { not has_lasted or are_patchy.has(true) }
+    if has_split { return }
+    expect at < 4 * rate + rate / 2 + 2
   }
 }
 

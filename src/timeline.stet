@@ -37,6 +37,11 @@ pub fn Timeline.count_in(self, duration: Duration) -> Int {
   duration.micros() * @rate / micros_per_second
 }
 
+// The most instants that something which lasts for `duration` can touch.
+pub fn Timeline.most_in(self, duration: Duration) -> Int {
+  (duration.micros() * @rate).ceil_div(micros_per_second)
+}
+
 pub fn Timeline.duration_of(self, instants: Int) -> Duration { 1s * instants / @rate }
 
 // How far `frequency` is above the nominal one, in millihertz.

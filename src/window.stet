@@ -261,7 +261,7 @@ pub fn Window.usual_difference(self, station: Size, other: Size) -> Int? {
     }
 
     differences.push((@meeting(station, other, at) else continue).difference)
-    if differences.size > 2 * @timeline.count_in(max_glitch) { break }
+    if differences.size > 2 * @timeline.most_in(max_glitch) { break }
   }
 
   if differences.size < 2 { return none }

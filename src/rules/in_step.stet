@@ -17,6 +17,7 @@ pub fn run_in_step(
   for now, sights in history {
     invariant groups.is_from(history) and groups.recording.end() == now and not has_split(changes)
     invariant groups.is_whole and is_calm(groups.places, _truth.offsets[now], _truth.wild_at < now)
+    invariant _truth.wild_at < now or groups.strain.is_within(0)
 
     changes += groups.update(sights)
     proof window.calm_was_seen(groups.window, history, _truth)
@@ -34,7 +35,7 @@ spec fn is_calm(places: [Place?], offsets: Offsets, was_misled: Bool) -> Bool {
     every other in 0..places.size {
       if places[station] is some(own) and places[other] is some(theirs) {
         slip = own.anchor - theirs.anchor - between(offsets, station, other)
-        if was_misled { slip <= 3_000 } else { slip == 0 and own.strain == 0 }
+        if was_misled { slip <= 3_000 } else { slip == 0 }
       }
     }
   }
@@ -42,15 +43,52 @@ spec fn is_calm(places: [Place?], offsets: Offsets, was_misled: Bool) -> Bool {
 
 // What `run_in_step` needs of one call of `update`.
 spec fn Groups.stays_calm(self, was: Groups, sights: [Sight], changes: [Change]) -> Bool {
-  now = was.recording.end()
   every offsets: Offsets, wild_at: Int {
-    if was.is_whole
-        and is_calm(was.places, offsets, wild_at < now)
-        and (now == wild_at or are_at(sights, offsets, false))
-        and (@window.end() != now + 1 or @window.is_calm(offsets, wild_at)) {
-      not has_split(changes) and is_calm(@places, offsets, wild_at <= now)
+    if @window.end() != was.recording.end() + 1 or @window.is_calm(offsets, wild_at) {
+      @is_still_calm(was, sights, changes, offsets, wild_at)
     }
   }
+}
+
+spec fn Groups.is_still_calm(
+  self,
+  was: Groups,
+  sights: [Sight],
+  changes: [Change],
+  offsets: Offsets,
+  wild_at: Int,
+) -> Bool {
+  now = was.recording.end()
+  if was.is_whole
+      and is_calm(was.places, offsets, wild_at < now)
+      and (wild_at < now or was.strain.is_within(0))
+      and (now == wild_at or are_at(sights, offsets, false)) {
+    not has_split(changes)
+      and @is_whole
+      and is_calm(@places, offsets, wild_at <= now)
+      and (wild_at <= now or @strain.is_within(0))
+  } else {
+    true
+  }
+}
+
+proof fn calm_outlasts_placing(
+  was: Groups,
+  unplaced: Groups,
+  placed: Groups,
+  sights: [Sight],
+  earlier: [Change],
+  changes: [Change],
+) {
+  require every offsets: Offsets, wild_at: Int {
+    unplaced.is_still_calm(was, sights, earlier, offsets, wild_at)
+  }
+
+  require placed.keeps_rules(unplaced)
+  require unplaced.window.end() == was.recording.end() + 1
+  require has_split(earlier) or not has_split(changes)
+
+  claim placed.stays_calm(was, sights, changes)
 }
 
 spec fn Groups.adds_no_slip(self, was: Groups) -> Bool {
@@ -64,14 +102,24 @@ spec fn Groups.adds_no_slip(self, was: Groups) -> Bool {
 }
 
 // Sights that are in step leave calm members calm, and the first wild ones aren't enough to split.
-spec fn bears(places: [Place?], was: [Place?], sights: [Sight], is_split: Bool) -> Bool {
+spec fn Groups.bears(self, was: Groups, sights: [Sight], is_split: Bool) -> Bool {
+  (is_split or keeps_calm(@places, was.places, sights))
+    and (if was.strain.is_within(0) { not is_split })
+    and every offsets: Offsets, was_misled: Bool {
+      if is_calm(was.places, offsets, was_misled) and are_at(sights, offsets, false) {
+        not is_split and if was.strain.is_within(0) { @strain.is_within(0) }
+      }
+    }
+}
+
+spec fn keeps_calm(places: [Place?], was: [Place?], sights: [Sight]) -> Bool {
   (every offsets: Offsets, was_misled: Bool {
     if is_calm(was, offsets, was_misled) and are_at(sights, offsets, false) {
-      not is_split and is_calm(places, offsets, was_misled)
+      is_calm(places, offsets, was_misled)
     }
   })
     and every offsets: Offsets {
-      if is_calm(was, offsets, false) { not is_split and is_calm(places, offsets, true) }
+      if is_calm(was, offsets, false) { is_calm(places, offsets, true) }
     }
 }
 
@@ -105,11 +153,12 @@ spec fn is_forgivable(move: Int, rate: Int, absence: Int) -> Bool {
   move.abs() <= min(1_500 * (absence + 1) / rate + 1, 1_500)
 }
 
-// No strain has grown, unless the group is stretched, and then by one.
-spec fn is_strained(places: [Place?], was: [Place?], is_stretched: Bool) -> Bool {
-  places.size == was.size and every station in 0..was.size {
-    if was[station] is some(before) and places[station] is some(after) {
-      after.strain <= before.strain + Int(is_stretched)
+spec fn is_stretched(places: [Place?], sights: [Sight]) -> Bool {
+  any slow in 0..places.size {
+    any fast in 0..places.size {
+      drift_of(places, sights, slow) is some(low)
+        and drift_of(places, sights, fast) is some(high)
+        and high - low > 90 * degree
     }
   }
 }
@@ -121,22 +170,11 @@ proof fn easing_keeps_calm(
   median: Int,
   rate: Int,
   absences: [Size],
-  is_stretched: Bool,
 ) {
-  require is_eased(places, was, sights, median, rate, absences),
-    is_strained(places, was, is_stretched)
+  require is_eased(places, was, sights, median, rate, absences)
   require any station in 0..was.size { drift_of(was, sights, station) == median }
-  require if is_stretched {
-    any slow in 0..was.size {
-      any fast in 0..was.size {
-        drift_of(was, sights, slow) is some(low)
-          and drift_of(was, sights, fast) is some(high)
-          and high - low > split_angle
-      }
-    }
-  }
 
-  claim bears(places, was, sights, false)
+  claim keeps_calm(places, was, sights)
 }
 
 spec fn drift_of(places: [Place?], sights: [Sight], station: Int) -> Int? {
