@@ -1021,3 +1021,13 @@ test "two stations are found to split though each loses a frame in four" {
 
   expect story.changes == [:split([0], [fernhill])]
 }
+
+test "one wild reading at the instant of a split doesn't change its sides" {
+  error = each(-150, 150) * degree
+  story = play(12s, (station, time) => Conduct {
+    deviation: breakaway(station, time),
+    error: if station == 1 and time == 5.6s { error } else { 0 },
+  })
+
+  expect story.changes == [:split(west, east)]
+}
