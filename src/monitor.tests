@@ -1031,3 +1031,21 @@ test "one wild reading at the instant of a split doesn't change its sides" {
 
   expect story.changes == [:split(west, east)]
 }
+
+test "no glitch around the time of a split changes its sides" (
+  rate: Rate,
+  error: Angle,
+  seed: Int,
+) {
+  var field = Field(rate), rng = random.new(seed), changes = List<Change>()
+  (wild, length) = (rng.below(6), rng.between(1, rate / 10))
+  start = rng.between(rate * 34 / 10, rate * 38 / 10)
+  for at in 0..7 * rate {
+    changes += field.step(station => Conduct {
+      deviation: if east.has(station) and at >= 3 * rate { 500 } else { 0 },
+      error: if station == wild and start <= at < start + length { error } else { 0 },
+    }).changes
+  }
+
+  expect changes == [:split(west, east)]
+}
