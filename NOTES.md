@@ -45,6 +45,7 @@
 - When a group rejoins another, so do its stations that are out of sight.
 - A split that began before the server could see it is announced after a further 90°, and one slower than about 4 to 8 mHz is never announced. A station that slips that slowly may wait in no group for good.
 - The 100 ms of a split are counted for a pair of stations, at the instants when both are seen. So lost frames delay a split, and don't start the count again, unless one of the two is meanwhile seen to come back to a third station.
+- A split waits for its sides to stay the same for 100 ms as well, but for no more than 300 ms in all.
 - Slow movement is forgiven through lost frames too, except at an instant when only one station of the group is seen.
 - A snapshot's groups have only the stations with a good report at that instant, so an island of one drops out when its frame is lost. Events don't flicker that way.
 - In a split, the side with the first station in the grid file keeps the group's id. In a rejoining, the older id is kept.

@@ -353,6 +353,7 @@ fn rifts(members: [Member]) -> List<Rift> {
 
 fn Groups.split_if_torn(edit self, group: Group, sights: [Sight]) -> Change? {
   proved require are_seen(group.stations, sights) and is_ascending(group.stations)
+  claim every most: Int { @strain.is_within(most) == (old @strain).is_within(most) }
   claim if result is none { keeps_calm(@places, old @places, sights) }
   claim if result is not none {
     is_stretched(old @places, sights) and not @strain.is_within(1)
@@ -379,9 +380,7 @@ fn Groups.split_if_torn(edit self, group: Group, sights: [Sight]) -> Change? {
   }
 
   members = @measure(group, sights)
-  max_meetings = @timeline.most_in(confirmation)
-  if tear(members) is some((behind, ahead))
-      and rifts(members).any(rift => @strain.length(rift) > max_meetings) {
+  if tear(members) is some((behind, ahead)) and @confirm(members, behind, ahead) {
     @divide(group, if behind.has(group.stations[0]) { ahead } else { behind })
     return :split(behind, ahead)
   }
@@ -393,6 +392,16 @@ fn Groups.split_if_torn(edit self, group: Group, sights: [Sight]) -> Change? {
   @forgive(group, sights, middle)
   proof easing_keeps_calm(@places, old @places, sights, middle, @timeline.rate, @absences)
   none
+}
+
+// A glitch may also move a station across a real tear, so the sides have to outlast one too. That's
+// not waited for long, since between three islands the widest gap may never settle.
+fn Groups.confirm(edit self, members: [Member], behind: [Size], ahead: [Size]) -> Bool {
+  glitch = @timeline.most_in(confirmation)
+  settled =
+    min(@strain.note_side(behind, is_ahead: false), @strain.note_side(ahead, is_ahead: true))
+  needed = if settled > glitch { glitch } else { 3 * glitch }
+  rifts(members).any(rift => @strain.length(rift) > needed)
 }
 
 // If the members are stretched too far, returns the stations behind and ahead of their widest gap.

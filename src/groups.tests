@@ -465,12 +465,14 @@ test "a split comes just when two stations have been too far apart for longer th
   for _ in 0..2 * rate { _ = groups.update(List.filled(4, seen_at(0))) }
 
   // `leads` has the meetings in a row at which one station was ahead of another.
-  var are_out = [false; 4], leads = [[0; 4]; 4]
+  var are_out = [false; 4], leads = [[0; 4]; 4], last_change = 0
   for at in 0..5 * rate {
     // After four seconds of glitches, the last station stays out for good.
     for station, edit is_out in are_out {
+      was_out = is_out
       if rng.below(rate) < if is_out { 9 } else { 2 } { is_out = not is_out }
       if at >= 4 * rate { is_out = station == 3 }
+      if is_out != was_out { last_change = at }
     }
 
     sights = List.filled_by(4, station => {
@@ -490,10 +492,21 @@ test "a split comes just when two stations have been too far apart for longer th
 
     // While a frame was lost, a third station may have shown that the lead didn't last.
     has_split = not groups.update(sights).is_empty()
-    expect if has_split { has_lasted } else { not has_lasted or are_patchy.has(true) }
+    is_clear = not are_patchy.has(true) and 1s * (at - last_change) / rate >= 100ms
+    expect if has_split { has_lasted } else { not has_lasted or not is_clear }
     if has_split { return }
     expect at < 4 * rate + rate / 2 + 2
   }
 }
 
 fn seen_at(angle: Int) -> Sight { :seen(Sample { instant: 0, frequency: 50_000, angle }) }
+
+test "three islands split though the widest gap between them keeps changing" {
+  var rig = whole_rig()
+  for at in 0..62 {
+    wobble = if at == 0 { 10 } else if at % 2 == 0 { 20 } else { -20 }
+    rig.run(20ms, [-50, wobble, wobble, 50])
+  }
+
+  expect rig.changes.size == 1
+}

@@ -1,11 +1,16 @@
-// How long pairs of stations have been too far apart.
+// How long pairs of stations have been too far apart, and each station on its side of the tear.
 import ./track { Sight }
 
 // Two members of one group that have slipped too far against each other.
 pub data Rift { behind: Size, ahead: Size }
 
-// For each rift, at how many meetings in a row it was seen.
-pub type Strain { meetings: Map<Rift, Size> = Map() }
+// At how many of its group's tears in a row a station was on the same side.
+data Streak { is_ahead: Bool, length: Size = 0 }
+
+pub type Strain {
+  meetings: Map<Rift, Size> = Map(),   // at how many in a row each rift was seen
+  streaks: Map<Size, Streak> = Map(),  // by station
+}
 
 pub fn Strain.new() -> Strain {
   claim result.is_within(0)
@@ -38,4 +43,19 @@ pub fn Strain.count(edit self, rifts: [Rift], sights: [Sight]) {
   }
 
   @meetings = meetings
+}
+
+// Call this for each side of a tear. Returns the shortest streak among its stations.
+pub fn Strain.note_side(edit self, stations: [Size], is_ahead: Bool) -> Int {
+  claim every most: Int { @is_within(most) == (old self).is_within(most) }
+
+  var shortest = Int.max_value()
+  for station in stations {
+    edit streak = @streaks.get_or_insert(station, Streak { is_ahead })
+    if streak.is_ahead != is_ahead { streak = Streak { is_ahead } }
+    streak.length += 1
+    shortest = min(shortest, streak.length)
+  }
+
+  shortest
 }
