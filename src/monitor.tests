@@ -1049,3 +1049,12 @@ test "no glitch around the time of a split changes its sides" (
 
   expect changes == [:split(west, east)]
 }
+
+test "two readings in a row with their sign flipped are no split" {
+  story = play(6s, (station, time) => Conduct {
+    deviation: 0,
+    error: if station == fernhill and 5s <= time <= 5.02s { 180 * degree } else { 0 },
+  })
+
+  expect story.changes == []
+}
