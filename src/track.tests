@@ -1,3 +1,5 @@
+import random
+
 const slowest = Timeline { nominal_hz: 50, rate: 10 }
 
 fn good(frequency: Millihertz, unwrapped: Int) -> Report {
@@ -55,4 +57,20 @@ test "one reading that's half a turn out adds no turn" {
   (wild, after) = (each(179_980, 180_000, 180_020), each(-30, 0, 30))
   for instant, reported in [0, 0, wild] { _ = track.angle_at(instant, good(50_000, reported)) }
   expect track.angle_at(3, good(50_000, after)) == after
+}
+
+test "an angle that's out by any one amount for up to a tenth of a second gains no turn" (
+  timeline: Timeline,
+  frequency: Millihertz,
+  drawn: angle.Angle,
+  seed: Int,
+) {
+  var track = Track(), rng = random.new(seed)
+  (error, length) = (each(drawn, 180 * degree), rng.between(1, timeline.rate.ceil_div(10)))
+  for instant in 0..100 {
+    turned = timeline.angle_gained(frequency, timeline.duration_of(instant))
+    (actual, is_wild) = (turned + rng.between(-500, 500), 1 <= instant % 25 <= length)
+    sight = track.follow(instant, good(frequency, actual + Int(is_wild) * error), timeline)
+    expect is_wild or sight.sample()?.angle == actual
+  }
 }
