@@ -80,7 +80,7 @@ Here a station is *lost* once it has had no good report for half a second. The c
 - **Wraparound.** An unwrapped angle is always the aligned report's angle plus whole turns. The turns are counted exactly in these cases, wherever the angle crosses the seam:
   - A move of up to 90° between consecutive instants, within 2 Hz of nominal.
   - A move across up to half a second of lost frames, at any frequency, if the frequencies at both ends explain it to within 170°.
-  - After one wild angle at a steady frequency, if the reading before it was within 90° of what was expected, and the one after it is within 4°.
+  - After one wild angle at a steady frequency, if the last few readings before it were within 90° of what was expected, and the one after it is within 4°.
 - **Differences.** A `difference` is between two stations of one group that both have good reports, and is that of their unwrapped angles plus whole turns. It begins as the short way around. Those turns then stay the same, also through lost frames, until the reference changes or one of the two is lost.
 - **Bad clocks.** A frame that reports a bad clock is followed exactly as silence is. Only a station with a good report at that very instant is shown in a group, on a side of a split, or as first to be disturbed.
 - **No false split.** If the stations' unwrapped angles keep exactly the same differences, no split is announced, whichever of them come and go. That holds though a lost station comes back at any new angle, and though the differences at one instant of the run are wild, which means over 3° out. On any other grid, a split needs two stations that are in one group or waiting to join it to be over 90° apart in the slip that's kept for them.

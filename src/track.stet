@@ -3,6 +3,7 @@ import ./angle { degree, turn }
 import ./frame { Millihertz }
 import ./report { Reading, Report }
 import ./timeline { Instant, Timeline }
+import ./window { max_glitch }
 
 // After longer than this without a good report, the turns that a station made can't be counted.
 const max_silence = 500ms
@@ -76,7 +77,7 @@ proof fn quotient_is_near(total: Int, rate: Int, near: Int) {
   claim (total / rate - near).abs() <= 10
 }
 
-// How far a sample was from where it was expected.
+// How far a sample was from where it was expected, or from its course before a recent jump.
 pub type Surprise = Int where -190 * degree <= it <= 190 * degree
 
 fn Sample.advance(
@@ -130,7 +131,7 @@ pub proof fn lost_frames_lose_no_turn(
   claim last.advance(surprise, actual.instant, reading, timeline) == actual
 }
 
-pub type Track { last: Sample? = none, surprise: Surprise = 0 }
+pub type Track { last: Sample? = none, surprise: Surprise = 0, surprised_at: Instant = 0 }
 
 pub fn Track.new() -> Track { Track {} }
 
@@ -162,7 +163,15 @@ pub fn Track.follow(edit self, instant: Instant, report: Report, timeline: Timel
     var sample = Sample { instant, frequency: reading.frequency, angle: reading.angle }
     if @last is some(last) {
       sample = last.advance(@surprise, instant, reading, timeline)
-      @surprise = sample.angle - last.expected_angle(instant, reading.frequency, timeline)
+      moved = sample.angle - last.expected_angle(instant, reading.frequency, timeline)
+
+      // A jump is kept in mind for as long as it may be a glitch.
+      if @surprise.abs() > 90 * degree and instant - @surprised_at <= timeline.most_in(max_glitch) {
+        @surprise = (@surprise + moved).clamp(-190 * degree, 190 * degree)
+      } else {
+        @surprise = moved
+        @surprised_at = instant
+      }
     }
 
     @last = sample
