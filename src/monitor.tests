@@ -1058,3 +1058,23 @@ test "two readings in a row with their sign flipped are no split" {
 
   expect story.changes == []
 }
+
+// Dunmore speaks for the east, and is reconnected at 16 s. Nobody ever pauses.
+test "a rejoining doesn't carry along stations that have slipped ever since the split" {
+  story = play(40s, (station, time) => Conduct {
+    deviation: if station == dunmore and time >= 16s { 0 } else { breakaway(station, time) },
+  })
+
+  expect story.changes[1..] == [:rejoined(west, [dunmore]), :split(west + [dunmore], [4, 5])]
+}
+
+// Ashford speaks for the west, and is switched over to the east at 16 s.
+test "a rejoining doesn't carry along the older side's stations that slip" {
+  has_paused = each(true, false)
+  story = play(40s, (station, time) => Conduct {
+    deviation: if station == 0 and time >= 16s { 20 } else { breakaway(station, time) },
+    is_silent: has_paused and 1 <= station <= 2 and 8s <= time < 10s,
+  })
+
+  expect story.changes[1..] == [:rejoined([0], east), :split([1, 2], [0] + east)]
+}
