@@ -12,6 +12,7 @@ import ./angle { degree }
 import ./balance { Balance }
 import ./rules/history {
   History, Offsets, Truth, are_at, between, held_steady, is_in_step, is_unbroken, kept_pace,
+  kept_pace_lately,
 }
 import ./sides { Sides }
 import ./strain { Rift, Strain }

@@ -1078,3 +1078,29 @@ test "a rejoining doesn't carry along the older side's stations that slip" {
 
   expect story.changes[1..] == [:rejoined([0], east), :split([1, 2], [0] + east)]
 }
+
+test "a rejoining names only one island, whichever stations change sides" {
+  movers = (west + east).filter(_ => each(false, true))
+  var field = Field(10), islands = List.filled(3, Island.mainland) + List.filled(3, Island.fast)
+  for at in 0..120 {
+    if at == 60 {
+      for mover in movers {
+        islands[mover] = if west.has(mover) { :fast } else { :mainland }
+      }
+    }
+
+    analysis = field.step(station => Conduct {
+      deviation: if at < 20 {
+        0
+      } else if at < 40 {
+        islands[station].breaking
+      } else {
+        islands[station].slipping
+      },
+    })
+
+    if analysis.changes.any(change => change is :rejoined(_, _)) {
+      expect_only_own_islands(analysis, islands)
+    }
+  }
+}

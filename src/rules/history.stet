@@ -34,6 +34,25 @@ pub spec fn kept_pace(history: History, station: Int, other: Int, end: Int, rate
   }
 }
 
+// The same, but both instants are in the two seconds before `end`.
+pub spec fn kept_pace_lately(
+  history: History,
+  station: Int,
+  other: Int,
+  end: Int,
+  rate: Int,
+) -> Bool {
+  opaque
+
+  any first in end - 2 * rate..end {
+    any last in first + 1..end {
+      apart(history, station, other, first, end) is some(from)
+        and apart(history, station, other, last, end) is some(to)
+        and is_ordinary(to - from, last - first, rate)
+    }
+  }
+}
+
 // In the two seconds before `end`, they were seen together at two instants a second or more apart,
 // and all of their differences were within the ordinary pace for that time.
 pub spec fn held_steady(history: History, station: Int, other: Int, end: Int, rate: Int) -> Bool {

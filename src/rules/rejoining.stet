@@ -2,7 +2,7 @@
 part of groups
 
 // A rejoining needs a station on each side that have just held steady against each other. It names
-// no station that's lost, nor one of the newer side that has only ever slipped against the older.
+// no station that's lost, nor one that has been slipping against the other side all that time.
 pub fn run_rejoining(timeline: Timeline, station_count: Size, history: History) -> List<Change> {
   claim every change in result {
     if change is :rejoined(older, newer) {
@@ -47,7 +47,10 @@ spec fn is_fair_rejoining(
     any host in older { held_steady(history, witness, host, end, rate) }
   })
     and (every station in newer {
-      any host in older { kept_pace(history, station, host, end, rate) }
+      any host in older { kept_pace_lately(history, station, host, end, rate) }
+    })
+    and (every station in older {
+      any guest in newer { kept_pace_lately(history, station, guest, end, rate) }
     })
     and every station in older + newer { is_unbroken(history, station, end - 1, end) }
 }
