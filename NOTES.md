@@ -2,7 +2,6 @@
 
 ## Open questions about the spec
 - **What should a waiting station do when the group that it slipped against goes out of sight?** Today it's never shown as that group. On a whole grid it founds a new one, so a later split has new ids. During a split it stays in no group until that side comes back, or it holds steady against another group.
-- **Should a rejoining leave out every station that's still slipping?** One station speaks for its group. Today only those covered by rule 9 are held back. One that has been in sight since before the split is shown as rejoined until it has slipped a further 90°.
 - **Should several wild readings in a row be able to count as a turn?** One reading can't. But 0°, 120°, 240° and 0° again can't be told from a real turn by the angles alone, so they count as 360° of slip, and a `split` follows. Trusting the reported frequency would rule that out, but could hide a real slip.
 
 ## Rules that must always hold
@@ -35,7 +34,7 @@
 - A station has moved against a group on balance if it has moved against at least half of the stations shown there. Each pair counts from when both were in sight, or from about the split that one of them missed.
 - If no group is in sight, the first station in the grid file that can be placed founds one, and the others are judged against it. The same goes for a side of a split whose stations were all waiting.
 - A waiting station is placed in another group if it keeps pace with that one and not with its own. While a side that it may be on is unseen, it has to hold steady against the other group.
-- A `split` names the waiting stations among its sides, and a `rejoined` doesn't. A station that has slipped against the other side ever since it came into sight is left out of a rejoining, and is judged afresh.
+- A `split` names the waiting stations among its sides, and a `rejoined` doesn't. A station of either side is left out of a rejoining, and judged afresh, unless it was seen to stay within 1.5° a second of the other side's speaker, on balance over those two seconds. A group's speaker is its station that was seen most often in them.
 - A station that holds steady against nobody, and can't be compared with all of a group, is left for the next judgment unless it was seen to stay with one of them. Its slip doesn't count until then.
 - If some of a side's stations come back still slipping, and others steady against another group, the first keep the side. The others are placed as if it had stayed in sight, and there's no `rejoined`.
 - A returning station that holds steady against nobody also waits on its own side if that was in sight too briefly to compare it with.

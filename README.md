@@ -86,7 +86,7 @@ Here a station is *lost* once it has had no good report for half a second. The c
 - **No false split.** If the stations' unwrapped angles keep exactly the same differences, no split is announced, whichever of them come and go. That holds though a lost station comes back at any new angle, and though the differences at one instant of the run are wild, which means over 3° out. On any other grid, a split needs two stations that are in one group or waiting to join it to be over 90° apart in the slip that's kept for them.
 - **Groups.** No station is shown in two groups. Until a split has been announced, there's at most one group and no `rejoined`.
 - **Islands stay apart.** Take any stations that were all lost at once or are new, and that have slipped against each of the others ever since, by over 1.5° a second between any two sightings. None of them is shown in a group with any of the others, whatever pauses follow. On any grid, a waiting station is only shown in a group where nobody else is, or where it was found to keep pace with a station that's shown.
-- **Rejoining.** `rejoined` is announced only if a station on each of its sides has held steady against the other in the last two seconds, at sightings that span at least a second. Its sides were shown in two different groups, which become one. It names no lost station, and none of the second side that has slipped against all of the first ever since it came into sight.
+- **Rejoining.** `rejoined` is announced only if a station on each of its sides has held steady against the other in the last two seconds, at sightings that span at least a second. Its sides were shown in two different groups, which become one. It names no lost station, and none that has slipped against all of the other side between every two sightings in those two seconds.
 - **Damaged datagrams.** No bytes can make the frame decoder panic.
 
 ## What's only tested

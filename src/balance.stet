@@ -1,15 +1,10 @@
 // How far any two stations have moved against each other, on balance, since both came into sight.
 // A swing comes to nothing this way, while a slip adds up.
-import ./rules/history {
-  History, apart, is_ordinary, is_unbroken, kept_pace, pace_is_mutual, pace_stays_kept,
-}
+import ./rules/history { History, apart, is_ordinary, is_unbroken, kept_pace, pace_is_mutual }
 import ./timeline { Timeline }
-import ./window { Meeting, Window, ordinary_pace }
+import ./window { Meeting, Window, is_too_fast }
 
-// Any two stations may seem to be in step for less time than this.
-const min_time_in_step = 1s
-
-data Span { first: Meeting, last: Meeting, was_in_step: Bool }
+data Span { first: Meeting, last: Meeting }
 
 pub type Balance {
   pub readonly timeline: Timeline,
@@ -27,12 +22,8 @@ spec fn span_in(spans: [List<Span?>], station: Int, other: Int) -> Span? {
   }
 }
 
-pub spec fn Balance.remembers_in_step(self, station: Int, other: Int) -> Bool {
-  span_in(@spans, station, other) is some(span) and span.was_in_step
-}
-
 pub spec fn Balance.stayed_with(self, station: Int, other: Int) -> Bool {
-  span_in(@spans, station, other) is some(Span { first, last, .. })
+  span_in(@spans, station, other) is some(Span { first, last })
     and first.at < last.at
     and is_ordinary(last.difference - first.difference, last.at - first.at, @timeline.rate)
 }
@@ -56,24 +47,16 @@ pub spec fn Balance.is_from(self, history: History, end: Int) -> Bool {
 
   every station in 0..@spans.size {
     every other in 0..station {
-      is_true(span_in(@spans, station, other), history, station, other, end, @timeline.rate)
+      is_true(span_in(@spans, station, other), history, station, other, end)
     }
   }
 }
 
-spec fn is_true(
-  kept: Span?,
-  history: History,
-  station: Int,
-  other: Int,
-  end: Int,
-  rate: Int,
-) -> Bool {
-  Span { first, last, was_in_step } = kept else return true
+spec fn is_true(kept: Span?, history: History, station: Int, other: Int, end: Int) -> Bool {
+  Span { first, last } = kept else return true
   first.at <= last.at
     and apart(history, station, other, first.at, end) == first.difference
     and apart(history, station, other, last.at, end) == last.difference
-    and (not was_in_step or kept_pace(history, station, other, end, rate))
 }
 
 // It's true up to the start of the window, and has been told of each station that was lost since.
@@ -93,16 +76,11 @@ spec fn Balance.leads_to(self, span: Span?, window: Window, station: Int, other:
 
 spec fn is_extended(span: Span?, was: Span?, window: Window, station: Int, other: Int) -> Bool {
   if span == was { return true }
-  Span { first, last, was_in_step } = span else return false
-  is_in_step = first.at < last.at
-    and is_ordinary(last.difference - first.difference, last.at - first.at, window.timeline.rate)
-  window.difference(station, other, last.at) == last.difference
-    and (not was_in_step or was?.was_in_step == true or is_in_step)
-    and match was {
-      some(earlier) => first == earlier.first
-      none =>
-        first.at <= last.at and window.difference(station, other, first.at) == first.difference
-    }
+  Span { first, last } = span else return false
+  window.difference(station, other, last.at) == last.difference and match was {
+    some(earlier) => first == earlier.first
+    none => first.at <= last.at and window.difference(station, other, first.at) == first.difference
+  }
 }
 
 proof fn span_stays_true(
@@ -115,24 +93,15 @@ proof fn span_stays_true(
 ) {
   require other < station < was.spans.size
   require was.is_ready(history, window), was.leads_to(span, window, station, other)
-  claim is_true(span, history, station, other, window.end(), was.timeline.rate)
+  claim is_true(span, history, station, other, window.end())
 
-  prove is_true(
-    span_in(was.spans, station, other),
-    history,
-    station,
-    other,
-    window.start,
-    was.timeline.rate,
-  )
-
-  pace_stays_kept(history, station, other, window.start, window.end(), was.timeline.rate)
+  prove is_true(span_in(was.spans, station, other), history, station, other, window.start)
 }
 
 pub proof fn pace_was_seen(balance: Balance, history: History, end: Int) {
   require balance.is_from(history, end)
   claim every station: Int, other: Int {
-    if balance.remembers_in_step(station, other) or balance.stayed_with(station, other) {
+    if balance.stayed_with(station, other) {
       kept_pace(history, station, other, end, balance.timeline.rate)
     }
   } by {
@@ -192,7 +161,7 @@ pub fn Balance.add(edit self, window: Window) {
   } by {
     prove every station in 0..@spans.size {
       every other in 0..station {
-        is_true(@spans[station][other], history, station, other, window.end(), @timeline.rate)
+        is_true(@spans[station][other], history, station, other, window.end())
       }
     } by {
       span_stays_true(old self, @spans[station][other], window, history, station, other)
@@ -205,9 +174,7 @@ fn extended(span: Span?, window: Window, station: Size, other: Size) -> Span? {
 
   last = window.last_meeting(station, other) else return span
   first = span?.first else window.first_meeting(station, other) else panic("they met")
-  is_in_step = last.at - first.at >= window.timeline.count_in(min_time_in_step)
-    and not is_too_fast(first, last, window.timeline)
-  Span { first, last, was_in_step: is_in_step or span?.was_in_step == true }
+  Span { first, last }
 }
 
 // Whether two different stations have moved further than the ordinary pace allows. Returns none
@@ -215,25 +182,10 @@ fn extended(span: Span?, window: Window, station: Size, other: Size) -> Span? {
 pub fn Balance.has_moved(self, station: Size, other: Size) -> Bool? {
   claim if result == false { @stayed_with(station, other) }
 
-  Span { first, last, .. } = try @span(station, other)
+  Span { first, last } = try @span(station, other)
   if first.at == last.at { none } else { is_too_fast(first, last, @timeline) }
-}
-
-// Whether two different stations were within the ordinary pace at the end of any window.
-pub fn Balance.was_ever_in_step(self, station: Size, other: Size) -> Bool {
-  claim result == @remembers_in_step(station, other)
-
-  @span(station, other)?.was_in_step == true
 }
 
 fn Balance.span(self, station: Size, other: Size) -> Span? {
   @spans[max(station, other)][min(station, other)]
-}
-
-fn is_too_fast(first: Meeting, last: Meeting, timeline: Timeline) -> Bool {
-  claim if first.at < last.at and not result {
-    is_ordinary(last.difference - first.difference, last.at - first.at, timeline.rate)
-  }
-
-  (last.difference - first.difference).abs() * timeline.rate > ordinary_pace * (last.at - first.at)
 }

@@ -44,9 +44,3 @@ test "neither the movement nor the time before a station was lost counts" {
 test "one meeting says nothing" {
   expect balance_after(40, at => if at == 5 { 0 } else { none }).has_moved(0, 1) is none
 }
-
-test "stations that were in step for a second are remembered so, until one is lost" {
-  expect balance_after(60, at => max(at - 19, 0) * 700).was_ever_in_step(0, 1)
-  expect not balance_after(60, at => max(at - 19, 0) * 700, lost_at: 25).was_ever_in_step(0, 1)
-  expect not balance_after(60, at => max(at - 19, 0) * 700, lost_at: 15).was_ever_in_step(0, 1)
-}

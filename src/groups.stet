@@ -796,6 +796,12 @@ fn Groups.rejoin_steady_groups(edit self) -> List<Change> {
       shown_in(@places, host) is some(home) and every later in at..ids.size { ids[later] != home }
     }
 
+    invariant every host in hosts {
+      every other in hosts {
+        host == other or shown_in(@places, host) != shown_in(@places, other)
+      }
+    }
+
     // The member that was seen most often speaks for the group, but never one that's there by a
     // guess.
     witness = @known_members(id).max_by(station => @window.sighting_count(station)) else continue
@@ -821,9 +827,10 @@ fn Groups.merge(edit self, group: GroupId, witness: Size, host: Size) -> Change 
   claim every station: Int { @has_place(station) == (old self).has_place(station) }
 
   id = @place(host).group
-  older = @shown_members(id)
-  @hold_back_apart(group, witness, older)
-  newer = @shown_members(group)
+  @hold_back_slipping(witness, host)
+  @hold_back_slipping(host, witness)
+  (older, newer) = (@shown_members(id), @shown_members(group))
+  proof window.steadiness_keeps_pace(@window, witness, host)
   prove older.has(host) and newer.has(witness)
   comparison = @window.compare(witness, host) else panic("they were found steady")
   shift = @place(host).anchor + comparison.difference - @place(witness).anchor
@@ -838,36 +845,35 @@ fn Groups.merge(edit self, group: GroupId, witness: Size, host: Size) -> Change 
   :rejoined(older, newer)
 }
 
-// The station that speaks for a group may be the only one that was reconnected. So one that has
-// slipped against the `hosts` ever since it came into sight is placed afresh.
-fn Groups.hold_back_apart(edit self, group: GroupId, witness: Size, hosts: [Size]) {
+// The station that speaks for a group may be the only one that was reconnected. So any other member
+// that isn't seen to stay with the `other` side's speaker is placed afresh.
+fn Groups.hold_back_slipping(edit self, speaker: Size, other: Size) {
+  spec group = shown_in(old @places, speaker)
+
+  proved require shown_in(@places, speaker) is not none
   claim @continues(old self)
   claim every station: Int { group_of(@places, station) == group_of(old @places, station) }
   claim every station: Int {
     if shown_in(@places, station) != shown_in(old @places, station) {
-      station != witness and shown_in(old @places, station) == group
+      station != speaker and shown_in(old @places, station) == group
     }
   }
 
   claim every station: Int {
-    if station != witness and shown_in(@places, station) == group { @has_been_with(station, hosts) }
+    if station != speaker and shown_in(@places, station) == group {
+      @window.kept_pace(station, other)
+    }
   }
 
-  members = @shown_members(group)
+  members = @shown_members(@place(speaker).group)
   for at, station in members {
     invariant every done in 0..at {
-      members[done] == witness
+      members[done] == speaker
         or shown_in(@places, members[done]) is none
-        or @has_been_with(members[done], hosts)
+        or @window.kept_pace(members[done], other)
     }
 
-    if station == witness
-        or hosts.any(
-          host => @balance.was_ever_in_step(station, host) or @is_steady(station, host)
-        ) {
-      continue
-    }
-
+    if station == speaker or @window.stays_with(station, other) { continue }
     @place(station).is_waiting = true
     @balance.restart(station)
   }

@@ -2,7 +2,7 @@
 import ./angle { degree }
 import ./rules/history {
   History, Offsets, Truth, between, is_excused, is_in_step, offsets_last, followed, held_steady,
-  is_ordinary, kept_pace,
+  is_ordinary, kept_pace, kept_pace_lately,
 }
 import ./timeline { Timeline }
 import ./track { Sight, is_lost }
@@ -68,6 +68,24 @@ pub spec fn Window.holds_steady(self, station: Int, other: Int) -> Bool {
   }
 }
 
+// Between some two of their meetings, they stayed within the ordinary pace.
+pub spec fn Window.kept_pace(self, station: Int, other: Int) -> Bool {
+  opaque
+
+  any first in @start..@end() {
+    any last in first + 1..@end() {
+      @difference(station, other, first) is some(from)
+        and @difference(station, other, last) is some(to)
+        and is_ordinary(to - from, last - first, @timeline.rate)
+    }
+  }
+}
+
+pub proof fn steadiness_keeps_pace(window: Window, station: Int, other: Int) {
+  require window.holds_steady(station, other)
+  claim window.kept_pace(station, other) and window.kept_pace(other, station)
+}
+
 pub spec fn Window.stays_within(self, station: Int, other: Int, instants: Int) -> Bool {
   every one in @start..@end() {
     every another in @start..@end() {
@@ -102,6 +120,12 @@ pub proof fn steadiness_was_seen(window: Window, history: History) {
   claim every station: Int, other: Int {
     if window.holds_steady(station, other) and window.start == end - 2 * rate {
       held_steady(history, station, other, end, rate)
+    }
+  }
+
+  claim every station: Int, other: Int {
+    if window.kept_pace(station, other) and window.start == end - 2 * rate {
+      kept_pace_lately(history, station, other, end, rate)
     }
   }
 }
@@ -351,4 +375,21 @@ pub fn Window.is_steady(self, station: Size, other: Size) -> Bool {
   }
 
   @compare(station, other) is some(comparison) and comparison.pace <= ordinary_pace
+}
+
+// Whether two stations stayed within the ordinary pace on balance, though they may have swung.
+pub fn Window.stays_with(self, station: Size, other: Size) -> Bool {
+  claim if result { @kept_pace(station, other) }
+
+  first = @first_meeting(station, other) else return false
+  last = @last_meeting(station, other) else panic("they met")
+  first.at < last.at and not is_too_fast(first, last, @timeline)
+}
+
+pub fn is_too_fast(first: Meeting, last: Meeting, timeline: Timeline) -> Bool {
+  claim if first.at < last.at and not result {
+    is_ordinary(last.difference - first.difference, last.at - first.at, timeline.rate)
+  }
+
+  (last.difference - first.difference).abs() * timeline.rate > ordinary_pace * (last.at - first.at)
 }

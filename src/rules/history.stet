@@ -80,22 +80,6 @@ pub proof fn pace_is_mutual(history: History, station: Int, other: Int, end: Int
     == kept_pace(history, other, station, end, rate)
 }
 
-pub proof fn pace_stays_kept(
-  history: History,
-  station: Int,
-  other: Int,
-  start: Int,
-  end: Int,
-  rate: Int,
-) {
-  claim if start <= end
-      and kept_pace(history, station, other, start, rate)
-      and is_unbroken(history, station, start, end)
-      and is_unbroken(history, other, start, end) {
-    kept_pace(history, station, other, end, rate)
-  }
-}
-
 // A move of at most 1.5° a second, to a thousandth of a degree.
 pub spec fn is_ordinary(move: Int, instants: Int, rate: Int) -> Bool {
   opaque

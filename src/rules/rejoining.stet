@@ -66,7 +66,6 @@ proof fn rejoining_is_fair(groups: Groups, history: History, older: [Size], newe
   claim is_fair_rejoining(history, end, groups.timeline.rate, older, newer)
 
   window.steadiness_was_seen(groups.window, history)
-  balance.pace_was_seen(groups.balance, history, end)
 }
 
 spec fn Groups.may_rejoin(self, older: [Size], newer: [Size]) -> Bool {
@@ -74,32 +73,31 @@ spec fn Groups.may_rejoin(self, older: [Size], newer: [Size]) -> Bool {
     any host in older { @window.holds_steady(witness, host) }
   })
     and (every station in newer { @has_place(station) and @has_been_with(station, older) })
-    and every station in older { @has_place(station) }
+    and every station in older { @has_place(station) and @has_been_with(station, newer) }
 }
 
-spec fn Groups.has_been_with(self, station: Int, hosts: [Size]) -> Bool {
-  any host in hosts {
-    @window.holds_steady(station, host) or @balance.remembers_in_step(station, host)
-  }
+spec fn Groups.has_been_with(self, station: Int, others: [Size]) -> Bool {
+  any other in others { @window.kept_pace(station, other) }
 }
 
-// `older` is all that were shown in the host's group. `newer` were shown in `group`, and are now
-// shown with them. The rest of `group` are no longer shown, and nobody else is affected.
+// `older` were shown in the host's group and `newer` in `group`, and now they're shown together.
+// The rest of both groups are no longer shown, and nobody else is affected.
 spec fn is_merged(
   places: [Place?],
   was: [Place?],
   older: [Size],
   newer: [Size],
   group: GroupId,
-  host: Int,
+  host: Size,
 ) -> Bool {
-  every station: Size {
+  older.has(host) and every station: Size {
     (before, after, home) = (shown_in(was, station), shown_in(places, station), shown_in(was, host))
-    older.has(station) == (before == home)
-      and if newer.has(station) {
-        before == group and after == home
-      } else {
-        after == if before == group { none } else { before }
-      }
+    if older.has(station) {
+      before == home and after == home and not newer.has(station)
+    } else if newer.has(station) {
+      before == group and after == home
+    } else {
+      after == if before == group or before == home { none } else { before }
+    }
   }
 }
