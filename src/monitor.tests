@@ -1104,3 +1104,13 @@ test "a rejoining names only one island, whichever stations change sides" {
     }
   }
 }
+
+// While they're apart, a line trips in each island and moves one station by 60°.
+test "islands that rejoin don't split again while nothing moves" {
+  story = play(20s, (station, time) => Conduct {
+    deviation: if time < 10s { breakaway(station, time) } else { 0 },
+    error: if time < 8s { 0 } else { [0, 0, -60, 0, 0, 60][station] * degree },
+  })
+
+  expect story.changes == [:split(west, east), :rejoined(west, east)]
+}
