@@ -1114,3 +1114,17 @@ test "islands that rejoin don't split again while nothing moves" {
 
   expect story.changes == [:split(west, east), :rejoined(west, east)]
 }
+
+type Shift = Int where 0 <= it <= 88
+
+test "slip that each island survives doesn't split the grid that they rejoin" (shifts: [Shift; 6]) {
+  var field = Field(10), changes = List<Change>()
+  for at in 0..120 {
+    changes += field.step(station => Conduct {
+      deviation: if east.has(station) and 20 <= at < 60 { 500 } else { 0 },
+      error: if at < 55 { 0 } else { shifts[station] * degree },
+    }).changes
+  }
+
+  expect changes == [:split(west, east), :rejoined(west, east)]
+}
