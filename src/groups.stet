@@ -841,8 +841,24 @@ fn Groups.merge(edit self, group: GroupId, witness: Size, host: Size) -> Change 
     }
   }
 
+  @clear_slip(newer, host)
   @sides.merge(group, into: id)
   :rejoined(older, newer)
+}
+
+// Gives stations the drift of `host`, so that slip inside their island isn't added to that in its.
+fn Groups.clear_slip(edit self, stations: [Size], host: Size) {
+  claim identical(self, Groups { ..old self, places: @places }) and @places.size == old @places.size
+  claim every station: Int {
+    group_of(@places, station) == group_of(old @places, station)
+      and shown_in(@places, station) == shown_in(old @places, station)
+  }
+
+  anchor = @place(host).anchor
+  for station in stations {
+    difference = @window.usual_difference(station, host) else continue
+    @place(station).anchor = anchor + difference
+  }
 }
 
 // The station that speaks for a group may be the only one that was reconnected. So any other member
