@@ -1128,3 +1128,13 @@ test "slip that each island survives doesn't split the grid that they rejoin" (s
 
   expect changes == [:split(west, east), :rejoined(west, east)]
 }
+
+test "a slipping station isn't shown as connected because its first reading was wild" {
+  story = play(20s, (station, time) => Conduct {
+    deviation: if station == fernhill { breakaway(station, time) } else { 0 },
+    is_silent: station == fernhill and 5s <= time < 8s,
+    error: if station == fernhill and time == 8s { 40 * degree } else { 0 },
+  })
+
+  story.expect_groups(8s, 20s, [(1, all_but_fernhill)])
+}
