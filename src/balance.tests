@@ -44,3 +44,13 @@ test "neither the movement nor the time before a station was lost counts" {
 test "one meeting says nothing" {
   expect balance_after(40, at => if at == 5 { 0 } else { none }).has_moved(0, 1) is none
 }
+
+test "no glitch hides a slip, or makes one up" {
+  (start, step) = (each(0..20), each(0, 700))
+  (wild_at, error) = (each(start..60), each(-1, 1) * 700 * (60 - start))
+  balance = balance_after(60, at => {
+    if at < start { none } else { at * step + Int(at == wild_at) * error }
+  })
+
+  expect balance.has_moved(0, 1) == (step > 0)
+}

@@ -60,3 +60,9 @@ test "a tenth of a second of wild readings is outvoted at every rate" {
 
   expect window.usual_difference(1, 0) == 0
 }
+
+test "no glitch changes whether a station stays with another" {
+  (wild_at, error, step) = (each(0..20), each(-13_000, 13_000), each(0, 700))
+  window = full_window(at => seen(at * step + Int(at == wild_at) * error))
+  expect window.stays_with(1, 0) == (step == 0)
+}
