@@ -31,7 +31,7 @@
 - After readings that are about half a turn out for up to a tenth of a second, the way back is taken as undoing them, so `unwrapped` gains no turn.
 - A station that's new, back from such a silence, or unseen at the instant of a split is first judged within three seconds. It then waits on the group of the station that it has kept closest pace with, unless it brings back a side of a split, as README.md describes.
 - A station's slip counts from the median of its last 0.2 seconds' worth of differences from the station that it's placed beside. If the two were seen together just twice in two seconds, and those differences are over 3° apart, they aren't compared. A wild reading may leave it waiting until the next judgment.
-- A station has moved against a group on balance if it has moved against at least half of the stations shown there. Each pair counts from when both were in sight, or from about the split that one of them missed.
+- A station has moved against a group on balance if it has moved against at least half of the stations shown there. Each pair counts from when both were in sight, or from about the split that one of them missed. Each end of that is the median of three meetings a tenth of a second apart, if there were enough.
 - If no group is in sight, the first station in the grid file that can be placed founds one, and the others are judged against it. The same goes for a side of a split whose stations were all waiting.
 - A waiting station is placed in another group if it keeps pace with that one and not with its own. While a side that it may be on is unseen, it has to hold steady against the other group.
 - A `split` names the waiting stations among its sides, and a `rejoined` doesn't. A station of either side is left out of a rejoining, and judged afresh, unless it was seen to stay within 1.5° a second of the other side's speaker, on balance over those two seconds. A group's speaker is its station that was seen most often in them.

@@ -2,9 +2,7 @@
 // A swing comes to nothing this way, while a slip adds up.
 import ./rules/history { History, apart, is_ordinary, is_unbroken, kept_pace, pace_is_mutual }
 import ./timeline { Timeline }
-import ./window { Meeting, Window, is_too_fast }
-
-data Span { first: Meeting, last: Meeting }
+import ./window { Span, Window, is_too_fast }
 
 pub type Balance {
   pub readonly timeline: Timeline,
@@ -23,7 +21,7 @@ spec fn span_in(spans: [List<Span?>], station: Int, other: Int) -> Span? {
 }
 
 pub spec fn Balance.stayed_with(self, station: Int, other: Int) -> Bool {
-  span_in(@spans, station, other) is some(Span { first, last })
+  span_in(@spans, station, other) is some(Span { first, last, .. })
     and first.at < last.at
     and is_ordinary(last.difference - first.difference, last.at - first.at, @timeline.rate)
 }
@@ -53,7 +51,7 @@ pub spec fn Balance.is_from(self, history: History, end: Int) -> Bool {
 }
 
 spec fn is_true(kept: Span?, history: History, station: Int, other: Int, end: Int) -> Bool {
-  Span { first, last } = kept else return true
+  Span { first, last, .. } = kept else return true
   first.at <= last.at
     and apart(history, station, other, first.at, end) == first.difference
     and apart(history, station, other, last.at, end) == last.difference
@@ -76,11 +74,10 @@ spec fn Balance.leads_to(self, span: Span?, window: Window, station: Int, other:
 
 spec fn is_extended(span: Span?, was: Span?, window: Window, station: Int, other: Int) -> Bool {
   if span == was { return true }
-  Span { first, last } = span else return false
-  window.difference(station, other, last.at) == last.difference and match was {
-    some(earlier) => first == earlier.first
-    none => first.at <= last.at and window.difference(station, other, first.at) == first.difference
-  }
+  Span { first, last, .. } = span else return false
+  window.difference(station, other, last.at) == last.difference
+    and (first == was?.first
+      or (first.at <= last.at and window.difference(station, other, first.at) == first.difference))
 }
 
 proof fn span_stays_true(
@@ -172,9 +169,13 @@ pub fn Balance.add(edit self, window: Window) {
 fn extended(span: Span?, window: Window, station: Size, other: Size) -> Span? {
   claim is_extended(result, span, window, station, other)
 
-  last = window.last_meeting(station, other) else return span
-  first = span?.first else window.first_meeting(station, other) else panic("they met")
-  Span { first, last }
+  latest = window.span(station, other) else return span
+  earlier = span else return latest
+  if latest.is_sure and not earlier.is_sure {
+    latest
+  } else {
+    Span { ..earlier, last: latest.last }
+  }
 }
 
 // Whether two different stations have moved further than the ordinary pace allows. Returns none
@@ -182,7 +183,7 @@ fn extended(span: Span?, window: Window, station: Size, other: Size) -> Span? {
 pub fn Balance.has_moved(self, station: Size, other: Size) -> Bool? {
   claim if result == false { @stayed_with(station, other) }
 
-  Span { first, last } = try @span(station, other)
+  Span { first, last, .. } = try @span(station, other)
   if first.at == last.at { none } else { is_too_fast(first, last, @timeline) }
 }
 

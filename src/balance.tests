@@ -31,8 +31,8 @@ test "a station has moved if it gained or lost over 1.5° a second, however many
 
 test "a swing comes to nothing, and one step is outweighed in time" {
   expect balance_after(40, at => min(at, 39 - at) * 1_000).has_moved(0, 1) == false
-  expect balance_after(60, at => min(at, 1) * 10_000).has_moved(0, 1) == true
-  expect balance_after(80, at => min(at, 1) * 10_000).has_moved(0, 1) == false
+  expect balance_after(60, at => Int(at >= 3) * 10_000).has_moved(0, 1) == true
+  expect balance_after(80, at => Int(at >= 3) * 10_000).has_moved(0, 1) == false
 }
 
 test "neither the movement nor the time before a station was lost counts" {

@@ -22,6 +22,10 @@ const max_disagreement = 3 * degree
 // An instant at which two stations were both seen, and the first one's angle less the other's.
 pub data Meeting { at: Int, difference: Int }
 
+// The two ends of a time for which two stations were seen together. It's `is_sure` if there were
+// enough meetings to choose ends that are no glitch.
+pub data Span { first: Meeting, last: Meeting, is_sure: Bool }
+
 pub data Comparison {
   pace: Int,        // the range of their difference, for each second that they were compared
   difference: Int,  // the latest one
@@ -236,20 +240,67 @@ pub fn Window.sighting_count(self, station: Size) -> Int {
 
 pub fn Window.has_watched(self, station: Size) -> Bool { @compare(station, station) is not none }
 
-pub fn Window.first_meeting(self, station: Size, other: Size) -> Meeting? {
-  claim if result is some(met) { @difference(station, other, met.at) == met.difference }
-  claim if result is some(met) {
-    every at in @start..met.at { @difference(station, other, at) is none }
+pub fn Window.span(self, station: Size, other: Size) -> Span? {
+  claim if result is some(Span { first, last, .. }) {
+    first.at <= last.at
+      and @difference(station, other, first.at) == first.difference
+      and @difference(station, other, last.at) == last.difference
   }
 
-  for at in 0..@size { return @meeting(station, other, at) else continue }
+  first = try @first_meeting(station, other)
+  last = @last_meeting(station, other, before: @size) else panic("they met")
+  if @outvote(station, other, first, is_first: true) is some(early)
+      and @outvote(station, other, last, is_first: false) is some(late)
+      and early.at < late.at {
+    return Span { first: early, last: late, is_sure: true }
+  }
+
+  Span { first, last, is_sure: false }
+}
+
+// The median of the meeting at one end and two further in, of which a glitch can only touch one.
+fn Window.outvote(self, station: Size, other: Size, end: Meeting, is_first: Bool) -> Meeting? {
+  claim if result is some(met) {
+    met == end or @difference(station, other, met.at) == met.difference
+  }
+
+  second = try @past_glitch(station, other, end, is_first)
+  third = try @past_glitch(station, other, second, is_first)
+  if is_between(end, second, third) { return end }
+  if is_between(second, end, third) { second } else { third }
+}
+
+fn is_between(met: Meeting, one: Meeting, another: Meeting) -> Bool {
+  min(one.difference, another.difference)
+    <= met.difference
+    <= max(one.difference, another.difference)
+}
+
+// The nearest meeting before or after `met` that a glitch at `met` can't reach.
+fn Window.past_glitch(self, station: Size, other: Size, met: Meeting, is_after: Bool) -> Meeting? {
+  (at, glitch) = (met.at - @start, @timeline.most_in(max_glitch))
+  if is_after {
+    @first_meeting(station, other, from: at + glitch)
+  } else {
+    @last_meeting(station, other, before: at + 1 - glitch)
+  }
+}
+
+// `from` and `before` count from the start of this window.
+fn Window.first_meeting(self, station: Size, other: Size, from: Size = 0) -> Meeting? {
+  claim if result is some(met) { @difference(station, other, met.at) == met.difference }
+  claim if result is some(met) {
+    every at in @start + from..met.at { @difference(station, other, at) is none }
+  }
+
+  for at in from..@size { return @meeting(station, other, at) else continue }
   none
 }
 
-pub fn Window.last_meeting(self, station: Size, other: Size) -> Meeting? {
+fn Window.last_meeting(self, station: Size, other: Size, before: Int) -> Meeting? {
   claim if result is some(met) { @difference(station, other, met.at) == met.difference }
 
-  for at in reverse 0..@size { return @meeting(station, other, at) else continue }
+  for at in reverse 0..before { return @meeting(station, other, at) else continue }
   none
 }
 
@@ -369,7 +420,7 @@ pub fn Window.is_steady(self, station: Size, other: Size) -> Bool {
 
   // For most stations that slip, the two ends are enough to tell.
   first = @first_meeting(station, other) else return false
-  last = @last_meeting(station, other) else panic("they met")
+  last = @last_meeting(station, other, before: @size) else panic("they met")
   if (last.difference - first.difference).abs() * @timeline.rate / @size > ordinary_pace {
     return false
   }
@@ -381,8 +432,7 @@ pub fn Window.is_steady(self, station: Size, other: Size) -> Bool {
 pub fn Window.stays_with(self, station: Size, other: Size) -> Bool {
   claim if result { @kept_pace(station, other) }
 
-  first = @first_meeting(station, other) else return false
-  last = @last_meeting(station, other) else panic("they met")
+  Span { first, last, .. } = @span(station, other) else return false
   first.at < last.at and not is_too_fast(first, last, @timeline)
 }
 
