@@ -1,6 +1,6 @@
 // How far any two stations have moved against each other, on balance, since both came into sight.
 // A swing comes to nothing this way, while a slip adds up.
-import ./rules/history { History, apart, is_ordinary, is_unbroken, kept_pace, pace_is_mutual }
+import ./rules/history { History, apart, is_ordinary, is_unbroken, kept_pace }
 import ./timeline { Timeline }
 import ./window { Span, Window, is_too_fast }
 
@@ -91,8 +91,6 @@ proof fn span_stays_true(
   require other < station < was.spans.size
   require was.is_ready(history, window), was.leads_to(span, window, station, other)
   claim is_true(span, history, station, other, window.end())
-
-  prove is_true(span_in(was.spans, station, other), history, station, other, window.start)
 }
 
 pub proof fn pace_was_seen(balance: Balance, history: History, end: Int) {
@@ -101,8 +99,6 @@ pub proof fn pace_was_seen(balance: Balance, history: History, end: Int) {
     if balance.stayed_with(station, other) {
       kept_pace(history, station, other, end, balance.timeline.rate)
     }
-  } by {
-    pace_is_mutual(history, station, other, end, balance.timeline.rate)
   }
 }
 

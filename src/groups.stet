@@ -445,7 +445,8 @@ fn Groups.forgive(edit self, group: Group, sights: [Sight], median: Int) {
 }
 
 // The ordinary pace for the time since a station was last seen. It's a difference of two running
-// totals, so that nothing is lost to rounding.
+// totals, so that nothing is lost to rounding. A member is lost well before a second's worth is
+// due.
 fn Groups.allowance(self, station: Size) -> Int {
   claim 0 <= result and is_forgivable(result, @timeline.rate, @absences[station])
 
@@ -846,7 +847,7 @@ fn Groups.merge(edit self, group: GroupId, witness: Size, host: Size) -> Change 
   :rejoined(older, newer)
 }
 
-// Gives stations the drift of `host`, so that slip inside their island isn't added to that in its.
+// Gives stations the drift of `host`, so that the slips inside two islands don't add up.
 fn Groups.clear_slip(edit self, stations: [Size], host: Size) {
   claim identical(self, Groups { ..old self, places: @places }) and @places.size == old @places.size
   claim every station: Int {

@@ -75,11 +75,6 @@ pub spec fn held_steady(history: History, station: Int, other: Int, end: Int, ra
   }
 }
 
-pub proof fn pace_is_mutual(history: History, station: Int, other: Int, end: Int, rate: Int) {
-  claim kept_pace(history, station, other, end, rate)
-    == kept_pace(history, other, station, end, rate)
-}
-
 // A move of at most 1.5° a second, to a thousandth of a degree.
 pub spec fn is_ordinary(move: Int, instants: Int, rate: Int) -> Bool {
   opaque
