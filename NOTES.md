@@ -1,8 +1,11 @@
 # Notes
 
 ## Open questions about the spec
-- **What should a waiting station do when the group that it slipped against goes out of sight?** Today it's never shown as that group. On a whole grid it founds a new one, so a later split has new ids. During a split it stays in no group until that side comes back, or it holds steady against another group.
-- **Should several wild readings in a row be able to count as a turn?** One reading can't. But 0°, 120°, 240° and 0° again can't be told from a real turn by the angles alone, so they count as 360° of slip, and a `split` follows. Trusting the reported frequency would rule that out, but could hide a real slip.
+- **Should one bad clock frame take a station out of its group at once?** Today it's a lost frame, and the station's good frames on either side still count. So a clock that's flagged bad in 19 frames of 20, or that steps by 120° while it's flagged for 0.3 s, causes a `split`. Treating the station as lost would rule that out. But each such frame would then cost it up to three seconds in no group, and bring `out_of_sight` forward.
+- **What should a waiting station do when the group that it slipped against goes out of sight?** Today it's never shown as that group. On a whole grid it founds a new one, so a later split has new ids. During a split it stays in no group until that side comes back, or it holds steady against another group, and no `split` is announced for it. It could found a group of its own instead.
+- **Should several wild readings in a row be able to count as a turn?** One reading can't, nor can a tenth of a second of the same error. But 0°, 120°, 240° and 0° again can't be told from a real turn by the angles alone, so they count as 360° of slip, and a `split` follows. Two random angles in a row do that about one time in five, and five do it two times in five. Trusting the reported frequency would rule that out, but could hide a real slip, and `unwrapped` would jump back by a turn.
+- **Should a `difference` wait 0.2 s before it begins?** Today its whole turns come from one instant, such as the one at which the reference changes. One wild reading just then can leave it at 350° in place of -10°, until the reference changes again or the station is lost. Waiting would let that reading be outvoted.
+- **Should one station speak for its group in a rejoining?** Today it's the one that was seen most often, and the first in the grid file if they tie. If it keeps swinging by 2° or so, `rejoined` is never announced, though all the others are steady. If it alone changes sides, `rejoined` is announced, and the rest of its side wait in no group until they split off again. A majority could decide instead.
 
 ## Rules that must always hold
 1. Within a run, each instant is published once, in order, and none is skipped in silence.
@@ -34,7 +37,7 @@
 - A station has moved against a group on balance if it has moved against at least half of the stations shown there. Each pair counts from when both were in sight, or from about the split that one of them missed. Each end of that is the median of three meetings a tenth of a second apart, if there were enough.
 - If no group is in sight, the first station in the grid file that can be placed founds one, and the others are judged against it. The same goes for a side of a split whose stations were all waiting.
 - A waiting station is placed in another group if it keeps pace with that one and not with its own. While a side that it may be on is unseen, it has to hold steady against the other group.
-- A `split` names the waiting stations among its sides, and a `rejoined` doesn't. A station of either side is left out of a rejoining, and judged afresh, unless it was seen to stay within 1.5° a second of the other side's speaker, on balance over those two seconds. A group's speaker is its station that was seen most often in them.
+- A `split` names the waiting stations among its sides, and a `rejoined` doesn't. A station of either side is left out of a rejoining, and judged afresh, unless it was seen to stay within 1.5° a second of the other side's speaker, on balance over those two seconds.
 - A station that holds steady against nobody, and can't be compared with all of a group, is left for the next judgment unless it was seen to stay with one of them. Its slip doesn't count until then.
 - If some of a side's stations come back still slipping, and others steady against another group, the first keep the side. The others are placed as if it had stayed in sight, and there's no `rejoined`.
 - A returning station that holds steady against nobody also waits on its own side if that was in sight too briefly to compare it with.
@@ -42,7 +45,7 @@
 - That's a guess, and so is the place of a new station that holds steady against nobody while a side is out of sight. Such a station can't make its group rejoin. It's placed again once it holds steady against a station whose side is known, or a side comes back. A group that this leaves empty is `out_of_sight`.
 - A group that a new station founds while every side is out of sight counts as another side, until it rejoins.
 - When a group rejoins another, so do its stations that are out of sight.
-- A split that began before the server could see it is announced after a further 90°, and one slower than about 4 to 8 mHz is never announced. A station that slips that slowly may wait in no group for good.
+- A split that began before the server could see it is announced after a further 90°, and one slower than about 4 to 8 mHz is never announced. A station that slips that slowly may wait in no group for good, and so may one that's always lost again before it has slipped 90°.
 - The 100 ms of a split are counted for a pair of stations, at the instants when both are seen. So lost frames delay a split, and don't start the count again, unless one of the two is meanwhile seen to come back to a third station.
 - A split waits for its sides to stay the same for 100 ms as well, but for no more than 300 ms in all.
 - Slow movement is forgiven through lost frames too, except at an instant when only one station of the group is seen.

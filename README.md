@@ -56,7 +56,7 @@ An instant is a `snapshot`, shown here on several lines. Instant N is N / `repor
 
 `unwrapped` counts whole turns, and `difference` is from the group's `reference`. More than one group means that the grid is split. If the server falls over ten seconds behind, as when its clock is set forward, a `gap` with `first` and `last` stands for a run of instants at which every station was absent.
 
-A station that's among the `stations` but in no group hasn't been placed yet, so nothing is known to connect it to the others. It has no `difference`, is no group's `reference`, and has no say in a rejoining. Any station that's new or back from a pause, also after a start or a `gap`, is like that for up to three seconds. It stays so while it's slipping against the group, which means that both of these hold:
+A station that's among the `stations` but in no group hasn't been placed yet, so nothing is known to connect it to the others. It has no `difference`, is no group's `reference`, and has no say in a rejoining. Any station that's new, back from a pause or left out of a rejoining, also after a start or a `gap`, is like that for up to three seconds. It stays so while it's slipping against the group, which means that both of these hold:
 - It isn't steady against any station shown there, by the rule for `rejoined` below.
 - On balance, its angle against them has moved by over 1.5° for each second since it came into sight.
 
@@ -65,7 +65,7 @@ That's judged every two seconds. Once it's no longer slipping it's placed with n
 | An event's `kind` | When | It has |
 |-|-|-|
 | `split` | Stations of a group, or waiting to join it, have slipped over 90° against each other for over 100 ms. Movement of 1.5° a second is forgiven | The stations `behind` and `ahead` |
-| `rejoined` | Two groups have moved at most 1.5° a second against each other. This is judged every two seconds | Both `sides` |
+| `rejoined` | Two groups have moved at most 1.5° a second against each other. This is judged every two seconds | Both `sides`, less any station that's still slipping |
 | `out_of_sight` | A group's last station has had no good report for half a second, or was only there by a guess and has moved | The `group` |
 | `disturbance` | A station that was calm for two seconds has a frequency 25 mHz from its recent average, or a jolt of 2° | The stations that were `first`, and the `unseen` ones that might have been |
 | `spread` | The disturbance has reached no new station for two seconds | The instant it `began`, and the `arrivals` in order |
@@ -82,16 +82,18 @@ Here a station is *lost* once it has had no good report for half a second. The c
   - A move across up to half a second of lost frames, at any frequency, if the frequencies at both ends explain it to within 170°.
   - After one wild angle at a steady frequency, if the last few readings before it were within 90° of what was expected, and the one after it is within 4°.
 - **Differences.** A `difference` is between two stations of one group that both have good reports, and is that of their unwrapped angles plus whole turns. It begins as the short way around. Those turns then stay the same, also through lost frames, until the reference changes or one of the two is lost.
-- **Bad clocks.** A frame that reports a bad clock is followed exactly as silence is. Only a station with a good report at that very instant is shown in a group, on a side of a split, or as first to be disturbed.
+- **Bad clocks.** A frame that reports a bad clock is followed exactly as silence is. Only a station with a good report at that very instant is shown in a group, on a side of a split, or as first to be disturbed. Its good frames still count between bad ones, as NOTES.md describes.
 - **No false split.** If the stations' unwrapped angles keep exactly the same differences, no split is announced, whichever of them come and go. That holds though a lost station comes back at any new angle, and though the differences at one instant of the run are wild, which means over 3° out. On any other grid, a split needs two stations that are in one group or waiting to join it to be over 90° apart in the slip that's kept for them.
 - **Groups.** No station is shown in two groups. Until a split has been announced, there's at most one group and no `rejoined`.
-- **Islands stay apart.** Take any stations that were all lost at once or are new, and that have slipped against each of the others ever since, by over 1.5° a second between any two sightings. None of them is shown in a group with any of the others, whatever pauses follow. On any grid, a waiting station is only shown in a group where nobody else is, or where it was found to keep pace with a station that's shown.
+- **Islands stay apart.** Take any stations that were all lost at once or are new, and that have slipped against each of the others ever since, by over 1.5° a second between any two sightings. None of them is shown in a group with any of the others, whatever pauses follow. That says nothing once noise or a wild reading has made any two sightings seem in step. On any grid, a waiting station is only shown in a group where nobody else is, or where it was found to keep pace with a station that's shown.
 - **Rejoining.** `rejoined` is announced only if a station on each of its sides has held steady against the other in the last two seconds, at sightings that span at least a second. Its sides were shown in two different groups, which become one. It names no lost station, and none that has slipped against all of the other side between every two sightings in those two seconds.
 - **Damaged datagrams.** No bytes can make the frame decoder panic.
 
 ## What's only tested
 - That anything is ever announced or placed, since the proofs about groups only say what can't happen. So real splits and rejoinings are found, with the right sides, an island comes back with its id, and a station that only swings is soon placed.
-- That swings, load changes, noise, and wild readings that recur or last a tenth of a second cause no split, and that slip which nobody saw isn't counted once stations have moved or split.
+- That swings, load changes, noise, wild readings that recur, and an angle that's out by one amount for a tenth of a second cause no split. Several different wild angles in a row can cause one, as NOTES.md describes.
+- That a split takes 100 ms, that a glitch neither changes its sides nor hides a slip, and that slip which nobody saw isn't counted once stations have moved or split.
+- That a station is listed as `bad_clock` however far out its clock is.
 - That a station has to keep pace with most of a group, and not just one member, and which station is the reference.
 - Carrying the angle of a frame that's between two instants to the nearest one.
 - Where and when a disturbance is noticed.
