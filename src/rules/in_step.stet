@@ -19,8 +19,13 @@ pub fn run_in_step(
     invariant groups.is_whole and is_calm(groups.places, _truth.offsets[now], _truth.wild_at < now)
     invariant _truth.wild_at < now or groups.strain.is_within(0)
 
-    changes += groups.update(sights)
+    spec before = groups
+    latest = groups.update(sights)
     proof window.calm_was_seen(groups.window, history, _truth)
+
+    // This is the claim of `update`, for the offsets that are true now.
+    prove groups.is_still_calm(before, sights, latest, _truth.offsets[now], _truth.wild_at)
+    changes += latest
     prove is_calm(groups.places, _truth.offsets[now], _truth.wild_at <= now)
   }
 
