@@ -130,7 +130,21 @@ type Story { analyses: List<Analysis> = [], changes: List<Change> = [] }
 // `conduct_at` is given a station and the time since the first frame. The server has been up for
 // various times by then, so that its two-second judgments fall at various points of the story.
 fn play(length: Duration, conduct_at: fn(Size, Duration) -> Conduct) -> Story {
-  var field = Field(50), story = Story {}
+  play_on(Field(50), length, conduct_at)
+}
+
+// The same, but each station's angle begins 9° behind the one before.
+fn play_evenly(length: Duration, conduct_at: fn(Size, Duration) -> Conduct) -> Story {
+  angles = [170_000, 161_000, 152_000, 143_000, 134_000, 125_000]
+  play_on(Field { ..Field(50), angles }, length, conduct_at)
+}
+
+fn play_on(
+  take field: Field,
+  length: Duration,
+  conduct_at: fn(Size, Duration) -> Conduct,
+) -> Story {
+  var story = Story {}
   for _ in 0..each(0, 30, 51, 85) {
     _ = field.step(_ => Conduct { deviation: 0, is_silent: true })
   }
@@ -1137,4 +1151,46 @@ test "a slipping station isn't shown as connected because its first reading was 
   })
 
   story.expect_groups(8s, 20s, [(1, all_but_fernhill)])
+}
+
+fn Story.expect_difference(self, from: Duration, to: Duration, station: Size, degrees: Int) {
+  for analysis in @during(from, to) {
+    expect analysis.differences[station]?.angle == degrees * degree
+  }
+}
+
+test "a clock that steps while it's flagged as bad is no split" {
+  story = play_evenly(16s, (station, time) => Conduct {
+    deviation: 0,
+    has_bad_clock: station == fernhill and 8s <= time < 8.3s,
+    error: if station == fernhill and time >= 8s { 120 * degree } else { 0 },
+  })
+
+  expect story.changes == []
+  story.expect_groups(8s, 8.52s, [(1, all_but_fernhill)])
+  story.expect_groups(12s, 16s, [(1, west + east)])
+  story.expect_difference(12s, 16s, fernhill, 75)
+}
+
+test "a clock that's flagged as bad in 19 frames of 20 is no split" {
+  story = play_evenly(22s, (station, time) => if station == fernhill and 6s <= time < 14s {
+    Conduct { deviation: 100, has_bad_clock: time.ms() % 400 != 200 }
+  } else {
+    Conduct { deviation: 0 }
+  })
+
+  expect story.changes == []
+  story.expect_groups(6s, 14s, [(1, all_but_fernhill)])
+  story.expect_groups(18s, 22s, [(1, west + east)])
+}
+
+test "a group is out of sight as soon as its last station reports a bad clock" {
+  story = play(16s, (station, time) => Conduct {
+    deviation: if station == fernhill { breakaway(station, time) } else { 0 },
+    has_bad_clock: station == fernhill and time == 10s,
+  })
+
+  expect story.changes == [:split(all_but_fernhill, [fernhill]), :out_of_sight(2)]
+  expect story.time_of(:out_of_sight(2)) == 10s
+  story.expect_groups(13.1s, 16s, [(1, all_but_fernhill), (2, [fernhill])])
 }
