@@ -66,6 +66,11 @@ pub fn Monitor.observe(edit self, row: Row) -> Analysis {
 
   claim if result.notice is some(:began(first, _)) { are_good(first, row) }
 
+  // A bad clock loses its station, and rules/in_step lets a lost one come back at any angle.
+  claim every station, report in row.reports {
+    if report is :bad_clock { is_lost(result.sights, station) }
+  }
+
   claim are_disjoint(result.groups)
   claim result.is_of(row)
 

@@ -1194,3 +1194,26 @@ test "a group is out of sight as soon as its last station reports a bad clock" {
   expect story.time_of(:out_of_sight(2)) == 10s
   story.expect_groups(13.1s, 16s, [(1, all_but_fernhill), (2, [fernhill])])
 }
+
+// How many frames in a thousand are flagged.
+type Flicker = Int where 0 <= it <= 1_000
+
+test "clocks that step at every flagged frame never split a whole grid" (
+  rate: Rate,
+  flickers: [Flicker; 6],
+  seed: Int,
+) {
+  var field = Field(rate), rng = random.new(seed), errors = [0; 6], shown = List<Group>()
+  for at in 0..12 * rate {
+    analysis = field.step(station => {
+      has_bad_clock = 3 * rate <= at < 8 * rate and rng.below(1_000) < flickers[station]
+      if has_bad_clock { errors[station] = rng.below(angle.turn) }
+      Conduct { deviation: 100, has_bad_clock, error: errors[station] }
+    })
+
+    expect analysis.changes.all(change => change is :out_of_sight(_)) and analysis.notice is none
+    shown = analysis.groups
+  }
+
+  expect shown is [group] and group.stations == west + east
+}
