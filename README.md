@@ -56,6 +56,8 @@ An instant is a `snapshot`, shown here on several lines. Instant N is N / `repor
 
 `unwrapped` counts whole turns, and `difference` is from the group's `reference`. More than one group means that the grid is split. If the server falls over ten seconds behind, as when its clock is set forward, a `gap` with `first` and `last` stands for a run of instants at which every station was absent.
 
+A station is *lost* after half a second of silence, or at once if it reports a bad clock. It leaves its group, its `unwrapped` starts again from the next angle that it reports, and it's placed afresh. So **a clock that keeps flickering may leave its station in no group for good.**
+
 A station that's among the `stations` but in no group hasn't been placed yet, so nothing is known to connect it to the others. It has no `difference`, is no group's `reference`, and has no say in a rejoining. Any station that's new, back from a pause or left out of a rejoining, also after a start or a `gap`, is like that for up to three seconds. It stays so while it's slipping against the group, which means that both of these hold:
 - It isn't steady against any station shown there, by the rule for `rejoined` below.
 - On balance, its angle against them has moved by over 1.5° for each second since it came into sight.
@@ -66,14 +68,14 @@ That's judged every two seconds. Once it's no longer slipping it's placed with n
 |-|-|-|
 | `split` | Stations of a group, or waiting to join it, have slipped over 90° against each other for over 100 ms. Movement of 1.5° a second is forgiven | The stations `behind` and `ahead` |
 | `rejoined` | Two groups have moved at most 1.5° a second against each other. This is judged every two seconds | Both `sides`, less any station that's still slipping |
-| `out_of_sight` | A group's last station has had no good report for half a second, or was only there by a guess and has moved | The `group` |
+| `out_of_sight` | A group's last station is lost, or was only there by a guess and has moved | The `group` |
 | `disturbance` | A station that was calm for two seconds has a frequency 25 mHz from its recent average, or a jolt of 2° | The stations that were `first`, and the `unseen` ones that might have been |
 | `spread` | The disturbance has reached no new station for two seconds | The instant it `began`, and the `arrivals` in order |
 
 A pause in good reports, however long, doesn't end a split. If a side goes `out_of_sight`, the first of its stations to return bring it back within three seconds, with its old id and no new `split`. If it has held steady against another group, `rejoined` is announced. The side of a station that missed the split itself may have to be guessed, as NOTES.md describes. A `gap` or a restart forgets the groups, so of a split that's still going on, only one side is in a group until they have slipped a further 90°.
 
 ## What's proved
-Here a station is *lost* once it has had no good report for half a second. The claims about whole runs are in src/rules/, and each covers the time from a start or a `gap` to the next.
+The claims about whole runs are in src/rules/, and each covers the time from a start or a `gap` to the next.
 
 - **Once and in order.** In one run, each instant or gap that's released begins just where the last one ended. None is released before its time, and once its wait is over, no silent station can hold it back. Each one's line is added to the readers' history, which nothing else adds to. A stream sends each line that it fetches once, and then fetches the one that follows it. The proof stops where a line is handed to the connection.
 - **Absent stations.** A released instant holds just the reports that were accepted for it, and no station is called absent before the wait is over. Its line of JSON lists each station exactly once: as `absent`, as `bad_clock`, or with the frequency and angle of its own aligned report. A gap lists every station as absent.
@@ -82,7 +84,7 @@ Here a station is *lost* once it has had no good report for half a second. The c
   - A move across up to half a second of lost frames, at any frequency, if the frequencies at both ends explain it to within 170°.
   - After one wild angle at a steady frequency, if the last few readings before it were within 90° of what was expected, and the one after it is within 4°.
 - **Differences.** A `difference` is between two stations of one group that both have good reports, and is that of their unwrapped angles plus whole turns. It begins as the short way around. Those turns then stay the same, also through lost frames, until the reference changes or one of the two is lost.
-- **Bad clocks.** A frame that reports a bad clock is followed exactly as silence is. Only a station with a good report at that very instant is shown in a group, on a side of a split, or as first to be disturbed. Its good frames still count between bad ones, as NOTES.md describes.
+- **Bad clocks.** A station that's listed as `bad_clock` is lost at that instant. Only a station with a good report at that very instant is shown in a group, on a side of a split, or as first to be disturbed.
 - **No false split.** If the stations' unwrapped angles keep exactly the same differences, no split is announced, whichever of them come and go. That holds though a lost station comes back at any new angle, and though the differences at one instant of the run are wild, which means over 3° out. On any other grid, a split needs two stations that are in one group or waiting to join it to be over 90° apart in the slip that's kept for them.
 - **Groups.** No station is shown in two groups. Until a split has been announced, there's at most one group and no `rejoined`.
 - **Islands stay apart.** Take any stations that were all lost at once or are new, and that have slipped against each of the others ever since, by over 1.5° a second between any two sightings. None of them is shown in a group with any of the others, whatever pauses follow. That says nothing once noise or a wild reading has made any two sightings seem in step. On any grid, a waiting station is only shown in a group where nobody else is, or where it was found to keep pace with a station that's shown.

@@ -144,8 +144,9 @@ pub fn Track.follow(edit self, instant: Instant, report: Report, timeline: Timel
       and sample.frequency == reading.frequency
   }
 
-  // A station is followed through half a second without a good report, and no longer.
-  claim if report is not :good(_) {
+  // A station is followed through half a second of silence, and never through a bad clock.
+  claim if report is :bad_clock { result is :lost }
+  claim if report is :absent {
     (result is :missed) == (old @last is some(last) and instant - last.instant < timeline.rate / 2)
   }
 
@@ -178,7 +179,9 @@ pub fn Track.follow(edit self, instant: Instant, report: Report, timeline: Timel
     return :seen(sample)
   }
 
-  if @last is some(last) and instant - last.instant < timeline.count_in(max_silence) {
+  if report is :absent
+      and @last is some(last)
+      and instant - last.instant < timeline.count_in(max_silence) {
     return :missed
   }
 
@@ -209,8 +212,8 @@ pub fn wild_reading_adds_no_turn(
   misled.follow(actual.instant, :good(reading), timeline) == :seen(actual)
 }
 
-// Whatever a station with a bad clock sends, it's followed exactly as if it had sent nothing.
-pub fn bad_clock_is_silence(
+// Whatever a station with a bad clock sends, it's lost, and nothing of its past is kept.
+pub fn bad_clock_starts_afresh(
   track: Track,
   instant: Instant,
   frame: frame.Frame,
@@ -219,7 +222,6 @@ pub fn bad_clock_is_silence(
   require frame.has_bad_clock
   claim result
 
-  var flagged = copy track, silent = copy track
-  sight = flagged.follow(instant, report.of(frame, timeline), timeline)
-  sight == silent.follow(instant, :absent, timeline) and flagged == silent
+  var flagged = copy track
+  flagged.follow(instant, report.of(frame, timeline), timeline) is :lost and flagged == Track()
 }

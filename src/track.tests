@@ -43,13 +43,19 @@ test "a spike in one frequency adds no turn" {
   }
 }
 
-test "after half a second without a good report, a station starts afresh" {
+test "after half a second of silence, a station starts afresh" {
   var track = Track()
   _ = track.angle_at(0, good(50_000, 179 * degree))
-  unusable = each(Report.absent, Report.bad_clock)
-  for instant in 1..=4 { expect track.follow(instant, unusable, slowest) == :missed }
-  expect track.follow(5, unusable, slowest) == :lost
+  for instant in 1..=4 { expect track.follow(instant, :absent, slowest) == :missed }
+  expect track.follow(5, :absent, slowest) == :lost
   expect track.angle_at(6, good(50_000, 181 * degree)) == -179 * degree
+}
+
+test "after one bad clock frame, a station starts afresh" {
+  var track = Track()
+  _ = track.angle_at(0, good(50_000, 179 * degree))
+  expect track.follow(1, :bad_clock, slowest) == :lost
+  expect track.angle_at(2, good(50_000, 181 * degree)) == -179 * degree
 }
 
 test "one reading that's half a turn out adds no turn" {
