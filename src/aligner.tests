@@ -133,3 +133,19 @@ test "a station that keeps reporting a bad clock is listed so, wherever its cloc
     _ = aligner.offer(0, frame_at(now + error, has_bad_clock: true), at(now))
   }
 }
+
+test "a clock that steps back to an instant that went out early is listed as bad" {
+  var aligner = new_aligner()
+  for station in 0..2 { _ = aligner.offer(station, frame_at(100), at(100)) }
+  expect aligner.publish(at(100)) == row(1, good(0), good(0))
+  expect aligner.offer(0, frame_at(107, has_bad_clock: true), at(200)) == :accepted
+  expect aligner.publish(at(450)) == row(2, :bad_clock, :absent)
+}
+
+test "a late copy of a bad clock's frame spoils no other instant" {
+  var aligner = new_aligner()
+  flagged = frame_at(100, has_bad_clock: true)
+  for station in 0..2 { _ = aligner.offer(station, flagged, at(100)) }
+  expect aligner.publish(at(100)) == row(1, :bad_clock, :bad_clock)
+  expect aligner.offer(0, flagged, at(110)) == :late
+}
