@@ -149,3 +149,22 @@ test "a late copy of a bad clock's frame spoils no other instant" {
   expect aligner.publish(at(100)) == row(1, :bad_clock, :bad_clock)
   expect aligner.offer(0, flagged, at(110)) == :late
 }
+
+test "a station that reports a bad clock just once is listed so, wherever its clock is" (
+  wait_ms: grid.WaitMs,
+  error: ClockError,
+  delay: Delay,
+) {
+  var aligner = Aligner { ..new_aligner(), wait: Duration.from_ms(wait_ms) }, listings = 0
+  for tenths in 1..80 {
+    (time, now) = (tenths * 100, tenths * 100 + delay)
+    sent = if tenths == 40 { frame_at(time + error, has_bad_clock: true) } else { frame_at(time) }
+    _ = aligner.offer(0, sent, at(now))
+    _ = aligner.offer(1, frame_at(time), at(now))
+    while aligner.publish(at(now)) is some(:row(Row { reports, .. })) {
+      if reports[0] is :bad_clock { listings += 1 }
+    }
+  }
+
+  expect listings == 1
+}
