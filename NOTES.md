@@ -26,7 +26,7 @@
 - A frame belongs to the nearest instant, and its angle is carried there at its own frequency.
 - A frame is late if its instant has been published, and early if that's over a second ahead of the server's clock. Both are counted and dropped.
 - A station's first frame for an instant stands, unless another reports a bad clock before that instant is published.
-- A bad clock's numbers aren't shown. If its instant's wait is over, or its timestamp is well ahead, its frame goes to the unpublished instant nearest its arrival.
+- A bad clock's numbers aren't shown. If its instant's wait is over, or its timestamp is well ahead, its frame goes to the unpublished instant nearest its arrival. So does one whose instant was published early, unless its station has been listed as `bad_clock` then or since.
 - A frame with a number out of range or an unknown flag counts as damaged. A datagram of over 1,500 bytes is dropped uncounted.
 - Frames that overflow the socket's buffer are lost uncounted, and their stations are absent. At full size, that takes a stall of about a tenth of a second.
 - After readings that are about half a turn out for up to a tenth of a second, the way back is taken as undoing them, so `unwrapped` gains no turn.

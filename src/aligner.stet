@@ -40,6 +40,7 @@ pub type Aligner {
   pub readonly station_count: Size,
   pub readonly next: Instant,  // the first instant that hasn't been published
   pending: Map<Instant, List<Report>> = Map(),
+  flagged_at: Map<Size, Instant> = Map(),  // by station, where its last bad clock frame was put
 }
   claim @wait >= 0s
 
@@ -61,20 +62,27 @@ spec fn Aligner.held(self, instant: Instant, station: Int) -> Report {
   if @pending.get(instant) is some(reports) { reports.get(station) else :absent } else { :absent }
 }
 
-// A bad clock's timestamp may be anywhere. If it's not near the present, the frame goes to the open
-// instant nearest its arrival, so that readers still learn what's wrong with the station.
-fn Aligner.instant_for(self, frame: Frame, now: Moment) -> Instant {
+// A bad clock's timestamp may be anywhere. If it's not near the present, or the warning would be
+// missed, the frame goes to the open instant nearest its arrival. That way the station is still
+// lost, and readers learn what's wrong with it.
+fn Aligner.instant_for(self, station: Size, frame: Frame, now: Moment) -> Instant {
   claim if not frame.has_bad_clock { result == @timeline.nearest_to(frame.time) }
 
   own = @timeline.nearest_to(frame.time)
+  if not frame.has_bad_clock { return own }
   is_near = own > @timeline.latest_by(now - @wait) and frame.time <= now + min(@wait, max_lead / 2)
-  if frame.has_bad_clock and not is_near { max(@timeline.nearest_to(now), @next) } else { own }
+  is_missed = own < @next and not @is_flagged_since(station, own)
+  if is_near and not is_missed { own } else { max(@timeline.nearest_to(now), @next) }
+}
+
+fn Aligner.is_flagged_since(self, station: Size, instant: Instant) -> Bool {
+  @flagged_at.get(station) is some(flagged) and flagged >= instant
 }
 
 // A station's first report for an instant stands, unless another says that its clock was bad.
 pub fn Aligner.offer(edit self, station: Size, frame: Frame, now: Moment) -> Outcome {
   require station < @station_count
-  spec target = old @instant_for(frame, now)
+  spec target = old @instant_for(station, frame, now)
 
   claim @next == old @next and @station_count == old @station_count
   claim (result is :late) == (target < @next)
@@ -88,6 +96,9 @@ pub fn Aligner.offer(edit self, station: Size, frame: Frame, now: Moment) -> Out
   // The end of a wait never costs a bad clock its frame.
   claim if frame.has_bad_clock and result is :late { target > @timeline.latest_by(now - @wait) }
 
+  // Nor does an instant that went out early, unless the station was flagged then or since.
+  claim if frame.has_bad_clock and result is :late { @is_flagged_since(station, target) }
+
   // No other report is touched.
   claim every instant: Instant, other: Int {
     if instant != target or other != station or result is not :accepted {
@@ -95,7 +106,7 @@ pub fn Aligner.offer(edit self, station: Size, frame: Frame, now: Moment) -> Out
     }
   }
 
-  instant = @instant_for(frame, now)
+  instant = @instant_for(station, frame, now)
   if instant < @next { return :late }
   if instant > @timeline.latest_by(now + max_lead) { return :early }
 
@@ -109,6 +120,7 @@ pub fn Aligner.offer(edit self, station: Size, frame: Frame, now: Moment) -> Out
 
   if not is_news { return :duplicate }
   reports[station] = report.of(frame, @timeline)
+  if frame.has_bad_clock { @flagged_at[station] = instant }
   :accepted
 }
 
