@@ -174,7 +174,10 @@ fn Story.expect_groups(self, from: Duration, to: Duration, expected: [(Int, List
 
 const west: List<Size> = [0, 1, 2]
 const east: List<Size> = [3, 4, 5]
+const ashford = 0
+const birchley = 1
 const dunmore = 3
+const eastgate = 4
 const fernhill = 5
 
 // East breaks away at 5 s, and goes on slipping at 7° a second.
@@ -1216,4 +1219,40 @@ test "clocks that step at every flagged frame never split a whole grid" (
   }
 
   expect shown is [group] and group.stations == west + east
+}
+
+// A whole grid, on which one station's angles from 6 s on are so many degrees ahead.
+fn play_glitch(wild: Size, errors: [Int]) -> Story {
+  play_evenly(12s, (station, time) => Conduct {
+    deviation: 0,
+    error: if station == wild { (errors.get((time - 6s).ms() / 20) else 0) * degree } else { 0 },
+  })
+}
+
+fn Story.expect_unwrapped(self, from: Duration, to: Duration, station: Size, degrees: Int) {
+  for analysis in @during(from, to) {
+    expect analysis.sights[station].sample()?.angle == degrees * degree
+  }
+}
+
+test "two wild readings that go around the circle are no turn and no split" {
+  story = play_glitch(eastgate, [120, 240])
+  expect story.changes == []
+  story.expect_groups(4s, 12s, [(1, west + east)])
+  story.expect_unwrapped(6.04s, 12s, eastgate, 134)
+  story.expect_difference(6.04s, 12s, eastgate, -36)
+}
+
+test "five wild readings at the reference are no turn, though only one step is over 90°" {
+  story = play_glitch(ashford, [50, 200, 290, 310, 340])
+  expect story.changes == []
+  story.expect_groups(4s, 12s, [(1, west + east)])
+  story.expect_unwrapped(6.1s, 12s, ashford, 170)
+  story.expect_difference(6.1s, 12s, birchley, -9)
+}
+
+test "an angle that goes around in steps of 90°, or takes longer than a glitch, has really turned" {
+  story = play_glitch(eastgate, each<List<Int>>([90, 180, 270], [120, 130, 140, 220, 230, 240]))
+  expect story.changes[0] == :split([0, 1, 2, 3, 5], [eastgate])
+  story.expect_unwrapped(6.2s, 12s, eastgate, 134 + 360)
 }
