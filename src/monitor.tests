@@ -1256,3 +1256,22 @@ test "an angle that goes around in steps of 90°, or takes longer than a glitch,
   expect story.changes[0] == :split([0, 1, 2, 3, 5], [eastgate])
   story.expect_unwrapped(6.2s, 12s, eastgate, 134 + 360)
 }
+
+test "glitches at any stations never split a whole grid, or leave a turn in an angle" (
+  rate: Rate,
+  seed: Int,
+) {
+  var field = Field(rate), rng = random.new(seed)
+  while field.instant < 8 * rate {
+    analysis = field.step(_ => Conduct { deviation: 100 })
+    expect analysis.changes.is_empty()
+    expect analysis.sights.filter_map(sight => sight.sample()?.angle) == field.angles[..]
+
+    wild = rng.below(6)
+    for error in track.draw_glitch(rate, edit rng) {
+      expect field
+        .step(station => Conduct { deviation: 100, error: Int(station == wild) * error }).changes
+        .is_empty()
+    }
+  }
+}

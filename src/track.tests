@@ -80,3 +80,81 @@ test "an angle that's out by any one amount for up to a tenth of a second gains 
     expect is_wild or sight.sample()?.angle == actual
   }
 }
+
+// The errors of up to a tenth of a second of readings, with a step of over 90° before the last.
+pub fn draw_glitch(rate: Int, edit rng: random.Rng) -> List<Int> {
+  length = rng.between(1, rate.ceil_div(10))
+  (jump_at, widest) = (rng.below(length), rng.between(0, 180) * degree)
+  var errors = List<Int>()
+  for at in 0..length {
+    step = if at == jump_at { rng.between(91, 269) * degree } else { rng.between(-widest, widest) }
+    errors.push((errors.last() else 0) + step)
+  }
+
+  errors
+}
+
+test "no run of glitches leaves a turn behind, whichever frames are lost" (
+  timeline: Timeline,
+  frequency: Millihertz,
+  seed: Int,
+) {
+  var track = Track(), rng = random.new(seed), instant = 0
+  for _ in 0..50 {
+    for at, error in [0] + draw_glitch(timeline.rate, edit rng) {
+      actual = timeline.angle_gained(frequency, timeline.duration_of(instant))
+      sight = track.follow(instant, good(frequency, actual + error), timeline)
+      expect at > 0 or sight.sample()?.angle == actual
+      missed = if rng.chance(0.2) { rng.below(timeline.rate / 2) } else { 0 }
+      for offset in 1..=missed { _ = track.follow(instant + offset, :absent, timeline) }
+      instant += missed + 1
+    }
+  }
+}
+
+const fifty = Timeline { nominal_hz: 50, rate: 50 }
+
+// Where an angle ends up after these frequencies and angles, at 50 reports a second.
+fn angle_after(readings: [(Int, Int)]) -> Int? {
+  var track = Track(), sight = Sight.lost
+  for instant, (frequency, reported) in readings {
+    sight = track.follow(instant, good(frequency, reported), fifty)
+  }
+
+  sight.sample()?.angle
+}
+
+test "a glitch needs a step of over 90°, and ends within 4° of its course" {
+  (step, miss, sign) = (each(90_000, 90_001), each(0, 4_000, 4_001), each(-1, 1))
+  angles = [0, step, 180 * degree, 270 * degree, turn - miss]
+  turns = if step > 90 * degree and miss <= 4 * degree { 0 } else { 1 }
+  expect angle_after(angles.map(each => (50_000, sign * each))) == sign * (turns * turn - miss)
+}
+
+type Leap = Int where -2_000 <= it <= 2_000
+type Percent = Int where 0 <= it <= 100
+
+// The frequency changes at any time from the reading before the glitch to the one after it.
+test "a glitch leaves no turn behind though the frequency changes during it" (
+  leap: Leap,
+  share: Percent,
+  seed: Int,
+) {
+  var rng = random.new(seed), readings = List<(Int, Int)>(), actual = 0
+  errors = [0, 120 * degree] + List.filled_by(rng.below(5), _ => rng.below(turn)) + [0]
+  changed_at = 20ms * (errors.size - 1) * share / 100
+  for at, error in errors {
+    frequency = if 20ms * at < changed_at { 50_000 } else { 50_000 + leap }
+    actual = fifty.angle_gained(frequency, 20ms * at - changed_at)
+    readings.push((frequency, actual + error))
+  }
+
+  expect angle_after(readings) == actual
+}
+
+test "a glitch leaves no turn behind though its frequencies are wild too" (
+  spikes: [Millihertz; 2],
+) {
+  frequencies = [50_000, spikes[0], spikes[1], 50_000]
+  expect angle_after(List.filled_by(4, at => (frequencies[at], [0, 170, 300, 0][at] * degree))) == 0
+}
