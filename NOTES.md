@@ -2,14 +2,13 @@
 
 ## Open questions about the spec
 - **What should a waiting station do when the group that it slipped against goes out of sight?** Today it's never shown as that group. On a whole grid it founds a new one, so a later split has new ids. During a split it stays in no group until that side comes back, or it holds steady against another group, and no `split` is announced for it. It could found a group of its own instead.
-- **Should several wild readings in a row be able to count as a turn?** One reading can't, nor can a tenth of a second of the same error. But 0°, 120°, 240° and 0° again can't be told from a real turn by the angles alone, so they count as 360° of slip, and a `split` follows. Two random angles in a row do that about one time in five, and five do it two times in five. Trusting the reported frequency would rule that out, but could hide a real slip, and `unwrapped` would jump back by a turn.
 - **Should a `difference` wait 0.2 s before it begins?** Today its whole turns come from one instant, such as the one at which the reference changes. One wild reading just then can leave it at 350° in place of -10°, until the reference changes again or the station is lost. Waiting would let that reading be outvoted.
 - **Should one station speak for its group in a rejoining?** Today it's the one that was seen most often, and the first in the grid file if they tie. If it keeps swinging by 2° or so, `rejoined` is never announced, though all the others are steady. If it alone changes sides, `rejoined` is announced, and the rest of its side wait in no group until they split off again. A majority could decide instead.
 
 ## Rules that must always hold
 1. Within a run, each instant is published once, in order, and none is skipped in silence.
 2. Every station is accounted for at every instant: its own report for that instant is there, or it's listed as absent. A silent station can't hold up the others.
-3. An angle that wraps around the circle is never treated as a jump.
+3. An angle that wraps around the circle is never treated as a jump, and a glitch with a step of over 90° never leaves a turn behind.
 4. A station that reports a bad clock is never evidence that the grid has split, or of where a disturbance began. No movement of an angle across a bad clock frame ever counts toward a split.
 5. A split is announced only when stations have really slipped apart, and a station is never in two groups.
 6. A damaged datagram or a slow reader can't stop the collector, or change what others see.
@@ -30,6 +29,8 @@
 - A frame with a number out of range or an unknown flag counts as damaged. A datagram of over 1,500 bytes is dropped uncounted.
 - Frames that overflow the socket's buffer are lost uncounted, and their stations are absent. At full size, that takes a stall of about a tenth of a second.
 - After readings that are about half a turn out for up to a tenth of a second, the way back is taken as undoing them, so `unwrapped` gains no turn.
+- A glitch lasts from its first wild reading to its last, so frames that are lost before or after it don't make it longer. Its steps are measured beyond what the reported frequency explains.
+- If the frequency changes during a glitch, its course may go by the frequency at the start, the middle or the end of each step, or ignore the glitch's own frequencies.
 - A station that's new, back from such a silence, or unseen at the instant of a split is first judged within three seconds. It then waits on the group of the station that it has kept closest pace with, unless it brings back a side of a split, as README.md describes.
 - A station's slip counts from the median of its last 0.2 seconds' worth of differences from the station that it's placed beside. If the two were seen together just twice in two seconds, and those differences are over 3° apart, they aren't compared. A wild reading may leave it waiting until the next judgment.
 - A station has moved against a group on balance if it has moved against at least half of the stations shown there. Each pair counts from when both were in sight, or from about the split that one of them missed. Each end of that is the median of three meetings a tenth of a second apart, if there were enough.

@@ -71,8 +71,9 @@ fn Sensor.average_in(edit self, frequency: Int, timeline: Timeline) {
 // Across lost frames the frequency isn't known well enough to tell.
 fn is_jolt(last: Sample, sample: Sample, timeline: Timeline) -> Bool {
   if sample.instant != last.instant + 1 { return false }
-  expected = last.expected_angle(sample.instant, sample.frequency, timeline)
-  (sample.angle - expected).abs() >= jolt_threshold
+
+  // To take back a glitch's turn is no jolt.
+  angle.wrap(last.departure(sample, timeline)).abs() >= jolt_threshold
 }
 
 pub type Detector {

@@ -66,3 +66,8 @@ test "a station that's never calm doesn't hide later disturbances" {
 
   expect found[2] == (301, :began([1], []))
 }
+
+test "a turn that's taken back is no jolt" {
+  last = Sample { instant: 0, frequency: 50_000, angle: 365 * degree }
+  expect not is_jolt(last, Sample { ..last, instant: 1, angle: 4 * degree }, fifty)
+}

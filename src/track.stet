@@ -1,5 +1,6 @@
 // Follows one station's angle through wraparound.
 import ./angle { degree, turn }
+import ./course { Course }
 import ./frame { Millihertz }
 import ./report { Reading, Report }
 import ./timeline { Instant, Timeline }
@@ -55,6 +56,11 @@ pub fn Sample.expected_angle(
   milder = if is_milder { frequency } else { @frequency }
   proof if 0 <= instants <= timeline.rate { rounding_is_slight(milder, instants, timeline) }
   @angle + timeline.angle_gained(milder, timeline.duration_of(instant - @instant))
+}
+
+// How far a later sample is from where it should be.
+pub fn Sample.departure(self, later: Sample, timeline: Timeline) -> Int {
+  later.angle - @expected_angle(later.instant, later.frequency, timeline)
 }
 
 proof fn rounding_is_slight(frequency: Millihertz, instants: Int, timeline: Timeline) {
@@ -131,7 +137,7 @@ pub proof fn lost_frames_lose_no_turn(
   claim last.advance(surprise, actual.instant, reading, timeline) == actual
 }
 
-pub type Track { last: Sample? = none, surprise: Surprise = 0, surprised_at: Instant = 0 }
+pub type Track { course: Course = Course(), surprise: Surprise = 0, surprised_at: Instant = 0 }
 
 pub fn Track.new() -> Track { Track {} }
 
@@ -147,24 +153,29 @@ pub fn Track.follow(edit self, instant: Instant, report: Report, timeline: Timel
   // A station is followed through half a second of silence, and never through a bad clock.
   claim if report is :bad_clock { result is :lost }
   claim if report is :absent {
-    (result is :missed) == (old @last is some(last) and instant - last.instant < timeline.rate / 2)
+    (result is :missed)
+      == (old @course.last() is some(last) and instant - last.instant < timeline.rate / 2)
   }
 
-  claim if report is :good(reading) and old @last is some(last) {
-    result == :seen(last.advance(old @surprise, instant, reading, timeline))
+  // Its turns are those of `advance`, unless it may be coming back from a glitch with a jump.
+  claim if report is :good(reading) and old @course.last() is some(last) {
+    next = last.advance(old @surprise, instant, reading, timeline)
+    is_smooth =
+      not (old @course).has_jumped() and last.departure(next, timeline).abs() <= 90 * degree
+    if is_smooth or (old @course).is_near(next, timeline) { result == :seen(next) }
   }
 
   claim match result {
-    :seen(sample) => @last == sample
-    :missed => @last == old @last
-    :lost => @last is none
+    :seen(sample) => @course.last() == sample
+    :missed => @course.last() == old @course.last()
+    :lost => @course.last() is none
   }
 
   if report.reading() is some(reading) {
     var sample = Sample { instant, frequency: reading.frequency, angle: reading.angle }
-    if @last is some(last) {
+    if @course.last() is some(last) {
       sample = last.advance(@surprise, instant, reading, timeline)
-      moved = sample.angle - last.expected_angle(instant, reading.frequency, timeline)
+      moved = last.departure(sample, timeline)
 
       // A jump is kept in mind for as long as it may be a glitch.
       if @surprise.abs() > 90 * degree and instant - @surprised_at <= timeline.most_in(max_glitch) {
@@ -175,12 +186,11 @@ pub fn Track.follow(edit self, instant: Instant, report: Report, timeline: Timel
       }
     }
 
-    @last = sample
-    return :seen(sample)
+    return :seen(@course.add(sample, timeline))
   }
 
   if report is :absent
-      and @last is some(last)
+      and @course.last() is some(last)
       and instant - last.instant < timeline.count_in(max_silence) {
     return :missed
   }
@@ -190,14 +200,16 @@ pub fn Track.follow(edit self, instant: Instant, report: Report, timeline: Timel
 }
 
 // At a steady frequency, one reading adds no turn, whatever its angle, if the one before it was
-// within 90° of what was expected and the one after it is within 4°.
+// within 90° of what was expected, and the one after it is within 4° of that one's course and half
+// a turn of the last few's.
 pub fn wild_reading_adds_no_turn(
   track: Track,
   wild: Reading,
   actual: Sample,
   timeline: Timeline,
 ) -> Bool {
-  claim if track.last is some(last)
+  claim if track.course.last() is some(last)
+      and track.course.is_near(actual, timeline)
       and track.surprise.abs() <= 90 * degree
       and last.instant == actual.instant - 2
       and last.frequency == wild.frequency == actual.frequency

@@ -94,18 +94,29 @@ pub fn draw_glitch(rate: Int, edit rng: random.Rng) -> List<Int> {
   errors
 }
 
-test "no run of glitches leaves a turn behind, whichever frames are lost" (
+test "no run of glitches leaves a turn behind, whichever frames around them are lost" (
   timeline: Timeline,
   frequency: Millihertz,
   seed: Int,
 ) {
+  follow_glitches(timeline, frequency, seed)
+}
+
+test "a wild reading that's like one from the last glitch costs the next good one no turn" {
+  follow_glitches(Timeline { nominal_hz: 50, rate: 101 }, 40_000, 5_131)
+  follow_glitches(Timeline { nominal_hz: 50, rate: 111 }, 40_000, 34_359_738_547)
+}
+
+fn follow_glitches(timeline: Timeline, frequency: Millihertz, seed: Int) {
   var track = Track(), rng = random.new(seed), instant = 0
   for _ in 0..50 {
-    for at, error in [0] + draw_glitch(timeline.rate, edit rng) {
+    glitch = draw_glitch(timeline.rate, edit rng)
+    for at, error in [0] + glitch {
       actual = timeline.angle_gained(frequency, timeline.duration_of(instant))
       sight = track.follow(instant, good(frequency, actual + error), timeline)
       expect at > 0 or sight.sample()?.angle == actual
-      missed = if rng.chance(0.2) { rng.below(timeline.rate / 2) } else { 0 }
+      is_inside = 0 < at < glitch.size
+      missed = if not is_inside and rng.chance(0.2) { rng.below(timeline.rate / 2) } else { 0 }
       for offset in 1..=missed { _ = track.follow(instant + offset, :absent, timeline) }
       instant += missed + 1
     }
@@ -157,4 +168,19 @@ test "a glitch leaves no turn behind though its frequencies are wild too" (
 ) {
   frequencies = [50_000, spikes[0], spikes[1], 50_000]
   expect angle_after(List.filled_by(4, at => (frequencies[at], [0, 170, 300, 0][at] * degree))) == 0
+}
+
+test "a quick turn that the frequency explains is no glitch" {
+  frequencies = [50_000, 66_667, 66_667, 66_667, 50_000]
+  expect angle_after(List.filled_by(5, at => (frequencies[at], min(at, 3) * 120 * degree))) == turn
+}
+
+test "frames that are lost inside a glitch count toward its length" {
+  var track = Track()
+  last_wild = each(3..=6)
+  for (instant, degrees) in [(0, 0), (1, 120), (last_wild, 240)] {
+    _ = track.follow(instant, good(50_000, degrees * degree), fifty)
+  }
+
+  expect track.follow(7, good(50_000, 0), fifty).sample()?.angle == Int(last_wild > 5) * turn
 }
