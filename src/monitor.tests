@@ -1275,3 +1275,21 @@ test "glitches at any stations never split a whole grid, or leave a turn in an a
     }
   }
 }
+
+test "two glitches just as a station is placed are no split" {
+  expect changes_with(10, [(fernhill, 17), (fernhill, 19)]) == []
+}
+
+test "a glitch at one of two stations and then at the other is no split" {
+  story = play(8s, (station, time) => Conduct {
+    deviation: 0,
+    is_silent: station > birchley,
+    error: match station {
+      0 if 6s <= time < 6.1s => 120 * degree
+      1 if 6.1s <= time < 6.2s => -120 * degree
+      else => 0
+    },
+  })
+
+  expect story.changes == []
+}
