@@ -1293,3 +1293,26 @@ test "a glitch at one of two stations and then at the other is no split" {
 
   expect story.changes == []
 }
+
+type Count = Int where 2 <= it <= 6
+
+test "glitches that overlap or follow each other never split a whole grid of any size" (
+  rate: Rate,
+  count: Count,
+  seed: Int,
+) {
+  var field = Field(rate), rng = random.new(seed), coming = List.filled<List<Int>>(6, [0])
+  for _ in 0..8 * rate {
+    analysis = field.step(station => {
+      edit errors = coming[station]
+      if errors.is_empty() {
+        if rng.below(rate) < 3 { errors = track.draw_glitch(rate, edit rng) }
+        errors.push(0)
+      }
+
+      Conduct { deviation: 100, is_silent: station >= count, error: errors.remove(0) }
+    })
+
+    expect analysis.changes.is_empty()
+  }
+}
