@@ -30,6 +30,7 @@
 - Frames that overflow the socket's buffer are lost uncounted, and their stations are absent. At full size, that takes a stall of about a tenth of a second.
 - After readings that are about half a turn out for up to a tenth of a second, the way back is taken as undoing them, so `unwrapped` gains no turn.
 - A glitch lasts from its first wild reading to its last, so frames that are lost before or after it don't make it longer. Its steps are measured beyond what the reported frequency explains.
+- Once a glitch with a step of over 90° has ended, its readings count neither toward the 100 ms of a split, nor toward where a station's slip or balance counts from. They still keep it from holding steady in those two seconds.
 - If the frequency changes during a glitch, its course may go by the frequency at the start, the middle or the end of each step, or ignore the glitch's own frequencies.
 - A station that's new, back from such a silence, or unseen at the instant of a split is first judged within three seconds. It then waits on the group of the station that it has kept closest pace with, unless it brings back a side of a split, as README.md describes.
 - A station's slip counts from the median of its last 0.2 seconds' worth of differences from the station that it's placed beside. If the two were seen together just twice in two seconds, and those differences are over 3° apart, they aren't compared. A wild reading may leave it waiting until the next judgment.

@@ -95,7 +95,7 @@ The claims about whole runs are in src/rules/, and each covers the time from a s
 
 ## What's only tested
 - That anything is ever announced or placed, since the proofs about groups only say what can't happen. So real splits and rejoinings are found, with the right sides, an island comes back with its id, and a station that only swings is soon placed.
-- That swings, load changes, noise, wild readings that recur, and an angle that's out by one amount for a tenth of a second cause no split. Several different wild angles in a row can cause one, as NOTES.md describes.
+- That swings, load changes, noise and glitches cause no split, even if glitches recur or overlap, and that a glitch of several readings leaves no turn behind.
 - That a split takes 100 ms, that a glitch neither changes its sides nor hides a slip, and that slip which nobody saw isn't counted once stations have moved or split.
 - That a station is listed as `bad_clock` however far out its clock is, even if it flags just one frame.
 - That a station has to keep pace with most of a group, and not just one member, and which station is the reference.

@@ -70,11 +70,12 @@ pub spec fn Course.is_near(self, sample: Sample, timeline: Timeline) -> Bool {
 // Adds a sample, and returns it. If it ends a glitch with a jump, it loses the turns of that
 // glitch.
 pub fn Course.add(edit self, sample: Sample, timeline: Timeline) -> Sample {
-  claim @last() == result and result == Sample { ..sample, angle: result.angle }
+  claim @last() == result
+    and result == Sample { ..sample, angle: result.angle, glitch: result.glitch }
   claim (result.angle - sample.angle) % turn == 0
 
   // Turns are only taken back after a step of over 90°, and only to get back to an earlier course.
-  claim result == sample or (@has_jumped() and not (old self).is_near(sample, timeline))
+  claim result.angle == sample.angle or (@has_jumped() and not (old self).is_near(sample, timeline))
   claim if @has_jumped() and not (old self).has_jumped() {
     (old self).last() is some(last) and last.departure(sample, timeline).abs() > 90 * degree
   }
@@ -89,19 +90,24 @@ pub fn Course.add(edit self, sample: Sample, timeline: Timeline) -> Sample {
     latest = @recent[at].skip_to(latest, timeline)
 
     // Good samples between two like wild ones aren't the glitch.
-    if not @recent[at].is_wild { @mark_glitch(at, timeline) }
+    if not @recent[at].is_wild { latest.sample.glitch = @mark_glitch(at, timeline) }
   }
 
   @recent.push(latest)
   latest.sample
 }
 
-// Marks the waypoints that left the course from the one at this position.
-fn Course.mark_glitch(edit self, at: Size, timeline: Timeline) {
-  start = @recent[at]
-  for edit past in @recent[at + 1..] {
-    if not start.leads_to(past, timeline) { past.is_wild = true }
+// Marks the waypoints that left the course from the one at this position. Returns how far back the
+// first is that wasn't marked already.
+fn Course.mark_glitch(edit self, from: Size, timeline: Timeline) -> Size {
+  var length = 0
+  for at in reverse from + 1..@recent.size {
+    if @recent[at].is_wild or @recent[from].leads_to(@recent[at], timeline) { continue }
+    @recent[at].is_wild = true
+    length = @recent.size - at
   }
+
+  length
 }
 
 // Keeps the last waypoint up to `instant`, since lost frames don't make a glitch any longer.

@@ -29,20 +29,28 @@ pub fn Strain.count(edit self, rifts: [Rift], sights: [Sight]) {
   claim if (old self).is_within(0) { @is_within(Int(not rifts.is_empty())) }
 
   var meetings = Map<Rift, Size>(), returned = Set<Size>()
-  for rift in rifts { meetings[rift] = @length(rift) + 1 }
+  for rift in rifts { meetings[rift] = @length_less_glitch(rift, sights) + 1 }
   for rift, _ in @meetings {
     ends = [rift.behind, rift.ahead]
     if ends.all(end => sights[end] is :seen(_)) and not meetings.has(rift) { returned.extend(ends) }
   }
 
   // A rift outlasts a lost frame, unless one of its ends was seen to come back to a third station.
-  for rift, length in @meetings {
+  for rift, _ in @meetings {
     ends = [rift.behind, rift.ahead]
     is_over = ends.any(end => sights[end] is :lost or returned.has(end))
-    if not is_over and ends.any(end => sights[end] is :missed) { meetings[rift] = length }
+    if not is_over and ends.any(end => sights[end] is :missed) {
+      meetings[rift] = @length_less_glitch(rift, sights)
+    }
   }
 
   @meetings = meetings
+}
+
+// Meetings don't count if they turn out to have been in a glitch.
+fn Strain.length_less_glitch(self, rift: Rift, sights: [Sight]) -> Size {
+  glitch = max(sights[rift.behind].glitch(), sights[rift.ahead].glitch())
+  max(@length(rift) - glitch, 0)
 }
 
 // Call this for each side of a tear. Returns the shortest streak among its stations.

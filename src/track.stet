@@ -12,7 +12,8 @@ const max_silence = 500ms
 pub data Sample {
   instant: Instant,
   frequency: Millihertz,
-  angle: Int,  // unwrapped
+  angle: Int,        // unwrapped
+  glitch: Size = 0,  // how many of the samples just before this one it shows to have been a glitch
 }
 
 // What's known of a station at one instant. A station that's `missed` is still being followed. One
@@ -22,6 +23,8 @@ pub type Sight = seen(Sample) | missed | lost
 pub fn Sight.sample(self) -> Sample? {
   if self is :seen(sample) { sample } else { none }
 }
+
+pub fn Sight.glitch(self) -> Size { @sample()?.glitch else 0 }
 
 pub spec fn is_lost(sights: [Sight], station: Int) -> Bool {
   not (0 <= station < sights.size) or sights[station] is :lost
@@ -115,7 +118,7 @@ pub proof fn wrapping_is_no_jump(
 
   spec reading = Reading { frequency: actual.frequency, angle: angle.wrap(actual.angle) }
 
-  claim last.advance(surprise, actual.instant, reading, timeline) == actual
+  claim last.advance(surprise, actual.instant, reading, timeline).angle == actual.angle
 }
 
 // Across half a second of lost frames, and at any frequency, every turn is counted if the frequency
@@ -134,7 +137,7 @@ pub proof fn lost_frames_lose_no_turn(
 
   spec reading = Reading { frequency: actual.frequency, angle: angle.wrap(actual.angle) }
 
-  claim last.advance(surprise, actual.instant, reading, timeline) == actual
+  claim last.advance(surprise, actual.instant, reading, timeline).angle == actual.angle
 }
 
 pub type Track { course: Course = Course(), surprise: Surprise = 0, surprised_at: Instant = 0 }
@@ -162,7 +165,7 @@ pub fn Track.follow(edit self, instant: Instant, report: Report, timeline: Timel
     next = last.advance(old @surprise, instant, reading, timeline)
     is_smooth =
       not (old @course).has_jumped() and last.departure(next, timeline).abs() <= 90 * degree
-    if is_smooth or (old @course).is_near(next, timeline) { result == :seen(next) }
+    if is_smooth or (old @course).is_near(next, timeline) { result.sample()?.angle == next.angle }
   }
 
   claim match result {
@@ -221,7 +224,7 @@ pub fn wild_reading_adds_no_turn(
   var misled = copy track
   _ = misled.follow(actual.instant - 1, :good(wild), timeline)
   reading = Reading { frequency: actual.frequency, angle: angle.wrap(actual.angle) }
-  misled.follow(actual.instant, :good(reading), timeline) == :seen(actual)
+  misled.follow(actual.instant, :good(reading), timeline).sample()?.angle == actual.angle
 }
 
 // Whatever a station with a bad clock sends, it's lost, and nothing of its past is kept.

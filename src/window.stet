@@ -19,7 +19,8 @@ pub const max_glitch = 100ms
 // If two stations only met twice, and those differ by more, there's no telling which was wild.
 const max_disagreement = 3 * degree
 
-// An instant at which two stations were both seen, and the first one's angle less the other's.
+// An instant at which two stations were both seen, outside any known glitch, and the first one's
+// angle less the other's.
 pub data Meeting { at: Int, difference: Int }
 
 // The two ends of a time for which two stations were seen together. It's `is_sure` if there were
@@ -33,7 +34,8 @@ pub data Comparison {
 
 pub type Window {
   pub readonly timeline: Timeline,
-  trails: List<List<Int?>>,  // for each station, its unwrapped angle at each instant
+  trails: List<List<Int?>>,    // for each station, its unwrapped angle at each instant
+  glitches: List<List<Bool>>,  // whether each of those angles turned out to be in a glitch
   pub readonly size: Size = 0,
   pub readonly start: Int = 0,  // how many instants came before it
 }
@@ -176,7 +178,11 @@ pub fn Window.new(timeline: Timeline, station_count: Size) -> Window {
   claim result.timeline == timeline and result.start == 0 and result.end() == 0
   claim every history: History { result.is_from(history) }
 
-  Window { timeline, trails: List.filled(station_count, List<Int?>()) }
+  Window {
+    timeline,
+    trails: List.filled(station_count, List<Int?>()),
+    glitches: List.filled(station_count, List<Bool>()),
+  }
 }
 
 pub fn Window.record(edit self, sights: [Sight]) {
@@ -198,8 +204,23 @@ pub fn Window.record(edit self, sights: [Sight]) {
   }
 
   for station, sight in sights { extend_trail(edit @trails[station], sight) }
+  for station, edit glitches in @glitches {
+    mark_glitch(edit glitches, @trails[station], sights[station].glitch())
+    glitches.push(false)
+  }
 
   @size += 1
+}
+
+// Marks the last `count` angles that were seen.
+fn mark_glitch(edit glitches: [Bool], trail: [Int?], count: Size) {
+  var left = count
+  for at in reverse 0..glitches.size {
+    if left == 0 { return }
+    if trail[at] is none { continue }
+    glitches[at] = true
+    left -= 1
+  }
 }
 
 fn extend_trail(edit trail: List<Int?>, sight: Sight) {
@@ -230,6 +251,7 @@ pub fn Window.clear(edit self) {
   claim @start == old @end() and @end() == @start
 
   for edit trail in @trails { trail.clear() }
+  for edit glitches in @glitches { glitches.clear() }
   @start += @size
   @size = 0
 }
@@ -290,7 +312,7 @@ fn Window.past_glitch(self, station: Size, other: Size, met: Meeting, is_after: 
 fn Window.first_meeting(self, station: Size, other: Size, from: Size = 0) -> Meeting? {
   claim if result is some(met) { @difference(station, other, met.at) == met.difference }
   claim if result is some(met) {
-    every at in @start + from..met.at { @difference(station, other, at) is none }
+    every at in @start + from..met.at { not @have_met(station, other, at) }
   }
 
   for at in from..@size { return @meeting(station, other, at) else continue }
@@ -299,12 +321,26 @@ fn Window.first_meeting(self, station: Size, other: Size, from: Size = 0) -> Mee
 
 fn Window.last_meeting(self, station: Size, other: Size, before: Int) -> Meeting? {
   claim if result is some(met) { @difference(station, other, met.at) == met.difference }
+  claim if result is some(met) { @have_met(station, other, met.at) }
 
   for at in reverse 0..before { return @meeting(station, other, at) else continue }
   none
 }
 
+spec fn Window.have_met(self, station: Size, other: Size, at: Int) -> Bool {
+  @difference(station, other, at) is not none and @is_sound(station, at) and @is_sound(other, at)
+}
+
+spec fn Window.is_sound(self, station: Size, at: Int) -> Bool {
+  @glitches.get(station)?.get(at - @start) == false
+}
+
+fn Window.has_glitch(self, station: Size, other: Size, at: Int) -> Bool {
+  @glitches[station][at] or @glitches[other][at]
+}
+
 fn Window.meeting(self, station: Size, other: Size, at: Int) -> Meeting? {
+  if @has_glitch(station, other, at) { return none }
   Meeting { at: @start + at, difference: (try @trails[station][at]) - (try @trails[other][at]) }
 }
 
@@ -386,7 +422,7 @@ pub fn Window.compare(self, station: Size, other: Size) -> Comparison? {
   claim if result is not none { @has_seen(station) }
 
   var first: Int? = none, last = 0, difference = 0, low = Int.max_value(), high = Int.min_value()
-  var meetings = 0
+  var meetings = 0  // It's only counted up to three.
   for at, angle in @trails[station] {
     invariant if first is some(earliest) {
       0 <= earliest <= last < at
@@ -400,7 +436,7 @@ pub fn Window.compare(self, station: Size, other: Size) -> Comparison? {
     }
 
     difference = (angle else continue) - (@trails[other][at] else continue)
-    meetings += 1
+    if meetings <= 2 and not @has_glitch(station, other, at) { meetings += 1 }
     low = min(low, difference)
     high = max(high, difference)
     first = first else at
@@ -409,7 +445,7 @@ pub fn Window.compare(self, station: Size, other: Size) -> Comparison? {
 
   span = last - try first
   if span < @timeline.count_in(length / 2) { return none }
-  if meetings == 2 and high - low > max_disagreement { return none }
+  if meetings < 2 or (meetings == 2 and high - low > max_disagreement) { return none }
   proof smaller_moves_are_ordinary(high - low, span, @timeline.rate)
 
   Comparison { pace: (high - low) * @timeline.rate / span, difference }
