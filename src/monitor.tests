@@ -176,6 +176,7 @@ const west: List<Size> = [0, 1, 2]
 const east: List<Size> = [3, 4, 5]
 const ashford = 0
 const birchley = 1
+const coldwater = 2
 const dunmore = 3
 const eastgate = 4
 const fernhill = 5
@@ -1315,4 +1316,27 @@ test "glitches that overlap or follow each other never split a whole grid of any
 
     expect analysis.changes.is_empty()
   }
+}
+
+test "one wild reading as the reference changes leaves no turn in a difference" {
+  wild_at = 6.4s + 20ms * each(0..=25)
+  story = play_evenly(12s, (station, time) => Conduct {
+    deviation: 0,
+    is_silent: station == ashford and time >= 6s,
+    error: if station == coldwater and time == wild_at { -175 * degree } else { 0 },
+  })
+
+  expect story.changes == []
+  story.expect_difference(7s, 12s, coldwater, -9)
+}
+
+test "one wild reading as the stations are placed leaves no turn in a difference" {
+  (wild, error) = each((ashford, 175), (birchley, -175))
+  wild_at = each(1.38s, 1.98s, 2.28s, 2.96s)
+  story = play_evenly(6s, (station, time) => Conduct {
+    deviation: 0,
+    error: if station == wild and time == wild_at { error * degree } else { 0 },
+  })
+
+  story.expect_difference(3.3s, 6s, birchley, -9)
 }
