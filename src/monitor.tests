@@ -1340,3 +1340,32 @@ test "one wild reading as the stations are placed leaves no turn in a difference
 
   story.expect_difference(3.3s, 6s, birchley, -9)
 }
+
+// Stations come and go, so differences begin all the time, and often during a glitch.
+test "no glitch decides the turns of a difference" (rate: Rate, angles: [Angle; 6], seed: Int) {
+  var field = Field(rate), rng = random.new(seed), silent_until = [0; 6]
+  var wild = 0, errors = List<Int>()
+  for station, start in angles { field.angles[station] = start }
+  for at in 0..20 * rate {
+    if errors.is_empty() {
+      wild = rng.below(6)
+      errors = track.draw_glitch(rate, edit rng) + List.filled(rng.between(rate / 3, rate), 0)
+    }
+
+    error = errors.remove(0)
+    analysis = field.step(station => {
+      if rng.below(8 * rate) == 0 and station != wild { silent_until[station] = at + rate }
+      Conduct {
+        deviation: 700,
+        is_silent: at < silent_until[station],
+        error: Int(station == wild) * error,
+      }
+    })
+
+    for station, measured in analysis.differences {
+      Difference { reference, angle: shown } = measured else continue
+      is_wild = error != 0 and (wild == station or wild == reference)
+      expect is_wild or shown == angle.wrap(angles[station] - angles[reference])
+    }
+  }
+}
