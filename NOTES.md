@@ -2,7 +2,6 @@
 
 ## Open questions about the spec
 - **What should a waiting station do when the group that it slipped against goes out of sight?** Today it's never shown as that group. On a whole grid it founds a new one, so a later split has new ids. During a split it stays in no group until that side comes back, or it holds steady against another group, and no `split` is announced for it. It could found a group of its own instead.
-- **Should a `difference` wait 0.2 s before it begins?** Today its whole turns come from one instant, such as the one at which the reference changes. One wild reading just then can leave it at 350° in place of -10°, until the reference changes again or the station is lost. Waiting would let that reading be outvoted.
 - **Should one station speak for its group in a rejoining?** Today it's the one that was seen most often, and the first in the grid file if they tie. If it keeps swinging by 2° or so, `rejoined` is never announced, though all the others are steady. If it alone changes sides, `rejoined` is announced, and the rest of its side wait in no group until they split off again. A majority could decide instead.
 
 ## Rules that must always hold
@@ -52,7 +51,7 @@
 - A snapshot's groups have only the stations with a good report at that instant, so an island of one drops out when its frame is lost. Events don't flicker that way.
 - In a split, the side with the first station in the grid file keeps the group's id. In a rejoining, the older id is kept.
 - A group's reference is its first member in the grid file. While that one has no good report, the group has no `reference` or `difference`, until it leaves the group and the next takes over.
-- A difference begins as the short way around, and may then grow past 180°.
+- A difference begins with no delay, and its whole turns are those that make the median of the last 0.4 seconds' worth of differences the short way around. If the two stations have seldom been seen together, it goes by their difference less any slip. So a difference may begin past 180° if that reading is wild or has just moved, and it may grow past 180° later.
 - A station that comes into sight counts as calm only if every station was calm when it was last seen. Otherwise it's among the `unseen` of any disturbance until it has been calm for two seconds.
 - After a `gap`, grouping starts again, with ids from 1. A gap is sent to readers of `events` too.
 - If the server's clock is set back, nothing is published until it has caught up. After a large correction, restart the server.

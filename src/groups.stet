@@ -213,6 +213,16 @@ pub fn Groups.references(self) -> List<Size?> {
   references
 }
 
+// About how far a station is ahead of another in its group, by enough of their last meetings to
+// outvote a glitch at each. If they've met too seldom to outvote one, it goes by their anchors.
+pub fn Groups.usual_difference(self, station: Size, other: Size) -> Int {
+  glitch = @timeline.most_in(max_glitch)
+  var differences = @recording.last_differences(station, other, 4 * glitch + 1)
+  differences += @window.last_differences(station, other, 4 * glitch + 1 - differences.size)
+  if differences.size > 2 * glitch { return window.median(differences) }
+  @place(station).anchor - @place(other).anchor
+}
+
 fn Groups.gather(self, is_wanted: fn(Size) -> Bool) -> List<Group> {
   claim if @is_whole { result.size <= 1 }
   claim are_distinct(result)

@@ -510,3 +510,20 @@ test "three islands split though the widest gap between them keeps changing" {
 
   expect rig.changes.size == 1
 }
+
+test "the usual difference follows a move, and outvotes a glitch on either side of a judgment" {
+  var rig = whole_rig()
+  rig.run(1s, [0, 50, 0, 0])
+  rig.run(20ms * each(40..60), still)
+  rig.angles[1] += 170 * degree
+  rig.run(100ms, still)
+  expect rig.groups.usual_difference(1, 0) == 90 * degree
+}
+
+test "two members have a usual difference though their only meeting was wild" {
+  var rig = whole_rig()
+  for at in 0..120 { rig.run(20ms, still, missed: [at % 2]) }
+  rig.angles[1] += 170 * degree
+  rig.run(20ms, still)
+  expect rig.shown == whole and rig.groups.usual_difference(1, 0) / degree == 40
+}

@@ -90,6 +90,7 @@ pub fn Monitor.observe(edit self, row: Row) -> Analysis {
           difference,
           station,
           result.sights,
+          @groups.usual_difference(station, difference.reference),
           (old @gauges)[station],
           @gauges[station],
         )
@@ -113,7 +114,10 @@ pub fn Monitor.observe(edit self, row: Row) -> Analysis {
   changes = @groups.update(sights)
   var differences = List<Difference?>()
   for station, reference in @groups.references() {
-    differences.push(@gauges[station].measure(station, reference, sights))
+    edit gauge = @gauges[station]
+    differences.push(
+      gauge.measure(station, reference, sights, other => @groups.usual_difference(station, other))
+    )
   }
 
   notice = @detector.update(row.instant, sights)

@@ -359,6 +359,22 @@ pub fn Window.usual_difference(self, station: Size, other: Size) -> Int? {
 
   claim if result is not none { @has_seen(station) }
 
+  differences = @last_differences(station, other, 2 * @timeline.most_in(max_glitch) + 1)
+  if differences.size < 2 { return none }
+  if differences is [last, first] and (last - first).abs() > max_disagreement { return none }
+  median(differences)
+}
+
+// The differences at two stations' last `count` meetings, or at as many as there were.
+pub fn Window.last_differences(self, station: Size, other: Size, count: Int) -> List<Int> {
+  claim every each in result {
+    any at in @start..@end() { @difference(station, other, at) == each }
+  }
+
+  claim every offsets: Offsets, wild_at: Int {
+    if @is_calm(offsets, wild_at) { is_outvoted(result, between(offsets, station, other), 1) }
+  }
+
   var differences = List<Int>()
   for at in reverse 0..@size {
     invariant every offsets: Offsets, wild_at: Int {
@@ -371,13 +387,11 @@ pub fn Window.usual_difference(self, station: Size, other: Size) -> Int? {
       any met in @start..@end() { @difference(station, other, met) == each }
     }
 
+    if differences.size >= count { break }
     differences.push((@meeting(station, other, at) else continue).difference)
-    if differences.size > 2 * @timeline.most_in(max_glitch) { break }
   }
 
-  if differences.size < 2 { return none }
-  if differences is [last, first] and (last - first).abs() > max_disagreement { return none }
-  median(differences)
+  differences
 }
 
 spec fn is_outvoted(differences: [Int], usual: Int, max_wild: Int) -> Bool {
