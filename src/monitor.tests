@@ -1369,3 +1369,27 @@ test "no glitch decides the turns of a difference" (rate: Rate, angles: [Angle; 
     }
   }
 }
+
+test "an island rejoins though its first station keeps swinging" {
+  story = play_evenly(30s, (station, time) => Conduct {
+    deviation: (if time < 12s { breakaway(station, time) } else { 0 })
+      + if station == dunmore and time >= 8s { 2 * swing(time + 500ms) } else { 0 },
+  })
+
+  expect story.changes is [:split(_, _), :rejoined(_, _)]
+  expect 12s <= story.time_of(story.changes[1]) <= 16.1s
+  story.expect_groups(24s, 30s, [(1, west + east)])
+}
+
+test "an island's first station can't end the split by being reconnected alone" {
+  story = play_evenly(40s, (station, time) => Conduct {
+    deviation: if station == dunmore and time >= 12s { 0 } else { breakaway(station, time) },
+  })
+
+  island: List<Size> = [eastgate, fernhill]
+  expect story.changes
+    == [:split(west, east), :split([dunmore], island), :rejoined(west, [dunmore])]
+  expect 26s <= story.time_of(story.changes[1]) <= 30s
+  story.expect_groups(6s, 26s, [(1, west), (2, east)])
+  story.expect_groups(35s, 40s, [(1, west + [dunmore]), (3, island)])
+}
