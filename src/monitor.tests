@@ -1393,3 +1393,35 @@ test "an island's first station can't end the split by being reconnected alone" 
   story.expect_groups(6s, 26s, [(1, west), (2, east)])
   story.expect_groups(35s, 40s, [(1, west + [dunmore]), (3, island)])
 }
+
+type Oddity = swings | differs | slips_alone
+
+// The odd station is seen most often, since the others lose some frames.
+test "no one station of three decides whether its group rejoins" (
+  oddity: Oddity,
+  is_reconnected: Bool,
+  seed: Int,
+) {
+  var field = Field(10), rng = random.new(seed), changes = List<Change>()
+  odd = rng.below(6)
+  for at in 0..120 {
+    changes += field.step(station => {
+      is_east = Int(east.has(station))
+      usual = if is_reconnected { 0 } else { 20 * is_east }
+      own = match oddity {
+        :swings => usual + 2 * swing(100ms * at)
+        :differs => 20 - usual
+        :slips_alone => usual - 10
+      }
+
+      later = if station == odd { own } else { usual }
+      Conduct {
+        deviation: if at < 20 { 0 } else if at < 40 { 500 * is_east } else { later },
+        is_silent: at >= 40 and station != odd and at % 3 == 0 and rng.chance(0.3),
+      }
+    }).changes
+  }
+
+  expect changes[0] == :split(west, east)
+  expect if is_reconnected { changes[1..] is [:rejoined(_, _)] } else { changes.size == 1 }
+}
