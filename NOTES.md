@@ -2,7 +2,6 @@
 
 ## Open questions about the spec
 - **What should a waiting station do when the group that it slipped against goes out of sight?** Today it's never shown as that group. On a whole grid it founds a new one, so a later split has new ids. During a split it stays in no group until that side comes back, or it holds steady against another group, and no `split` is announced for it. It could found a group of its own instead.
-- **Should one station speak for its group in a rejoining?** Today it's the one that was seen most often, and the first in the grid file if they tie. If it keeps swinging by 2° or so, `rejoined` is never announced, though all the others are steady. If it alone changes sides, `rejoined` is announced, and the rest of its side wait in no group until they split off again. A majority could decide instead.
 
 ## Rules that must always hold
 1. Within a run, each instant is published once, in order, and none is skipped in silence.
@@ -36,6 +35,7 @@
 - A station has moved against a group on balance if it has moved against at least half of the stations shown there. Each pair counts from when both were in sight, or from about the split that one of them missed. Each end of that is the median of three meetings a tenth of a second apart, if there were enough.
 - If no group is in sight, the first station in the grid file that can be placed founds one, and the others are judged against it. The same goes for a side of a split whose stations were all waiting.
 - A waiting station is placed in another group if it keeps pace with that one and not with its own. While a side that it may be on is unseen, it has to hold steady against the other group.
+- Of the stations that may speak for a group, the one that was seen most often does, and the first in the grid file if they tie. If only stations that are there by a guess have held steady against half of the others, nobody speaks.
 - A `split` names the waiting stations among its sides, and a `rejoined` doesn't. A station of either side is left out of a rejoining, and judged afresh, unless it was seen to stay within 1.5° a second of the other side's speaker, on balance over those two seconds.
 - A station that holds steady against nobody, and can't be compared with all of a group, is left for the next judgment unless it was seen to stay with one of them. Its slip doesn't count until then.
 - If some of a side's stations come back still slipping, and others steady against another group, the first keep the side. The others are placed as if it had stayed in sight, and there's no `rejoined`.

@@ -74,6 +74,8 @@ That's judged every two seconds. Once it's no longer slipping it's placed with n
 | `disturbance` | A station that was calm for two seconds has a frequency 25 mHz from its recent average, or a jolt of 2° | The stations that were `first`, and the `unseen` ones that might have been |
 | `spread` | The disturbance has reached no new station for two seconds | The instant it `began`, and the `arrivals` in order |
 
+One station speaks for each group in a rejoining. In those two seconds it has to have held steady against at least half of the others shown there, unless none of them has. There's a limit: **in a group of two, neither can be outvoted.**
+
 A pause in good reports, however long, doesn't end a split. If a side goes `out_of_sight`, the first of its stations to return bring it back within three seconds, with its old id and no new `split`. If it has held steady against another group, `rejoined` is announced. The side of a station that missed the split itself may have to be guessed, as NOTES.md describes. A `gap` or a restart forgets the groups, so of a split that's still going on, only one side is in a group until they have slipped a further 90°.
 
 ## What's proved
@@ -99,7 +101,7 @@ The claims about whole runs are in src/rules/, and each covers the time from a s
 - That two stations' usual difference is a recent one that no wild reading or glitch decides, so neither do they decide a `difference`'s turns.
 - That a split takes 100 ms, that a glitch neither changes its sides nor hides a slip, and that slip which nobody saw isn't counted once stations have moved or split.
 - That a station is listed as `bad_clock` however far out its clock is, even if it flags just one frame.
-- That a station has to keep pace with most of a group, and not just one member, and which station is the reference.
+- That a station has to keep pace with most of a group, and not just one member, which station speaks for a group, and which is its reference.
 - Carrying the angle of a frame that's between two instants to the nearest one.
 - Where and when a disturbance is noticed.
 - That a snapshot has all of its instant's groups and events, and the lines in the `events` stream.

@@ -813,9 +813,7 @@ fn Groups.rejoin_steady_groups(edit self) -> List<Change> {
       }
     }
 
-    // The member that was seen most often speaks for the group, but never one that's there by a
-    // guess.
-    witness = @known_members(id).max_by(station => @window.sighting_count(station)) else continue
+    witness = @speaker(id) else continue
     match hosts.first_where(host => @is_steady(witness, host)) {
       some(host) => changes.push(@merge(id, witness, host))
       none => hosts.push(witness)
@@ -823,6 +821,23 @@ fn Groups.rejoin_steady_groups(edit self) -> List<Change> {
   }
 
   changes
+}
+
+// The member that was seen most often speaks for the group. It's never one that's there by a guess,
+// and it has to be backed by the others if anyone is.
+fn Groups.speaker(self, id: GroupId) -> Size? {
+  claim if result is some(station) { shown_in(@places, station) == id }
+
+  shown = @shown_members(id)
+  known = @known_members(id).sorted_by(station => -@window.sighting_count(station))
+  if known.first_where(station => @is_backed(station, shown)) is some(backed) { return backed }
+  if shown.any(station => not known.has(station) and @is_backed(station, shown)) { return none }
+  known.first()
+}
+
+// Whether a member has held steady against at least half of the others that are `shown`.
+fn Groups.is_backed(self, station: Size, shown: [Size]) -> Bool {
+  2 * shown.count(other => other != station and @is_steady(station, other)) >= shown.size - 1
 }
 
 fn Groups.is_steady(self, station: Size, other: Size) -> Bool { @window.is_steady(station, other) }
@@ -872,7 +887,7 @@ fn Groups.clear_slip(edit self, stations: [Size], host: Size) {
   }
 }
 
-// The station that speaks for a group may be the only one that was reconnected. So any other member
+// Some of a group may not have been reconnected with the station that speaks for it. So any member
 // that isn't seen to stay with the `other` side's speaker is placed afresh.
 fn Groups.hold_back_slipping(edit self, speaker: Size, other: Size) {
   spec group = shown_in(old @places, speaker)

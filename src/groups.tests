@@ -527,3 +527,25 @@ test "two members have a usual difference though their only meeting was wild" {
   rig.run(20ms, still)
   expect rig.shown == whole and rig.groups.usual_difference(1, 0) / degree == 40
 }
+
+test "in a group of two, neither can be outvoted" {
+  var rig = split_rig()
+  speeds = each([0, 0, 0, 7], [0, 0, 7, 0])
+  rig.run(4s, speeds)
+  expect rig.changes == if speeds[2] == 0 { [:rejoined([0, 1], [2])] } else { List<Change>() }
+}
+
+// The last two miss the split, and are hardly ever seen together with the second.
+test "stations that are there by a guess can still outvote a known one" {
+  var rig = whole_rig()
+  rig.run(2s, [0, 90, 90, 90], lost: [2, 3])
+  for speed in [7, 0] {
+    for _ in 0..49 {
+      rig.run(20ms, [0, speed, 7, 7], missed: [1])
+      rig.run(20ms, [0, speed, 7, 7], missed: [2, 3])
+    }
+
+    rig.run(40ms, [0, speed, 7, 7])
+    expect rig.shown == [[0], [1, 2, 3]] and rig.changes.size == 1
+  }
+}

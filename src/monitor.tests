@@ -776,7 +776,7 @@ test "a station that only swings is soon placed" {
   story.expect_groups(17s, 30s, [(1, west + east)])
 }
 
-// Dunmore speaks for the east, and is reconnected at 16 s. Fernhill isn't.
+// Dunmore is reconnected at 16 s, and speaks for the east if eastgate is too. Fernhill isn't.
 test "a rejoining doesn't carry along a station that has slipped ever since its pause" {
   (is_new, reconnected) = (each(false, true), each<List<Size>>([3], [3, 4]))
   story = play(45s, (station, time) => Conduct {
@@ -789,6 +789,11 @@ test "a rejoining doesn't carry along a station that has slipped ever since its 
 
   story.expect_groups(13s, 16s, [(1, west), (2, east)])
   (connected, island) = (west + reconnected, east.filter(station => not reconnected.has(station)))
+  if reconnected == [dunmore] {
+    expect story.changes[1..] == [:split(reconnected, island), :rejoined(west, reconnected)]
+    return story.expect_groups(story.time_of(story.changes[2]), 45s, [(1, connected), (3, island)])
+  }
+
   expect story.changes[1..] == [:rejoined(west, reconnected), :split(connected, island)]
   (rejoined, split) = (story.time_of(story.changes[1]), story.time_of(story.changes[2]))
   story.expect_groups(rejoined, split, [(1, connected)])
@@ -1077,24 +1082,28 @@ test "two readings in a row with their sign flipped are no split" {
   expect story.changes == []
 }
 
-// Dunmore speaks for the east, and is reconnected at 16 s. Nobody ever pauses.
-test "a rejoining doesn't carry along stations that have slipped ever since the split" {
+// Dunmore and eastgate are reconnected at 16 s. Nobody ever pauses.
+test "a rejoining doesn't carry along a station that has slipped ever since the split" {
   story = play(40s, (station, time) => Conduct {
-    deviation: if station == dunmore and time >= 16s { 0 } else { breakaway(station, time) },
+    deviation: if station != fernhill and time >= 16s { 0 } else { breakaway(station, time) },
   })
 
-  expect story.changes[1..] == [:rejoined(west, [dunmore]), :split(west + [dunmore], [4, 5])]
+  expect story.changes[1..] == [:rejoined(west, [3, 4]), :split(all_but_fernhill, [fernhill])]
 }
 
-// Ashford speaks for the west, and is switched over to the east at 16 s.
+// The west's first one or two stations are switched over to the east at 16 s.
 test "a rejoining doesn't carry along the older side's stations that slip" {
-  has_paused = each(true, false)
+  (has_paused, movers) = (each(true, false), each(1, 2))
   story = play(40s, (station, time) => Conduct {
-    deviation: if station == 0 and time >= 16s { 20 } else { breakaway(station, time) },
-    is_silent: has_paused and 1 <= station <= 2 and 8s <= time < 10s,
+    deviation: if station < movers and time >= 16s { 20 } else { breakaway(station, time) },
+    is_silent: has_paused and movers <= station <= 2 and 8s <= time < 10s,
   })
 
-  expect story.changes[1..] == [:rejoined([0], east), :split([1, 2], [0] + east)]
+  if movers == 1 {
+    expect story.changes[1..] == [:split([1, 2], [0]), :rejoined([0], east)]
+  } else {
+    expect story.changes[1..] == [:rejoined([0, 1], east), :split([2], [0, 1] + east)]
+  }
 }
 
 test "a rejoining names only one island, whichever stations change sides" {
