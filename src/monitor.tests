@@ -1434,3 +1434,22 @@ test "no one station of three decides whether its group rejoins" (
   expect changes[0] == :split(west, east)
   expect if is_reconnected { changes[1..] is [:rejoined(_, _)] } else { changes.size == 1 }
 }
+
+test "an island is announced though the side that it waited on went dark" {
+  story = play_evenly(35s, (station, time) => match station {
+    3 | 4 => Conduct {
+      deviation: if time < 7s { breakaway(station, time) } else { 100 },
+      is_silent: time >= 13s,
+    }
+    5 => Conduct { deviation: if time < 5s { 0 } else { 110 }, is_silent: 4s <= time < 8s }
+    else => Conduct { deviation: 0 }
+  })
+
+  expect story.changes == [:split(west, [3, 4]), :out_of_sight(2), :split(west, [fernhill])]
+
+  // Its slip counts from the next judgment, and 90° takes it over two seconds.
+  split = story.time_of(story.changes[2])
+  expect 15.7s <= split <= 18.1s
+  story.expect_groups(13s, split, [(1, west)])
+  story.expect_groups(split, 35s, [(1, west), (3, [fernhill])])
+}
