@@ -449,7 +449,7 @@ test "stations that waited apart aren't split for slip that they never had" {
 }
 
 // Coldwater misses a split, and waits on a side whose stations all move to the other while unseen.
-test "a stray goes on waiting on a side that never comes back" {
+test "a stray doesn't go on waiting on a side that never comes back" {
   (m, f, s) = (Island.mainland, Island.fast, Island.slow)
   first = Outage { instants: 16, healths: [:good; 6], dark: [m] }
   second = Outage { ..first, instants: 7, dark: [s] }
@@ -466,24 +466,8 @@ test "a stray goes on waiting on a side that never comes back" {
   weather([m; 6], storms, 0)
 }
 
-// What may leave a station waiting for good. A stray was in no group just after a split.
-type Excuses { strays: Set<Size> = Set(), sides: Set<Int> = Set(), unseen_sides: Set<Int> = Set() }
-
-fn Excuses.note(edit self, analysis: Analysis) {
-  for change in analysis.changes {
-    if change is :out_of_sight(id) and @sides.has(id) { @unseen_sides.add(id) }
-  }
-
-  for group in analysis.groups { @unseen_sides.swap_remove(group.id) }
-  if not analysis.changes.any(change => change is :split(_, _)) { return }
-  for group in analysis.groups { @sides.add(group.id) }
-  for station in west + east {
-    if not analysis.groups.any(group => group.stations.has(station)) { @strays.add(station) }
-  }
-}
-
 fn weather(first_islands: [Island; 6], storms: [Storm], seed: Int) {
-  var field = Field(10), rng = random.new(seed), islands = first_islands, excuses = Excuses {}
+  var field = Field(10), rng = random.new(seed), islands = first_islands
   for storm in storms {
     for at in 0..storm.outage.instants + storm.calm {
       analysis = field.step(station => if at < storm.outage.instants {
@@ -494,7 +478,6 @@ fn weather(first_islands: [Island; 6], storms: [Storm], seed: Int) {
       })
 
       expect_only_own_islands(analysis, islands)
-      excuses.note(analysis)
       for station, sight in analysis.sights {
         if sight is :lost and at == storm.outage.instants - 1 {
           islands[station] = storm.moves[station]
@@ -503,22 +486,17 @@ fn weather(first_islands: [Island; 6], storms: [Storm], seed: Int) {
     }
   }
 
-  // Once they've slipped far enough, each island is one group.
+  // Nobody is left waiting. Once they've slipped far enough, each island is one group.
   var shown = List<Group>()
   for _ in 0..120 {
     analysis = field.step(station => Conduct { deviation: islands[station].breaking })
     expect_only_own_islands(analysis, islands)
-    excuses.note(analysis)
     shown = analysis.groups
   }
 
-  // Only a stray may still be waiting, if a third island was guessed to be its side, or a side has
-  // stayed out of sight.
-  may_wait = shown.size == 2 or not excuses.unseen_sides.is_empty()
   for island in Set.of(islands) {
     stations = (west + east).filter(station => islands[station] == island)
     expect shown.any(group => group.stations == stations)
-      or (may_wait and stations.all(station => excuses.strays.has(station)))
   }
 }
 
