@@ -1,7 +1,6 @@
 # Notes
 
 ## Open questions about the spec
-- **What should a waiting station do when the group that it slipped against goes out of sight?** Today it's never shown as that group. On a whole grid it founds a new one, so a later split has new ids. During a split it stays in no group until that side comes back, or it holds steady against another group, and no `split` is announced for it. It could found a group of its own instead.
 
 ## Rules that must always hold
 1. Within a run, each instant is published once, in order, and none is skipped in silence.
@@ -40,8 +39,10 @@
 - A station that holds steady against nobody, and can't be compared with all of a group, is left for the next judgment unless it was seen to stay with one of them. Its slip doesn't count until then.
 - If some of a side's stations come back still slipping, and others steady against another group, the first keep the side. The others are placed as if it had stayed in sight, and there's no `rejoined`.
 - A returning station that holds steady against nobody also waits on its own side if that was in sight too briefly to compare it with.
-- A station that was unseen at a split could be on either side. If it holds steady against nobody and one of those sides is out of sight, it's shown as that side, or as its last group if both are. If each side that it couldn't be compared with is shown by stations that it may be slipping against, it joins any group that it keeps pace with. Failing that, it waits in no group for however long that lasts, and no `split` is announced for it.
+- A station that was unseen at a split could be on either side. If it holds steady against nobody and one of those sides is out of sight, it's shown as that side, or as its last group if both are. If each side that it couldn't be compared with is shown by stations that it may be slipping against, it joins any group that it keeps pace with.
 - That's a guess, and so is the place of a new station that holds steady against nobody while a side is out of sight. Such a station can't make its group rejoin. It's placed again once it holds steady against a station whose side is known, or a side comes back. A group that this leaves empty is `out_of_sight`.
+- A station that waits on none of the groups shown only begins to wait on the closest once it can be compared with each of them. It begins with no slip, unless it has stayed with a station that's there already, whose slip it then shares. If it's lost or placed again before it's shown, it counts as a new station.
+- If the group that a station slipped against goes out of sight on a whole grid, the station founds a new one, so a later split has new ids.
 - A group that a new station founds while every side is out of sight counts as another side, until it rejoins.
 - When a group rejoins another, so do its stations that are out of sight.
 - A split that began before the server could see it is announced after a further 90°, and one slower than about 4 to 8 mHz is never announced. A station that slips that slowly may wait in no group for good, and so may one that's always lost again before it has slipped 90°.
@@ -49,7 +50,7 @@
 - A split waits for its sides to stay the same for 100 ms as well, but for no more than 300 ms in all.
 - Slow movement is forgiven through lost frames too, except at an instant when only one station of the group is seen.
 - A snapshot's groups have only the stations with a good report at that instant, so an island of one drops out when its frame is lost. Events don't flicker that way.
-- In a split, the side with the first station in the grid file keeps the group's id. In a rejoining, the older id is kept.
+- In a split, the side with the first station in the grid file keeps the group's id, even if that station was only waiting. In a rejoining, the older id is kept.
 - A group's reference is its first member in the grid file. While that one has no good report, the group has no `reference` or `difference`, until it leaves the group and the next takes over.
 - A difference begins with no delay, and its whole turns are those that make the median of the last 0.4 seconds' worth of differences the short way around. If the two stations have seldom been seen together, it goes by their difference less any slip. So a difference may begin past 180° if that reading is wild or has just moved, and it may grow past 180° later.
 - A station that comes into sight counts as calm only if every station was calm when it was last seen. Otherwise it's among the `unseen` of any disturbance until it has been calm for two seconds.

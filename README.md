@@ -64,7 +64,7 @@ A station that's among the `stations` but in no group hasn't been placed yet, so
 - It isn't steady against any station shown there, by the rule for `rejoined` below.
 - On balance, its angle against them has moved by over 1.5° for each second since it came into sight.
 
-That's judged every two seconds. Once it's no longer slipping it's placed with no event, so a station that only swings is soon placed. If it slips on, a `split` is announced. So **one group with stations outside it may be a split that hasn't been confirmed yet.** There's a limit: an island that keeps pace with the rest can't be told from a connected one.
+That's judged every two seconds. Once it's no longer slipping it's placed with no event, so a station that only swings is soon placed. If it slips on, a `split` is announced. A station that's slipping against every group shown and waits on none of them, as when its side is out of sight, begins at the next judgment to wait on the one that it has kept closest pace with. Its slip counts from then. So **one group with stations outside it may be a split that hasn't been confirmed yet.** There's a limit: an island that keeps pace with the rest can't be told from a connected one.
 
 | An event's `kind` | When | It has |
 |-|-|-|
@@ -96,7 +96,7 @@ The claims about whole runs are in src/rules/, and each covers the time from a s
 - **Damaged datagrams.** No bytes can make the frame decoder panic.
 
 ## What's only tested
-- That anything is ever announced or placed, since the proofs about groups only say what can't happen. So real splits and rejoinings are found, with the right sides, an island comes back with its id, and a station that only swings is soon placed.
+- That anything is ever announced or placed, since the proofs about groups only say what can't happen. So real splits and rejoinings are found, with the right sides, every island that slips far enough ends as a group, an island comes back with its id, and a station that only swings is soon placed.
 - That swings, load changes, noise and glitches cause no split, even if glitches recur or overlap, and that a glitch of several readings leaves no turn behind.
 - That two stations' usual difference is a recent one that no wild reading or glitch decides, so neither do they decide a `difference`'s turns.
 - That a split takes 100 ms, that a glitch neither changes its sides nor hides a slip, and that slip which nobody saw isn't counted once stations have moved or split.

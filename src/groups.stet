@@ -530,6 +530,7 @@ fn Groups.show(edit self, station: Size) {
   claim @keeps_rules(old self) and @continues(old self)
 
   @place(station).is_waiting = false
+  @sides.set_adrift(station, false)
 }
 
 fn Groups.place_stations(edit self) -> List<Change> {
@@ -537,6 +538,10 @@ fn Groups.place_stations(edit self) -> List<Change> {
   claim @keeps_rules(old self)
 
   were_in_sight = @shown_groups().map(group => group.id)
+
+  for station in 0..@places.size {
+    if @places[station] is none { @sides.forget_if_adrift(station) }
+  }
 
   // A whole grid has no side to come back, so the stations that were waiting on it start afresh.
   if were_in_sight.is_empty() and @sides.open().is_empty() {
@@ -551,6 +556,7 @@ fn Groups.place_stations(edit self) -> List<Change> {
     if @is_waiting(station) { @drop_if_unjudged(station) }
   }
 
+  @take_in_stranded()
   were_in_sight.filter(id => not @is_in_sight(id)).map(id => Change.out_of_sight(id))
 }
 
@@ -572,7 +578,10 @@ fn Groups.drop_guesses(edit self) {
   for station in @stations_where(station => @sides.known(station) is none) {
     // One that's waiting on a side that's out of sight mustn't be guessed to be that side.
     if not @is_in_sight(@places[station]?.group else continue) { continue }
-    if is_side_back or known.any(other => @is_steady(station, other)) { @places[station] = none }
+    if is_side_back or known.any(other => @is_steady(station, other)) {
+      @places[station] = none
+      @sides.forget_if_adrift(station)
+    }
   }
 }
 
@@ -773,6 +782,38 @@ fn Groups.drop_if_unjudged(edit self, station: Size) {
   if not shown.is_empty() and shown.all(member => @balance.has_moved(station, member) is none) {
     @places[station] = none
   }
+}
+
+// A station that slips against every group that's shown, and waits on none of them, could never
+// split off. So it begins to wait on one.
+fn Groups.take_in_stranded(edit self) {
+  claim @keeps_rules(old self)
+
+  shown = @shown_groups()
+  for station in 0..@places.size {
+    if shown.any(group => group.id == @places[station]?.group) { continue }
+    if @window.has_watched(station) and shown.all(group => @is_slipping(station, group.stations)) {
+      @wait_on_closest(station)
+    }
+  }
+}
+
+fn Groups.is_slipping(self, station: Size, shown: [Size]) -> Bool {
+  shown.any(member => @window.compare(station, member) is not none)
+    and not @keeps_pace(station, shown)
+}
+
+fn Groups.wait_on_closest(edit self, station: Size) {
+  claim @keeps_rules(old self)
+
+  closest = @closest_member(station, member => @is_shown(member)) else return
+
+  // It begins with no slip, unless others of its island are waiting there already.
+  id = @place(closest).group
+  member = @companion(station, @members(id)) else @partner(station, closest) else return
+  @place_beside(station, member)
+  @sides.put_beside(station, closest, or_in: [])
+  @sides.set_adrift(station, true)
 }
 
 // Whether a station is seen not to be slipping against a group's shown members. On balance it has

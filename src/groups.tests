@@ -549,3 +549,63 @@ test "stations that are there by a guess can still outvote a known one" {
     expect rig.shown == [[0], [1, 2, 3]] and rig.changes.size == 1
   }
 }
+
+test "a station whose side goes dark waits on the closest group, and its slip counts from then" {
+  var rig = whole_rig()
+  rig.run(2s, [0, 90, 200, 200])
+  rig.run(2s, [0, 30, 60, 60], lost: [3])
+  rig.run(2s, [0, 30, 60, 50])
+  rig.changes.clear()
+
+  // It's judged after 2 s, and then takes 4.9 s to slip 90° against the second.
+  rig.run(6700ms, [0, 30, 60, 50], lost: [2])
+  expect rig.shown == [[0], [1]]
+  rig.run(400ms, [0, 30, 60, 50], lost: [2])
+  expect rig.changes == [:out_of_sight(2), :split([1], [3])] and rig.groups.place(3).group == 4
+}
+
+test "a station that gave up waiting on a side still joins it if they turn together" {
+  var rig = split_rig()
+  rig.run(1s, apart, lost: [3])
+  rig.run(2s, [0, 0, 7, 10])
+  rig.run(4s, [0, 0, 7, 10], lost: [2])
+  rig.run(2s, apart)
+  expect rig.shown == halves and rig.changes == [:out_of_sight(2)]
+}
+
+test "a station splits off though a third island was guessed to be its side" {
+  var rig = whole_rig()
+  rig.run(2s, [0, 90, 90, 90], lost: [2, 3])
+  rig.run(2s, [0, 7, -40, 20], lost: [1])
+  expect rig.shown == [[0], [2]]
+  rig.run(6s, [0, 7, -40, 20], lost: [1])
+  expect rig.shown == [[0], [2], [3]] and rig.changes[2..] == [:split([0], [3])]
+}
+
+test "a station that gave up waiting on a side isn't later guessed to be that side" {
+  var rig = whole_rig()
+  speeds = [0, 7, 0, 10]
+  rig.run(2s, [0, 90, 0, 90], lost: [2, 3])
+  rig.run(2s, speeds, lost: [2])
+
+  // The last now waits beside the third, which is there by a guess until the first is back.
+  rig.run(2s, speeds, lost: [0, 1])
+  expect rig.shown == [[2]] and rig.groups.place(3).group == 1
+  rig.run(2s, speeds, lost: [1])
+  expect rig.shown == [[0, 2]]
+  rig.run(12s, speeds, lost: [1])
+  expect rig.shown == [[0, 2], [3]] and rig.groups.place(3).group == 3
+}
+
+test "a station that gave up waiting on a side brings neither back after a pause" {
+  var rig = split_rig()
+  speeds = [0, 0, 7, 10]
+  rig.run(1s, speeds, lost: [3])
+  rig.run(2s, speeds)
+  rig.run(2s, speeds, lost: [2])
+  rig.run(2s, speeds, lost: whole[0])
+  rig.run(2s, speeds, lost: [0, 1, 2])
+  rig.run(2s, speeds)
+  expect rig.shown == [[0, 1], [2], [3]] and rig.groups.place(3).group == 3
+  expect rig.changes == [:out_of_sight(2), :out_of_sight(1)]
+}

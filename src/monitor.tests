@@ -528,6 +528,31 @@ test "new stations never bring two islands together" (
   outages: List<Outage>,
   seed: Int,
 ) {
+  admit(islands, drawn_pasts, outages, seed)
+}
+
+// Dunmore is new, and waits on two wrong sides in turn. It's then lost along with the second.
+test "a station doesn't bring back a side that it only waited on to split off" {
+  (m, f, s) = (Island.mainland, Island.fast, Island.slow)
+  clear = Outage { instants: 6, healths: [:good; 6], dark: [] }
+  outages = [
+    Outage { ..clear, instants: 28, dark: [s] },
+    clear,
+    Outage {
+      instants: 20,
+      healths: [:patchy, :bad_clock, :good, :patchy, :absent, :patchy],
+      dark: [],
+    },
+    Outage { instants: 16, healths: [:absent, :bad_clock, :good, :good, :good, :absent], dark: [] },
+    Outage { ..clear, dark: [f] },
+    Outage { ..clear, instants: 5, dark: [s] },
+    Outage { instants: 9, healths: [:good, :good, :good, :good, :absent, :absent], dark: [] },
+  ]
+
+  admit([s, f, f, s, m, s], [:witness, :witness, :witness, :new, :witness, :witness], outages, 0)
+}
+
+fn admit(islands: [Island; 6], drawn_pasts: [Past; 6], outages: [Outage], seed: Int) {
   pasts = List.filled_by(6, at => if islands[at + 1..].has(islands[at]) {
     drawn_pasts[at]
   } else {

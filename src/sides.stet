@@ -4,10 +4,16 @@ import ./groups { GroupId }
 // For each station, the groups that it may be in, beginning with the one that it was last known to
 // be in. A new station has none. One that wasn't seen when its group split has both sides, and is
 // in doubt. While the grid is whole, there's only one id here.
-pub type Sides { possible: List<List<GroupId>> }
+//
+// A station is adrift from when it's put with a group only so that it can split off, until it's
+// shown. So is one that's put beside it.
+pub type Sides { possible: List<List<GroupId>>, is_adrift: List<Bool> }
 
 pub fn Sides.new(station_count: Size) -> Sides {
-  Sides { possible: List.filled(station_count, List<GroupId>()) }
+  Sides {
+    possible: List.filled(station_count, List<GroupId>()),
+    is_adrift: List.filled(station_count, false),
+  }
 }
 
 pub spec fn Sides.are_all(self, id: GroupId) -> Bool {
@@ -47,10 +53,21 @@ pub fn Sides.known(self, station: Size) -> GroupId? {
   if @possible[station] is [id] { id } else { none }
 }
 
+pub fn Sides.set_adrift(edit self, station: Size, is_adrift: Bool) {
+  @is_adrift[station] = is_adrift
+}
+
+// Call this for a station with no place. If it's adrift it counts as new, so that it neither brings
+// back a side that it slipped against, nor is guessed to be one.
+pub fn Sides.forget_if_adrift(edit self, station: Size) {
+  if @is_adrift[station] { @possible[station].clear() }
+}
+
 // A whole grid that comes back into sight is still one grid, though it has a new id.
 pub fn Sides.found(edit self, station: Size, id: GroupId) {
   if @open().is_empty() { @possible = @possible.map(ids => ids.map(_ => id)) }
   @possible[station] = [id]
+  @is_adrift[station] = false
 }
 
 pub fn Sides.put_beside(edit self, station: Size, other: Size, or_in: [GroupId]) {
@@ -62,6 +79,7 @@ pub fn Sides.put_beside(edit self, station: Size, other: Size, or_in: [GroupId])
     if (old self).are_all(id) and or_in.is_empty() { @are_all(id) }
   }
 
+  @is_adrift[station] = @is_adrift[station] or @is_adrift[other]
   @possible[station] = @possible[other]
   for id in or_in { @possible[station].push_unique(id) }
 }
