@@ -538,10 +538,7 @@ fn Groups.place_stations(edit self) -> List<Change> {
   claim @keeps_rules(old self)
 
   were_in_sight = @shown_groups().map(group => group.id)
-
-  for station in 0..@places.size {
-    if @places[station] is none { @sides.forget_if_adrift(station) }
-  }
+  @forget_adrift()
 
   // A whole grid has no side to come back, so the stations that were waiting on it start afresh.
   if were_in_sight.is_empty() and @sides.open().is_empty() {
@@ -578,11 +575,16 @@ fn Groups.drop_guesses(edit self) {
   for station in @stations_where(station => @sides.known(station) is none) {
     // One that's waiting on a side that's out of sight mustn't be guessed to be that side.
     if not @is_in_sight(@places[station]?.group else continue) { continue }
-    if is_side_back or known.any(other => @is_steady(station, other)) {
-      @places[station] = none
-      @sides.forget_if_adrift(station)
-    }
+    if is_side_back or known.any(other => @is_steady(station, other)) { @places[station] = none }
   }
+
+  @forget_adrift()
+}
+
+fn Groups.forget_adrift(edit self) {
+  claim @keeps_rules(old self)
+
+  @sides.forget_adrift(@stations_where(station => @places[station] is none))
 }
 
 // A side of a split that's out of sight comes back as itself, and then only rejoins as any does.

@@ -57,10 +57,12 @@ pub fn Sides.set_adrift(edit self, station: Size, is_adrift: Bool) {
   @is_adrift[station] = is_adrift
 }
 
-// Call this for a station with no place. If it's adrift it counts as new, so that it neither brings
-// back a side that it slipped against, nor is guessed to be one.
-pub fn Sides.forget_if_adrift(edit self, station: Size) {
-  if @is_adrift[station] { @possible[station].clear() }
+// A station that loses its place while it's adrift counts as new, so that it neither brings back a
+// side that it slipped against, nor is guessed to be one.
+pub fn Sides.forget_adrift(edit self, unplaced: [Size]) {
+  for station in unplaced {
+    if @is_adrift[station] { @possible[station].clear() }
+  }
 }
 
 // A whole grid that comes back into sight is still one grid, though it has a new id.
