@@ -83,10 +83,10 @@ The claims about whole runs are in src/rules/, and each covers the time from a s
 
 - **Once and in order.** In one run, each instant or gap that's released begins just where the last one ended. None is released before its time, and once its wait is over, no silent station can hold it back. Each one's line is added to the readers' history, which nothing else adds to. A stream sends each line that it fetches once, and then fetches the one that follows it. The proof stops where a line is handed to the connection.
 - **Absent stations.** A released instant holds just the reports that were accepted for it, and no station is called absent before the wait is over. Its line of JSON lists each station exactly once: as `absent`, as `bad_clock`, or with the frequency and angle of its own aligned report. A gap lists every station as absent.
-- **Wraparound.** An unwrapped angle is always the aligned report's angle plus whole turns. The turns are counted exactly in these cases, wherever the angle crosses the seam:
+- **Wraparound.** An unwrapped angle is always the aligned report's angle plus whole turns. The turns are counted exactly in these cases, wherever the angle crosses the seam, unless this step or one of the last few was over 90° from what the frequency explains, and so may be part of a glitch:
   - A move of up to 90° between consecutive instants, within 2 Hz of nominal.
   - A move across up to half a second of lost frames, at any frequency, if the frequencies at both ends explain it to within 170°.
-  - After one wild angle at a steady frequency, if the last few readings before it were within 90° of what was expected, and the one after it is within 4°.
+- **Glitches.** Take a station at a steady frequency, whose last few readings kept to one course. A glitch of any angles at consecutive instants leaves no turn in the reading that ends it, if it has a step of over 90°. One wild angle leaves none whatever its size.
 - **Differences.** A `difference` is between two stations of one group that both have good reports, and is that of their unwrapped angles plus whole turns. At first they make the two stations' usual difference the short way around. Those turns then stay the same, also through lost frames, until the reference changes or one of the two is lost.
 - **Bad clocks.** A station that's listed as `bad_clock` is lost at that instant. Only a station with a good report at that very instant is shown in a group, on a side of a split, or as first to be disturbed.
 - **No false split.** If the stations' unwrapped angles keep exactly the same differences, no split is announced, whichever of them come and go. That holds though a lost station comes back at any new angle, and though the differences at one instant of the run are wild, which means over 3° out. On any other grid, a split needs two stations that are in one group or waiting to join it to be over 90° apart in the slip that's kept for them.
@@ -97,7 +97,7 @@ The claims about whole runs are in src/rules/, and each covers the time from a s
 
 ## What's only tested
 - That anything is ever announced or placed, since the proofs about groups only say what can't happen. So real splits and rejoinings are found, with the right sides, every island that slips far enough ends as a group, an island comes back with its id, and a station that only swings is soon placed.
-- That swings, load changes, noise and glitches cause no split, even if glitches recur or overlap, and that a glitch of several readings leaves no turn behind.
+- That swings, load changes, noise and glitches cause no split, even if glitches recur or overlap, and that a glitch leaves no turn behind after lost frames or another glitch, or while the frequency changes.
 - That two stations' usual difference is a recent one that no wild reading or glitch decides, so neither do they decide a `difference`'s turns.
 - That a split takes 100 ms, that a glitch neither changes its sides nor hides a slip, and that slip which nobody saw isn't counted once stations have moved or split.
 - That a station is listed as `bad_clock` however far out its clock is, even if it flags just one frame.

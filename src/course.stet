@@ -1,4 +1,6 @@
 // A station's last few samples, for taking back any turns that a glitch seemed to make.
+part rules/courses
+
 import ./angle { degree, half_turn, turn }
 import ./timeline { Timeline }
 import ./track { Sample }
@@ -43,12 +45,22 @@ fn Waypoint.leads_to(self, later: Waypoint, timeline: Timeline) -> Bool {
 
 // Counts the turns of `later` as if the frames between had been lost.
 fn Waypoint.skip_to(self, take later: Waypoint, timeline: Timeline) -> Waypoint {
+  claim every end: Sample {
+    if is_same_reading(later.sample, end) and distance(@sample, end, timeline) < half_turn {
+      result.sample.angle == end.angle
+    }
+  }
+
   departure = @sample.departure(later.sample, timeline)
   later.sample.angle += angle.wrap(departure) - departure
   later
 }
 
 fn Waypoint.is_resumed_by(self, later: Waypoint, timeline: Timeline) -> Bool {
+  claim every end: Sample {
+    if is_back(later.sample, @sample, end, timeline) { result }
+  }
+
   @leads_to(@skip_to(later, timeline), timeline)
 }
 
@@ -58,27 +70,11 @@ pub fn Course.new() -> Course { Course {} }
 
 pub fn Course.last(self) -> Sample? { @recent.last()?.sample }
 
-pub spec fn Course.has_jumped(self) -> Bool {
-  any past in @recent { past.is_jump }
-}
-
-// The sample is less than half a turn from where each of the last few says that it should be.
-pub spec fn Course.is_near(self, sample: Sample, timeline: Timeline) -> Bool {
-  every past in @recent { past.sample.departure(sample, timeline).abs() < half_turn }
-}
-
-// Adds a sample, and returns it. If it ends a glitch with a jump, it loses the turns of that
-// glitch.
+// Adds a sample, and returns it less the turns of any glitch that it ends.
 pub fn Course.add(edit self, sample: Sample, timeline: Timeline) -> Sample {
-  claim @last() == result
-    and result == Sample { ..sample, angle: result.angle, glitch: result.glitch }
-  claim (result.angle - sample.angle) % turn == 0
-
-  // Turns are only taken back after a step of over 90°, and only to get back to an earlier course.
-  claim result.angle == sample.angle or (@has_jumped() and not (old self).is_near(sample, timeline))
-  claim if @has_jumped() and not (old self).has_jumped() {
-    (old self).last() is some(last) and last.departure(sample, timeline).abs() > 90 * degree
-  }
+  claim @last() == result and is_same_reading(result, sample)
+  claim @keeps_turns(old self, sample, timeline)
+  claim @ends_glitches(old self, sample, timeline)
 
   var latest = Waypoint { sample }
   if @recent.last() is some(last) {
@@ -86,22 +82,63 @@ pub fn Course.add(edit self, sample: Sample, timeline: Timeline) -> Sample {
     @forget_before(last.sample.instant - timeline.most_in(max_glitch))
   }
 
-  if @start_of_glitch(latest, timeline) is some(at) {
-    latest = @recent[at].skip_to(latest, timeline)
+  latest = @end_glitch(latest, timeline)
+  @push(latest)
+  latest.sample
+}
 
-    // Good samples between two like wild ones aren't the glitch.
-    if not @recent[at].is_wild { latest.sample.glitch = @mark_glitch(at, timeline) }
+fn Course.push(edit self, latest: Waypoint) {
+  claim every start: Sample, age: Int, end: Sample, timeline: Timeline {
+    if (old self).runs_through(start, age, end, timeline) {
+      @runs_through(start, age + 1, end, timeline) or latest.sample.instant <= start.instant
+    }
+  }
+
+  claim every age: Size {
+    if latest.is_jump or (old self).has_jumped_within(age) { @has_jumped_within(age + 1) }
   }
 
   @recent.push(latest)
-  latest.sample
+}
+
+// Returns `latest` as it is, unless it ends a glitch with a jump.
+fn Course.end_glitch(edit self, latest: Waypoint, timeline: Timeline) -> Waypoint {
+  claim result.is_jump == latest.is_jump and is_same_reading(result.sample, latest.sample)
+  claim @has_jumped() == (old self).has_jumped()
+  claim result.sample.angle == latest.sample.angle
+    or ((latest.is_jump or @has_jumped()) and not (old self).is_near(latest.sample, timeline))
+  claim every age: Int { @has_jumped_within(age) == (old self).has_jumped_within(age) }
+  claim every start: Sample, age: Int, end: Sample {
+    if (old self).runs_through(start, age, end, timeline) {
+      @runs_through(start, age, end, timeline)
+    }
+  }
+
+  claim every start: Sample, age: Int, end: Sample {
+    if (old self).runs_through(start, age, end, timeline)
+        and (latest.is_jump or (old self).has_jumped_within(age))
+        and is_back(latest.sample, start, end, timeline) {
+      result.sample.angle == end.angle
+    }
+  }
+
+  at = @start_of_glitch(latest, timeline) else return latest
+  var back = @recent[at].skip_to(latest, timeline)
+
+  // Good samples between two like wild ones aren't the glitch.
+  if not @recent[at].is_wild { back.sample.glitch = @mark_glitch(at, timeline) }
+  back
 }
 
 // Marks the waypoints that left the course from the one at this position. Returns how far back the
 // first is that wasn't marked already.
 fn Course.mark_glitch(edit self, from: Size, timeline: Timeline) -> Size {
+  claim is_marked(@recent, old @recent, from, timeline)
+
   var length = 0
   for at in reverse from + 1..@recent.size {
+    invariant is_marked(@recent, old @recent, from, timeline)
+
     if @recent[at].is_wild or @recent[from].leads_to(@recent[at], timeline) { continue }
     @recent[at].is_wild = true
     length = @recent.size - at
@@ -112,12 +149,33 @@ fn Course.mark_glitch(edit self, from: Size, timeline: Timeline) -> Size {
 
 // Keeps the last waypoint up to `instant`, since lost frames don't make a glitch any longer.
 fn Course.forget_before(edit self, instant: Int) {
-  while @recent.size > 1 and @recent[1].sample.instant <= instant { _ = @recent.remove(0) }
+  claim every start: Sample, age: Int, end: Sample, timeline: Timeline {
+    if (old self).runs_through(start, age, end, timeline) and instant <= start.instant {
+      @runs_through(start, age, end, timeline)
+        and @has_jumped_within(age) == (old self).has_jumped_within(age)
+    }
+  }
+
+  claim if @has_jumped() { (old self).has_jumped() }
+  claim every sample: Sample, timeline: Timeline {
+    if (old self).is_near(sample, timeline) { @is_near(sample, timeline) }
+  }
+
+  first = @recent.find_last_where(past => past.sample.instant <= instant) else return
+  @recent.remove_range(0, first)
 }
 
 // The position of the waypoint whose course `latest` is back on, if there has been a jump since.
 // Two of them may be a turn apart, so it's the first that wasn't wild, if there is one.
 fn Course.start_of_glitch(self, latest: Waypoint, timeline: Timeline) -> Size? {
+  claim every start: Sample, age: Int, end: Sample {
+    if @runs_through(start, age, end, timeline)
+        and (latest.is_jump or @has_jumped_within(age))
+        and is_back(latest.sample, start, end, timeline) {
+      result is some(at) and at < @recent.size - age
+    }
+  }
+
   jump = if latest.is_jump {
     @recent.size
   } else {

@@ -1,4 +1,6 @@
 // Follows one station's angle through wraparound.
+part rules/glitches
+
 import ./angle { degree, turn }
 import ./course { Course }
 import ./frame { Millihertz }
@@ -163,9 +165,8 @@ pub fn Track.follow(edit self, instant: Instant, report: Report, timeline: Timel
   // Its turns are those of `advance`, unless it may be coming back from a glitch with a jump.
   claim if report is :good(reading) and old @course.last() is some(last) {
     next = last.advance(old @surprise, instant, reading, timeline)
-    is_smooth =
-      not (old @course).has_jumped() and last.departure(next, timeline).abs() <= 90 * degree
-    if is_smooth or (old @course).is_near(next, timeline) { result.sample()?.angle == next.angle }
+    @course.keeps_turns(old @course, next, timeline)
+      and @course.ends_glitches(old @course, next, timeline)
   }
 
   claim match result {
@@ -200,31 +201,6 @@ pub fn Track.follow(edit self, instant: Instant, report: Report, timeline: Timel
 
   self = Track()
   :lost
-}
-
-// At a steady frequency, one reading adds no turn, whatever its angle, if the one before it was
-// within 90° of what was expected, and the one after it is within 4° of that one's course and half
-// a turn of the last few's.
-pub fn wild_reading_adds_no_turn(
-  track: Track,
-  wild: Reading,
-  actual: Sample,
-  timeline: Timeline,
-) -> Bool {
-  claim if track.course.last() is some(last)
-      and track.course.is_near(actual, timeline)
-      and track.surprise.abs() <= 90 * degree
-      and last.instant == actual.instant - 2
-      and last.frequency == wild.frequency == actual.frequency
-      and (actual.angle - last.angle - 2 * turning(wild.frequency, 1, timeline)).abs()
-        <= 4 * degree {
-    result
-  }
-
-  var misled = copy track
-  _ = misled.follow(actual.instant - 1, :good(wild), timeline)
-  reading = Reading { frequency: actual.frequency, angle: angle.wrap(actual.angle) }
-  misled.follow(actual.instant, :good(reading), timeline).sample()?.angle == actual.angle
 }
 
 // Whatever a station with a bad clock sends, it's lost, and nothing of its past is kept.
