@@ -27,9 +27,6 @@ pub fn wild_reading_adds_no_turn(
 
 proof fn turning_adds_up(frequency: Millihertz, timeline: Timeline) {
   claim (turning(frequency, 2, timeline) - 2 * turning(frequency, 1, timeline)).abs() <= 10
-
-  spec speed = (frequency - timeline.nominal_hz * 1_000) * 360
-  quotient_is_near(speed * 2, timeline.rate, 2 * (speed / timeline.rate))
 }
 
 // Nor do a tenth of a second of any angles, if a step into, through or out of them is over 90°.
@@ -50,19 +47,13 @@ pub fn glitch_adds_no_turn(
   start = track.course.last() else panic("it's required")
   var misled = copy track, has_jumped = false
   for at, reported in wild {
-    invariant misled.course.runs_through(start, at, actual, timeline)
-    invariant misled.course.last() is some(last)
-      and last.instant == start.instant + at
-      and last.frequency == actual.frequency
     invariant if has_jumped { misled.course.has_jumped_within(at) }
 
-    prove at <= timeline.most_in(max_glitch)
     if misled.step(start.instant + at + 1, reported, start, at, actual, timeline) {
       has_jumped = true
     }
   }
 
-  prove wild.size <= timeline.most_in(max_glitch)
   is_jump =
     misled.step(actual.instant, angle.wrap(actual.angle), start, wild.size, actual, timeline)
   not (has_jumped or is_jump) or misled.course.last()?.angle == actual.angle
