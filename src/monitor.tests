@@ -1456,3 +1456,13 @@ test "an island is announced though the side that it waited on went dark" {
   story.expect_groups(13s, split, [(1, west)])
   story.expect_groups(split, 35s, [(1, west), (3, [fernhill])])
 }
+
+test "a glitch at one of two stations doesn't let the third speak for them" {
+  (wild, wild_at) = (each(eastgate, fernhill), each(14.5s, 17.5s))
+  story = play_evenly(26s, (station, time) => Conduct {
+    deviation: if station == dunmore and time >= 12s { 0 } else { breakaway(station, time) },
+    error: if station == wild and wild_at <= time < wild_at + 60ms { 120 * degree } else { 0 },
+  })
+
+  expect story.changes == [:split(west, east)]
+}
