@@ -4,7 +4,7 @@
 - **Should a bad clock frame always count from its arrival?** Today one whose timestamp is within the wait of the present goes to its own instant, if that's still open. With a `wait_ms` of over 100, a lone flagged frame can then be placed far enough from the clock's step that the good frames between cause a `split`. Going by arrival would rule that out, but a delayed frame would be listed at the wrong instant.
 - **Should a waiting station be able to take a group's id as it splits off?** Today it does if it's first in the grid file, by the usual rule, and the stations that it slipped against get the new id. They could keep theirs instead.
 - **What should a waiting station do while no group at all is shown?** During a split it stays in no group until one is, since there's nothing to split from. It could found a group, as a new station does.
-- **Should a glitch keep a station from holding steady?** Today it does, so an island of one with a glitch every two seconds is never announced as `rejoined`. Its wild readings could be left out of that judgment too.
+- **Should a glitch keep a station from holding steady against another group?** Today it does, so an island of one with a glitch every two seconds is never announced as `rejoined`. Its wild readings could be left out of that judgment too.
 
 ## Rules that must always hold
 1. Within a run, each instant is published once, in order, and none is skipped in silence.
@@ -31,7 +31,7 @@
 - Frames that overflow the socket's buffer are lost uncounted, and their stations are absent. At full size, that takes a stall of about a tenth of a second.
 - After readings that are about half a turn out for up to a tenth of a second, the way back is taken as undoing them, so `unwrapped` gains no turn.
 - A glitch lasts from its first wild reading to its last, so frames that are lost before or after it don't make it longer. Its steps are measured beyond what the reported frequency explains.
-- Once a glitch with a step of over 90° has ended, its readings count neither toward the 100 ms of a split, nor toward where a station's slip or balance counts from.
+- Once a glitch with a step of over 90° has ended, its readings count neither toward the 100 ms of a split, nor toward where a station's slip or balance counts from, nor in choosing who speaks for a group.
 - If the frequency changes during a glitch, its course may go by the frequency at the start, the middle or the end of each step, or ignore the glitch's own frequencies.
 - A station that's new, back from such a silence, or unseen at the instant of a split is first judged within three seconds. It then waits on the group of the station that it has kept closest pace with, unless it brings back a side of a split, as README.md describes.
 - A station's slip counts from the median of its last 0.2 seconds' worth of differences from the station that it's placed beside. If the two were seen together just twice in two seconds, and those differences are over 3° apart, they aren't compared. A wild reading may leave it waiting until the next judgment.

@@ -880,7 +880,10 @@ fn Groups.speaker(self, id: GroupId) -> Size? {
 
 // Whether a member has held steady against at least half of the others that are `shown`.
 fn Groups.is_backed(self, station: Size, shown: [Size]) -> Bool {
-  2 * shown.count(other => other != station and @is_steady(station, other)) >= shown.size - 1
+  backers = shown.count(
+    other => other != station and @window.is_steady(station, other, skips_glitches: true)
+  )
+  2 * backers >= shown.size - 1
 }
 
 fn Groups.is_steady(self, station: Size, other: Size) -> Bool { @window.is_steady(station, other) }

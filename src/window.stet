@@ -428,8 +428,13 @@ proof fn two_are_counted(values: [Int], usual: Int, one: Int, another: Int) {
 
 // Compares a station's angle with another's. Returns none unless the instants at which both were
 // seen span half of the window, and they have a usual difference.
-pub fn Window.compare(self, station: Size, other: Size) -> Comparison? {
-  claim if result is some(comparison) and comparison.pace <= ordinary_pace {
+pub fn Window.compare(
+  self,
+  station: Size,
+  other: Size,
+  skips_glitches: Bool = false,
+) -> Comparison? {
+  claim if not skips_glitches and result is some(comparison) and comparison.pace <= ordinary_pace {
     @holds_steady(station, other)
   }
 
@@ -446,9 +451,12 @@ pub fn Window.compare(self, station: Size, other: Size) -> Comparison? {
     }
 
     invariant every done in @start..@start + at {
-      if @difference(station, other, done) is some(met) { low <= met <= high }
+      if @difference(station, other, done) is some(met) and not skips_glitches {
+        low <= met <= high
+      }
     }
 
+    if skips_glitches and @has_glitch(station, other, at) { continue }
     difference = (angle else continue) - (@trails[other][at] else continue)
     if meetings <= 2 and not @has_glitch(station, other, at) { meetings += 1 }
     low = min(low, difference)
@@ -465,8 +473,8 @@ pub fn Window.compare(self, station: Size, other: Size) -> Comparison? {
   Comparison { pace: (high - low) * @timeline.rate / span, difference }
 }
 
-pub fn Window.is_steady(self, station: Size, other: Size) -> Bool {
-  claim if result { @holds_steady(station, other) }
+pub fn Window.is_steady(self, station: Size, other: Size, skips_glitches: Bool = false) -> Bool {
+  claim if result and not skips_glitches { @holds_steady(station, other) }
 
   // For most stations that slip, the two ends are enough to tell.
   first = @first_meeting(station, other) else return false
@@ -475,7 +483,7 @@ pub fn Window.is_steady(self, station: Size, other: Size) -> Bool {
     return false
   }
 
-  @compare(station, other) is some(comparison) and comparison.pace <= ordinary_pace
+  @compare(station, other, skips_glitches) is some(comparison) and comparison.pace <= ordinary_pace
 }
 
 // Whether two stations stayed within the ordinary pace on balance, though they may have swung.
