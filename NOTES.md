@@ -1,10 +1,9 @@
 # Notes
 
 ## Open questions about the spec
-- **Should a bad clock frame always count from its arrival?** Today one whose timestamp is within the wait of the present goes to its own instant, if that's still open. With a `wait_ms` of over 100, a lone flagged frame can then be placed far enough from the clock's step that the good frames between cause a `split`. Going by arrival would rule that out, but a delayed frame would be listed at the wrong instant.
-- **Should a waiting station be able to take a group's id as it splits off?** Today it does if it's first in the grid file, by the usual rule, and the stations that it slipped against get the new id. They could keep theirs instead.
-- **What should a waiting station do while no group at all is shown?** During a split it stays in no group until one is, since there's nothing to split from. It could found a group, as a new station does.
-- **Should a glitch keep a station from holding steady against another group?** Today it does, so an island of one with a glitch every two seconds is never announced as `rejoined`. Its wild readings could be left out of that judgment too.
+- **Should a wide corridor go on preventing a rejoining while one of its ends pauses?** Today it doesn't, if the rest of that side stays in sight, since a lost end is in no group. So half a second of silence or one bad clock frame there can let two islands that keep pace 171° apart be announced as `rejoined`. The corridor then raises an `alarm` once it's `joined`. Its last verdict could stand instead, but then a dead instrument could hide a real rejoining, and the end would have to be placed back on its own side, which changes how single stations are placed.
+
+The owner will report this known fault separately: with a `wait_ms` of over 100, a lone bad clock frame can be placed far enough from the clock's step that the good frames between cause a `split`, against rule 4.
 
 ## Rules that must always hold
 1. Within a run, each instant is published once, in order, and none is skipped in silence.
@@ -17,6 +16,9 @@
 8. A grid that has never split never shows two groups, whichever stations come and go.
 9. A station that's new or back from a pause is never shown in a group that it has been slipping against ever since.
 10. Slip that nobody saw never counts toward a split.
+11. A corridor's `alarm` and `cleared` events alternate, and neither comes while an end is silent or has a bad clock.
+12. A corridor's numbers come only from good reports of both ends at that very instant.
+13. While a corridor is `joined`, wrapping around the circle is never a jump.
 
 ## Other rules that a user would notice
 - "In step" means the thresholds that README.md lists, which the owner has confirmed.
@@ -37,11 +39,13 @@
 - A station's slip counts from the median of its last 0.2 seconds' worth of differences from the station that it's placed beside. If the two were seen together just twice in two seconds, and those differences are over 3° apart, they aren't compared. A wild reading may leave it waiting until the next judgment.
 - A station has moved against a group on balance if it has moved against at least half of the stations shown there. Each pair counts from when both were in sight, or from about the split that one of them missed. Each end of that is the median of three meetings a tenth of a second apart, if there were enough.
 - If no group is in sight, the first station in the grid file that can be placed founds one, and the others are judged against it. The same goes for a side of a split whose stations were all waiting.
+- During a split, a waiting station stays in no group while no group at all is shown.
 - A waiting station is placed in another group if it keeps pace with that one and not with its own. While a side that it may be on is unseen, it has to hold steady against the other group.
 - Of the stations that may speak for a group, the one that was seen most often does, and the first in the grid file if they tie. If only stations that are there by a guess have held steady against half of the others, nobody speaks.
+- A glitch keeps a station from holding steady against another group, so an island of one with a glitch every two seconds is never announced as `rejoined`.
 - A `split` names the waiting stations among its sides, and a `rejoined` doesn't. A station of either side is left out of a rejoining, and judged afresh, unless it was seen to stay within 1.5° a second of the other side's speaker, on balance over those two seconds.
 - A station that holds steady against nobody, and can't be compared with all of a group, is left for the next judgment unless it was seen to stay with one of them. Its slip doesn't count until then.
-- If some of a side's stations come back still slipping, and others steady against another group, the first keep the side. The others are placed as if it had stayed in sight, and there's no `rejoined`.
+- If some of a side's stations come back still slipping, and others steady against another group, the first keep the side, unless a wide corridor shows that the others weren't reconnected. The others are placed as if it had stayed in sight, and there's no `rejoined`.
 - A returning station that holds steady against nobody also waits on its own side if that was in sight too briefly to compare it with.
 - A station that was unseen at a split could be on either side. If it holds steady against nobody and one of those sides is out of sight, it's shown as that side, or as its last group if both are. If each side that it couldn't be compared with is shown by stations that it may be slipping against, it joins any group that it keeps pace with.
 - That's a guess, and so is the place of a new station that holds steady against nobody while a side is out of sight. Such a station can't make its group rejoin. It's placed again once it holds steady against a station whose side is known, or a side comes back. A group that this leaves empty is `out_of_sight`.
@@ -57,6 +61,11 @@
 - In a split, the side with the first station in the grid file keeps the group's id, even if that station was only waiting. In a rejoining, the older id is kept.
 - A group's reference is its first member in the grid file. While that one has no good report, the group has no `reference` or `difference`, until it leaves the group and the next takes over.
 - A difference begins with no delay, and its whole turns are those that make the median of the last 0.4 seconds' worth of differences the short way around. If the two stations have seldom been seen together, it goes by their difference less any slip. So a difference may begin past 180° if that reading is wild or has just moved, and it may grow past 180° later.
+- A corridor may have a station's name. An angle of exactly its limit isn't over it.
+- A corridor's turns and counts also begin afresh if, while it's `unseen`, an end is lost or the ends are in different groups.
+- In a rejoining, a corridor's sightings are the instants at which both ends had good reports, since either was last lost. Wild readings count, and "most" means over half.
+- An end that's in no group prevents no rejoining, except at the judgment that brings its side back into sight, if it came back too late to be placed then.
+- If a side comes back with a wide corridor's end steady against the other end, its steady stations keep the side, and any that are slipping wait on it.
 - A station that comes into sight counts as calm only if every station was calm when it was last seen. Otherwise it's among the `unseen` of any disturbance until it has been calm for two seconds.
 - After a `gap`, grouping starts again, with ids from 1. A gap is sent to readers of `events` too.
 - If the server's clock is set back, nothing is published until it has caught up. After a large correction, restart the server.
