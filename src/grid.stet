@@ -1,7 +1,10 @@
-// The operator's description of the grid: its rhythm, and the stations that report on it.
+// The operator's description of the grid: its rhythm, the stations that report on it, and the
+// corridors to watch.
 import json { Json }
+import settings
 
 pub const max_stations = 256
+const max_corridors = 64
 
 pub type NominalHertz = Int where it == 50 or it == 60, "must be 50 or 60"
 
@@ -26,12 +29,41 @@ fn are_distinct(stations: [Station]) -> Bool {
     and Set.of(stations.map(station => station.name)).size == stations.size
 }
 
-// The rest of the program refers to a station by its position in `stations`.
+// In whole degrees.
+pub type Limit = Int where 5 <= it <= 180
+
+pub data Corridor { name: Name, from: Name, to: Name, limit: Limit }
+  where from != to, "a corridor's ends must be two different stations"
+
+pub type Corridors = List<Corridor>
+  where it.size <= max_corridors, "must list at most 64 corridors",
+    Set.of(it.map(corridor => corridor.name)).size == it.size, "two corridors must not share a name"
+
+// The rest of the program refers to a station or a corridor by its position in its list.
 pub data Grid {
   nominal_hz: NominalHertz,
   reports_per_second: Rate,
   wait_ms: WaitMs,  // how long an instant waits for stations that haven't reported
   stations: Stations,
+  corridors: Corridors = [],
 }
 
-pub Grid is Json
+pub Grid is Json { omits_defaults = true }
+
+pub fn Grid.position_of(self, name: Str) -> Size? {
+  @stations.find_where(station => station.name == name)
+}
+
+// The ends are checked here, since a `where` couldn't say which of them is wrong.
+pub fn Grid.load(file: Path) -> Grid {
+  grid = settings.json_file<Grid>(file)
+  for corridor in grid.corridors {
+    for end in [corridor.from, corridor.to] {
+      if grid.position_of(end) is none {
+        fail settings.invalid("corridors", "{corridor.name} ends at {end}, which isn't a station")
+      }
+    }
+  }
+
+  grid
+}

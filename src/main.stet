@@ -50,7 +50,7 @@ fn main() {
 }
 
 fn serve(options: Serve) {
-  grid = settings.json_file<Grid>(options.grid.path())
+  grid = Grid.load(options.grid.path())
   socket = net.listen_udp(options.frames.host, options.frames.port)
   aligner = Aligner(grid, Clock.now())
   with Published = feed.new(grid, aligner.next), Intake = Tally(grid) {
@@ -77,7 +77,7 @@ fn collect(socket: net.Socket, grid: Grid, aligner: Aligner) {
 }
 
 fn send_scene(options: Simulate) {
-  grid = settings.json_file<Grid>(options.grid.path())
+  grid = Grid.load(options.grid.path())
   line = timeline.of(grid)
   :ok(socket) = Udp.connect(options.to.host, options.to.port) else {
     Log.line("can't reach the address in --to")

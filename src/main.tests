@@ -15,11 +15,13 @@ const grid_file = `{"nominal_hz":50,"reports_per_second":10,"wait_ms":500,"stati
 
 const serve_command = "serve --grid grid.json --frames 127.0.0.1:4713 --readers 127.0.0.1:8090"
 
-fn with_server(scenario: fn()) {
+fn with_server(scenario: fn()) { with_server_on(grid_file, scenario) }
+
+fn with_server_on(file: Str, scenario: fn()) {
   scenarios.run(
     main,
     settings: serve_command.words().list(),
-    files: [("grid.json", grid_file)],
+    files: [("grid.json", file)],
     scenario,
   )
 }
@@ -352,5 +354,50 @@ test "a shutdown doesn't wait for readers" {
     since = checkpoint()
     send_sigterm()
     expect since.exit_codes() == [0] and checkpoint().at - since.at < 1000
+  })
+}
+
+const tie = `{"name":"tie","from":"north","to":"south","limit":30}`
+
+fn grid_with(corridors: Str) -> Text {
+  grid_file.trim_suffix("}") + `,"corridors":[` + corridors + "]}"
+}
+
+fn ties(count: Size) -> Text {
+  List.filled_by(count, at => tie.replace("tie", "tie-{at}")).join(",")
+}
+
+test "a bad corridor stops the server from starting" {
+  (corridors, complaint) = each<(Text, Text)>(
+    (tie.replace("south", "nowhere"), `"tie" ends at nowhere`),
+    (tie.replace("north", "nowhere"), `"tie" ends at nowhere`),
+    (tie.replace("north", "south"), "two different stations"),
+    ("{tie},{tie}", "must not share a name"),
+    (tie.replace("tie", "a tie"), "letters, digits"),
+    (tie.replace("30", "4"), "limit"),
+    (tie.replace("30", "181"), "limit"),
+    (tie.replace("30", "30.5"), "limit"),
+    (ties(65), "at most 64 corridors"),
+  )
+  file = grid_with(corridors)
+  files: List<(Str, [u8])> = [("grid.json", file)]
+  scenarios.run(main, autostart: false, files: files, () => {
+    result = run_command(serve_command)
+    expect result.exit_code == 2 and result.stderr.contains(complaint)
+  })
+}
+
+test "a reader can ask which corridors there are" {
+  file = grid_with(each(tie.replace("30", "5"), tie.replace("30", "180"), ties(2), ties(64)))
+  with_server_on(file, () => {
+    expect send("reader", "grid\n") == `{"type":"grid",` + "{file[1..]}\n"
+  })
+}
+
+test "no message mentions corridors unless there are some" {
+  with_server_on(each<Text>(grid_file, grid_with("")), () => {
+    wait(1s)
+    expect send("reader", "grid\n") == `{"type":"grid",` + "{grid_file[1..]}\n"
+    expect send("reader", "latest\n").ends_with(`"stations":[],"groups":[],"events":[]}` + "\n")
   })
 }
