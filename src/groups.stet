@@ -213,6 +213,11 @@ pub fn Groups.references(self) -> List<Size?> {
   references
 }
 
+// The group that a station is shown in, whether or not it was just seen.
+pub fn Groups.shown_group(self, station: Size) -> GroupId? {
+  if @is_shown(station) { @place(station).group } else { none }
+}
+
 // About how far a station is ahead of another in its group, by enough of their last meetings to
 // outvote a glitch at each. If they've met too seldom to outvote one, it goes by their anchors.
 pub fn Groups.usual_difference(self, station: Size, other: Size) -> Int {

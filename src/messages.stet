@@ -2,6 +2,7 @@
 import json { Json }
 import ./aligner { Publication, Row }
 import ./angle
+import ./corridors { State, Status }
 import ./disturbance { Notice }
 import ./grid { Grid }
 import ./groups { Change, Group, GroupId }
@@ -31,8 +32,11 @@ pub data Snapshot {
   bad_clock: List<Text>,
   stations: List<Measurement>,
   groups: List<NamedGroup>,
+  corridors: List<NamedCorridor> = [],
   events: List<Event>,
 }
+
+pub Snapshot is Json { omits_defaults = true }
 
 pub data Measurement {
   name: Text,
@@ -43,6 +47,8 @@ pub data Measurement {
 }
 
 pub data NamedGroup { id: GroupId, reference: Text?, stations: List<Text> }
+
+pub data NamedCorridor { name: Text, state: State, angle: Thousandths?, slip: Thousandths? }
 
 pub type Event =
   | split(Split)
@@ -135,6 +141,7 @@ pub fn snapshot(grid: Grid, row: Row, analysis: Analysis) -> Message {
     bad_clock: names(grid, roll.bad_clock),
     stations: roll.good.map(station => measurement(grid, analysis, station)),
     groups: analysis.groups.map(group => named_group(grid, group, analysis)),
+    corridors: List.filled_by(grid.corridors.size, at => named_corridor(grid, analysis, at)),
     events: events(grid, analysis),
   })
 }
@@ -159,6 +166,16 @@ fn named_group(grid: Grid, group: Group, analysis: Analysis) -> NamedGroup {
   reference =
     analysis.differences[group.stations[0]].map(each => grid.stations[each.reference].name)
   NamedGroup { id: group.id, reference, stations: names(grid, group.stations) }
+}
+
+fn named_corridor(grid: Grid, analysis: Analysis, corridor: Size) -> NamedCorridor {
+  status = analysis.corridors[corridor]
+  NamedCorridor {
+    name: grid.corridors[corridor].name,
+    state: status.state,
+    angle: status.lead.map(lead => Thousandths.units(lead.angle)),
+    slip: status.lead.map(lead => Thousandths.units(lead.slip)),
+  }
 }
 
 fn events(grid: Grid, analysis: Analysis) -> List<Event> {

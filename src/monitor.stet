@@ -1,6 +1,7 @@
 // Works out what each instant says about the grid.
 import ./aligner { Row }
 import ./angle
+import ./corridors { Sentry, Status, links }
 import ./differences { Difference, Gauge, is_measured }
 import ./disturbance { Detector, Notice }
 import ./grid { Grid }
@@ -14,6 +15,7 @@ pub data Analysis {
   groups: List<Group>,
   changes: List<Change>,
   notice: Notice?,
+  corridors: List<Status>,
 }
 
 pub type Monitor {
@@ -22,6 +24,7 @@ pub type Monitor {
   gauges: List<Gauge>,
   groups: Groups,
   detector: Detector,
+  sentries: List<Sentry>,
 }
 
 pub fn Monitor.new(grid: Grid) -> Monitor {
@@ -32,6 +35,7 @@ pub fn Monitor.new(grid: Grid) -> Monitor {
     gauges: List.filled(count, Gauge()),
     groups: Groups(line, count),
     detector: Detector(line, count),
+    sentries: links(grid).map(link => Sentry(link)),
   }
 }
 
@@ -121,5 +125,19 @@ pub fn Monitor.observe(edit self, row: Row) -> Analysis {
   }
 
   notice = @detector.update(row.instant, sights)
-  Analysis { sights, differences, groups: @groups.visible(sights), changes, notice }
+  statuses = watch_corridors(edit @sentries, sights, @groups)
+  Analysis {
+    sights,
+    differences,
+    groups: @groups.visible(sights),
+    changes,
+    notice,
+    corridors: statuses,
+  }
+}
+
+fn watch_corridors(edit sentries: [Sentry], sights: [Sight], groups: Groups) -> List<Status> {
+  var statuses = List<Status>()
+  for edit sentry in sentries { statuses.push(sentry.update(sights, groups)) }
+  statuses
 }

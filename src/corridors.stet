@@ -1,0 +1,55 @@
+// Watches the angle across the pairs of stations that operators have named.
+import ./angle { degree }
+import ./differences { Gauge }
+import ./grid { Grid }
+import ./groups { GroupId, Groups }
+import ./track { Sight }
+
+// A corridor, with its ends as positions in the grid and its limit as an angle.
+pub data Link { from: Size, to: Size, limit: Int }
+
+pub fn links(grid: Grid) -> List<Link> {
+  grid.corridors.map(corridor => Link {
+    from: grid.position_of(corridor.from) else panic("an end is a station"),
+    to: grid.position_of(corridor.to) else panic("an end is a station"),
+    limit: corridor.limit * degree,
+  })
+}
+
+pub type State = unseen | unplaced | apart | joined
+
+// The state of a corridor whose ends are both seen, given the groups that they're shown in.
+fn state_between(from: GroupId?, to: GroupId?) -> State {
+  if from is none or to is none { :unplaced } else if from == to { :joined } else { :apart }
+}
+
+// The angle and the frequency at one end, less those at the other.
+pub data Lead { angle: Int, slip: Int }
+
+fn short_lead(from: Sight, to: Sight) -> Lead? {
+  (near, far) = (try from.sample(), try to.sample())
+  Lead { angle: angle.wrap(near.angle - far.angle), slip: near.frequency - far.frequency }
+}
+
+// A corridor at one instant. It has a `lead` unless it's unseen.
+pub data Status { state: State, lead: Lead? }
+
+// Follows one corridor.
+pub type Sentry { link: Link, gauge: Gauge = Gauge() }
+
+pub fn Sentry.new(link: Link) -> Sentry { Sentry { link } }
+
+// Call this at every instant, once the groups have been updated.
+pub fn Sentry.update(edit self, sights: [Sight], groups: Groups) -> Status {
+  Link { from, to, .. } = @link
+  short = short_lead(sights[from], sights[to])
+  placed = state_between(groups.shown_group(from), groups.shown_group(to))
+  state = if short is none { State.unseen } else { placed }
+
+  // Ends that are apart slip by whole turns, whether or not they're seen together.
+  is_broken = state is :unplaced or placed is :apart or sights[from] is :lost or sights[to] is :lost
+  reference: Size? = if is_broken { none } else { to }
+  counted = @gauge.measure(from, reference, sights, _ => groups.usual_difference(from, to))
+  lead = short.map(seen => Lead { ..seen, angle: counted?.angle else seen.angle })
+  Status { state, lead }
+}

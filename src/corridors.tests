@@ -1,0 +1,203 @@
+// Plays the sample grid through a monitor, and reads its corridors from the snapshots.
+import random
+import ./aligner { Row }
+import ./angle { Angle }
+import ./grid { Corridor, Limit, Rate, Station }
+import ./messages { NamedCorridor, Snapshot, Thousandths }
+import ./monitor { Monitor }
+import ./report { Reading, Report }
+
+const names: List<Text> = ["ashford", "birchley", "coldwater", "dunmore", "eastgate", "fernhill"]
+const ashford = 0
+const coldwater = 2
+const dunmore = 3
+
+fn is_east(station: Size) -> Bool { station >= dunmore }
+
+fn between(name: Str, from: Size, to: Size, limit: Limit = 30) -> Corridor {
+  Corridor { name, from: names[from], to: names[to], limit }
+}
+
+const just_tie: List<Corridor> = [between("tie", coldwater, dunmore)]
+
+// What a station does from one instant to the next. Its deviation from 50 Hz is in millihertz.
+data Conduct {
+  deviation: Int = 0,
+  behind: Int = 0,  // how much is taken off the angle that it reports
+  is_silent: Bool = false,
+  has_bad_clock: Bool = false,
+}
+
+type Field {
+  grid: Grid,
+  monitor: Monitor,
+  instant: Int = 0,
+  deviations: [Int; 6] = [0; 6],  // each station's total so far
+}
+
+fn Field.new(corridors: [Corridor], rate: Rate = 50) -> Field {
+  stations = List.filled_by(6, at => Station { id: u16(at), name: names[at] })
+  grid = Grid { nominal_hz: 50, reports_per_second: rate, wait_ms: 100, stations, corridors }
+  Field { grid, monitor: Monitor(grid) }
+}
+
+fn Field.step(edit self, conduct_of: fn(Size) -> Conduct) -> Snapshot {
+  var reports = List<Report>()
+  for station, edit total in @deviations {
+    conduct = conduct_of(station)
+    actual = (170 - 9 * station) * degree + total * 360 / @grid.reports_per_second
+    total += conduct.deviation
+    reading = Reading {
+      frequency: 50_000 + conduct.deviation,
+      angle: angle.wrap(actual - conduct.behind),
+    }
+
+    sent: Report = if conduct.has_bad_clock { :bad_clock } else { :good(reading) }
+    reports.push(if conduct.is_silent { :absent } else { sent })
+  }
+
+  @instant += 1
+  row = Row { instant: @instant, reports }
+  :snapshot(snapshot) = messages.snapshot(@grid, row, @monitor.observe(row)) else panic("it is one")
+  snapshot
+}
+
+// The snapshots from the first frame on.
+type Story { snapshots: List<Snapshot> }
+
+// The server has been up for various times by the first frame, so that its two-second judgments
+// fall at various points of the story.
+fn play(
+  length: Duration,
+  corridors: [Corridor],
+  conduct_at: fn(Size, Duration) -> Conduct,
+) -> Story {
+  var field = Field(corridors)
+  for _ in 0..each(0, 30, 51, 85) { _ = field.step(_ => Conduct { is_silent: true }) }
+  count = length.ms() / 20 + 1
+  Story {
+    snapshots: List.filled_by(count, at => field.step(station => conduct_at(station, 20ms * at))),
+  }
+}
+
+// The first corridor at that time.
+fn Story.at(self, time: Duration) -> NamedCorridor { @snapshots[time.ms() / 20].corridors[0] }
+
+fn Story.during(self, from: Duration, to: Duration) -> List<NamedCorridor> {
+  @snapshots[from.ms() / 20..to.ms() / 20].map(snapshot => snapshot.corridors[0])
+}
+
+fn Story.expect_angle(self, from: Duration, to: Duration, state: State, expected: Thousandths?) {
+  for shown in @during(from, to) { expect (shown.state, shown.angle) == (state, expected) }
+}
+
+fn Story.first_joined(self, from: Duration) -> Duration {
+  var time = from
+  while @at(time).state is not :joined { time += 20ms }
+  time
+}
+
+test "a corridor follows an angle that creeps out and back" {
+  story = play(40s, just_tie, (station, time) => Conduct {
+    deviation: if not is_east(station) or time < 5s { 0 } else if time < 25s { -4 } else { 4 },
+  })
+
+  joined = story.first_joined(0s)
+  expect 0s < joined <= 3s
+  story.expect_angle(0s, joined, :unplaced, 9.0)
+  expect story.at(10s) == NamedCorridor { name: "tie", state: :joined, angle: 16.2, slip: 0.004 }
+}
+
+test "a joined corridor grows past 180°, whatever becomes of the reference" {
+  story = play(27s, just_tie, (station, time) => Conduct {
+    deviation: if is_east(station) and time >= 5s { -4 } else { 0 },
+    behind: if is_east(station) { 150 * degree } else { 0 },
+    is_silent: station == ashford and time >= 22s,
+  })
+
+  joined = story.first_joined(0s)
+  expect story.during(joined, 27s).all(shown => shown.state is :joined)
+  expect story.at(22.2s).angle == 183.768 and story.at(25s).angle == 187.8
+}
+
+test "a corridor shows a glitch as it comes, and has no numbers while a frame is lost" {
+  story = play(12s, just_tie, (station, time) => if station != dunmore {
+    Conduct {}
+  } else if time < 10s {
+    Conduct { behind: if 6s <= time <= 6.08s { 120 * degree } else { 0 } }
+  } else {
+    Conduct { behind: 25 * degree, is_silent: 10.1s <= time <= 10.18s }
+  })
+
+  story.expect_angle(6s, 6.1s, :joined, 129.0)
+  story.expect_angle(6.1s, 10s, :joined, 9.0)
+  story.expect_angle(10.1s, 10.2s, :unseen, none)
+  expect story.at(10.1s).slip is none
+}
+
+test "a corridor is unseen while a clock is bad, and then unplaced" {
+  story = play(30s, just_tie, (station, time) => Conduct {
+    behind: if station == dunmore and 6s <= time < 8s { 25 * degree } else { 0 },
+    has_bad_clock: station == dunmore and 10s <= time < 20s,
+  })
+
+  joined = story.first_joined(20s)
+  expect 20s < joined <= 23s
+  story.expect_angle(10s, 20s, :unseen, none)
+  story.expect_angle(20s, joined, :unplaced, 9.0)
+}
+
+test "a corridor goes the short way while it's apart, and begins afresh as it rejoins" {
+  story = play(22s, just_tie, (station, time) => Conduct {
+    deviation: if is_east(station) and 5s <= time < 15s { 100 } else { 0 },
+  })
+
+  expect story.at(12s) == NamedCorridor { name: "tie", state: :apart, angle: 117.0, slip: -0.1 }
+  joined = story.first_joined(12s)
+  expect 15s <= joined <= 19.1s
+  story.expect_angle(joined, 22s, :joined, 9.0)
+}
+
+test "a corridor keeps its turns through lost frames, but not once an end is lost" {
+  end = each(coldwater, dunmore)
+  (silence, expected) = each<(Duration, Thousandths)>((480ms, 195.0), (500ms, -165.0))
+  story = play(30s, just_tie, (station, time) => Conduct {
+    deviation: if is_east(station) and time >= 5s { -4 } else { 0 },
+    behind: if is_east(station) { 150 * degree } else { 0 },
+    is_silent: station == end and 25s <= time < 25s + silence,
+  })
+
+  expect story.at(30s).state is :joined and story.at(30s).angle == expected
+}
+
+test "a corridor whose ends never reported together during a split begins afresh too" {
+  story = play(22s, just_tie, (station, time) => Conduct {
+    deviation: if is_east(station) and 5s <= time < 15s { 100 } else { 0 },
+    is_silent: 5s <= time < 20s and station == coldwater + time.ms() / 20 % 2,
+  })
+
+  story.expect_angle(5s, 20s, :unseen, none)
+  story.expect_angle(20s, 22s, :joined, 9.0)
+}
+
+// Dunmore is lost every four seconds, so the corridor often begins during one of coldwater's
+// glitches.
+test "no glitch decides a corridor's turns" (rate: Rate, behind: Angle, seed: Int) {
+  var field = Field(just_tie, rate), rng = random.new(seed), errors = List<Int>()
+  for at in 0..16 * rate {
+    if errors.is_empty() {
+      errors = List.filled(rng.between(rate / 3, rate / 2), 0) + track.draw_glitch(rate, edit rng)
+    }
+
+    (error, is_flagged) = (errors.remove(0), at % (4 * rate) == 0)
+    snapshot = field.step(station => Conduct {
+      deviation: 700,
+      behind: if station == coldwater { error } else { behind },
+      has_bad_clock: station == dunmore and is_flagged,
+    })
+
+    if error == 0 and not is_flagged {
+      expect snapshot.corridors[0].angle?.units == angle.wrap(9 * degree + behind)
+    }
+  }
+}
