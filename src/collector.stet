@@ -91,7 +91,7 @@ fn Collector.share(edit self, publication: Publication) {
   message = match publication {
     :row(row) => messages.snapshot(@grid, row, @monitor.observe(row))
     :gap(first, last) => {
-      @monitor = Monitor(@grid)
+      @monitor = @monitor.after_gap(@grid)
       messages.gap(@grid, first, last)
     }
   }

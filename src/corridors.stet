@@ -1,8 +1,10 @@
 // Watches the angle across the pairs of stations that operators have named.
+import ./alarm { Alarm, Alert }
 import ./angle { degree }
 import ./differences { Gauge }
 import ./grid { Grid }
 import ./groups { GroupId, Groups }
+import ./timeline { Timeline }
 import ./track { Sight }
 
 // A corridor, with its ends as positions in the grid and its limit as an angle.
@@ -32,16 +34,23 @@ fn short_lead(from: Sight, to: Sight) -> Lead? {
 }
 
 // A corridor at one instant. It has a `lead` unless it's unseen.
-pub data Status { state: State, lead: Lead? }
+pub data Status { state: State, lead: Lead?, is_in_alarm: Bool, alert: Alert? }
 
 // Follows one corridor.
-pub type Sentry { link: Link, gauge: Gauge = Gauge() }
+pub type Sentry { link: Link, gauge: Gauge = Gauge(), alarm: Alarm = Alarm() }
 
 pub fn Sentry.new(link: Link) -> Sentry { Sentry { link } }
 
+// An alarm outlasts a gap, though nothing else does.
+pub fn Sentry.after_gap(self) -> Sentry {
+  var fresh = Sentry { link: @link, alarm: @alarm }
+  fresh.alarm.restart_count()
+  fresh
+}
+
 // Call this at every instant, once the groups have been updated.
-pub fn Sentry.update(edit self, sights: [Sight], groups: Groups) -> Status {
-  Link { from, to, .. } = @link
+pub fn Sentry.update(edit self, sights: [Sight], groups: Groups, timeline: Timeline) -> Status {
+  Link { from, to, limit } = @link
   short = short_lead(sights[from], sights[to])
   placed = state_between(groups.shown_group(from), groups.shown_group(to))
   state = if short is none { State.unseen } else { placed }
@@ -51,5 +60,10 @@ pub fn Sentry.update(edit self, sights: [Sight], groups: Groups) -> Status {
   reference: Size? = if is_broken { none } else { to }
   counted = @gauge.measure(from, reference, sights, _ => groups.usual_difference(from, to))
   lead = short.map(seen => Lead { ..seen, angle: counted?.angle else seen.angle })
-  Status { state, lead }
+
+  if is_broken { @alarm.restart_count() }
+  var alert: Alert? = none
+  if counted is some(across) { alert = @alarm.see_joined(across.angle, limit, timeline) }
+  if state is :apart { alert = @alarm.see_apart() }
+  Status { state, lead, is_in_alarm: @alarm.is_raised, alert }
 }

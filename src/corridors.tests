@@ -1,9 +1,10 @@
 // Plays the sample grid through a monitor, and reads its corridors from the snapshots.
 import random
+import ./alarm { Reason }
 import ./aligner { Row }
 import ./angle { Angle }
 import ./grid { Corridor, Limit, Rate, Station }
-import ./messages { NamedCorridor, Snapshot, Thousandths }
+import ./messages { Cleared, Event, NamedCorridor, Raised, Rejoined, Snapshot, Split, Thousandths }
 import ./monitor { Monitor }
 import ./report { Reading, Report }
 
@@ -97,7 +98,30 @@ fn Story.first_joined(self, from: Duration) -> Duration {
   time
 }
 
-test "a corridor follows an angle that creeps out and back" {
+// Every event but the disturbances, with its time.
+fn Story.events(self) -> List<(Duration, Event)> {
+  var found = List<(Duration, Event)>()
+  for at, snapshot in @snapshots {
+    for event in snapshot.events {
+      if event is not (:disturbance(_) | :spread(_)) { found.push((20ms * at, event)) }
+    }
+  }
+
+  found
+}
+
+fn raised(across: Thousandths, corridor: Str = "tie") -> Event {
+  :alarm(Raised { corridor, angle: across })
+}
+
+fn cleared(reason: Reason, corridor: Str = "tie") -> Event {
+  :cleared(Cleared { corridor, reason })
+}
+
+const east_splits: Event = :split(Split { behind: names[..3], ahead: names[3..] })
+const east_rejoins: Event = :rejoined(Rejoined { sides: [names[..3], names[3..]] })
+
+test "an angle that creeps out and back raises an alarm and clears it" {
   story = play(40s, just_tie, (station, time) => Conduct {
     deviation: if not is_east(station) or time < 5s { 0 } else if time < 25s { -4 } else { 4 },
   })
@@ -105,7 +129,9 @@ test "a corridor follows an angle that creeps out and back" {
   joined = story.first_joined(0s)
   expect 0s < joined <= 3s
   story.expect_angle(0s, joined, :unplaced, 9.0)
-  expect story.at(10s) == NamedCorridor { name: "tie", state: :joined, angle: 16.2, slip: 0.004 }
+  expect story.at(10s)
+    == NamedCorridor { name: "tie", alarm: false, state: :joined, angle: 16.2, slip: 0.004 }
+  expect story.events() == [(20.08s, raised(30.715)), (36.8s, cleared(:within))]
 }
 
 test "a joined corridor grows past 180°, whatever becomes of the reference" {
@@ -118,9 +144,10 @@ test "a joined corridor grows past 180°, whatever becomes of the reference" {
   joined = story.first_joined(0s)
   expect story.during(joined, 27s).all(shown => shown.state is :joined)
   expect story.at(22.2s).angle == 183.768 and story.at(25s).angle == 187.8
+  expect story.events() == [(joined + 480ms, raised(159.0))]
 }
 
-test "a corridor shows a glitch as it comes, and has no numbers while a frame is lost" {
+test "a glitch is shown but raises no alarm, and lost frames pause the count" {
   story = play(12s, just_tie, (station, time) => if station != dunmore {
     Conduct {}
   } else if time < 10s {
@@ -133,9 +160,10 @@ test "a corridor shows a glitch as it comes, and has no numbers while a frame is
   story.expect_angle(6.1s, 10s, :joined, 9.0)
   story.expect_angle(10.1s, 10.2s, :unseen, none)
   expect story.at(10.1s).slip is none
+  expect story.events() == [(10.58s, raised(34.0))]
 }
 
-test "a corridor is unseen while a clock is bad, and then unplaced" {
+test "a corridor is unseen while a clock is bad, and then unplaced, and its alarm stands" {
   story = play(30s, just_tie, (station, time) => Conduct {
     behind: if station == dunmore and 6s <= time < 8s { 25 * degree } else { 0 },
     has_bad_clock: station == dunmore and 10s <= time < 20s,
@@ -145,6 +173,8 @@ test "a corridor is unseen while a clock is bad, and then unplaced" {
   expect 20s < joined <= 23s
   story.expect_angle(10s, 20s, :unseen, none)
   story.expect_angle(20s, joined, :unplaced, 9.0)
+  expect story.during(6.48s, joined + 4.98s).all(shown => shown.alarm)
+  expect story.events() == [(6.48s, raised(34.0)), (joined + 4.98s, cleared(:within))]
 }
 
 test "a corridor goes the short way while it's apart, and begins afresh as it rejoins" {
@@ -152,10 +182,17 @@ test "a corridor goes the short way while it's apart, and begins afresh as it re
     deviation: if is_east(station) and 5s <= time < 15s { 100 } else { 0 },
   })
 
-  expect story.at(12s) == NamedCorridor { name: "tie", state: :apart, angle: 117.0, slip: -0.1 }
+  expect story.at(12s)
+    == NamedCorridor { name: "tie", alarm: false, state: :apart, angle: 117.0, slip: -0.1 }
   joined = story.first_joined(12s)
   expect 15s <= joined <= 19.1s
   story.expect_angle(joined, 22s, :joined, 9.0)
+  expect story.events() == [
+    (6.58s, raised(-47.88)),
+    (7.72s, east_splits),
+    (7.72s, cleared(:apart)),
+    (joined, east_rejoins),
+  ]
 }
 
 test "a corridor keeps its turns through lost frames, but not once an end is lost" {
@@ -200,4 +237,34 @@ test "no glitch decides a corridor's turns" (rate: Rate, behind: Angle, seed: In
       expect snapshot.corridors[0].angle?.units == angle.wrap(9 * degree + behind)
     }
   }
+}
+
+test "an alarm needs more than the limit, and clears at just 2° inside it" {
+  (rate, side) = (each(10, 25, 120), each(1, -1))
+  var field = Field(just_tie, rate), changes = List<(Int, Int)>()
+  for across in [30_000, 30_001, 28_001, 28_000] {
+    for count in 1..=6 * rate {
+      snapshot = field.step(station => Conduct {
+        behind: Int(is_east(station)) * (side * across - 9 * degree),
+      })
+
+      if snapshot.events.any(event => event is :alarm(_) | :cleared(_)) {
+        changes.push((across, count))
+      }
+    }
+  }
+
+  expect changes == [(30_001, (rate + 1) / 2), (28_000, 5 * rate)]
+}
+
+test "a snapshot's alerts follow its other events, in the corridors' order" {
+  both = [between("z", dunmore, ashford), between("a", coldwater, dunmore)]
+  story = play(8s, both, (station, time) => Conduct {
+    deviation: if is_east(station) and time >= 5s { 100 } else { 0 },
+    behind: if station == ashford and time == 7.72s { 5 * degree } else { 0 },
+  })
+
+  events = story.snapshots[7_720 / 20].events
+  expect events[..2] is [:split(_), :disturbance(_)]
+  expect events[2..] == [cleared(:apart, "z"), cleared(:apart, "a")]
 }

@@ -401,3 +401,35 @@ test "no message mentions corridors unless there are some" {
     expect send("reader", "latest\n").ends_with(`"stations":[],"groups":[],"events":[]}` + "\n")
   })
 }
+
+// Sends both stations' frames for so many instants, with north so many degrees ahead.
+fn send_apart(instants: Int, degrees: Int) {
+  first = coming_instant()
+  for instant in first..first + instants {
+    wait_until(instant * 100)
+    send_frame(north, instant, degrees * 1_000)
+    send_frame(south, instant, 0)
+  }
+}
+
+test "an alarm reaches readers of events, and stands through a gap" {
+  with_server_on(grid_with(tie), () => {
+    send_apart(35, 40)
+    move_clock(1h)
+    wait(1s)
+    expect send("asker", "latest\n")
+      .contains(`"corridors":[{"name":"tie","alarm":true,"state":"unseen"}]`)
+    send_apart(35, 40)
+    send_apart(50, 10)
+    expect send("asker", "latest\n")
+      .contains(`[{"name":"tie","alarm":false,"state":"joined","angle":10.000,"slip":0.000}]`)
+    events = send("reader", "events\n")
+    expect events.lines()
+        .filter(line => line.contains("tie"))
+        .map(line => line.cut_text(`"event":`).1 else "")
+      == [
+        `{"kind":"alarm","corridor":"tie","angle":40.000}}`,
+        `{"kind":"cleared","corridor":"tie","reason":"within"}}`,
+      ]
+  })
+}

@@ -1,5 +1,6 @@
 // What readers are sent. Each message is one line of JSON.
 import json { Json }
+import ./alarm { Alert, Reason }
 import ./aligner { Publication, Row }
 import ./angle
 import ./corridors { State, Status }
@@ -48,7 +49,13 @@ pub data Measurement {
 
 pub data NamedGroup { id: GroupId, reference: Text?, stations: List<Text> }
 
-pub data NamedCorridor { name: Text, state: State, angle: Thousandths?, slip: Thousandths? }
+pub data NamedCorridor {
+  name: Text,
+  alarm: Bool,
+  state: State,
+  angle: Thousandths?,
+  slip: Thousandths?,
+}
 
 pub type Event =
   | split(Split)
@@ -56,6 +63,8 @@ pub type Event =
   | out_of_sight(OutOfSight)
   | disturbance(Disturbance)
   | spread(Spread)
+  | alarm(Raised)
+  | cleared(Cleared)
 
 pub Event is Json { tag = :member("kind") }
 
@@ -72,6 +81,10 @@ pub data Disturbance { first: List<Text>, unseen: List<Text> }
 pub data Spread { began: Instant, arrivals: List<Delay> }
 
 pub data Delay { name: Text, after_ms: Int }
+
+pub data Raised { corridor: Text, angle: Thousandths }
+
+pub data Cleared { corridor: Text, reason: Reason }
 
 pub data Gap { first: Instant, last: Instant, absent: List<Text> }
 
@@ -172,6 +185,7 @@ fn named_corridor(grid: Grid, analysis: Analysis, corridor: Size) -> NamedCorrid
   status = analysis.corridors[corridor]
   NamedCorridor {
     name: grid.corridors[corridor].name,
+    alarm: status.is_in_alarm,
     state: status.state,
     angle: status.lead.map(lead => Thousandths.units(lead.angle)),
     slip: status.lead.map(lead => Thousandths.units(lead.slip)),
@@ -181,7 +195,18 @@ fn named_corridor(grid: Grid, analysis: Analysis, corridor: Size) -> NamedCorrid
 fn events(grid: Grid, analysis: Analysis) -> List<Event> {
   var found = analysis.changes.map(change => change_event(grid, change))
   if analysis.notice is some(notice) { found.push(notice_event(grid, notice)) }
+  for at, status in analysis.corridors {
+    if status.alert is some(alert) { found.push(alert_event(grid.corridors[at].name, alert)) }
+  }
+
   found
+}
+
+fn alert_event(corridor: Str, alert: Alert) -> Event {
+  match alert {
+    :raised(across) => :alarm(Raised { corridor, angle: Thousandths.units(across) })
+    :cleared(reason) => :cleared(Cleared { corridor, reason })
+  }
 }
 
 fn notice_event(grid: Grid, notice: Notice) -> Event {

@@ -39,6 +39,10 @@ pub fn Monitor.new(grid: Grid) -> Monitor {
   }
 }
 
+pub fn Monitor.after_gap(self, grid: Grid) -> Monitor {
+  Monitor { ..Monitor(grid), sentries: @sentries.map(sentry => sentry.after_gap()) }
+}
+
 spec fn are_good(stations: [Size], row: Row) -> Bool {
   every station in stations {
     station < row.reports.size and row.reports[station] is :good(_)
@@ -57,7 +61,7 @@ pub spec fn Analysis.is_of(self, row: Row) -> Bool {
   }
 }
 
-// Call this for consecutive instants. After a gap, start again with a new monitor.
+// Call this for consecutive instants. After a gap, go on with the monitor from `after_gap`.
 pub fn Monitor.observe(edit self, row: Row) -> Analysis {
   // Only a station with a good clock at this very instant is ever shown in a group, on a side of a
   // split, or as the first to be disturbed.
@@ -125,7 +129,7 @@ pub fn Monitor.observe(edit self, row: Row) -> Analysis {
   }
 
   notice = @detector.update(row.instant, sights)
-  statuses = watch_corridors(edit @sentries, sights, @groups)
+  statuses = watch_corridors(edit @sentries, sights, @groups, @timeline)
   Analysis {
     sights,
     differences,
@@ -136,8 +140,13 @@ pub fn Monitor.observe(edit self, row: Row) -> Analysis {
   }
 }
 
-fn watch_corridors(edit sentries: [Sentry], sights: [Sight], groups: Groups) -> List<Status> {
+fn watch_corridors(
+  edit sentries: [Sentry],
+  sights: [Sight],
+  groups: Groups,
+  line: Timeline,
+) -> List<Status> {
   var statuses = List<Status>()
-  for edit sentry in sentries { statuses.push(sentry.update(sights, groups)) }
+  for edit sentry in sentries { statuses.push(sentry.update(sights, groups, line)) }
   statuses
 }
