@@ -268,3 +268,98 @@ test "a snapshot's alerts follow its other events, in the corridors' order" {
   expect events[..2] is [:split(_), :disturbance(_)]
   expect events[2..] == [cleared(:apart, "z"), cleared(:apart, "a")]
 }
+
+// A slow model of one corridor, from the rules in README.md. It only reads the snapshots' stations
+// and groups.
+type Model {
+  corridor: Corridor,
+  rate: Rate,
+  is_in_alarm: Bool = false,
+  silences: [Int; 2] = [0, 0],
+  angles: List<Int> = [],  // at the joined instants since the counts last started again
+}
+
+fn Model.check(edit self, snapshot: Snapshot, shown: NamedCorridor) {
+  ends = [@corridor.from, @corridor.to]
+  for at, end in ends {
+    @silences[at] = if snapshot.absent.has(end) { @silences[at] + 1 } else { 0 }
+    if snapshot.bad_clock.has(end) or @silences[at] >= @rate / 2 { @angles.clear() }
+  }
+
+  reports = ends.filter_map(end => snapshot.stations.find_where(station => station.name == end))
+  homes = ends.filter_map(end => snapshot.groups.find_where(group => group.stations.has(end)))
+  if reports.map(at => snapshot.stations[at]) is [from, to] {
+    across = shown.angle?.units else panic("a corridor that's seen has an angle")
+    short = angle.wrap(from.angle.units - to.angle.units)
+    expect shown.slip == from.frequency - to.frequency
+    if homes is [one, another] and one == another {
+      expect shown.state is :joined and angle.wrap(across) == short
+      expect (across - (@angles.last() else across)).abs() < 90 * degree
+      @angles.push(across)
+    } else {
+      expect across == short and shown.state == if homes.size == 2 { :apart } else { :unplaced }
+      @angles.clear()
+    }
+  } else {
+    expect shown.state is :unseen and shown.angle is none and shown.slip is none
+  }
+
+  due = @due_event(shown.state)
+  if due is not none { @is_in_alarm = not @is_in_alarm }
+  expect shown.name == @corridor.name and shown.alarm == @is_in_alarm
+  own = snapshot.events.filter(event => corridor_of(event) == @corridor.name)
+  expect own.size <= 1 and own.first() == due
+}
+
+fn Model.due_event(self, state: State) -> Event? {
+  if state is :apart and @is_in_alarm { return cleared(:apart, @corridor.name) }
+  needed = if @is_in_alarm { 5 * @rate } else { (@rate + 1) / 2 }
+  if state is not :joined or @angles.size < needed { return none }
+  (recent, limit) = (@angles.last_items(needed), @corridor.limit * 1_000)
+  if @is_in_alarm and recent.all(across => across.abs() + 2_000 <= limit) {
+    cleared(:within, @corridor.name)
+  } else if not @is_in_alarm and recent.all(across => across.abs() > limit) {
+    raised(Thousandths.units(recent[needed - 1]), @corridor.name)
+  } else {
+    none
+  }
+}
+
+fn corridor_of(event: Event) -> Text? {
+  match event {
+    :alarm(alert) => alert.corridor
+    :cleared(alert) => alert.corridor
+    else => none
+  }
+}
+
+test "corridors match the model as stations slip, pause and flag their clocks, and through gaps" (
+  seed: Int,
+) {
+  var rng = random.new(seed), silent_until = [0; 6], deviation = 0
+  rate: Rate = [10, 11, 25][rng.below(3)]
+  watched = List.filled_by(3, at => {
+    from = rng.below(6)
+    between("c{at}", from, (from + rng.between(1, 5)) % 6, rng.between(5, 70))
+  })
+
+  var field = Field(watched, rate), models = watched.map(corridor => Model { corridor, rate })
+  for at in 0..90 * rate {
+    if rng.below(4 * rate) == 0 { deviation = [0, 0, 0, 4, -4, 20, -20, 200][rng.below(8)] }
+    if rng.below(40 * rate) == 0 {
+      field.monitor = field.monitor.after_gap(field.grid)
+      for edit model in models { model.angles.clear() }
+    }
+
+    snapshot = field.step(station => {
+      if rng.below(15 * rate) == 0 { silent_until[station] = at + rng.below(rate) }
+      Conduct {
+        deviation: 300 + Int(is_east(station)) * deviation,
+        is_silent: at < silent_until[station] or rng.chance(0.03),
+        has_bad_clock: rng.below(60 * rate) == 0,
+      }
+    })
+
+    for position, edit model in models { model.check(snapshot, snapshot.corridors[position]) }
+  }
+}
