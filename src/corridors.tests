@@ -12,6 +12,8 @@ const names: List<Text> = ["ashford", "birchley", "coldwater", "dunmore", "eastg
 const ashford = 0
 const coldwater = 2
 const dunmore = 3
+const eastgate = 4
+const fernhill = 5
 
 fn is_east(station: Size) -> Bool { station >= dunmore }
 
@@ -362,4 +364,88 @@ test "corridors match the model as stations slip, pause and flag their clocks, a
 
     for position, edit model in models { model.check(snapshot, snapshot.corridors[position]) }
   }
+}
+
+fn Story.expect_two_groups(self, from: Duration, to: Duration) {
+  for snapshot in @snapshots[from.ms() / 20..to.ms() / 20] {
+    expect snapshot.groups.map(group => group.id) == [1, 2]
+    expect snapshot.groups[0].stations == names[..3] and snapshot.groups[1].stations == names[3..]
+  }
+}
+
+fn Story.rejoinings(self) -> List<Duration> {
+  @events().filter(((_, event)) => event is :rejoined(_)).map(((time, _)) => time)
+}
+
+// East slips half a turn by 10 s, keeps pace, and slips the other half from 20 s.
+fn standoff(station: Size, time: Duration) -> Int {
+  if is_east(station) and (5s <= time < 10s or 20s <= time < 25s) { 100 } else { 0 }
+}
+
+test "islands that keep pace 171° apart stay two groups" {
+  story = play(30s, just_tie, (station, time) => Conduct { deviation: standoff(station, time) })
+  story.expect_angle(10s, 20s, :apart, -171.0)
+  expect story.during(10s, 20s).all(shown => shown.slip == 0.0)
+  story.expect_two_groups(10s, 20s)
+  joined = story.first_joined(10s)
+  expect 25s <= joined <= 29.1s
+  expect story.events() == [
+    (6.58s, raised(-47.88)),
+    (7.72s, east_splits),
+    (7.72s, cleared(:apart)),
+    (joined, east_rejoins),
+  ]
+}
+
+test "a corridor has to be over both its limit and 90° to prevent a rejoining" {
+  (from, to) = each((coldwater, dunmore), (dunmore, coldwater))
+  (limit, across, is_wide) = each<(Limit, Int, Bool)>(
+    (30, 90_000, false),
+    (30, 90_001, true),
+    (120, 120_000, false),
+    (120, 120_001, true),
+    (180, 180_000, false),
+  )
+  story = play(15s, [between("tie", from, to, limit)], (station, time) => Conduct {
+    deviation: standoff(station, time),
+    behind: if is_east(station) and time >= 10s { across + 171 * degree } else { 0 },
+  })
+
+  expect story.rejoinings().is_empty() == is_wide
+}
+
+test "a wide corridor inside one island doesn't prevent a rejoining" {
+  story = play(20s, [between("tie", dunmore, fernhill)], (station, time) => Conduct {
+    deviation: if is_east(station) and 5s <= time < 15s { 100 } else { 0 },
+    behind: if station == fernhill { 120 * degree } else { 0 },
+  })
+
+  expect story.rejoinings().size == 1
+}
+
+// The judgment at the 80th instant has 14 sightings, and the first few of them are at 91°.
+test "a corridor has to be wide at over half of its sightings" {
+  wide_count = each(7, 8)
+  var field = Field(just_tie, 10), group_count = 0
+  for at in 0..80 {
+    across = if at < 60 + wide_count { 91 } else { 89 }
+    group_count = field.step(station => Conduct {
+      deviation: if is_east(station) and 40 <= at < 60 { 500 } else { 0 },
+      behind: Int(is_east(station)) * (across - 9) * degree,
+      is_silent: station == dunmore and (70 <= at < 73 or 74 <= at < 77),
+    }).groups.size
+  }
+
+  expect group_count == if wide_count == 8 { 2 } else { 1 }
+}
+
+// There are three islands of two, and all of them keep pace from 10 s.
+test "a wide corridor's ends don't rejoin by way of a third group" {
+  (from, to) = each((ashford, coldwater), (ashford, eastgate), (coldwater, eastgate))
+  story = play(20s, [between("tie", from, to)], (station, time) => Conduct {
+    deviation: if 5s <= time < 10s { [0, 270, -260][station / 2] } else { 0 },
+  })
+
+  expect story.rejoinings().size == 1
+  expect story.during(10s, 20s).all(shown => shown.state is :apart)
 }

@@ -10,6 +10,7 @@ part rules/apart, rules/in_step, rules/placing, rules/rejoining, rules/whole
 
 import ./angle { degree }
 import ./balance { Balance }
+import ./corridors { Link }
 import ./rules/history {
   History, Offsets, Truth, are_at, between, held_steady, is_in_step, is_unbroken, kept_pace,
   kept_pace_lately,
@@ -26,6 +27,9 @@ const split_angle = 90 * degree
 
 // The same two stations have to stay that far apart for longer than this, so a glitch isn't enough.
 const confirmation = max_glitch
+
+// A corridor that's over both this and its own limit is wide, and keeps two groups from rejoining.
+const wide_angle = 90 * degree
 
 pub type GroupId = Int
 
@@ -73,6 +77,7 @@ data Member { station: Size, drift: Int }
 // A station has at most one place, so it can't be in two groups.
 pub type Groups {
   timeline: Timeline,
+  corridors: List<Link>,
   places: List<Place?>,
   absences: List<Size>,  // for each station, how many instants in a row it has just missed
   strain: Strain = Strain(),
@@ -91,11 +96,12 @@ pub type Groups {
   // While it's whole, no id but the newest is in use.
   claim if @is_whole { @sides.are_all(@last_id) and are_all_in(@places, @last_id) }
 
-pub fn Groups.new(timeline: Timeline, station_count: Size) -> Groups {
+pub fn Groups.new(timeline: Timeline, station_count: Size, corridors: [Link]) -> Groups {
   claim every history: History { result.is_from(history) }
 
   Groups {
     timeline,
+    corridors,
     places: List.filled<Place?>(station_count, none),
     absences: List.filled<Size>(station_count, 0),
     sides: Sides(station_count),
@@ -153,7 +159,7 @@ pub fn Groups.update(edit self, sights: [Sight]) -> List<Change> {
     spec (unplaced, earlier) = (self, changes)
     changes += @place_stations()
     proof calm_outlasts_placing(old self, unplaced, self, sights, earlier, changes)
-    changes += @rejoin_steady_groups()
+    changes += @rejoin_steady_groups(@barriers())
   }
 
   changes
@@ -835,7 +841,27 @@ fn Groups.keeps_pace(self, station: Size, shown: [Size]) -> Bool {
     or shown.any(member => @is_steady(station, member))
 }
 
-fn Groups.rejoin_steady_groups(edit self) -> List<Change> {
+fn Groups.is_wide(self, corridor: Link) -> Bool {
+  @window.is_mostly_over(corridor.from, corridor.to, max(corridor.limit, wide_angle))
+}
+
+// The corridors whose ends no rejoining may bring together at this judgment.
+fn Groups.barriers(self) -> List<Link> {
+  @corridors.filter(
+    corridor => @is_shown(corridor.from) and @is_shown(corridor.to) and @is_wide(corridor)
+  )
+}
+
+// Whether a corridor has an end in each of two stations' groups.
+fn Groups.runs_between(self, corridor: Link, station: Size, other: Size) -> Bool {
+  ends = (@side_of(corridor.from), @side_of(corridor.to))
+  (one, another) = (@side_of(station), @side_of(other))
+  ends == (one, another) or ends == (another, one)
+}
+
+fn Groups.side_of(self, station: Size) -> GroupId? { @places[station]?.group }
+
+fn Groups.rejoin_steady_groups(edit self, barriers: [Link]) -> List<Change> {
   claim every station: Int { @has_place(station) == (old self).has_place(station) }
   claim every change in result {
     change is :rejoined(older, newer) and @may_rejoin(older, newer)
@@ -862,13 +888,17 @@ fn Groups.rejoin_steady_groups(edit self) -> List<Change> {
     }
 
     witness = @speaker(id) else continue
-    match hosts.first_where(host => @is_steady(witness, host)) {
+    match hosts.first_where(host => @can_rejoin(witness, host, barriers)) {
       some(host) => changes.push(@merge(id, witness, host))
       none => hosts.push(witness)
     }
   }
 
   changes
+}
+
+fn Groups.can_rejoin(self, witness: Size, host: Size, barriers: [Link]) -> Bool {
+  @is_steady(witness, host) and not barriers.any(barrier => @runs_between(barrier, witness, host))
 }
 
 // The member that was seen most often speaks for the group. It's never one that's there by a guess,

@@ -5,7 +5,7 @@ import ./grid
 
 // Four stations at 50 instants a second, whose angles are far apart to begin with.
 type Rig {
-  groups: Groups = Groups(Timeline { nominal_hz: 50, rate: 50 }, 4),
+  groups: Groups = Groups(Timeline { nominal_hz: 50, rate: 50 }, 4, []),
   angles: List<Int> = [0, 40_000, -75_000, 150_000],
   changes: List<Change> = [],
   shown: List<List<Size>> = [],
@@ -438,7 +438,7 @@ test "a move of 1.5° a second adds no slip, at any rate and whichever frames a 
   are_sparse: [Bool; 4],
   are_moving: [Bool; 4],
 ) {
-  var groups = Groups(Timeline { nominal_hz: 50, rate }, 4), slips = List<Int>()
+  var groups = Groups(Timeline { nominal_hz: 50, rate }, 4, []), slips = List<Int>()
   for at in 0..=30 * rate {
     sights = List.filled_by(4, station => {
       if are_sparse[station] and at % 5 != 0 { return Sight.missed }
@@ -461,7 +461,7 @@ test "a split comes just when two stations have been too far apart for longer th
   seed: Int,
   are_patchy: [Bool; 4],
 ) {
-  var groups = Groups(Timeline { nominal_hz: 50, rate }, 4), rng = random.new(seed)
+  var groups = Groups(Timeline { nominal_hz: 50, rate }, 4, []), rng = random.new(seed)
   for _ in 0..2 * rate { _ = groups.update(List.filled(4, seen_at(0))) }
 
   // `leads` has the meetings in a row at which one station was ahead of another.

@@ -33,7 +33,7 @@ pub fn Monitor.new(grid: Grid) -> Monitor {
     timeline: line,
     tracks: List.filled(count, Track()),
     gauges: List.filled(count, Gauge()),
-    groups: Groups(line, count),
+    groups: Groups(line, count, links(grid)),
     detector: Detector(line, count),
     sentries: links(grid).map(link => Sentry(link)),
   }

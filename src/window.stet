@@ -1,5 +1,5 @@
 // Two seconds of every station's angles, for judging how steadily two stations hold together.
-import ./angle { degree }
+import ./angle { degree, wrap }
 import ./rules/history {
   History, Offsets, Truth, between, is_excused, is_in_step, offsets_last, followed, held_steady,
   is_ordinary, kept_pace, kept_pace_lately,
@@ -258,6 +258,19 @@ pub fn Window.clear(edit self) {
 
 pub fn Window.sighting_count(self, station: Size) -> Int {
   @trails[station].count(angle => angle is not none)
+}
+
+// Whether two stations were over `bound` apart, the short way around, at most of the instants when
+// both were seen.
+pub fn Window.is_mostly_over(self, station: Size, other: Size, bound: Int) -> Bool {
+  var sightings = 0, over = 0
+  for at, own in @trails[station] {
+    difference = (own else continue) - (@trails[other][at] else continue)
+    sightings += 1
+    if wrap(difference).abs() > bound { over += 1 }
+  }
+
+  2 * over > sightings
 }
 
 pub fn Window.has_watched(self, station: Size) -> Bool { @compare(station, station) is not none }

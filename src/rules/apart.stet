@@ -7,6 +7,7 @@ part of groups
 pub fn run_apart(
   timeline: Timeline,
   station_count: Size,
+  corridors: [Link],
   history: History,
   _island: List<Size>,
   _since: Size,
@@ -14,7 +15,7 @@ pub fn run_apart(
   proved require has_slipped_since(history, _island, _since, timeline.rate)
   claim are_unmixed(result, _island)
 
-  var groups = Groups(timeline, station_count), shown = List<Group>()
+  var groups = Groups(timeline, station_count, corridors), shown = List<Group>()
   for now, sights in history {
     invariant groups.is_from(history)
       and groups.recording.end() == now

@@ -7,13 +7,14 @@ part of groups
 pub fn run_in_step(
   timeline: Timeline,
   station_count: Size,
+  corridors: [Link],
   history: History,
   _truth: Truth,
 ) -> List<Change> {
   proved require is_in_step(history, _truth)
   claim not has_split(result)
 
-  var groups = Groups(timeline, station_count), changes = List<Change>()
+  var groups = Groups(timeline, station_count, corridors), changes = List<Change>()
   for now, sights in history {
     invariant groups.is_from(history) and groups.recording.end() == now and not has_split(changes)
     invariant groups.is_whole and is_calm(groups.places, _truth.offsets[now], _truth.wild_at < now)

@@ -3,14 +3,19 @@ part of groups
 
 // A rejoining needs a station on each side that have just held steady against each other. It names
 // no station that's lost, nor one that has been slipping against the other side all that time.
-pub fn run_rejoining(timeline: Timeline, station_count: Size, history: History) -> List<Change> {
+pub fn run_rejoining(
+  timeline: Timeline,
+  station_count: Size,
+  corridors: [Link],
+  history: History,
+) -> List<Change> {
   claim every change in result {
     if change is :rejoined(older, newer) {
       is_fair_rejoining(history, history.size, timeline.rate, older, newer)
     }
   }
 
-  var groups = Groups(timeline, station_count), latest = List<Change>()
+  var groups = Groups(timeline, station_count, corridors), latest = List<Change>()
   for now, sights in history {
     invariant groups.is_from(history)
       and groups.recording.end() == now

@@ -3,10 +3,15 @@ part of groups
 
 // Whichever stations come and go, and whatever they report, there's at most one group and no
 // rejoining until a split has been announced.
-pub fn run_whole(timeline: Timeline, station_count: Size, history: [List<Sight>]) -> Run {
+pub fn run_whole(
+  timeline: Timeline,
+  station_count: Size,
+  corridors: [Link],
+  history: [List<Sight>],
+) -> Run {
   claim if not has_split(result.changes) { result.shown.size <= 1 and is_quiet(result.changes) }
 
-  var groups = Groups(timeline, station_count), run = Run {}
+  var groups = Groups(timeline, station_count, corridors), run = Run {}
   for sights in history {
     invariant if not has_split(run.changes) {
       groups.is_whole and run.shown.size <= 1 and is_quiet(run.changes)
