@@ -10,6 +10,11 @@ import ./track { Sight }
 // A corridor, with its ends as positions in the grid and its limit as an angle.
 pub data Link { from: Size, to: Size, limit: Int }
 
+// Returns none unless the station is an end.
+pub fn Link.opposite(self, station: Size) -> Size? {
+  if station == @from { @to } else if station == @to { @from } else { none }
+}
+
 pub fn links(grid: Grid) -> List<Link> {
   grid.corridors.map(corridor => Link {
     from: grid.position_of(corridor.from) else panic("an end is a station"),

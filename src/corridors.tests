@@ -4,7 +4,9 @@ import ./alarm { Reason }
 import ./aligner { Row }
 import ./angle { Angle }
 import ./grid { Corridor, Limit, Rate, Station }
-import ./messages { Cleared, Event, NamedCorridor, Raised, Rejoined, Snapshot, Split, Thousandths }
+import ./messages {
+  Cleared, Event, NamedCorridor, OutOfSight, Raised, Rejoined, Snapshot, Split, Thousandths,
+}
 import ./monitor { Monitor }
 import ./report { Reading, Report }
 
@@ -448,4 +450,69 @@ test "a wide corridor's ends don't rejoin by way of a third group" {
 
   expect story.rejoinings().size == 1
   expect story.during(10s, 20s).all(shown => shown.state is :apart)
+}
+
+test "an island that comes back into sight 171° apart is still an island" {
+  (id, is_east_silent) = each((1, false), (2, true))
+  story = play(30s, just_tie, (station, time) => Conduct {
+    deviation: standoff(station, time),
+    is_silent: is_east(station) == is_east_silent and 10s <= time < 12s,
+  })
+
+  story.expect_angle(15s, 20s, :apart, -171.0)
+  story.expect_two_groups(15s, 20s)
+  joined = story.first_joined(10s)
+  expect 25s <= joined <= 29.1s
+  expect story.events() == [
+    (6.58s, raised(-47.88)),
+    (7.72s, east_splits),
+    (7.72s, cleared(:apart)),
+    (10.48s, :out_of_sight(OutOfSight { group: id })),
+    (joined, east_rejoins),
+  ]
+}
+
+test "a wide island comes back whole, though one of its stations has a glitch" {
+  (wild, wild_at) = (each(dunmore, eastgate, fernhill), each(12.5s, 13.2s))
+  story = play(20s, just_tie, (station, time) => Conduct {
+    deviation: standoff(station, time),
+    behind: if station == wild and time == wild_at { 120 * degree } else { 0 },
+    is_silent: is_east(station) and 10s <= time < 12s,
+  })
+
+  story.expect_two_groups(15s, 20s)
+}
+
+test "a wide island keeps its side, though one of its stations comes back slipping" {
+  story = play(20s, [between("tie", coldwater, eastgate)], (station, time) => Conduct {
+    deviation: if station == dunmore and time >= 10s { 20 } else { standoff(station, time) },
+    is_silent: is_east(station) and 10s <= time < 12s,
+  })
+
+  for snapshot in story.snapshots[15_000 / 20..] {
+    expect snapshot.groups is [west, east]
+      and west.stations == names[..3]
+      and east.stations == names[4..]
+  }
+}
+
+// East creeps by a thousandth of a hertz, so that dunmore is then placed on its own side.
+test "an end prevents a rejoining though it comes back a little after the rest of its side" {
+  story = play(20s, just_tie, (station, time) => Conduct {
+    deviation: standoff(station, time) + Int(is_east(station)),
+    is_silent: is_east(station) and 10s <= time < if station == dunmore { 12.9s } else { 12s },
+  })
+
+  expect story.rejoinings().is_empty()
+  story.expect_two_groups(16s, 20s)
+}
+
+test "an end with a flickering clock doesn't keep a reconnected island from rejoining" {
+  story = play(19.1s, just_tie, (station, time) => Conduct {
+    deviation: if is_east(station) and 5s <= time < 15s { 100 } else { 0 },
+    behind: if station == dunmore and time >= 12s { 120 * degree } else { 0 },
+    has_bad_clock: station == dunmore and time >= 12s and time.ms() % 600 == 0,
+  })
+
+  expect story.rejoinings().size == 1
 }

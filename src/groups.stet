@@ -157,9 +157,10 @@ pub fn Groups.update(edit self, sights: [Sight]) -> List<Change> {
   if @recording.is_full() {
     @close_window()
     spec (unplaced, earlier) = (self, changes)
-    changes += @place_stations()
+    were_in_sight = @shown_groups().map(group => group.id)
+    changes += @place_stations(were_in_sight)
     proof calm_outlasts_placing(old self, unplaced, self, sights, earlier, changes)
-    changes += @rejoin_steady_groups(@barriers())
+    changes += @rejoin_steady_groups(@barriers(were_in_sight))
   }
 
   changes
@@ -544,11 +545,10 @@ fn Groups.show(edit self, station: Size) {
   @sides.set_adrift(station, false)
 }
 
-fn Groups.place_stations(edit self) -> List<Change> {
+fn Groups.place_stations(edit self, were_in_sight: [GroupId]) -> List<Change> {
   claim every change in result { change is :out_of_sight(_) }
   claim @keeps_rules(old self)
 
-  were_in_sight = @shown_groups().map(group => group.id)
   @forget_adrift()
 
   // A whole grid has no side to come back, so the stations that were waiting on it start afresh.
@@ -614,8 +614,21 @@ fn Groups.bring_back_islands(edit self) {
     })
 
     slipping = returning.filter(station => not outsiders.any(other => @is_steady(station, other)))
-    for station in if slipping.is_empty() { returning } else { slipping } { @place_in(id, station) }
+    steady = returning.filter(station => not slipping.has(station))
+    is_all_back = slipping.is_empty() or returning.any(station => @stands_off(station, outsiders))
+    for station in if is_all_back { steady + slipping } else { slipping } { @place_in(id, station) }
   }
+}
+
+// Whether a station keeps pace with one of the `outsiders` across a wide corridor, and so wasn't
+// reconnected.
+fn Groups.stands_off(self, station: Size, outsiders: [Size]) -> Bool {
+  @corridors.any(corridor => {
+    other = corridor.opposite(station) else return false
+    outsiders.has(other)
+      and @is_wide(corridor)
+      and @window.is_steady(station, other, skips_glitches: true)
+  })
 }
 
 // Leaves the station without a place if it has no partner among the members.
@@ -846,10 +859,19 @@ fn Groups.is_wide(self, corridor: Link) -> Bool {
 }
 
 // The corridors whose ends no rejoining may bring together at this judgment.
-fn Groups.barriers(self) -> List<Link> {
+fn Groups.barriers(self, were_in_sight: [GroupId]) -> List<Link> {
   @corridors.filter(
-    corridor => @is_shown(corridor.from) and @is_shown(corridor.to) and @is_wide(corridor)
+    corridor => @has_say(corridor.from, were_in_sight)
+      and @has_say(corridor.to, were_in_sight)
+      and @is_wide(corridor)
   )
+}
+
+// A side's stations seldom come back at one instant, so an end may be too late to be placed with
+// it.
+fn Groups.has_say(self, end: Size, were_in_sight: [GroupId]) -> Bool {
+  @is_shown(end)
+    or (@places[end] is none and @sides.known(end) is some(id) and not were_in_sight.has(id))
 }
 
 // Whether a corridor has an end in each of two stations' groups.
@@ -859,7 +881,9 @@ fn Groups.runs_between(self, corridor: Link, station: Size, other: Size) -> Bool
   ends == (one, another) or ends == (another, one)
 }
 
-fn Groups.side_of(self, station: Size) -> GroupId? { @places[station]?.group }
+fn Groups.side_of(self, station: Size) -> GroupId? {
+  @places[station]?.group else @sides.known(station)
+}
 
 fn Groups.rejoin_steady_groups(edit self, barriers: [Link]) -> List<Change> {
   claim every station: Int { @has_place(station) == (old self).has_place(station) }
