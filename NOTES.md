@@ -1,7 +1,8 @@
 # Notes
 
 ## Open questions about the spec
-- **Should a wide corridor go on preventing a rejoining while one of its ends pauses?** Today it doesn't, if the rest of that side stays in sight, since a lost end is in no group. So half a second of silence or one bad clock frame there can let two islands that keep pace 171° apart be announced as `rejoined`. The corridor then raises an `alarm` once it's `joined`. Its last verdict could stand instead, but then a dead instrument could hide a real rejoining, and the end would have to be placed back on its own side, which changes how single stations are placed.
+- **Should a wide corridor go on preventing a rejoining while one of its ends pauses?** Today it does, by rule 7, though a lost end is in no group. Otherwise one bad clock frame could have islands 171° apart announced as `rejoined`. The cost is that an end which never comes back hides a reconnection that nobody saw, or that was approached at under 1.5° a second, until a restart.
+- **Should a wide corridor also decide where a single station is placed?** Today it doesn't, except for such an end. While two islands keep pace, any other station that's back from a pause joins whichever it has kept closest pace with, which may be the wrong one.
 
 The owner will report this known fault separately: with a `wait_ms` of over 100, a lone bad clock frame can be placed far enough from the clock's step that the good frames between cause a `split`, against rule 4.
 
@@ -64,7 +65,8 @@ The owner will report this known fault separately: with a `wait_ms` of over 100,
 - A corridor may have a station's name. An angle of exactly its limit isn't over it.
 - A corridor's turns and counts also begin afresh if, while it's `unseen`, an end is lost or the ends are in different groups.
 - In a rejoining, a corridor's sightings are the instants at which both ends had good reports, since either was last lost. Wild readings count, and "most" means over half.
-- An end that's in no group prevents no rejoining, except at the judgment that brings its side back into sight, if it came back too late to be placed then.
+- Once a corridor has prevented a rejoining, it goes on doing so through a pause at either end, unless the two groups are seen to move against each other. An end that comes back still wide, and steady against the other end, isn't placed on that end's side.
+- Otherwise an end that's in no group prevents no rejoining, except at the judgment that brings its side back into sight, if it came back too late to be placed then.
 - If a side comes back with a wide corridor's end steady against the other end, its steady stations keep the side, and any that are slipping wait on it.
 - A station that comes into sight counts as calm only if every station was calm when it was last seen. Otherwise it's among the `unseen` of any disturbance until it has been calm for two seconds.
 - After a `gap`, grouping starts again, with ids from 1. A gap is sent to readers of `events` too.

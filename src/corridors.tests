@@ -516,3 +516,47 @@ test "an end with a flickering clock doesn't keep a reconnected island from rejo
 
   expect story.rejoinings().size == 1
 }
+
+test "a pause at a wide corridor's end doesn't end the split" {
+  paused = each<List<Size>>([coldwater], [dunmore], [coldwater, dunmore])
+  (has_bad_clock, until) = each((true, 15.02s), (false, 15.7s), (false, 21s))
+  story = play(26s, just_tie, (station, time) => {
+    is_paused = paused.has(station) and 15s <= time < until
+    Conduct {
+      deviation: standoff(station, min(time, 10s)),
+      is_silent: is_paused and not has_bad_clock,
+      has_bad_clock: is_paused and has_bad_clock,
+    }
+  })
+
+  expect story.rejoinings().is_empty()
+  story.expect_two_groups(until + 3.02s, 26s)
+}
+
+test "a wide island stays apart if it comes back long before the corridor's end does" {
+  story = play(30s, just_tie, (station, time) => Conduct {
+    deviation: standoff(station, min(time, 10s)),
+    is_silent: is_east(station) and 15s <= time < if station == dunmore { 25s } else { 18s },
+  })
+
+  expect story.rejoinings().is_empty()
+  story.expect_two_groups(28s, 30s)
+}
+
+test "an end that stays silent doesn't keep islands from rejoining once they've moved" {
+  story = play(30s, just_tie, (station, time) => Conduct {
+    deviation: standoff(station, time),
+    is_silent: station == dunmore and time >= 15s,
+  })
+
+  expect story.rejoinings() is [rejoined] and 25s <= rejoined <= 29.1s
+}
+
+test "a corridor that was never seen wide while the islands kept pace prevents nothing" {
+  story = play(15s, just_tie, (station, time) => Conduct {
+    deviation: standoff(station, time),
+    is_silent: station == dunmore and time >= 10s,
+  })
+
+  expect story.rejoinings().size == 1
+}

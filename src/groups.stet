@@ -78,6 +78,7 @@ data Member { station: Size, drift: Int }
 pub type Groups {
   timeline: Timeline,
   corridors: List<Link>,
+  standoffs: List<Link> = [],  // the corridors that are preventing a rejoining
   places: List<Place?>,
   absences: List<Size>,  // for each station, how many instants in a row it has just missed
   strain: Strain = Strain(),
@@ -615,20 +616,21 @@ fn Groups.bring_back_islands(edit self) {
 
     slipping = returning.filter(station => not outsiders.any(other => @is_steady(station, other)))
     steady = returning.filter(station => not slipping.has(station))
-    is_all_back = slipping.is_empty() or returning.any(station => @stands_off(station, outsiders))
+    is_all_back = slipping.is_empty() or returning.any(station => @faces_any(station, outsiders))
     for station in if is_all_back { steady + slipping } else { slipping } { @place_in(id, station) }
   }
 }
 
-// Whether a station keeps pace with one of the `outsiders` across a wide corridor, and so wasn't
-// reconnected.
-fn Groups.stands_off(self, station: Size, outsiders: [Size]) -> Bool {
-  @corridors.any(corridor => {
-    other = corridor.opposite(station) else return false
-    outsiders.has(other)
-      and @is_wide(corridor)
-      and @window.is_steady(station, other, skips_glitches: true)
-  })
+// Whether a station faces one of the `outsiders`, and so wasn't reconnected.
+fn Groups.faces_any(self, station: Size, outsiders: [Size]) -> Bool {
+  @corridors.any(corridor => @faced_end(station, corridor) is some(other) and outsiders.has(other))
+}
+
+// A station faces the other end of its corridor if the two keep pace, but at a wide angle.
+fn Groups.faced_end(self, station: Size, corridor: Link) -> Size? {
+  other = try corridor.opposite(station)
+  is_faced = @is_wide(corridor) and @window.is_steady(station, other, skips_glitches: true)
+  if is_faced { other } else { none }
 }
 
 // Leaves the station without a place if it has no partner among the members.
@@ -684,7 +686,11 @@ fn Groups.place_newcomer(edit self, station: Size, open_sides: [GroupId]) {
   claim @keeps_rules(old self)
 
   is_new = @sides.is_new(station)
-  closest = @closest_member(station, member => is_new or @sides.known(member) is not none)
+  faced = @sides_faced_by(station)
+  closest = @closest_member(
+    station,
+    member => (is_new or @sides.known(member) is not none) and not faced.has(@place(member).group),
+  )
 
   // To be closest means little if the station is slipping, and its own side may be unseen.
   is_steady = closest is some(other) and @is_steady(station, other)
@@ -707,6 +713,14 @@ fn Groups.place_newcomer(edit self, station: Size, open_sides: [GroupId]) {
   } else if @places.all(place => place is none) {
     @found_group(station)
   }
+}
+
+// The sides that an end of a standoff still faces after its pause. To place it on one of those
+// would end the split.
+fn Groups.sides_faced_by(self, station: Size) -> List<GroupId> {
+  @standoffs
+    .filter_map(corridor => @side_of(try @faced_end(station, corridor)))
+    .filter(id => not @sides.of(station).has(id))
 }
 
 fn Groups.found_group(edit self, station: Size) {
@@ -860,11 +874,11 @@ fn Groups.is_wide(self, corridor: Link) -> Bool {
 
 // The corridors whose ends no rejoining may bring together at this judgment.
 fn Groups.barriers(self, were_in_sight: [GroupId]) -> List<Link> {
-  @corridors.filter(
-    corridor => @has_say(corridor.from, were_in_sight)
-      and @has_say(corridor.to, were_in_sight)
-      and @is_wide(corridor)
-  )
+  @corridors.filter(corridor => {
+    ends = [corridor.from, corridor.to]
+    if @standoffs.has(corridor) and ends.any(end => @places[end] is none) { return true }
+    ends.all(end => @has_say(end, were_in_sight)) and @is_wide(corridor)
+  })
 }
 
 // A side's stations seldom come back at one instant, so an end may be too late to be placed with
@@ -918,7 +932,21 @@ fn Groups.rejoin_steady_groups(edit self, barriers: [Link]) -> List<Change> {
     }
   }
 
+  @standoffs = barriers.filter(barrier => @is_standoff(barrier, hosts))
   changes
+}
+
+// A standoff begins when a barrier with both ends shown is all that keeps two groups apart. A pause
+// never ends a split, so it lasts through one, unless their `speakers` are seen to move.
+fn Groups.is_standoff(self, barrier: Link, speakers: [Size]) -> Bool {
+  ends = [barrier.from, barrier.to]
+  was_standoff = @standoffs.has(barrier)
+  own = ends.filter_map(end => speakers.first_where(speaker => @side_of(speaker) == @side_of(end)))
+  [one, another] = own else return was_standoff
+  if @window.compare(one, another) is none { return was_standoff }
+  one != another
+    and @window.is_steady(one, another, skips_glitches: true)
+    and (was_standoff or ends.all(end => @is_shown(end)))
 }
 
 fn Groups.can_rejoin(self, witness: Size, host: Size, barriers: [Link]) -> Bool {
