@@ -80,7 +80,7 @@ fn Collector.take_datagram(edit self, bytes: [u8]) {
 
 fn Collector.share(edit self, publication: Publication) {
   // What's kept for readers under these instants is the JSON of this very publication.
-  claim before Feed.add(_, first, last, line, _) {
+  claim before Feed.add(_, first, last, line, _, _) {
     first == publication.first() and last == publication.last() and any meant: Message {
       json.means(line, meant) and meant.stands_for(old @grid, publication)
     }
@@ -97,8 +97,9 @@ fn Collector.share(edit self, publication: Publication) {
   }
 
   (line, event_lines) = (message.line(), message.event_lines())
+  corridor_lines = message.corridor_lines(@grid)
   shared_state.change(Published, (state, tx) => {
-    state.add(publication.first(), publication.last(), line, event_lines)
+    state.add(publication.first(), publication.last(), line, event_lines, corridor_lines)
     tx.wake_all(feed.changed)
   })
 }

@@ -13,35 +13,55 @@ pub const changed = tasks.Notify.new()
 pub shared port Published = SharedState<Feed>
 
 pub data Feed {
-  snapshots: Journal,  // by instant
+  snapshots: Journal,        // by instant
+  corridors: List<Journal>,  // for each corridor, by instant
   events: Journal = Journal(event_history, 0),
 }
 
-pub type Stream = snapshots | events
+pub type Stream = snapshots | events | corridor(Size)
 
 pub fn Feed.journal(self, stream: Stream) -> read Journal {
-  claim identical(result, if stream is :snapshots { @snapshots } else { @events })
+  claim match stream {
+    :snapshots => identical(result, @snapshots)
+    :events => identical(result, @events)
+    :corridor(at) => identical(result, @corridors[at])
+  }
 
   match stream {
     :snapshots => @snapshots
     :events => @events
+    :corridor(at) => @corridors[at]
   }
 }
 
-pub fn Feed.add(edit self, first: Instant, last: Instant, line: Str, event_lines: [Text]) {
+pub fn Feed.add(
+  edit self,
+  first: Instant,
+  last: Instant,
+  line: Str,
+  event_lines: [Text],
+  corridor_lines: [Text],
+) {
+  require corridor_lines.size == @corridors.size
   claim @snapshots.extends(old @snapshots, first, last, line)
   claim @events.next == old @events.next + event_lines.size
+  claim @corridors.size == corridor_lines.size and every at, journal in @corridors {
+    journal.extends((old @corridors)[at], first, last, corridor_lines[at])
+  }
 
   @snapshots.add(first, last, line)
   for event_line in event_lines { @events.push(event_line) }
+  for at, edit journal in @corridors { journal.add(first, last, corridor_lines[at]) }
 }
 
 fn Feed.visit_tables(edit self, edit visitor: Visitor) {
   @snapshots.visit_tables(edit visitor)
   @events.visit_tables(edit visitor)
+  for edit journal in @corridors { journal.visit_tables(edit visitor) }
 }
 
 pub fn new(grid: Grid, first: Instant) -> SharedState<Feed> {
-  snapshots = Journal(timeline.of(grid).count_in(snapshot_history), first)
-  shared_state.new(Feed { snapshots }, Feed.visit_tables)
+  capacity = timeline.of(grid).count_in(snapshot_history)
+  corridors = grid.corridors.map(_ => Journal(capacity, first))
+  shared_state.new(Feed { snapshots: Journal(capacity, first), corridors }, Feed.visit_tables)
 }

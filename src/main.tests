@@ -5,6 +5,7 @@ import server/scenarios {
   checkpoint, move_clock, start, write_bytes_until, run_command, send_sigterm, udp_connect_to, wait,
   write_bytes,
 }
+import ./angle { wrap }
 import ./frame { Frame }
 import ./messages { Message, NamedGroup, Snapshot, TimedEvent }
 
@@ -117,6 +118,9 @@ fn expect_unbroken(messages: [Message], first: Int) -> Int {
   for message in messages {
     if message is :snapshot(snapshot) {
       expect snapshot.instant == next
+      next += 1
+    } else if message is :corridor(line) {
+      expect line.instant == next
       next += 1
     } else if message is :gap(gap) {
       expect gap.first == next and gap.last >= next and gap.absent == ["north", "south"]
@@ -431,5 +435,85 @@ test "an alarm reaches readers of events, and stands through a gap" {
         `{"kind":"alarm","corridor":"tie","angle":40.000}}`,
         `{"kind":"cleared","corridor":"tie","reason":"within"}}`,
       ]
+  })
+}
+
+test "readers of corridors get each instant's part of the snapshot, through a split" {
+  with_server_on(grid_with(tie + `,{"name":"back","from":"south","to":"north","limit":60}`), () => {
+    (first, readers) = (coming_instant(), ["tie", "back"])
+    var streams = readers.map(name => listen(name, "corridor {name}\n", 1ms))
+    for offset in 0..190 {
+      wait_until((first + offset) * 100)
+      send_frame(north, first + offset, 9_000)
+      send_frame(south, first + offset, wrap(3_600 * (offset - 50).clamp(0, 100)))
+    }
+
+    snapshots = snapshots_in(listen("watcher", "watch {first}\n", 100ms))[..190]
+    states = snapshots.map(each => each.corridors[0].state)
+    expect states[40] is :joined and states[120] is :apart and states[189] is :joined
+    for at, edit stream in streams {
+      stream += listen(readers[at], "", 100ms)
+      for offset, snapshot in snapshots {
+        :corridor(line) = stream[offset] else panic("it's a corridor's line")
+        expect (line.instant, line.time) == (snapshot.instant, snapshot.time)
+        expect line.corridor.value == snapshot.corridors[at]
+      }
+    }
+  })
+}
+
+test "a corridor's stream begins at the next instant" {
+  with_server_on(grid_with(tie), () => {
+    wait(4s)
+
+    // Sending takes time, so the frames go well ahead. Each instant is then published as it comes.
+    instant = coming_instant() + 8
+    for sent in instant - 5..=instant {
+      send_frame(north, sent, -170_000)
+      send_frame(south, sent, 170_500)
+    }
+
+    wait_until(instant * 100 - 70)
+    expect send("reader", "corridor tie\n").lines()[0]
+      == `{"type":"corridor","instant":`
+        + "{instant},\"time\":\"{Moment.from_ms(instant * 100)}\","
+        + `"name":"tie","alarm":false,"state":"unplaced","angle":19.500,"slip":0.000}`
+  })
+}
+
+test "an unknown corridor closes the connection" {
+  with_server_on(each<Text>(grid_file, grid_with(tie)), () => {
+    reply = write_bytes("reader", "corridor north\ngrid\n", 1s)
+    expect reply.bytes() == `{"type":"error","reason":"unknown corridor"}` + "\n"
+    expect reply.is_closed()
+  })
+}
+
+test "a corridor's stream has gaps and heartbeats" {
+  with_server_on(grid_with(tie), () => {
+    first = coming_instant()
+    var messages = listen("reader", "corridor tie\n", 1s)
+    move_clock(24h)
+    messages += listen("reader", "", 1s)
+    move_clock(-7s)
+    messages += listen("reader", "", 9s)
+    expect expect_unbroken(messages, first) >= coming_instant() - 8
+    expect messages.count(message => message is :gap(_)) == 1
+    expect messages.count(message => message is :heartbeat) == 1
+  })
+}
+
+test "a corridor's reader that stops reading is told rather than skipped ahead" {
+  set_time_limit(120s)
+  with_server_on(grid_with(tie), () => {
+    first = coming_instant()
+    var stream = write_bytes("slow", "corridor tie\n", 1s).bytes()
+    wait(100s)
+    expect latest().instant >= first + 990
+    stream.extend(write_bytes_until("slow", "", 5s, _ => false).bytes())
+    messages = stream.utf8_lossy().lines().map(line => json.decode<Message>(line))
+    next = expect_unbroken(messages[..messages.size - 1], first)
+    expect messages.last() is some(:error(problem))
+      and problem.reason.starts_with("{next} isn't kept")
   })
 }

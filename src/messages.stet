@@ -1,4 +1,5 @@
 // What readers are sent. Each message is one line of JSON.
+import format { Flat }
 import json { Json }
 import ./alarm { Alert, Reason }
 import ./aligner { Publication, Row }
@@ -20,6 +21,7 @@ pub type Message =
   | snapshot(Snapshot)
   | gap(Gap)
   | event(TimedEvent)
+  | corridor(TimedCorridor)
   | status(Tally)
   | heartbeat
   | error(Problem)
@@ -56,6 +58,8 @@ pub data NamedCorridor {
   angle: Thousandths?,
   slip: Thousandths?,
 }
+
+pub data TimedCorridor { instant: Instant, time: Moment, corridor: Flat<NamedCorridor> }
 
 pub type Event =
   | split(Split)
@@ -102,6 +106,15 @@ pub fn Message.event_lines(self) -> List<Text> {
   if self is :gap(_) { return [@line()] }
   :snapshot(Snapshot { instant, time, events: found, .. }) = self else return []
   found.map(event => Message.event(TimedEvent { instant, time, event }).line())
+}
+
+// What a published message adds to each corridor's stream.
+pub fn Message.corridor_lines(self, grid: Grid) -> List<Text> {
+  if self is :gap(_) { return List.filled(grid.corridors.size, @line()) }
+  :snapshot(Snapshot { instant, time, corridors: shown, .. }) = self else return []
+  shown.map(
+    corridor => Message.corridor(TimedCorridor { instant, time, corridor: Flat(corridor) }).line()
+  )
 }
 
 pub fn error(reason: Str) -> Message { :error(Problem { reason }) }

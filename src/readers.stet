@@ -25,7 +25,7 @@ pub const options: listener.Options = listener.Options {
   limits: tasks.Limits { cpu: :per_slice(10s), memory: 1 << 20 },
 }
 
-type Command = grid | status | latest | watch(from: Instant?) | events
+type Command = grid | status | latest | watch(from: Instant?) | events | corridor(name: Text)
 
 fn parse_command(line: [u8]) -> Command? {
   match (try line.utf8()).words().list() {
@@ -35,6 +35,7 @@ fn parse_command(line: [u8]) -> Command? {
     ["watch"] => :watch(none)
     ["watch", from] => :watch(try from.to_int())
     ["events"] => :events
+    ["corridor", name] => :corridor(name)
     else => none
   }
 }
@@ -52,6 +53,7 @@ pub fn handle_connection(edit connection: listener.Connection, grid: Grid) {
       :latest => connection.send(latest_line())
       :watch(from) => return watch(edit connection, from)
       :events => return follow(edit connection, :events, oldest(:events))
+      :corridor(name) => return watch_corridor(edit connection, grid, name)
     }
   }
 }
@@ -71,6 +73,12 @@ fn watch(edit connection: listener.Connection, from: Instant?) {
   // It may be in the middle of a gap.
   start = shared_state.read(Published, state => state.snapshots.start_of(wanted)) else wanted
   follow(edit connection, :snapshots, start)
+}
+
+fn watch_corridor(edit connection: listener.Connection, grid: Grid, name: Str) {
+  at = grid.corridors.find_where(corridor => corridor.name == name)
+    else return refuse(edit connection, "unknown corridor")
+  follow(edit connection, :corridor(at), next(:corridor(at)))
 }
 
 // Sends every line from `start` on. If one is no longer kept, the stream ends rather than skip it.
