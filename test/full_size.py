@@ -1,5 +1,5 @@
 #!/usr/bin/env python3
-"""Runs the built server with the largest grid at the highest rate, over real sockets.
+"""Runs the built server with the most stations and corridors at the highest rate, over real sockets.
 
 The simulator acts out a split while several readers watch, one never reads, and junk arrives.
 """
@@ -13,6 +13,9 @@ PROGRAM = os.environ["PROGRAM"]
 READERS = ("127.0.0.1", int(os.environ["PORT"]))
 FRAMES = ("127.0.0.1", READERS[1] + 1)
 NAMES = [f"station-{number:024}" for number in range(256)]
+CORRIDORS = [
+    {"name": f"corridor-{at:023}", "from": NAMES[at], "to": NAMES[255 - at], "limit": 5} for at in range(64)
+]
 RATE = 120
 SECONDS = 8
 
@@ -35,7 +38,9 @@ def read_until(stream, lines, last_words):
 
 
 def run_scene():
-    """Returns the lines that each watcher got, and the final status."""
+    """Returns the lines that each watcher got, the last corridor's stream, and the final status."""
+    corridor_lines = ask(f"corridor {CORRIDORS[-1]['name']}")
+    corridor_lines.peek()  # It has begun before any of the other streams.
     stalled = ask("watch")
     first = json.loads(stalled.readline())["instant"]
 
@@ -57,10 +62,22 @@ def run_scene():
     for watcher in watchers:
         watcher.join(60)
         assert not watcher.is_alive(), "the groups never went out of sight"
-    return streams, json.loads(ask("status").readline())
+    return streams, corridor_lines, json.loads(ask("status").readline())
 
 
-def check(streams, status):
+def check_corridors(snapshots, corridor_lines):
+    events = [event for each in snapshots for event in each["events"]]
+    for corridor in CORRIDORS:
+        own = [(event["kind"], event.get("reason")) for event in events if event.get("corridor") == corridor["name"]]
+        assert own == [("alarm", None), ("cleared", "apart")], own
+
+    lines = (line for line in map(json.loads, corridor_lines) if line["instant"] >= snapshots[0]["instant"])
+    for each in snapshots:
+        expected = {"type": "corridor", "instant": each["instant"], "time": each["time"], **each["corridors"][-1]}
+        assert next(lines) == expected
+
+
+def check(streams, corridor_lines, status):
     assert all(lines == streams[0] for lines in streams), "readers saw different things"
     snapshots = [json.loads(line) for line in streams[0]]
     reports = 0
@@ -75,12 +92,14 @@ def check(streams, status):
 
     [split] = [event for each in snapshots for event in each["events"] if event["kind"] == "split"]
     assert set(split["behind"]) <= set(NAMES[:128]) and set(split["ahead"]) <= set(NAMES[128:])
+    check_corridors(snapshots, corridor_lines)
     print(f"{reports} of {len(NAMES) * RATE * SECONDS} frames were published")
 
 
 with open("grid.json", "w") as file:
     stations = [{"id": 65535 - at, "name": name} for at, name in enumerate(NAMES)]
-    json.dump({"nominal_hz": 60, "reports_per_second": RATE, "wait_ms": 2000, "stations": stations}, file)
+    grid = {"nominal_hz": 60, "reports_per_second": RATE, "wait_ms": 2000}
+    json.dump({**grid, "stations": stations, "corridors": CORRIDORS}, file)
 
 ports = ["--frames", address(FRAMES), "--readers", address(READERS)]
 server = subprocess.Popen([PROGRAM, "serve", "--grid", "grid.json", *ports], stdout=subprocess.PIPE)
