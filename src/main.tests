@@ -456,7 +456,9 @@ test "readers of corridors get each instant's part of the snapshot, through a sp
       for offset, snapshot in snapshots {
         :corridor(line) = stream[offset] else panic("it's a corridor's line")
         expect (line.instant, line.time) == (snapshot.instant, snapshot.time)
-        expect line.corridor.value == snapshot.corridors[at]
+        shown = snapshot.corridors[at]
+        expect (line.name, line.alarm, line.state) == (shown.name, shown.alarm, shown.state)
+        expect (line.angle, line.slip) == (shown.angle, shown.slip)
       }
     }
   })

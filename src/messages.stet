@@ -1,5 +1,4 @@
 // What readers are sent. Each message is one line of JSON.
-import format { Flat }
 import json { Json }
 import ./alarm { Alert, Reason }
 import ./aligner { Publication, Row }
@@ -59,7 +58,16 @@ pub data NamedCorridor {
   slip: Thousandths?,
 }
 
-pub data TimedCorridor { instant: Instant, time: Moment, corridor: Flat<NamedCorridor> }
+// It repeats NamedCorridor's fields, since `json.means` doesn't allow for a `format.Flat`.
+pub data TimedCorridor {
+  instant: Instant,
+  time: Moment,
+  name: Text,
+  alarm: Bool,
+  state: State,
+  angle: Thousandths?,
+  slip: Thousandths?,
+}
 
 pub type Event =
   | split(Split)
@@ -112,9 +120,19 @@ pub fn Message.event_lines(self) -> List<Text> {
 pub fn Message.corridor_lines(self, grid: Grid) -> List<Text> {
   if self is :gap(_) { return List.filled(grid.corridors.size, @line()) }
   :snapshot(Snapshot { instant, time, corridors: shown, .. }) = self else return []
-  shown.map(
-    corridor => Message.corridor(TimedCorridor { instant, time, corridor: Flat(corridor) }).line()
-  )
+  shown.map(corridor => Message.corridor(corridor.timed(instant, time)).line())
+}
+
+fn NamedCorridor.timed(self, instant: Instant, time: Moment) -> TimedCorridor {
+  TimedCorridor {
+    instant,
+    time,
+    name: @name,
+    alarm: @alarm,
+    state: @state,
+    angle: @angle,
+    slip: @slip,
+  }
 }
 
 pub fn error(reason: Str) -> Message { :error(Problem { reason }) }
