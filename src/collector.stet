@@ -88,6 +88,9 @@ fn Collector.share(edit self, publication: Publication) {
 
   claim Feed.add called
 
+  // An alarm stands through a gap.
+  claim if publication is :gap(_, _) { @monitor.resumes(old @monitor) }
+
   message = match publication {
     :row(row) => messages.snapshot(@grid, row, @monitor.observe(row))
     :gap(first, last) => {

@@ -1,11 +1,13 @@
 // Watches the angle across the pairs of stations that operators have named.
+part rules/sentries
+
 import ./alarm { Alarm, Alert }
-import ./angle { degree }
+import ./angle { degree, half_turn, turn }
 import ./differences { Gauge }
 import ./grid { Grid }
 import ./groups { GroupId, Groups }
 import ./timeline { Timeline }
-import ./track { Sight }
+import ./track { Sight, is_lost }
 
 // A corridor, with its ends as positions in the grid and its limit as an angle.
 pub data Link { from: Size, to: Size, limit: Int }
@@ -48,6 +50,8 @@ pub fn Sentry.new(link: Link) -> Sentry { Sentry { link } }
 
 // An alarm outlasts a gap, though nothing else does.
 pub fn Sentry.after_gap(self) -> Sentry {
+  claim result.resumes(self)
+
   var fresh = Sentry { link: @link, alarm: @alarm }
   fresh.alarm.restart_count()
   fresh
@@ -55,6 +59,8 @@ pub fn Sentry.after_gap(self) -> Sentry {
 
 // Call this at every instant, once the groups have been updated.
 pub fn Sentry.update(edit self, sights: [Sight], groups: Groups, timeline: Timeline) -> Status {
+  claim @has_watched(old self, result, sights, groups, timeline.rate)
+
   Link { from, to, limit } = @link
   short = short_lead(sights[from], sights[to])
   placed = state_between(groups.shown_group(from), groups.shown_group(to))

@@ -59,6 +59,10 @@ pub fn Gauge.measure(
       and is_measured(difference, station, sights, usual_from(difference.reference), old self, self)
   }
 
+  claim if result is none and reference is some(other) {
+    @correction(other) == (old self).correction(other)
+  }
+
   // The turns are kept through lost frames, for just as long as the reference is the same.
   claim every other: Size {
     if other != reference {

@@ -35,9 +35,7 @@ pub type Limit = Int where 5 <= it <= 180
 pub data Corridor { name: Name, from: Name, to: Name, limit: Limit }
   where from != to, "a corridor's ends must be two different stations"
 
-pub type Corridors = List<Corridor>
-  where it.size <= max_corridors, "must list at most 64 corridors",
-    Set.of(it.map(corridor => corridor.name)).size == it.size, "two corridors must not share a name"
+pub type Corridors = List<Corridor> where it.size <= max_corridors, "must list at most 64 corridors"
 
 // The rest of the program refers to a station or a corridor by its position in its list.
 pub data Grid {
@@ -54,10 +52,14 @@ pub fn Grid.position_of(self, name: Str) -> Size? {
   @stations.find_where(station => station.name == name)
 }
 
-// The ends are checked here, since a `where` couldn't say which of them is wrong.
+// Corridors' names and ends are checked here, since a `where` couldn't say which is wrong.
 pub fn Grid.load(file: Path) -> Grid {
   grid = settings.json_file<Grid>(file)
-  for corridor in grid.corridors {
+  for at, corridor in grid.corridors {
+    if grid.corridors[..at].any(earlier => earlier.name == corridor.name) {
+      fail settings.invalid("corridors", "two are named {corridor.name}, and must not share a name")
+    }
+
     for end in [corridor.from, corridor.to] {
       if grid.position_of(end) is none {
         fail settings.invalid("corridors", "{corridor.name} ends at {end}, which isn't a station")

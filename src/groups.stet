@@ -120,6 +120,12 @@ pub spec fn Groups.shows_together(self, station: Int, other: Int) -> Bool {
   shown_in(@places, station) is some(id) and shown_in(@places, other) == id
 }
 
+pub spec fn Groups.shows_apart(self, station: Int, other: Int) -> Bool {
+  shown_in(@places, station) is some(one)
+    and shown_in(@places, other) is some(another)
+    and one != another
+}
+
 // Call this at every instant, with a sight for each station.
 pub fn Groups.update(edit self, sights: [Sight]) -> List<Change> {
   require sights.size == @places.size
@@ -128,6 +134,14 @@ pub fn Groups.update(edit self, sights: [Sight]) -> List<Change> {
   claim every change in result {
     if change is :rejoined(older, newer) {
       @window.end() == @recording.end() and @may_rejoin(older, newer)
+    }
+  }
+
+  // No rejoining has a wide corridor's ends on its two sides.
+  claim @corridors == old @corridors
+  claim every corridor in @corridors {
+    if was_wide(@window, corridor) {
+      every change in result { not joins_ends(change, corridor) }
     }
   }
 
@@ -869,11 +883,17 @@ fn Groups.keeps_pace(self, station: Size, shown: [Size]) -> Bool {
 }
 
 fn Groups.is_wide(self, corridor: Link) -> Bool {
+  claim result == was_wide(@window, corridor)
+
   @window.is_mostly_over(corridor.from, corridor.to, max(corridor.limit, wide_angle))
 }
 
 // The corridors whose ends no rejoining may bring together at this judgment.
 fn Groups.barriers(self, were_in_sight: [GroupId]) -> List<Link> {
+  claim every corridor in @corridors {
+    if shows_ends(@places, corridor) and was_wide(@window, corridor) { result.has(corridor) }
+  }
+
   @corridors.filter(corridor => {
     ends = [corridor.from, corridor.to]
     if @standoffs.has(corridor) and ends.any(end => @places[end] is none) { return true }
@@ -905,6 +925,7 @@ fn Groups.rejoin_steady_groups(edit self, barriers: [Link]) -> List<Change> {
     change is :rejoined(older, newer) and @may_rejoin(older, newer)
   }
 
+  claim respect_barriers(result, barriers, old @places)
   claim @continues(old self)
   claim if old @is_whole { result.is_empty() and identical(self, old self) }
 
@@ -914,6 +935,10 @@ fn Groups.rejoin_steady_groups(edit self, barriers: [Link]) -> List<Change> {
   ids = shown.map(group => group.id).sorted()
   for at, id in ids {
     invariant not @is_whole and @continues(old self)
+    invariant respect_barriers(changes, barriers, old @places)
+    invariant every station: Size {
+      if shown_in(@places, station) is not none { shown_in(old @places, station) is not none }
+    }
 
     invariant every host in hosts {
       shown_in(@places, host) is some(home) and every later in at..ids.size { ids[later] != home }

@@ -213,6 +213,11 @@ fn named_group(grid: Grid, group: Group, analysis: Analysis) -> NamedGroup {
 }
 
 fn named_corridor(grid: Grid, analysis: Analysis, corridor: Size) -> NamedCorridor {
+  spec own = analysis.corridors[corridor]
+  claim result.name == grid.corridors[corridor].name
+  claim result.alarm == own.is_in_alarm and result.state == own.state
+  claim result.angle?.units == own.lead?.angle and result.slip?.units == own.lead?.slip
+
   status = analysis.corridors[corridor]
   NamedCorridor {
     name: grid.corridors[corridor].name,

@@ -39,7 +39,14 @@ pub fn Monitor.new(grid: Grid) -> Monitor {
   }
 }
 
+pub spec fn Monitor.resumes(self, was: Monitor) -> Bool {
+  @sentries.size == was.sentries.size
+    and every at, sentry in @sentries { sentry.resumes(was.sentries[at]) }
+}
+
 pub fn Monitor.after_gap(self, grid: Grid) -> Monitor {
+  claim result.resumes(self)
+
   Monitor { ..Monitor(grid), sentries: @sentries.map(sentry => sentry.after_gap()) }
 }
 
@@ -114,6 +121,15 @@ pub fn Monitor.observe(edit self, row: Row) -> Analysis {
     }
   }
 
+  claim have_watched(
+    @sentries,
+    old @sentries,
+    result.corridors,
+    result.sights,
+    @groups,
+    @timeline.rate,
+  )
+
   var sights = List<Sight>()
   for station, report in row.reports {
     sights.push(@tracks[station].follow(row.instant, report, @timeline))
@@ -140,12 +156,27 @@ pub fn Monitor.observe(edit self, row: Row) -> Analysis {
   }
 }
 
+spec fn have_watched(
+  sentries: [Sentry],
+  were: [Sentry],
+  statuses: [Status],
+  sights: [Sight],
+  groups: Groups,
+  rate: Int,
+) -> Bool {
+  sentries.size == were.size == statuses.size and every at, sentry in sentries {
+    sentry.has_watched(were[at], statuses[at], sights, groups, rate)
+  }
+}
+
 fn watch_corridors(
   edit sentries: [Sentry],
   sights: [Sight],
   groups: Groups,
   line: Timeline,
 ) -> List<Status> {
+  claim have_watched(sentries, old sentries, result, sights, groups, line.rate)
+
   var statuses = List<Status>()
   for edit sentry in sentries { statuses.push(sentry.update(sights, groups, line)) }
   statuses

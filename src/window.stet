@@ -260,11 +260,28 @@ pub fn Window.sighting_count(self, station: Size) -> Int {
   @trails[station].count(angle => angle is not none)
 }
 
+pub spec fn Window.was_mostly_over(self, station: Int, other: Int, bound: Int) -> Bool {
+  @majority_over(station, other, bound, @size) > 0
+}
+
+// Of the first so many instants, how many more were seen over `bound` than within it.
+spec fn Window.majority_over(self, station: Int, other: Int, bound: Int, instants: Int) -> Int {
+  if instants <= 0 { return 0 }
+  earlier = @majority_over(station, other, bound, instants - 1)
+  met = @difference(station, other, @start + instants - 1) else return earlier
+  around = met.floor_mod(360_000)
+  if min(around, 360_000 - around) > bound { earlier + 1 } else { earlier - 1 }
+}
+
 // Whether two stations were over `bound` apart, the short way around, at most of the instants when
 // both were seen.
 pub fn Window.is_mostly_over(self, station: Size, other: Size, bound: Int) -> Bool {
+  claim result == @was_mostly_over(station, other, bound)
+
   var sightings = 0, over = 0
   for at, own in @trails[station] {
+    invariant 2 * over - sightings == @majority_over(station, other, bound, at)
+
     difference = (own else continue) - (@trails[other][at] else continue)
     sightings += 1
     if wrap(difference).abs() > bound { over += 1 }

@@ -60,6 +60,7 @@ spec fn Groups.has_forgotten(self, sights: [Sight]) -> Bool {
 // Nothing new has been recorded, and no station has been given a place.
 spec fn Groups.continues(self, was: Groups) -> Bool {
   @timeline == was.timeline
+    and @corridors == was.corridors
     and identical(@recording, was.recording)
     and identical(@window, was.window)
     and @balance.continues(was.balance)

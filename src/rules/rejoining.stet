@@ -106,3 +106,26 @@ spec fn is_merged(
     }
   }
 }
+
+spec fn was_wide(judged: Window, corridor: Link) -> Bool {
+  judged.was_mostly_over(corridor.from, corridor.to, max(corridor.limit, 90_000))
+}
+
+spec fn joins_ends(change: Change, corridor: Link) -> Bool {
+  change is :rejoined(older, newer)
+    and ((older.has(corridor.from) and newer.has(corridor.to))
+      or (older.has(corridor.to) and newer.has(corridor.from)))
+}
+
+spec fn shows_ends(places: [Place?], corridor: Link) -> Bool {
+  shown_in(places, corridor.from) is not none and shown_in(places, corridor.to) is not none
+}
+
+// A rejoining only brings together ends that were shown before it, and never those of a barrier.
+spec fn respect_barriers(changes: [Change], barriers: [Link], was: [Place?]) -> Bool {
+  every change in changes {
+    every corridor: Link {
+      if joins_ends(change, corridor) { shows_ends(was, corridor) and not barriers.has(corridor) }
+    }
+  }
+}
