@@ -65,7 +65,7 @@ The owner will report this known fault separately: with a `wait_ms` of over 100,
 - A corridor may have a station's name. An angle of exactly its limit isn't over it.
 - A corridor's turns and counts also begin afresh if, while it's `unseen`, an end is lost or the ends are in different groups.
 - In a rejoining, a corridor's sightings are the instants at which both ends had good reports, since either was last lost. Wild readings count, and "most" means over half.
-- Once a corridor has prevented a rejoining, it goes on doing so through a pause at either end, unless the two groups are seen to move against each other. An end that comes back still wide, and steady against the other end, isn't placed on that end's side.
+- Once a corridor has prevented a rejoining, it goes on doing so through a pause at either end, unless the two groups are seen to move against each other. An end that comes back isn't placed beside a station on the other end's side, unless the corridor is seen to be wide no longer.
 - Otherwise an end that's in no group prevents no rejoining, except at the judgment that brings its side back into sight, if it came back too late to be placed then.
 - If a side comes back with a wide corridor's end steady against the other end, its steady stations keep the side, and any that are slipping wait on it.
 - A station that comes into sight counts as calm only if every station was calm when it was last seen. Otherwise it's among the `unseen` of any disturbance until it has been calm for two seconds.

@@ -560,3 +560,42 @@ test "a corridor that was never seen wide while the islands kept pace prevents n
 
   expect story.rejoinings().size == 1
 }
+
+test "a standoff lasts while its ends never report at the same instant" {
+  story = play(20s, just_tie, (station, time) => Conduct {
+    deviation: standoff(station, time),
+    is_silent: time >= 15s and station == coldwater + time.ms() / 20 % 2,
+  })
+
+  expect story.rejoinings().is_empty()
+}
+
+test "no run of pauses and lost frames ends a standoff" (seed: Int) { pause_in_standoff(seed) }
+
+test "an end that comes back while the other is still silent stays on its side" {
+  pause_in_standoff(0)
+}
+
+test "an end that can't be compared with its own side isn't placed on the other" {
+  pause_in_standoff(2_118_123_881)
+}
+
+fn pause_in_standoff(seed: Int) {
+  var field = Field(just_tie, 10), rng = random.new(seed), silent_until = [0; 6]
+  loss = [0.0, 0.1, 0.4][rng.below(3)]
+  for at in 0..800 {
+    is_stormy = at >= 140
+    snapshot = field.step(station => {
+      if is_stormy and rng.chance(0.02) { silent_until[station] = at + rng.below(60) }
+      Conduct {
+        deviation: standoff(station, min(100ms * at, 10s)),
+        behind: rng.between(-20, 20),
+        is_silent: at < silent_until[station] or (is_stormy and rng.chance(loss)),
+        has_bad_clock: is_stormy and rng.chance(0.005),
+      }
+    })
+
+    expect not snapshot.events.any(event => event is :rejoined(_))
+    expect at < 80 or snapshot.corridors[0].state is not :joined
+  }
+}

@@ -630,21 +630,20 @@ fn Groups.bring_back_islands(edit self) {
 
     slipping = returning.filter(station => not outsiders.any(other => @is_steady(station, other)))
     steady = returning.filter(station => not slipping.has(station))
-    is_all_back = slipping.is_empty() or returning.any(station => @faces_any(station, outsiders))
+    is_all_back = slipping.is_empty() or returning.any(station => @stands_off(station, outsiders))
     for station in if is_all_back { steady + slipping } else { slipping } { @place_in(id, station) }
   }
 }
 
-// Whether a station faces one of the `outsiders`, and so wasn't reconnected.
-fn Groups.faces_any(self, station: Size, outsiders: [Size]) -> Bool {
-  @corridors.any(corridor => @faced_end(station, corridor) is some(other) and outsiders.has(other))
-}
-
-// A station faces the other end of its corridor if the two keep pace, but at a wide angle.
-fn Groups.faced_end(self, station: Size, corridor: Link) -> Size? {
-  other = try corridor.opposite(station)
-  is_faced = @is_wide(corridor) and @window.is_steady(station, other, skips_glitches: true)
-  if is_faced { other } else { none }
+// Whether a station keeps pace with one of the `outsiders` across a wide corridor, and so wasn't
+// reconnected.
+fn Groups.stands_off(self, station: Size, outsiders: [Size]) -> Bool {
+  @corridors.any(corridor => {
+    other = corridor.opposite(station) else return false
+    outsiders.has(other)
+      and @is_wide(corridor)
+      and @window.is_steady(station, other, skips_glitches: true)
+  })
 }
 
 // Leaves the station without a place if it has no partner among the members.
@@ -700,10 +699,10 @@ fn Groups.place_newcomer(edit self, station: Size, open_sides: [GroupId]) {
   claim @keeps_rules(old self)
 
   is_new = @sides.is_new(station)
-  faced = @sides_faced_by(station)
+  far = @far_sides(station)
   closest = @closest_member(
     station,
-    member => (is_new or @sides.known(member) is not none) and not faced.has(@place(member).group),
+    member => (is_new or @sides.known(member) is not none) and not far.has(@place(member).group),
   )
 
   // To be closest means little if the station is slipping, and its own side may be unseen.
@@ -729,12 +728,15 @@ fn Groups.place_newcomer(edit self, station: Size, open_sides: [GroupId]) {
   }
 }
 
-// The sides that an end of a standoff still faces after its pause. To place it on one of those
-// would end the split.
-fn Groups.sides_faced_by(self, station: Size) -> List<GroupId> {
-  @standoffs
-    .filter_map(corridor => @side_of(try @faced_end(station, corridor)))
-    .filter(id => not @sides.of(station).has(id))
+// The sides across a standoff from a station that has paused, unless it's seen to be wide no
+// longer. To place it on one of those would end the split.
+fn Groups.far_sides(self, station: Size) -> List<GroupId> {
+  @standoffs.filter_map(corridor => {
+    other = try corridor.opposite(station)
+    id = try @side_of(other)
+    has_closed = @window.compare(station, other) is not none and not @is_wide(corridor)
+    if has_closed or @sides.of(station).has(id) { none } else { id }
+  })
 }
 
 fn Groups.found_group(edit self, station: Size) {
@@ -808,8 +810,11 @@ fn Groups.review_waiting(edit self, station: Size) {
 
   fitting = @fitting_groups(station)
   if not fitting.any(group => group.id == @place(station).group) {
-    members = Set.of(fitting.flat_map(group => group.stations))
-    other = @closest_member(station, member => members.has(member)) else return
+    (members, far) = (Set.of(fitting.flat_map(group => group.stations)), @far_sides(station))
+    other = @closest_member(
+      station,
+      member => members.has(member) and not far.has(@place(member).group),
+    ) else return
 
     // As for a newcomer, to be closest means little while the station's own side may be unseen.
     is_side_unseen = @sides.of(station).any(id => not @can_compare(station, id))
@@ -896,7 +901,8 @@ fn Groups.barriers(self, were_in_sight: [GroupId]) -> List<Link> {
 
   @corridors.filter(corridor => {
     ends = [corridor.from, corridor.to]
-    if @standoffs.has(corridor) and ends.any(end => @places[end] is none) { return true }
+    is_paused = ends.any(end => not @is_shown(end)) or @window.span(ends[0], ends[1]) is none
+    if is_paused and @standoffs.has(corridor) { return true }
     ends.all(end => @has_say(end, were_in_sight)) and @is_wide(corridor)
   })
 }
