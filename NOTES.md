@@ -72,4 +72,4 @@ The owner will report this known fault separately: with a `wait_ms` of over 100,
 - After a `gap`, grouping starts again, with ids from 1. A gap is sent to readers of `events` too.
 - If the server's clock is set back, nothing is published until it has caught up. After a large correction, restart the server.
 - Instants that are still waiting at a shutdown aren't published.
-- An unknown command or a line of over 64 bytes closes the connection, and so does a minute of silence outside `watch` and `events`.
+- An unknown command or a line of over 64 bytes closes the connection, and so does a minute of silence outside `watch`, `events` and `corridor`.

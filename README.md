@@ -1,5 +1,5 @@
 # Grid Phase Concentrator
-Collects voltage angle reports from substations over UDP, aligns them into common instants, and recognizes when parts of the grid have stopped turning together. Control room readers connect over TCP, and see angle differences, the groups after a split, and where a disturbance appeared first.
+Collects voltage angle reports from substations over UDP, aligns them into common instants, and recognizes when parts of the grid have stopped turning together. Control room readers connect over TCP, and see angle differences, the groups after a split, alarms on the corridors that they have named, and where a disturbance appeared first.
 
 ## Try it
 Build it with `stet build`. Then, in bash, start the server and the simulated instruments, and read the events:
@@ -12,7 +12,7 @@ Build it with `stet build`. Then, in bash, start the server and the simulated in
 
 Half of the stations break away after four seconds, and later rejoin. The other scenes are `steady`, `trip` (a generator is lost) and `bad-clock`, and `--loss 5` drops 5% of the frames.
 
-[grid.json](grid.json) gives `nominal_hz` (50 or 60), `reports_per_second` (10 to 120), `wait_ms` (10 to 2000, how long an instant waits for missing stations) and up to 256 `stations`. The server needs a well-set clock. It saves nothing and has no sign-in, so keep both ports on a private network.
+[grid.json](grid.json) gives `nominal_hz` (50 or 60), `reports_per_second` (10 to 120), `wait_ms` (10 to 2000, how long an instant waits for missing stations) up to 256 `stations`, and any [`corridors`](#corridors). The server needs a well-set clock. It saves nothing and has no sign-in, so keep both ports on a private network.
 
 ## Frames
 A datagram holds one frame of 26 bytes. Numbers are big-endian.
@@ -38,10 +38,11 @@ Send a command on a line. Each message that comes back is a line of JSON with a 
 | `watch` | Every instant from now on |
 | `watch N` | Every instant from number N on, beginning with the whole `gap` if N is in one. The last 20 seconds are kept |
 | `events` | The last 1,000 events, and then each new one, with its instant and time |
+| `corridor NAME` | For every instant from now on, a `corridor` with the `instant`, the `time` and that corridor's members from the snapshot. An unknown name gets an `error`, and the connection closes |
 | `status` | Counts of accepted, duplicate, late and early frames for each station, and of damaged frames and unknown ids |
 | `grid` | The grid file's settings |
 
-`watch` and `events` go on until the connection closes, with a `heartbeat` after five quiet seconds. A reader that falls behind what's kept gets an `error` and is disconnected.
+`watch`, `events` and `corridor` include any `gap`. They go on until the connection closes, with a `heartbeat` after five quiet seconds. A reader that falls behind what's kept gets an `error` and is disconnected.
 
 An instant is a `snapshot`, shown here on several lines. Instant N is N / `reports_per_second` seconds after 1970 began. Angles are in degrees.
 
@@ -69,14 +70,38 @@ That's judged every two seconds. Once it's no longer slipping it's placed with n
 | An event's `kind` | When | It has |
 |-|-|-|
 | `split` | Stations of a group, or waiting to join it, have slipped over 90° against each other for over 100 ms. Movement of 1.5° a second is forgiven | The stations `behind` and `ahead` |
-| `rejoined` | Two groups have moved at most 1.5° a second against each other. This is judged every two seconds | Both `sides`, less any station that's still slipping |
+| `rejoined` | Two groups have moved at most 1.5° a second against each other. This is judged every two seconds, and a wide corridor prevents it | Both `sides`, less any station that's still slipping |
 | `out_of_sight` | A group's last station is lost, or was only there by a guess and has moved | The `group` |
 | `disturbance` | A station that was calm for two seconds has a frequency 25 mHz from its recent average, or a jolt of 2° | The stations that were `first`, and the `unseen` ones that might have been |
 | `spread` | The disturbance has reached no new station for two seconds | The instant it `began`, and the `arrivals` in order |
+| `alarm` | A corridor that's not in alarm has been `joined` and over its limit, either way, for half a second's worth of instants in a row, rounded up | The `corridor` and its `angle` |
+| `cleared` | A corridor in alarm has been `joined` and at least 2° inside its limit for five seconds' worth of instants in a row, or is `apart` | The `corridor`, and the `reason`, which is `within` or `apart` |
 
 One station speaks for each group in a rejoining. In those two seconds it has to have held steady against at least half of the others shown there, unless none of them has. There's a limit: **in a group of two, neither can be outvoted.**
 
 A pause in good reports, however long, doesn't end a split. If a side goes `out_of_sight`, the first of its stations to return bring it back within three seconds, with its old id and no new `split`. If it has held steady against another group, `rejoined` is announced. The side of a station that missed the split itself may have to be guessed, as NOTES.md describes. A `gap` or a restart forgets the groups, so of a split that's still going on, only one side is in a group until they have slipped a further 90°.
+
+## Corridors
+The grid file may name up to 64 pairs of different stations to watch. Each has a name of its own, formed as a station's is, and a `limit` of 5 to 180 whole degrees:
+
+    "corridors":[{"name":"tie","from":"coldwater","to":"dunmore","limit":30}]
+
+If there are any, each snapshot lists them in that order:
+
+    "corridors":[{"name":"tie","alarm":false,"state":"joined","angle":16.200,"slip":0.004}]
+
+| `state` | The first that applies |
+|-|-|
+| `unseen` | An end has no good report at this instant, so there's no `angle` or `slip` |
+| `unplaced` | An end is in no group |
+| `apart` | The ends are in different groups |
+| `joined` | They're in the same group |
+
+`angle` and `slip` are the angle and the frequency at `from`, less those at `to`. The angle is the short way around, from -180° to below 180°, except while `joined`. Then it counts whole turns as a `difference` does, whatever becomes of the group's reference, and begins afresh after being `unplaced` or `apart`.
+
+An `unseen` instant pauses the count toward an `alarm` or a `cleared`. A lost end, a `gap`, or an `unplaced` or `apart` instant starts it again. An alarm stands until it's cleared, also through a `gap`, and only a restart forgets it. A snapshot's `alarm` includes that instant's events, which follow its other events in the corridors' order.
+
+Two groups stay two if a corridor has an end in each and is *wide*: over both its limit and 90°, the short way, at most of its sightings in the two seconds judged. That includes a side that's coming back into sight. Once a corridor has prevented a rejoining, a pause at its ends doesn't undo that. There's a limit: **islands that keep pace at a smaller angle still look connected,** as do those with no corridor in sight between them. And while two islands keep pace, any other station that's new or back from a pause may be placed in the wrong one.
 
 ## What's proved
 The claims about whole runs are in src/rules/, and each covers the time from a start or a `gap` to the next.
@@ -93,6 +118,9 @@ The claims about whole runs are in src/rules/, and each covers the time from a s
 - **Groups.** No station is shown in two groups. Until a split has been announced, there's at most one group and no `rejoined`.
 - **Islands stay apart.** Take any stations that were all lost at once or are new, and that have slipped against each of the others ever since, by over 1.5° a second between any two sightings. None of them is shown in a group with any of the others, whatever pauses follow. That says nothing once noise or a wild reading has made any two sightings seem in step. On any grid, a waiting station is only shown in a group where nobody else is, or where it was found to keep pace with a station that's shown.
 - **Rejoining.** `rejoined` is announced only if a station on each of its sides has held steady against the other in the last two seconds, at sightings that span at least a second. Its sides were shown in two different groups, which become one. It names no lost station, and none that has slipped against all of the other side between every two sightings in those two seconds.
+- **Wide corridors.** No `rejoined` has a wide corridor's ends on its two sides.
+- **A corridor's numbers.** It has numbers just when both ends have good reports at that very instant. They're the differences of those reports, give or take whole turns of the angle, which is the short way unless it's `joined`. While it's `joined`, the angle is the difference of the unwrapped angles plus turns that stay the same, also through lost frames, until an end is lost or the ends are `unplaced` or in different groups.
+- **Alarms.** A corridor's `alarm` and `cleared` alternate, also across a `gap`, and neither comes unless both ends have good reports. Each comes just when its rule above says.
 - **Damaged datagrams.** No bytes can make the frame decoder panic.
 
 ## What's only tested
@@ -104,7 +132,9 @@ The claims about whole runs are in src/rules/, and each covers the time from a s
 - That a station has to keep pace with most of a group, and not just one member, which station speaks for a group, and which is its reference.
 - Carrying the angle of a frame that's between two instants to the nearest one.
 - Where and when a disturbance is noticed.
-- That a snapshot has all of its instant's groups and events, and the lines in the `events` stream.
+- Reading corridors from the grid file, and that a `joined` one begins the short way, whatever glitches there are.
+- That a wide corridor keeps a returning side apart, and that no run of pauses then lets it rejoin.
+- That a snapshot has all of its instant's groups, corridors and events, and the lines in the `events` and `corridor` streams.
 - The checksum, the sockets, the names of the JSON's members, where a stream begins, how long lines are kept, slow readers, restarts, and that grouping starts again after a gap. That instants enter the readers' history in order is also checked on every call.
 - That no run of valid reports makes the collector panic.
-- Full size. test/full_size.py runs 256 stations at 120 reports a second, which took about a fifth of one core and 100 to 140 MB when measured by hand.
+- Full size. test/full_size.py runs 256 stations and 64 corridors at 120 reports a second. When measured by hand, that lost no frame, and took up to a fifth of one core and 170 MB.
