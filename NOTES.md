@@ -1,10 +1,11 @@
 # Notes
 
 ## Open questions about the spec
-- **Should a wide corridor go on preventing a rejoining while one of its ends pauses?** Today it does, by rule 7, though a lost end is in no group. Otherwise one bad clock frame could have islands 171° apart announced as `rejoined`. The cost is that an end which never comes back hides a reconnection that nobody saw, or that was approached at under 1.5° a second, until a restart.
-- **Should a wide corridor also decide where a single station is placed?** Today it doesn't, except for such an end. While two islands keep pace, any other station that's back from a pause joins whichever it has kept closest pace with, which may be the wrong one.
+- **Is a trend's `angle` right for a second in which the corridor's angle wraps?** The plain average of 179° and -179° is 0°, which treats the wrap as a jump, against rule 3. So in such a second the angle is followed through the wrap, as README.md describes, and that gives -180°. A reader who averages the `corridor` lines of that second gets another number.
 
-The owner will report this known fault separately: with a `wait_ms` of over 100, a lone bad clock frame can be placed far enough from the clock's step that the good frames between cause a `split`, against rule 4.
+The owner will report these known faults separately:
+- With a `wait_ms` of over 100, a lone bad clock frame can be placed far enough from the clock's step that the good frames between cause a `split`, against rule 4.
+- While two islands keep pace, a station that's back from a pause, and isn't a wide corridor's end, may be placed in the wrong one.
 
 ## Rules that must always hold
 1. Within a run, each instant is published once, in order, and none is skipped in silence.
@@ -20,6 +21,8 @@ The owner will report this known fault separately: with a `wait_ms` of over 100,
 11. A corridor's `alarm` and `cleared` events alternate, and neither comes while an end is silent or has a bad clock.
 12. A corridor's numbers come only from good reports of both ends at that very instant.
 13. While a corridor is `joined`, wrapping around the circle is never a jump.
+14. A reader of a trend gets each second once and in order, and misses none unless a `gap` or an `error` says so.
+15. An instant at which an end is silent or has a bad clock adds nothing to a trend's `angle` or `slip`.
 
 ## Other rules that a user would notice
 - "In step" means the thresholds that README.md lists, which the owner has confirmed.
@@ -65,11 +68,13 @@ The owner will report this known fault separately: with a `wait_ms` of over 100,
 - A corridor may have a station's name. An angle of exactly its limit isn't over it.
 - A corridor's turns and counts also begin afresh if, while it's `unseen`, an end is lost or the ends are in different groups.
 - In a rejoining, a corridor's sightings are the instants at which both ends had good reports, since either was last lost. Wild readings count, and "most" means over half.
-- Once a corridor has prevented a rejoining, it goes on doing so through a pause at either end, unless the two groups are seen to move against each other. An end that comes back isn't placed beside a station on the other end's side, unless the corridor is seen to be wide no longer.
+- Once a corridor has prevented a rejoining, it goes on doing so through a pause at either end, unless the two groups are seen to move against each other. An end that comes back isn't placed beside a station on the other end's side, unless the corridor is seen to be wide no longer. So an end that never comes back hides a reconnection that nobody saw, or that was approached at under 1.5° a second, until a restart.
 - Otherwise an end that's in no group prevents no rejoining, except at the judgment that brings its side back into sight, if it came back too late to be placed then.
 - If a side comes back with a wide corridor's end steady against the other end, its steady stations keep the side, and any that are slipping wait on it.
+- A trend has no line for the second in which the server started. Its reader gets every `gap` that's published after the command, even one that ends before its first second.
+- If an end is lost or there's a `gap` within a second, a trend takes the angle to have made the whole turns that best fit that second's median `slip`.
 - A station that comes into sight counts as calm only if every station was calm when it was last seen. Otherwise it's among the `unseen` of any disturbance until it has been calm for two seconds.
 - After a `gap`, grouping starts again, with ids from 1. A gap is sent to readers of `events` too.
 - If the server's clock is set back, nothing is published until it has caught up. After a large correction, restart the server.
 - Instants that are still waiting at a shutdown aren't published.
-- An unknown command or a line of over 64 bytes closes the connection, and so does a minute of silence outside `watch`, `events` and `corridor`.
+- An unknown command or a line of over 64 bytes closes the connection, and so does a minute of silence outside `watch`, `events`, `corridor` and `trend`.
