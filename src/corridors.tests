@@ -12,45 +12,46 @@ import ./report { Reading, Report }
 
 const names: List<Text> = ["ashford", "birchley", "coldwater", "dunmore", "eastgate", "fernhill"]
 const ashford = 0
-const coldwater = 2
-const dunmore = 3
+pub const coldwater = 2
+pub const dunmore = 3
 const eastgate = 4
 const fernhill = 5
 
-fn is_east(station: Size) -> Bool { station >= dunmore }
+pub fn is_east(station: Size) -> Bool { station >= dunmore }
 
 fn between(name: Str, from: Size, to: Size, limit: Limit = 30) -> Corridor {
   Corridor { name, from: names[from], to: names[to], limit }
 }
 
-const just_tie: List<Corridor> = [between("tie", coldwater, dunmore)]
+pub const just_tie: List<Corridor> = [between("tie", coldwater, dunmore)]
 
 // What a station does from one instant to the next. Its deviation from 50 Hz is in millihertz.
-data Conduct {
+pub data Conduct {
   deviation: Int = 0,
   behind: Int = 0,  // how much is taken off the angle that it reports
   is_silent: Bool = false,
   has_bad_clock: Bool = false,
 }
 
-type Field {
+pub type Field {
   grid: Grid,
   monitor: Monitor,
   instant: Int = 0,
   deviations: [Int; 6] = [0; 6],  // each station's total so far
 }
 
-fn Field.new(corridors: [Corridor], rate: Rate = 50) -> Field {
+pub fn Field.new(corridors: [Corridor], rate: Rate = 50) -> Field {
   stations = List.filled_by(6, at => Station { id: u16(at), name: names[at] })
   grid = Grid { nominal_hz: 50, reports_per_second: rate, wait_ms: 100, stations, corridors }
   Field { grid, monitor: Monitor(grid) }
 }
 
-fn Field.step(edit self, conduct_of: fn(Size) -> Conduct) -> Snapshot {
+fn Field.next_row(edit self, conduct_of: fn(Size) -> Conduct) -> Row {
   var reports = List<Report>()
   for station, edit total in @deviations {
     conduct = conduct_of(station)
-    actual = (170 - 9 * station) * degree + total * 360 / @grid.reports_per_second
+    gained = total.mul_div(360, @grid.reports_per_second, :half_up) else panic("it's small")
+    actual = (170 - 9 * station) * degree + gained
     total += conduct.deviation
     reading = Reading {
       frequency: 50_000 + conduct.deviation,
@@ -62,9 +63,25 @@ fn Field.step(edit self, conduct_of: fn(Size) -> Conduct) -> Snapshot {
   }
 
   @instant += 1
-  row = Row { instant: @instant, reports }
+  Row { instant: @instant, reports }
+}
+
+fn Field.step(edit self, conduct_of: fn(Size) -> Conduct) -> Snapshot {
+  row = @next_row(conduct_of)
   :snapshot(snapshot) = messages.snapshot(@grid, row, @monitor.observe(row)) else panic("it is one")
   snapshot
+}
+
+// Like `step`, but returns the first corridor's status.
+pub fn Field.next_status(edit self, conduct_of: fn(Size) -> Conduct) -> Status {
+  row = @next_row(conduct_of)
+  @monitor.observe(row).corridors[0]
+}
+
+// The stations run on through a gap.
+pub fn Field.skip(edit self, count: Size, conduct_of: fn(Size) -> Conduct) {
+  for _ in 0..count { _ = @next_row(conduct_of) }
+  @monitor = @monitor.after_gap(@grid)
 }
 
 // The snapshots from the first frame on.

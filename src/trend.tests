@@ -1,0 +1,214 @@
+import random
+import ./angle { degree }
+import ./corridors { Conduct, Field, dunmore, is_east, just_tie }
+
+// The trend of `tie` on the sample grid, for a reader that asks at 3.5 s. Instant 0 has the first
+// frame.
+type Chart { rate: Rate, field: Field, trend: Trend, seconds: List<Second> = [] }
+
+fn Chart.new(rate: Rate = 50) -> Chart {
+  var field = Field(just_tie, rate)
+  for _ in 0..7 * rate / 2 { _ = field.next_status(_ => Conduct {}) }
+  Chart { rate, field, trend: Trend(rate, 7 * rate / 2) }
+}
+
+fn Chart.time(self) -> Duration { 1s * @trend.next / @rate }
+
+fn Chart.play(edit self, until: Duration, conduct_at: fn(Size, Duration) -> Conduct) {
+  while @time() < until {
+    time = @time()
+    status = @field.next_status(station => conduct_at(station, time))
+    if @trend.add(status) is some(second) { @seconds.push(second) }
+  }
+}
+
+fn Chart.skip(edit self, until: Duration, conduct_of: fn(Size) -> Conduct) {
+  next = until.ms() * @rate / 1_000
+  @field.skip(next - @trend.next, conduct_of)
+  if @trend.add_gap(next) is some(second) { @seconds.push(second) }
+}
+
+fn chart_of(length: Duration, conduct_at: fn(Size, Duration) -> Conduct) -> Chart {
+  var chart = Chart()
+  chart.play(length, conduct_at)
+  chart
+}
+
+fn Chart.at(self, second: Int) -> Second {
+  @seconds.first_where(shown => shown.first == second * @rate) else panic("it has no line")
+}
+
+// The state, the alarm, how many instants were seen, and the angle.
+fn Chart.reading(self, second: Int) -> (State, Bool, Int, Int?) {
+  shown = @at(second)
+  (shown.state, shown.is_in_alarm, shown.seen, shown.average?.angle)
+}
+
+test "a steady corridor has a line for each second, from the first whole one" {
+  rate: Rate = each(50, 120)
+  var chart = Chart(rate)
+  chart.play(7.5s, (_, _) => Conduct {})
+  expect chart.seconds == [4, 5, 6].map(second => Second {
+    first: second * rate,
+    last: second * rate + rate - 1,
+    state: :joined,
+    is_in_alarm: false,
+    seen: rate,
+    average: Lead { angle: 9_000, slip: 0 },
+  })
+}
+
+test "a creeping angle is averaged, and the alarm is that of the last instant" {
+  chart = chart_of(21s, (station, time) => Conduct {
+    deviation: if is_east(station) and time >= 5s { -4 } else { 0 },
+  })
+
+  expect chart.at(10).average == Lead { angle: 16_906, slip: 4 }
+  expect chart.reading(19) == (:joined, false, 50, 29_866)
+  expect chart.reading(20) == (:joined, true, 50, 31_306)
+}
+
+test "lost frames are left out of the average" {
+  chart = chart_of(8s, (station, time) => Conduct {
+    behind: if station == dunmore and time >= 6.5s { 25 * degree } else { 0 },
+    is_silent: station == dunmore and 6.1s <= time <= 6.18s,
+  })
+
+  expect chart.reading(6) == (:joined, true, 45, 22_889)
+  expect chart.reading(7) == (:joined, true, 50, 34_000)
+}
+
+test "a bad clock's instants are left out, and a second of them has no numbers" {
+  chart = chart_of(13s, (station, time) => Conduct {
+    has_bad_clock: station == dunmore and 6.5s <= time < 9s,
+  })
+
+  expect chart.reading(6) == (:unseen, false, 25, 9_000)
+  for second in [7, 8] { expect chart.reading(second) == (:unseen, false, 0, none) }
+  expect chart.at(9).seen == 50 and chart.at(9).average?.angle == 9_000
+  expect chart.at(12).state is :joined
+}
+
+fn east_runs_fast(station: Size, time: Duration) -> Conduct {
+  Conduct { deviation: if is_east(station) and time >= 5s { 100 } else { 0 } }
+}
+
+test "a trend goes on through a split" {
+  chart = chart_of(9s, east_runs_fast)
+  expect chart.reading(6) == (:joined, true, 50, -44_640)
+  expect chart.reading(7) == (:apart, false, 50, -80_640)
+  expect chart.reading(8) == (:apart, false, 50, -116_640)
+  for second in 6..=8 { expect chart.at(second).average?.slip == -100 }
+}
+
+// The 0.18° takes back what the odd frequency would have added to the later angles.
+test "halves are rounded away from zero" {
+  chart = chart_of(8s, (station, time) => if station != dunmore or time < 6s {
+    Conduct {}
+  } else if time == 6s {
+    Conduct { deviation: 25, behind: 25 }
+  } else {
+    Conduct { behind: 180 }
+  })
+
+  expect chart.at(6).average == Lead { angle: 9_001, slip: -1 }
+  expect chart.at(7).average == Lead { angle: 9_000, slip: 0 }
+}
+
+test "a wild reading counts like any other" {
+  chart = chart_of(7s, (station, time) => Conduct {
+    behind: if station == dunmore and time == 6.5s { 150 * degree } else { 0 },
+  })
+
+  expect chart.reading(6) == (:joined, false, 50, 12_000)
+}
+
+test "a gap's instants are unseen, and an alarm stands through them" {
+  var chart = Chart()
+  lagging = Conduct { behind: 25 * degree }
+  chart.play(6.5s, (station, time) => if station == dunmore and time >= 4s {
+    lagging
+  } else {
+    Conduct {}
+  })
+
+  chart.skip(19.5s, _ => Conduct {})
+  expect chart.seconds.map(second => second.first / 50) == [4, 5, 6]
+  chart.play(21s, (station, _) => if station == dunmore { lagging } else { Conduct {} })
+  expect chart.seconds.map(second => second.first / 50) == [4, 5, 6, 19, 20]
+  expect chart.reading(6) == (:unseen, true, 25, 34_000)
+  expect chart.reading(19) == (:unplaced, true, 25, 34_000)
+  expect chart.at(20).is_in_alarm and chart.at(20).average?.angle == 34_000
+}
+
+// A slow model, from the rules in README.md. `published` has the instants outside gaps.
+fn model_second(published: Map<Instant, Status>, first: Instant, rate: Rate) -> Second? {
+  var alarm: Bool? = none, seen = 0, angles = 0, slips = 0
+  for instant in first..first + rate {
+    status = published.get(instant) else continue
+    alarm = status.is_in_alarm
+    lead = status.lead else continue
+    seen += 1
+    angles += lead.angle
+    slips += lead.slip
+  }
+
+  Second {
+    first,
+    last: first + rate - 1,
+    state: published.get(first + rate - 1)?.state else :unseen,
+    is_in_alarm: try alarm,
+    seen,
+    average: if seen == 0 {
+      none
+    } else {
+      Lead { angle: nearest(angles, seen), slip: nearest(slips, seen) }
+    },
+  }
+}
+
+fn nearest(total: Int, count: Int) -> Int {
+  total.sign() * ((2 * total.abs() + count) / (2 * count))
+}
+
+fn draw_status(edit rng: random.Rng) -> Status {
+  state = State.all[rng.below(4)]
+  lead = Lead { angle: rng.between(-40 * degree, 40 * degree), slip: rng.between(-9, 9) }
+  Status {
+    state,
+    lead: if state is :unseen { none } else { lead },
+    is_in_alarm: rng.chance(0.5),
+    alert: none,
+  }
+}
+
+test "each second comes with its last instant and matches the model, wherever gaps fall" (
+  seed: Int,
+) {
+  var rng = random.new(seed), published = Map<Instant, Status>()
+  rate: Rate = [10, 11, 25][rng.below(3)]
+  start = rng.below(100)
+  gap_chance = [0.02, 0.2, 0.7][rng.below(3)]
+  var trend = Trend(rate, start), next = start
+  for _ in 0..300 {
+    first = next
+    ended = if rng.chance(gap_chance) {
+      next += rng.between(1, [2, rate, 3 * rate][rng.below(3)])
+      trend.add_gap(next)
+    } else {
+      status = draw_status(edit rng)
+      published[next] = status
+      next += 1
+      trend.add(status)
+    }
+
+    var due = List<Second>()
+    for instant in first..next {
+      begins = instant + 1 - rate
+      if begins % rate != 0 or begins < start { continue }
+      if model_second(published, begins, rate) is some(second) { due.push(second) }
+    }
+
+    expect due.size <= 1 and ended == due.first() and trend.next == next
+  }
+}
