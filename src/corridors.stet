@@ -32,16 +32,18 @@ fn state_between(from: GroupId?, to: GroupId?) -> State {
   if from is none or to is none { :unplaced } else if from == to { :joined } else { :apart }
 }
 
-// The angle and the frequency at one end, less those at the other.
-pub data Lead { angle: Int, slip: Int }
+// The angle and the frequency at one end, less those at the other. `unwrapped` differs from `angle`
+// by whole turns, and goes smoothly through a wrap in any state, until an end is lost.
+pub data Lead { angle: Int, slip: Int, unwrapped: Int }
 
 fn short_lead(from: Sight, to: Sight) -> Lead? {
   (near, far) = (try from.sample(), try to.sample())
-  Lead { angle: angle.wrap(near.angle - far.angle), slip: near.frequency - far.frequency }
+  unwrapped = near.angle - far.angle
+  Lead { angle: angle.wrap(unwrapped), slip: near.frequency - far.frequency, unwrapped }
 }
 
 // A corridor at one instant. It has a `lead` unless it's unseen.
-pub data Status { state: State, lead: Lead?, is_in_alarm: Bool, alert: Alert? }
+pub data Status { state: State, lead: Lead?, has_lost_end: Bool, is_in_alarm: Bool, alert: Alert? }
 
 // Follows one corridor.
 pub type Sentry { link: Link, gauge: Gauge = Gauge(), alarm: Alarm = Alarm() }
@@ -66,8 +68,10 @@ pub fn Sentry.update(edit self, sights: [Sight], groups: Groups, timeline: Timel
   placed = state_between(groups.shown_group(from), groups.shown_group(to))
   state = if short is none { State.unseen } else { placed }
 
+  has_lost_end = sights[from] is :lost or sights[to] is :lost
+
   // Ends that are apart slip by whole turns, whether or not they're seen together.
-  is_broken = state is :unplaced or placed is :apart or sights[from] is :lost or sights[to] is :lost
+  is_broken = state is :unplaced or placed is :apart or has_lost_end
   reference: Size? = if is_broken { none } else { to }
   counted = @gauge.measure(from, reference, sights, _ => groups.usual_difference(from, to))
   lead = short.map(seen => Lead { ..seen, angle: counted?.angle else seen.angle })
@@ -76,5 +80,5 @@ pub fn Sentry.update(edit self, sights: [Sight], groups: Groups, timeline: Timel
   var alert: Alert? = none
   if counted is some(across) { alert = @alarm.see_joined(across.angle, limit, timeline) }
   if state is :apart { alert = @alarm.see_apart() }
-  Status { state, lead, is_in_alarm: @alarm.is_raised, alert }
+  Status { state, lead, has_lost_end, is_in_alarm: @alarm.is_raised, alert }
 }

@@ -1,10 +1,11 @@
 // Sums up a corridor's instants, a whole second at a time.
+import ./angle
 import ./corridors { Lead, State, Status }
 import ./grid { Rate }
 import ./timeline { Instant }
+import ./window { median }
 
-// A corridor's status at each instant of a second so far, or none at those that were in a gap.
-type Instants = List<Status?>
+pub data Average { angle: Int, slip: Int }
 
 // It has an `average` unless `seen` is 0.
 pub data Second {
@@ -13,14 +14,14 @@ pub data Second {
   state: State,
   is_in_alarm: Bool,
   seen: Size,
-  average: Lead?,
+  average: Average?,
 }
 
 pub type Trend {
   rate: Rate,
-  first: Instant,              // where the second that's due begins
-  pub readonly next: Instant,  // the first instant that hasn't been added
-  instants: Instants = [],
+  first: Instant,                // where the second that's due begins
+  pub readonly next: Instant,    // the first instant that hasn't been added
+  instants: List<Status?> = [],  // those of that second so far, with none for a gap's
 }
 
 // It begins with the first second that has no instant before `next`.
@@ -33,7 +34,7 @@ pub fn Trend.add(edit self, status: Status) -> Second? {
   if @next >= @first { @instants.push(status) }
   @next += 1
   if @instants.size < @rate { return none }
-  ended = sum_up(@first, @instants)
+  ended = sum_up(@first, @instants, @rate)
   @first = @next
   @instants.clear()
   ended
@@ -47,7 +48,7 @@ pub fn Trend.add_gap(edit self, next: Instant) -> Second? {
   var ended: Second? = none
   if next >= @first + @rate {
     @instants.grow_to(@rate, none)
-    ended = sum_up(@first, @instants)
+    ended = sum_up(@first, @instants, @rate)
     @first = next.floor_div(@rate) * @rate
     @instants.clear()
   }
@@ -57,25 +58,75 @@ pub fn Trend.add_gap(edit self, next: Instant) -> Second? {
   ended
 }
 
-fn sum_up(first: Instant, instants: [Status?]) -> Second? {
+fn sum_up(first: Instant, instants: [Status?], rate: Rate) -> Second? {
   // An alarm stands through a gap.
   latest = try instants.filter_map(status => status).last()
-  leads = instants.filter_map(status => status?.lead)
+  sightings = sightings_in(instants)
   Second {
     first,
-    last: first + instants.size - 1,
-    state: instants[instants.size - 1]?.state else :unseen,
+    last: first + rate - 1,
+    state: instants[rate - 1]?.state else :unseen,
     is_in_alarm: latest.is_in_alarm,
-    seen: leads.size,
-    average: if leads.is_empty() { none } else { average(leads) },
+    seen: sightings.size,
+    average: if sightings.is_empty() { none } else { average(sightings, rate) },
   }
 }
 
-fn average(leads: [Lead]) -> Lead {
-  Lead {
-    angle: divide(leads.sum(lead => lead.angle), leads.size),
-    slip: divide(leads.sum(lead => lead.slip), leads.size),
+// An instant at which the corridor was seen, counted from the start of its second. Two of them are
+// in one `stretch` if there's no gap between them and neither end was lost.
+data Sighting { at: Size, stretch: Size, lead: Lead, is_joined: Bool }
+
+fn sightings_in(instants: [Status?]) -> List<Sighting> {
+  var found = List<Sighting>(), stretch = 0
+  for at, instant in instants {
+    if instant is none or instant?.has_lost_end == true { stretch += 1 }
+    if instant is some(status) and status.lead is some(lead) {
+      found.push(Sighting { at, stretch, lead, is_joined: status.state is :joined })
+    }
   }
+
+  found
+}
+
+fn average(sightings: [Sighting], rate: Rate) -> Average {
+  Average {
+    angle: average_angle(sightings, rate),
+    slip: divide(sightings.sum(each => each.lead.slip), sightings.size),
+  }
+}
+
+// A plain average would take a wrap for a jump, and show islands that are 180° apart as 0°. So the
+// angle is followed through the second, in the turns of its last sighting.
+fn average_angle(sightings: [Sighting], rate: Rate) -> Int {
+  count = sightings.size
+  (last, followed) = (sightings[count - 1], follow(sightings, rate))
+  angles = followed.map(each => each - followed[count - 1] + last.lead.angle)
+  total = angles.sum()
+  has_wrapped = angles != sightings.map(each => each.lead.angle)
+  if last.is_joined or not has_wrapped { return divide(total, count) }
+
+  // The turns come off before it's rounded, since they may change which way is away from zero.
+  rough = total.floor_div(count)
+  angle.wrap(divide(total + (angle.wrap(rough) - rough) * count, count))
+}
+
+// The angle at each sighting, with no wrap between any two. Each stretch has counted its turns
+// afresh, so it's moved to the course of the longest. Medians keep a glitch from deciding that.
+fn follow(sightings: [Sighting], rate: Rate) -> List<Int> {
+  stretches = sightings.chunks_by(each => each.stretch)
+  longest = stretches.max_by(stretch => stretch.size) else panic("something was seen")
+  slip = median(sightings.map(each => each.lead.slip))
+  course = starting_angle(longest, slip, rate)
+  stretches.flat_map(stretch => {
+    own = starting_angle(stretch, slip, rate)
+    turns = angle.unwrap(angle.wrap(own), course) - own
+    stretch.map(each => each.lead.unwrapped + turns)
+  })
+}
+
+// Where the angle would have been as the second began. A millihertz of slip gains 0.36° a second.
+fn starting_angle(stretch: [Sighting], slip: Int, rate: Rate) -> Int {
+  median(stretch.map(each => each.lead.unwrapped - slip * 360 * each.at / rate))
 }
 
 fn divide(total: Int, count: Size) -> Int {

@@ -1,5 +1,5 @@
 import random
-import ./angle { degree }
+import ./angle { Angle, degree, turn }
 import ./corridors { Conduct, Field, dunmore, is_east, just_tie }
 
 // The trend of `tie` on the sample grid, for a reader that asks at 3.5 s. Instant 0 has the first
@@ -54,7 +54,7 @@ test "a steady corridor has a line for each second, from the first whole one" {
     state: :joined,
     is_in_alarm: false,
     seen: rate,
-    average: Lead { angle: 9_000, slip: 0 },
+    average: Average { angle: 9_000, slip: 0 },
   })
 }
 
@@ -63,7 +63,7 @@ test "a creeping angle is averaged, and the alarm is that of the last instant" {
     deviation: if is_east(station) and time >= 5s { -4 } else { 0 },
   })
 
-  expect chart.at(10).average == Lead { angle: 16_906, slip: 4 }
+  expect chart.at(10).average == Average { angle: 16_906, slip: 4 }
   expect chart.reading(19) == (:joined, false, 50, 29_866)
   expect chart.reading(20) == (:joined, true, 50, 31_306)
 }
@@ -111,8 +111,8 @@ test "halves are rounded away from zero" {
     Conduct { behind: 180 }
   })
 
-  expect chart.at(6).average == Lead { angle: 9_001, slip: -1 }
-  expect chart.at(7).average == Lead { angle: 9_000, slip: 0 }
+  expect chart.at(6).average == Average { angle: 9_001, slip: -1 }
+  expect chart.at(7).average == Average { angle: 9_000, slip: 0 }
 }
 
 test "a wild reading counts like any other" {
@@ -141,6 +141,109 @@ test "a gap's instants are unseen, and an alarm stands through them" {
   expect chart.at(20).is_in_alarm and chart.at(20).average?.angle == 34_000
 }
 
+test "an angle that wraps while the corridor is apart isn't averaged as a jump" {
+  chart = chart_of(12s, east_runs_fast)
+  expect [9, 10, 11].map(second => chart.at(second).average?.angle) == [-152_640, 171_360, 135_360]
+}
+
+test "islands that hover half a turn apart are never shown as close" {
+  chart = chart_of(14s, (station, time) => if time < 10s or not is_east(station) {
+    east_runs_fast(station, time)
+  } else {
+    Conduct { behind: if time.ms() % 40 == 0 { -8 * degree } else { -10 * degree } }
+  })
+
+  for second in 10..14 {
+    expect chart.reading(second) == (:apart, false, 50, -180_000)
+  }
+}
+
+// The corridor begins at -151°, so it's past -180° well before the split at 7.72 s.
+test "a joined corridor's average keeps its turns, and goes the short way once it's apart" {
+  var chart = Chart { rate: 50, field: Field(just_tie), trend: Trend(50, 0) }
+  chart.play(9s, (station, time) => Conduct {
+    ..east_runs_fast(station, time),
+    behind: if is_east(station) { -160 * degree } else { 0 },
+  })
+
+  expect chart.reading(6) == (:joined, true, 50, -204_640)
+  expect chart.reading(7) == (:apart, false, 50, 119_360)
+}
+
+// The two wild readings may move the average by 360° / 49, and the lost one by 0.4°.
+test "a glitch leaves no turn in the rest of its second, even beside a bad clock" {
+  flagged_at = each(8.2s, 8.48s, 8.54s, 8.8s)
+  chart = chart_of(9s, (station, time) => if station != dunmore {
+    east_runs_fast(station, time)
+  } else {
+    Conduct {
+      ..east_runs_fast(station, time),
+      behind: if time == 8.5s { 120 * degree } else if time == 8.52s { 240 * degree } else { 0 },
+      has_bad_clock: time == flagged_at,
+    }
+  })
+
+  expect chart.at(8).average is some(shown) and (shown.angle + 116_640).abs() <= 8 * degree
+}
+
+test "a second that wraps is rounded away from zero too, and stays below 180°" {
+  (one, other, expected) =
+    each((179_996, -179_999, 179_999), (179_999, -180_000, -180_000), (179_999, -179_996, -179_999))
+  var trend = Trend(10, 0), ended: Second? = none
+  for at in 0..10 {
+    across = if at < 5 { one } else { other }
+    lead = Lead { angle: across, slip: 0, unwrapped: across + Int(at >= 5) * turn }
+    ended = trend.add(Status {
+      state: :apart,
+      lead,
+      has_lost_end: false,
+      is_in_alarm: false,
+      alert: none,
+    })
+  }
+
+  expect ended?.average?.angle == expected
+}
+
+// The true angle is known here, with all of its turns.
+test "the average is that of the true angle, however it slips and whatever pauses there are" (
+  behind: Angle,
+  seed: Int,
+) {
+  var rng = random.new(seed), silent_until = 0, total = 0, count = 0
+  rate: Rate = [10, 25, 50][rng.below(3)]
+  deviation = 5 * rng.between(-1, 1) * rng.below([2, 40, 600][rng.below(3)])
+  var field = Field(just_tie, rate), trend = Trend(rate, 0)
+  for at in 0..20 * rate {
+    if rng.below(6 * rate) == 0 { silent_until = at + rng.below(rate) }
+    (is_silent, has_bad_clock) = (at < silent_until or rng.chance(0.05), rng.below(4 * rate) == 0)
+    is_in_gap = rng.below(8 * rate) == 0
+    conduct = Conduct { deviation, behind, is_silent, has_bad_clock }
+    ended = if is_in_gap {
+      field.skip(1, station => if station == dunmore { conduct } else { Conduct {} })
+      trend.add_gap(at + 1)
+    } else {
+      trend.add(field.next_status(station => if station == dunmore { conduct } else { Conduct {} }))
+    }
+
+    if not (is_silent or has_bad_clock or is_in_gap) {
+      total += 9 * degree + behind - deviation * 360 * at / rate
+      count += 1
+    }
+
+    second = ended else continue
+    expect second.seen == count and (second.average is none) == (count == 0)
+    if second.average is some(shown) {
+      expect shown.slip == -deviation
+      turns = nearest(total - shown.angle * count, turn * count)
+      expect 2 * ((shown.angle + turns * turn) * count - total).abs() <= count
+    }
+
+    total = 0
+    count = 0
+  }
+}
+
 // A slow model, from the rules in README.md. `published` has the instants outside gaps.
 fn model_second(published: Map<Instant, Status>, first: Instant, rate: Rate) -> Second? {
   var alarm: Bool? = none, seen = 0, angles = 0, slips = 0
@@ -162,7 +265,7 @@ fn model_second(published: Map<Instant, Status>, first: Instant, rate: Rate) -> 
     average: if seen == 0 {
       none
     } else {
-      Lead { angle: nearest(angles, seen), slip: nearest(slips, seen) }
+      Average { angle: nearest(angles, seen), slip: nearest(slips, seen) }
     },
   }
 }
@@ -171,12 +274,15 @@ fn nearest(total: Int, count: Int) -> Int {
   total.sign() * ((2 * total.abs() + count) / (2 * count))
 }
 
-fn draw_status(edit rng: random.Rng) -> Status {
+// Its angle never wraps.
+fn draw_status(edit rng: random.Rng, turns: Int) -> Status {
   state = State.all[rng.below(4)]
-  lead = Lead { angle: rng.between(-40 * degree, 40 * degree), slip: rng.between(-9, 9) }
+  across = rng.between(-40 * degree, 40 * degree)
+  lead = Lead { angle: across, slip: rng.between(-9, 9), unwrapped: across + turns * turn }
   Status {
     state,
     lead: if state is :unseen { none } else { lead },
+    has_lost_end: state is :unseen and rng.chance(0.5),
     is_in_alarm: rng.chance(0.5),
     alert: none,
   }
@@ -189,14 +295,16 @@ test "each second comes with its last instant and matches the model, wherever ga
   rate: Rate = [10, 11, 25][rng.below(3)]
   start = rng.below(100)
   gap_chance = [0.02, 0.2, 0.7][rng.below(3)]
-  var trend = Trend(rate, start), next = start
+  var trend = Trend(rate, start), next = start, turns = 0
   for _ in 0..300 {
     first = next
     ended = if rng.chance(gap_chance) {
       next += rng.between(1, [2, rate, 3 * rate][rng.below(3)])
+      turns = rng.between(-3, 3)
       trend.add_gap(next)
     } else {
-      status = draw_status(edit rng)
+      status = draw_status(edit rng, turns)
+      if status.has_lost_end { turns = rng.between(-3, 3) }
       published[next] = status
       next += 1
       trend.add(status)
