@@ -13,14 +13,14 @@ pub const changed = tasks.Notify.new()
 pub shared port Published = SharedState<Feed>
 
 pub data Feed {
-  snapshots: Journal,        // by instant
-  corridors: List<Journal>,  // for each corridor, by instant
-  events: Journal = Journal(event_history, 0),
+  snapshots: Journal<Text>,        // by instant
+  corridors: List<Journal<Text>>,  // for each corridor, by instant
+  events: Journal<Text> = Journal(event_history, 0),
 }
 
 pub type Stream = snapshots | events | corridor(Size)
 
-pub fn Feed.journal(self, stream: Stream) -> read Journal {
+pub fn Feed.journal(self, stream: Stream) -> read Journal<Text> {
   claim match stream {
     :snapshots => identical(result, @snapshots)
     :events => identical(result, @events)
@@ -62,6 +62,6 @@ fn Feed.visit_tables(edit self, edit visitor: Visitor) {
 
 pub fn new(grid: Grid, first: Instant) -> SharedState<Feed> {
   capacity = timeline.of(grid).count_in(snapshot_history)
-  corridors = grid.corridors.map(_ => Journal(capacity, first))
+  corridors = grid.corridors.map(_ => Journal<Text>(capacity, first))
   shared_state.new(Feed { snapshots: Journal(capacity, first), corridors }, Feed.visit_tables)
 }

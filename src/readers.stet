@@ -59,7 +59,7 @@ pub fn handle_connection(edit connection: listener.Connection, grid: Grid) {
 }
 
 fn latest_line() -> Text {
-  shared_state.read(Published, state => state.snapshots.latest_line())
+  shared_state.read(Published, state => state.snapshots.latest())
     else messages.error("nothing is published yet").line()
 }
 
@@ -120,17 +120,17 @@ spec fn is_due(position: Int, start: Int) -> Bool {
       or (last entry_at returned some(entry) and position == entry.next))
 }
 
-fn entry_at(stream: Stream, position: Int) -> Entry? {
-  claim any Journal.get(_, asked) returned found { asked == position and found == result }
+fn entry_at(stream: Stream, position: Int) -> Entry<Text>? {
+  claim any Journal<Text>.get(_, asked) returned found { asked == position and found == result }
 
   shared_state.read(Published, state => state.journal(stream).get(position))
 }
 
-fn send_entry(edit connection: listener.Connection, entry: Entry) {
-  claim before listener.Connection.send(_, bytes) { bytes == entry.line.bytes }
+fn send_entry(edit connection: listener.Connection, entry: Entry<Text>) {
+  claim before listener.Connection.send(_, bytes) { bytes == entry.item.bytes }
   claim listener.Connection.send.calls.size == 1
 
-  connection.send(entry.line)
+  connection.send(entry.item)
 }
 
 fn send_heartbeat(edit connection: listener.Connection) {
