@@ -39,10 +39,11 @@ Send a command on a line. Each message that comes back is a line of JSON with a 
 | `watch N` | Every instant from number N on, beginning with the whole `gap` if N is in one. The last 20 seconds are kept |
 | `events` | The last 1,000 events, and then each new one, with its instant and time |
 | `corridor NAME` | For every instant from now on, a `corridor` with the `instant`, the `time` and that corridor's members from the snapshot. An unknown name gets an `error`, and the connection closes |
+| `trend NAME` | A `trend` for each whole second from now on, with that corridor's [averages](#trends). An unknown name is treated as in `corridor` |
 | `status` | Counts of accepted, duplicate, late and early frames for each station, and of damaged frames and unknown ids |
 | `grid` | The grid file's settings |
 
-`watch`, `events` and `corridor` include any `gap`. They go on until the connection closes, with a `heartbeat` after five quiet seconds. A reader that falls behind what's kept gets an `error` and is disconnected.
+`watch`, `events`, `corridor` and `trend` include any `gap`. They go on until the connection closes, with a `heartbeat` after five quiet seconds. A reader that falls behind what's kept gets an `error` and is disconnected.
 
 An instant is a `snapshot`, shown here on several lines. Instant N is N / `reports_per_second` seconds after 1970 began. Angles are in degrees.
 
@@ -102,6 +103,18 @@ If there are any, each snapshot lists them in that order:
 An `unseen` instant pauses the count toward an `alarm` or a `cleared`. A lost end, a `gap`, or an `unplaced` or `apart` instant starts it again. An alarm stands until it's cleared, also through a `gap`, and only a restart forgets it. A snapshot's `alarm` includes that instant's events, which follow its other events in the corridors' order.
 
 Two groups stay two if a corridor has an end in each and is *wide*: over both its limit and 90°, the short way, at most of its sightings in the two seconds judged. That includes a side that's coming back into sight. Once a corridor has prevented a rejoining, a pause at its ends doesn't undo that. There's a limit: **islands that keep pace at a smaller angle still look connected,** as do those with no corridor in sight between them. And while two islands keep pace, any other station that's new or back from a pause may be placed in the wrong one.
+
+### Trends
+`trend NAME` sends a line for each whole UTC second, as soon as its last instant is published. It begins with the first second of which no instant has been published yet.
+
+    {"type":"trend","name":"tie","first":89966829600,"last":89966829649,"time":"2027-01-07T15:43:12.000Z",
+     "state":"joined","alarm":false,"seen":50,"angle":9.000,"slip":0.000}
+
+`first` and `last` are the second's instants, and `time` is that of the first. `state` and `alarm` are as at the last. `seen` counts the instants at which the corridor wasn't `unseen`. `angle` and `slip` are the averages of its values at those, wild ones included, to the nearest thousandth, with halves rounded away from zero. Both are left out if `seen` is 0.
+
+**A wrap isn't averaged as a jump.** If the corridor's angle wraps within a second, or drops its whole turns as it stops being `joined`, it's followed through that as `unwrapped` is. So 179° and -179° average -180°, and not 0°. Such an average goes the short way, unless the corridor was `joined` when it was last seen in that second, and then it has that instant's turns.
+
+A second that has no instant outside a `gap` gets no line. In any other, a gap's instants count as `unseen`, with the alarm as it stood. If a gap takes the end of such a second, that second's line comes just before the `gap`.
 
 ## What's proved
 The claims about whole runs are in src/rules/, and each covers the time from a start or a `gap` to the next.

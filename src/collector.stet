@@ -4,6 +4,7 @@ import net
 import shared_state
 import tasks
 import ./aligner { Aligner, Publication }
+import ./corridors { Status }
 import ./feed { Feed, Published }
 import ./frame
 import ./grid { Grid }
@@ -80,7 +81,7 @@ fn Collector.take_datagram(edit self, bytes: [u8]) {
 
 fn Collector.share(edit self, publication: Publication) {
   // What's kept for readers under these instants is the JSON of this very publication.
-  claim before Feed.add(_, first, last, line, _, _) {
+  claim before Feed.add(_, first, last, line, _, _, _) {
     first == publication.first() and last == publication.last() and any meant: Message {
       json.means(line, meant) and meant.stands_for(old @grid, publication)
     }
@@ -91,8 +92,13 @@ fn Collector.share(edit self, publication: Publication) {
   // An alarm stands through a gap.
   claim if publication is :gap(_, _) { @monitor.resumes(old @monitor) }
 
+  var statuses: List<Status>? = none
   message = match publication {
-    :row(row) => messages.snapshot(@grid, row, @monitor.observe(row))
+    :row(row) => {
+      analysis = @monitor.observe(row)
+      statuses = analysis.corridors
+      messages.snapshot(@grid, row, analysis)
+    }
     :gap(first, last) => {
       @monitor = @monitor.after_gap(@grid)
       messages.gap(@grid, first, last)
@@ -102,7 +108,7 @@ fn Collector.share(edit self, publication: Publication) {
   (line, event_lines) = (message.line(), message.event_lines())
   corridor_lines = message.corridor_lines(@grid)
   shared_state.change(Published, (state, tx) => {
-    state.add(publication.first(), publication.last(), line, event_lines, corridor_lines)
+    state.add(publication.first(), publication.last(), line, event_lines, corridor_lines, statuses)
     tx.wake_all(feed.changed)
   })
 }

@@ -52,6 +52,10 @@ pub fn Grid.position_of(self, name: Str) -> Size? {
   @stations.find_where(station => station.name == name)
 }
 
+pub fn Grid.corridor_named(self, name: Str) -> Size? {
+  @corridors.find_where(corridor => corridor.name == name)
+}
+
 // Corridors' names and ends are checked here, since a `where` couldn't say which is wrong.
 pub fn Grid.load(file: Path) -> Grid {
   grid = settings.json_file<Grid>(file)

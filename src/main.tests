@@ -7,7 +7,10 @@ import server/scenarios {
 }
 import ./angle { wrap }
 import ./frame { Frame }
-import ./messages { Message, NamedGroup, Snapshot, TimedEvent }
+import ./grid { Grid }
+import ./messages { Message, NamedGroup, NamedSecond, Snapshot, TimedEvent }
+import ./timeline
+import ./trend { Average, Second }
 
 with scenarios
 
@@ -517,5 +520,197 @@ test "a corridor's reader that stops reading is told rather than skipped ahead" 
     next = expect_unbroken(messages[..messages.size - 1], first)
     expect messages.last() is some(:error(problem))
       and problem.reason.starts_with("{next} isn't kept")
+  })
+}
+
+fn seconds_in(messages: [Message]) -> List<NamedSecond> {
+  messages.filter_map(message => if message is :trend(second) { second } else { none })
+}
+
+const sample_names = ["ashford", "birchley", "coldwater", "dunmore", "eastgate", "fernhill"]
+
+fn sample_grid(rate: Int) -> Text {
+  stations = List.filled_by(6, at => "\{\"id\":{at + 1},\"name\":\"{sample_names[at]}\"}")
+  `{"nominal_hz":50,"reports_per_second":`
+    + "{rate},\"wait_ms\":100,\"stations\":[{stations.join(",")}],"
+    + `"corridors":[{"name":"tie","from":"coldwater","to":"dunmore","limit":30}]}`
+}
+
+// Sends the sample grid's frames, with dunmore so many degrees behind. Sending takes time, so they
+// go a little ahead, in batches that the simulated socket can hold.
+fn send_sample(rate: Int, first: Int, next: Int, behind: Int = 0) {
+  for from in first..next by 25 {
+    wait_until(max(from * 1_000 / rate - 300, checkpoint().at))
+    _ = tasks.map_index(6 * min(25, next - from), sender => {
+      (instant, at) = (from + sender / 6, sender % 6)
+      time = timeline.Timeline { nominal_hz: 50, rate }.time_of(instant)
+      angle = (170 - 9 * at - if at == 3 { behind } else { 0 }) * 1_000
+      sent = Frame { station_id: u16(at + 1), time, has_bad_clock: false, frequency: 50_000, angle }
+      send_datagram("sender-{sender}", sent.encode())
+    })
+  }
+}
+
+// 2027-01-07T15:43:08Z
+const sample_start = 1_799_336_588
+
+test "a trend begins with the first whole second, whatever other readers get wrong" {
+  set_time_limit(120s)
+  rate = each(50, 120)
+  with_server_on(sample_grid(rate), () => {
+    start = (checkpoint().at / 1_000 + 2) * rate
+    send_sample(rate, start, start + 4 * rate)
+    wait_until(start * 1_000 / rate + 3_500)
+    expect listen("reader", "trend tie\n", 1ms).is_empty()
+    send_sample(rate, start + 4 * rate, start + 5 * rate)
+    for (name, reason) in [(" ashford", "unknown corridor"), ("", "unknown command")] {
+      reply = write_bytes("stranger{name}", "trend{name}\ngrid\n", 1s)
+      expect reply.bytes() == "\{\"type\":\"error\",\"reason\":\"{reason}\"}\n"
+        and reply.is_closed()
+    }
+
+    send_sample(rate, start + 5 * rate, start + 6 * rate)
+    wait_until(start * 1_000 / rate + 6_000)
+    expect send("reader", "").lines().map(line => copy line)
+      == [start + 4 * rate, start + 5 * rate].map(
+        first => `{"type":"trend","name":"tie",`
+          + "\"first\":{first},\"last\":{first + rate - 1},"
+          + "\"time\":\"{Moment.from_ms(first / rate * 1_000)}\","
+          + "\"state\":\"joined\",\"alarm\":false,\"seen\":{rate},\"angle\":9.000,\"slip\":0.000}"
+      )
+  })
+}
+
+test "a trend's line has just the members that it should" {
+  grid = json.decode<Grid>(sample_grid(50))
+  first = sample_start * 50 + 200
+  steady = Second {
+    first,
+    last: first + 49,
+    state: :joined,
+    is_in_alarm: false,
+    seen: 50,
+    average: Average { angle: 9_000, slip: 0 },
+  }
+
+  start = `{"type":"trend","name":"tie","first":89966829600,"last":89966829649,`
+    + `"time":"2027-01-07T15:43:12.000Z",`
+  expect messages.second(grid, 0, steady).line()
+    == start + `"state":"joined","alarm":false,"seen":50,"angle":9.000,"slip":0.000}` + "\n"
+  unseen = Second { ..steady, state: :unseen, is_in_alarm: true, seen: 0, average: none }
+  expect messages.second(grid, 0, unseen).line()
+    == start + `"state":"unseen","alarm":true,"seen":0}` + "\n"
+}
+
+test "a second that a gap cuts short comes just before the gap" {
+  set_time_limit(120s)
+  with_server_on(sample_grid(50), () => {
+    start = (checkpoint().at / 1_000 + 2) * 50
+    send_sample(50, start, start + 200)
+    wait_until(start * 20 + 3_500)
+    _ = listen("reader", "trend tie\n", 1ms)
+    send_sample(50, start + 200, start + 325, behind: 25)
+    wait_until(start * 20 + 6_490)
+    move_clock(13_095ms)
+    wait(10ms)
+    send_sample(50, start + 975, start + 1_050, behind: 25)
+    wait_until(start * 20 + 21_000)
+    messages = listen("reader", "", 10ms).filter(message => message is not :heartbeat)
+    expect messages is [_, _, :trend(_), :gap(gap), :trend(_), :trend(_)]
+      and (gap.first, gap.last, gap.absent.size) == (start + 325, start + 974, 6)
+    seconds = seconds_in(messages)
+    expect seconds.map(second => (second.first - start) / 50) == [4, 5, 6, 19, 20]
+    expect seconds[2..4].map(second => (second.state, second.seen))
+      == [(:unseen, 25), (:unplaced, 25)]
+    expect seconds[2..].all(second => second.alarm and second.angle == 34.0)
+  })
+}
+
+test "a trend's line is sent as soon as its last instant is published" {
+  with_server_on(grid_with(tie), () => {
+    // Nobody reports, so each instant is published half a second after its time.
+    first = (coming_instant() / 10 + 2) * 10
+    wait_until(first * 100 + 450)
+    expect listen("before", "trend tie\n", 100ms).is_empty()
+    expect listen("after", "trend tie\n", 100ms).is_empty()
+    wait_until(first * 100 + 1_380)
+    expect listen("before", "", 10ms).is_empty()
+    expect listen("before", "", 40ms) is [:trend(second)] and second.first == first
+    expect listen("after", "", 1s) is [:trend(later)] and later.first == first + 10
+  })
+}
+
+test "a gap reaches a trend's reader before its first second, but the second before it doesn't" {
+  with_server_on(grid_with(tie), () => {
+    first = (coming_instant() / 10 + 2) * 10
+    wait_until(first * 100 + 750)
+    _ = listen("reader", "trend tie\n", 1ms)
+    move_clock(1h)
+    expect listen("reader", "", 1s) is [:gap(gap), :trend(second)]
+      and (gap.first, second.first) == (first + 3, first + 36_000)
+  })
+}
+
+test "readers of trends each get their own corridor's, while stations send" {
+  with_server_on(grid_with(tie + `,{"name":"back","from":"south","to":"north","limit":60}`), () => {
+    first = (coming_instant() / 10 + 2) * 10
+    wait_until(first * 100 - 200)
+    streams = simulate(only: [], () => tasks.map_index(5, client => {
+      if client >= 2 {
+        return listen("reader-{client}", "trend {["tie", "back"][client % 2]}\n", 1500ms)
+      }
+
+      for offset in 0..8 {
+        send_frame([north, south][client], first + offset, 1_000 * offset * client)
+      }
+
+      for offset in 8..10 {
+        wait_until((first + offset) * 100)
+        send_frame([north, south][client], first + offset, 90_000, has_bad_clock: client == 1)
+      }
+
+      []
+    }))
+
+    for client in 2..5 {
+      expect seconds_in(streams[client]).last() is some(second)
+        and (second.first, second.seen, second.state) == (first, 8, :unseen)
+        and (second.name, second.angle) == if client == 3 { ("back", 3.5) } else { ("tie", -3.5) }
+    }
+  })
+}
+
+// The clock is set back by less than five seconds, so the quiet ends in the middle of a second.
+test "a trend has a heartbeat after five quiet seconds" {
+  (setback, heartbeats) = each((3.5s, 0), (4.5s, 1), (7s, 1))
+  with_server_on(grid_with(tie), () => {
+    first = (coming_instant() / 10 + 2) * 10
+    wait_until(first * 100 + 450)
+    var messages = listen("reader", "trend tie\n", 1s)
+    move_clock(-setback)
+    messages += listen("reader", "", setback + 7s)
+    expect seconds_in(messages).map(second => second.first - first)
+      == List.filled_by(8, at => 10 * at)
+    expect messages.count(message => message is :heartbeat) == heartbeats
+  })
+}
+
+test "a trend's reader that stops reading is told rather than skipped ahead" {
+  set_time_limit(120s)
+  with_server_on(grid_with(tie), () => {
+    first = (coming_instant() / 10 + 2) * 10
+    wait_until(first * 100 + 450)
+    var stream = write_bytes("slow", "trend tie\n", 1s).bytes()
+
+    // The connection takes about 460 s to fill, and is dropped once it has been full for a minute.
+    wait(500s)
+    expect latest().instant >= first + 5_000
+    stream.extend(write_bytes_until("slow", "", 5s, _ => false).bytes())
+    messages = stream.utf8_lossy().lines().map(line => json.decode<Message>(line))
+    count = messages.size - 1
+    expect seconds_in(messages).map(second => second.first - first)
+      == List.filled_by(count, at => 10 * at)
+    expect messages[count] is :error(problem)
+      and problem.reason.starts_with("{first + 10 * count} isn't kept")
   })
 }

@@ -11,6 +11,7 @@ import ./intake { Tally }
 import ./monitor { Analysis }
 import ./report { Roll }
 import ./timeline { Instant }
+import ./trend { Second }
 
 // Degrees and hertz are both kept in thousandths.
 pub type Thousandths = Decimal(3)
@@ -21,6 +22,7 @@ pub type Message =
   | gap(Gap)
   | event(TimedEvent)
   | corridor(TimedCorridor)
+  | trend(NamedSecond)
   | status(Tally)
   | heartbeat
   | error(Problem)
@@ -65,6 +67,18 @@ pub data TimedCorridor {
   name: Text,
   alarm: Bool,
   state: State,
+  angle: Thousandths?,
+  slip: Thousandths?,
+}
+
+pub data NamedSecond {
+  name: Text,
+  first: Instant,
+  last: Instant,
+  time: Moment,
+  state: State,
+  alarm: Bool,
+  seen: Size,
   angle: Thousandths?,
   slip: Thousandths?,
 }
@@ -133,6 +147,20 @@ fn NamedCorridor.timed(self, instant: Instant, time: Moment) -> TimedCorridor {
     angle: @angle,
     slip: @slip,
   }
+}
+
+pub fn second(grid: Grid, corridor: Size, ended: Second) -> Message {
+  :trend(NamedSecond {
+    name: grid.corridors[corridor].name,
+    first: ended.first,
+    last: ended.last,
+    time: timeline.of(grid).time_of(ended.first),
+    state: ended.state,
+    alarm: ended.is_in_alarm,
+    seen: ended.seen,
+    angle: ended.average.map(average => Thousandths.units(average.angle)),
+    slip: ended.average.map(average => Thousandths.units(average.slip)),
+  })
 }
 
 pub fn error(reason: Str) -> Message { :error(Problem { reason }) }

@@ -3,12 +3,14 @@ import net
 import shared_state
 import tasks
 import server/listener
+import ./corridors { Status }
 import ./feed { Published, Stream }
 import ./grid { Grid }
 import ./intake { Intake }
 import ./journal { Entry, Journal }
 import ./messages { Message }
 import ./timeline { Instant }
+import ./trend { Trend }
 
 const max_line_size = 64
 
@@ -25,7 +27,14 @@ pub const options: listener.Options = listener.Options {
   limits: tasks.Limits { cpu: :per_slice(10s), memory: 1 << 20 },
 }
 
-type Command = grid | status | latest | watch(from: Instant?) | events | corridor(name: Text)
+type Command =
+  | grid
+  | status
+  | latest
+  | watch(from: Instant?)
+  | events
+  | corridor(name: Text)
+  | trend(name: Text)
 
 fn parse_command(line: [u8]) -> Command? {
   match (try line.utf8()).words().list() {
@@ -36,6 +45,7 @@ fn parse_command(line: [u8]) -> Command? {
     ["watch", from] => :watch(try from.to_int())
     ["events"] => :events
     ["corridor", name] => :corridor(name)
+    ["trend", name] => :trend(name)
     else => none
   }
 }
@@ -54,6 +64,7 @@ pub fn handle_connection(edit connection: listener.Connection, grid: Grid) {
       :watch(from) => return watch(edit connection, from)
       :events => return follow(edit connection, :events, oldest(:events))
       :corridor(name) => return watch_corridor(edit connection, grid, name)
+      :trend(name) => return watch_trend(edit connection, grid, name)
     }
   }
 }
@@ -76,9 +87,13 @@ fn watch(edit connection: listener.Connection, from: Instant?) {
 }
 
 fn watch_corridor(edit connection: listener.Connection, grid: Grid, name: Str) {
-  at = grid.corridors.find_where(corridor => corridor.name == name)
-    else return refuse(edit connection, "unknown corridor")
+  at = grid.corridor_named(name) else return refuse(edit connection, "unknown corridor")
   follow(edit connection, :corridor(at), next(:corridor(at)))
+}
+
+fn watch_trend(edit connection: listener.Connection, grid: Grid, name: Str) {
+  at = grid.corridor_named(name) else return refuse(edit connection, "unknown corridor")
+  follow_trend(edit connection, grid, at, next(:corridor(at)))
 }
 
 // Sends every line from `start` on. If one is no longer kept, the stream ends rather than skip it.
@@ -94,15 +109,8 @@ fn follow(edit connection: listener.Connection, stream: Stream, start: Int) {
 
   var position = start, last_sent = Clock.monotonic()
   loop {
-    connection.flush()
-    connection.mark_idle()
-    if listener.is_draining() { fail listener.EndReason.draining }
-    _ = connection.wait_for(feed.changed, shutdown_poll_interval, () => position < next(stream))
-    if position < next(stream) {
-      entry = entry_at(stream, position) else return refuse(
-        edit connection,
-        "{position} isn't kept, and the oldest is {oldest(stream)}",
-      )
+    if poll(edit connection, stream, position) {
+      entry = entry_at(stream, position) else return refuse(edit connection, gone(stream, position))
       send_entry(edit connection, entry)
       position = entry.next
       last_sent = Clock.monotonic()
@@ -131,6 +139,55 @@ fn send_entry(edit connection: listener.Connection, entry: Entry<Text>) {
   claim listener.Connection.send.calls.size == 1
 
   connection.send(entry.item)
+}
+
+// Goes through the corridor's instants from `start` on, as `follow` would, but only sends the
+// seconds that they add up to, and the gaps.
+fn follow_trend(edit connection: listener.Connection, grid: Grid, corridor: Size, start: Instant) {
+  stream = Stream.corridor(corridor)
+  var trend = Trend(grid.reports_per_second, start), last_sent = Clock.monotonic()
+  loop {
+    position = trend.next
+    if poll(edit connection, stream, position) {
+      entry =
+        status_at(corridor, position) else return refuse(edit connection, gone(stream, position))
+      ended = if entry.item is some(status) { trend.add(status) } else { trend.add_gap(entry.next) }
+      if ended is some(second) {
+        connection.send(messages.second(grid, corridor, second).line())
+      }
+
+      if entry.item is none {
+        connection.send(messages.gap(grid, position, entry.next - 1).line())
+      }
+
+      if ended is not none or entry.item is none { last_sent = Clock.monotonic() }
+    }
+
+    // It can be quiet though instants are arriving, since most of them end no second.
+    if Clock.monotonic() - last_sent >= heartbeat_interval {
+      send_heartbeat(edit connection)
+      last_sent = Clock.monotonic()
+    }
+  }
+}
+
+// The entry has no status if it's a gap.
+fn status_at(corridor: Size, instant: Instant) -> Entry<Status?>? {
+  entry = try shared_state.read(Published, state => state.statuses.get(instant))
+  Entry { item: entry.item.map(statuses => statuses[corridor]), next: entry.next }
+}
+
+// Waits a little for the stream to reach `position`, and returns whether it has.
+fn poll(edit connection: listener.Connection, stream: Stream, position: Int) -> Bool {
+  connection.flush()
+  connection.mark_idle()
+  if listener.is_draining() { fail listener.EndReason.draining }
+  _ = connection.wait_for(feed.changed, shutdown_poll_interval, () => position < next(stream))
+  position < next(stream)
+}
+
+fn gone(stream: Stream, position: Int) -> Text {
+  "{position} isn't kept, and the oldest is {oldest(stream)}"
 }
 
 fn send_heartbeat(edit connection: listener.Connection) {
