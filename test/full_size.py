@@ -1,13 +1,15 @@
 #!/usr/bin/env python3
 """Runs the built server with the most stations and corridors at the highest rate, over real sockets.
 
-The simulator acts out a split while several readers watch, one never reads, and junk arrives.
+The simulator acts out a split while several readers watch, one never reads, each corridor has a reader
+of its trend, and junk arrives.
 """
 import json
 import os
 import socket
 import subprocess
 import threading
+from fractions import Fraction
 
 PROGRAM = os.environ["PROGRAM"]
 READERS = ("127.0.0.1", int(os.environ["PORT"]))
@@ -38,9 +40,12 @@ def read_until(stream, lines, last_words):
 
 
 def run_scene():
-    """Returns the lines that each watcher got, the last corridor's stream, and the final status."""
+    """Returns the lines that each watcher got, the last corridor's stream, the trends, and the final status."""
     corridor_lines = ask(f"corridor {CORRIDORS[-1]['name']}")
     corridor_lines.peek()  # It has begun before any of the other streams.
+    trends = [ask(f"trend {corridor['name']}") for corridor in CORRIDORS]
+    for trend in trends:
+        trend.peek()
     stalled = ask("watch")
     first = json.loads(stalled.readline())["instant"]
 
@@ -62,7 +67,7 @@ def run_scene():
     for watcher in watchers:
         watcher.join(60)
         assert not watcher.is_alive(), "the groups never went out of sight"
-    return streams, corridor_lines, json.loads(ask("status").readline())
+    return streams, corridor_lines, trends, json.loads(ask("status").readline())
 
 
 def check_corridors(snapshots, corridor_lines):
@@ -77,7 +82,47 @@ def check_corridors(snapshots, corridor_lines):
         assert next(lines) == expected
 
 
-def check(streams, corridor_lines, status):
+def expected_numbers(seen):
+    """A second's averages. No step in this scene is near half a turn, unless it's a wrap."""
+    angles = [round(each["angle"] * 1000) for each in seen]
+    followed = angles[:]
+    for at in reversed(range(len(seen) - 1)):
+        followed[at] += round((followed[at + 1] - followed[at]) / 360_000) * 360_000
+    angle = Fraction(sum(followed), len(seen))
+    if followed != angles and seen[-1]["state"] != "joined":
+        angle = (angle + 180_000) % 360_000 - 180_000
+    slip = Fraction(sum(round(each["slip"] * 1000) for each in seen), len(seen))
+    return {"angle": rounded(angle) / 1000, "slip": rounded(slip) / 1000}
+
+
+def rounded(value):
+    return int(value + Fraction(1 if value > 0 else -1, 2))
+
+
+def check_trends(snapshots, trends):
+    start = -snapshots[0]["instant"] % RATE
+    seconds = [snapshots[at : at + RATE] for at in range(start, len(snapshots) - RATE + 1, RATE)]
+    assert len(seconds) >= SECONDS - 1
+    for at, trend in enumerate(trends):
+        lines = (line for line in map(json.loads, trend) if line["type"] != "heartbeat")
+        lines = (line for line in lines if line["first"] >= snapshots[0]["instant"])
+        for second in seconds:
+            shown = [each["corridors"][at] for each in second]
+            seen = [each for each in shown if each["state"] != "unseen"]
+            assert next(lines) == {
+                "type": "trend",
+                "name": CORRIDORS[at]["name"],
+                "first": second[0]["instant"],
+                "last": second[-1]["instant"],
+                "time": second[0]["time"],
+                "state": shown[-1]["state"],
+                "alarm": shown[-1]["alarm"],
+                "seen": len(seen),
+                **(expected_numbers(seen) if seen else {}),
+            }
+
+
+def check(streams, corridor_lines, trends, status):
     assert all(lines == streams[0] for lines in streams), "readers saw different things"
     snapshots = [json.loads(line) for line in streams[0]]
     reports = 0
@@ -93,6 +138,7 @@ def check(streams, corridor_lines, status):
     [split] = [event for each in snapshots for event in each["events"] if event["kind"] == "split"]
     assert set(split["behind"]) <= set(NAMES[:128]) and set(split["ahead"]) <= set(NAMES[128:])
     check_corridors(snapshots, corridor_lines)
+    check_trends(snapshots, trends)
     print(f"{reports} of {len(NAMES) * RATE * SECONDS} frames were published")
 
 
