@@ -7,7 +7,7 @@ import ./aligner { Aligner, Publication }
 import ./corridors { Status }
 import ./feed { Feed, Published }
 import ./frame
-import ./grid { Grid }
+import ./grid { Grid, max_stations }
 import ./intake { Intake }
 import ./messages { Message }
 import ./monitor { Monitor }
@@ -59,14 +59,21 @@ pub fn Collector.run(edit self, socket: net.Socket) {
     // The clock is read first, so that no station is called absent while its frame is in the
     // socket's buffer.
     now = Clock.now()
-    @take_waiting_datagrams(socket)
-    while @aligner.publish(now) is some(publication) { @share(publication) }
+    @take_waiting_datagrams(socket, max_batch)
+    while @aligner.publish(now) is some(publication) {
+      @share(publication)
+
+      // The end of one wait can release hundreds of instants, which take long enough for the
+      // socket's buffer to overflow. A small batch keeps up with the stations, but not with a
+      // flood.
+      @take_waiting_datagrams(socket, max_stations)
+    }
   }
 }
 
-fn Collector.take_waiting_datagrams(edit self, socket: net.Socket) {
+fn Collector.take_waiting_datagrams(edit self, socket: net.Socket, limit: Size) {
   var bytes = List<u8>()
-  for _ in 0..max_batch {
+  for _ in 0..limit {
     if Udp.receive_now(socket, edit bytes, max_datagram_size) is not :ok(_, _) { return }
     @take_datagram(bytes)
     bytes.clear()
