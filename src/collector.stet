@@ -96,6 +96,15 @@ fn Collector.share(edit self, publication: Publication) {
 
   claim Feed.add called
 
+  // Trends are given the statuses that the snapshot shows, and none for a gap.
+  claim before Feed.add(_, _, _, _, _, _, statuses) {
+    if publication is :gap(_, _) {
+      statuses is none
+    } else {
+      last Monitor.observe returned analysis and statuses == analysis.corridors
+    }
+  }
+
   // An alarm stands through a gap.
   claim if publication is :gap(_, _) { @monitor.resumes(old @monitor) }
 

@@ -149,7 +149,17 @@ fn NamedCorridor.timed(self, instant: Instant, time: Moment) -> TimedCorridor {
   }
 }
 
+pub spec fn Message.shows(self, grid: Grid, corridor: Size, ended: Second) -> Bool {
+  self is :trend(shown)
+    and grid.corridors.get(corridor)?.name == shown.name
+    and (shown.first, shown.last, shown.seen) == (ended.first, ended.last, ended.seen)
+    and (shown.state, shown.alarm) == (ended.state, ended.is_in_alarm)
+    and (shown.angle?.units, shown.slip?.units) == (ended.average?.angle, ended.average?.slip)
+}
+
 pub fn second(grid: Grid, corridor: Size, ended: Second) -> Message {
+  claim result.shows(grid, corridor, ended)
+
   :trend(NamedSecond {
     name: grid.corridors[corridor].name,
     first: ended.first,

@@ -10,7 +10,7 @@ import ./intake { Intake }
 import ./journal { Entry, Journal }
 import ./messages { Message }
 import ./timeline { Instant }
-import ./trend { Trend }
+import ./trend { Second, Trend }
 
 const max_line_size = 64
 
@@ -144,6 +144,19 @@ fn send_entry(edit connection: listener.Connection, entry: Entry<Text>) {
 // Goes through the corridor's instants from `start` on, as `follow` would, but only sends the
 // seconds that they add up to, and the gaps.
 fn follow_trend(edit connection: listener.Connection, grid: Grid, corridor: Size, start: Instant) {
+  // It fetches each instant or gap in turn, and adds it once.
+  claim before status_at(from, instant) {
+    from == corridor
+      and add_to_trend.calls.size == status_at.calls.size
+      and ((not status_at called and instant == start)
+        or (last status_at(_, asked) returned some(entry)
+          and instant == if entry.item is none { entry.next } else { asked + 1 }))
+  }
+
+  claim before add_to_trend(_, added, _, _) {
+    last status_at returned some(entry) and added == entry
+  }
+
   stream = Stream.corridor(corridor)
   var trend = Trend(grid.reports_per_second, start), last_sent = Clock.monotonic()
   loop {
@@ -151,16 +164,10 @@ fn follow_trend(edit connection: listener.Connection, grid: Grid, corridor: Size
     if poll(edit connection, stream, position) {
       entry =
         status_at(corridor, position) else return refuse(edit connection, gone(stream, position))
-      ended = if entry.item is some(status) { trend.add(status) } else { trend.add_gap(entry.next) }
-      if ended is some(second) {
-        connection.send(messages.second(grid, corridor, second).line())
+      for message in add_to_trend(edit trend, entry, grid, corridor) {
+        connection.send(message.line())
+        last_sent = Clock.monotonic()
       }
-
-      if entry.item is none {
-        connection.send(messages.gap(grid, position, entry.next - 1).line())
-      }
-
-      if ended is not none or entry.item is none { last_sent = Clock.monotonic() }
     }
 
     // It can be quiet though instants are arriving, since most of them end no second.
@@ -171,8 +178,44 @@ fn follow_trend(edit connection: listener.Connection, grid: Grid, corridor: Size
   }
 }
 
+// Returns the message for any second that the entry ends, and then the gap if it's one.
+fn add_to_trend(
+  edit trend: Trend,
+  entry: Entry<Status?>,
+  grid: Grid,
+  corridor: Size,
+) -> List<Message> {
+  claim any ended: Second? {
+    result.size == Int(ended is not none) + Int(entry.item is none)
+      and (if ended is some(second) { result[0].shows(grid, corridor, second) })
+      and match entry.item {
+        some(status) => trend.has_added(old trend, status, ended)
+        none => trend.has_skipped(old trend, entry.next, ended)
+          and result[result.size - 1].stands_for(grid, :gap(old trend.next, entry.next - 1))
+      }
+  }
+
+  first = trend.next
+  ended = if entry.item is some(status) { trend.add(status) } else { trend.add_gap(entry.next) }
+  var due = List<Message>()
+  if ended is some(second) { due.push(messages.second(grid, corridor, second)) }
+  if entry.item is none { due.push(messages.gap(grid, first, entry.next - 1)) }
+  due
+}
+
 // The entry has no status if it's a gap.
 fn status_at(corridor: Size, instant: Instant) -> Entry<Status?>? {
+  claim any Journal<List<Status>?>.get(_, asked) returned found {
+    asked == instant
+      and found?.next == result?.next
+      and if found is some(kept) {
+        result is some(own) and match kept.item {
+          some(statuses) => own.item is some(status) and statuses.get(corridor) == status
+          none => own.item is none
+        }
+      }
+  }
+
   entry = try shared_state.read(Published, state => state.statuses.get(instant))
   Entry { item: entry.item.map(statuses => statuses[corridor]), next: entry.next }
 }

@@ -13,6 +13,7 @@ pub spec fn Sentry.has_watched(
 
   @link == was.link
     and status.is_in_alarm == @alarm.is_raised
+    and status.has_lost_end == (is_lost(sights, @link.from) or is_lost(sights, @link.to))
     and status.alternates(was.alarm.is_raised)
     and status.is_from(@link, sights, groups)
     and @keeps_turns(was, status, sights, groups)
@@ -40,6 +41,7 @@ spec fn Status.is_from(self, link: Link, sights: [Sight], groups: Groups) -> Boo
   if sights.get(link.from) is some(:seen(near)) and sights.get(link.to) is some(:seen(far)) {
     @lead is some(lead)
       and lead.slip == near.frequency - far.frequency
+      and lead.unwrapped == near.angle - far.angle
       and (lead.angle - (near.angle - far.angle)) % turn == 0
       and (@state is :joined or -half_turn <= lead.angle < half_turn)
       and @state is not :unseen
