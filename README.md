@@ -1,5 +1,5 @@
 # Grid Phase Concentrator
-Collects voltage angle reports from substations over UDP, aligns them into common instants, and recognizes when parts of the grid have stopped turning together. Control room readers connect over TCP, and see angle differences, the groups after a split, alarms on the corridors that they have named, and where a disturbance appeared first.
+Collects voltage angle reports from substations over UDP, aligns them into common instants, and recognizes when parts of the grid have stopped turning together. Control room readers connect over TCP, and see angle differences, the groups after a split, alarms and trends on the corridors that they have named, and where a disturbance appeared first.
 
 ## Try it
 Build it with `stet build`. Then, in bash, start the server and the simulated instruments, and read the events:
@@ -119,7 +119,7 @@ A second that has no instant outside a `gap` gets no line. In any other, a gap's
 ## What's proved
 The claims about whole runs are in src/rules/, and each covers the time from a start or a `gap` to the next.
 
-- **Once and in order.** In one run, each instant or gap that's released begins just where the last one ended. None is released before its time, and once its wait is over, no silent station can hold it back. Each one's line is added to the readers' history, which nothing else adds to. A stream sends each line that it fetches once, and then fetches the one that follows it. The proof stops where a line is handed to the connection.
+- **Once and in order.** In one run, each instant or gap that's released begins just where the last one ended. None is released before its time, and once its wait is over, no silent station can hold it back. Each one's line is added to the readers' history, which nothing else adds to. A stream other than `trend` sends each line that it fetches once, and then fetches the one that follows it. The proof stops where a line is handed to the connection.
 - **Absent stations.** A released instant holds just the reports that were accepted for it, and no station is called absent before the wait is over. Its line of JSON lists each station exactly once: as `absent`, as `bad_clock`, or with the frequency and angle of its own aligned report. A gap lists every station as absent.
 - **Wraparound.** An unwrapped angle is always the aligned report's angle plus whole turns. The turns are counted exactly in these cases, wherever the angle crosses the seam, unless this step or one of the last few was over 90° from what the frequency explains, and so may be part of a glitch:
   - A move of up to 90° between consecutive instants, within 2 Hz of nominal.
@@ -134,6 +134,8 @@ The claims about whole runs are in src/rules/, and each covers the time from a s
 - **Wide corridors.** No `rejoined` has a wide corridor's ends on its two sides.
 - **A corridor's numbers.** It has numbers just when both ends have good reports at that very instant. They're the differences of those reports, give or take whole turns of the angle, which is the short way unless it's `joined`. While it's `joined`, the angle is the difference of the unwrapped angles plus turns that stay the same, also through lost frames, until an end is lost or the ends are `unplaced` or in different groups.
 - **Alarms.** A corridor's `alarm` and `cleared` alternate, also across a `gap`, and neither comes unless both ends have good reports. Each comes just when its rule above says.
+- **Trends.** A `trend` stream takes its corridor's instants and gaps once each, in order. From the first whole second on, each second's message is made once, as its last instant is taken, and before the `gap` if that's in one. The only seconds without a message have no instant outside a gap. The proof stops before those messages are written to the connection.
+- **A trend's numbers.** `state` is that of the last instant, and so is `alarm` unless that's in a gap. `seen` and `slip` are exactly as described, and count just the instants at which the corridor has numbers, so none at which an end is silent or has a bad clock. If the second has no gap and neither end is lost in it, `angle` is the average at those instants of the difference of the unwrapped angles, to the nearest thousandth, give or take whole turns.
 - **Damaged datagrams.** No bytes can make the frame decoder panic.
 
 ## What's only tested
@@ -147,7 +149,8 @@ The claims about whole runs are in src/rules/, and each covers the time from a s
 - Where and when a disturbance is noticed.
 - Reading corridors from the grid file, and that a `joined` one begins the short way, whatever glitches there are.
 - That a wide corridor keeps a returning side apart, and that no run of pauses then lets it rejoin.
+- A trend's `angle` in a second with a gap or a lost end, which turns it has, how its halves are rounded, and that it's the plain average unless there's a wrap. Also a trend's `time`, its `alarm` if a gap takes the second's end, and that its lines are sent.
 - That a snapshot has all of its instant's groups, corridors and events, and the lines in the `events` and `corridor` streams.
 - The checksum, the sockets, the names of the JSON's members, where a stream begins, how long lines are kept, slow readers, restarts, and that grouping starts again after a gap. That instants enter the readers' history in order is also checked on every call.
 - That no run of valid reports makes the collector panic.
-- Full size. test/full_size.py runs 256 stations and 64 corridors at 120 reports a second. When measured by hand, that lost no frame, and took a fifth to a third of one core, and up to 170 MB.
+- Full size. test/full_size.py runs 256 stations and 64 corridors at 120 reports a second, with a reader of each trend. When measured by hand, that lost no frame, and took a fifth to a third of one core, and up to 180 MB.
