@@ -153,4 +153,4 @@ The claims about whole runs are in src/rules/, and each covers the time from a s
 - That a snapshot has all of its instant's groups, corridors and events, and the lines in the `events` and `corridor` streams.
 - The checksum, the sockets, the names of the JSON's members, where a stream begins, how long lines are kept, slow readers, restarts, and that grouping starts again after a gap. That instants enter the readers' history in order is also checked on every call.
 - That no run of valid reports makes the collector panic.
-- Full size. test/full_size.py runs 256 stations and 64 corridors at 120 reports a second, with a reader of each trend. When measured by hand, that lost no frame, and took a fifth to a third of one core, and up to 180 MB.
+- Full size. test/full_size.py runs 256 stations and 64 corridors at 120 reports a second, with a reader of each trend. When measured by hand, that lost no frame, and took a tenth to a third of one core, and up to 180 MB.
