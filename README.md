@@ -117,7 +117,7 @@ Two groups stay two if a corridor has an end in each and is *wide*: over both it
 A second that has no instant outside a `gap` gets no line. In any other, a gap's instants count as `unseen`, with the alarm as it stood. If a gap takes the end of such a second, that second's line comes just before the `gap`.
 
 ## What's proved
-The claims about whole runs are in src/rules/, and each covers the time from a start or a `gap` to the next.
+The claims about whole runs are in src/rules/, and each covers the time from a start or a `gap` to the next. Those about groups go by the unwrapped angles, so a turn that's miscounted, outside the cases below, passes for real slip. [REVIEWS.md](REVIEWS.md) lists bugs that the proofs and the tests both miss.
 
 - **Once and in order.** In one run, each instant or gap that's released begins just where the last one ended. None is released before its time, and once its wait is over, no silent station can hold it back. Each one's line is added to the readers' history, which nothing else adds to. A stream other than `trend` sends each line that it fetches once, and then fetches the one that follows it. The proof stops where a line is handed to the connection.
 - **Absent stations.** A released instant holds just the reports that were accepted for it, and no station is called absent before the wait is over. Its line of JSON lists each station exactly once: as `absent`, as `bad_clock`, or with the frequency and angle of its own aligned report. A gap lists every station as absent.
@@ -126,16 +126,16 @@ The claims about whole runs are in src/rules/, and each covers the time from a s
   - A move across up to half a second of lost frames, at any frequency, if the frequencies at both ends explain it to within 170°.
 - **Glitches.** Take a station at a steady frequency, whose last few readings kept to one course. A glitch of any angles at consecutive instants leaves no turn in the reading that ends it, if it has a step of over 90°. One wild angle leaves none whatever its size.
 - **Differences.** A `difference` is between two stations of one group that both have good reports, and is that of their unwrapped angles plus whole turns. At first they make the two stations' usual difference the short way around. Those turns then stay the same, also through lost frames, until the reference changes or one of the two is lost.
-- **Bad clocks.** A station that's listed as `bad_clock` is lost at that instant. Only a station with a good report at that very instant is shown in a group, on a side of a split, or as first to be disturbed.
-- **No false split.** If the stations' unwrapped angles keep exactly the same differences, no split is announced, whichever of them come and go. That holds though a lost station comes back at any new angle, and though the differences at one instant of the run are wild, which means over 3° out. On any other grid, a split needs two stations that are in one group or waiting to join it to be over 90° apart in the slip that's kept for them.
+- **Bad clocks.** A station that's listed as `bad_clock` is lost at that instant. Only a station with a good report at that very instant is shown in a group, on a side of a split, or as first to be disturbed. It isn't proved that a flagged frame is listed before the readings that follow it. If it's listed late, as when the server is held up, the clock's step can still cause a `split`.
+- **No false split.** If the stations' unwrapped angles keep exactly the same differences, no split is announced, whichever of them come and go. That holds though a lost station comes back at any new angle, and though the differences at one instant of the run are wild, which means over 3° out. On any grid, a split is only announced once the server has counted over 90° of slip between two stations that are in one group or waiting to join it.
 - **Groups.** No station is shown in two groups. Until a split has been announced, there's at most one group and no `rejoined`.
-- **Islands stay apart.** Take any stations that were all lost at once or are new, and that have slipped against each of the others ever since, by over 1.5° a second between any two sightings. None of them is shown in a group with any of the others, whatever pauses follow. That says nothing once noise or a wild reading has made any two sightings seem in step. On any grid, a waiting station is only shown in a group where nobody else is, or where it was found to keep pace with a station that's shown.
+- **Islands stay apart.** Take any stations that were all lost at once or are new, and that have slipped against each of the others ever since, by over 1.5° a second between any two sightings. None of them is shown in a group with any of the others, whatever pauses follow. That says nothing of an island of which only some stations paused, or once noise or a wild reading has made any two sightings seem in step. On any grid, a waiting station is only shown in a group where nobody else is, or where it was found to keep pace with a station that's shown.
 - **Rejoining.** `rejoined` is announced only if a station on each of its sides has held steady against the other in the last two seconds, at sightings that span at least a second. Its sides were shown in two different groups, which become one. It names no lost station, and none that has slipped against all of the other side between every two sightings in those two seconds.
-- **Wide corridors.** No `rejoined` has a wide corridor's ends on its two sides.
+- **Wide corridors.** No `rejoined` names one end of a wide corridor on each of its sides. That's only part of keeping two islands apart: it doesn't cover an end that's silent, in no group, or placed in the wrong one.
 - **A corridor's numbers.** It has numbers just when both ends have good reports at that very instant. They're the differences of those reports, give or take whole turns of the angle, which is the short way unless it's `joined`. While it's `joined`, the angle is the difference of the unwrapped angles plus turns that stay the same, also through lost frames, until an end is lost or the ends are `unplaced` or in different groups.
 - **Alarms.** A corridor's `alarm` and `cleared` alternate, also across a `gap`, and neither comes unless both ends have good reports. Each comes just when its rule above says.
 - **Trends.** A `trend` stream takes its corridor's instants and gaps once each, in order. From the first whole second on, each second's message is made once, as its last instant is taken, and before the `gap` if that's in one. The only seconds without a message have no instant outside a gap. The proof stops before those messages are written to the connection.
-- **A trend's numbers.** `state` is that of the last instant, and so is `alarm` unless that's in a gap. `seen` and `slip` are exactly as described, and count just the instants at which the corridor has numbers, so none at which an end is silent or has a bad clock. If the second has no gap and neither end is lost in it, `angle` is the average at those instants of the difference of the unwrapped angles, to the nearest thousandth, give or take whole turns.
+- **A trend's numbers.** `state`, `seen` and `slip` are exactly as described, and so is `alarm` unless a gap takes the second's end. An instant at which an end is `absent` or `bad_clock` isn't counted. If the second has no gap and neither end is lost in it, `angle` is the average difference of the ends' unwrapped angles, to the nearest thousandth, give or take whole turns.
 - **Damaged datagrams.** No bytes can make the frame decoder panic.
 
 ## What's only tested
