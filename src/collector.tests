@@ -1,0 +1,135 @@
+// Plays the sample grid's datagrams through a collector, on a simulated clock.
+import random
+import ./angle { degree }
+import ./frame { Frame }
+import ./grid { Corridor, Rate, Station, WaitMs }
+import ./intake { Tally }
+import ./messages { Event, Snapshot }
+import ./timeline
+
+const names: List<Text> = ["ashford", "birchley", "coldwater", "dunmore", "eastgate", "fernhill"]
+const ashford = 0
+const dunmore = 3
+const fernhill = 5
+
+// Times are from the first frame.
+data Setup {
+  rate: Rate = 50,
+  wait_ms: WaitMs = 100,
+  head_start: Duration = 0s,               // how long the server has been up
+  delay: Duration = 0s,                    // of every link
+  stops: List<(Duration, Duration)> = [],  // from when and until when the server is held up
+}
+
+fn Setup.grid(self) -> Grid {
+  Grid {
+    nominal_hz: 50,
+    reports_per_second: @rate,
+    wait_ms: @wait_ms,
+    stations: List.filled_by(6, at => Station { id: u16(at + 1), name: names[at] }),
+    corridors: [Corridor { name: "tie", from: "coldwater", to: "dunmore", limit: 30 }],
+  }
+}
+
+// The server's two-second judgments fall at various points of the story.
+fn any_start() -> Setup { Setup { head_start: each(0s, 600ms, 1020ms, 1700ms) } }
+
+// The snapshots have their times from the first frame.
+data Story { snapshots: List<(Duration, Snapshot)>, tally: Tally }
+
+// `send` is given a station, the time, and the frame that a sound instrument would send then. It
+// returns the datagram, if there is one.
+fn play(setup: Setup, length: Duration, send: fn(Size, Duration, Frame) -> List<u8>?) -> Story {
+  grid = setup.grid()
+  start = Moment.from_seconds(Clock.now().seconds() + 5)
+  _ = tasks.sleep(start - setup.head_start - Clock.now())
+  var collector = Collector(grid, Aligner(grid, Clock.now()))
+  var snapshots = List<(Duration, Snapshot)>(), sent = 0
+  with Intake = Tally(grid) {
+    while tasks.sleep(poll_interval) is :woke and Clock.now() <= start + length + 2s {
+      elapsed = Clock.now() - start
+      if setup.stops.any(((from, until)) => from < elapsed < until) { continue }
+      while 1s * sent / setup.rate + setup.delay <= elapsed {
+        time = 1s * sent / setup.rate
+        for station in 0..6 {
+          bytes = send(station, time, sound_frame(station, start + time)) else continue
+          collector.take_datagram(bytes)
+        }
+
+        sent += 1
+      }
+
+      while collector.aligner.publish(Clock.now()) is some(:row(row)) {
+        if messages.snapshot(grid, row, collector.monitor.observe(row)) is :snapshot(snapshot) {
+          snapshots.push((snapshot.time - start, snapshot))
+        }
+      }
+    }
+
+    Story { snapshots, tally: Intake.current() }
+  }
+}
+
+fn sound_frame(station: Size, time: Moment) -> Frame {
+  Frame {
+    station_id: u16(station + 1),
+    time,
+    has_bad_clock: false,
+    frequency: 50_000,
+    angle: (170 - 9 * station) * degree,
+  }
+}
+
+// The frame of a clock that's out by `error`, which has put the angle so many degrees ahead.
+fn Frame.stepped(self, error: Duration, degrees: Int, is_flagged: Bool) -> Frame {
+  Frame {
+    ..self,
+    time: @time + error,
+    has_bad_clock: is_flagged,
+    angle: angle.wrap(@angle + degrees * degree),
+  }
+}
+
+fn Story.times_flagged(self, station: Size) -> List<Duration> {
+  @snapshots.filter(((_, shown)) => shown.bad_clock.has(names[station])).map(((time, _)) => time)
+}
+
+fn Story.events(self) -> List<Event> { @snapshots.flat_map(((_, shown)) => shown.events) }
+
+// A step of the angle may well put a corridor over its limit, but it causes nothing else.
+fn Story.expect_calm(self) {
+  expect @events().filter(event => event is not (:alarm(_) | :cleared(_) | :out_of_sight(_))) == []
+}
+
+fn Story.expect_whole(self, from: Duration, to: Duration, stations: [Text]) {
+  during = @snapshots.filter(((time, _)) => from <= time <= to)
+  expect during.last()?.0 == to
+  for (_, shown) in during {
+    expect shown.groups is [group] and group.id == 1 and group.stations == stations
+  }
+}
+
+test "a flagged step is listed in its place, and is no split, though the server is held up" {
+  (count, until) = each((1, 6.2s), (10, 6.5s))
+  story = play(Setup { ..any_start(), stops: [(5.98s, until)] }, 13s, (station, time, sound) => {
+    if station != dunmore or time < 6s { return sound.encode() }
+    sound.stepped(0s, 120, is_flagged: time < 6s + 20ms * count).encode()
+  })
+
+  expect story.times_flagged(dunmore) == List.filled_by(count, at => 6s + 20ms * at)
+  story.expect_calm()
+  story.expect_whole(10s, 13s, names)
+}
+
+test "a clock that steps back among the instants that are waiting is no split or disturbance" {
+  step_at = 7s + 100ms * each(0..20)
+  story = play(Setup { wait_ms: 2_000 }, 16s, (station, time, sound) => {
+    if station == ashford { return none }
+    if station != fernhill or time < step_at { return sound.encode() }
+    sound.stepped(-1.5s, 120, is_flagged: time == step_at).encode()
+  })
+
+  expect story.times_flagged(fernhill) == [step_at - 1.5s]
+  story.expect_calm()
+  story.expect_whole(13s, 16s, names[1..])
+}
