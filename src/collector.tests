@@ -133,3 +133,44 @@ test "a clock that steps back among the instants that are waiting is no split or
   story.expect_calm()
   story.expect_whole(13s, 16s, names[1..])
 }
+
+type Delay = Int where 0 <= it <= 300
+
+// Each flagged frame has any timestamp, and leaves its clock and its angle anywhere. The last one
+// sets the clock right.
+test "no flagged step is ever measured, whatever the timestamps, the wait and the delays" (
+  wait_ms: WaitMs,
+  delay_ms: Delay,
+  are_faulty: [Bool; 6],
+  has_silent_station: Bool,
+  seed: Int,
+) {
+  var rng = random.new(seed), errors = [0ms; 6], steps = [0; 6]
+  stops = List.filled_by(rng.below(4), _ => {
+    from = 1ms * rng.below(9_000)
+    (from, from + 1ms * rng.below(1_500))
+  })
+
+  setup = Setup { rate: 10, wait_ms, delay: 1ms * min(delay_ms, wait_ms - 10), stops }
+  story = play(setup, 15s, (station, time, sound) => {
+    if has_silent_station and station == ashford { return none }
+    is_flagged = are_faulty[station] and (time == 9s or (time < 9s and rng.chance(0.03)))
+    if not is_flagged {
+      return sound.stepped(errors[station], steps[station], false).encode()
+    }
+
+    errors[station] = if time == 9s { 0ms } else { draw_error(edit rng) }
+    steps[station] = rng.below(360)
+    stamp_error = if rng.chance(0.5) { errors[station] } else { draw_error(edit rng) }
+    sound.stepped(stamp_error, steps[station], true).encode()
+  })
+
+  story.expect_calm()
+  expect story.snapshots.last() is some((_, shown))
+    and shown.groups is [group]
+    and group.stations == names[Int(has_silent_station)..]
+}
+
+fn draw_error(edit rng: random.Rng) -> Duration {
+  1ms * rng.between(-100, 100) * [0, 1, 5, 25][rng.below(4)]
+}
