@@ -1,17 +1,16 @@
 # Notes
 
 ## Open questions about the spec
-- **Is a trend's `angle` right for a second in which the corridor's angle wraps?** The plain average of 179° and -179° is 0°, which treats the wrap as a jump, against rule 3. So in such a second the angle is followed through the wrap, as README.md describes, and that gives -180°. A reader who averages the `corridor` lines of that second gets another number.
+None.
 
-The owner will report these known faults separately:
-- With a `wait_ms` of over 100, a lone bad clock frame can be placed far enough from the clock's step that the good frames between cause a `split`, against rule 4.
+The owner will report this known fault separately:
 - While two islands keep pace, a station that's back from a pause, and isn't a wide corridor's end, may be placed in the wrong one.
 
 ## Rules that must always hold
 1. Within a run, each instant is published once, in order, and none is skipped in silence.
 2. Every station is accounted for at every instant: its own report for that instant is there, or it's listed as absent. A silent station can't hold up the others.
 3. An angle that wraps around the circle is never treated as a jump, and a glitch with a step of over 90° never leaves a turn behind.
-4. A station that reports a bad clock is never evidence that the grid has split, or of where a disturbance began. No movement of an angle across a bad clock frame ever counts toward a split.
+4. A station that reports a bad clock is never evidence that the grid has split, or of where a disturbance began. No movement of an angle across a bad clock frame is evidence of either, going by the order in which the station's frames arrive.
 5. A split is announced only when stations have really slipped apart, and a station is never in two groups.
 6. A damaged datagram or a slow reader can't stop the collector, or change what others see.
 7. A pause in good reports never ends a split. An island that's still slipping is never shown as part of the rest because its reports paused or its clocks were bad.
@@ -32,7 +31,8 @@ The owner will report these known faults separately:
 - A frame belongs to the nearest instant, and its angle is carried there at its own frequency.
 - A frame is late if its instant has been published, and early if that's over a second ahead of the server's clock. Both are counted and dropped.
 - A station's first frame for an instant stands, unless another reports a bad clock before that instant is published.
-- A bad clock's numbers aren't shown. If its instant's wait is over, or its timestamp is well ahead, its frame goes to the unpublished instant nearest its arrival. So does one whose instant was published early, unless its station has been listed as `bad_clock` then or since.
+- A bad clock's numbers aren't shown. If its instant has been published, or its timestamp is well ahead, its frame goes to the unpublished instant nearest its arrival. But it's late if that instant went out early and is still within its wait, and its station has been listed as `bad_clock` then or since.
+- A bad clock frame that's counted as a duplicate, late or early still loses its station.
 - A frame with a number out of range or an unknown flag counts as damaged. A datagram of over 1,500 bytes is dropped uncounted.
 - Frames that overflow the socket's buffer are lost uncounted, and their stations are absent. At full size, that takes a stall of about a tenth of a second.
 - After readings that are about half a turn out for up to a tenth of a second, the way back is taken as undoing them, so `unwrapped` gains no turn.

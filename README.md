@@ -60,6 +60,8 @@ An instant is a `snapshot`, shown here on several lines. Instant N is N / `repor
 
 A station is *lost* after half a second of silence, or at once if it reports a bad clock. It leaves its group, its `unwrapped` starts again from the next angle that it reports, and it's placed afresh. So **a clock that keeps flickering may leave its station in no group for good.**
 
+A reading that arrived before a station's bad clock frame is never measured against one that arrived after it, whatever their timestamps. If the frame isn't listed between the two, the station is also lost at the later one's instant, though that reading is shown. There's a limit: **a flagged frame that's lost or overtaken on the way may not prevent a split.**
+
 A *glitch* is up to a tenth of a second of readings, after which the angle is back within 4° of the course that its frequency gives. If any step into, through or out of it is over 90°, it counts as no turn and no slip. Its readings are published as they come, and then `unwrapped` and `difference` return to their course, even if that takes back a turn. There's a limit: **an angle that goes right around in steps of 90° or less has really turned,** however quickly, and can cause a `split`.
 
 A station that's among the `stations` but in no group hasn't been placed yet, so nothing is known to connect it to the others. It has no `difference`, is no group's `reference`, and has no say in a rejoining. Any station that's new, back from a pause or left out of a rejoining, also after a start or a `gap`, is like that for up to three seconds. It stays so while it's slipping against the group, which means that both of these hold:

@@ -2,7 +2,7 @@
 // it forward, so no station's timestamps can hurry it or hold it up.
 import ./frame { Frame }
 import ./grid { Grid }
-import ./report { Report }
+import ./report { Era, Report }
 import ./timeline { Instant, Timeline }
 
 // How far ahead of the server's clock a report may be.
@@ -41,8 +41,9 @@ pub type Aligner {
   pub readonly next: Instant,  // the first instant that hasn't been published
   pending: Map<Instant, List<Report>> = Map(),
   flagged_at: Map<Size, Instant> = Map(),  // by station, where its last bad clock frame was put
+  eras: List<Era>,                         // by station
 }
-  claim @wait >= 0s
+  claim @wait >= 0s and @eras.size == @station_count
 
   // Nothing is kept for an instant that has been published.
   claim every instant, reports in @pending { instant >= @next and reports.size == @station_count }
@@ -55,6 +56,7 @@ pub fn Aligner.new(grid: Grid, now: Moment) -> Aligner {
     wait: Duration.from_ms(grid.wait_ms),
     station_count: grid.stations.size,
     next: line.latest_by(now) + 1,
+    eras: List.filled(grid.stations.size, 0),
   }
 }
 
@@ -62,17 +64,17 @@ spec fn Aligner.held(self, instant: Instant, station: Int) -> Report {
   if @pending.get(instant) is some(reports) { reports.get(station) else :absent } else { :absent }
 }
 
-// A bad clock's timestamp may be anywhere. If it's not near the present, or the warning would be
-// missed, the frame goes to the open instant nearest its arrival. That way the station is still
-// lost, and readers learn what's wrong with it.
+// A bad clock's timestamp may be anywhere. If it's well ahead, or the warning would be missed, the
+// frame goes to the open instant nearest its arrival. That way readers still learn what's wrong.
 fn Aligner.instant_for(self, station: Size, frame: Frame, now: Moment) -> Instant {
   claim if not frame.has_bad_clock { result == @timeline.nearest_to(frame.time) }
 
   own = @timeline.nearest_to(frame.time)
   if not frame.has_bad_clock { return own }
-  is_near = own > @timeline.latest_by(now - @wait) and frame.time <= now + min(@wait, max_lead / 2)
-  is_missed = own < @next and not @is_flagged_since(station, own)
-  if is_near and not is_missed { own } else { max(@timeline.nearest_to(now), @next) }
+  is_ahead = frame.time > now + min(@wait, max_lead / 2)
+  is_repeat = own > @timeline.latest_by(now - @wait) and @is_flagged_since(station, own)
+  is_missed = own < @next and not is_repeat
+  if is_ahead or is_missed { max(@timeline.nearest_to(now), @next) } else { own }
 }
 
 fn Aligner.is_flagged_since(self, station: Size, instant: Instant) -> Bool {
@@ -88,7 +90,15 @@ pub fn Aligner.offer(edit self, station: Size, frame: Frame, now: Moment) -> Out
   claim (result is :late) == (target < @next)
   claim (result is :early) == (target >= @next and target > @timeline.latest_by(now + max_lead))
   claim if result is :duplicate { (old self).held(target, station) is not :absent }
-  claim if result is :accepted { @held(target, station) == report.of(frame, @timeline) }
+  claim if result is :accepted {
+    @held(target, station) == report.of(frame, @eras[station], @timeline)
+  }
+
+  // Every bad clock frame begins a new era for its station, whatever becomes of the frame.
+  claim every other in 0..@station_count {
+    @eras[other] == (old @eras)[other] + Int(other == station and frame.has_bad_clock)
+  }
+
   claim if frame.has_bad_clock and result is not :late | :early {
     @held(target, station) is :bad_clock
   }
@@ -107,6 +117,7 @@ pub fn Aligner.offer(edit self, station: Size, frame: Frame, now: Moment) -> Out
   }
 
   instant = @instant_for(station, frame, now)
+  if frame.has_bad_clock { @eras[station] += 1 }
   if instant < @next { return :late }
   if instant > @timeline.latest_by(now + max_lead) { return :early }
 
@@ -119,7 +130,7 @@ pub fn Aligner.offer(edit self, station: Size, frame: Frame, now: Moment) -> Out
   }
 
   if not is_news { return :duplicate }
-  reports[station] = report.of(frame, @timeline)
+  reports[station] = report.of(frame, @eras[station], @timeline)
   if frame.has_bad_clock { @flagged_at[station] = instant }
   :accepted
 }
@@ -137,6 +148,8 @@ pub fn Aligner.publish(edit self, now: Moment) -> Publication? {
     some(publication) => old @next == publication.first() <= publication.last() == @next - 1
     none => identical(self, old self)
   }
+
+  claim @eras == old @eras
 
   // Nothing is published ahead of its time, and nothing waits for a silent station.
   claim if result is not none { @next - 1 <= @timeline.latest_by(now) }

@@ -168,3 +168,14 @@ test "a station that reports a bad clock just once is listed so, wherever its cl
 
   expect listings == 1
 }
+
+test "a bad clock's frame begins a new era, even if it's dropped" {
+  var aligner = new_aligner()
+  flagged = frame_at(100, has_bad_clock: true)
+  expect [aligner.offer(0, flagged, at(100)), aligner.offer(0, flagged, at(100))]
+    == [:accepted, :duplicate]
+  for station in 0..2 { _ = aligner.offer(station, frame_at(200), at(200)) }
+  expect aligner.publish(at(350)) == row(1, :bad_clock, :absent)
+  expect aligner.publish(at(350))
+    == row(2, :good(Reading { frequency: 50_000, angle: 0, era: 2 }), good(0))
+}

@@ -5,7 +5,6 @@ import ./frame { Frame }
 import ./grid { Corridor, Rate, Station, WaitMs }
 import ./intake { Tally }
 import ./messages { Event, Snapshot }
-import ./timeline
 
 const names: List<Text> = ["ashford", "birchley", "coldwater", "dunmore", "eastgate", "fernhill"]
 const ashford = 0
@@ -42,11 +41,12 @@ data Story { snapshots: List<(Duration, Snapshot)>, tally: Tally }
 fn play(setup: Setup, length: Duration, send: fn(Size, Duration, Frame) -> List<u8>?) -> Story {
   grid = setup.grid()
   start = Moment.from_seconds(Clock.now().seconds() + 5)
+  end = start + length + 1ms * setup.wait_ms + 100ms
   _ = tasks.sleep(start - setup.head_start - Clock.now())
   var collector = Collector(grid, Aligner(grid, Clock.now()))
   var snapshots = List<(Duration, Snapshot)>(), sent = 0
   with Intake = Tally(grid) {
-    while tasks.sleep(poll_interval) is :woke and Clock.now() <= start + length + 2s {
+    while tasks.sleep(poll_interval) is :woke and Clock.now() < end {
       elapsed = Clock.now() - start
       if setup.stops.any(((from, until)) => from < elapsed < until) { continue }
       while 1s * sent / setup.rate + setup.delay <= elapsed {
@@ -173,4 +173,21 @@ test "no flagged step is ever measured, whatever the timestamps, the wait and th
 
 fn draw_error(edit rng: random.Rng) -> Duration {
   1ms * rng.between(-100, 100) * [0, 1, 5, 25][rng.below(4)]
+}
+
+// Dunmore's flagged frame is stamped 140 ms ahead, so the readings after it come before its
+// listing.
+test "a station that's lost to a flag that's listed elsewhere still has its readings shown" {
+  story = play(Setup { delay: 50ms }, 13s, (station, time, sound) => {
+    if station != dunmore or time < 6s { return sound.encode() }
+    sound.stepped(if time == 6s { 140ms } else { 0s }, -120, is_flagged: time == 6s).encode()
+  })
+
+  expect story.times_flagged(dunmore) == [6.14s]
+  expect story.snapshots.first_where(((time, _)) => time == 6.02s) is some((_, shown))
+    and shown.groups.all(group => not group.stations.has("dunmore"))
+    and (shown.stations[dunmore].unwrapped, shown.stations[dunmore].difference) == (23.0, none)
+    and (shown.corridors[0].state, shown.corridors[0].angle) == (:unplaced, 129.0)
+  story.expect_calm()
+  story.expect_whole(10s, 13s, names)
 }

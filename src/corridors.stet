@@ -37,7 +37,7 @@ fn state_between(from: GroupId?, to: GroupId?) -> State {
 pub data Lead { angle: Int, slip: Int, unwrapped: Int }
 
 fn short_lead(from: Sight, to: Sight) -> Lead? {
-  (near, far) = (try from.sample(), try to.sample())
+  (near, far) = (try from.reported(), try to.reported())
   unwrapped = near.angle - far.angle
   Lead { angle: angle.wrap(unwrapped), slip: near.frequency - far.frequency, unwrapped }
 }
@@ -61,6 +61,7 @@ pub fn Sentry.after_gap(self) -> Sentry {
 
 // Call this at every instant, once the groups have been updated.
 pub fn Sentry.update(edit self, sights: [Sight], groups: Groups, timeline: Timeline) -> Status {
+  proved require groups.has_unplaced_lost(sights)
   claim @has_watched(old self, result, sights, groups, timeline.rate)
 
   Link { from, to, limit } = @link
@@ -68,7 +69,7 @@ pub fn Sentry.update(edit self, sights: [Sight], groups: Groups, timeline: Timel
   placed = state_between(groups.shown_group(from), groups.shown_group(to))
   state = if short is none { State.unseen } else { placed }
 
-  has_lost_end = sights[from] is :lost or sights[to] is :lost
+  has_lost_end = sights[from].is_lost() or sights[to].is_lost()
 
   // Ends that are apart slip by whole turns, whether or not they're seen together.
   is_broken = state is :unplaced or placed is :apart or has_lost_end

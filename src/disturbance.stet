@@ -125,7 +125,7 @@ fn Detector.sense(edit self, station: Size, sight: Sight) -> Bool {
       @sensors[station] = Sensor(sample, @is_all_calm())
     }
     :missed => {}
-    :lost => if edit @sensors[station] is some(sensor) { sensor.is_lost = true }
+    :lost | :restarted(_) => if edit @sensors[station] is some(sensor) { sensor.is_lost = true }
   }
 
   false

@@ -116,6 +116,12 @@ pub spec fn Groups.station_count(self) -> Int { @places.size }
 
 pub spec fn Groups.has_place(self, station: Int) -> Bool { group_of(@places, station) is not none }
 
+pub spec fn Groups.has_unplaced_lost(self, sights: [Sight]) -> Bool {
+  every station: Int {
+    if is_lost(sights, station) { not @has_place(station) }
+  }
+}
+
 pub spec fn Groups.shows_together(self, station: Int, other: Int) -> Bool {
   shown_in(@places, station) is some(id) and shown_in(@places, other) == id
 }
@@ -145,10 +151,7 @@ pub fn Groups.update(edit self, sights: [Sight]) -> List<Change> {
     }
   }
 
-  claim every station: Int {
-    if is_lost(sights, station) { not @has_place(station) }
-  }
-
+  claim @has_unplaced_lost(sights)
   claim if old @is_whole and not has_split(result) { @is_whole and is_quiet(result) }
   claim @has_recorded(old self, sights)
   claim if (old self).is_on_time() { @is_on_time() }
@@ -323,7 +326,7 @@ fn Groups.forget_lost(edit self, sights: [Sight]) -> List<Change> {
 
   var changes = List<Change>()
   for station, sight in sights {
-    if sight is not :lost { continue }
+    if not sight.is_lost() { continue }
     @balance.restart(station)
     Place { group, is_waiting, .. } = @places[station].take() else continue
     if not is_waiting and not @is_in_sight(group) { changes.push(:out_of_sight(group)) }

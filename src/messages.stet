@@ -229,10 +229,10 @@ pub fn snapshot(grid: Grid, row: Row, analysis: Analysis) -> Message {
 }
 
 fn measurement(grid: Grid, analysis: Analysis, station: Size) -> Measurement {
-  claim result.unwrapped.units == analysis.sights[station].sample()?.angle
+  claim result.unwrapped.units == analysis.sights[station].reported()?.angle
   claim result.difference?.units == analysis.differences[station]?.angle
 
-  sample = analysis.sights[station].sample() else panic("a station with a good report is seen")
+  sample = analysis.sights[station].reported() else panic("it has a good report")
   Measurement {
     name: grid.stations[station].name,
     frequency: Thousandths.units(sample.frequency),

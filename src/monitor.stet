@@ -60,10 +60,10 @@ spec fn are_good(stations: [Size], row: Row) -> Bool {
 pub spec fn Analysis.is_of(self, row: Row) -> Bool {
   @sights.size == row.reports.size and every station, sight in @sights {
     match row.reports[station] {
-      :good(reading) => sight is :seen(sample)
+      :good(reading) => sight.reported() is some(sample)
         and sample.frequency == reading.frequency
         and (sample.angle - reading.angle) % angle.turn == 0
-      :absent | :bad_clock => sight is not :seen(_)
+      :absent | :bad_clock => sight.reported() is none
     }
   }
 }
@@ -84,6 +84,13 @@ pub fn Monitor.observe(edit self, row: Row) -> Analysis {
   // A bad clock loses its station, and rules/in_step lets a lost one come back at any angle.
   claim every station, report in row.reports {
     if report is :bad_clock { is_lost(result.sights, station) }
+  }
+
+  // So does a reading that's of another era than the one that it would be measured against.
+  claim every station, report in row.reports {
+    if report is :good(reading) and (old @tracks)[station].is_in_other_era(reading) {
+      is_lost(result.sights, station)
+    }
   }
 
   claim are_disjoint(result.groups)
@@ -175,6 +182,7 @@ fn watch_corridors(
   groups: Groups,
   line: Timeline,
 ) -> List<Status> {
+  proved require groups.has_unplaced_lost(sights)
   claim have_watched(sentries, old sentries, result, sights, groups, line.rate)
 
   var statuses = List<Status>()

@@ -3,15 +3,20 @@ import ./angle { Angle }
 import ./frame { Frame, Millihertz }
 import ./timeline { Instant, Timeline }
 
-pub data Reading { frequency: Millihertz, angle: Angle }
+// How many bad clock frames had arrived from a station before a reading did. The clock may have
+// stepped at any of those, so readings of different eras can't be measured against each other.
+pub type Era = Int
+
+pub data Reading { frequency: Millihertz, angle: Angle, era: Era = 0 }
 
 // An angle is measured against the station's clock, and an error of 1 ms is 18° at 50 Hz. So
 // `bad_clock` holds no numbers, and no later step can mistake them for evidence.
 pub type Report = absent | bad_clock | good(Reading)
 
-pub fn of(frame: Frame, timeline: Timeline) -> Report {
+pub fn of(frame: Frame, era: Era, timeline: Timeline) -> Report {
   claim (result is :bad_clock) == frame.has_bad_clock
   claim result is not :absent
+  claim if result is :good(reading) { reading.era == era }
 
   // The frequency is the frame's own, and so is the angle of a frame that's exactly on its instant.
   claim if result is :good(reading) {
@@ -24,7 +29,7 @@ pub fn of(frame: Frame, timeline: Timeline) -> Report {
   // Carry the angle from the frame's own time to the instant's, so that stations can be compared.
   until_instant = timeline.time_of(timeline.nearest_to(frame.time)) - frame.time
   gained = timeline.angle_gained(frame.frequency, until_instant)
-  :good(Reading { frequency: frame.frequency, angle: angle.wrap(frame.angle + gained) })
+  :good(Reading { frequency: frame.frequency, angle: angle.wrap(frame.angle + gained), era })
 }
 
 pub fn Report.reading(self) -> Reading? {

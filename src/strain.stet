@@ -38,7 +38,7 @@ pub fn Strain.count(edit self, rifts: [Rift], sights: [Sight]) {
   // A rift outlasts a lost frame, unless one of its ends was seen to come back to a third station.
   for rift, _ in @meetings {
     ends = [rift.behind, rift.ahead]
-    is_over = ends.any(end => sights[end] is :lost or returned.has(end))
+    is_over = ends.any(end => sights[end].is_lost() or returned.has(end))
     if not is_over and ends.any(end => sights[end] is :missed) {
       meetings[rift] = @length_less_glitch(rift, sights)
     }

@@ -4,7 +4,7 @@ part rules/glitches
 import ./angle { degree, turn }
 import ./course { Course }
 import ./frame { Millihertz }
-import ./report { Reading, Report }
+import ./report { Era, Reading, Report }
 import ./timeline { Instant, Timeline }
 import ./window { max_glitch }
 
@@ -19,17 +19,30 @@ pub data Sample {
 }
 
 // What's known of a station at one instant. A station that's `missed` is still being followed. One
-// that's `lost` isn't, and its next angle has no relation to its earlier ones.
-pub type Sight = seen(Sample) | missed | lost
+// that's `lost` isn't, and its next angle has no relation to its earlier ones. One that's
+// `restarted` is lost too, though it has a good report, because that's of another era than its
+// last.
+pub type Sight = seen(Sample) | missed | lost | restarted(Sample)
 
+// What may be measured against the station's earlier samples.
 pub fn Sight.sample(self) -> Sample? {
   if self is :seen(sample) { sample } else { none }
 }
 
+// What readers are shown.
+pub fn Sight.reported(self) -> Sample? {
+  match self {
+    :seen(sample) | :restarted(sample) => sample
+    :missed | :lost => none
+  }
+}
+
+pub fn Sight.is_lost(self) -> Bool { self is :lost | :restarted(_) }
+
 pub fn Sight.glitch(self) -> Size { @sample()?.glitch else 0 }
 
 pub spec fn is_lost(sights: [Sight], station: Int) -> Bool {
-  not (0 <= station < sights.size) or sights[station] is :lost
+  not (0 <= station < sights.size) or sights[station] is :lost | :restarted(_)
 }
 
 pub spec fn are_seen(stations: [Size], sights: [Sight]) -> Bool {
@@ -142,14 +155,23 @@ pub proof fn lost_frames_lose_no_turn(
   claim last.advance(surprise, actual.instant, reading, timeline).angle == actual.angle
 }
 
-pub type Track { course: Course = Course(), surprise: Surprise = 0, surprised_at: Instant = 0 }
+pub type Track {
+  course: Course = Course(),
+  era: Era = 0,  // of every sample in the course
+  surprise: Surprise = 0,
+  surprised_at: Instant = 0,
+}
 
 pub fn Track.new() -> Track { Track {} }
 
+pub spec fn Track.is_in_other_era(self, reading: Reading) -> Bool {
+  @course.last() is not none and @era != reading.era
+}
+
 // Call this at every instant.
 pub fn Track.follow(edit self, instant: Instant, report: Report, timeline: Timeline) -> Sight {
-  claim (result is :seen(_)) == (report is :good(_))
-  claim if report is :good(reading) and result is :seen(sample) {
+  claim (result.reported() is not none) == (report is :good(_))
+  claim if report is :good(reading) and result.reported() is some(sample) {
     (sample.angle - reading.angle) % turn == 0
       and sample.instant == instant
       and sample.frequency == reading.frequency
@@ -162,20 +184,33 @@ pub fn Track.follow(edit self, instant: Instant, report: Report, timeline: Timel
       == (old @course.last() is some(last) and instant - last.instant < timeline.rate / 2)
   }
 
+  // Nor is it followed from one era into another, wherever the bad clock frame was listed.
+  claim if report is :good(reading) {
+    @era == reading.era and (result is :restarted(_)) == (old self).is_in_other_era(reading)
+  }
+
+  claim if result is :missed { @era == old @era }
+  claim if result is :restarted(sample) { report.reading()?.angle == sample.angle }
+
   // Its turns are those of `advance`, unless it may be coming back from a glitch with a jump.
-  claim if report is :good(reading) and old @course.last() is some(last) {
+  claim if report is :good(reading)
+      and reading.era == old @era
+      and old @course.last() is some(last) {
     next = last.advance(old @surprise, instant, reading, timeline)
     @course.keeps_turns(old @course, next, timeline)
       and @course.ends_glitches(old @course, next, timeline)
   }
 
   claim match result {
-    :seen(sample) => @course.last() == sample
+    :seen(sample) | :restarted(sample) => @course.last() == sample
     :missed => @course.last() == old @course.last()
     :lost => @course.last() is none
   }
 
   if report.reading() is some(reading) {
+    is_restart = @course.last() is not none and reading.era != @era
+    if is_restart { self = Track() }
+    @era = reading.era
     var sample = Sample { instant, frequency: reading.frequency, angle: reading.angle }
     if @course.last() is some(last) {
       sample = last.advance(@surprise, instant, reading, timeline)
@@ -190,7 +225,8 @@ pub fn Track.follow(edit self, instant: Instant, report: Report, timeline: Timel
       }
     }
 
-    return :seen(@course.add(sample, timeline))
+    sample = @course.add(sample, timeline)
+    return if is_restart { :restarted(sample) } else { :seen(sample) }
   }
 
   if report is :absent
@@ -208,11 +244,12 @@ pub fn bad_clock_starts_afresh(
   track: Track,
   instant: Instant,
   frame: frame.Frame,
+  era: Era,
   timeline: Timeline,
 ) -> Bool {
   require frame.has_bad_clock
   claim result
 
   var flagged = copy track
-  flagged.follow(instant, report.of(frame, timeline), timeline) is :lost and flagged == Track()
+  flagged.follow(instant, report.of(frame, era, timeline), timeline) is :lost and flagged == Track()
 }

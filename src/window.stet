@@ -226,7 +226,7 @@ fn mark_glitch(edit glitches: [Bool], trail: [Int?], count: Size) {
 fn extend_trail(edit trail: List<Int?>, sight: Sight) {
   claim is_extended(trail, old trail, sight)
 
-  if sight is :lost {
+  if sight.is_lost() {
     for edit angle in trail { angle = none }
   }
 
@@ -237,7 +237,7 @@ spec fn is_extended(trail: [Int?], was: [Int?], sight: Sight) -> Bool {
   trail.size == was.size + 1
     and trail[was.size] == sight.sample()?.angle
     and every at in 0..was.size {
-      trail[at] == if sight is :lost { none } else { was[at] }
+      trail[at] == if sight.is_lost() { none } else { was[at] }
     }
 }
 

@@ -94,6 +94,10 @@ fn Track.step(
   }
 
   before = @course.last() else panic("it's required")
-  _ = @follow(instant, :good(Reading { frequency: end.frequency, angle: reported }), timeline)
+  _ = @follow(
+    instant,
+    :good(Reading { frequency: end.frequency, angle: reported, era: @era }),
+    timeline,
+  )
   angle.wrap(reported - before.expected_angle(instant, end.frequency, timeline)).abs() > 90 * degree
 }

@@ -36,9 +36,10 @@ spec fn Status.alternates(self, was_in_alarm: Bool) -> Bool {
   }
 }
 
-// There are no numbers and no event unless both ends were just seen, and the numbers are theirs.
+// There are no numbers and no event unless both ends just reported, and the numbers are theirs.
 spec fn Status.is_from(self, link: Link, sights: [Sight], groups: Groups) -> Bool {
-  if sights.get(link.from) is some(:seen(near)) and sights.get(link.to) is some(:seen(far)) {
+  if sights.get(link.from)?.reported() is some(near)
+      and sights.get(link.to)?.reported() is some(far) {
     @lead is some(lead)
       and lead.slip == near.frequency - far.frequency
       and lead.unwrapped == near.angle - far.angle
