@@ -1,4 +1,5 @@
 // Plays the sample grid's datagrams through a collector, on a simulated clock.
+import crc
 import random
 import ./angle { degree }
 import ./frame { Frame }
@@ -188,6 +189,33 @@ test "a station that's lost to a flag that's listed elsewhere still has its read
     and shown.groups.all(group => not group.stations.has("dunmore"))
     and (shown.stations[dunmore].unwrapped, shown.stations[dunmore].difference) == (23.0, none)
     and (shown.corridors[0].state, shown.corridors[0].angle) == (:unplaced, 129.0)
+  story.expect_calm()
+  story.expect_whole(10s, 13s, names)
+}
+
+// Overwrites part of a frame, and mends the checksum.
+fn Frame.encode_with(self, at: Size, part: [u8]) -> List<u8> {
+  var bytes = @encode()
+  for offset, byte in part { bytes[at + offset] = byte }
+  bytes.truncate(frame.size - 4)
+  bytes.put_be32(crc.crc32(0, bytes))
+  bytes
+}
+
+test "a flagged frame counts as a bad clock, though its frequency or its time is out of range" {
+  (at, part) = each<(Size, List<u8>)>(
+    (14, copy u32(33_333).be_bytes()),
+    (14, [0, 0, 0, 0]),
+    (6, List.filled(8, u8(0xff))),
+  )
+  story = play(any_start(), 13s, (station, time, sound) => {
+    if station != dunmore or time < 6s { return sound.encode() }
+    stepped = sound.stepped(0s, -120, is_flagged: time == 6s)
+    if time == 6s { stepped.encode_with(at, part) } else { stepped.encode() }
+  })
+
+  expect story.tally.damaged == 0
+  expect story.times_flagged(dunmore) is [time] and 6s <= time <= if at == 6 { 6.1s } else { 6s }
   story.expect_calm()
   story.expect_whole(10s, 13s, names)
 }
