@@ -219,3 +219,40 @@ test "a flagged frame counts as a bad clock, though its frequency or its time is
   story.expect_calm()
   story.expect_whole(10s, 13s, names)
 }
+
+type Flags = u8 where it <= 3
+type Harm = flipped | cut | padded | misnamed
+
+// Any number that's given takes the place of a sound one.
+test "a known station's intact flag is always heard, and any other damage is counted" (
+  is_known: Bool,
+  flags: Flags,
+  micros: u64?,
+  frequency: u32?,
+  angle: i32?,
+  harm: Harm?,
+) {
+  story = play(Setup { rate: 10 }, 1s, (station, time, sound) => {
+    if station != dunmore or time != 500ms { return none }
+    var bytes = List<u8>()
+    bytes.extend(if harm == :misnamed { "GPD" } else { "GPC" })
+    bytes.push(flags)
+    bytes.put_be16(if is_known { sound.station_id } else { 99 })
+    bytes.put_be64(micros else u64(sound.time.micros()))
+    bytes.put_be32(frequency else 50_000)
+    bytes.put_be32(u32.wrap(angle else 0))
+    bytes.put_be32(crc.crc32(0, bytes) ^ u32(Int(harm == :flipped)))
+    if harm == :cut { bytes.truncate(frame.size - 1) }
+    if harm == :padded { bytes.push(0) }
+    bytes
+  })
+
+  is_heard = is_known and flags == 1 and harm is none
+  is_in_range = (micros else 0) < 253_402_300_800_000_000
+    and 40_000 <= (frequency else 50_000) <= 70_000
+    and -180_000 <= (angle else 0) < 180_000
+  is_sound = harm is none and flags <= 1 and is_in_range
+  expect story.times_flagged(dunmore).size == Int(is_heard)
+  expect story.tally.damaged == Int(not is_heard and not is_sound)
+  expect story.tally.unknown_station == Int(is_sound and not is_known)
+}
