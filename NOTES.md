@@ -31,9 +31,9 @@ The owner will report this known fault separately:
 - A frame belongs to the nearest instant, and its angle is carried there at its own frequency.
 - A frame is late if its instant has been published, and early if that's over a second ahead of the server's clock. Both are counted and dropped.
 - A station's first frame for an instant stands, unless another reports a bad clock before that instant is published.
-- A bad clock's numbers aren't shown. If its instant has been published, or its timestamp is well ahead, its frame goes to the unpublished instant nearest its arrival. But it's late if that instant went out early and is still within its wait, and its station has been listed as `bad_clock` then or since.
+- A bad clock's numbers aren't shown. If its instant has been published, or its timestamp is well ahead or out of range, its frame goes to the unpublished instant nearest its arrival. But it's late if that instant went out early and is still within its wait, and its station has been listed as `bad_clock` then or since.
 - A bad clock frame that's counted as a duplicate, late or early still loses its station.
-- A frame with a number out of range or an unknown flag counts as damaged. A datagram of over 1,500 bytes is dropped uncounted.
+- A frame with an unknown flag counts as damaged. So does one with a number out of range, unless it's a known station's bad clock frame. A datagram of over 1,500 bytes is dropped uncounted.
 - Frames that overflow the socket's buffer are lost uncounted, and their stations are absent. At full size, that takes a stall of about a tenth of a second.
 - After readings that are about half a turn out for up to a tenth of a second, the way back is taken as undoing them, so `unwrapped` gains no turn.
 - A glitch lasts from its first wild reading to its last, so frames that are lost before or after it don't make it longer. Its steps are measured beyond what the reported frequency explains.

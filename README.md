@@ -27,7 +27,7 @@ A datagram holds one frame of 26 bytes. Numbers are big-endian.
 | 18 | 4 | The angle in thousandths of a degree, signed, from -180000 to 179999 |
 | 22 | 4 | The CRC-32 (as in zlib) of the bytes before it |
 
-The angle is measured against a wave at the nominal frequency that's locked to UTC.
+The angle is measured against a wave at the nominal frequency that's locked to UTC. A known station's frame that reports a bad clock, and has a good checksum, counts as a bad clock whatever its time, frequency and angle.
 
 ## Readers
 Send a command on a line. Each message that comes back is a line of JSON with a `type`.

@@ -1,6 +1,6 @@
 // Gathers reports into instants, and decides when each is published. Only the server's clock moves
 // it forward, so no station's timestamps can hurry it or hold it up.
-import ./frame { Frame }
+import ./frame { Frame, Timestamp }
 import ./grid { Grid }
 import ./report { Era, Report }
 import ./timeline { Instant, Timeline }
@@ -64,60 +64,89 @@ spec fn Aligner.held(self, instant: Instant, station: Int) -> Report {
   if @pending.get(instant) is some(reports) { reports.get(station) else :absent } else { :absent }
 }
 
-// A bad clock's timestamp may be anywhere. If it's well ahead, or the warning would be missed, the
-// frame goes to the open instant nearest its arrival. That way readers still learn what's wrong.
-fn Aligner.instant_for(self, station: Size, frame: Frame, now: Moment) -> Instant {
-  claim if not frame.has_bad_clock { result == @timeline.nearest_to(frame.time) }
-
-  own = @timeline.nearest_to(frame.time)
-  if not frame.has_bad_clock { return own }
-  is_ahead = frame.time > now + min(@wait, max_lead / 2)
+// A bad clock's timestamp may be anywhere. If it's out of range or well ahead, or the warning would
+// be missed, the frame goes to the open instant nearest its arrival. That way readers still learn
+// what's wrong.
+fn Aligner.instant_for_warning(self, station: Size, time: Timestamp?, now: Moment) -> Instant {
+  arrival = max(@timeline.nearest_to(now), @next)
+  stamp = time else return arrival
+  own = @timeline.nearest_to(stamp)
+  is_ahead = stamp > now + min(@wait, max_lead / 2)
   is_repeat = own > @timeline.latest_by(now - @wait) and @is_flagged_since(station, own)
   is_missed = own < @next and not is_repeat
-  if is_ahead or is_missed { max(@timeline.nearest_to(now), @next) } else { own }
+  if is_ahead or is_missed { arrival } else { own }
 }
 
 fn Aligner.is_flagged_since(self, station: Size, instant: Instant) -> Bool {
   @flagged_at.get(station) is some(flagged) and flagged >= instant
 }
 
-// A station's first report for an instant stands, unless another says that its clock was bad.
+// What became of a station's report that was offered for the `target` instant.
+spec fn Aligner.has_taken(
+  self,
+  was: Aligner,
+  station: Size,
+  sent: Report,
+  target: Instant,
+  now: Moment,
+  outcome: Outcome,
+) -> Bool {
+  @next == was.next
+    and @station_count == was.station_count
+    and (outcome is :late) == (target < @next)
+    and (outcome is :early) == (target >= @next and target > @timeline.latest_by(now + max_lead))
+    and (if outcome is :duplicate { was.held(target, station) is not :absent })
+    and (if outcome is :accepted { @held(target, station) == sent })
+    and (if sent is :bad_clock and outcome is :duplicate { @held(target, station) is :bad_clock })
+    // Every bad clock frame begins a new era for its station, whatever becomes of the frame.
+    and (every other in 0..@station_count {
+      @eras.get(other)
+        == was.eras.get(other).map(era => era + Int(other == station and sent is :bad_clock))
+    })
+    // No other report is touched.
+    and every instant: Instant, other: Int {
+      if instant != target or other != station or outcome is not :accepted {
+        @held(instant, other) == was.held(instant, other)
+      }
+    }
+}
+
 pub fn Aligner.offer(edit self, station: Size, frame: Frame, now: Moment) -> Outcome {
   require station < @station_count
-  spec target = old @instant_for(station, frame, now)
-
-  claim @next == old @next and @station_count == old @station_count
-  claim (result is :late) == (target < @next)
-  claim (result is :early) == (target >= @next and target > @timeline.latest_by(now + max_lead))
-  claim if result is :duplicate { (old self).held(target, station) is not :absent }
-  claim if result is :accepted {
-    @held(target, station) == report.of(frame, @eras[station], @timeline)
+  spec target = if frame.has_bad_clock {
+    old @instant_for_warning(station, frame.time, now)
+  } else {
+    (old @timeline).nearest_to(frame.time)
   }
 
-  // Every bad clock frame begins a new era for its station, whatever becomes of the frame.
-  claim every other in 0..@station_count {
-    @eras[other] == (old @eras)[other] + Int(other == station and frame.has_bad_clock)
-  }
+  spec sent = report.of(frame, (old @eras)[station], old @timeline)
+  claim @has_taken(old self, station, sent, target, now, result)
 
-  claim if frame.has_bad_clock and result is not :late | :early {
-    @held(target, station) is :bad_clock
-  }
+  if frame.has_bad_clock { return @offer_warning(station, frame.time, now) }
+  @hold(station, report.of(frame, @eras[station], @timeline), @timeline.nearest_to(frame.time), now)
+}
+
+// Takes a bad clock's frame, of which only the time matters.
+pub fn Aligner.offer_warning(edit self, station: Size, time: Timestamp?, now: Moment) -> Outcome {
+  require station < @station_count
+  spec target = old @instant_for_warning(station, time, now)
+  claim @has_taken(old self, station, :bad_clock, target, now, result)
 
   // The end of a wait never costs a bad clock its frame.
-  claim if frame.has_bad_clock and result is :late { target > @timeline.latest_by(now - @wait) }
+  claim if result is :late { target > @timeline.latest_by(now - @wait) }
 
   // Nor does an instant that went out early, unless the station was flagged then or since.
-  claim if frame.has_bad_clock and result is :late { @is_flagged_since(station, target) }
+  claim if result is :late { @is_flagged_since(station, target) }
 
-  // No other report is touched.
-  claim every instant: Instant, other: Int {
-    if instant != target or other != station or result is not :accepted {
-      @held(instant, other) == (old self).held(instant, other)
-    }
-  }
+  instant = @instant_for_warning(station, time, now)
+  @eras[station] += 1
+  outcome = @hold(station, :bad_clock, instant, now)
+  if outcome is :accepted { @flagged_at[station] = instant }
+  outcome
+}
 
-  instant = @instant_for(station, frame, now)
-  if frame.has_bad_clock { @eras[station] += 1 }
+// A station's first report for an instant stands, unless another says that its clock was bad.
+fn Aligner.hold(edit self, station: Size, sent: Report, instant: Instant, now: Moment) -> Outcome {
   if instant < @next { return :late }
   if instant > @timeline.latest_by(now + max_lead) { return :early }
 
@@ -125,13 +154,12 @@ pub fn Aligner.offer(edit self, station: Size, frame: Frame, now: Moment) -> Out
     @pending.get_or_insert_by(instant, () => List.filled(@station_count, Report.absent))
   is_news = match reports[station] {
     :absent => true
-    :good(_) => frame.has_bad_clock
+    :good(_) => sent is :bad_clock
     :bad_clock => false
   }
 
   if not is_news { return :duplicate }
-  reports[station] = report.of(frame, @eras[station], @timeline)
-  if frame.has_bad_clock { @flagged_at[station] = instant }
+  reports[station] = sent
   :accepted
 }
 

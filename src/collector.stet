@@ -81,9 +81,16 @@ fn Collector.take_waiting_datagrams(edit self, socket: net.Socket, limit: Size) 
 }
 
 fn Collector.take_datagram(edit self, bytes: [u8]) {
-  received = frame.decode(bytes) else return Intake.count_damaged()
+  received = frame.decode(bytes) else return @take_invalid(bytes)
   station = @positions.get(received.station_id) else return Intake.count_unknown()
   Intake.count_frame(station, @aligner.offer(station, received, Clock.now()))
+}
+
+// It's damaged, unless it's a known station's warning of a bad clock.
+fn Collector.take_invalid(edit self, bytes: [u8]) {
+  warning = frame.decode_warning(bytes) else return Intake.count_damaged()
+  station = @positions.get(warning.station_id) else return Intake.count_damaged()
+  Intake.count_frame(station, @aligner.offer_warning(station, warning.time, Clock.now()))
 }
 
 fn Collector.share(edit self, publication: Publication) {

@@ -29,8 +29,7 @@ pub fn decode(bytes: [u8]) -> Frame? {
   // The flag can't be lost on the way in.
   claim if result is some(frame) { frame.has_bad_clock == (bytes[3] != 0) }
 
-  if bytes.size != size or not bytes.starts_with(magic) { return none }
-  if bytes.be32(checked_size) != crc.crc32(0, bytes[..checked_size]) { return none }
+  if not is_intact(bytes) { return none }
 
   // An unknown flag might mean that the numbers can't be trusted.
   flags = bytes[3]
@@ -38,11 +37,32 @@ pub fn decode(bytes: [u8]) -> Frame? {
 
   Frame {
     station_id: try bytes.be16(4),
-    time: try Timestamp.of(try Moment.checked_from_micros(try Int.of(try bytes.be64(6)))),
+    time: try time_in(bytes),
     has_bad_clock: flags == bad_clock_flag,
     frequency: try Millihertz.of(try bytes.be32(14)),
     angle: try Angle.of(i32.wrap(try bytes.be32(18))),
   }
+}
+
+// What's left of a bad clock's frame if its numbers are out of range, as a step can put them.
+pub data Warning { station_id: u16, time: Timestamp? }
+
+// Returns none for anything but one whole, undamaged frame that reports a bad clock.
+pub fn decode_warning(bytes: [u8]) -> Warning? {
+  claim never panics
+
+  if not is_intact(bytes) or bytes[3] != bad_clock_flag { return none }
+  Warning { station_id: try bytes.be16(4), time: time_in(bytes) }
+}
+
+fn is_intact(bytes: [u8]) -> Bool {
+  bytes.size == size
+    and bytes.starts_with(magic)
+    and bytes.be32(checked_size) == crc.crc32(0, bytes[..checked_size])
+}
+
+fn time_in(bytes: [u8]) -> Timestamp? {
+  Timestamp.of(try Moment.checked_from_micros(try Int.of(try bytes.be64(6))))
 }
 
 pub fn Frame.encode(self) -> List<u8> {
