@@ -1466,3 +1466,16 @@ test "a glitch at one of two stations doesn't let the third speak for them" {
 
   expect story.changes == [:split(west, east)]
 }
+
+test "a split goes by who is slipping, and not by a step that the grid survived" {
+  (deviation, earliest, latest) = each((-20, 14s, 23s), (-100, 8s, 10s))
+  story = play_evenly(30s, (station, time) => Conduct {
+    deviation: if east.has(station) and time > 7s { deviation } else { 0 },
+    error: if station == birchley and time >= 6s { 60 * degree } else { 0 },
+  })
+
+  expect story.changes == [:split(east, west)]
+  split = story.time_of(story.changes[0])
+  expect earliest <= split <= latest
+  story.expect_groups(split, 30s, [(1, west), (2, east)])
+}
