@@ -1479,3 +1479,43 @@ test "a split goes by who is slipping, and not by a step that the grid survived"
   expect earliest <= split <= latest
   story.expect_groups(split, 30s, [(1, west), (2, east)])
 }
+
+type Survived = Int where 0 <= it <= 80
+type Haste = Int where 1 <= it <= 20
+
+// The steps come at 3 s, and the islands begin to slip over a second later.
+test "no split parts an island, whatever steps it survived, and through noise and glitches" (
+  rate: Rate,
+  islands: [Island; 6],
+  steps: [Survived; 6],
+  haste: Haste,
+  seed: Int,
+) {
+  var field = Field(rate), rng = random.new(seed), wild = 0, errors = List.filled(4 * rate, 0)
+  var shown = List<Group>()
+  for at in 0..(10 + 30 / haste) * rate {
+    if errors.is_empty() {
+      wild = rng.below(6)
+      errors = track.draw_glitch(rate, edit rng) + List.filled(rng.between(rate + 1, 2 * rate), 0)
+    }
+
+    glitch = errors.remove(0)
+    analysis = field.step(station => Conduct {
+      deviation: if at > 4 * rate + 2 { islands[station].breaking * haste / 25 } else { 0 },
+      error: rng.between(-20, 20)
+        + Int(at >= 3 * rate) * steps[station] * degree
+        + Int(station == wild) * glitch,
+    })
+
+    for change in analysis.changes {
+      expect change is :split(behind, ahead)
+        and count_islands(behind + ahead, islands)
+          == count_islands(behind, islands) + count_islands(ahead, islands)
+    }
+
+    shown = analysis.groups
+  }
+
+  expect shown.size == Set.of(islands).size
+  for group in shown { expect count_islands(group.stations, islands) == 1 }
+}
