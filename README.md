@@ -80,6 +80,8 @@ That's judged every two seconds. Once it's no longer slipping it's placed with n
 | `alarm` | A corridor that's not in alarm has been `joined` and over its limit, either way, for half a second's worth of instants in a row, rounded up | The `corridor` and its `angle` |
 | `cleared` | A corridor in alarm has been `joined` and at least 2° inside its limit for five seconds' worth of instants in a row, or is `apart` | The `corridor`, and the `reason`, which is `within` or `apart` |
 
+A split's sides go by who is slipping. If they can be chosen so as to part no two stations that were seen to keep pace over the last second, they are. Otherwise the group is cut at the widest gap in how far its stations have moved. There's a limit: **a step within that second may still decide the sides.**
+
 One station speaks for each group in a rejoining. In those two seconds it has to have held steady against at least half of the others shown there, unless none of them has. There's a limit: **in a group of two, neither can be outvoted.**
 
 A pause in good reports, however long, doesn't end a split. If a side goes `out_of_sight`, the first of its stations to return bring it back within three seconds, with its old id and no new `split`. If it has held steady against another group, `rejoined` is announced. The side of a station that missed the split itself may have to be guessed, as NOTES.md describes. A `gap` or a restart forgets the groups, so of a split that's still going on, only one side is in a group until they have slipped a further 90°.

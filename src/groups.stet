@@ -10,6 +10,7 @@ part rules/apart, rules/in_step, rules/placing, rules/rejoining, rules/whole
 
 import ./angle { degree }
 import ./balance { Balance }
+import ./cohorts { Cohorts }
 import ./corridors { Link }
 import ./rules/history {
   History, Offsets, Truth, are_at, between, held_steady, is_in_step, is_unbroken, kept_pace,
@@ -421,7 +422,8 @@ fn Groups.split_if_torn(edit self, group: Group, sights: [Sight]) -> Change? {
   }
 
   members = @measure(group, sights)
-  if tear(members) is some((behind, ahead)) and @confirm(members, behind, ahead) {
+  if tear(members) is some((low, high)) and @confirm(members, low, high) {
+    (behind, ahead) = @sides_by_pace(members, low, high, sights) else (low, high)
     @divide(group, if behind.has(group.stations[0]) { ahead } else { behind })
     return :split(behind, ahead)
   }
@@ -445,6 +447,36 @@ fn Groups.confirm(edit self, members: [Member], behind: [Size], ahead: [Size]) -
   rifts(members).any(rift => @strain.length(rift) > needed)
 }
 
+// A step that the grid survived leaves as wide a gap as a slip does. So if the `low` and the `high`
+// sides of that gap would part stations that have just kept pace, returns sides that don't.
+fn Groups.sides_by_pace(
+  self,
+  members: [Member],
+  low: [Size],
+  high: [Size],
+  sights: [Sight],
+) -> (List<Size>, List<Size>)? {
+  claim if result is some((behind, ahead)) { are_sides(behind, ahead, members) }
+
+  stations = members.map(member => member.station)
+  var cohorts = Cohorts(@places.size, stations, @recording.last_second(@window, sights))
+  if low.all(slow => high.all(fast => cohorts.parts(slow, fast))) { return none }
+
+  // The sides still have to have slipped apart. The oldest rift is the least likely to be a glitch.
+  between_cohorts = rifts(members).filter(each => cohorts.parts(each.behind, each.ahead))
+  rift = try between_cohorts.max_by(each => @strain.length(each))
+
+  // The narrowest gaps are closed first, until only the cohorts of its two ends are left.
+  by_drift = members.sorted_by(member => member.drift)
+  neighbors = List.filled_by(members.size - 1, at => (by_drift[at], by_drift[at + 1]))
+  for (slow, fast) in neighbors.sorted_by(((lower, upper)) => upper.drift - lower.drift) {
+    cohorts.join_within(rift, slow.station, fast.station)
+  }
+
+  behind = stations.filter(station => not cohorts.parts(station, rift.behind))
+  (behind, stations.filter(station => cohorts.parts(station, rift.behind)))
+}
+
 // If the members are stretched too far, returns the stations behind and ahead of their widest gap.
 fn tear(members: [Member]) -> (List<Size>, List<Size>)? {
   require members.size > 0
@@ -452,9 +484,7 @@ fn tear(members: [Member]) -> (List<Size>, List<Size>)? {
     every fast in members { fast.drift - slow.drift <= split_angle }
   }
 
-  claim if result is some((behind, ahead)) {
-    behind.size > 0 and ahead.size > 0 and are_among(behind, members) and are_among(ahead, members)
-  }
+  claim if result is some((behind, ahead)) { are_sides(behind, ahead, members) }
 
   drifts = members.map(member => member.drift).sorted()
   if drifts[drifts.size - 1] - drifts[0] <= split_angle { return none }
@@ -462,6 +492,10 @@ fn tear(members: [Member]) -> (List<Size>, List<Size>)? {
   behind = members.filter(member => member.drift <= boundary)
   ahead = members.filter(member => member.drift > boundary)
   (behind.map(member => member.station), ahead.map(member => member.station))
+}
+
+spec fn are_sides(behind: [Size], ahead: [Size], members: [Member]) -> Bool {
+  behind.size > 0 and ahead.size > 0 and are_among(behind, members) and are_among(ahead, members)
 }
 
 spec fn are_among(stations: [Size], members: [Member]) -> Bool {

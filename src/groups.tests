@@ -609,3 +609,32 @@ test "a station that gave up waiting on a side brings neither back after a pause
   expect rig.shown == [[0, 1], [2], [3]] and rig.groups.place(3).group == 3
   expect rig.changes == [:out_of_sight(2), :out_of_sight(1)]
 }
+
+test "a station that keeps pace with nobody goes with those that have moved as far" {
+  var rig = whole_rig()
+  rig.run(1s, [0, 80, 0, 0])
+  rig.run(1100ms, still)
+  rig.run(1s, [0, 0, each(-4, 4), -30])
+  expect rig.changes == [:split([3], [0, 1, 2])]
+}
+
+test "a step within the last second may still decide the sides" {
+  var rig = whole_rig()
+  rig.run(1s, [0, 0, -30, -30])
+  rig.angles[1] += 70 * degree
+  rig.run(200ms, [0, 0, -30, -30])
+  expect rig.changes == [:split([0, 2, 3], [1])]
+}
+
+// Each of the first four keeps pace with the next, and the last only swings.
+test "a bystander isn't named as the island because a chain of stations links a split's ends" {
+  var groups = Groups(Timeline { nominal_hz: 50, rate: 50 }, 5, []), changes = List<Change>()
+  for _ in 0..100 { _ = groups.update(List.filled(5, seen_at(0))) }
+  for at in 0..1_000 {
+    swing = (at % 20 - 10).abs() * 400
+    angles = [-50_000 - 28 * at, 0, 28 * at, 35_000 + 56 * at, swing]
+    changes += groups.update(angles.map(angle => seen_at(angle)))
+  }
+
+  expect changes == [:split([0], [1, 2, 3, 4])]
+}

@@ -256,6 +256,27 @@ pub fn Window.clear(edit self) {
   @size = 0
 }
 
+// The second that ends with `sights`, which come next. It reaches back into the `earlier` window if
+// need be, so it's no use for a station that has been lost since that ended.
+pub fn Window.last_second(self, earlier: Window, sights: [Sight]) -> Window {
+  own = min(@size, @timeline.rate)
+  rest = min(earlier.size, @timeline.rate - own)
+  var second = Window {
+    timeline: @timeline,
+    trails: List.filled_by(@trails.size, station => {
+      earlier.trails[station].last_items(rest) + @trails[station].last_items(own)
+    }),
+    glitches: List.filled_by(@trails.size, station => {
+      earlier.glitches[station].last_items(rest) + @glitches[station].last_items(own)
+    }),
+    size: rest + own,
+    start: @start + @size - own - rest,
+  }
+
+  second.record(sights)
+  second
+}
+
 pub fn Window.sighting_count(self, station: Size) -> Int {
   @trails[station].count(angle => angle is not none)
 }
@@ -514,6 +535,26 @@ pub fn Window.is_steady(self, station: Size, other: Size, skips_glitches: Bool =
   }
 
   @compare(station, other, skips_glitches) is some(comparison) and comparison.pace <= ordinary_pace
+}
+
+// Like `is_steady`, but half a second of meetings will do. If the two stayed together on balance, a
+// glitch of any size is also excused.
+pub fn Window.is_nearly_steady(self, station: Size, other: Size) -> Bool {
+  first = @first_meeting(station, other) else return false
+  last = @last_meeting(station, other, before: @size) else panic("they met")
+  if 2 * (last.at - first.at) < @timeline.rate { return false }
+  has_stayed = @stays_with(station, other)
+  if not has_stayed and is_too_fast(first, last, @timeline) { return false }
+
+  differences = @last_differences(station, other, @size).sorted()
+  wild = if has_stayed {
+    min(@timeline.most_in(max_glitch), (differences.size - 1) / 2)
+  } else {
+    0
+  }
+
+  range = differences[differences.size - 1 - wild] - differences[wild]
+  range * @timeline.rate <= ordinary_pace * (last.at - first.at)
 }
 
 // Whether two stations stayed within the ordinary pace on balance, though they may have swung.
