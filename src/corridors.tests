@@ -616,3 +616,24 @@ fn pause_in_standoff(seed: Int) {
     expect at < 80 or snapshot.corridors[0].state is not :joined
   }
 }
+
+// From the split on, group 1 is just the west.
+fn Story.expect_west_alone(self) {
+  for snapshot in @snapshots[7_720 / 20..] {
+    expect snapshot.groups[0].id == 1 and snapshot.groups[0].stations == names[..3]
+  }
+}
+
+test "a station returns to its own island, though it holds steady against the other too" {
+  (paused, from, back_by) = each((dunmore, 9s, 13.1s), (eastgate, 15s, 19.1s))
+  story = play(24s, just_tie, (station, time) => Conduct {
+    deviation: standoff(station, min(time, 10s)),
+    is_silent: station == paused and from <= time < from + 1s,
+  })
+
+  expect story.events().filter(((_, event)) => event is :split(_) | :rejoined(_))
+    == [(7.72s, east_splits)]
+  story.expect_west_alone()
+  story.expect_two_groups(back_by, 24s)
+  story.expect_angle(back_by, 24s, :apart, -171.0)
+}
