@@ -637,3 +637,52 @@ test "a station returns to its own island, though it holds steady against the ot
   story.expect_two_groups(back_by, 24s)
   story.expect_angle(back_by, 24s, :apart, -171.0)
 }
+
+// What a station's readings do in the first second or so after a pause.
+type Return = steady | settling | swinging | wild
+
+fn Return.error(self, since: Duration) -> Int {
+  match self {
+    :steady => 0
+    :settling => max(1_500 - since.ms(), 0) * 5
+    :swinging => if since < 1.2s { (300 - (since.ms() % 600 - 300).abs()) * 20 } else { 0 }
+    :wild => if since == 300ms { 5 * degree } else { 0 }
+  }
+}
+
+// One station of each island never pauses, and holds steady.
+test "no station is ever shown in the other island of a standoff, however it comes back" (
+  returns: [Return; 6],
+  is_noisy: Bool,
+  seed: Int,
+) {
+  var field = Field(just_tie, 10), rng = random.new(seed), back_at = [0; 6]
+  (loss, regulars) = ([0.0, 0.1, 0.3][rng.below(3)], [rng.below(3), 3 + rng.below(3)])
+  for at in 0..600 {
+    is_stormy = 140 <= at < 480
+    snapshot = field.step(station => {
+      if is_stormy and not regulars.has(station) and rng.chance(0.02) {
+        back_at[station] = max(back_at[station], at + rng.between(5, 40))
+      }
+
+      Conduct {
+        deviation: standoff(station, min(100ms * at, 10s)),
+        behind: Int(is_noisy) * rng.between(-20, 20)
+          + if back_at[station] > 0 {
+            returns[station].error(100ms * (at - back_at[station]))
+          } else {
+            0
+          },
+        is_silent: at < back_at[station]
+          or (is_stormy and at % 4 != station % 4 and rng.chance(loss)),
+      }
+    })
+
+    if at < 80 { continue }
+    for group in snapshot.groups {
+      expect group.stations.all(name => names[3..].has(name) == (group.id == 2))
+    }
+
+    expect at < 599 or snapshot.groups.sum(group => group.stations.size) == 6
+  }
+}
