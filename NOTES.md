@@ -3,9 +3,6 @@
 ## Open questions about the spec
 - **Should a split's sides ever leave together all of the stations that have slipped over 90°?** Those two may be linked by a chain of stations that each kept pace with the next, while some bystander kept pace with nobody. To part no such pair, the bystander would have to be named as the island, against rule 5. So there the group is cut at its widest gap.
 
-The owner will report this known fault separately:
-- While two islands keep pace, a station that's back from a pause, and isn't a wide corridor's end, may be placed in the wrong one.
-
 ## Rules that must always hold
 1. Within a run, each instant is published once, in order, and none is skipped in silence.
 2. Every station is accounted for at every instant: its own report for that instant is there, or it's listed as absent. A silent station can't hold up the others.
@@ -22,6 +19,7 @@ The owner will report this known fault separately:
 13. While a corridor is `joined`, wrapping around the circle is never a jump.
 14. A reader of a trend gets each second once and in order, and misses none unless a `gap` or an `error` says so.
 15. An instant at which an end is silent or has a bad clock adds nothing to a trend's `angle` or `slip`.
+16. A station that holds steady against its known side is never placed on another after a pause.
 
 ## Other rules that a user would notice
 - "In step" means the thresholds that README.md lists, which the owner has confirmed.
@@ -39,12 +37,14 @@ The owner will report this known fault separately:
 - A glitch lasts from its first wild reading to its last, so frames that are lost before or after it don't make it longer. Its steps are measured beyond what the reported frequency explains.
 - Once a glitch with a step of over 90° has ended, its readings count neither toward the 100 ms of a split, nor toward where a station's slip or balance counts from, nor in choosing who speaks for a group.
 - If the frequency changes during a glitch, its course may go by the frequency at the start, the middle or the end of each step, or ignore the glitch's own frequencies.
-- A station that's new, back from such a silence, or unseen at the instant of a split is first judged within three seconds. It then waits on the group of the station that it has kept closest pace with, unless it brings back a side of a split, as README.md describes.
+- A station that's new, back from such a silence, or unseen at the instant of a split is first judged within three seconds. It then waits on the group of the station that it has kept closest pace with, unless it brings back a side of a split, as README.md describes, or is kept on its known side.
+- A station is kept on its known side, if that's in sight, while it holds steady against a station shown there, or the other group's speaker does, or neither can be compared with one. For that, half a second of meetings is enough, and a glitch is excused as in choosing a split's sides.
+- To wait on another group doesn't cost a station its known side, unless it's shown there or its own side splits meanwhile.
 - A station's slip counts from the median of its last 0.2 seconds' worth of differences from the station that it's placed beside. If the two were seen together just twice in two seconds, and those differences are over 3° apart, they aren't compared. A wild reading may leave it waiting until the next judgment.
 - A station has moved against a group on balance if it has moved against at least half of the stations shown there. Each pair counts from when both were in sight, or from about the split that one of them missed. Each end of that is the median of three meetings a tenth of a second apart, if there were enough.
 - If no group is in sight, the first station in the grid file that can be placed founds one, and the others are judged against it. The same goes for a side of a split whose stations were all waiting.
 - During a split, a waiting station stays in no group while no group at all is shown.
-- A waiting station is placed in another group if it keeps pace with that one and not with its own. While a side that it may be on is unseen, it has to hold steady against the other group.
+- A waiting station is placed in another group if it keeps pace with that one and not with its own, or if it's kept on its known side. While a side that it may be on is unseen, it has to hold steady against the other group.
 - Of the stations that may speak for a group, the one that was seen most often does, and the first in the grid file if they tie. If only stations that are there by a guess have held steady against half of the others, nobody speaks.
 - A glitch keeps a station from holding steady against another group, so an island of one with a glitch every two seconds is never announced as `rejoined`.
 - A `split` names the waiting stations among its sides, and a `rejoined` doesn't. A station of either side is left out of a rejoining, and judged afresh, unless it was seen to stay within 1.5° a second of the other side's speaker, on balance over those two seconds.
@@ -53,7 +53,7 @@ The owner will report this known fault separately:
 - A returning station that holds steady against nobody also waits on its own side if that was in sight too briefly to compare it with.
 - A station that was unseen at a split could be on either side. If it holds steady against nobody and one of those sides is out of sight, it's shown as that side, or as its last group if both are. If each side that it couldn't be compared with is shown by stations that it may be slipping against, it joins any group that it keeps pace with.
 - That's a guess, and so is the place of a new station that holds steady against nobody while a side is out of sight. Such a station can't make its group rejoin. It's placed again once it holds steady against a station whose side is known, or a side comes back. A group that this leaves empty is `out_of_sight`.
-- A station that waits on none of the groups shown only begins to wait on the closest once it can be compared with each of them. It begins with no slip, unless it has stayed with a station that's there already, whose slip it then shares. If it's lost or placed again before it's shown, it counts as a new station.
+- A station that waits on none of the groups shown only begins to wait on the closest once it can be compared with each of them. It begins with no slip, unless it has stayed with a station that's there already, whose slip it then shares. If that isn't its known side, and it's lost or placed again before it's shown, it counts as a new station.
 - If the group that a station slipped against goes out of sight on a whole grid, the station founds a new one, so a later split has new ids.
 - A group that a new station founds while every side is out of sight counts as another side, until it rejoins.
 - When a group rejoins another, so do its stations that are out of sight.

@@ -84,7 +84,7 @@ A split's sides go by who is slipping. If they can be chosen so as to part no tw
 
 One station speaks for each group in a rejoining. In those two seconds it has to have held steady against at least half of the others shown there, unless none of them has. There's a limit: **in a group of two, neither can be outvoted.**
 
-A pause in good reports, however long, doesn't end a split. If a side goes `out_of_sight`, the first of its stations to return bring it back within three seconds, with its old id and no new `split`. If it has held steady against another group, `rejoined` is announced. The side of a station that missed the split itself may have to be guessed, as NOTES.md describes. A `gap` or a restart forgets the groups, so of a split that's still going on, only one side is in a group until they have slipped a further 90°.
+A pause in good reports, however long, doesn't end a split. If a side goes `out_of_sight`, the first of its stations to return bring it back within three seconds, with its old id and no new `split`. If it has held steady against another group, `rejoined` is announced. A returning station whose side is known, and which holds steady against that side, goes back there, even if it holds steady against another group too. The side of a station that missed the split itself may have to be guessed, as NOTES.md describes. A `gap` or a restart forgets the groups, so of a split that's still going on, only one side is in a group until they have slipped a further 90°.
 
 ## Corridors
 The grid file may name up to 64 pairs of different stations to watch. Each has a name of its own, formed as a station's is, and a `limit` of 5 to 180 whole degrees:
@@ -106,7 +106,7 @@ If there are any, each snapshot lists them in that order:
 
 An `unseen` instant pauses the count toward an `alarm` or a `cleared`. A lost end, a `gap`, or an `unplaced` or `apart` instant starts it again. An alarm stands until it's cleared, also through a `gap`, and only a restart forgets it. A snapshot's `alarm` includes that instant's events, which follow its other events in the corridors' order.
 
-Two groups stay two if a corridor has an end in each and is *wide*: over both its limit and 90°, the short way, at most of its sightings in the two seconds judged. That includes a side that's coming back into sight. Once a corridor has prevented a rejoining, a pause at its ends doesn't undo that. There's a limit: **islands that keep pace at a smaller angle still look connected,** as do those with no corridor in sight between them. And while two islands keep pace, any other station that's new or back from a pause may be placed in the wrong one.
+Two groups stay two if a corridor has an end in each and is *wide*: over both its limit and 90°, the short way, at most of its sightings in the two seconds judged. That includes a side that's coming back into sight. Once a corridor has prevented a rejoining, a pause at its ends doesn't undo that. There's a limit: **islands that keep pace at a smaller angle still look connected,** as do those with no corridor in sight between them. And while two islands keep pace, **a station that's new or missed the split may be placed in the wrong one.**
 
 ### Trends
 `trend NAME` sends a line for each whole UTC second, as soon as its last instant is published. It begins with the first second of which no instant has been published yet.

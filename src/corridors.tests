@@ -513,10 +513,10 @@ test "a wide island keeps its side, though one of its stations comes back slippi
   }
 }
 
-// East creeps by a thousandth of a hertz, so that dunmore is then placed on its own side.
 test "an end prevents a rejoining though it comes back a little after the rest of its side" {
+  creep = each(0, 1)
   story = play(20s, just_tie, (station, time) => Conduct {
-    deviation: standoff(station, time) + Int(is_east(station)),
+    deviation: standoff(station, time) + creep * Int(is_east(station)),
     is_silent: is_east(station) and 10s <= time < if station == dunmore { 12.9s } else { 12s },
   })
 
@@ -614,6 +614,13 @@ fn pause_in_standoff(seed: Int) {
 
     expect not snapshot.events.any(event => event is :rejoined(_))
     expect at < 80 or snapshot.corridors[0].state is not :joined
+    if at >= 80 { expect_own_islands(snapshot) }
+  }
+}
+
+fn expect_own_islands(snapshot: Snapshot) {
+  for group in snapshot.groups {
+    expect group.stations.all(name => names[3..].has(name) == (group.id == 2))
   }
 }
 
@@ -650,14 +657,35 @@ fn Return.error(self, since: Duration) -> Int {
   }
 }
 
-// One station of each island never pauses, and holds steady.
+type Position = Size where it < 6
+
+// A second corridor stays in sight, since a speaker that swings while `tie` is unseen ends the
+// standoff. That's bug 2 of the first review in REVIEWS.md.
 test "no station is ever shown in the other island of a standoff, however it comes back" (
-  returns: [Return; 6],
+  odd_return: Return,
+  odd: Position,
   is_noisy: Bool,
   seed: Int,
 ) {
-  var field = Field(just_tie, 10), rng = random.new(seed), back_at = [0; 6]
-  (loss, regulars) = ([0.0, 0.1, 0.3][rng.below(3)], [rng.below(3), 3 + rng.below(3)])
+  // Two stations that came back unsteady could really hold steady against each other.
+  var returns: [Return; 6] = [:steady; 6]
+  returns[odd] = odd_return
+  return_to_standoff(returns, is_noisy, seed, has_second_tie: true)
+}
+
+// Coldwater comes back settling, and can't be compared with all of the west.
+test "an end that slips against both islands waits on its own" {
+  returns: [Return; 6] = [:steady, :steady, :settling, :steady, :steady, :steady]
+  return_to_standoff(returns, true, 19, has_second_tie: false)
+}
+
+// One station of each island never pauses, and holds steady.
+fn return_to_standoff(returns: [Return; 6], is_noisy: Bool, seed: Int, has_second_tie: Bool) {
+  var rng = random.new(seed), back_at = [0; 6]
+  loss = [0.0, 0.1, 0.3][rng.below(3)]
+  regulars: [Size; 2] = [rng.below(3), 3 + rng.below(3)]
+  second_tie = between("second", regulars[0], regulars[1])
+  var field = Field(if has_second_tie { just_tie + [second_tie] } else { just_tie }, 10)
   for at in 0..600 {
     is_stormy = 140 <= at < 480
     snapshot = field.step(station => {
@@ -679,10 +707,20 @@ test "no station is ever shown in the other island of a standoff, however it com
     })
 
     if at < 80 { continue }
-    for group in snapshot.groups {
-      expect group.stations.all(name => names[3..].has(name) == (group.id == 2))
-    }
-
+    expect_own_islands(snapshot)
     expect at < 599 or snapshot.groups.sum(group => group.stations.size) == 6
   }
+}
+
+// Eastgate comes back while the islands still slip, and runs closer to the west until they stop.
+test "a station that waited on the other island goes back to its own, also after another pause" {
+  pauses_again = each(false, true)
+  story = play(20s, just_tie, (station, time) => Conduct {
+    deviation: if station == eastgate and 8s <= time < 10s { 20 } else { standoff(station, time) },
+    is_silent: station == eastgate
+      and (7.8s <= time < 8.3s or (pauses_again and 10.4s <= time < 12s)),
+  })
+
+  story.expect_west_alone()
+  story.expect_two_groups(15.1s, 20s)
 }

@@ -594,14 +594,14 @@ fn Groups.show(edit self, station: Size) {
   claim @keeps_rules(old self) and @continues(old self)
 
   @place(station).is_waiting = false
-  @sides.set_adrift(station, false)
+  @sides.settle(station)
 }
 
 fn Groups.place_stations(edit self, were_in_sight: [GroupId]) -> List<Change> {
   claim every change in result { change is :out_of_sight(_) }
   claim @keeps_rules(old self)
 
-  @forget_adrift()
+  @forget_waits()
 
   // A whole grid has no side to come back, so the stations that were waiting on it start afresh.
   if were_in_sight.is_empty() and @sides.open().is_empty() {
@@ -641,13 +641,13 @@ fn Groups.drop_guesses(edit self) {
     if is_side_back or known.any(other => @is_steady(station, other)) { @places[station] = none }
   }
 
-  @forget_adrift()
+  @forget_waits()
 }
 
-fn Groups.forget_adrift(edit self) {
+fn Groups.forget_waits(edit self) {
   claim @keeps_rules(old self)
 
-  @sides.forget_adrift(@stations_where(station => @places[station] is none))
+  @sides.forget_waits(@stations_where(station => @places[station] is none))
 }
 
 // A side of a split that's out of sight comes back as itself, and then only rejoins as any does.
@@ -727,8 +727,8 @@ fn Groups.place_newcomers(edit self) {
   for station in newcomers { @place_newcomer(station, open_sides) }
 }
 
-// A newcomer joins the station that it has kept closest pace with. Only the very first founds a
-// group, so there's no way to a second one but a split.
+// A newcomer joins the station that it has kept closest pace with, on its own side if it's still
+// there. Only the very first founds a group, so there's no way to a second one but a split.
 fn Groups.place_newcomer(edit self, station: Size, open_sides: [GroupId]) {
   proved require @window.has_seen(station)
   proved require open_sides.is_empty() or not @is_whole
@@ -737,7 +737,7 @@ fn Groups.place_newcomer(edit self, station: Size, open_sides: [GroupId]) {
 
   is_new = @sides.is_new(station)
   far = @far_sides(station)
-  closest = @closest_member(
+  closest = @closest_host(
     station,
     member => (is_new or @sides.known(member) is not none) and not far.has(@place(member).group),
   )
@@ -763,6 +763,23 @@ fn Groups.place_newcomer(edit self, station: Size, open_sides: [GroupId]) {
   } else if @places.all(place => place is none) {
     @found_group(station)
   }
+}
+
+// A station is kept from another group if it holds steady against its known side, or if that group
+// does, since then only chance decides which it seems closer to. It's also kept from it until one
+// of them can be compared with that side.
+fn Groups.is_kept_from(self, station: Size, id: GroupId) -> Bool {
+  home = @sides.home(station) else return false
+  if home == id { return false }
+  members = @known_members(home)
+  if members.is_empty() { return false }
+  if @holds_with(station, members) { return true }
+  speaker = @speaker(id) else return not @can_compare(station, home)
+  @holds_with(speaker, members) or not [station, speaker].any(each => @can_compare(each, home))
+}
+
+fn Groups.holds_with(self, station: Size, members: [Size]) -> Bool {
+  members.any(member => @is_steady(station, member) or @window.is_nearly_steady(station, member))
 }
 
 // The sides across a standoff from a station that has paused, unless it's seen to be wide no
@@ -826,6 +843,14 @@ fn Groups.closest_member(self, station: Size, is_wanted: fn(Size) -> Bool) -> Si
   best
 }
 
+// The closest member, or the closest on the station's own side if it's kept from that one's group.
+fn Groups.closest_host(self, station: Size, is_wanted: fn(Size) -> Bool) -> Size? {
+  closest = try @closest_member(station, is_wanted)
+  if not @is_kept_from(station, @place(closest).group) { return closest }
+  home = @sides.home(station)
+  @closest_member(station, member => is_wanted(member) and @place(member).group == home)
+}
+
 // Gives a station the group and the drift of a member. It waits there until it's reviewed.
 fn Groups.place_beside(edit self, station: Size, member: Size) {
   claim group_of(@places, station) == group_of(old @places, member) and @has_place(station)
@@ -845,7 +870,7 @@ fn Groups.review_waiting(edit self, station: Size) {
   proved require shown_in(@places, station) is none
   claim @keeps_rules(old self)
 
-  fitting = @fitting_groups(station)
+  fitting = @fitting_groups(station).filter(group => not @is_kept_from(station, group.id))
   if not fitting.any(group => group.id == @place(station).group) {
     (members, far) = (Set.of(fitting.flat_map(group => group.stations)), @far_sides(station))
     other = @closest_member(
@@ -902,14 +927,14 @@ fn Groups.is_slipping(self, station: Size, shown: [Size]) -> Bool {
 fn Groups.wait_on_closest(edit self, station: Size) {
   claim @keeps_rules(old self)
 
-  closest = @closest_member(station, member => @is_shown(member)) else return
+  closest = @closest_host(station, member => @is_shown(member)) else return
 
   // It begins with no slip, unless others of its island are waiting there already.
   id = @place(closest).group
   member = @companion(station, @members(id)) else @partner(station, closest) else return
   @place_beside(station, member)
+  if @sides.home(station) != id { @sides.set_adrift(station) }
   @sides.put_beside(station, closest, or_in: [])
-  @sides.set_adrift(station, true)
 }
 
 // Whether a station is seen not to be slipping against a group's shown members. On balance it has
