@@ -1519,3 +1519,43 @@ test "no split parts an island, whatever steps it survived, and through noise an
   expect shown.size == Set.of(islands).size
   for group in shown { expect count_islands(group.stations, islands) == 1 }
 }
+
+fn Story.disturbances(self) -> List<(Duration, Notice)> {
+  var found = List<(Duration, Notice)>()
+  for at, analysis in @analyses {
+    if analysis.notice is some(notice) and notice is :began(_, _) {
+      found.push((20ms * at, notice))
+    }
+  }
+
+  found
+}
+
+// Dunmore moves first and furthest, and one station's frame is lost.
+fn play_jolt(lossy: Size, lost_at: Duration) -> Story {
+  reached_at = [6.08s, 6.1s, 6.06s, 6s, 6.12s, 6.14s]
+  play_evenly(12s, (station, time) => Conduct {
+    deviation: 0,
+    is_silent: station == lossy and time == lost_at,
+    error: Int(time >= reached_at[station]) * (if station == dunmore { 20 } else { 5 }) * degree,
+  })
+}
+
+test "a station that jolted across a lost frame might have been first" {
+  story = play_jolt(dunmore, each(5.98s, 6s))
+  expect story.disturbances() == [(6.06s, :began([coldwater], [dunmore]))] and story.changes == []
+}
+
+test "a station that lost a frame and came back on course isn't unseen" {
+  expect play_jolt(ashford, 5.8s).disturbances() == [(6s, :began([dunmore], []))]
+}
+
+test "a station whose frequency dropped across a bad clock frame might have been first" {
+  (flagged_at, reached_at) = (each(5.98s, 6s), [6.2s, 6.2s, 6.1s, 6s, 6.2s, 6.2s])
+  story = play_evenly(12s, (station, time) => Conduct {
+    deviation: if time >= reached_at[station] { -100 } else { 0 },
+    has_bad_clock: station == dunmore and time == flagged_at,
+  })
+
+  expect story.disturbances() == [(6.1s, :began([coldwater], [dunmore]))] and story.changes == []
+}
