@@ -1559,3 +1559,52 @@ test "a station whose frequency dropped across a bad clock frame might have been
 
   expect story.disturbances() == [(6.1s, :began([coldwater], [dunmore]))] and story.changes == []
 }
+
+type Hiding = lost_frames | silence | flagged
+type Earlier = Int where 2 <= it <= 30
+
+// The station is hidden, and has good reports again so many tenths of a second before another is
+// disturbed.
+test "a station is unseen just if it could have been disturbed out of sight in the last two seconds" (
+  rate: Rate,
+  hiding: Hiding,
+  has_moved: Bool,
+  tenths: Earlier,
+  seed: Int,
+) {
+  var field = Field(rate), rng = random.new(seed), notices = List<Notice>()
+  hidden = rng.below(6)
+  disturbed = (hidden + rng.between(1, 5)) % 6
+  length = match hiding {
+    :lost_frames => rng.between(1, rate / 2 - 1)
+    :silence => rng.between(rate / 2, rate)
+    :flagged => rng.between(1, 3)
+  }
+
+  (back_at, deviation) = (7 * rate - tenths * rate / 10, rng.between(-500, 500))
+  move = Int(has_moved) * rng.between(2_100, 357_900)
+  for at in 0..=7 * rate {
+    analysis = field.step(station => {
+      is_hidden = station == hidden and back_at - length <= at < back_at
+      Conduct {
+        deviation,
+        is_silent: is_hidden and hiding is not :flagged,
+        has_bad_clock: is_hidden,
+        error: rng.between(-20, 20)
+          + Int(station == hidden and at >= back_at) * move
+          + Int(station == disturbed and at == 7 * rate) * 5 * degree,
+      }
+    })
+
+    if analysis.notice is some(notice) { notices.push(notice) }
+  }
+
+  // A jolt is timed by the reading that shows it, and a loss by its last instant.
+  is_unseen = if hiding is :lost_frames {
+    has_moved and back_at >= 5 * rate
+  } else {
+    back_at - 1 >= 5 * rate
+  }
+
+  expect notices == [:began([disturbed], if is_unseen { [hidden] } else { [] })]
+}
