@@ -20,6 +20,7 @@
 14. A reader of a trend gets each second once and in order, and misses none unless a `gap` or an `error` says so.
 15. An instant at which an end is silent or has a bad clock adds nothing to a trend's `angle` or `slip`.
 16. A station that holds steady against its known side is never placed on another after a pause.
+17. A station that may have been disturbed first, out of sight, is never left out of both `first` and `unseen`.
 
 ## Other rules that a user would notice
 - "In step" means the thresholds that README.md lists, which the owner has confirmed.
@@ -76,6 +77,8 @@
 - A trend has no line for the second in which the server started. Its reader gets every `gap` that's published after the command, even one that ends before its first second.
 - If an end is lost or there's a `gap` within a second, a trend takes the angle to have made the whole turns that best fit that second's median `slip`.
 - A station that comes into sight counts as calm only if every station was calm when it was last seen. Otherwise it's among the `unseen` of any disturbance until it has been calm for two seconds.
+- For a disturbance's `unseen`, a station counts as lost until its first report, also after a start or a `gap`.
+- A jolt across missing frames is measured at whichever end's frequency is nearer nominal. It never begins a disturbance, and isn't among the `arrivals`.
 - After a `gap`, grouping starts again, with ids from 1. A gap is sent to readers of `events` too.
 - If the server's clock is set back, nothing is published until it has caught up. After a large correction, restart the server.
 - Instants that are still waiting at a shutdown aren't published.

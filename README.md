@@ -80,6 +80,8 @@ That's judged every two seconds. Once it's no longer slipping it's placed with n
 | `alarm` | A corridor that's not in alarm has been `joined` and over its limit, either way, for half a second's worth of instants in a row, rounded up | The `corridor` and its `angle` |
 | `cleared` | A corridor in alarm has been `joined` and at least 2° inside its limit for five seconds' worth of instants in a row, or is `apart` | The `corridor`, and the `reason`, which is `within` or `apart` |
 
+A station is among a disturbance's `first` or `unseen` if, in the two seconds before, it was lost or its angle jolted across missing frames. To miss a frame and come back on course isn't enough, unless that was at the disturbance's instant or the one before. Movement across a bad clock frame never makes a station `first`.
+
 A split's sides go by who is slipping. If they can be chosen so as to part no two stations that were seen to keep pace over the last second, they are. Otherwise the group is cut at the widest gap in how far its stations have moved. There's a limit: **a step within that second may still decide the sides.**
 
 One station speaks for each group in a rejoining. In those two seconds it has to have held steady against at least half of the others shown there, unless none of them has. There's a limit: **in a group of two, neither can be outvoted.**

@@ -18,7 +18,8 @@ pub data Arrival { station: Size, instant: Instant }
 
 pub type Notice =
   // All of `first` were upset at the same instant. The `unseen` had no good report then or just
-  // before, or aren't known to have been calm, so it might have begun at one of them.
+  // before, aren't known to have been calm, or could lately have been upset out of sight. So it
+  // might have begun at one of them.
   | began(first: List<Size>, unseen: List<Size>)
   | spread(arrivals: List<Arrival>)
 
@@ -27,7 +28,8 @@ data Sensor {
   last: Sample,
   average: Int,  // in microhertz
   last_upset: Instant?,
-  has_been_calm: Bool,  // since it came into sight
+  has_been_calm: Bool,   // since it came into sight
+  last_hidden: Instant,  // when it was last lost, or found to have jolted across missing frames
   is_lost: Bool = false,
 }
 
@@ -38,7 +40,15 @@ fn Sensor.new(sample: Sample, is_all_calm: Bool) -> Sensor {
     average: sample.frequency * 1_000,
     last_upset: if is_all_calm { none } else { sample.instant },
     has_been_calm: is_all_calm,
+    last_hidden: sample.instant - 1,
   }
+}
+
+// Whether it would have been noticed if the station had been upset before this instant.
+fn Sensor.was_watched_until(self, instant: Instant, timeline: Timeline) -> Bool {
+  @has_been_calm
+    and @last.instant == instant - 1
+    and instant - @last_hidden > timeline.count_in(calm_time)
 }
 
 fn Sensor.is_calm_at(self, instant: Instant, timeline: Timeline) -> Bool {
@@ -53,8 +63,12 @@ fn Sensor.take_sample(edit self, sample: Sample, timeline: Timeline) -> Bool {
     @average_in(@last.frequency + change * missed / instants, timeline)
   }
 
+  // Across lost frames the frequency isn't known well enough to be sure of a jolt.
+  has_jolted = is_jolt(@last, sample, timeline)
+  if has_jolted and instants > 1 { @last_hidden = sample.instant }
+
   departure = sample.frequency * 1_000 - @average
-  is_upset = departure.abs() >= frequency_threshold * 1_000 or is_jolt(@last, sample, timeline)
+  is_upset = departure.abs() >= frequency_threshold * 1_000 or (has_jolted and instants == 1)
   was_calm = @is_calm_at(sample.instant, timeline)
 
   @last = sample
@@ -68,10 +82,7 @@ fn Sensor.average_in(edit self, frequency: Int, timeline: Timeline) {
   @average += (frequency * 1_000 - @average) / timeline.count_in(averaging_time)
 }
 
-// Across lost frames the frequency isn't known well enough to tell.
 fn is_jolt(last: Sample, sample: Sample, timeline: Timeline) -> Bool {
-  if sample.instant != last.instant + 1 { return false }
-
   // To take back a glitch's turn is no jolt.
   angle.wrap(last.departure(sample, timeline)).abs() >= jolt_threshold
 }
@@ -92,9 +103,7 @@ pub fn Detector.update(edit self, instant: Instant, sights: [Sight]) -> Notice? 
 
   var onsets = List<Size>(), unseen = List<Size>()
   for station, sight in sights {
-    was_watched = @sensors[station] is some(sensor)
-      and sensor.has_been_calm
-      and sensor.last.instant == instant - 1
+    was_watched = @sensors[station] is some(sensor) and sensor.was_watched_until(instant, @timeline)
     if sight is not :seen(_) or not was_watched { unseen.push(station) }
     if @sense(station, sight) { onsets.push(station) }
   }

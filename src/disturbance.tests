@@ -50,7 +50,11 @@ test "a station that wasn't seen is named as one that might have been first" {
 }
 
 test "a jolt in the angle is a disturbance" {
-  expect notices((_, _) => 50_000, jolted_at: 70)[0] == (70, :began([1], []))
+  expect notices((_, _) => 50_000, jolted_at: 170)[0] == (170, :began([1], []))
+}
+
+test "for two seconds after a start or a gap, any station might have been first" {
+  expect notices((_, _) => 50_000, jolted_at: 70)[0] == (70, :began([1], [0, 2]))
 }
 
 test "noise, a slow ramp and a steady frequency far from nominal are no disturbance" {
