@@ -379,6 +379,10 @@ fn rifts(members: [Member]) -> List<Rift> {
     any fast in members { fast.drift - slow.drift > split_angle }
   }
 
+  claim every rift in result {
+    is_among(rift.behind, members) and is_among(rift.ahead, members)
+  }
+
   var found = List<Rift>()
   slowest = members.min_by(member => member.drift) else return found
   for fast in members {
@@ -459,22 +463,32 @@ fn Groups.sides_by_pace(
   claim if result is some((behind, ahead)) { are_sides(behind, ahead, members) }
 
   stations = members.map(member => member.station)
-  var cohorts = Cohorts(@places.size, stations, @recording.last_second(@window, sights))
+  cohorts = Cohorts(@places.size, stations, @recording.last_second(@window, sights))
   if low.all(slow => high.all(fast => cohorts.parts(slow, fast))) { return none }
 
   // The sides still have to have slipped apart. The oldest rift is the least likely to be a glitch.
   between_cohorts = rifts(members).filter(each => cohorts.parts(each.behind, each.ahead))
   rift = try between_cohorts.max_by(each => @strain.length(each))
+  sides_of(rift, members, cohorts)
+}
 
-  // The narrowest gaps are closed first, until only the cohorts of its two ends are left.
+// The narrowest gaps are closed first, until only the cohorts of the rift's two ends are left.
+fn sides_of(rift: Rift, members: [Member], take cohorts: Cohorts) -> (List<Size>, List<Size>) {
+  proved require is_among(rift.behind, members) and is_among(rift.ahead, members)
+  proved require cohorts.parts(rift.behind, rift.ahead)
+  claim are_sides(result.0, result.1, members)
+
   by_drift = members.sorted_by(member => member.drift)
   neighbors = List.filled_by(members.size - 1, at => (by_drift[at], by_drift[at + 1]))
   for (slow, fast) in neighbors.sorted_by(((lower, upper)) => upper.drift - lower.drift) {
+    invariant cohorts.parts(rift.behind, rift.ahead)
+
     cohorts.join_within(rift, slow.station, fast.station)
   }
 
-  behind = stations.filter(station => not cohorts.parts(station, rift.behind))
-  (behind, stations.filter(station => cohorts.parts(station, rift.behind)))
+  behind = members.filter(member => not cohorts.parts(member.station, rift.behind))
+  ahead = members.filter(member => cohorts.parts(member.station, rift.behind))
+  (behind.map(member => member.station), ahead.map(member => member.station))
 }
 
 // If the members are stretched too far, returns the stations behind and ahead of their widest gap.
@@ -499,9 +513,11 @@ spec fn are_sides(behind: [Size], ahead: [Size], members: [Member]) -> Bool {
 }
 
 spec fn are_among(stations: [Size], members: [Member]) -> Bool {
-  every station in stations {
-    any member in members { member.station == station }
-  }
+  every station in stations { is_among(station, members) }
+}
+
+spec fn is_among(station: Size, members: [Member]) -> Bool {
+  any member in members { member.station == station }
 }
 
 // Eases each member's drift toward the median, so that slow changes never add up to a split.
@@ -824,7 +840,9 @@ fn Groups.fitting_groups(self, station: Size) -> List<Group> {
     every member in group.stations { shown_in(@places, member) == group.id }
   }
 
-  @shown_groups().filter(group => @keeps_pace(station, group.stations))
+  @shown_groups().filter(group => {
+    @keeps_pace(station, group.stations) and not @is_kept_from(station, group.id)
+  })
 }
 
 fn Groups.closest_member(self, station: Size, is_wanted: fn(Size) -> Bool) -> Size? {
@@ -870,7 +888,7 @@ fn Groups.review_waiting(edit self, station: Size) {
   proved require shown_in(@places, station) is none
   claim @keeps_rules(old self)
 
-  fitting = @fitting_groups(station).filter(group => not @is_kept_from(station, group.id))
+  fitting = @fitting_groups(station)
   if not fitting.any(group => group.id == @place(station).group) {
     (members, far) = (Set.of(fitting.flat_map(group => group.stations)), @far_sides(station))
     other = @closest_member(
