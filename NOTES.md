@@ -39,7 +39,7 @@
 - Once a glitch with a step of over 90° has ended, its readings count neither toward the 100 ms of a split, nor toward where a station's slip or balance counts from, nor in choosing who speaks for a group.
 - If the frequency changes during a glitch, its course may go by the frequency at the start, the middle or the end of each step, or ignore the glitch's own frequencies.
 - A station that's new, back from such a silence, or unseen at the instant of a split is first judged within three seconds. It then waits on the group of the station that it has kept closest pace with, unless it brings back a side of a split, as README.md describes, or is kept on its known side.
-- A station is kept on its known side, if that's in sight, while it holds steady against a station shown there, or the other group's speaker does, or neither can be compared with one. For that, half a second of meetings is enough, and a glitch is excused as in choosing a split's sides.
+- A station is kept on its known side, if that's in sight, while it holds steady against a station shown there, or a station of the other group does (the closest, or the first once it's waiting), or neither can be compared with one. For that, half a second of meetings is enough, and a glitch is excused as in choosing a split's sides.
 - To wait on another group doesn't cost a station its known side, unless it's shown there or its own side splits meanwhile.
 - A station's slip counts from the median of its last 0.2 seconds' worth of differences from the station that it's placed beside. If the two were seen together just twice in two seconds, and those differences are over 3° apart, they aren't compared. A wild reading may leave it waiting until the next judgment.
 - A station has moved against a group on balance if it has moved against at least half of the stations shown there. Each pair counts from when both were in sight, or from about the split that one of them missed. Each end of that is the median of three meetings a tenth of a second apart, if there were enough.

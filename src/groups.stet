@@ -781,21 +781,16 @@ fn Groups.place_newcomer(edit self, station: Size, open_sides: [GroupId]) {
   }
 }
 
-// A station is kept from another group if it holds steady against its known side, or if that group
-// does, since then only chance decides which it seems closer to. It's also kept from it until one
-// of them can be compared with that side.
-fn Groups.is_kept_from(self, station: Size, id: GroupId) -> Bool {
+// A station is kept from a `rival` in another group if it holds steady against its known side, or
+// if the rival does, since then only chance decides which it seems closer to. It's also kept from
+// the rival until one of them can be compared with that side.
+fn Groups.is_kept_from(self, station: Size, rival: Size) -> Bool {
   home = @sides.home(station) else return false
-  if home == id { return false }
+  if home == @place(rival).group { return false }
   members = @known_members(home)
   if members.is_empty() { return false }
-  if @holds_with(station, members) { return true }
-  speaker = @speaker(id) else return not @can_compare(station, home)
-  @holds_with(speaker, members) or not [station, speaker].any(each => @can_compare(each, home))
-}
-
-fn Groups.holds_with(self, station: Size, members: [Size]) -> Bool {
-  members.any(member => @is_steady(station, member) or @window.is_nearly_steady(station, member))
+  [station, rival].any(each => members.any(member => @window.is_nearly_steady(each, member)))
+    or not [station, rival].any(each => @can_compare(each, home))
 }
 
 // The sides across a standoff from a station that has paused, unless it's seen to be wide no
@@ -841,7 +836,7 @@ fn Groups.fitting_groups(self, station: Size) -> List<Group> {
   }
 
   @shown_groups().filter(group => {
-    @keeps_pace(station, group.stations) and not @is_kept_from(station, group.id)
+    @keeps_pace(station, group.stations) and not @is_kept_from(station, group.stations[0])
   })
 }
 
@@ -864,7 +859,7 @@ fn Groups.closest_member(self, station: Size, is_wanted: fn(Size) -> Bool) -> Si
 // The closest member, or the closest on the station's own side if it's kept from that one's group.
 fn Groups.closest_host(self, station: Size, is_wanted: fn(Size) -> Bool) -> Size? {
   closest = try @closest_member(station, is_wanted)
-  if not @is_kept_from(station, @place(closest).group) { return closest }
+  if not @is_kept_from(station, closest) { return closest }
   home = @sides.home(station)
   @closest_member(station, member => is_wanted(member) and @place(member).group == home)
 }

@@ -542,19 +542,27 @@ pub fn Window.is_steady(self, station: Size, other: Size, skips_glitches: Bool =
 pub fn Window.is_nearly_steady(self, station: Size, other: Size) -> Bool {
   first = @first_meeting(station, other) else return false
   last = @last_meeting(station, other, before: @size) else panic("they met")
-  if 2 * (last.at - first.at) < @timeline.rate { return false }
-  has_stayed = @stays_with(station, other)
-  if not has_stayed and is_too_fast(first, last, @timeline) { return false }
+  instants = last.at - first.at
+  if 2 * instants < @timeline.rate { return false }
 
-  differences = @last_differences(station, other, @size).sorted()
-  wild = if has_stayed {
-    min(@timeline.most_in(max_glitch), (differences.size - 1) / 2)
-  } else {
-    0
+  // The range grows from the ends of their span, which are no glitch.
+  Span { first: early, last: late, .. } = @span(station, other) else panic("they met")
+  var low = min(early.difference, late.difference), high = max(early.difference, late.difference)
+  var excuses = if is_too_fast(early, late, @timeline) { 0 } else { @timeline.most_in(max_glitch) }
+  too_wide = ((ordinary_pace + 1) * instants).ceil_div(@timeline.rate)
+  others = @trails[other]
+  for at, angle in @trails[station] {
+    difference = (angle else continue) - (others[at] else continue)
+    if max(high, difference) - min(low, difference) < too_wide {
+      low = min(low, difference)
+      high = max(high, difference)
+    } else if not @has_glitch(station, other, at) {
+      if excuses == 0 { return false }
+      excuses -= 1
+    }
   }
 
-  range = differences[differences.size - 1 - wild] - differences[wild]
-  range * @timeline.rate <= ordinary_pace * (last.at - first.at)
+  true
 }
 
 // Whether two stations stayed within the ordinary pace on balance, though they may have swung.

@@ -66,3 +66,31 @@ test "no glitch changes whether a station stays with another" {
   window = full_window(at => seen(at * step + Int(at == wild_at) * error))
   expect window.stays_with(1, 0) == (step == 0)
 }
+
+type Jitter = Int where -1_600 <= it <= 1_600
+
+test "two stations that are steady are nearly steady" (jitters: [Jitter?; 20]) {
+  window = full_window(at => jitters[at].map(seen) else :missed)
+  expect window.is_nearly_steady(1, 0) or not window.is_steady(1, 0)
+}
+
+test "one wild reading leaves two stations nearly steady just when their pace is ordinary" {
+  (step, wild_at, error) = (each(0, 150, -151, 700), each(0..20), each(0, 5_000, -60_000))
+  window = full_window(at => seen(at * step + Int(at == wild_at) * error))
+  expect window.is_nearly_steady(1, 0) == (step.abs() <= 150)
+}
+
+test "a swing isn't nearly steady, and nor is less than half a second" {
+  expect not full_window(at => seen((at - 10).abs() * 500)).is_nearly_steady(1, 0)
+  expect full_window(at => if at < 14 { :lost } else { seen(0) }).is_nearly_steady(1, 0)
+  expect not full_window(at => if at < 15 { :lost } else { seen(0) }).is_nearly_steady(1, 0)
+}
+
+test "the last second reaches back into the earlier window" {
+  (earlier, size) = (full_window(at => seen(at)), each(0..20))
+  var window = copy earlier
+  window.clear()
+  for at in 20..20 + size { window.record([seen(0), seen(at)]) }
+  second = window.last_second(earlier, [seen(0), seen(20 + size)])
+  expect second.last_differences(1, 0, 20) == List.filled_by(11, age => 20 + size - age)
+}
