@@ -843,11 +843,11 @@ fn Groups.fitting_groups(self, station: Size) -> List<Group> {
 fn Groups.closest_member(self, station: Size, is_wanted: fn(Size) -> Bool) -> Size? {
   claim if result is some(other) { is_wanted(other) }
 
-  var best: Size? = none, best_pace = Int.max_value()
+  var best: Size? = none, best_pace: Int? = none
   for other, place in @places {
     if place is none or not is_wanted(other) { continue }
-    comparison = @window.compare(station, other) else continue
-    if comparison.pace < best_pace {
+    comparison = @window.compare(station, other, max_pace: best_pace) else continue
+    if best_pace is not some(pace) or comparison.pace < pace {
       best = other
       best_pace = comparison.pace
     }

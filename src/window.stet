@@ -478,12 +478,14 @@ proof fn two_are_counted(values: [Int], usual: Int, one: Int, another: Int) {
 }
 
 // Compares a station's angle with another's. Returns none unless the instants at which both were
-// seen span half of the window, and they have a usual difference.
+// seen span half of the window, and they have a usual difference. It also gives up as soon as their
+// pace is sure to be over `max_pace`.
 pub fn Window.compare(
   self,
   station: Size,
   other: Size,
   skips_glitches: Bool = false,
+  max_pace: Int? = none,
 ) -> Comparison? {
   claim if not skips_glitches and result is some(comparison) and comparison.pace <= ordinary_pace {
     @holds_steady(station, other)
@@ -493,6 +495,7 @@ pub fn Window.compare(
 
   var first: Int? = none, last = 0, difference = 0, low = Int.max_value(), high = Int.min_value()
   var meetings = 0  // It's only counted up to three.
+  max_range = max_pace.map(pace => (pace + 1) * @size / @timeline.rate) else Int.max_value()
   for at, angle in @trails[station] {
     invariant if first is some(earliest) {
       0 <= earliest <= last < at
@@ -512,6 +515,7 @@ pub fn Window.compare(
     if meetings <= 2 and not @has_glitch(station, other, at) { meetings += 1 }
     low = min(low, difference)
     high = max(high, difference)
+    if high - low > max_range { return none }
     first = first else at
     last = at
   }
@@ -534,7 +538,8 @@ pub fn Window.is_steady(self, station: Size, other: Size, skips_glitches: Bool =
     return false
   }
 
-  @compare(station, other, skips_glitches) is some(comparison) and comparison.pace <= ordinary_pace
+  @compare(station, other, skips_glitches, ordinary_pace) is some(comparison)
+    and comparison.pace <= ordinary_pace
 }
 
 // Like `is_steady`, but half a second of meetings will do. If the two stayed together on balance, a

@@ -94,3 +94,14 @@ test "the last second reaches back into the earlier window" {
   second = window.last_second(earlier, [seen(0), seen(20 + size)])
   expect second.last_differences(1, 0, 20) == List.filled_by(11, age => 20 + size - age)
 }
+
+type Pace = Int where 0 <= it <= 3_000
+
+test "a comparison is only given up if its pace is over the most that's wanted" (
+  jitters: [Jitter?; 20],
+  max_pace: Pace,
+) {
+  window = full_window(at => jitters[at].map(seen) else :missed)
+  (whole, hasty) = (window.compare(1, 0), window.compare(1, 0, max_pace: max_pace))
+  expect hasty == whole or (hasty is none and whole is some(found) and found.pace > max_pace)
+}
