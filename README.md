@@ -123,16 +123,16 @@ Two groups stay two if a corridor has an end in each and is *wide*: over both it
 A second that has no instant outside a `gap` gets no line. In any other, a gap's instants count as `unseen`, with the alarm as it stood. If a gap takes the end of such a second, that second's line comes just before the `gap`.
 
 ## What's proved
-The claims about whole runs are in src/rules/, and each covers the time from a start or a `gap` to the next. Those about groups go by the unwrapped angles, so a turn that's miscounted, outside the cases below, passes for real slip. [REVIEWS.md](REVIEWS.md) lists bugs that the proofs and the tests both miss.
+The claims about whole runs are in src/rules/, and each covers the time from a start or a `gap` to the next. Those about groups go by the unwrapped angles, so a turn that's miscounted, outside the cases below, passes for real slip. [REVIEWS.md](REVIEWS.md) lists bugs that the proofs and the tests both missed, and says which are still there.
 
 - **Once and in order.** In one run, each instant or gap that's released begins just where the last one ended. None is released before its time, and once its wait is over, no silent station can hold it back. Each one's line is added to the readers' history, which nothing else adds to. A stream other than `trend` sends each line that it fetches once, and then fetches the one that follows it. The proof stops where a line is handed to the connection.
 - **Absent stations.** A released instant holds just the reports that were accepted for it, and no station is called absent before the wait is over. Its line of JSON lists each station exactly once: as `absent`, as `bad_clock`, or with the frequency and angle of its own aligned report. A gap lists every station as absent.
-- **Wraparound.** An unwrapped angle is always the aligned report's angle plus whole turns. The turns are counted exactly in these cases, wherever the angle crosses the seam, unless this step or one of the last few was over 90° from what the frequency explains, and so may be part of a glitch:
+- **Wraparound.** An unwrapped angle is always the aligned report's angle plus whole turns. Unless a flagged frame came between two readings, the turns are counted exactly in these cases, wherever the angle crosses the seam, except if this step or one of the last few was over 90° from what the frequency explains, and so may be part of a glitch:
   - A move of up to 90° between consecutive instants, within 2 Hz of nominal.
   - A move across up to half a second of lost frames, at any frequency, if the frequencies at both ends explain it to within 170°.
 - **Glitches.** Take a station at a steady frequency, whose last few readings kept to one course. A glitch of any angles at consecutive instants leaves no turn in the reading that ends it, if it has a step of over 90°. One wild angle leaves none whatever its size.
 - **Differences.** A `difference` is between two stations of one group that both have good reports, and is that of their unwrapped angles plus whole turns. At first they make the two stations' usual difference the short way around. Those turns then stay the same, also through lost frames, until the reference changes or one of the two is lost.
-- **Bad clocks.** A station that's listed as `bad_clock` is lost at that instant. Only a station with a good report at that very instant is shown in a group, on a side of a split, or as first to be disturbed. It isn't proved that a flagged frame is listed before the readings that follow it. If it's listed late, as when the server is held up, the clock's step can still cause a `split`.
+- **Bad clocks.** A station that's listed as `bad_clock` is lost at that instant. Only a station with a good report at that very instant is shown in a group, on a side of a split, or as first to be disturbed. Each reading is published with the number of its station's flagged frames that were taken before it, dropped ones included. An angle is never followed from one such number to another, and the station is lost there instead. That every flagged datagram is taken, in the order of its arrival, is only tested.
 - **No false split.** If the stations' unwrapped angles keep exactly the same differences, no split is announced, whichever of them come and go. That holds though a lost station comes back at any new angle, and though the differences at one instant of the run are wild, which means over 3° out. On any grid, a split is only announced once the server has counted over 90° of slip between two stations that are in one group or waiting to join it.
 - **Groups.** No station is shown in two groups. Until a split has been announced, there's at most one group and no `rejoined`.
 - **Islands stay apart.** Take any stations that were all lost at once or are new, and that have slipped against each of the others ever since, by over 1.5° a second between any two sightings. None of them is shown in a group with any of the others, whatever pauses follow. That says nothing of an island of which only some stations paused, or once noise or a wild reading has made any two sightings seem in step. On any grid, a waiting station is only shown in a group where nobody else is, or where it was found to keep pace with a station that's shown.
@@ -149,10 +149,12 @@ The claims about whole runs are in src/rules/, and each covers the time from a s
 - That swings, load changes, noise and glitches cause no split, even if glitches recur or overlap, and that a glitch leaves no turn behind after lost frames or another glitch, or while the frequency changes.
 - That two stations' usual difference is a recent one that no wild reading or glitch decides, so neither do they decide a `difference`'s turns.
 - That a split takes 100 ms, that a glitch neither changes its sides nor hides a slip, and that slip which nobody saw isn't counted once stations have moved or split.
-- That a station is listed as `bad_clock` however far out its clock is, even if it flags just one frame.
+- That a split's sides part no stations that have just kept pace, whatever steps they survived before.
+- That a returning station goes back to its known side while two islands keep pace.
+- That a station is listed as `bad_clock` however far out its clock or its numbers are, even if it flags just one frame.
 - That a station has to keep pace with most of a group, and not just one member, which station speaks for a group, and which is its reference.
 - Carrying the angle of a frame that's between two instants to the nearest one.
-- Where and when a disturbance is noticed.
+- Where and when a disturbance is noticed, and who is `unseen`.
 - Reading corridors from the grid file, and that a `joined` one begins the short way, whatever glitches there are.
 - That a wide corridor keeps a returning side apart, and that no run of pauses then lets it rejoin.
 - A trend's `angle` in a second with a gap or a lost end, which turns it has, how its halves are rounded, and that it's the plain average unless there's a wrap. Also a trend's `time`, its `alarm` if a gap takes the second's end, and that its lines are sent.

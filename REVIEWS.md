@@ -1,4 +1,5 @@
 # Reviews
+Since these were written, bugs 1 and 3 of the first review have been fixed, with its gap about a station that returns to the wrong island. So have bugs 1, 2, 4 and 6 of the second. The owner hasn't asked for the rest.
 
 ## 2027-01-08, at e2fe4a5
 I found five bugs, and saw each in the built server over real sockets. None is in `trend` itself.
