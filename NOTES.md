@@ -61,7 +61,7 @@
 - A split that began before the server could see it is announced after a further 90°, and one slower than about 4 to 8 mHz is never announced. A station that slips that slowly may wait in no group for good, and so may one that's always lost again before it has slipped 90°.
 - The 100 ms of a split are counted for a pair of stations, at the instants when both are seen. So lost frames delay a split, and don't start the count again, unless one of the two is meanwhile seen to come back to a third station.
 - A split waits for its sides to stay the same for 100 ms as well, but for no more than 300 ms in all.
-- In choosing a split's sides, two stations have kept pace if their meetings in the last second span half of it, and their differences stay within 1.5° a second for that time. A tenth of a second of wild readings is excused if they stayed together on balance.
+- In choosing a split's sides, two stations have kept pace if their meetings in the last second span half of it, and their differences stay within 1.5° a second for that time. A tenth of a second of wild readings is excused if they stayed together on balance. If that leaves no sides to choose, it's only excused once it's over.
 - If several choices of sides part no such stations, the widest gap is cut if it's one of them. Otherwise the two stations that have been too far apart for longest are parted, and any that kept pace with neither side go with those that have moved most nearly as far.
 - Slow movement is forgiven through lost frames too, except at an instant when only one station of the group is seen.
 - A snapshot's groups have only the stations with a good report at that instant, so an island of one drops out when its frame is lost. Events don't flicker that way.

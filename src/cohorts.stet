@@ -6,11 +6,16 @@ import ./window { Window }
 pub type Cohorts { labels: List<Size> }
 
 // Those of the `stations` that kept pace in the window are together, also by way of others.
-pub fn Cohorts.new(station_count: Size, stations: [Size], window: Window) -> Cohorts {
+pub fn Cohorts.new(
+  station_count: Size,
+  stations: [Size],
+  window: Window,
+  is_strict: Bool,
+) -> Cohorts {
   var cohorts = Cohorts { labels: List.filled_by<Size>(station_count, station => station) }
   for at, station in stations {
     for other in stations[..at] {
-      if cohorts.parts(station, other) and window.is_nearly_steady(station, other) {
+      if cohorts.parts(station, other) and window.is_nearly_steady(station, other, is_strict) {
         cohorts.join(station, other)
       }
     }

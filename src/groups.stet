@@ -463,13 +463,20 @@ fn Groups.sides_by_pace(
   claim if result is some((behind, ahead)) { are_sides(behind, ahead, members) }
 
   stations = members.map(member => member.station)
-  cohorts = Cohorts(@places.size, stations, @recording.last_second(@window, sights))
-  if low.all(slow => high.all(fast => cohorts.parts(slow, fast))) { return none }
+  second = @recording.last_second(@window, sights)
 
-  // The sides still have to have slipped apart. The oldest rift is the least likely to be a glitch.
-  between_cohorts = rifts(members).filter(each => cohorts.parts(each.behind, each.ahead))
-  rift = try between_cohorts.max_by(each => @strain.length(each))
-  sides_of(rift, members, cohorts)
+  // A slip that has only just been seen can pass for a glitch, and so link the two sides.
+  for is_strict in [false, true] {
+    cohorts = Cohorts(@places.size, stations, second, is_strict)
+    if low.all(slow => high.all(fast => cohorts.parts(slow, fast))) { return none }
+
+    // The sides still have to have slipped apart. The oldest rift is least likely to be a glitch.
+    between_cohorts = rifts(members).filter(each => cohorts.parts(each.behind, each.ahead))
+    rift = between_cohorts.max_by(each => @strain.length(each)) else continue
+    return sides_of(rift, members, cohorts)
+  }
+
+  none
 }
 
 // The narrowest gaps are closed first, until only the cohorts of the rift's two ends are left.

@@ -1483,7 +1483,6 @@ test "a split goes by who is slipping, and not by a step that the grid survived"
 type Survived = Int where 0 <= it <= 80
 type Haste = Int where 1 <= it <= 20
 
-// The steps come at 3 s, and the islands begin to slip over a second later.
 test "no split parts an island, whatever steps it survived, and through noise and glitches" (
   rate: Rate,
   islands: [Island; 6],
@@ -1491,7 +1490,32 @@ test "no split parts an island, whatever steps it survived, and through noise an
   haste: Haste,
   seed: Int,
 ) {
-  var field = Field(rate), rng = random.new(seed), wild = 0, errors = List.filled(4 * rate, 0)
+  // A step of 91° just as the frequency changes may measure as 90°, which is no glitch.
+  step_and_slip(rate, islands, steps, haste, seed, first_wild: 4 * rate + 4)
+}
+
+// A glitch hides all but the last tenth of a second of one station's slip.
+test "a station that has only just been seen to slip doesn't link a split's two sides" {
+  (m, f, s) = (Island.mainland, Island.fast, Island.slow)
+  step_and_slip(119, [s, f, f, f, m, m], [0, 0, 0, 75, 0, 0], 14, 90, first_wild: 476)
+  step_and_slip(118, [f, f, m, s, m, m], [0, 80, 0, 0, 0, 0], 9, 0, first_wild: 472)
+}
+
+test "a reading that's only just wild doesn't use up what's forgiven of an island's noise" {
+  islands: [Island; 6] = [:slow, :mainland, :fast, :mainland, :slow, :mainland]
+  step_and_slip(94, islands, [71, 0, 0, 0, 0, 0], 2, 1, first_wild: 380)
+}
+
+// The steps come at 3 s, and the islands begin to slip over a second later.
+fn step_and_slip(
+  rate: Rate,
+  islands: [Island; 6],
+  steps: [Survived; 6],
+  haste: Haste,
+  seed: Int,
+  first_wild: Int,
+) {
+  var field = Field(rate), rng = random.new(seed), wild = 0, errors = List.filled(first_wild, 0)
   var shown = List<Group>()
   for at in 0..(10 + 30 / haste) * rate {
     if errors.is_empty() {

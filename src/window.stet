@@ -543,28 +543,30 @@ pub fn Window.is_steady(self, station: Size, other: Size, skips_glitches: Bool =
 }
 
 // Like `is_steady`, but half a second of meetings will do. If the two stayed together on balance, a
-// glitch of any size is also excused.
-pub fn Window.is_nearly_steady(self, station: Size, other: Size) -> Bool {
+// glitch of any size is also excused, though if it `is_strict`, only one that's over.
+pub fn Window.is_nearly_steady(self, station: Size, other: Size, is_strict: Bool = false) -> Bool {
   first = @first_meeting(station, other) else return false
   last = @last_meeting(station, other, before: @size) else panic("they met")
   instants = last.at - first.at
   if 2 * instants < @timeline.rate { return false }
 
-  // The range grows from the ends of their span, which are no glitch.
-  Span { first: early, last: late, .. } = @span(station, other) else panic("they met")
-  var low = min(early.difference, late.difference), high = max(early.difference, late.difference)
-  var excuses = if is_too_fast(early, late, @timeline) { 0 } else { @timeline.most_in(max_glitch) }
+  // A wild reading is one that's far from the line through the ends of their span.
   too_wide = ((ordinary_pace + 1) * instants).ceil_div(@timeline.rate)
-  others = @trails[other]
+  Span { first: early, last: late, .. } = @span(station, other) else panic("they met")
+  (rise, run) = (late.difference - early.difference, late.at - early.at)
+  is_excusable = not is_too_fast(early, late, @timeline)
+    and not (is_strict and (last.difference - early.difference).abs() >= too_wide)
+
+  var low = first.difference, high = first.difference, wild = 0
+  (others, max_wild) = (@trails[other], @timeline.most_in(max_glitch))
   for at, angle in @trails[station] {
     difference = (angle else continue) - (others[at] else continue)
-    if max(high, difference) - min(low, difference) < too_wide {
-      low = min(low, difference)
-      high = max(high, difference)
-    } else if not @has_glitch(station, other, at) {
-      if excuses == 0 { return false }
-      excuses -= 1
-    }
+    if @has_glitch(station, other, at) { continue }
+    low = min(low, difference)
+    high = max(high, difference)
+    off_line = (difference - early.difference) * run - (@start + at - early.at) * rise
+    if 2 * off_line.abs() >= too_wide * run { wild += 1 }
+    if high - low >= too_wide and (wild > max_wild or not is_excusable) { return false }
   }
 
   true
