@@ -316,7 +316,15 @@ test "islands that go on slipping stay apart, whichever stations fail and for ho
   for outage in outages + [Outage { instants: 30, healths: [:good; 6], dark: [] }] {
     for _ in 0..outage.instants {
       analysis = field.step(station => outage.conduct(station, islands[station], edit rng))
-      expect analysis.changes.all(change => change is :out_of_sight(_))
+
+      // A stray that's lost while it waits to split off counts as new, so it may found a group.
+      for change in analysis.changes {
+        expect change is :out_of_sight(_)
+          or (change is :rejoined(older, newer)
+            and newer.all(station => is_stray[station])
+            and count_islands(older + newer, islands) == 1)
+      }
+
       shown = analysis.groups
       for group in shown {
         expect group.stations.all(station => islands[station] == islands[group.stations[0]])
