@@ -557,7 +557,9 @@ pub fn Window.is_nearly_steady(self, station: Size, other: Size, is_strict: Bool
   is_excusable = not is_too_fast(early, late, @timeline)
     and not (is_strict and (last.difference - early.difference).abs() >= too_wide)
 
-  var low = first.difference, high = first.difference, wild = 0
+  // For most stations that slip, the two ends are enough to tell.
+  var low = min(first.difference, last.difference), high = max(first.difference, last.difference)
+  var wild = 0
   (others, max_wild) = (@trails[other], @timeline.most_in(max_glitch))
   for at, angle in @trails[station] {
     difference = (angle else continue) - (others[at] else continue)
