@@ -1,7 +1,7 @@
 # Notes
 
 ## Open questions about the spec
-- **Should a split's sides ever leave together all of the stations that have slipped over 90°?** Those two may be linked by a chain of stations that each kept pace with the next, while some bystander kept pace with nobody. To part no such pair, the bystander would have to be named as the island, against rule 5. So there the group is cut at its widest gap.
+- **Must a split's sides part two stations that have slipped over 90°?** The program takes it that they must. Every such pair may be linked by a chain of stations that each kept pace with the next, while some bystander kept pace with nobody. To part no stations that kept pace, the bystander would have to be named as the island, against rule 5. So there the group is cut at its widest gap.
 
 ## Rules that must always hold
 1. Within a run, each instant is published once, in order, and none is skipped in silence.
@@ -45,7 +45,7 @@
 - A station has moved against a group on balance if it has moved against at least half of the stations shown there. Each pair counts from when both were in sight, or from about the split that one of them missed. Each end of that is the median of three meetings a tenth of a second apart, if there were enough.
 - If no group is in sight, the first station in the grid file that can be placed founds one, and the others are judged against it. The same goes for a side of a split whose stations were all waiting.
 - During a split, a waiting station stays in no group while no group at all is shown.
-- A waiting station is placed in another group if it keeps pace with that one and not with its own, or if it's kept on its known side. While a side that it may be on is unseen, it has to hold steady against the other group.
+- A waiting station is placed in another group if it keeps pace with that one and not with its own. It's never shown away from a known side that it's kept on. While a side that it may be on is unseen, it has to hold steady against the other group.
 - Of the stations that may speak for a group, the one that was seen most often does, and the first in the grid file if they tie. If only stations that are there by a guess have held steady against half of the others, nobody speaks.
 - A glitch keeps a station from holding steady against another group, so an island of one with a glitch every two seconds is never announced as `rejoined`.
 - A `split` names the waiting stations among its sides, and a `rejoined` doesn't. A station of either side is left out of a rejoining, and judged afresh, unless it was seen to stay within 1.5° a second of the other side's speaker, on balance over those two seconds.

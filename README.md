@@ -82,7 +82,7 @@ That's judged every two seconds. Once it's no longer slipping it's placed with n
 
 A station is among a disturbance's `first` or `unseen` if, in the two seconds before, it was lost or its angle jolted across missing frames. To miss a frame and come back on course isn't enough, unless that was at the disturbance's instant or the one before. Movement across a bad clock frame never makes a station `first`.
 
-A split's sides go by who is slipping. If they can be chosen so as to part no two stations that were seen to keep pace over the last second, they are. Otherwise the group is cut at the widest gap in how far its stations have moved. There's a limit: **a step within that second may still decide the sides.**
+A split's sides go by who is slipping. If they can be chosen so as to part no two stations that were seen to keep pace over the last second, they are, so long as they part two that have slipped over 90°. Otherwise the group is cut at the widest gap in how far its stations have moved. There's a limit: **a step within that second may still decide the sides.**
 
 One station speaks for each group in a rejoining. In those two seconds it has to have held steady against at least half of the others shown there, unless none of them has. There's a limit: **in a group of two, neither can be outvoted.**
 
@@ -132,7 +132,7 @@ The claims about whole runs are in src/rules/, and each covers the time from a s
   - A move across up to half a second of lost frames, at any frequency, if the frequencies at both ends explain it to within 170°.
 - **Glitches.** Take a station at a steady frequency, whose last few readings kept to one course. A glitch of any angles at consecutive instants leaves no turn in the reading that ends it, if it has a step of over 90°. One wild angle leaves none whatever its size.
 - **Differences.** A `difference` is between two stations of one group that both have good reports, and is that of their unwrapped angles plus whole turns. At first they make the two stations' usual difference the short way around. Those turns then stay the same, also through lost frames, until the reference changes or one of the two is lost.
-- **Bad clocks.** A station that's listed as `bad_clock` is lost at that instant. Only a station with a good report at that very instant is shown in a group, on a side of a split, or as first to be disturbed. Each reading is published with the number of its station's flagged frames that were taken before it, dropped ones included. An angle is never followed from one such number to another, and the station is lost there instead. That every flagged datagram is taken, in the order of its arrival, is only tested.
+- **Bad clocks.** A station that's listed as `bad_clock` is lost at that instant. Only a station with a good report at that very instant is shown in a group, on a side of a split, or as first to be disturbed. Whatever becomes of a flagged frame once it's taken, an angle is never followed from a reading that was taken before it to one that was taken after it, or back. The station is lost there instead. That every flagged datagram is taken, in the order of its arrival, is only tested.
 - **No false split.** If the stations' unwrapped angles keep exactly the same differences, no split is announced, whichever of them come and go. That holds though a lost station comes back at any new angle, and though the differences at one instant of the run are wild, which means over 3° out. On any grid, a split is only announced once the server has counted over 90° of slip between two stations that are in one group or waiting to join it.
 - **Groups.** No station is shown in two groups. Until a split has been announced, there's at most one group and no `rejoined`.
 - **Islands stay apart.** Take any stations that were all lost at once or are new, and that have slipped against each of the others ever since, by over 1.5° a second between any two sightings. None of them is shown in a group with any of the others, whatever pauses follow. That says nothing of an island of which only some stations paused, or once noise or a wild reading has made any two sightings seem in step. On any grid, a waiting station is only shown in a group where nobody else is, or where it was found to keep pace with a station that's shown.
