@@ -1,14 +1,11 @@
 # Notes
 
-## Open questions about the spec
-- **Must a split's sides part two stations that have slipped over 90°?** The program takes it that they must. Every such pair may be linked by a chain of stations that each kept pace with the next, while some bystander kept pace with nobody. To part no stations that kept pace, the bystander would have to be named as the island, against rule 5. So there the group is cut at its widest gap.
-
 ## Rules that must always hold
 1. Within a run, each instant is published once, in order, and none is skipped in silence.
 2. Every station is accounted for at every instant: its own report for that instant is there, or it's listed as absent. A silent station can't hold up the others.
 3. An angle that wraps around the circle is never treated as a jump, and a glitch with a step of over 90° never leaves a turn behind.
 4. A station that reports a bad clock is never evidence that the grid has split, or of where a disturbance began. No movement of an angle across a bad clock frame is evidence of either, going by the order in which the station's frames arrive.
-5. A split is announced only when stations have really slipped apart, and a station is never in two groups.
+5. A split is announced only when stations have really slipped apart, and its sides part two that have slipped over 90°. A station is never in two groups.
 6. A damaged datagram or a slow reader can't stop the collector, or change what others see.
 7. A pause in good reports never ends a split. An island that's still slipping is never shown as part of the rest because its reports paused or its clocks were bad.
 8. A grid that has never split never shows two groups, whichever stations come and go.
