@@ -4,6 +4,10 @@ import ./angle { Angle, degree }
 import ./frame { Millihertz }
 import ./grid { Rate, Station }
 import ./report { Reading, Report }
+import ./stories/rig {
+  Conduct, Story, all_but_fernhill, ashford, birchley, coldwater, dunmore, east, eastgate, fernhill,
+  opposed_field, play, sample_field, west,
+}
 
 fn new_monitor() -> Monitor {
   stations = List.filled_by(4, at => Station { id: u16(at), name: "s{at}" })
@@ -80,107 +84,6 @@ fn turned_row(instant: Int, readings: [Reading?], rotation: Angle) -> Row {
   Row { instant, reports }
 }
 
-// Six stations, whose angles follow their frequencies whether or not they're reported.
-type Field {
-  monitor: Monitor,
-  rate: Rate,
-  instant: Int = 0,
-  angles: [Int; 6] = [170_000, 160_000, 150_000, -20_000, -30_000, -40_000],
-}
-
-// What a station does at one instant. Its deviation from 50 Hz is in millihertz.
-data Conduct {
-  deviation: Int,
-  is_silent: Bool = false,
-  has_bad_clock: Bool = false,
-  error: Int = 0,  // in the angle that it reports
-}
-
-fn Field.new(rate: Rate) -> Field {
-  stations = List.filled_by(6, at => Station { id: u16(at), name: "s{at}" })
-  grid = Grid { nominal_hz: 50, reports_per_second: rate, wait_ms: 100, stations }
-  Field { monitor: Monitor(grid), rate }
-}
-
-fn Field.step(edit self, conduct_of: fn(Size) -> Conduct) -> Analysis {
-  var reports = List<Report>()
-  for station, edit actual in @angles {
-    conduct = conduct_of(station)
-    actual += conduct.deviation * 360 / @rate
-    reported = angle.wrap(actual + conduct.error)
-    reading = Reading { frequency: 50_000 + conduct.deviation, angle: reported }
-    reports.push(
-      if conduct.is_silent {
-        :absent
-      } else if conduct.has_bad_clock {
-        :bad_clock
-      } else {
-        :good(reading)
-      }
-    )
-  }
-
-  @instant += 1
-  @monitor.observe(Row { instant: @instant, reports })
-}
-
-// What was said of each instant from the first frame on, and all of the changes.
-type Story { analyses: List<Analysis> = [], changes: List<Change> = [] }
-
-// `conduct_at` is given a station and the time since the first frame. The server has been up for
-// various times by then, so that its two-second judgments fall at various points of the story.
-fn play(length: Duration, conduct_at: fn(Size, Duration) -> Conduct) -> Story {
-  play_on(Field(50), length, conduct_at)
-}
-
-// The same, but each station's angle begins 9° behind the one before.
-fn play_evenly(length: Duration, conduct_at: fn(Size, Duration) -> Conduct) -> Story {
-  angles = [170_000, 161_000, 152_000, 143_000, 134_000, 125_000]
-  play_on(Field { ..Field(50), angles }, length, conduct_at)
-}
-
-fn play_on(
-  take field: Field,
-  length: Duration,
-  conduct_at: fn(Size, Duration) -> Conduct,
-) -> Story {
-  var story = Story {}
-  for _ in 0..each(0, 30, 51, 85) {
-    _ = field.step(_ => Conduct { deviation: 0, is_silent: true })
-  }
-
-  for at in 0..=length.ms() / 20 {
-    analysis = field.step(station => conduct_at(station, 20ms * at))
-    story.changes += analysis.changes
-    story.analyses.push(analysis)
-  }
-
-  story
-}
-
-fn Story.during(self, from: Duration, to: Duration) -> [Analysis] {
-  @analyses[from.ms() / 20..to.ms() / 20]
-}
-
-fn Story.time_of(self, change: Change) -> Duration {
-  20ms * (@analyses.find_where(analysis => analysis.changes.has(change)) else panic("it happened"))
-}
-
-fn Story.expect_groups(self, from: Duration, to: Duration, expected: [(Int, List<Size>)]) {
-  for analysis in @during(from, to) {
-    expect analysis.groups.map(group => (group.id, group.stations)) == expected
-  }
-}
-
-const west: List<Size> = [0, 1, 2]
-const east: List<Size> = [3, 4, 5]
-const ashford = 0
-const birchley = 1
-const coldwater = 2
-const dunmore = 3
-const eastgate = 4
-const fernhill = 5
-
 // East breaks away at 5 s, and goes on slipping at 7° a second.
 fn breakaway(station: Size, time: Duration) -> Int {
   if west.has(station) or time < 5s { 0 } else if time < 7s { 500 } else { 20 }
@@ -193,7 +96,7 @@ fn swing(time: Duration) -> Int {
 
 test "either side of a split comes back as itself after its link drops" {
   (id, side) = each((1, west), (2, east))
-  story = play(35s, (station, time) => Conduct {
+  story = play(opposed_field(), 35s, (station, time) => Conduct {
     deviation: breakaway(station, time),
     is_silent: side.has(station) and 10s <= time < 10.7s,
   })
@@ -203,7 +106,7 @@ test "either side of a split comes back as itself after its link drops" {
 }
 
 test "an island comes back as itself after its clock was bad" {
-  story = play(20s, (station, time) => Conduct {
+  story = play(opposed_field(), 20s, (station, time) => Conduct {
     deviation: if station == fernhill and time >= 5s { 300 } else { 0 },
     has_bad_clock: station == fernhill and 10s <= time < 11s,
   })
@@ -215,7 +118,7 @@ test "an island comes back as itself after its clock was bad" {
 
 test "an island that was reconnected while it was silent is announced as rejoined" {
   (id, side) = each((1, west), (2, east))
-  story = play(18.1s, (station, time) => Conduct {
+  story = play(opposed_field(), 18.1s, (station, time) => Conduct {
     deviation: if time < 12s { breakaway(station, time) } else { 0 },
     is_silent: side.has(station) and 10s <= time < 15s,
   })
@@ -225,7 +128,7 @@ test "an island that was reconnected while it was silent is announced as rejoine
 }
 
 test "a split outlasts a minute in which every station is silent" {
-  story = play(80s, (station, time) => Conduct {
+  story = play(opposed_field(), 80s, (station, time) => Conduct {
     deviation: breakaway(station, time),
     is_silent: 10s <= time < 70s,
   })
@@ -235,7 +138,7 @@ test "a split outlasts a minute in which every station is silent" {
 }
 
 test "any of an island's stations brings it back, and the others follow" {
-  story = play(35s, (station, time) => Conduct {
+  story = play(opposed_field(), 35s, (station, time) => Conduct {
     deviation: breakaway(station, time),
     is_silent: if station == dunmore {
       10s <= time < 14s
@@ -250,10 +153,10 @@ test "any of an island's stations brings it back, and the others follow" {
 }
 
 test "stations that come back to a grid that never split join whoever is there" {
-  story = play(25s, (station, time) => if station == fernhill {
+  story = play(opposed_field(), 25s, (station, time) => if station == fernhill {
     Conduct { deviation: swing(time), is_silent: time < 6s }
   } else {
-    Conduct { deviation: 0, is_silent: 5s <= time < 10s }
+    Conduct { is_silent: 5s <= time < 10s }
   })
 
   expect story.analyses.all(analysis => analysis.groups.size <= 1)
@@ -294,8 +197,8 @@ test "islands that go on slipping stay apart, whichever stations fail and for ho
   // A stray is silent while the grid splits. Each island's last station stays, to be seen
   // splitting.
   is_stray = List.filled_by(6, at => strays[at] and islands[at + 1..].has(islands[at]))
-  var field = Field(10), rng = random.new(seed), homes = Map<Island, Int>()
-  for _ in 0..20 { _ = field.step(_ => Conduct { deviation: 0 }) }
+  var field = opposed_field(10), rng = random.new(seed), homes = Map<Island, Int>()
+  for _ in 0..20 { _ = field.step(_ => Conduct {}) }
   for _ in 0..20 {
     analysis = field.step(station => Conduct {
       deviation: islands[station].breaking,
@@ -346,10 +249,9 @@ test "islands that go on slipping stay apart, whichever stations fail and for ho
 
   // Only now are they reconnected, and each split ends with its own announcement.
   var changes = List<Change>()
-  for _ in 0..40 { changes += field.step(_ => Conduct { deviation: 0 }).changes }
+  for _ in 0..40 { changes += field.step(_ => Conduct {}).changes }
   expect changes.size == island_count - 1 and changes.all(change => change is :rejoined(_, _))
-  expect field.step(_ => Conduct { deviation: 0 }).groups
-    == [Group { id: 1, stations: west + east }]
+  expect field.step(_ => Conduct {}).groups == [Group { id: 1, stations: west + east }]
 }
 
 // A station that swings holds steady against nobody, so it mustn't be taken for an island.
@@ -358,7 +260,7 @@ test "a grid that never split is one group, however its stations swing, come and
   outages: List<Outage>,
   seed: Int,
 ) {
-  var field = Field(10), rng = random.new(seed)
+  var field = opposed_field(10), rng = random.new(seed)
   for outage in outages {
     for _ in 0..outage.instants {
       deviation = swing(100ms * field.instant)
@@ -475,7 +377,7 @@ test "a stray doesn't go on waiting on a side that never comes back" {
 }
 
 fn weather(first_islands: [Island; 6], storms: [Storm], seed: Int) {
-  var field = Field(10), rng = random.new(seed), islands = first_islands
+  var field = opposed_field(10), rng = random.new(seed), islands = first_islands
   for storm in storms {
     for at in 0..storm.outage.instants + storm.calm {
       analysis = field.step(station => if at < storm.outage.instants {
@@ -567,9 +469,9 @@ fn admit(islands: [Island; 6], drawn_pasts: [Past; 6], outages: [Outage], seed: 
     :witness
   })
 
-  var field = Field(10), rng = random.new(seed)
+  var field = opposed_field(10), rng = random.new(seed)
   for _ in 0..20 {
-    _ = field.step(station => Conduct { deviation: 0, is_silent: pasts[station] is :new })
+    _ = field.step(station => Conduct { is_silent: pasts[station] is :new })
   }
 
   for _ in 0..20 {
@@ -601,7 +503,7 @@ fn admit(islands: [Island; 6], drawn_pasts: [Past; 6], outages: [Outage], seed: 
 
 test "a station that was silent at the split isn't shown with the side that it slips against" {
   (stray, id, side) = each((0, 1, west), (fernhill, 2, east))
-  story = play(30s, (station, time) => Conduct {
+  story = play(opposed_field(), 30s, (station, time) => Conduct {
     deviation: breakaway(station, time),
     is_silent: if station == stray {
       4s <= time < 12s
@@ -619,7 +521,7 @@ test "a station that was silent at the split isn't shown with the side that it s
 test "a station that was silent at the split can't end it" {
   swings_until = each(0s, 16s)
   east_returns = each(10s, 20s)
-  story = play(35s, (station, time) => Conduct {
+  story = play(opposed_field(), 35s, (station, time) => Conduct {
     deviation: breakaway(station, time)
       + if station == fernhill and time < swings_until { swing(time) } else { 0 },
     is_silent: if station == fernhill {
@@ -636,7 +538,7 @@ test "a station that was silent at the split can't end it" {
 
 test "a new station that waits on the wrong side doesn't draw its island after it" {
   (newcomer, side) = each((0, west), (fernhill, east))
-  story = play(30s, (station, time) => Conduct {
+  story = play(opposed_field(), 30s, (station, time) => Conduct {
     deviation: breakaway(station, time),
     is_silent: if station == newcomer {
       time < 12s
@@ -651,7 +553,7 @@ test "a new station that waits on the wrong side doesn't draw its island after i
 }
 
 test "a new station that goes on slipping splits off, while its island is out of sight" {
-  story = play(40s, (station, time) => Conduct {
+  story = play(opposed_field(), 40s, (station, time) => Conduct {
     deviation: breakaway(station, time),
     is_silent: if station == fernhill {
       time < 12s
@@ -666,7 +568,7 @@ test "a new station that goes on slipping splits off, while its island is out of
 }
 
 test "a new station founds a group while every side is out of sight, and the split lasts" {
-  story = play(25s, (station, time) => Conduct {
+  story = play(opposed_field(), 25s, (station, time) => Conduct {
     deviation: breakaway(station, time),
     is_silent: if station == fernhill { time < 12s } else { 10s <= time < 20s },
   })
@@ -687,7 +589,7 @@ fn Story.expect_measured(self, from: Duration, to: Duration, members: [Size]) {
 }
 
 test "an island that broke away while silent is in no group until it splits off" {
-  story = play(35s, (station, time) => Conduct {
+  story = play(opposed_field(), 35s, (station, time) => Conduct {
     deviation: breakaway(station, time),
     is_silent: east.has(station) and 5s <= time < 8s,
   })
@@ -700,7 +602,7 @@ test "an island that broke away while silent is in no group until it splits off"
 }
 
 test "stations whose clocks were bad as the others broke away wait, and are no reference" {
-  story = play(35s, (station, time) => Conduct {
+  story = play(opposed_field(), 35s, (station, time) => Conduct {
     deviation: breakaway(station, time),
     has_bad_clock: west.has(station) and 5s <= time < 8s,
   })
@@ -713,7 +615,7 @@ test "stations whose clocks were bad as the others broke away wait, and are no r
 }
 
 test "an island that comes back slipping fast isn't shown as connected even for a moment" {
-  story = play(15s, (station, time) => Conduct {
+  story = play(opposed_field(), 15s, (station, time) => Conduct {
     deviation: if east.has(station) and time >= 5s { 500 } else { 0 },
     is_silent: east.has(station) and 5s <= time < 8s,
   })
@@ -725,7 +627,7 @@ test "an island that comes back slipping fast isn't shown as connected even for 
 }
 
 test "stations that stop slipping are placed with no event" {
-  story = play(30s, (station, time) => Conduct {
+  story = play(opposed_field(), 30s, (station, time) => Conduct {
     deviation: if time < 14s { breakaway(station, time) } else { 0 },
     is_silent: east.has(station) and 5s <= time < 8s,
   })
@@ -735,10 +637,8 @@ test "stations that stop slipping are placed with no event" {
   expect story.changes.is_empty()
 }
 
-const all_but_fernhill: List<Size> = [0, 1, 2, 3, 4]
-
 test "a station that wasn't reconnected when its side rejoined waits until it splits off" {
-  story = play(42s, (station, time) => Conduct {
+  story = play(opposed_field(), 42s, (station, time) => Conduct {
     deviation: if station == fernhill or time < 12s { breakaway(station, time) } else { 0 },
     is_silent: station == fernhill and 10s <= time < 18s,
   })
@@ -752,7 +652,7 @@ test "a station that wasn't reconnected when its side rejoined waits until it sp
 }
 
 test "a new station waits for its island to come back into sight" {
-  story = play(35s, (station, time) => Conduct {
+  story = play(opposed_field(), 35s, (station, time) => Conduct {
     deviation: breakaway(station, time),
     is_silent: if station == fernhill {
       time < 12s
@@ -767,7 +667,10 @@ test "a new station waits for its island to come back into sight" {
 }
 
 test "a grid that's already split at the start isn't shown as whole" {
-  story = play(25s, (station, _) => Conduct { deviation: if east.has(station) { 20 } else { 0 } })
+  story = play(opposed_field(), 25s, (station, _) => Conduct {
+    deviation: if east.has(station) { 20 } else { 0 },
+  })
+
   split = story.time_of(:split(west, east))
   expect story.changes.size == 1 and 15s <= split <= 22s
   story.expect_groups(3s, split, [(1, west)])
@@ -778,7 +681,7 @@ test "a grid that's already split at the start isn't shown as whole" {
 fn slow_swing(time: Duration) -> Int { swing(time / 2) }
 
 test "a station that only swings is soon placed" {
-  story = play(30s, (station, time) => Conduct {
+  story = play(opposed_field(), 30s, (station, time) => Conduct {
     deviation: if station == fernhill and time >= 5s { slow_swing(time) } else { 0 },
     is_silent: station == fernhill and 5s <= time < 8s,
   })
@@ -790,7 +693,7 @@ test "a station that only swings is soon placed" {
 // Dunmore is reconnected at 16 s, and speaks for the east if eastgate is too. Fernhill isn't.
 test "a rejoining doesn't carry along a station that has slipped ever since its pause" {
   (is_new, reconnected) = (each(false, true), each<List<Size>>([3], [3, 4]))
-  story = play(45s, (station, time) => Conduct {
+  story = play(opposed_field(), 45s, (station, time) => Conduct {
     deviation: if reconnected.has(station) and time >= 16s { 0 } else { breakaway(station, time) },
     is_silent: east.has(station)
       and not reconnected.has(station)
@@ -813,7 +716,7 @@ test "a rejoining doesn't carry along a station that has slipped ever since its 
 
 test "a station that swings as its side rejoins stays with it, or soon follows if it had paused" {
   has_paused = each(false, true)
-  story = play(80s, (station, time) => Conduct {
+  story = play(opposed_field(), 80s, (station, time) => Conduct {
     deviation: (if time < 60s { breakaway(station, time) } else { 0 })
       + if station == fernhill and time >= 20s { swing(time) } else { 0 },
     is_silent: has_paused and station == fernhill and 8s <= time < 10s,
@@ -827,8 +730,7 @@ test "a station that swings as its side rejoins stays with it, or soon follows i
 // Each case puts the reading on another of the instants at which `play` has stations placed.
 test "one wild reading as a station is placed is no split" {
   wild_at = each(8.96s, 9.38s, 9.98s, 10.28s)
-  story = play(14s, (station, time) => Conduct {
-    deviation: 0,
+  story = play(opposed_field(), 14s, (station, time) => Conduct {
     is_silent: station == fernhill and 5s <= time < 7.5s,
     error: if station == fernhill and time == wild_at { 120 * degree } else { 0 },
   })
@@ -839,12 +741,11 @@ test "one wild reading as a station is placed is no split" {
 
 test "a tenth of a second of wild readings is no split, even at the station that founds a group" {
   (rate, wild_station) = (each(10, 50, 120), each(0, fernhill))
-  var field = Field(rate), shown = List<Group>()
+  var field = opposed_field(rate), shown = List<Group>()
   first_wild = 2 * rate - each(1, rate / 10, rate / 10 + 1)
   for at in 0..6 * rate {
     is_wild = first_wild <= at < first_wild + rate / 10
     analysis = field.step(station => Conduct {
-      deviation: 0,
       error: if is_wild and station == wild_station { -120 * degree } else { 0 },
     })
 
@@ -856,8 +757,7 @@ test "a tenth of a second of wild readings is no split, even at the station that
 }
 
 test "one reading with its sign flipped is no split, and leaves no turn in a difference" {
-  story = play(6s, (station, time) => Conduct {
-    deviation: 0,
+  story = play(opposed_field(), 6s, (station, time) => Conduct {
     error: if station == fernhill and time == 5s { 180 * degree } else { 0 },
   })
 
@@ -870,7 +770,7 @@ test "noise and a wild reading every few seconds never split a whole grid" (
   outages: List<Outage>,
   seed: Int,
 ) {
-  var field = Field(10), rng = random.new(seed), next_wild = 19
+  var field = opposed_field(10), rng = random.new(seed), next_wild = 19
   for outage in outages {
     for _ in 0..outage.instants {
       wild: Int? = if field.instant == next_wild { rng.below(6) } else { none }
@@ -892,7 +792,7 @@ test "no run of valid reports stops the monitor, or gives a group two references
   seed: Int,
   are_patchy: [Bool; 6],
 ) {
-  var field = Field(10), rng = random.new(seed), deviations = [0; 6], silent_until = [0; 6]
+  var field = opposed_field(10), rng = random.new(seed), deviations = [0; 6], silent_until = [0; 6]
   for at in 0..400 {
     analysis = field.step(station => {
       if rng.chance(0.02) { deviations[station] = [0, 0, 20, 700][rng.below(4)] }
@@ -914,7 +814,7 @@ test "no run of valid reports stops the monitor, or gives a group two references
 }
 
 test "a station whose clock was bad in a long swing isn't where a new disturbance began" {
-  story = play(25s, (station, time) => Conduct {
+  story = play(opposed_field(), 25s, (station, time) => Conduct {
     deviation: if time < 5s { 0 } else { 4 * swing(time) },
     has_bad_clock: station == fernhill and 15s <= time < 16s,
   })
@@ -928,7 +828,7 @@ test "a swing that never dies down is one disturbance, whichever stations come a
   outages: List<Outage>,
   seed: Int,
 ) {
-  var field = Field(10), rng = random.new(seed), notices = List<Notice>()
+  var field = opposed_field(10), rng = random.new(seed), notices = List<Notice>()
 
   // It's so violent that any two frames in a row show it. The first station sees it begin.
   deviations = List.filled_by(6, at => if at == 0 or swingers[at] { 200 } else { 0 })
@@ -956,7 +856,7 @@ test "a swing that never dies down is one disturbance, whichever stations come a
 }
 
 test "a station that has just come back to a calm grid can be the first to be disturbed" {
-  story = play(8s, (station, time) => Conduct {
+  story = play(opposed_field(), 8s, (station, time) => Conduct {
     deviation: if station == fernhill and time >= 7s { -50 } else { 0 },
     is_silent: station == fernhill and 5s <= time < 6.5s,
   })
@@ -966,7 +866,7 @@ test "a station that has just come back to a calm grid can be the first to be di
 
 // Ashford is never calm, so nothing says that fernhill was.
 test "a station that isn't known to have been calm is named as one that might have been first" {
-  story = play(8s, (station, time) => Conduct {
+  story = play(opposed_field(), 8s, (station, time) => Conduct {
     deviation: match station {
       0 => 4 * swing(time)
       5 => if time >= 7s { -50 } else { 0 }
@@ -980,7 +880,7 @@ test "a station that isn't known to have been calm is named as one that might ha
 }
 
 test "a slow move is forgiven though only one frame in five arrives" {
-  story = play(90s, (station, time) => Conduct {
+  story = play(opposed_field(), 90s, (station, time) => Conduct {
     deviation: if station == fernhill { 4 } else { 0 },
     is_silent: station == fernhill and time.ms() % 100 != 0,
   })
@@ -989,7 +889,7 @@ test "a slow move is forgiven though only one frame in five arrives" {
 }
 
 test "a slow ramp is no disturbance at a station that gets only one frame in five through" {
-  story = play(10s, (station, time) => Conduct {
+  story = play(opposed_field(), 10s, (station, time) => Conduct {
     deviation: time.ms() * 15 / 1_000,
     is_silent: station == fernhill and time.ms() % 100 != 0,
   })
@@ -1007,7 +907,7 @@ test "slow changes cause no event, at any rate and whichever stations share a po
   are_moving: [Bool; 6],
 ) {
   set_time_limit(120s)
-  var field = Field(rate)
+  var field = opposed_field(rate)
   for at in 0..100 * rate {
     analysis = field.step(station => Conduct {
       deviation: min(at * 30 / rate, 300),
@@ -1023,10 +923,9 @@ test "slow changes cause no event, at any rate and whichever stations share a po
 
 // The changes on a whole grid whose stations are wild or silent at the given instants.
 fn changes_with(rate: Rate, wild: [(Int, Int)], silent: [(Int, Int)] = []) -> List<Change> {
-  var field = Field(rate), changes = List<Change>()
+  var field = opposed_field(rate), changes = List<Change>()
   for at in 0..100 {
     changes += field.step(station => Conduct {
-      deviation: 0,
       is_silent: silent.has((station, at)),
       error: if wild.has((station, at)) { 120 * degree } else { 0 },
     }).changes
@@ -1048,7 +947,7 @@ test "wild readings that span 80 ms are no split at 25 reports a second" {
 }
 
 test "two stations are found to split though each loses a frame in four" {
-  story = play(8s, (station, time) => Conduct {
+  story = play(opposed_field(), 8s, (station, time) => Conduct {
     deviation: breakaway(station, time),
     is_silent: station % 5 != 0 or time.ms() / 20 % 4 == station % 4,
   })
@@ -1058,7 +957,7 @@ test "two stations are found to split though each loses a frame in four" {
 
 test "one wild reading at the instant of a split doesn't change its sides" {
   error = each(-150, 150) * degree
-  story = play(12s, (station, time) => Conduct {
+  story = play(opposed_field(), 12s, (station, time) => Conduct {
     deviation: breakaway(station, time),
     error: if station == 1 and time == 5.6s { error } else { 0 },
   })
@@ -1071,7 +970,7 @@ test "no glitch around the time of a split changes its sides" (
   error: Angle,
   seed: Int,
 ) {
-  var field = Field(rate), rng = random.new(seed), changes = List<Change>()
+  var field = opposed_field(rate), rng = random.new(seed), changes = List<Change>()
   (wild, length) = (rng.below(6), rng.between(1, rate / 10))
   start = rng.between(rate * 34 / 10, rate * 38 / 10)
   for at in 0..7 * rate {
@@ -1085,8 +984,7 @@ test "no glitch around the time of a split changes its sides" (
 }
 
 test "two readings in a row with their sign flipped are no split" {
-  story = play(6s, (station, time) => Conduct {
-    deviation: 0,
+  story = play(opposed_field(), 6s, (station, time) => Conduct {
     error: if station == fernhill and 5s <= time <= 5.02s { 180 * degree } else { 0 },
   })
 
@@ -1095,7 +993,7 @@ test "two readings in a row with their sign flipped are no split" {
 
 // Dunmore and eastgate are reconnected at 16 s. Nobody ever pauses.
 test "a rejoining doesn't carry along a station that has slipped ever since the split" {
-  story = play(40s, (station, time) => Conduct {
+  story = play(opposed_field(), 40s, (station, time) => Conduct {
     deviation: if station != fernhill and time >= 16s { 0 } else { breakaway(station, time) },
   })
 
@@ -1105,7 +1003,7 @@ test "a rejoining doesn't carry along a station that has slipped ever since the 
 // The west's first one or two stations are switched over to the east at 16 s.
 test "a rejoining doesn't carry along the older side's stations that slip" {
   (has_paused, movers) = (each(true, false), each(1, 2))
-  story = play(40s, (station, time) => Conduct {
+  story = play(opposed_field(), 40s, (station, time) => Conduct {
     deviation: if station < movers and time >= 16s { 20 } else { breakaway(station, time) },
     is_silent: has_paused and movers <= station <= 2 and 8s <= time < 10s,
   })
@@ -1119,7 +1017,8 @@ test "a rejoining doesn't carry along the older side's stations that slip" {
 
 test "a rejoining names only one island, whichever stations change sides" {
   movers = (west + east).filter(_ => each(false, true))
-  var field = Field(10), islands = List.filled(3, Island.mainland) + List.filled(3, Island.fast)
+  var field = opposed_field(10)
+  var islands = List.filled(3, Island.mainland) + List.filled(3, Island.fast)
   for at in 0..120 {
     if at == 60 {
       for mover in movers {
@@ -1145,7 +1044,7 @@ test "a rejoining names only one island, whichever stations change sides" {
 
 // While they're apart, a line trips in each island and moves one station by 60°.
 test "islands that rejoin don't split again while nothing moves" {
-  story = play(20s, (station, time) => Conduct {
+  story = play(opposed_field(), 20s, (station, time) => Conduct {
     deviation: if time < 10s { breakaway(station, time) } else { 0 },
     error: if time < 8s { 0 } else { [0, 0, -60, 0, 0, 60][station] * degree },
   })
@@ -1156,7 +1055,7 @@ test "islands that rejoin don't split again while nothing moves" {
 type Shift = Int where 0 <= it <= 88
 
 test "slip that each island survives doesn't split the grid that they rejoin" (shifts: [Shift; 6]) {
-  var field = Field(10), changes = List<Change>()
+  var field = opposed_field(10), changes = List<Change>()
   for at in 0..120 {
     changes += field.step(station => Conduct {
       deviation: if east.has(station) and 20 <= at < 60 { 500 } else { 0 },
@@ -1168,7 +1067,7 @@ test "slip that each island survives doesn't split the grid that they rejoin" (s
 }
 
 test "a slipping station isn't shown as connected because its first reading was wild" {
-  story = play(20s, (station, time) => Conduct {
+  story = play(opposed_field(), 20s, (station, time) => Conduct {
     deviation: if station == fernhill { breakaway(station, time) } else { 0 },
     is_silent: station == fernhill and 5s <= time < 8s,
     error: if station == fernhill and time == 8s { 40 * degree } else { 0 },
@@ -1177,15 +1076,8 @@ test "a slipping station isn't shown as connected because its first reading was 
   story.expect_groups(8s, 20s, [(1, all_but_fernhill)])
 }
 
-fn Story.expect_difference(self, from: Duration, to: Duration, station: Size, degrees: Int) {
-  for analysis in @during(from, to) {
-    expect analysis.differences[station]?.angle == degrees * degree
-  }
-}
-
 test "a clock that steps while it's flagged as bad is no split" {
-  story = play_evenly(16s, (station, time) => Conduct {
-    deviation: 0,
+  story = play(sample_field([]), 16s, (station, time) => Conduct {
     has_bad_clock: station == fernhill and 8s <= time < 8.3s,
     error: if station == fernhill and time >= 8s { 120 * degree } else { 0 },
   })
@@ -1197,11 +1089,15 @@ test "a clock that steps while it's flagged as bad is no split" {
 }
 
 test "a clock that's flagged as bad in 19 frames of 20 is no split" {
-  story = play_evenly(22s, (station, time) => if station == fernhill and 6s <= time < 14s {
-    Conduct { deviation: 100, has_bad_clock: time.ms() % 400 != 200 }
-  } else {
-    Conduct { deviation: 0 }
-  })
+  story = play(
+    sample_field([]),
+    22s,
+    (station, time) => if station == fernhill and 6s <= time < 14s {
+      Conduct { deviation: 100, has_bad_clock: time.ms() % 400 != 200 }
+    } else {
+      Conduct {}
+    },
+  )
 
   expect story.changes == []
   story.expect_groups(6s, 14s, [(1, all_but_fernhill)])
@@ -1209,7 +1105,7 @@ test "a clock that's flagged as bad in 19 frames of 20 is no split" {
 }
 
 test "a group is out of sight as soon as its last station reports a bad clock" {
-  story = play(16s, (station, time) => Conduct {
+  story = play(opposed_field(), 16s, (station, time) => Conduct {
     deviation: if station == fernhill { breakaway(station, time) } else { 0 },
     has_bad_clock: station == fernhill and time == 10s,
   })
@@ -1227,7 +1123,7 @@ test "clocks that step at every flagged frame never split a whole grid" (
   flickers: [Flicker; 6],
   seed: Int,
 ) {
-  var field = Field(rate), rng = random.new(seed), errors = [0; 6], shown = List<Group>()
+  var field = opposed_field(rate), rng = random.new(seed), errors = [0; 6], shown = List<Group>()
   for at in 0..12 * rate {
     analysis = field.step(station => {
       has_bad_clock = 3 * rate <= at < 8 * rate and rng.below(1_000) < flickers[station]
@@ -1244,16 +1140,9 @@ test "clocks that step at every flagged frame never split a whole grid" (
 
 // A whole grid, on which one station's angles from 6 s on are so many degrees ahead.
 fn play_glitch(wild: Size, errors: [Int]) -> Story {
-  play_evenly(12s, (station, time) => Conduct {
-    deviation: 0,
+  play(sample_field([]), 12s, (station, time) => Conduct {
     error: if station == wild { (errors.get((time - 6s).ms() / 20) else 0) * degree } else { 0 },
   })
-}
-
-fn Story.expect_unwrapped(self, from: Duration, to: Duration, station: Size, degrees: Int) {
-  for analysis in @during(from, to) {
-    expect analysis.sights[station].sample()?.angle == degrees * degree
-  }
 }
 
 test "two wild readings that go around the circle are no turn and no split" {
@@ -1282,7 +1171,7 @@ test "glitches at any stations never split a whole grid, or leave a turn in an a
   rate: Rate,
   seed: Int,
 ) {
-  var field = Field(rate), rng = random.new(seed)
+  var field = opposed_field(rate), rng = random.new(seed)
   while field.instant < 8 * rate {
     analysis = field.step(_ => Conduct { deviation: 100 })
     expect analysis.changes.is_empty()
@@ -1302,8 +1191,7 @@ test "two glitches just as a station is placed are no split" {
 }
 
 test "a glitch at one of two stations and then at the other is no split" {
-  story = play(8s, (station, time) => Conduct {
-    deviation: 0,
+  story = play(opposed_field(), 8s, (station, time) => Conduct {
     is_silent: station > birchley,
     error: match station {
       0 if 6s <= time < 6.1s => 120 * degree
@@ -1322,7 +1210,7 @@ test "glitches that overlap or follow each other never split a whole grid of any
   count: Count,
   seed: Int,
 ) {
-  var field = Field(rate), rng = random.new(seed), coming = List.filled<List<Int>>(6, [0])
+  var field = opposed_field(rate), rng = random.new(seed), coming = List.filled<List<Int>>(6, [0])
   for _ in 0..8 * rate {
     analysis = field.step(station => {
       edit errors = coming[station]
@@ -1340,8 +1228,7 @@ test "glitches that overlap or follow each other never split a whole grid of any
 
 test "one wild reading as the reference changes leaves no turn in a difference" {
   wild_at = 6.4s + 20ms * each(0..=25)
-  story = play_evenly(12s, (station, time) => Conduct {
-    deviation: 0,
+  story = play(sample_field([]), 12s, (station, time) => Conduct {
     is_silent: station == ashford and time >= 6s,
     error: if station == coldwater and time == wild_at { -175 * degree } else { 0 },
   })
@@ -1353,8 +1240,7 @@ test "one wild reading as the reference changes leaves no turn in a difference" 
 test "one wild reading as the stations are placed leaves no turn in a difference" {
   (wild, error) = each((ashford, 175), (birchley, -175))
   wild_at = each(1.38s, 1.98s, 2.28s, 2.96s)
-  story = play_evenly(6s, (station, time) => Conduct {
-    deviation: 0,
+  story = play(sample_field([]), 6s, (station, time) => Conduct {
     error: if station == wild and time == wild_at { error * degree } else { 0 },
   })
 
@@ -1363,7 +1249,7 @@ test "one wild reading as the stations are placed leaves no turn in a difference
 
 // Stations come and go, so differences begin all the time, and often during a glitch.
 test "no glitch decides the turns of a difference" (rate: Rate, angles: [Angle; 6], seed: Int) {
-  var field = Field(rate), rng = random.new(seed), silent_until = [0; 6]
+  var field = opposed_field(rate), rng = random.new(seed), silent_until = [0; 6]
   var wild = 0, errors = List<Int>()
   for station, start in angles { field.angles[station] = start }
   for at in 0..20 * rate {
@@ -1391,7 +1277,7 @@ test "no glitch decides the turns of a difference" (rate: Rate, angles: [Angle; 
 }
 
 test "an island rejoins though its first station keeps swinging" {
-  story = play_evenly(30s, (station, time) => Conduct {
+  story = play(sample_field([]), 30s, (station, time) => Conduct {
     deviation: (if time < 12s { breakaway(station, time) } else { 0 })
       + if station == dunmore and time >= 8s { 2 * swing(time + 500ms) } else { 0 },
   })
@@ -1402,7 +1288,7 @@ test "an island rejoins though its first station keeps swinging" {
 }
 
 test "an island's first station can't end the split by being reconnected alone" {
-  story = play_evenly(40s, (station, time) => Conduct {
+  story = play(sample_field([]), 40s, (station, time) => Conduct {
     deviation: if station == dunmore and time >= 12s { 0 } else { breakaway(station, time) },
   })
 
@@ -1422,7 +1308,7 @@ test "no one station of three decides whether its group rejoins" (
   is_reconnected: Bool,
   seed: Int,
 ) {
-  var field = Field(10), rng = random.new(seed), changes = List<Change>()
+  var field = opposed_field(10), rng = random.new(seed), changes = List<Change>()
   odd = rng.below(6)
   for at in 0..120 {
     changes += field.step(station => {
@@ -1447,13 +1333,13 @@ test "no one station of three decides whether its group rejoins" (
 }
 
 test "an island is announced though the side that it waited on went dark" {
-  story = play_evenly(35s, (station, time) => match station {
+  story = play(sample_field([]), 35s, (station, time) => match station {
     3 | 4 => Conduct {
       deviation: if time < 7s { breakaway(station, time) } else { 100 },
       is_silent: time >= 13s,
     }
     5 => Conduct { deviation: if time < 5s { 0 } else { 110 }, is_silent: 4s <= time < 8s }
-    else => Conduct { deviation: 0 }
+    else => Conduct {}
   })
 
   expect story.changes == [:split(west, [3, 4]), :out_of_sight(2), :split(west, [fernhill])]
@@ -1467,7 +1353,7 @@ test "an island is announced though the side that it waited on went dark" {
 
 test "a glitch at one of two stations doesn't let the third speak for them" {
   (wild, wild_at) = (each(eastgate, fernhill), each(14.5s, 17.5s))
-  story = play_evenly(26s, (station, time) => Conduct {
+  story = play(sample_field([]), 26s, (station, time) => Conduct {
     deviation: if station == dunmore and time >= 12s { 0 } else { breakaway(station, time) },
     error: if station == wild and wild_at <= time < wild_at + 60ms { 120 * degree } else { 0 },
   })
@@ -1477,8 +1363,8 @@ test "a glitch at one of two stations doesn't let the third speak for them" {
 
 test "a split goes by who is slipping, and not by a step that the grid survived" {
   (deviation, earliest, latest) = each((-20, 14s, 23s), (-100, 8s, 10s))
-  story = play_evenly(30s, (station, time) => Conduct {
-    deviation: if east.has(station) and time > 7s { deviation } else { 0 },
+  story = play(sample_field([]), 30s, (station, time) => Conduct {
+    deviation: if east.has(station) and time >= 7s { deviation } else { 0 },
     error: if station == birchley and time >= 6s { 60 * degree } else { 0 },
   })
 
@@ -1523,7 +1409,10 @@ fn step_and_slip(
   seed: Int,
   first_wild: Int,
 ) {
-  var field = Field(rate), rng = random.new(seed), wild = 0, errors = List.filled(first_wild, 0)
+  var field = opposed_field(rate)
+  var rng = random.new(seed)
+  var wild = 0
+  var errors = List.filled(first_wild, 0)
   var shown = List<Group>()
   for at in 0..(10 + 30 / haste) * rate {
     if errors.is_empty() {
@@ -1566,8 +1455,7 @@ fn Story.disturbances(self) -> List<(Duration, Notice)> {
 // Dunmore moves first and furthest, and one station's frame is lost.
 fn play_jolt(lossy: Size, lost_at: Duration) -> Story {
   reached_at = [6.08s, 6.1s, 6.06s, 6s, 6.12s, 6.14s]
-  play_evenly(12s, (station, time) => Conduct {
-    deviation: 0,
+  play(sample_field([]), 12s, (station, time) => Conduct {
     is_silent: station == lossy and time == lost_at,
     error: Int(time >= reached_at[station]) * (if station == dunmore { 20 } else { 5 }) * degree,
   })
@@ -1584,7 +1472,7 @@ test "a station that lost a frame and came back on course isn't unseen" {
 
 test "a station whose frequency dropped across a bad clock frame might have been first" {
   (flagged_at, reached_at) = (each(5.98s, 6s), [6.2s, 6.2s, 6.1s, 6s, 6.2s, 6.2s])
-  story = play_evenly(12s, (station, time) => Conduct {
+  story = play(sample_field([]), 12s, (station, time) => Conduct {
     deviation: if time >= reached_at[station] { -100 } else { 0 },
     has_bad_clock: station == dunmore and time == flagged_at,
   })
@@ -1604,7 +1492,7 @@ test "a station is unseen just if it could have been disturbed out of sight in t
   tenths: Earlier,
   seed: Int,
 ) {
-  var field = Field(rate), rng = random.new(seed), notices = List<Notice>()
+  var field = opposed_field(rate), rng = random.new(seed), notices = List<Notice>()
   hidden = rng.below(6)
   disturbed = (hidden + rng.between(1, 5)) % 6
   length = match hiding {
