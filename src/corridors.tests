@@ -1,134 +1,36 @@
 // Plays the sample grid through a monitor, and reads its corridors from the snapshots.
 import random
 import ./alarm { Reason }
-import ./aligner { Row }
 import ./angle { Angle }
-import ./grid { Corridor, Limit, Rate, Station }
+import ./grid { Corridor, Limit, Rate }
 import ./messages {
   Cleared, Event, NamedCorridor, OutOfSight, Raised, Rejoined, Snapshot, Split, Thousandths,
 }
-import ./monitor { Monitor }
-import ./report { Reading, Report }
-
-const names: List<Text> = ["ashford", "birchley", "coldwater", "dunmore", "eastgate", "fernhill"]
-const ashford = 0
-pub const coldwater = 2
-pub const dunmore = 3
-const eastgate = 4
-const fernhill = 5
-
-pub fn is_east(station: Size) -> Bool { station >= dunmore }
-
-fn between(name: Str, from: Size, to: Size, limit: Limit = 30) -> Corridor {
-  Corridor { name, from: names[from], to: names[to], limit }
-}
-
-pub const just_tie: List<Corridor> = [between("tie", coldwater, dunmore)]
-
-// What a station does from one instant to the next. Its deviation from 50 Hz is in millihertz.
-pub data Conduct {
-  deviation: Int = 0,
-  behind: Int = 0,  // how much is taken off the angle that it reports
-  is_silent: Bool = false,
-  has_bad_clock: Bool = false,
-}
-
-pub type Field {
-  grid: Grid,
-  monitor: Monitor,
-  instant: Int = 0,
-  deviations: [Int; 6] = [0; 6],  // each station's total so far
-}
-
-pub fn Field.new(corridors: [Corridor], rate: Rate = 50) -> Field {
-  stations = List.filled_by(6, at => Station { id: u16(at), name: names[at] })
-  grid = Grid { nominal_hz: 50, reports_per_second: rate, wait_ms: 100, stations, corridors }
-  Field { grid, monitor: Monitor(grid) }
-}
-
-fn Field.next_row(edit self, conduct_of: fn(Size) -> Conduct) -> Row {
-  var reports = List<Report>()
-  for station, edit total in @deviations {
-    conduct = conduct_of(station)
-    gained = total.mul_div(360, @grid.reports_per_second, :half_up) else panic("it's small")
-    actual = (170 - 9 * station) * degree + gained
-    total += conduct.deviation
-    reading = Reading {
-      frequency: 50_000 + conduct.deviation,
-      angle: angle.wrap(actual - conduct.behind),
-    }
-
-    sent: Report = if conduct.has_bad_clock { :bad_clock } else { :good(reading) }
-    reports.push(if conduct.is_silent { :absent } else { sent })
-  }
-
-  @instant += 1
-  Row { instant: @instant, reports }
-}
-
-fn Field.step(edit self, conduct_of: fn(Size) -> Conduct) -> Snapshot {
-  row = @next_row(conduct_of)
-  :snapshot(snapshot) = messages.snapshot(@grid, row, @monitor.observe(row)) else panic("it is one")
-  snapshot
-}
-
-// Like `step`, but returns the first corridor's status.
-pub fn Field.next_status(edit self, conduct_of: fn(Size) -> Conduct) -> Status {
-  row = @next_row(conduct_of)
-  @monitor.observe(row).corridors[0]
-}
-
-// The stations run on through a gap.
-pub fn Field.skip(edit self, count: Size, conduct_of: fn(Size) -> Conduct) {
-  for _ in 0..count { _ = @next_row(conduct_of) }
-  @monitor = @monitor.after_gap(@grid)
-}
-
-// The snapshots from the first frame on.
-type Story { snapshots: List<Snapshot> }
-
-// The server has been up for various times by the first frame, so that its two-second judgments
-// fall at various points of the story.
-fn play(
-  length: Duration,
-  corridors: [Corridor],
-  conduct_at: fn(Size, Duration) -> Conduct,
-) -> Story {
-  var field = Field(corridors)
-  for _ in 0..each(0, 30, 51, 85) { _ = field.step(_ => Conduct { is_silent: true }) }
-  count = length.ms() / 20 + 1
-  Story {
-    snapshots: List.filled_by(count, at => field.step(station => conduct_at(station, 20ms * at))),
-  }
+import ./stories/rig {
+  Conduct, Story, ashford, between, coldwater, dunmore, east, eastgate, fernhill, just_tie, names,
+  play, sample_field, west,
 }
 
 // The first corridor at that time.
-fn Story.at(self, time: Duration) -> NamedCorridor { @snapshots[time.ms() / 20].corridors[0] }
+fn Story.corridor_at(self, time: Duration) -> NamedCorridor { @shown_at(time).corridors[0] }
 
-fn Story.during(self, from: Duration, to: Duration) -> List<NamedCorridor> {
-  @snapshots[from.ms() / 20..to.ms() / 20].map(snapshot => snapshot.corridors[0])
+fn Story.corridor_during(self, from: Duration, to: Duration) -> List<NamedCorridor> {
+  @shown_during(from, to).map(snapshot => snapshot.corridors[0])
 }
 
 fn Story.expect_angle(self, from: Duration, to: Duration, state: State, expected: Thousandths?) {
-  for shown in @during(from, to) { expect (shown.state, shown.angle) == (state, expected) }
+  for shown in @corridor_during(from, to) { expect (shown.state, shown.angle) == (state, expected) }
 }
 
 fn Story.first_joined(self, from: Duration) -> Duration {
   var time = from
-  while @at(time).state is not :joined { time += 20ms }
+  while @corridor_at(time).state is not :joined { time += 20ms }
   time
 }
 
 // Every event but the disturbances, with its time.
-fn Story.events(self) -> List<(Duration, Event)> {
-  var found = List<(Duration, Event)>()
-  for at, snapshot in @snapshots {
-    for event in snapshot.events {
-      if event is not (:disturbance(_) | :spread(_)) { found.push((20ms * at, event)) }
-    }
-  }
-
-  found
+fn Story.main_events(self) -> List<(Duration, Event)> {
+  @events_where(event => event is not (:disturbance(_) | :spread(_)))
 }
 
 fn raised(across: Thousandths, corridor: Str = "tie") -> Event {
@@ -143,50 +45,50 @@ const east_splits: Event = :split(Split { behind: names[..3], ahead: names[3..] 
 const east_rejoins: Event = :rejoined(Rejoined { sides: [names[..3], names[3..]] })
 
 test "an angle that creeps out and back raises an alarm and clears it" {
-  story = play(40s, just_tie, (station, time) => Conduct {
-    deviation: if not is_east(station) or time < 5s { 0 } else if time < 25s { -4 } else { 4 },
+  story = play(sample_field(), 40s, (station, time) => Conduct {
+    deviation: if not east.has(station) or time < 5s { 0 } else if time < 25s { -4 } else { 4 },
   })
 
   joined = story.first_joined(0s)
   expect 0s < joined <= 3s
   story.expect_angle(0s, joined, :unplaced, 9.0)
-  expect story.at(10s)
+  expect story.corridor_at(10s)
     == NamedCorridor { name: "tie", alarm: false, state: :joined, angle: 16.2, slip: 0.004 }
-  expect story.events() == [(20.08s, raised(30.715)), (36.8s, cleared(:within))]
+  expect story.main_events() == [(20.08s, raised(30.715)), (36.8s, cleared(:within))]
 }
 
 test "a joined corridor grows past 180°, whatever becomes of the reference" {
-  story = play(27s, just_tie, (station, time) => Conduct {
-    deviation: if is_east(station) and time >= 5s { -4 } else { 0 },
-    behind: if is_east(station) { 150 * degree } else { 0 },
+  story = play(sample_field(), 27s, (station, time) => Conduct {
+    deviation: if east.has(station) and time >= 5s { -4 } else { 0 },
+    error: if east.has(station) { -150 * degree } else { 0 },
     is_silent: station == ashford and time >= 22s,
   })
 
   joined = story.first_joined(0s)
-  expect story.during(joined, 27s).all(shown => shown.state is :joined)
-  expect story.at(22.2s).angle == 183.768 and story.at(25s).angle == 187.8
-  expect story.events() == [(joined + 480ms, raised(159.0))]
+  expect story.corridor_during(joined, 27s).all(shown => shown.state is :joined)
+  expect story.corridor_at(22.2s).angle == 183.768 and story.corridor_at(25s).angle == 187.8
+  expect story.main_events() == [(joined + 480ms, raised(159.0))]
 }
 
 test "a glitch is shown but raises no alarm, and lost frames pause the count" {
-  story = play(12s, just_tie, (station, time) => if station != dunmore {
+  story = play(sample_field(), 12s, (station, time) => if station != dunmore {
     Conduct {}
   } else if time < 10s {
-    Conduct { behind: if 6s <= time <= 6.08s { 120 * degree } else { 0 } }
+    Conduct { error: if 6s <= time <= 6.08s { -120 * degree } else { 0 } }
   } else {
-    Conduct { behind: 25 * degree, is_silent: 10.1s <= time <= 10.18s }
+    Conduct { error: -25 * degree, is_silent: 10.1s <= time <= 10.18s }
   })
 
   story.expect_angle(6s, 6.1s, :joined, 129.0)
   story.expect_angle(6.1s, 10s, :joined, 9.0)
   story.expect_angle(10.1s, 10.2s, :unseen, none)
-  expect story.at(10.1s).slip is none
-  expect story.events() == [(10.58s, raised(34.0))]
+  expect story.corridor_at(10.1s).slip is none
+  expect story.main_events() == [(10.58s, raised(34.0))]
 }
 
 test "a corridor is unseen while a clock is bad, and then unplaced, and its alarm stands" {
-  story = play(30s, just_tie, (station, time) => Conduct {
-    behind: if station == dunmore and 6s <= time < 8s { 25 * degree } else { 0 },
+  story = play(sample_field(), 30s, (station, time) => Conduct {
+    error: if station == dunmore and 6s <= time < 8s { -25 * degree } else { 0 },
     has_bad_clock: station == dunmore and 10s <= time < 20s,
   })
 
@@ -194,21 +96,21 @@ test "a corridor is unseen while a clock is bad, and then unplaced, and its alar
   expect 20s < joined <= 23s
   story.expect_angle(10s, 20s, :unseen, none)
   story.expect_angle(20s, joined, :unplaced, 9.0)
-  expect story.during(6.48s, joined + 4.98s).all(shown => shown.alarm)
-  expect story.events() == [(6.48s, raised(34.0)), (joined + 4.98s, cleared(:within))]
+  expect story.corridor_during(6.48s, joined + 4.98s).all(shown => shown.alarm)
+  expect story.main_events() == [(6.48s, raised(34.0)), (joined + 4.98s, cleared(:within))]
 }
 
 test "a corridor goes the short way while it's apart, and begins afresh as it rejoins" {
-  story = play(22s, just_tie, (station, time) => Conduct {
-    deviation: if is_east(station) and 5s <= time < 15s { 100 } else { 0 },
+  story = play(sample_field(), 22s, (station, time) => Conduct {
+    deviation: if east.has(station) and 5s <= time < 15s { 100 } else { 0 },
   })
 
-  expect story.at(12s)
+  expect story.corridor_at(12s)
     == NamedCorridor { name: "tie", alarm: false, state: :apart, angle: 117.0, slip: -0.1 }
   joined = story.first_joined(12s)
   expect 15s <= joined <= 19.1s
   story.expect_angle(joined, 22s, :joined, 9.0)
-  expect story.events() == [
+  expect story.main_events() == [
     (6.58s, raised(-47.88)),
     (7.72s, east_splits),
     (7.72s, cleared(:apart)),
@@ -219,18 +121,18 @@ test "a corridor goes the short way while it's apart, and begins afresh as it re
 test "a corridor keeps its turns through lost frames, but not once an end is lost" {
   end = each(coldwater, dunmore)
   (silence, expected) = each<(Duration, Thousandths)>((480ms, 195.0), (500ms, -165.0))
-  story = play(30s, just_tie, (station, time) => Conduct {
-    deviation: if is_east(station) and time >= 5s { -4 } else { 0 },
-    behind: if is_east(station) { 150 * degree } else { 0 },
+  story = play(sample_field(), 30s, (station, time) => Conduct {
+    deviation: if east.has(station) and time >= 5s { -4 } else { 0 },
+    error: if east.has(station) { -150 * degree } else { 0 },
     is_silent: station == end and 25s <= time < 25s + silence,
   })
 
-  expect story.at(30s).state is :joined and story.at(30s).angle == expected
+  expect story.corridor_at(30s).state is :joined and story.corridor_at(30s).angle == expected
 }
 
 test "a corridor whose ends never reported together during a split begins afresh too" {
-  story = play(22s, just_tie, (station, time) => Conduct {
-    deviation: if is_east(station) and 5s <= time < 15s { 100 } else { 0 },
+  story = play(sample_field(), 22s, (station, time) => Conduct {
+    deviation: if east.has(station) and 5s <= time < 15s { 100 } else { 0 },
     is_silent: 5s <= time < 20s and station == coldwater + time.ms() / 20 % 2,
   })
 
@@ -241,16 +143,16 @@ test "a corridor whose ends never reported together during a split begins afresh
 // Dunmore is lost every four seconds, so the corridor often begins during one of coldwater's
 // glitches.
 test "no glitch decides a corridor's turns" (rate: Rate, behind: Angle, seed: Int) {
-  var field = Field(just_tie, rate), rng = random.new(seed), errors = List<Int>()
+  var field = sample_field(just_tie, rate), rng = random.new(seed), errors = List<Int>()
   for at in 0..16 * rate {
     if errors.is_empty() {
       errors = List.filled(rng.between(rate / 3, rate / 2), 0) + track.draw_glitch(rate, edit rng)
     }
 
     (error, is_flagged) = (errors.remove(0), at % (4 * rate) == 0)
-    snapshot = field.step(station => Conduct {
+    snapshot = field.show(station => Conduct {
       deviation: 700,
-      behind: if station == coldwater { error } else { behind },
+      error: if station == coldwater { -error } else { -behind },
       has_bad_clock: station == dunmore and is_flagged,
     })
 
@@ -262,11 +164,11 @@ test "no glitch decides a corridor's turns" (rate: Rate, behind: Angle, seed: In
 
 test "an alarm needs more than the limit, and clears at just 2° inside it" {
   (rate, side) = (each(10, 25, 120), each(1, -1))
-  var field = Field(just_tie, rate), changes = List<(Int, Int)>()
+  var field = sample_field(just_tie, rate), changes = List<(Int, Int)>()
   for across in [30_000, 30_001, 28_001, 28_000] {
     for count in 1..=6 * rate {
-      snapshot = field.step(station => Conduct {
-        behind: Int(is_east(station)) * (side * across - 9 * degree),
+      snapshot = field.show(station => Conduct {
+        error: Int(east.has(station)) * (9 * degree - side * across),
       })
 
       if snapshot.events.any(event => event is :alarm(_) | :cleared(_)) {
@@ -280,12 +182,12 @@ test "an alarm needs more than the limit, and clears at just 2° inside it" {
 
 test "a snapshot's alerts follow its other events, in the corridors' order" {
   both = [between("z", dunmore, ashford), between("a", coldwater, dunmore)]
-  story = play(8s, both, (station, time) => Conduct {
-    deviation: if is_east(station) and time >= 5s { 100 } else { 0 },
-    behind: if station == ashford and time == 7.72s { 5 * degree } else { 0 },
+  story = play(sample_field(both), 8s, (station, time) => Conduct {
+    deviation: if east.has(station) and time >= 5s { 100 } else { 0 },
+    error: if station == ashford and time == 7.72s { -5 * degree } else { 0 },
   })
 
-  events = story.snapshots[7_720 / 20].events
+  events = story.shown_at(7.72s).events
   expect events[..2] is [:split(_), :disturbance(_)]
   expect events[2..] == [cleared(:apart, "z"), cleared(:apart, "a")]
 }
@@ -364,18 +266,19 @@ test "corridors match the model as stations slip, pause and flag their clocks, a
     between("c{at}", from, (from + rng.between(1, 5)) % 6, rng.between(5, 70))
   })
 
-  var field = Field(watched, rate), models = watched.map(corridor => Model { corridor, rate })
+  var field = sample_field(watched, rate)
+  var models = watched.map(corridor => Model { corridor, rate })
   for at in 0..90 * rate {
     if rng.below(4 * rate) == 0 { deviation = [0, 0, 0, 4, -4, 20, -20, 200][rng.below(8)] }
     if rng.below(40 * rate) == 0 {
-      field.monitor = field.monitor.after_gap(field.grid)
+      field.skip(0, _ => Conduct {})  // This gap takes no time.
       for edit model in models { model.angles.clear() }
     }
 
-    snapshot = field.step(station => {
+    snapshot = field.show(station => {
       if rng.below(15 * rate) == 0 { silent_until[station] = at + rng.below(rate) }
       Conduct {
-        deviation: 300 + Int(is_east(station)) * deviation,
+        deviation: 300 + Int(east.has(station)) * deviation,
         is_silent: at < silent_until[station] or rng.chance(0.03),
         has_bad_clock: rng.below(60 * rate) == 0,
       }
@@ -386,29 +289,27 @@ test "corridors match the model as stations slip, pause and flag their clocks, a
 }
 
 fn Story.expect_two_groups(self, from: Duration, to: Duration) {
-  for snapshot in @snapshots[from.ms() / 20..to.ms() / 20] {
-    expect snapshot.groups.map(group => group.id) == [1, 2]
-    expect snapshot.groups[0].stations == names[..3] and snapshot.groups[1].stations == names[3..]
-  }
+  @expect_groups(from, to, [(1, west), (2, east)])
 }
 
 fn Story.rejoinings(self) -> List<Duration> {
-  @events().filter(((_, event)) => event is :rejoined(_)).map(((time, _)) => time)
+  @events_where(event => event is :rejoined(_)).map(((time, _)) => time)
 }
 
 // East slips half a turn by 10 s, keeps pace, and slips the other half from 20 s.
 fn standoff(station: Size, time: Duration) -> Int {
-  if is_east(station) and (5s <= time < 10s or 20s <= time < 25s) { 100 } else { 0 }
+  if east.has(station) and (5s <= time < 10s or 20s <= time < 25s) { 100 } else { 0 }
 }
 
 test "islands that keep pace 171° apart stay two groups" {
-  story = play(30s, just_tie, (station, time) => Conduct { deviation: standoff(station, time) })
+  story =
+    play(sample_field(), 30s, (station, time) => Conduct { deviation: standoff(station, time) })
   story.expect_angle(10s, 20s, :apart, -171.0)
-  expect story.during(10s, 20s).all(shown => shown.slip == 0.0)
+  expect story.corridor_during(10s, 20s).all(shown => shown.slip == 0.0)
   story.expect_two_groups(10s, 20s)
   joined = story.first_joined(10s)
   expect 25s <= joined <= 29.1s
-  expect story.events() == [
+  expect story.main_events() == [
     (6.58s, raised(-47.88)),
     (7.72s, east_splits),
     (7.72s, cleared(:apart)),
@@ -425,18 +326,18 @@ test "a corridor has to be over both its limit and 90° to prevent a rejoining" 
     (120, 120_001, true),
     (180, 180_000, false),
   )
-  story = play(15s, [between("tie", from, to, limit)], (station, time) => Conduct {
+  story = play(sample_field([between("tie", from, to, limit)]), 15s, (station, time) => Conduct {
     deviation: standoff(station, time),
-    behind: if is_east(station) and time >= 10s { across + 171 * degree } else { 0 },
+    error: if east.has(station) and time >= 10s { -171 * degree - across } else { 0 },
   })
 
   expect story.rejoinings().is_empty() == is_wide
 }
 
 test "a wide corridor inside one island doesn't prevent a rejoining" {
-  story = play(20s, [between("tie", dunmore, fernhill)], (station, time) => Conduct {
-    deviation: if is_east(station) and 5s <= time < 15s { 100 } else { 0 },
-    behind: if station == fernhill { 120 * degree } else { 0 },
+  story = play(sample_field([between("tie", dunmore, fernhill)]), 20s, (station, time) => Conduct {
+    deviation: if east.has(station) and 5s <= time < 15s { 100 } else { 0 },
+    error: if station == fernhill { -120 * degree } else { 0 },
   })
 
   expect story.rejoinings().size == 1
@@ -445,12 +346,12 @@ test "a wide corridor inside one island doesn't prevent a rejoining" {
 // The judgment at the 80th instant has 14 sightings, and the first few of them are at 91°.
 test "a corridor has to be wide at over half of its sightings" {
   wide_count = each(7, 8)
-  var field = Field(just_tie, 10), group_count = 0
+  var field = sample_field(just_tie, 10), group_count = 0
   for at in 0..80 {
     across = if at < 60 + wide_count { 91 } else { 89 }
-    group_count = field.step(station => Conduct {
-      deviation: if is_east(station) and 40 <= at < 60 { 500 } else { 0 },
-      behind: Int(is_east(station)) * (across - 9) * degree,
+    group_count = field.show(station => Conduct {
+      deviation: if east.has(station) and 40 <= at < 60 { 500 } else { 0 },
+      error: Int(east.has(station)) * (9 - across) * degree,
       is_silent: station == dunmore and (70 <= at < 73 or 74 <= at < 77),
     }).groups.size
   }
@@ -461,26 +362,26 @@ test "a corridor has to be wide at over half of its sightings" {
 // There are three islands of two, and all of them keep pace from 10 s.
 test "a wide corridor's ends don't rejoin by way of a third group" {
   (from, to) = each((ashford, coldwater), (ashford, eastgate), (coldwater, eastgate))
-  story = play(20s, [between("tie", from, to)], (station, time) => Conduct {
+  story = play(sample_field([between("tie", from, to)]), 20s, (station, time) => Conduct {
     deviation: if 5s <= time < 10s { [0, 270, -260][station / 2] } else { 0 },
   })
 
   expect story.rejoinings().size == 1
-  expect story.during(10s, 20s).all(shown => shown.state is :apart)
+  expect story.corridor_during(10s, 20s).all(shown => shown.state is :apart)
 }
 
 test "an island that comes back into sight 171° apart is still an island" {
   (id, is_east_silent) = each((1, false), (2, true))
-  story = play(30s, just_tie, (station, time) => Conduct {
+  story = play(sample_field(), 30s, (station, time) => Conduct {
     deviation: standoff(station, time),
-    is_silent: is_east(station) == is_east_silent and 10s <= time < 12s,
+    is_silent: east.has(station) == is_east_silent and 10s <= time < 12s,
   })
 
   story.expect_angle(15s, 20s, :apart, -171.0)
   story.expect_two_groups(15s, 20s)
   joined = story.first_joined(10s)
   expect 25s <= joined <= 29.1s
-  expect story.events() == [
+  expect story.main_events() == [
     (6.58s, raised(-47.88)),
     (7.72s, east_splits),
     (7.72s, cleared(:apart)),
@@ -491,33 +392,33 @@ test "an island that comes back into sight 171° apart is still an island" {
 
 test "a wide island comes back whole, though one of its stations has a glitch" {
   (wild, wild_at) = (each(dunmore, eastgate, fernhill), each(12.5s, 13.2s))
-  story = play(20s, just_tie, (station, time) => Conduct {
+  story = play(sample_field(), 20s, (station, time) => Conduct {
     deviation: standoff(station, time),
-    behind: if station == wild and time == wild_at { 120 * degree } else { 0 },
-    is_silent: is_east(station) and 10s <= time < 12s,
+    error: if station == wild and time == wild_at { -120 * degree } else { 0 },
+    is_silent: east.has(station) and 10s <= time < 12s,
   })
 
   story.expect_two_groups(15s, 20s)
 }
 
 test "a wide island keeps its side, though one of its stations comes back slipping" {
-  story = play(20s, [between("tie", coldwater, eastgate)], (station, time) => Conduct {
-    deviation: if station == dunmore and time >= 10s { 20 } else { standoff(station, time) },
-    is_silent: is_east(station) and 10s <= time < 12s,
-  })
+  story = play(
+    sample_field([between("tie", coldwater, eastgate)]),
+    20s,
+    (station, time) => Conduct {
+      deviation: if station == dunmore and time >= 10s { 20 } else { standoff(station, time) },
+      is_silent: east.has(station) and 10s <= time < 12s,
+    },
+  )
 
-  for snapshot in story.snapshots[15_000 / 20..] {
-    expect snapshot.groups is [west, east]
-      and west.stations == names[..3]
-      and east.stations == names[4..]
-  }
+  story.expect_groups(15s, 20.02s, [(1, west), (2, [eastgate, fernhill])])
 }
 
 test "an end prevents a rejoining though it comes back a little after the rest of its side" {
   creep = each(0, 1)
-  story = play(20s, just_tie, (station, time) => Conduct {
-    deviation: standoff(station, time) + creep * Int(is_east(station)),
-    is_silent: is_east(station) and 10s <= time < if station == dunmore { 12.9s } else { 12s },
+  story = play(sample_field(), 20s, (station, time) => Conduct {
+    deviation: standoff(station, time) + creep * Int(east.has(station)),
+    is_silent: east.has(station) and 10s <= time < if station == dunmore { 12.9s } else { 12s },
   })
 
   expect story.rejoinings().is_empty()
@@ -525,9 +426,9 @@ test "an end prevents a rejoining though it comes back a little after the rest o
 }
 
 test "an end with a flickering clock doesn't keep a reconnected island from rejoining" {
-  story = play(19.1s, just_tie, (station, time) => Conduct {
-    deviation: if is_east(station) and 5s <= time < 15s { 100 } else { 0 },
-    behind: if station == dunmore and time >= 12s { 120 * degree } else { 0 },
+  story = play(sample_field(), 19.1s, (station, time) => Conduct {
+    deviation: if east.has(station) and 5s <= time < 15s { 100 } else { 0 },
+    error: if station == dunmore and time >= 12s { -120 * degree } else { 0 },
     has_bad_clock: station == dunmore and time >= 12s and time.ms() % 600 == 0,
   })
 
@@ -537,7 +438,7 @@ test "an end with a flickering clock doesn't keep a reconnected island from rejo
 test "a pause at a wide corridor's end doesn't end the split" {
   paused = each<List<Size>>([coldwater], [dunmore], [coldwater, dunmore])
   (has_bad_clock, until) = each((true, 15.02s), (false, 15.7s), (false, 21s))
-  story = play(26s, just_tie, (station, time) => {
+  story = play(sample_field(), 26s, (station, time) => {
     is_paused = paused.has(station) and 15s <= time < until
     Conduct {
       deviation: standoff(station, min(time, 10s)),
@@ -551,9 +452,9 @@ test "a pause at a wide corridor's end doesn't end the split" {
 }
 
 test "a wide island stays apart if it comes back long before the corridor's end does" {
-  story = play(30s, just_tie, (station, time) => Conduct {
+  story = play(sample_field(), 30s, (station, time) => Conduct {
     deviation: standoff(station, min(time, 10s)),
-    is_silent: is_east(station) and 15s <= time < if station == dunmore { 25s } else { 18s },
+    is_silent: east.has(station) and 15s <= time < if station == dunmore { 25s } else { 18s },
   })
 
   expect story.rejoinings().is_empty()
@@ -561,7 +462,7 @@ test "a wide island stays apart if it comes back long before the corridor's end 
 }
 
 test "an end that stays silent doesn't keep islands from rejoining once they've moved" {
-  story = play(30s, just_tie, (station, time) => Conduct {
+  story = play(sample_field(), 30s, (station, time) => Conduct {
     deviation: standoff(station, time),
     is_silent: station == dunmore and time >= 15s,
   })
@@ -570,7 +471,7 @@ test "an end that stays silent doesn't keep islands from rejoining once they've 
 }
 
 test "a corridor that was never seen wide while the islands kept pace prevents nothing" {
-  story = play(15s, just_tie, (station, time) => Conduct {
+  story = play(sample_field(), 15s, (station, time) => Conduct {
     deviation: standoff(station, time),
     is_silent: station == dunmore and time >= 10s,
   })
@@ -579,7 +480,7 @@ test "a corridor that was never seen wide while the islands kept pace prevents n
 }
 
 test "a standoff lasts while its ends never report at the same instant" {
-  story = play(20s, just_tie, (station, time) => Conduct {
+  story = play(sample_field(), 20s, (station, time) => Conduct {
     deviation: standoff(station, time),
     is_silent: time >= 15s and station == coldwater + time.ms() / 20 % 2,
   })
@@ -598,15 +499,15 @@ test "an end that can't be compared with its own side isn't placed on the other"
 }
 
 fn pause_in_standoff(seed: Int) {
-  var field = Field(just_tie, 10), rng = random.new(seed), silent_until = [0; 6]
+  var field = sample_field(just_tie, 10), rng = random.new(seed), silent_until = [0; 6]
   loss = [0.0, 0.1, 0.4][rng.below(3)]
   for at in 0..800 {
     is_stormy = at >= 140
-    snapshot = field.step(station => {
+    snapshot = field.show(station => {
       if is_stormy and rng.chance(0.02) { silent_until[station] = at + rng.below(60) }
       Conduct {
         deviation: standoff(station, min(100ms * at, 10s)),
-        behind: rng.between(-20, 20),
+        error: -rng.between(-20, 20),
         is_silent: at < silent_until[station] or (is_stormy and rng.chance(loss)),
         has_bad_clock: is_stormy and rng.chance(0.005),
       }
@@ -626,20 +527,19 @@ fn expect_own_islands(snapshot: Snapshot) {
 
 // From the split on, group 1 is just the west.
 fn Story.expect_west_alone(self) {
-  for snapshot in @snapshots[7_720 / 20..] {
+  for snapshot in @shown_from(7.72s) {
     expect snapshot.groups[0].id == 1 and snapshot.groups[0].stations == names[..3]
   }
 }
 
 test "a station returns to its own island, though it holds steady against the other too" {
   (paused, from, back_by) = each((dunmore, 9s, 13.1s), (eastgate, 15s, 19.1s))
-  story = play(24s, just_tie, (station, time) => Conduct {
+  story = play(sample_field(), 24s, (station, time) => Conduct {
     deviation: standoff(station, min(time, 10s)),
     is_silent: station == paused and from <= time < from + 1s,
   })
 
-  expect story.events().filter(((_, event)) => event is :split(_) | :rejoined(_))
-    == [(7.72s, east_splits)]
+  expect story.events_where(event => event is :split(_) | :rejoined(_)) == [(7.72s, east_splits)]
   story.expect_west_alone()
   story.expect_two_groups(back_by, 24s)
   story.expect_angle(back_by, 24s, :apart, -171.0)
@@ -648,7 +548,7 @@ test "a station returns to its own island, though it holds steady against the ot
 // What a station's readings do in the first second or so after a pause.
 type Return = steady | settling | swinging | wild
 
-fn Return.error(self, since: Duration) -> Int {
+fn Return.lag(self, since: Duration) -> Int {
   match self {
     :steady => 0
     :settling => max(1_500 - since.ms(), 0) * 5
@@ -685,19 +585,19 @@ fn return_to_standoff(returns: [Return; 6], is_noisy: Bool, seed: Int, has_secon
   loss = [0.0, 0.1, 0.3][rng.below(3)]
   regulars: [Size; 2] = [rng.below(3), 3 + rng.below(3)]
   second_tie = between("second", regulars[0], regulars[1])
-  var field = Field(if has_second_tie { just_tie + [second_tie] } else { just_tie }, 10)
+  var field = sample_field(if has_second_tie { just_tie + [second_tie] } else { just_tie }, 10)
   for at in 0..600 {
     is_stormy = 140 <= at < 480
-    snapshot = field.step(station => {
+    snapshot = field.show(station => {
       if is_stormy and not regulars.has(station) and rng.chance(0.02) {
         back_at[station] = max(back_at[station], at + rng.between(5, 40))
       }
 
       Conduct {
         deviation: standoff(station, min(100ms * at, 10s)),
-        behind: Int(is_noisy) * rng.between(-20, 20)
-          + if back_at[station] > 0 {
-            returns[station].error(100ms * (at - back_at[station]))
+        error: -Int(is_noisy) * rng.between(-20, 20)
+          - if back_at[station] > 0 {
+            returns[station].lag(100ms * (at - back_at[station]))
           } else {
             0
           },
@@ -715,7 +615,7 @@ fn return_to_standoff(returns: [Return; 6], is_noisy: Bool, seed: Int, has_secon
 // Eastgate comes back while the islands still slip, and runs closer to the west until they stop.
 test "a station that waited on the other island goes back to its own, also after another pause" {
   pauses_again = each(false, true)
-  story = play(20s, just_tie, (station, time) => Conduct {
+  story = play(sample_field(), 20s, (station, time) => Conduct {
     deviation: if station == eastgate and 8s <= time < 10s { 20 } else { standoff(station, time) },
     is_silent: station == eastgate
       and (7.8s <= time < 8.3s or (pauses_again and 10.4s <= time < 12s)),

@@ -1,14 +1,14 @@
 import random
 import ./angle { Angle, degree, turn }
-import ./corridors { Conduct, Field, dunmore, is_east, just_tie }
+import ./stories/rig { Conduct, Field, dunmore, east, just_tie, sample_field }
 
 // The trend of `tie` on the sample grid, for a reader that asks at 3.5 s. Instant 0 has the first
 // frame.
 type Chart { rate: Rate, field: Field, trend: Trend, seconds: List<Second> = [] }
 
 fn Chart.new(rate: Rate = 50) -> Chart {
-  var field = Field(just_tie, rate)
-  for _ in 0..7 * rate / 2 { _ = field.next_status(_ => Conduct {}) }
+  var field = sample_field(just_tie, rate)
+  for _ in 0..7 * rate / 2 { _ = field.step(_ => Conduct {}) }
   Chart { rate, field, trend: Trend(rate, 7 * rate / 2) }
 }
 
@@ -17,7 +17,7 @@ fn Chart.time(self) -> Duration { 1s * @trend.next / @rate }
 fn Chart.play(edit self, until: Duration, conduct_at: fn(Size, Duration) -> Conduct) {
   while @time() < until {
     time = @time()
-    status = @field.next_status(station => conduct_at(station, time))
+    status = @field.step(station => conduct_at(station, time)).corridors[0]
     if @trend.add(status) is some(second) { @seconds.push(second) }
   }
 }
@@ -60,7 +60,7 @@ test "a steady corridor has a line for each second, from the first whole one" {
 
 test "a creeping angle is averaged, and the alarm is that of the last instant" {
   chart = chart_of(21s, (station, time) => Conduct {
-    deviation: if is_east(station) and time >= 5s { -4 } else { 0 },
+    deviation: if east.has(station) and time >= 5s { -4 } else { 0 },
   })
 
   expect chart.at(10).average == Average { angle: 16_906, slip: 4 }
@@ -70,7 +70,7 @@ test "a creeping angle is averaged, and the alarm is that of the last instant" {
 
 test "lost frames are left out of the average" {
   chart = chart_of(8s, (station, time) => Conduct {
-    behind: if station == dunmore and time >= 6.5s { 25 * degree } else { 0 },
+    error: if station == dunmore and time >= 6.5s { -25 * degree } else { 0 },
     is_silent: station == dunmore and 6.1s <= time <= 6.18s,
   })
 
@@ -90,7 +90,7 @@ test "a bad clock's instants are left out, and a second of them has no numbers" 
 }
 
 fn east_runs_fast(station: Size, time: Duration) -> Conduct {
-  Conduct { deviation: if is_east(station) and time >= 5s { 100 } else { 0 } }
+  Conduct { deviation: if east.has(station) and time >= 5s { 100 } else { 0 } }
 }
 
 test "a trend goes on through a split" {
@@ -106,9 +106,9 @@ test "halves are rounded away from zero" {
   chart = chart_of(8s, (station, time) => if station != dunmore or time < 6s {
     Conduct {}
   } else if time == 6s {
-    Conduct { deviation: 25, behind: 25 }
+    Conduct { deviation: 25, error: -25 }
   } else {
-    Conduct { behind: 180 }
+    Conduct { error: -180 }
   })
 
   expect chart.at(6).average == Average { angle: 9_001, slip: -1 }
@@ -117,7 +117,7 @@ test "halves are rounded away from zero" {
 
 test "a wild reading counts like any other" {
   chart = chart_of(7s, (station, time) => Conduct {
-    behind: if station == dunmore and time == 6.5s { 150 * degree } else { 0 },
+    error: if station == dunmore and time == 6.5s { -150 * degree } else { 0 },
   })
 
   expect chart.reading(6) == (:joined, false, 50, 12_000)
@@ -125,7 +125,7 @@ test "a wild reading counts like any other" {
 
 test "a gap's instants are unseen, and an alarm stands through them" {
   var chart = Chart()
-  lagging = Conduct { behind: 25 * degree }
+  lagging = Conduct { error: -25 * degree }
   chart.play(6.5s, (station, time) => if station == dunmore and time >= 4s {
     lagging
   } else {
@@ -147,10 +147,10 @@ test "an angle that wraps while the corridor is apart isn't averaged as a jump" 
 }
 
 test "islands that hover half a turn apart are never shown as close" {
-  chart = chart_of(14s, (station, time) => if time < 10s or not is_east(station) {
+  chart = chart_of(14s, (station, time) => if time < 10s or not east.has(station) {
     east_runs_fast(station, time)
   } else {
-    Conduct { behind: if time.ms() % 40 == 0 { -8 * degree } else { -10 * degree } }
+    Conduct { error: if time.ms() % 40 == 0 { 8 * degree } else { 10 * degree } }
   })
 
   for second in 10..14 {
@@ -160,10 +160,10 @@ test "islands that hover half a turn apart are never shown as close" {
 
 // The corridor begins at -151°, so it's past -180° well before the split at 7.72 s.
 test "a joined corridor's average keeps its turns, and goes the short way once it's apart" {
-  var chart = Chart { rate: 50, field: Field(just_tie), trend: Trend(50, 0) }
+  var chart = Chart { rate: 50, field: sample_field(), trend: Trend(50, 0) }
   chart.play(9s, (station, time) => Conduct {
     ..east_runs_fast(station, time),
-    behind: if is_east(station) { -160 * degree } else { 0 },
+    error: if east.has(station) { 160 * degree } else { 0 },
   })
 
   expect chart.reading(6) == (:joined, true, 50, -204_640)
@@ -178,7 +178,7 @@ test "a glitch leaves no turn in the rest of its second, even beside a bad clock
   } else {
     Conduct {
       ..east_runs_fast(station, time),
-      behind: if time == 8.5s { 120 * degree } else if time == 8.52s { 240 * degree } else { 0 },
+      error: if time == 8.5s { -120 * degree } else if time == 8.52s { -240 * degree } else { 0 },
       has_bad_clock: time == flagged_at,
     }
   })
@@ -213,17 +213,18 @@ test "the average is that of the true angle, however it slips and whatever pause
   var rng = random.new(seed), silent_until = 0, total = 0, count = 0
   rate: Rate = [10, 25, 50][rng.below(3)]
   deviation = 5 * rng.between(-1, 1) * rng.below([2, 40, 600][rng.below(3)])
-  var field = Field(just_tie, rate), trend = Trend(rate, 0)
+  var field = sample_field(just_tie, rate), trend = Trend(rate, 0)
   for at in 0..20 * rate {
     if rng.below(6 * rate) == 0 { silent_until = at + rng.below(rate) }
     (is_silent, has_bad_clock) = (at < silent_until or rng.chance(0.05), rng.below(4 * rate) == 0)
     is_in_gap = rng.below(8 * rate) == 0
-    conduct = Conduct { deviation, behind, is_silent, has_bad_clock }
+    conduct = Conduct { deviation, error: -behind, is_silent, has_bad_clock }
     ended = if is_in_gap {
       field.skip(1, station => if station == dunmore { conduct } else { Conduct {} })
       trend.add_gap(at + 1)
     } else {
-      trend.add(field.next_status(station => if station == dunmore { conduct } else { Conduct {} }))
+      analysis = field.step(station => if station == dunmore { conduct } else { Conduct {} })
+      trend.add(analysis.corridors[0])
     }
 
     if not (is_silent or has_bad_clock or is_in_gap) {

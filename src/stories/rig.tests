@@ -4,7 +4,7 @@ import ../aligner { Row }
 import ../angle { degree }
 import ../grid { Corridor, Grid, Limit, Rate, Station }
 import ../groups { Change }
-import ../messages { Snapshot }
+import ../messages { Event, Snapshot }
 import ../monitor { Analysis, Monitor }
 import ../report { Reading, Report }
 
@@ -106,6 +106,17 @@ pub fn Field.step(edit self, conduct_of: fn(Size) -> Conduct) -> Analysis {
   @monitor.observe(row)
 }
 
+// Like `step`, but returns what readers are shown.
+pub fn Field.show(edit self, conduct_of: fn(Size) -> Conduct) -> Snapshot {
+  row = @next_row(conduct_of)
+  snapshot_of(@grid, row, @monitor.observe(row))
+}
+
+fn snapshot_of(grid: Grid, row: Row, analysis: Analysis) -> Snapshot {
+  :snapshot(snapshot) = messages.snapshot(grid, row, analysis) else panic("it is one")
+  snapshot
+}
+
 // Makes a gap of so many instants, through which the stations run on.
 pub fn Field.skip(edit self, count: Size, conduct_of: fn(Size) -> Conduct) {
   for _ in 0..count { _ = @next_row(conduct_of) }
@@ -145,8 +156,7 @@ pub fn Story.new(grid: Grid, start: Duration) -> Story { Story { grid, start } }
 
 // Call this for consecutive instants.
 pub fn Story.add(edit self, row: Row, take analysis: Analysis) {
-  :snapshot(snapshot) = messages.snapshot(@grid, row, analysis) else panic("it is one")
-  @snapshots.push(snapshot)
+  @snapshots.push(snapshot_of(@grid, row, analysis))
   @changes += analysis.changes
   @analyses.push(analysis)
 }
@@ -170,6 +180,21 @@ pub fn Story.during(self, from: Duration, to: Duration) -> [Analysis] {
 
 pub fn Story.shown_during(self, from: Duration, to: Duration) -> [Snapshot] {
   @snapshots[@position(from)..@position(to)]
+}
+
+pub fn Story.shown_from(self, time: Duration) -> [Snapshot] { @snapshots[@position(time)..] }
+
+pub fn Story.shown_at(self, time: Duration) -> Snapshot { @snapshots[@position(time)] }
+
+pub fn Story.events_where(self, is_wanted: fn(Event) -> Bool) -> List<(Duration, Event)> {
+  var found = List<(Duration, Event)>()
+  for at, snapshot in @snapshots {
+    for event in snapshot.events {
+      if is_wanted(event) { found.push((@time_at(at), event)) }
+    }
+  }
+
+  found
 }
 
 // Each group is given by its id and its stations.
