@@ -3,14 +3,15 @@ import crc
 import random
 import ./angle { degree }
 import ./frame { Frame }
-import ./grid { Corridor, Rate, Station, WaitMs }
+import ./grid { Rate, WaitMs }
 import ./intake { Tally }
-import ./messages { Event, Snapshot }
+import ./stories/rig {
+  Story, ashford, dunmore, each_head_start, east, fernhill, just_tie, names, sample_grid,
+  steady_frame, west,
+}
+import ./timeline
 
-const names: List<Text> = ["ashford", "birchley", "coldwater", "dunmore", "eastgate", "fernhill"]
-const ashford = 0
-const dunmore = 3
-const fernhill = 5
+with Intake = Tally(sample_grid())
 
 // Times are from the first frame.
 data Setup {
@@ -21,64 +22,34 @@ data Setup {
   stops: List<(Duration, Duration)> = [],  // from when and until when the server is held up
 }
 
-fn Setup.grid(self) -> Grid {
-  Grid {
-    nominal_hz: 50,
-    reports_per_second: @rate,
-    wait_ms: @wait_ms,
-    stations: List.filled_by(6, at => Station { id: u16(at + 1), name: names[at] }),
-    corridors: [Corridor { name: "tie", from: "coldwater", to: "dunmore", limit: 30 }],
-  }
-}
-
-// The server's two-second judgments fall at various points of the story.
-fn any_start() -> Setup { Setup { head_start: each(0s, 600ms, 1020ms, 1700ms) } }
-
-// The snapshots have their times from the first frame.
-data Story { snapshots: List<(Duration, Snapshot)>, tally: Tally }
-
 // `send` is given a station, the time, and the frame that a sound instrument would send then. It
 // returns the datagram, if there is one.
-fn play(setup: Setup, length: Duration, send: fn(Size, Duration, Frame) -> List<u8>?) -> Story {
-  grid = setup.grid()
+fn collect(setup: Setup, length: Duration, send: fn(Size, Duration, Frame) -> List<u8>?) -> Story {
+  grid = Grid { ..sample_grid(just_tie, setup.rate), wait_ms: setup.wait_ms }
   start = Moment.from_seconds(Clock.now().seconds() + 5)
   end = start + length + 1ms * setup.wait_ms + 100ms
   _ = tasks.sleep(start - setup.head_start - Clock.now())
-  var collector = Collector(grid, Aligner(grid, Clock.now()))
-  var snapshots = List<(Duration, Snapshot)>(), sent = 0
-  with Intake = Tally(grid) {
-    while tasks.sleep(poll_interval) is :woke and Clock.now() < end {
-      elapsed = Clock.now() - start
-      if setup.stops.any(((from, until)) => from < elapsed < until) { continue }
-      while 1s * sent / setup.rate + setup.delay <= elapsed {
-        time = 1s * sent / setup.rate
-        for station in 0..6 {
-          bytes = send(station, time, sound_frame(station, start + time)) else continue
-          collector.take_datagram(bytes)
-        }
-
-        sent += 1
+  var collector = Collector(grid, Aligner(grid, Clock.now())), sent = 0
+  var story = Story(grid, timeline.of(grid).time_of(collector.aligner.next) - start)
+  while tasks.sleep(poll_interval) is :woke and Clock.now() < end {
+    elapsed = Clock.now() - start
+    if setup.stops.any(((from, until)) => from < elapsed < until) { continue }
+    while 1s * sent / setup.rate + setup.delay <= elapsed {
+      time = 1s * sent / setup.rate
+      for station in 0..6 {
+        bytes = send(station, time, steady_frame(station, start + time)) else continue
+        collector.take_datagram(bytes)
       }
 
-      while collector.aligner.publish(Clock.now()) is some(:row(row)) {
-        if messages.snapshot(grid, row, collector.monitor.observe(row)) is :snapshot(snapshot) {
-          snapshots.push((snapshot.time - start, snapshot))
-        }
-      }
+      sent += 1
     }
 
-    Story { snapshots, tally: Intake.current() }
+    while collector.aligner.publish(Clock.now()) is some(:row(row)) {
+      story.add(row, collector.monitor.observe(row))
+    }
   }
-}
 
-fn sound_frame(station: Size, time: Moment) -> Frame {
-  Frame {
-    station_id: u16(station + 1),
-    time,
-    has_bad_clock: false,
-    frequency: 50_000,
-    angle: (170 - 9 * station) * degree,
-  }
+  story
 }
 
 // The frame of a clock that's out by `error`, which has put the angle so many degrees ahead.
@@ -92,39 +63,39 @@ fn Frame.stepped(self, error: Duration, degrees: Int, is_flagged: Bool) -> Frame
 }
 
 fn Story.times_flagged(self, station: Size) -> List<Duration> {
-  @snapshots.filter(((_, shown)) => shown.bad_clock.has(names[station])).map(((time, _)) => time)
+  times = List.filled_by(@snapshots.size, at => @time_at(at))
+  times.filter(time => @shown_at(time).bad_clock.has(names[station]))
 }
-
-fn Story.events(self) -> List<Event> { @snapshots.flat_map(((_, shown)) => shown.events) }
 
 // A step of the angle may well put a corridor over its limit, but it causes nothing else.
 fn Story.expect_calm(self) {
-  expect @events().filter(event => event is not (:alarm(_) | :cleared(_) | :out_of_sight(_))) == []
+  expect @events_where(event => event is not (:alarm(_) | :cleared(_) | :out_of_sight(_))) == []
 }
 
-fn Story.expect_whole(self, from: Duration, to: Duration, stations: [Text]) {
-  during = @snapshots.filter(((time, _)) => from <= time <= to)
-  expect during.last()?.0 == to
-  for (_, shown) in during {
-    expect shown.groups is [group] and group.id == 1 and group.stations == stations
-  }
+// It includes the instant at `last`.
+fn Story.expect_whole(self, from: Duration, last: Duration, stations: List<Size>) {
+  @expect_groups(from, last + 20ms, [(1, stations)])
 }
 
 test "a flagged step is listed in its place, and is no split, though the server is held up" {
   (count, until) = each((1, 6.2s), (10, 6.5s))
-  story = play(Setup { ..any_start(), stops: [(5.98s, until)] }, 13s, (station, time, sound) => {
-    if station != dunmore or time < 6s { return sound.encode() }
-    sound.stepped(0s, 120, is_flagged: time < 6s + 20ms * count).encode()
-  })
+  story = collect(
+    Setup { head_start: each_head_start(), stops: [(5.98s, until)] },
+    13s,
+    (station, time, sound) => {
+      if station != dunmore or time < 6s { return sound.encode() }
+      sound.stepped(0s, 120, is_flagged: time < 6s + 20ms * count).encode()
+    },
+  )
 
   expect story.times_flagged(dunmore) == List.filled_by(count, at => 6s + 20ms * at)
   story.expect_calm()
-  story.expect_whole(10s, 13s, names)
+  story.expect_whole(10s, 13s, west + east)
 }
 
 test "a clock that steps back among the instants that are waiting is no split or disturbance" {
   step_at = 7s + 100ms * each(0..20)
-  story = play(Setup { wait_ms: 2_000 }, 16s, (station, time, sound) => {
+  story = collect(Setup { wait_ms: 2_000 }, 16s, (station, time, sound) => {
     if station == ashford { return none }
     if station != fernhill or time < step_at { return sound.encode() }
     sound.stepped(-1.5s, 120, is_flagged: time == step_at).encode()
@@ -132,7 +103,7 @@ test "a clock that steps back among the instants that are waiting is no split or
 
   expect story.times_flagged(fernhill) == [step_at - 1.5s]
   story.expect_calm()
-  story.expect_whole(13s, 16s, names[1..])
+  story.expect_whole(13s, 16s, west[1..] + east)
 }
 
 type Delay = Int where 0 <= it <= 300
@@ -153,7 +124,7 @@ test "no flagged step is ever measured, whatever the timestamps, the wait and th
   })
 
   setup = Setup { rate: 10, wait_ms, delay: 1ms * min(delay_ms, wait_ms - 10), stops }
-  story = play(setup, 15s, (station, time, sound) => {
+  story = collect(setup, 15s, (station, time, sound) => {
     if has_silent_station and station == ashford { return none }
     is_flagged = are_faulty[station] and (time == 9s or (time < 9s and rng.chance(0.03)))
     if not is_flagged {
@@ -167,7 +138,7 @@ test "no flagged step is ever measured, whatever the timestamps, the wait and th
   })
 
   story.expect_calm()
-  expect story.snapshots.last() is some((_, shown))
+  expect story.snapshots.last() is some(shown)
     and shown.groups is [group]
     and group.stations == names[Int(has_silent_station)..]
 }
@@ -179,18 +150,18 @@ fn draw_error(edit rng: random.Rng) -> Duration {
 // Dunmore's flagged frame is stamped 140 ms ahead, so the readings after it come before its
 // listing.
 test "a station that's lost to a flag that's listed elsewhere still has its readings shown" {
-  story = play(Setup { delay: 50ms }, 13s, (station, time, sound) => {
+  story = collect(Setup { delay: 50ms }, 13s, (station, time, sound) => {
     if station != dunmore or time < 6s { return sound.encode() }
     sound.stepped(if time == 6s { 140ms } else { 0s }, -120, is_flagged: time == 6s).encode()
   })
 
   expect story.times_flagged(dunmore) == [6.14s]
-  expect story.snapshots.first_where(((time, _)) => time == 6.02s) is some((_, shown))
-    and shown.groups.all(group => not group.stations.has("dunmore"))
-    and (shown.stations[dunmore].unwrapped, shown.stations[dunmore].difference) == (23.0, none)
-    and (shown.corridors[0].state, shown.corridors[0].angle) == (:unplaced, 129.0)
+  shown = story.shown_at(6.02s)
+  expect shown.groups.all(group => not group.stations.has("dunmore"))
+  expect (shown.stations[dunmore].unwrapped, shown.stations[dunmore].difference) == (23.0, none)
+  expect (shown.corridors[0].state, shown.corridors[0].angle) == (:unplaced, 129.0)
   story.expect_calm()
-  story.expect_whole(10s, 13s, names)
+  story.expect_whole(10s, 13s, west + east)
 }
 
 // Overwrites part of a frame, and mends the checksum.
@@ -208,16 +179,16 @@ test "a flagged frame counts as a bad clock, though its frequency or its time is
     (14, [0, 0, 0, 0]),
     (6, List.filled(8, u8(0xff))),
   )
-  story = play(any_start(), 13s, (station, time, sound) => {
+  story = collect(Setup { head_start: each_head_start() }, 13s, (station, time, sound) => {
     if station != dunmore or time < 6s { return sound.encode() }
     stepped = sound.stepped(0s, -120, is_flagged: time == 6s)
     if time == 6s { stepped.encode_with(at, part) } else { stepped.encode() }
   })
 
-  expect story.tally.damaged == 0
+  expect Intake.current().damaged == 0
   expect story.times_flagged(dunmore) is [time] and 6s <= time <= if at == 6 { 6.1s } else { 6s }
   story.expect_calm()
-  story.expect_whole(10s, 13s, names)
+  story.expect_whole(10s, 13s, west + east)
 }
 
 type Flags = u8 where it <= 3
@@ -232,7 +203,7 @@ test "a known station's intact flag is always heard, and any other damage is cou
   angle: i32?,
   harm: Harm?,
 ) {
-  story = play(Setup { rate: 10 }, 1s, (station, time, sound) => {
+  story = collect(Setup { rate: 10 }, 1s, (station, time, sound) => {
     if station != dunmore or time != 500ms { return none }
     var bytes = List<u8>()
     bytes.extend(if harm == :misnamed { "GPD" } else { "GPC" })
@@ -253,6 +224,6 @@ test "a known station's intact flag is always heard, and any other damage is cou
     and -180_000 <= (angle else 0) < 180_000
   is_sound = harm is none and flags <= 1 and is_in_range
   expect story.times_flagged(dunmore).size == Int(is_heard)
-  expect story.tally.damaged == Int(not is_heard and not is_sound)
-  expect story.tally.unknown_station == Int(is_sound and not is_known)
+  expect Intake.current().damaged == Int(not is_heard and not is_sound)
+  expect Intake.current().unknown_station == Int(is_sound and not is_known)
 }

@@ -5,10 +5,11 @@ import server/scenarios {
   checkpoint, move_clock, start, write_bytes_until, run_command, send_sigterm, udp_connect_to, wait,
   write_bytes,
 }
-import ./angle { wrap }
+import ./angle { degree, wrap }
 import ./frame { Frame }
 import ./grid { Grid }
 import ./messages { Message, NamedGroup, NamedSecond, Snapshot, TimedEvent }
+import ./stories/rig { dunmore, sample_grid, steady_frame }
 import ./timeline
 import ./trend { Average, Second }
 
@@ -20,6 +21,8 @@ const grid_file = `{"nominal_hz":50,"reports_per_second":10,"wait_ms":500,"stati
 const serve_command = "serve --grid grid.json --frames 127.0.0.1:4713 --readers 127.0.0.1:8090"
 
 fn with_server(scenario: fn()) { with_server_on(grid_file, scenario) }
+
+fn with_server_for(grid: Grid, scenario: fn()) { with_server_on(json.encode(grid), scenario) }
 
 fn with_server_on(file: Str, scenario: fn()) {
   scenarios.run(
@@ -527,15 +530,6 @@ fn seconds_in(messages: [Message]) -> List<NamedSecond> {
   messages.filter_map(message => if message is :trend(second) { second } else { none })
 }
 
-const sample_names = ["ashford", "birchley", "coldwater", "dunmore", "eastgate", "fernhill"]
-
-fn sample_grid(rate: Int) -> Text {
-  stations = List.filled_by(6, at => "\{\"id\":{at + 1},\"name\":\"{sample_names[at]}\"}")
-  `{"nominal_hz":50,"reports_per_second":`
-    + "{rate},\"wait_ms\":100,\"stations\":[{stations.join(",")}],"
-    + `"corridors":[{"name":"tie","from":"coldwater","to":"dunmore","limit":30}]}`
-}
-
 // Sends the sample grid's frames, with dunmore so many degrees behind. Sending takes time, so they
 // go a little ahead, in batches that the simulated socket can hold.
 fn send_sample(rate: Int, first: Int, next: Int, behind: Int = 0) {
@@ -544,8 +538,7 @@ fn send_sample(rate: Int, first: Int, next: Int, behind: Int = 0) {
     _ = tasks.map_index(6 * min(25, next - from), sender => {
       (instant, at) = (from + sender / 6, sender % 6)
       time = timeline.Timeline { nominal_hz: 50, rate }.time_of(instant)
-      angle = (170 - 9 * at - if at == 3 { behind } else { 0 }) * 1_000
-      sent = Frame { station_id: u16(at + 1), time, has_bad_clock: false, frequency: 50_000, angle }
+      sent = steady_frame(at, time, error: if at == dunmore { -behind * degree } else { 0 })
       send_datagram("sender-{sender}", sent.encode())
     })
   }
@@ -557,7 +550,7 @@ const sample_start = 1_799_336_588
 test "a trend begins with the first whole second, whatever other readers get wrong" {
   set_time_limit(120s)
   rate = each(50, 120)
-  with_server_on(sample_grid(rate), () => {
+  with_server_for(sample_grid(rate: rate), () => {
     start = (checkpoint().at / 1_000 + 2) * rate
     send_sample(rate, start, start + 4 * rate)
     wait_until(start * 1_000 / rate + 3_500)
@@ -582,7 +575,7 @@ test "a trend begins with the first whole second, whatever other readers get wro
 }
 
 test "a trend's line has just the members that it should" {
-  grid = json.decode<Grid>(sample_grid(50))
+  grid = sample_grid()
   first = sample_start * 50 + 200
   steady = Second {
     first,
@@ -604,7 +597,7 @@ test "a trend's line has just the members that it should" {
 
 test "a second that a gap cuts short comes just before the gap" {
   set_time_limit(120s)
-  with_server_on(sample_grid(50), () => {
+  with_server_for(sample_grid(), () => {
     start = (checkpoint().at / 1_000 + 2) * 50
     send_sample(50, start, start + 200)
     wait_until(start * 20 + 3_500)

@@ -2,6 +2,7 @@
 // monitor, and the story of what it made of them.
 import ../aligner { Row }
 import ../angle { degree }
+import ../frame { Frame }
 import ../grid { Corridor, Grid, Limit, Rate, Station }
 import ../groups { Change }
 import ../messages { Event, Snapshot }
@@ -35,6 +36,17 @@ pub fn sample_grid(corridors: [Corridor] = just_tie, rate: Rate = 50) -> Grid {
 }
 
 const sample_angles = [170_000, 161_000, 152_000, 143_000, 134_000, 125_000]
+
+// The frame of a station that has always run at 50 Hz, with `error` added to its angle.
+pub fn steady_frame(station: Size, time: Moment, error: Int = 0) -> Frame {
+  Frame {
+    station_id: u16(station + 1),
+    time,
+    has_bad_clock: false,
+    frequency: 50_000,
+    angle: angle.wrap(sample_angles[station] + error),
+  }
+}
 
 // What a station does at one instant.
 pub data Conduct {
