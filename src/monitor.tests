@@ -1,12 +1,12 @@
-import math { pi }
 import random
 import ./angle { Angle, degree }
 import ./frame { Millihertz }
 import ./grid { Rate, Station }
 import ./report { Reading, Report }
+import ./stories/outages { Health, Island, Outage, Pause, count_islands }
 import ./stories/rig {
-  Conduct, Story, all_but_fernhill, ashford, birchley, coldwater, dunmore, east, eastgate, fernhill,
-  opposed_field, play, sample_field, west,
+  Conduct, Story, all_but_fernhill, ashford, birchley, breakaway, coldwater, dunmore, east,
+  eastgate, fernhill, opposed_field, play, sample_field, swing, west,
 }
 
 fn new_monitor() -> Monitor {
@@ -14,7 +14,6 @@ fn new_monitor() -> Monitor {
   Monitor(Grid { nominal_hz: 50, reports_per_second: 10, wait_ms: 100, stations })
 }
 
-type Health = good | absent | bad_clock | patchy
 type Length = Int where 1 <= it <= 40
 data Spell { instants: Length, healths: [Health; 4] }
 
@@ -84,16 +83,6 @@ fn turned_row(instant: Int, readings: [Reading?], rotation: Angle) -> Row {
   Row { instant, reports }
 }
 
-// East breaks away at 5 s, and goes on slipping at 7° a second.
-fn breakaway(station: Size, time: Duration) -> Int {
-  if west.has(station) or time < 5s { 0 } else if time < 7s { 500 } else { 20 }
-}
-
-// 20 mHz either way, once in two seconds.
-fn swing(time: Duration) -> Int {
-  (20.0 * (time.float_seconds() * pi).sin()).round().to_int() else panic("it's small")
-}
-
 test "either side of a split comes back as itself after its link drops" {
   (id, side) = each((1, west), (2, east))
   story = play(opposed_field(), 35s, (station, time) => Conduct {
@@ -103,17 +92,6 @@ test "either side of a split comes back as itself after its link drops" {
 
   story.expect_groups(13.7s, 35s, [(1, west), (2, east)])
   expect story.changes == [:split(west, east), :out_of_sight(id)]
-}
-
-test "an island comes back as itself after its clock was bad" {
-  story = play(opposed_field(), 20s, (station, time) => Conduct {
-    deviation: if station == fernhill and time >= 5s { 300 } else { 0 },
-    has_bad_clock: station == fernhill and 10s <= time < 11s,
-  })
-
-  story.expect_groups(10s, 11s, [(1, [0, 1, 2, 3, 4])])
-  story.expect_groups(14s, 20s, [(1, [0, 1, 2, 3, 4]), (2, [fernhill])])
-  expect story.changes == [:split([0, 1, 2, 3, 4], [fernhill]), :out_of_sight(2)]
 }
 
 test "an island that was reconnected while it was silent is announced as rejoined" {
@@ -162,30 +140,6 @@ test "stations that come back to a grid that never split join whoever is there" 
   expect story.analyses.all(analysis => analysis.groups.size <= 1)
   story.expect_groups(16s, 25s, [(2, west + east)])
   expect story.changes == [:out_of_sight(1)]
-}
-
-// Each island breaks away fast, and then goes on slipping at a pace of its own.
-table Island | breaking: Int | slipping: Int {
-  mainland   | 0             | 0
-  fast       | 500           | 20
-  slow       | -800          | -6
-}
-
-type Pause = Int where 1 <= it <= 30
-data Outage { instants: Pause, healths: [Health; 6], dark: List<Island> }
-
-fn Outage.conduct(self, station: Size, island: Island, edit rng: random.Rng) -> Conduct {
-  is_absent = match @healths[station] {
-    :good | :bad_clock => false
-    :absent => true
-    :patchy => rng.chance(0.5)
-  }
-
-  Conduct {
-    deviation: island.slipping,
-    is_silent: is_absent or @dark.has(island),
-    has_bad_clock: @healths[station] is :bad_clock,
-  }
 }
 
 test "islands that go on slipping stay apart, whichever stations fail and for however long" (
@@ -425,10 +379,6 @@ fn expect_only_own_islands(analysis: Analysis, islands: [Island]) {
   }
 }
 
-fn count_islands(stations: [Size], islands: [Island]) -> Int {
-  Set.of(stations.map(station => islands[station])).size
-}
-
 type Past = witness | stray | new
 
 // A new station may wait on the wrong island and later split off, so there may be events here.
@@ -578,16 +528,6 @@ test "a new station founds a group while every side is out of sight, and the spl
   expect story.changes[3..] == [:rejoined([3, 4], [fernhill])]
 }
 
-// Only `members` have differences, and those are from the first of them.
-fn Story.expect_measured(self, from: Duration, to: Duration, members: [Size]) {
-  for analysis in @during(from, to) {
-    for station, difference in analysis.differences {
-      expect analysis.sights[station] is :seen(_)
-      expect difference?.reference == if members.has(station) { members[0] } else { none }
-    }
-  }
-}
-
 test "an island that broke away while silent is in no group until it splits off" {
   story = play(opposed_field(), 35s, (station, time) => Conduct {
     deviation: breakaway(station, time),
@@ -598,19 +538,6 @@ test "an island that broke away while silent is in no group until it splits off"
   expect story.changes.size == 1 and 23s <= split <= 30s
   story.expect_groups(5s, split, [(1, west)])
   story.expect_measured(8s, split, west)
-  story.expect_groups(split, 35s, [(1, west), (2, east)])
-}
-
-test "stations whose clocks were bad as the others broke away wait, and are no reference" {
-  story = play(opposed_field(), 35s, (station, time) => Conduct {
-    deviation: breakaway(station, time),
-    has_bad_clock: west.has(station) and 5s <= time < 8s,
-  })
-
-  split = story.time_of(:split(west, east))
-  expect story.changes.size == 1 and 23s <= split <= 30s
-  story.expect_groups(6s, split, [(1, east)])
-  story.expect_measured(8s, split, east)
   story.expect_groups(split, 35s, [(1, west), (2, east)])
 }
 
@@ -813,72 +740,6 @@ test "no run of valid reports stops the monitor, or gives a group two references
   }
 }
 
-test "a station whose clock was bad in a long swing isn't where a new disturbance began" {
-  story = play(opposed_field(), 25s, (station, time) => Conduct {
-    deviation: if time < 5s { 0 } else { 4 * swing(time) },
-    has_bad_clock: station == fernhill and 15s <= time < 16s,
-  })
-
-  expect story.during(10s, 25s).filter_map(analysis => analysis.notice) == []
-}
-
-test "a swing that never dies down is one disturbance, whichever stations come and go" (
-  swingers: [Bool; 6],
-  are_late: [Bool; 6],
-  outages: List<Outage>,
-  seed: Int,
-) {
-  var field = opposed_field(10), rng = random.new(seed), notices = List<Notice>()
-
-  // It's so violent that any two frames in a row show it. The first station sees it begin.
-  deviations = List.filled_by(6, at => if at == 0 or swingers[at] { 200 } else { 0 })
-  for at in 0..60 {
-    analysis = field.step(station => Conduct {
-      deviation: if at < 30 { 0 } else { deviations[station] * (at % 7 - 3) },
-      is_silent: station > 0 and are_late[station],
-    })
-
-    if analysis.notice is some(notice) { notices.push(notice) }
-  }
-
-  expect notices is [:began(_, _), :spread(_)]
-  for outage in outages {
-    for _ in 0..outage.instants {
-      at = field.instant
-      analysis = field.step(station => Conduct {
-        ..outage.conduct(station, Island.all[station / 2], edit rng),
-        deviation: deviations[station] * (at % 7 - 3),
-      })
-
-      expect analysis.notice is none
-    }
-  }
-}
-
-test "a station that has just come back to a calm grid can be the first to be disturbed" {
-  story = play(opposed_field(), 8s, (station, time) => Conduct {
-    deviation: if station == fernhill and time >= 7s { -50 } else { 0 },
-    is_silent: station == fernhill and 5s <= time < 6.5s,
-  })
-
-  expect story.analyses.filter_map(analysis => analysis.notice) == [:began([fernhill], [])]
-}
-
-// Ashford is never calm, so nothing says that fernhill was.
-test "a station that isn't known to have been calm is named as one that might have been first" {
-  story = play(opposed_field(), 8s, (station, time) => Conduct {
-    deviation: match station {
-      0 => 4 * swing(time)
-      5 => if time >= 7s { -50 } else { 0 }
-      else => if time >= 7.1s { -50 } else { 0 }
-    },
-    is_silent: station == fernhill and 5s <= time < 6.5s,
-  })
-
-  expect story.during(5s, 8s).filter_map(analysis => analysis.notice)
-    == [:began([1, 2, 3, 4], [fernhill])]
-}
-
 test "a slow move is forgiven though only one frame in five arrives" {
   story = play(opposed_field(), 90s, (station, time) => Conduct {
     deviation: if station == fernhill { 4 } else { 0 },
@@ -886,15 +747,6 @@ test "a slow move is forgiven though only one frame in five arrives" {
   })
 
   expect story.changes == []
-}
-
-test "a slow ramp is no disturbance at a station that gets only one frame in five through" {
-  story = play(opposed_field(), 10s, (station, time) => Conduct {
-    deviation: time.ms() * 15 / 1_000,
-    is_silent: station == fernhill and time.ms() % 100 != 0,
-  })
-
-  expect story.analyses.filter_map(analysis => analysis.notice) == []
 }
 
 // A poor link carries one frame in so many.
@@ -1074,68 +926,6 @@ test "a slipping station isn't shown as connected because its first reading was 
   })
 
   story.expect_groups(8s, 20s, [(1, all_but_fernhill)])
-}
-
-test "a clock that steps while it's flagged as bad is no split" {
-  story = play(sample_field([]), 16s, (station, time) => Conduct {
-    has_bad_clock: station == fernhill and 8s <= time < 8.3s,
-    error: if station == fernhill and time >= 8s { 120 * degree } else { 0 },
-  })
-
-  expect story.changes == []
-  story.expect_groups(8s, 8.52s, [(1, all_but_fernhill)])
-  story.expect_groups(12s, 16s, [(1, west + east)])
-  story.expect_difference(12s, 16s, fernhill, 75)
-}
-
-test "a clock that's flagged as bad in 19 frames of 20 is no split" {
-  story = play(
-    sample_field([]),
-    22s,
-    (station, time) => if station == fernhill and 6s <= time < 14s {
-      Conduct { deviation: 100, has_bad_clock: time.ms() % 400 != 200 }
-    } else {
-      Conduct {}
-    },
-  )
-
-  expect story.changes == []
-  story.expect_groups(6s, 14s, [(1, all_but_fernhill)])
-  story.expect_groups(18s, 22s, [(1, west + east)])
-}
-
-test "a group is out of sight as soon as its last station reports a bad clock" {
-  story = play(opposed_field(), 16s, (station, time) => Conduct {
-    deviation: if station == fernhill { breakaway(station, time) } else { 0 },
-    has_bad_clock: station == fernhill and time == 10s,
-  })
-
-  expect story.changes == [:split(all_but_fernhill, [fernhill]), :out_of_sight(2)]
-  expect story.time_of(:out_of_sight(2)) == 10s
-  story.expect_groups(13.1s, 16s, [(1, all_but_fernhill), (2, [fernhill])])
-}
-
-// How many frames in a thousand are flagged.
-type Flicker = Int where 0 <= it <= 1_000
-
-test "clocks that step at every flagged frame never split a whole grid" (
-  rate: Rate,
-  flickers: [Flicker; 6],
-  seed: Int,
-) {
-  var field = opposed_field(rate), rng = random.new(seed), errors = [0; 6], shown = List<Group>()
-  for at in 0..12 * rate {
-    analysis = field.step(station => {
-      has_bad_clock = 3 * rate <= at < 8 * rate and rng.below(1_000) < flickers[station]
-      if has_bad_clock { errors[station] = rng.below(angle.turn) }
-      Conduct { deviation: 100, has_bad_clock, error: errors[station] }
-    })
-
-    expect analysis.changes.all(change => change is :out_of_sight(_)) and analysis.notice is none
-    shown = analysis.groups
-  }
-
-  expect shown is [group] and group.stations == west + east
 }
 
 // A whole grid, on which one station's angles from 6 s on are so many degrees ahead.
@@ -1439,92 +1229,4 @@ fn step_and_slip(
 
   expect shown.size == Set.of(islands).size
   for group in shown { expect count_islands(group.stations, islands) == 1 }
-}
-
-fn Story.disturbances(self) -> List<(Duration, Notice)> {
-  var found = List<(Duration, Notice)>()
-  for at, analysis in @analyses {
-    if analysis.notice is some(notice) and notice is :began(_, _) {
-      found.push((20ms * at, notice))
-    }
-  }
-
-  found
-}
-
-// Dunmore moves first and furthest, and one station's frame is lost.
-fn play_jolt(lossy: Size, lost_at: Duration) -> Story {
-  reached_at = [6.08s, 6.1s, 6.06s, 6s, 6.12s, 6.14s]
-  play(sample_field([]), 12s, (station, time) => Conduct {
-    is_silent: station == lossy and time == lost_at,
-    error: Int(time >= reached_at[station]) * (if station == dunmore { 20 } else { 5 }) * degree,
-  })
-}
-
-test "a station that jolted across a lost frame might have been first" {
-  story = play_jolt(dunmore, each(5.98s, 6s))
-  expect story.disturbances() == [(6.06s, :began([coldwater], [dunmore]))] and story.changes == []
-}
-
-test "a station that lost a frame and came back on course isn't unseen" {
-  expect play_jolt(ashford, 5.8s).disturbances() == [(6s, :began([dunmore], []))]
-}
-
-test "a station whose frequency dropped across a bad clock frame might have been first" {
-  (flagged_at, reached_at) = (each(5.98s, 6s), [6.2s, 6.2s, 6.1s, 6s, 6.2s, 6.2s])
-  story = play(sample_field([]), 12s, (station, time) => Conduct {
-    deviation: if time >= reached_at[station] { -100 } else { 0 },
-    has_bad_clock: station == dunmore and time == flagged_at,
-  })
-
-  expect story.disturbances() == [(6.1s, :began([coldwater], [dunmore]))] and story.changes == []
-}
-
-type Hiding = lost_frames | silence | flagged
-type Earlier = Int where 2 <= it <= 30
-
-// The station is hidden, and has good reports again so many tenths of a second before another is
-// disturbed.
-test "a station is unseen just if it could have been disturbed out of sight in the last two seconds" (
-  rate: Rate,
-  hiding: Hiding,
-  has_moved: Bool,
-  tenths: Earlier,
-  seed: Int,
-) {
-  var field = opposed_field(rate), rng = random.new(seed), notices = List<Notice>()
-  hidden = rng.below(6)
-  disturbed = (hidden + rng.between(1, 5)) % 6
-  length = match hiding {
-    :lost_frames => rng.between(1, rate / 2 - 1)
-    :silence => rng.between(rate / 2, rate)
-    :flagged => rng.between(1, 3)
-  }
-
-  (back_at, deviation) = (7 * rate - tenths * rate / 10, rng.between(-500, 500))
-  move = Int(has_moved) * rng.between(2_100, 357_900)
-  for at in 0..=7 * rate {
-    analysis = field.step(station => {
-      is_hidden = station == hidden and back_at - length <= at < back_at
-      Conduct {
-        deviation,
-        is_silent: is_hidden and hiding is not :flagged,
-        has_bad_clock: is_hidden,
-        error: rng.between(-20, 20)
-          + Int(station == hidden and at >= back_at) * move
-          + Int(station == disturbed and at == 7 * rate) * 5 * degree,
-      }
-    })
-
-    if analysis.notice is some(notice) { notices.push(notice) }
-  }
-
-  // A jolt is timed by the reading that shows it, and a loss by its last instant.
-  is_unseen = if hiding is :lost_frames {
-    has_moved and back_at >= 5 * rate
-  } else {
-    back_at - 1 >= 5 * rate
-  }
-
-  expect notices == [:began([disturbed], if is_unseen { [hidden] } else { [] })]
 }

@@ -1,5 +1,6 @@
 // What the tests share: the six stations of grid.json, a way to play their conduct through a
 // monitor, and the story of what it made of them.
+import math { pi }
 import ../aligner { Row }
 import ../angle { degree }
 import ../frame { Frame }
@@ -60,6 +61,16 @@ fn Conduct.report(self, actual: Int) -> Report {
   if @is_silent { return :absent }
   if @has_bad_clock { return :bad_clock }
   :good(Reading { frequency: 50_000 + @deviation, angle: angle.wrap(actual + @error) })
+}
+
+// East breaks away at 5 s, and goes on slipping at 7° a second.
+pub fn breakaway(station: Size, time: Duration) -> Int {
+  if west.has(station) or time < 5s { 0 } else if time < 7s { 500 } else { 20 }
+}
+
+// 20 mHz either way, once in two seconds.
+pub fn swing(time: Duration) -> Int {
+  (20.0 * (time.float_seconds() * pi).sin()).round().to_int() else panic("it's small")
 }
 
 // When a station turns at the frequency that it reports. Tests that pin a seed or an instant rely
@@ -226,5 +237,15 @@ pub fn Story.expect_unwrapped(self, from: Duration, to: Duration, station: Size,
 pub fn Story.expect_difference(self, from: Duration, to: Duration, station: Size, degrees: Int) {
   for analysis in @during(from, to) {
     expect analysis.differences[station]?.angle == degrees * degree
+  }
+}
+
+// Only `members` have differences, and those are from the first of them.
+pub fn Story.expect_measured(self, from: Duration, to: Duration, members: [Size]) {
+  for analysis in @during(from, to) {
+    for station, difference in analysis.differences {
+      expect analysis.sights[station] is :seen(_)
+      expect difference?.reference == if members.has(station) { members[0] } else { none }
+    }
   }
 }
