@@ -1,12 +1,11 @@
 import random
-import ./angle { Angle, degree }
+import ./angle { Angle }
 import ./frame { Millihertz }
-import ./grid { Rate, Station }
+import ./grid { Station }
 import ./report { Reading, Report }
-import ./stories/outages { Health, Island, Outage, Pause, count_islands }
+import ./stories/outages { Health, Island, Outage, Pause, count_islands, expect_only_own_islands }
 import ./stories/rig {
-  Conduct, all_but_fernhill, birchley, breakaway, dunmore, east, eastgate, fernhill, opposed_field,
-  play, sample_field, swing, west,
+  Conduct, breakaway, dunmore, east, fernhill, opposed_field, play, sample_field, swing, west,
 }
 
 fn new_monitor() -> Monitor {
@@ -92,17 +91,6 @@ test "either side of a split comes back as itself after its link drops" {
 
   story.expect_groups(13.7s, 35s, [(1, west), (2, east)])
   expect story.changes == [:split(west, east), :out_of_sight(id)]
-}
-
-test "an island that was reconnected while it was silent is announced as rejoined" {
-  (id, side) = each((1, west), (2, east))
-  story = play(opposed_field(), 18.1s, (station, time) => Conduct {
-    deviation: if time < 12s { breakaway(station, time) } else { 0 },
-    is_silent: side.has(station) and 10s <= time < 15s,
-  })
-
-  story.expect_groups(18s, 18.1s, [(1, west + east)])
-  expect story.changes == [:split(west, east), :out_of_sight(id), :rejoined(west, east)]
 }
 
 test "a split outlasts a minute in which every station is silent" {
@@ -364,21 +352,6 @@ fn weather(first_islands: [Island; 6], storms: [Storm], seed: Int) {
   }
 }
 
-fn expect_only_own_islands(analysis: Analysis, islands: [Island]) {
-  for group in analysis.groups { expect count_islands(group.stations, islands) == 1 }
-  for station, difference in analysis.differences {
-    expect islands[station] == islands[difference?.reference else continue]
-  }
-
-  for change in analysis.changes {
-    match change {
-      :split(behind, ahead) => expect count_islands(behind + ahead, islands) > 1
-      :rejoined(older, newer) => expect count_islands(older + newer, islands) == 1
-      :out_of_sight(_) => {}
-    }
-  }
-}
-
 type Past = witness | stray | new
 
 // A new station may wait on the wrong island and later split off, so there may be events here.
@@ -564,20 +537,6 @@ test "stations that stop slipping are placed with no event" {
   expect story.changes.is_empty()
 }
 
-test "a station that wasn't reconnected when its side rejoined waits until it splits off" {
-  story = play(opposed_field(), 42s, (station, time) => Conduct {
-    deviation: if station == fernhill or time < 12s { breakaway(station, time) } else { 0 },
-    is_silent: station == fernhill and 10s <= time < 18s,
-  })
-
-  expect story.changes
-    == [:split(west, east), :rejoined(west, [3, 4]), :split(all_but_fernhill, [fernhill])]
-  (rejoined, split) = (story.time_of(story.changes[1]), story.time_of(story.changes[2]))
-  expect rejoined <= 16s and 33s <= split <= 40s
-  story.expect_groups(rejoined, split, [(1, all_but_fernhill)])
-  story.expect_groups(split, 42s, [(1, all_but_fernhill), (3, [fernhill])])
-}
-
 test "a new station waits for its island to come back into sight" {
   story = play(opposed_field(), 35s, (station, time) => Conduct {
     deviation: breakaway(station, time),
@@ -617,43 +576,6 @@ test "a station that only swings is soon placed" {
   story.expect_groups(17s, 30s, [(1, west + east)])
 }
 
-// Dunmore is reconnected at 16 s, and speaks for the east if eastgate is too. Fernhill isn't.
-test "a rejoining doesn't carry along a station that has slipped ever since its pause" {
-  (is_new, reconnected) = (each(false, true), each<List<Size>>([3], [3, 4]))
-  story = play(opposed_field(), 45s, (station, time) => Conduct {
-    deviation: if reconnected.has(station) and time >= 16s { 0 } else { breakaway(station, time) },
-    is_silent: east.has(station)
-      and not reconnected.has(station)
-      and time < 10s
-      and (is_new or time >= 8s),
-  })
-
-  story.expect_groups(13s, 16s, [(1, west), (2, east)])
-  (connected, island) = (west + reconnected, east.filter(station => not reconnected.has(station)))
-  if reconnected == [dunmore] {
-    expect story.changes[1..] == [:split(reconnected, island), :rejoined(west, reconnected)]
-    return story.expect_groups(story.time_of(story.changes[2]), 45s, [(1, connected), (3, island)])
-  }
-
-  expect story.changes[1..] == [:rejoined(west, reconnected), :split(connected, island)]
-  (rejoined, split) = (story.time_of(story.changes[1]), story.time_of(story.changes[2]))
-  story.expect_groups(rejoined, split, [(1, connected)])
-  story.expect_groups(split, 45s, [(1, connected), (3, island)])
-}
-
-test "a station that swings as its side rejoins stays with it, or soon follows if it had paused" {
-  has_paused = each(false, true)
-  story = play(opposed_field(), 80s, (station, time) => Conduct {
-    deviation: (if time < 60s { breakaway(station, time) } else { 0 })
-      + if station == fernhill and time >= 20s { swing(time) } else { 0 },
-    is_silent: has_paused and station == fernhill and 8s <= time < 10s,
-  })
-
-  expect story.changes is [:split(_, _), :rejoined(_, _)]
-  rejoined = story.time_of(story.changes[1])
-  story.expect_groups(if has_paused { rejoined + 4s } else { rejoined }, 80s, [(1, west + east)])
-}
-
 // The groups look up places and meetings that they expect to find, and a panic there would end the
 // collector.
 test "no run of valid reports stops the monitor, or gives a group two references" (
@@ -681,207 +603,6 @@ test "no run of valid reports stops the monitor, or gives a group two references
   }
 }
 
-test "a slow move is forgiven though only one frame in five arrives" {
-  story = play(opposed_field(), 90s, (station, time) => Conduct {
-    deviation: if station == fernhill { 4 } else { 0 },
-    is_silent: station == fernhill and time.ms() % 100 != 0,
-  })
-
-  expect story.changes == []
-}
-
-// A poor link carries one frame in so many.
-type Sparseness = Int where 1 <= it <= 5
-
-test "slow changes cause no event, at any rate and whichever stations share a poor link" (
-  rate: Rate,
-  sparseness: Sparseness,
-  are_sparse: [Bool; 6],
-  are_moving: [Bool; 6],
-) {
-  set_time_limit(120s)
-  var field = opposed_field(rate)
-  for at in 0..100 * rate {
-    analysis = field.step(station => Conduct {
-      deviation: min(at * 30 / rate, 300),
-      is_silent: are_sparse[station] and at % sparseness != 0,
-
-      // A move of 1.4° a second.
-      error: if are_moving[station] { at * 1_400 / rate } else { 0 },
-    })
-
-    expect analysis.changes.is_empty() and analysis.notice is none
-  }
-}
-
-test "two stations are found to split though each loses a frame in four" {
-  story = play(opposed_field(), 8s, (station, time) => Conduct {
-    deviation: breakaway(station, time),
-    is_silent: station % 5 != 0 or time.ms() / 20 % 4 == station % 4,
-  })
-
-  expect story.changes == [:split([0], [fernhill])]
-}
-
-test "one wild reading at the instant of a split doesn't change its sides" {
-  error = each(-150, 150) * degree
-  story = play(opposed_field(), 12s, (station, time) => Conduct {
-    deviation: breakaway(station, time),
-    error: if station == 1 and time == 5.6s { error } else { 0 },
-  })
-
-  expect story.changes == [:split(west, east)]
-}
-
-test "no glitch around the time of a split changes its sides" (
-  rate: Rate,
-  error: Angle,
-  seed: Int,
-) {
-  var field = opposed_field(rate), rng = random.new(seed), changes = List<Change>()
-  (wild, length) = (rng.below(6), rng.between(1, rate / 10))
-  start = rng.between(rate * 34 / 10, rate * 38 / 10)
-  for at in 0..7 * rate {
-    changes += field.step(station => Conduct {
-      deviation: if east.has(station) and at >= 3 * rate { 500 } else { 0 },
-      error: if station == wild and start <= at < start + length { error } else { 0 },
-    }).changes
-  }
-
-  expect changes == [:split(west, east)]
-}
-
-// Dunmore and eastgate are reconnected at 16 s. Nobody ever pauses.
-test "a rejoining doesn't carry along a station that has slipped ever since the split" {
-  story = play(opposed_field(), 40s, (station, time) => Conduct {
-    deviation: if station != fernhill and time >= 16s { 0 } else { breakaway(station, time) },
-  })
-
-  expect story.changes[1..] == [:rejoined(west, [3, 4]), :split(all_but_fernhill, [fernhill])]
-}
-
-// The west's first one or two stations are switched over to the east at 16 s.
-test "a rejoining doesn't carry along the older side's stations that slip" {
-  (has_paused, movers) = (each(true, false), each(1, 2))
-  story = play(opposed_field(), 40s, (station, time) => Conduct {
-    deviation: if station < movers and time >= 16s { 20 } else { breakaway(station, time) },
-    is_silent: has_paused and movers <= station <= 2 and 8s <= time < 10s,
-  })
-
-  if movers == 1 {
-    expect story.changes[1..] == [:split([1, 2], [0]), :rejoined([0], east)]
-  } else {
-    expect story.changes[1..] == [:rejoined([0, 1], east), :split([2], [0, 1] + east)]
-  }
-}
-
-test "a rejoining names only one island, whichever stations change sides" {
-  movers = (west + east).filter(_ => each(false, true))
-  var field = opposed_field(10)
-  var islands = List.filled(3, Island.mainland) + List.filled(3, Island.fast)
-  for at in 0..120 {
-    if at == 60 {
-      for mover in movers {
-        islands[mover] = if west.has(mover) { :fast } else { :mainland }
-      }
-    }
-
-    analysis = field.step(station => Conduct {
-      deviation: if at < 20 {
-        0
-      } else if at < 40 {
-        islands[station].breaking
-      } else {
-        islands[station].slipping
-      },
-    })
-
-    if analysis.changes.any(change => change is :rejoined(_, _)) {
-      expect_only_own_islands(analysis, islands)
-    }
-  }
-}
-
-// While they're apart, a line trips in each island and moves one station by 60°.
-test "islands that rejoin don't split again while nothing moves" {
-  story = play(opposed_field(), 20s, (station, time) => Conduct {
-    deviation: if time < 10s { breakaway(station, time) } else { 0 },
-    error: if time < 8s { 0 } else { [0, 0, -60, 0, 0, 60][station] * degree },
-  })
-
-  expect story.changes == [:split(west, east), :rejoined(west, east)]
-}
-
-type Shift = Int where 0 <= it <= 88
-
-test "slip that each island survives doesn't split the grid that they rejoin" (shifts: [Shift; 6]) {
-  var field = opposed_field(10), changes = List<Change>()
-  for at in 0..120 {
-    changes += field.step(station => Conduct {
-      deviation: if east.has(station) and 20 <= at < 60 { 500 } else { 0 },
-      error: if at < 55 { 0 } else { shifts[station] * degree },
-    }).changes
-  }
-
-  expect changes == [:split(west, east), :rejoined(west, east)]
-}
-
-test "an island rejoins though its first station keeps swinging" {
-  story = play(sample_field([]), 30s, (station, time) => Conduct {
-    deviation: (if time < 12s { breakaway(station, time) } else { 0 })
-      + if station == dunmore and time >= 8s { 2 * swing(time + 500ms) } else { 0 },
-  })
-
-  expect story.changes is [:split(_, _), :rejoined(_, _)]
-  expect 12s <= story.time_of(story.changes[1]) <= 16.1s
-  story.expect_groups(24s, 30s, [(1, west + east)])
-}
-
-test "an island's first station can't end the split by being reconnected alone" {
-  story = play(sample_field([]), 40s, (station, time) => Conduct {
-    deviation: if station == dunmore and time >= 12s { 0 } else { breakaway(station, time) },
-  })
-
-  island: List<Size> = [eastgate, fernhill]
-  expect story.changes
-    == [:split(west, east), :split([dunmore], island), :rejoined(west, [dunmore])]
-  expect 26s <= story.time_of(story.changes[1]) <= 30s
-  story.expect_groups(6s, 26s, [(1, west), (2, east)])
-  story.expect_groups(35s, 40s, [(1, west + [dunmore]), (3, island)])
-}
-
-type Oddity = swings | differs | slips_alone
-
-// The odd station is seen most often, since the others lose some frames.
-test "no one station of three decides whether its group rejoins" (
-  oddity: Oddity,
-  is_reconnected: Bool,
-  seed: Int,
-) {
-  var field = opposed_field(10), rng = random.new(seed), changes = List<Change>()
-  odd = rng.below(6)
-  for at in 0..120 {
-    changes += field.step(station => {
-      is_east = Int(east.has(station))
-      usual = if is_reconnected { 0 } else { 20 * is_east }
-      own = match oddity {
-        :swings => usual + 2 * swing(100ms * at)
-        :differs => 20 - usual
-        :slips_alone => usual - 10
-      }
-
-      later = if station == odd { own } else { usual }
-      Conduct {
-        deviation: if at < 20 { 0 } else if at < 40 { 500 * is_east } else { later },
-        is_silent: at >= 40 and station != odd and at % 3 == 0 and rng.chance(0.3),
-      }
-    }).changes
-  }
-
-  expect changes[0] == :split(west, east)
-  expect if is_reconnected { changes[1..] is [:rejoined(_, _)] } else { changes.size == 1 }
-}
-
 test "an island is announced though the side that it waited on went dark" {
   story = play(sample_field([]), 35s, (station, time) => match station {
     3 | 4 => Conduct {
@@ -899,94 +620,4 @@ test "an island is announced though the side that it waited on went dark" {
   expect 15.7s <= split <= 18.1s
   story.expect_groups(13s, split, [(1, west)])
   story.expect_groups(split, 35s, [(1, west), (3, [fernhill])])
-}
-
-test "a glitch at one of two stations doesn't let the third speak for them" {
-  (wild, wild_at) = (each(eastgate, fernhill), each(14.5s, 17.5s))
-  story = play(sample_field([]), 26s, (station, time) => Conduct {
-    deviation: if station == dunmore and time >= 12s { 0 } else { breakaway(station, time) },
-    error: if station == wild and wild_at <= time < wild_at + 60ms { 120 * degree } else { 0 },
-  })
-
-  expect story.changes == [:split(west, east)]
-}
-
-test "a split goes by who is slipping, and not by a step that the grid survived" {
-  (deviation, earliest, latest) = each((-20, 14s, 23s), (-100, 8s, 10s))
-  story = play(sample_field([]), 30s, (station, time) => Conduct {
-    deviation: if east.has(station) and time >= 7s { deviation } else { 0 },
-    error: if station == birchley and time >= 6s { 60 * degree } else { 0 },
-  })
-
-  expect story.changes == [:split(east, west)]
-  split = story.time_of(story.changes[0])
-  expect earliest <= split <= latest
-  story.expect_groups(split, 30s, [(1, west), (2, east)])
-}
-
-type Survived = Int where 0 <= it <= 80
-type Haste = Int where 1 <= it <= 20
-
-test "no split parts an island, whatever steps it survived, and through noise and glitches" (
-  rate: Rate,
-  islands: [Island; 6],
-  steps: [Survived; 6],
-  haste: Haste,
-  seed: Int,
-) {
-  // A step of 91° just as the frequency changes may measure as 90°, which is no glitch.
-  step_and_slip(rate, islands, steps, haste, seed, first_wild: 4 * rate + 4)
-}
-
-// A glitch hides all but the last tenth of a second of one station's slip.
-test "a station that has only just been seen to slip doesn't link a split's two sides" {
-  (m, f, s) = (Island.mainland, Island.fast, Island.slow)
-  step_and_slip(119, [s, f, f, f, m, m], [0, 0, 0, 75, 0, 0], 14, 90, first_wild: 476)
-  step_and_slip(118, [f, f, m, s, m, m], [0, 80, 0, 0, 0, 0], 9, 0, first_wild: 472)
-}
-
-test "a reading that's only just wild doesn't use up what's forgiven of an island's noise" {
-  islands: [Island; 6] = [:slow, :mainland, :fast, :mainland, :slow, :mainland]
-  step_and_slip(94, islands, [71, 0, 0, 0, 0, 0], 2, 1, first_wild: 380)
-}
-
-// The steps come at 3 s, and the islands begin to slip over a second later.
-fn step_and_slip(
-  rate: Rate,
-  islands: [Island; 6],
-  steps: [Survived; 6],
-  haste: Haste,
-  seed: Int,
-  first_wild: Int,
-) {
-  var field = opposed_field(rate)
-  var rng = random.new(seed)
-  var wild = 0
-  var errors = List.filled(first_wild, 0)
-  var shown = List<Group>()
-  for at in 0..(10 + 30 / haste) * rate {
-    if errors.is_empty() {
-      wild = rng.below(6)
-      errors = track.draw_glitch(rate, edit rng) + List.filled(rng.between(rate + 1, 2 * rate), 0)
-    }
-
-    glitch = errors.remove(0)
-    analysis = field.step(station => Conduct {
-      deviation: if at > 4 * rate + 2 { islands[station].breaking * haste / 25 } else { 0 },
-      error: rng.between(-20, 20)
-        + Int(at >= 3 * rate) * steps[station] * degree
-        + Int(station == wild) * glitch,
-    })
-
-    for change in analysis.changes {
-      expect change is :split(behind, ahead)
-        and count_islands(behind + ahead, islands)
-          == count_islands(behind, islands) + count_islands(ahead, islands)
-    }
-
-    shown = analysis.groups
-  }
-
-  expect shown.size == Set.of(islands).size
-  for group in shown { expect count_islands(group.stations, islands) == 1 }
 }

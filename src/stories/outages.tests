@@ -1,5 +1,6 @@
 // Islands and outages, for the tests that draw them.
 import random
+import ../monitor { Analysis }
 import ./rig { Conduct }
 
 // Each island breaks away fast, and then goes on slipping at a pace of its own.
@@ -11,6 +12,21 @@ pub table Island | breaking: Int | slipping: Int {
 
 pub fn count_islands(stations: [Size], islands: [Island]) -> Int {
   Set.of(stations.map(station => islands[station])).size
+}
+
+pub fn expect_only_own_islands(analysis: Analysis, islands: [Island]) {
+  for group in analysis.groups { expect count_islands(group.stations, islands) == 1 }
+  for station, difference in analysis.differences {
+    expect islands[station] == islands[difference?.reference else continue]
+  }
+
+  for change in analysis.changes {
+    match change {
+      :split(behind, ahead) => expect count_islands(behind + ahead, islands) > 1
+      :rejoined(older, newer) => expect count_islands(older + newer, islands) == 1
+      :out_of_sight(_) => {}
+    }
+  }
 }
 
 pub type Health = good | absent | bad_clock | patchy
