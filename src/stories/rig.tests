@@ -1,12 +1,14 @@
 // What the tests share: the six stations of grid.json, a way to play their conduct through a
 // monitor, and the story of what it made of them.
 import math { pi }
+import ../alarm { Reason }
 import ../aligner { Row }
 import ../angle { degree }
+import ../corridors { State }
 import ../frame { Frame }
 import ../grid { Corridor, Grid, Limit, Rate, Station }
 import ../groups { Change }
-import ../messages { Event, Snapshot }
+import ../messages { Cleared, Event, NamedCorridor, Raised, Rejoined, Snapshot, Split, Thousandths }
 import ../monitor { Analysis, Monitor }
 import ../report { Reading, Report }
 
@@ -220,6 +222,22 @@ pub fn Story.events_where(self, is_wanted: fn(Event) -> Bool) -> List<(Duration,
   found
 }
 
+// Every event but the disturbances, with its time.
+pub fn Story.main_events(self) -> List<(Duration, Event)> {
+  @events_where(event => event is not (:disturbance(_) | :spread(_)))
+}
+
+pub fn raised(across: Thousandths, corridor: Str = "tie") -> Event {
+  :alarm(Raised { corridor, angle: across })
+}
+
+pub fn cleared(reason: Reason, corridor: Str = "tie") -> Event {
+  :cleared(Cleared { corridor, reason })
+}
+
+pub const east_splits: Event = :split(Split { behind: names[..3], ahead: names[3..] })
+pub const east_rejoins: Event = :rejoined(Rejoined { sides: [names[..3], names[3..]] })
+
 // Each group is given by its id and its stations.
 pub fn Story.expect_groups(self, from: Duration, to: Duration, expected: [(Int, List<Size>)]) {
   named = expected.map(((id, stations)) => (id, stations.map(station => names[station])))
@@ -248,4 +266,27 @@ pub fn Story.expect_measured(self, from: Duration, to: Duration, members: [Size]
       expect difference?.reference == if members.has(station) { members[0] } else { none }
     }
   }
+}
+
+// The first corridor at that time.
+pub fn Story.corridor_at(self, time: Duration) -> NamedCorridor { @shown_at(time).corridors[0] }
+
+pub fn Story.corridor_during(self, from: Duration, to: Duration) -> List<NamedCorridor> {
+  @shown_during(from, to).map(snapshot => snapshot.corridors[0])
+}
+
+pub fn Story.expect_angle(
+  self,
+  from: Duration,
+  to: Duration,
+  state: State,
+  expected: Thousandths?,
+) {
+  for shown in @corridor_during(from, to) { expect (shown.state, shown.angle) == (state, expected) }
+}
+
+pub fn Story.first_joined(self, from: Duration) -> Duration {
+  var time = from
+  while @corridor_at(time).state is not :joined { time += 20ms }
+  time
 }
