@@ -10,6 +10,7 @@ import ./stories/rig {
   steady_frame, west,
 }
 import ./timeline
+import ./trend { Second, Trend }
 
 with Intake = Tally(sample_grid())
 
@@ -149,12 +150,15 @@ fn draw_error(edit rng: random.Rng) -> Duration {
 
 // Dunmore's flagged frame is stamped 140 ms ahead, so the readings after it come before its
 // listing.
-test "a station that's lost to a flag that's listed elsewhere still has its readings shown" {
-  story = collect(Setup { delay: 50ms }, 13s, (station, time, sound) => {
+fn collect_misplaced_flag(head_start: Duration) -> Story {
+  collect(Setup { head_start, delay: 50ms }, 13s, (station, time, sound) => {
     if station != dunmore or time < 6s { return sound.encode() }
     sound.stepped(if time == 6s { 140ms } else { 0s }, -120, is_flagged: time == 6s).encode()
   })
+}
 
+test "a station that's lost to a flag that's listed elsewhere still has its readings shown" {
+  story = collect_misplaced_flag(head_start: 0s)
   expect story.times_flagged(dunmore) == [6.14s]
   shown = story.shown_at(6.02s)
   expect shown.groups.all(group => not group.stations.has("dunmore"))
@@ -162,6 +166,14 @@ test "a station that's lost to a flag that's listed elsewhere still has its read
   expect (shown.corridors[0].state, shown.corridors[0].angle) == (:unplaced, 129.0)
   story.expect_calm()
   story.expect_whole(10s, 13s, west + east)
+}
+
+test "a trend leaves out just the instant that a flag missed, and the one where it's listed" {
+  story = collect_misplaced_flag(each_head_start())
+  var trend = Trend(50, story.shown_at(6s).instant), ended: Second? = none
+  for analysis in story.during(6s, 7s) { ended = trend.add(analysis.corridors[0]) }
+  line = messages.second(sample_grid(), 0, ended else panic("the second is over")).line()
+  expect line.ends_with(`"seen":48,"angle":129.000,"slip":0.000}` + "\n")
 }
 
 // Overwrites part of a frame, and mends the checksum.

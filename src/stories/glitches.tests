@@ -35,6 +35,18 @@ test "two readings in a row with their sign flipped are no split" {
   expect story.changes == []
 }
 
+// It isn't back within 4° of its course, so only the lean keeps it from gaining a turn.
+test "the way back from half a turn out is no turn, though the angle settles off its course" {
+  story = play(sample_field(), 12s, (station, time) => Conduct {
+    error: if station != fernhill or time < 6s { 0 } else if time == 6s { 179_000 } else { -6_000 },
+  })
+
+  story.expect_unwrapped(6s, 6.02s, fernhill, 304)
+  story.expect_unwrapped(6.02s, 12.02s, fernhill, 119)
+  story.expect_difference(6.02s, 12.02s, fernhill, -51)
+  expect story.changes == []
+}
+
 test "two wild readings that go around the circle are no turn and no split" {
   story = play_glitch(eastgate, [120, 240])
   expect story.changes == []

@@ -4,8 +4,8 @@ import ../angle { degree }
 import ../grid { Limit }
 import ../messages { OutOfSight, Snapshot }
 import ./rig {
-  Conduct, Story, ashford, between, cleared, coldwater, dunmore, east, east_rejoins, east_splits,
-  eastgate, fernhill, just_tie, names, play, raised, sample_field, west,
+  Conduct, Story, ashford, between, birchley, cleared, coldwater, dunmore, east, east_rejoins,
+  east_splits, eastgate, fernhill, just_tie, names, play, raised, sample_field, west,
 }
 
 fn Story.expect_two_groups(self, from: Duration, to: Duration) {
@@ -88,6 +88,26 @@ test "a wide corridor's ends don't rejoin by way of a third group" {
 
   expect story.rejoinings().size == 1
   expect story.corridor_during(10s, 20s).all(shown => shown.state is :apart)
+}
+
+test "a standoff outlasts a third group's rejoining, and then a pause at its end" {
+  story = play(sample_field([between("far", ashford, eastgate)]), 26s, (station, time) => Conduct {
+    deviation: if 5s <= time < 10s { [0, 200, -100][station / 2] } else { 0 },
+    is_silent: station == eastgate and 16s <= time < 17s,
+  })
+
+  expect story.shown_at(10s).groups.size == 3
+  rejoined = story.time_of(:rejoined([ashford, birchley], [coldwater, dunmore]))
+  expect story.rejoinings() == [rejoined] and 10s <= rejoined <= 14.1s
+  for snapshot in story.shown_from(rejoined) {
+    expect snapshot.groups[0].id == 1 and snapshot.groups[0].stations == names[..4]
+  }
+
+  for snapshot in story.shown_from(20.1s) {
+    expect snapshot.groups is [_, island] and island.stations == names[4..]
+  }
+
+  story.expect_angle(20.1s, 26.02s, :apart, -144.0)
 }
 
 test "an island that comes back into sight 171° apart is still an island" {
