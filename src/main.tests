@@ -9,7 +9,7 @@ import ./angle { degree, wrap }
 import ./frame { Frame }
 import ./grid { Grid }
 import ./messages { Message, NamedGroup, NamedSecond, Snapshot, TimedEvent }
-import ./stories/rig { dunmore, sample_grid, steady_frame }
+import ./stories/rig { between, coldwater, dunmore, sample_grid, steady_frame }
 import ./timeline
 import ./trend { Average, Second }
 
@@ -107,10 +107,13 @@ test "damaged datagrams and strangers change nothing" {
   })
 }
 
+fn messages_in(bytes: [u8]) -> List<Message> {
+  bytes.utf8_lossy().lines().map(line => json.decode<Message>(line))
+}
+
 // Like `send`, but goes on listening for the whole time, and parses the lines.
 fn listen(connection: Str, text: Str, time: Duration) -> List<Message> {
-  bytes = write_bytes_until(connection, text, time, _ => false).bytes()
-  bytes.utf8_lossy().lines().map(line => json.decode<Message>(line))
+  messages_in(write_bytes_until(connection, text, time, _ => false).bytes())
 }
 
 fn snapshots_in(messages: [Message]) -> List<Snapshot> {
@@ -349,6 +352,42 @@ test "a line that isn't a command closes the connection" {
   })
 }
 
+fn grid_with_namesake() -> Grid { sample_grid([between("dunmore", coldwater, dunmore)]) }
+
+test "commands that come at once are answered in order, up to the first bad one" {
+  with_server_for(grid_with_namesake(), () => {
+    wait(1s)
+    reply = write_bytes("reader", "grid\r\nstatus\nlatest\nwatch soon\ngrid\n", 1s)
+    expect messages_in(reply.bytes()) is [:grid(_), :status(_), :snapshot(_), :error(problem)]
+      and problem.reason == "unknown command"
+    expect reply.is_closed()
+  })
+}
+
+test "an idle reader is closed after a minute, but a quiet stream just has heartbeats" {
+  set_time_limit(120s)
+  with_server_for(sample_grid(), () => {
+    asked = checkpoint().at
+    expect listen("watcher", "events\n", 1ms).is_empty()
+    _ = tasks.all(
+      () => {
+        reply = write_bytes_until("idler", "grid\n", 70s, _ => false)
+        expect messages_in(reply.bytes()) is [:grid(_)] and reply.is_closed()
+        expect 60_000 <= checkpoint().at - asked <= 61_000
+      },
+      () => {
+        var heard = asked
+        while heard - asked < 71_000 {
+          reply = write_bytes_until("watcher", "", 6s, so_far => so_far.bytes().ends_with("\n"))
+          expect messages_in(reply.bytes()) is [:heartbeat] and not reply.is_closed()
+          expect 4_900 <= checkpoint().at - heard <= 5_600
+          heard = checkpoint().at
+        }
+      },
+    )
+  })
+}
+
 test "a bad grid file stops the server from starting" {
   files: List<(Str, [u8])> = [("grid.json", grid_file.replace("south", "north"))]
   scenarios.run(main, autostart: false, files: files, () => {
@@ -497,6 +536,21 @@ test "an unknown corridor closes the connection" {
   })
 }
 
+test "a corridor may have a station's name" {
+  with_server_for(grid_with_namesake(), () => {
+    instants = listen("one", "corridor dunmore\n", 1s)
+    seconds = listen("another", "trend dunmore\n", 3s)
+    expect instants.size >= 40 and seconds.size >= 2
+    for message in instants {
+      expect message is :corridor(line) and line.name == "dunmore" and line.state is :unseen
+    }
+
+    for message in seconds {
+      expect message is :trend(line) and line.name == "dunmore" and line.state is :unseen
+    }
+  })
+}
+
 test "a corridor's stream has gaps and heartbeats" {
   with_server_on(grid_with(tie), () => {
     first = coming_instant()
@@ -542,6 +596,31 @@ fn send_sample(rate: Int, first: Int, next: Int, behind: Int = 0) {
       send_datagram("sender-{sender}", sent.encode())
     })
   }
+}
+
+// At 50 reports a second this would take minutes here, so slow/many_events.py does that.
+test "a reader of events gets all of them as they come, and a later one just the last 1,000" {
+  set_time_limit(120s)
+  corridors = List.filled_by(64, at => between("tie-{at}", coldwater, dunmore))
+  with_server_for(sample_grid(corridors, rate: 10), () => {
+    start = (checkpoint().at / 1_000 + 2) * 10
+    var early = listen("early", "events\n", 1ms)
+    for second in 0..62 {
+      first = start + 10 * second
+      for half in [first, first + 5] {
+        send_sample(10, half, half + 5, behind: if second % 7 == 6 { 25 } else { 0 })
+      }
+
+      early += listen("early", "", 1ms)
+    }
+
+    wait_until(start * 100 + 62_000)
+    early += listen("early", "", 1ms)
+    early.retain(message => message is not :heartbeat)
+    (text, kinds) = (json.encode(early), ["alarm", "cleared", "disturbance", "spread"])
+    expect kinds.map(kind => text.count("\"kind\":\"{kind}\"")) == [512, 512, 8, 8]
+    expect early.size == 1_040 and listen("late", "events\n", 100ms) == early[40..]
+  })
 }
 
 // 2027-01-07T15:43:08Z
