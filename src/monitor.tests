@@ -12,6 +12,11 @@ fn new_monitor() -> Monitor {
   Monitor(Grid { nominal_hz: 50, reports_per_second: 10, wait_ms: 100, stations })
 }
 
+// For the rig, which can't see inside a monitor.
+pub fn shown_group(monitor: Monitor, station: Size) -> groups.GroupId? {
+  monitor.groups.shown_group(station)
+}
+
 type Length = Int where 1 <= it <= 40
 data Spell { instants: Length, healths: [Health; 4] }
 

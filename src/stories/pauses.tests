@@ -2,8 +2,11 @@
 import random
 import ../angle
 import ../groups { Change, Group }
-import ./outages { Island, Outage, count_islands }
-import ./rig { Conduct, breakaway, dunmore, east, fernhill, opposed_field, play, swing, west }
+import ./outages { Health, Island, Outage, Pause, count_islands }
+import ./rig {
+  Conduct, ashford, breakaway, coldwater, dunmore, east, eastgate, fernhill, opposed_field, play,
+  swing, west,
+}
 
 test "either side of a split comes back as itself after its link drops" {
   (id, side) = each((1, west), (2, east))
@@ -82,6 +85,32 @@ test "islands that go on slipping stay apart, whichever stations fail and for ho
   outages: List<Outage>,
   seed: Int,
 ) {
+  _ = slip_through(islands, strays, outages, seed)
+}
+
+// Ashford is never seen with the west, so it's guessed to be the east. Dunmore slips against both
+// groups, and is then lost along with them.
+test "a stray that's lost while it waits to split off founds a group, which rejoins its island" {
+  turns = [ashford, coldwater, ashford, coldwater, ashford].map(one => only([one, dunmore], 4))
+  outages = turns + [only([], 5), only([dunmore], 15), only(west + east, 30)]
+  (m, f) = (Island.mainland, Island.fast)
+  expect slip_through([m, m, m, f, f, f], [true, false, false, true, false, false], outages, 0)
+    == [:rejoined([eastgate, fernhill], [dunmore])]
+}
+
+fn only(reporting: [Size], instants: Pause) -> Outage {
+  var healths = [Health.absent; 6]
+  for station in reporting { healths[station] = :good }
+  Outage { instants, healths, dark: [] }
+}
+
+// Returns the rejoinings that came during the outages.
+fn slip_through(
+  islands: [Island; 6],
+  strays: [Bool; 6],
+  outages: [Outage],
+  seed: Int,
+) -> List<Change> {
   // A stray is silent while the grid splits. Each island's last station stays, to be seen
   // splitting.
   is_stray = List.filled_by(6, at => strays[at] and islands[at + 1..].has(islands[at]))
@@ -101,19 +130,27 @@ test "islands that go on slipping stay apart, whichever stations fail and for ho
   // A grid that isn't split has a test of its own.
   island_count = Set.of(islands).size
   expect Set.of(homes.values()).size == island_count
-  if island_count == 1 { return }
+  if island_count == 1 { return [] }
 
   var good_for = [0; 6], shown = List<Group>()
+  var was_in_founded_group = [false; 6], excused = List<Change>()
   for outage in outages + [Outage { instants: 30, healths: [:good; 6], dark: [] }] {
     for _ in 0..outage.instants {
       analysis = field.step(station => outage.conduct(station, islands[station], edit rng))
 
       // A stray that's lost while it waits to split off counts as new, so it may found a group.
+      // Only such a group may rejoin, and only its own island.
       for change in analysis.changes {
-        expect change is :out_of_sight(_)
-          or (change is :rejoined(older, newer)
-            and newer.all(station => is_stray[station])
-            and count_islands(older + newer, islands) == 1)
+        if change is :out_of_sight(_) { continue }
+        expect change is :rejoined(older, newer)
+          and newer.any(station => was_in_founded_group[station])
+          and newer.all(station => is_stray[station])
+          and count_islands(older + newer, islands) == 1
+        excused.push(change)
+      }
+
+      for station, edit is_founded in was_in_founded_group {
+        if field.shown_group(station) is some(id) { is_founded = not homes.values().has(id) }
       }
 
       shown = analysis.groups
@@ -140,6 +177,7 @@ test "islands that go on slipping stay apart, whichever stations fail and for ho
   for _ in 0..40 { changes += field.step(_ => Conduct {}).changes }
   expect changes.size == island_count - 1 and changes.all(change => change is :rejoined(_, _))
   expect field.step(_ => Conduct {}).groups == [Group { id: 1, stations: west + east }]
+  excused
 }
 
 test "stations that come back to a grid that never split join whoever is there" {

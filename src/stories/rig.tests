@@ -7,7 +7,7 @@ import ../angle { degree }
 import ../corridors { State }
 import ../frame { Frame }
 import ../grid { Corridor, Grid, Limit, Rate, Station }
-import ../groups { Change }
+import ../groups { Change, GroupId }
 import ../messages { Cleared, Event, NamedCorridor, Raised, Rejoined, Snapshot, Split, Thousandths }
 import ../monitor { Analysis, Monitor }
 import ../report { Reading, Report }
@@ -141,6 +141,9 @@ fn snapshot_of(grid: Grid, row: Row, analysis: Analysis) -> Snapshot {
   :snapshot(snapshot) = messages.snapshot(grid, row, analysis) else panic("it is one")
   snapshot
 }
+
+// An analysis leaves out a station whose frame was just missed, and this doesn't.
+pub fn Field.shown_group(self, station: Size) -> GroupId? { monitor.shown_group(@monitor, station) }
 
 // Makes a gap of so many instants, through which the stations run on.
 pub fn Field.skip(edit self, count: Size, conduct_of: fn(Size) -> Conduct) {
