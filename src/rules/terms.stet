@@ -1,5 +1,6 @@
-// What the proofs in this folder share. Each of the other parts begins with a function that runs a
-// new Groups through any history of sights, and claims a rule of it. The server never calls those.
+// The terms that all of the proofs about groups share. Each of the other parts of groups in this
+// folder begins with a function that runs a new Groups through any history of sights, and claims a
+// rule of it. The server never calls those.
 part of groups
 
 // All of a run's changes, and the groups at its last instant.
