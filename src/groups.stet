@@ -6,7 +6,11 @@
 //
 // A station that's being placed waits until it keeps pace with a group. Meanwhile it's a member
 // that isn't shown, so that its slip adds up to a split as any member's does.
-part groups/placing, groups/rejoining, groups/splitting
+//
+// Splits are looked for at every instant. All else is decided at a judgment, which comes every two
+// seconds and goes by the window of angles that has just filled. It places stations, and then
+// rejoins the groups that no corridor keeps apart. Each of those jobs has a part in groups/.
+part groups/placing, groups/rejoining, groups/splitting, groups/standoffs
 part rules/apart, rules/in_step, rules/rejoining, rules/terms, rules/whole
 
 import ./angle { degree }
@@ -22,9 +26,6 @@ import ./strain { Rift, Strain }
 import ./timeline { Timeline }
 import ./track { Sight, are_seen, is_lost }
 import ./window { Window, max_glitch, ordinary_pace }
-
-// A corridor that's over both this and its own limit is wide, and keeps two groups from rejoining.
-const wide_angle = 90 * degree
 
 pub type GroupId = Int
 
@@ -71,7 +72,7 @@ data Place { group: GroupId, anchor: Int, is_waiting: Bool }
 pub type Groups {
   timeline: Timeline,
   corridors: List<Link>,
-  standoffs: List<Link> = [],  // the corridors that are preventing a rejoining
+  standoffs: List<Link> = [],  // see groups/standoffs
   places: List<Place?>,
   absences: List<Size>,  // for each station, how many instants in a row it has just missed
   strain: Strain = Strain(),
@@ -321,79 +322,6 @@ fn Groups.forget_lost(edit self, sights: [Sight]) -> List<Change> {
   }
 
   changes
-}
-
-// Whether a station keeps pace with one of the `outsiders` across a wide corridor, and so wasn't
-// reconnected.
-fn Groups.stands_off(self, station: Size, outsiders: [Size]) -> Bool {
-  @corridors.any(corridor => {
-    other = corridor.opposite(station) else return false
-    outsiders.has(other)
-      and @is_wide(corridor)
-      and @window.is_steady(station, other, skips_glitches: true)
-  })
-}
-
-// The sides across a standoff from a station that has paused, unless it's seen to be wide no
-// longer. To place it on one of those would end the split.
-fn Groups.far_sides(self, station: Size) -> List<GroupId> {
-  @standoffs.filter_map(corridor => {
-    other = try corridor.opposite(station)
-    id = try @side_of(other)
-    has_closed = @window.compare(station, other) is not none and not @is_wide(corridor)
-    if has_closed or @sides.of(station).has(id) { none } else { id }
-  })
-}
-
-fn Groups.is_wide(self, corridor: Link) -> Bool {
-  claim result == was_wide(@window, corridor)
-
-  @window.is_mostly_over(corridor.from, corridor.to, max(corridor.limit, wide_angle))
-}
-
-// The corridors whose ends no rejoining may bring together at this judgment.
-fn Groups.barriers(self, were_in_sight: [GroupId]) -> List<Link> {
-  claim every corridor in @corridors {
-    if shows_ends(@places, corridor) and was_wide(@window, corridor) { result.has(corridor) }
-  }
-
-  @corridors.filter(corridor => {
-    ends = [corridor.from, corridor.to]
-    is_paused = ends.any(end => not @is_shown(end)) or @window.span(ends[0], ends[1]) is none
-    if is_paused and @standoffs.has(corridor) { return true }
-    ends.all(end => @has_say(end, were_in_sight)) and @is_wide(corridor)
-  })
-}
-
-// A side's stations seldom come back at one instant, so an end may be too late to be placed with
-// it.
-fn Groups.has_say(self, end: Size, were_in_sight: [GroupId]) -> Bool {
-  @is_shown(end)
-    or (@places[end] is none and @sides.known(end) is some(id) and not were_in_sight.has(id))
-}
-
-// Whether a corridor has an end in each of two stations' groups.
-fn Groups.runs_between(self, corridor: Link, station: Size, other: Size) -> Bool {
-  ends = (@side_of(corridor.from), @side_of(corridor.to))
-  (one, another) = (@side_of(station), @side_of(other))
-  ends == (one, another) or ends == (another, one)
-}
-
-fn Groups.side_of(self, station: Size) -> GroupId? {
-  @places[station]?.group else @sides.known(station)
-}
-
-// A standoff begins when a barrier with both ends shown is all that keeps two groups apart. A pause
-// never ends a split, so it lasts through one, unless their `speakers` are seen to move.
-fn Groups.is_standoff(self, barrier: Link, speakers: [Size]) -> Bool {
-  ends = [barrier.from, barrier.to]
-  was_standoff = @standoffs.has(barrier)
-  own = ends.filter_map(end => speakers.first_where(speaker => @side_of(speaker) == @side_of(end)))
-  [one, another] = own else return was_standoff
-  if @window.compare(one, another) is none { return was_standoff }
-  one != another
-    and @window.is_steady(one, another, skips_glitches: true)
-    and (was_standoff or ends.all(end => @is_shown(end)))
 }
 
 fn Groups.is_steady(self, station: Size, other: Size) -> Bool { @window.is_steady(station, other) }

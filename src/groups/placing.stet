@@ -75,7 +75,8 @@ fn Groups.bring_back_islands(edit self) {
 
     slipping = returning.filter(station => not outsiders.any(other => @is_steady(station, other)))
     steady = returning.filter(station => not slipping.has(station))
-    is_all_back = slipping.is_empty() or returning.any(station => @stands_off(station, outsiders))
+    is_all_back = slipping.is_empty()
+      or returning.any(station => @is_steady_across_wide_corridor(station, outsiders))
     for station in if is_all_back { steady + slipping } else { slipping } { @place_in(id, station) }
   }
 }
@@ -133,7 +134,7 @@ fn Groups.place_newcomer(edit self, station: Size, open_sides: [GroupId]) {
   claim @keeps_rules(old self)
 
   is_new = @sides.is_new(station)
-  far = @far_sides(station)
+  far = @groups_across_standoffs(station)
   closest = @closest_host(
     station,
     member => (is_new or @sides.known(member) is not none) and not far.has(@place(member).group),
@@ -241,7 +242,8 @@ fn Groups.review_waiting(edit self, station: Size) {
 
   fitting = @fitting_groups(station)
   if not fitting.any(group => group.id == @place(station).group) {
-    (members, far) = (Set.of(fitting.flat_map(group => group.stations)), @far_sides(station))
+    members = Set.of(fitting.flat_map(group => group.stations))
+    far = @groups_across_standoffs(station)
     other = @closest_member(
       station,
       member => members.has(member) and not far.has(@place(member).group),

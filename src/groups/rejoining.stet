@@ -48,7 +48,7 @@ fn Groups.rejoin_steady_groups(edit self, barriers: [Link]) -> List<Change> {
 }
 
 fn Groups.can_rejoin(self, witness: Size, host: Size, barriers: [Link]) -> Bool {
-  @is_steady(witness, host) and not barriers.any(barrier => @runs_between(barrier, witness, host))
+  @is_steady(witness, host) and not @is_barred(witness, host, barriers)
 }
 
 // The member that was seen most often speaks for the group. It's never one that's there by a guess,
