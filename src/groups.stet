@@ -292,8 +292,9 @@ fn Groups.shown_members(self, id: GroupId) -> List<Size> {
   @members(id).filter(member => @is_shown(member))
 }
 
+// Those that are shown, and not by a guess.
 fn Groups.known_members(self, id: GroupId) -> List<Size> {
-  @shown_members(id).filter(member => @sides.known(member) is not none)
+  @shown_members(id).filter(member => @sides.is_certain(member))
 }
 
 fn Groups.stations_where(self, is_wanted: fn(Size) -> Bool) -> List<Size> {

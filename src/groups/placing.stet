@@ -48,11 +48,11 @@ fn Groups.drop_guesses(edit self) {
 
   is_side_back =
     @newcomers().any(station => @sides.known(station) is some(id) and @known_members(id).is_empty())
-  known = @stations_where(station => @sides.known(station) is not none)
-  for station in @stations_where(station => @sides.known(station) is none) {
+  certain = @stations_where(station => @sides.is_certain(station))
+  for station in @stations_where(station => not @sides.is_certain(station)) {
     // One that's waiting on a side that's out of sight mustn't be guessed to be that side.
     if not @is_in_sight(@places[station]?.group else continue) { continue }
-    if is_side_back or known.any(other => @is_steady(station, other)) { @places[station] = none }
+    if is_side_back or certain.any(other => @is_steady(station, other)) { @places[station] = none }
   }
 
   @forget_waits()
@@ -121,7 +121,8 @@ fn Groups.place_newcomers(edit self) {
   open_sides = @sides.open()
 
   // The more that's known of a station's side, the sooner it's placed.
-  newcomers = @newcomers().sorted_by(station => (@sides.is_new(station), @sides.of(station).size))
+  newcomers =
+    @newcomers().sorted_by(station => (@sides.is_new(station), @sides.possible(station).size))
   for station in newcomers { @place_newcomer(station, open_sides) }
 }
 
@@ -137,7 +138,7 @@ fn Groups.place_newcomer(edit self, station: Size, open_sides: [GroupId]) {
   far = @groups_across_standoffs(station)
   closest = @closest_host(
     station,
-    member => (is_new or @sides.known(member) is not none) and not far.has(@place(member).group),
+    member => (is_new or @sides.is_certain(member)) and not far.has(@place(member).group),
   )
 
   // To be closest means little if the station is slipping, and its own side may be unseen.
@@ -147,7 +148,7 @@ fn Groups.place_newcomer(edit self, station: Size, open_sides: [GroupId]) {
   } else if is_new {
     open_sides
   } else {
-    @sides.of(station)
+    @sides.possible(station)
   }
 
   unseen = possible.filter(id => not @can_compare(station, id))
@@ -185,8 +186,8 @@ fn Groups.guess_side(self, station: Size, unseen: [GroupId]) -> GroupId? {
 fn Groups.closest_host(self, station: Size, is_wanted: fn(Size) -> Bool) -> Size? {
   closest = try @closest_member(station, is_wanted)
   if not @is_kept_from(station, closest) { return closest }
-  home = @sides.home(station)
-  @closest_member(station, member => is_wanted(member) and @place(member).group == home)
+  side = @sides.known(station)
+  @closest_member(station, member => is_wanted(member) and @place(member).group == side)
 }
 
 fn Groups.closest_member(self, station: Size, is_wanted: fn(Size) -> Bool) -> Size? {
@@ -209,12 +210,12 @@ fn Groups.closest_member(self, station: Size, is_wanted: fn(Size) -> Bool) -> Si
 // if the rival does, since then only chance decides which it seems closer to. It's also kept from
 // the rival until one of them can be compared with that side.
 fn Groups.is_kept_from(self, station: Size, rival: Size) -> Bool {
-  home = @sides.home(station) else return false
-  if home == @place(rival).group { return false }
-  members = @known_members(home)
+  side = @sides.known(station) else return false
+  if side == @place(rival).group { return false }
+  members = @known_members(side)
   if members.is_empty() { return false }
   [station, rival].any(each => members.any(member => @window.is_nearly_steady(each, member)))
-    or not [station, rival].any(each => @can_compare(each, home))
+    or not [station, rival].any(each => @can_compare(each, side))
 }
 
 fn Groups.can_compare(self, station: Size, id: GroupId) -> Bool {
@@ -250,7 +251,7 @@ fn Groups.review_waiting(edit self, station: Size) {
     ) else return
 
     // As for a newcomer, to be closest means little while the station's own side may be unseen.
-    is_side_unseen = @sides.of(station).any(id => not @can_compare(station, id))
+    is_side_unseen = @sides.possible(station).any(id => not @can_compare(station, id))
     if is_side_unseen and not @is_steady(station, other) { return }
     prove any member: Size {
       shown_in(@places, member) is some(id)
@@ -338,6 +339,6 @@ fn Groups.wait_on_closest(edit self, station: Size) {
   id = @place(closest).group
   member = @companion(station, @members(id)) else @partner(station, closest) else return
   @place_beside(station, member)
-  if @sides.home(station) != id { @sides.set_adrift(station) }
+  if @sides.known(station) != id { @sides.set_adrift(station) }
   @sides.put_beside(station, closest, or_in: [])
 }

@@ -59,7 +59,7 @@ fn Groups.is_barred(self, speaker: Size, other: Size, barriers: [Link]) -> Bool 
 // it only waited there. That needn't be its known side. Returns none if it's in doubt.
 fn Groups.last_group(self, station: Size) -> GroupId? {
   if @places[station] is some(place) { return place.group }
-  if @sides.of(station) is [id] { id } else { none }
+  if @sides.possible(station) is [id] { id } else { none }
 }
 
 // A standoff begins when a barrier with both ends shown is all that keeps two groups apart. It ends
@@ -82,6 +82,6 @@ fn Groups.groups_across_standoffs(self, station: Size) -> List<GroupId> {
     other = try corridor.opposite(station)
     id = try @last_group(other)
     has_closed = @window.compare(station, other) is not none and not @is_wide(corridor)
-    if has_closed or @sides.of(station).has(id) { none } else { id }
+    if has_closed or @sides.possible(station).has(id) { none } else { id }
   })
 }
