@@ -2,9 +2,9 @@
 part rules/courses
 
 import ./angle { degree, half_turn, turn }
+import ./glitch { max_glitch }
 import ./timeline { Timeline }
 import ./track { Sample }
-import ./window { max_glitch }
 
 // A step that's further than this from what the frequency explains is a jump.
 const max_step = 90 * degree

@@ -17,6 +17,8 @@ import ./angle { degree }
 import ./balance { Balance }
 import ./cohorts { Cohorts }
 import ./corridors { Link }
+import ./glitch { max_glitch }
+import ./median { median }
 import ./rules/history {
   History, Offsets, Truth, are_at, between, held_steady, is_in_step, is_unbroken, kept_pace,
   kept_pace_lately,
@@ -25,7 +27,7 @@ import ./sides { Sides }
 import ./strain { Rift, Strain }
 import ./timeline { Timeline }
 import ./track { Sight, are_seen, is_lost }
-import ./window { Window, max_glitch, ordinary_pace }
+import ./window { Window, ordinary_pace }
 
 pub type GroupId = Int
 
@@ -243,7 +245,7 @@ pub fn Groups.usual_difference(self, station: Size, other: Size) -> Int {
   glitch = @timeline.most_in(max_glitch)
   var differences = @recording.last_differences(station, other, 4 * glitch + 1)
   differences += @window.last_differences(station, other, 4 * glitch + 1 - differences.size)
-  if differences.size > 2 * glitch { return window.median(differences) }
+  if differences.size > 2 * glitch { return median(differences) }
   @place(station).anchor - @place(other).anchor
 }
 

@@ -4,9 +4,9 @@ part rules/glitches
 import ./angle { degree, turn }
 import ./course { Course }
 import ./frame { Millihertz }
+import ./glitch { max_glitch }
 import ./report { Era, Reading, Report }
 import ./timeline { Instant, Timeline }
-import ./window { max_glitch }
 
 // After longer than this without a good report, the turns that a station made can't be counted.
 const max_silence = 500ms

@@ -4,8 +4,8 @@ part rules/seconds
 import ./angle
 import ./corridors { Lead, State, Status }
 import ./grid { Rate }
+import ./median { median }
 import ./timeline { Instant }
-import ./window { median }
 
 pub data Average { angle: Int, slip: Int }
 

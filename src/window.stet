@@ -1,5 +1,7 @@
 // Two seconds of every station's angles, for judging how steadily two stations hold together.
 import ./angle { degree, wrap }
+import ./glitch { max_glitch }
+import ./median { median }
 import ./rules/history {
   History, Offsets, Truth, between, is_excused, is_in_step, offsets_last, followed, held_steady,
   is_ordinary, kept_pace, kept_pace_lately,
@@ -12,9 +14,6 @@ const length = 2s
 // Changing loads move angles slowly. This much movement in each second is forgiven, and two
 // groups that move no more than this against each other have rejoined.
 pub const ordinary_pace = 1_500
-
-// Readings may be wild for this long without moving a station's usual difference from another.
-pub const max_glitch = 100ms
 
 // If two stations only met twice, and those differ by more, there's no telling which was wild.
 const max_disagreement = 3 * degree
@@ -448,33 +447,6 @@ pub fn Window.last_differences(self, station: Size, other: Size, count: Int) -> 
 spec fn is_outvoted(differences: [Int], usual: Int, max_wild: Int) -> Bool {
   differences.count(each => each != usual) <= max_wild
     and every each in differences { is_excused(each - usual, true) }
-}
-
-// Of an even number, it's the higher of the middle two.
-pub fn median(values: [Int]) -> Int {
-  claim values.has(result)
-  claim every usual: Int {
-    if values.size >= 3 and values.count(each => each != usual) <= 1 { result == usual }
-  }
-
-  sorted = values.sorted()
-  prove every usual: Int {
-    if values.size >= 3 and values.count(each => each != usual) <= 1 {
-      sorted[values.size / 2] == usual
-    }
-  } by {
-    two_are_counted(sorted, usual, 0, values.size / 2)
-    two_are_counted(sorted, usual, values.size / 2, values.size - 1)
-  }
-
-  sorted[values.size / 2]
-}
-
-proof fn two_are_counted(values: [Int], usual: Int, one: Int, another: Int) {
-  require 0 <= one < another < values.size
-  claim if values[one] != usual and values[another] != usual {
-    values.count(each => each != usual) >= 2
-  }
 }
 
 // Compares a station's angle with another's. Returns none unless the instants at which both were

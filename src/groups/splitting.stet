@@ -117,7 +117,7 @@ fn Groups.split_if_torn(edit self, group: Group, sights: [Sight]) -> Change? {
   // Those that were missed have more forgiveness due, so it's they who are eased toward the rest.
   least = members.min_by(member => @absences[member.station]) else panic("a group has a member")
   regulars = members.filter(member => @absences[member.station] == @absences[least.station])
-  middle = window.median(regulars.map(member => member.drift))
+  middle = median(regulars.map(member => member.drift))
   @forgive(group, sights, middle)
   proof easing_keeps_calm(@places, old @places, sights, middle, @timeline.rate, @absences)
   none
