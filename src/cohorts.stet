@@ -1,6 +1,6 @@
 // Sorts stations into cohorts that a split mustn't part.
 import ./strain { Rift }
-import ./window { Window }
+import ./window { Excuse, Window }
 
 // Two stations are in one cohort if they have the same label.
 pub type Cohorts { labels: List<Size> }
@@ -10,12 +10,12 @@ pub fn Cohorts.new(
   station_count: Size,
   stations: [Size],
   window: Window,
-  is_strict: Bool,
+  excuse: Excuse,
 ) -> Cohorts {
   var cohorts = Cohorts { labels: List.filled_by<Size>(station_count, station => station) }
   for at, station in stations {
     for other in stations[..at] {
-      if cohorts.parts(station, other) and window.is_nearly_steady(station, other, is_strict) {
+      if cohorts.parts(station, other) and window.is_nearly_steady(station, other, excuse) {
         cohorts.join(station, other)
       }
     }

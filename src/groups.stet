@@ -27,7 +27,7 @@ import ./sides { Sides }
 import ./strain { Rift, Strain }
 import ./timeline { Timeline }
 import ./track { Sight, are_seen, is_lost }
-import ./window { Window, ordinary_pace }
+import ./window { Excuse, Window, ordinary_pace }
 
 pub type GroupId = Int
 
@@ -326,5 +326,3 @@ fn Groups.forget_lost(edit self, sights: [Sight]) -> List<Change> {
 
   changes
 }
-
-fn Groups.is_steady(self, station: Size, other: Size) -> Bool { @window.is_steady(station, other) }

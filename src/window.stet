@@ -1,4 +1,6 @@
 // Two seconds of every station's angles, for judging how steadily two stations hold together.
+part pace, rules/windows
+
 import ./angle { degree, wrap }
 import ./glitch { max_glitch }
 import ./median { median }
@@ -11,10 +13,6 @@ import ./track { Sight, is_lost }
 
 const length = 2s
 
-// Changing loads move angles slowly. This much movement in each second is forgiven, and two
-// groups that move no more than this against each other have rejoined.
-pub const ordinary_pace = 1_500
-
 // If two stations only met twice, and those differ by more, there's no telling which was wild.
 const max_disagreement = 3 * degree
 
@@ -25,11 +23,6 @@ pub data Meeting { at: Int, difference: Int }
 // The two ends of a time for which two stations were seen together. It's `is_sure` if there were
 // enough meetings to choose ends that are no glitch.
 pub data Span { first: Meeting, last: Meeting, is_sure: Bool }
-
-pub data Comparison {
-  pace: Int,        // the range of their difference, for each second that they were compared
-  difference: Int,  // the latest one
-}
 
 pub type Window {
   pub readonly timeline: Timeline,
@@ -57,120 +50,6 @@ pub spec fn Window.has_seen(self, station: Int) -> Bool {
 
 pub spec fn Window.difference(self, station: Int, other: Int, at: Int) -> Int? {
   (try @angle(station, at)) - (try @angle(other, at))
-}
-
-// They met at two instants that are a second or more apart, and all of their differences are within
-// the ordinary pace for that time.
-pub spec fn Window.holds_steady(self, station: Int, other: Int) -> Bool {
-  opaque
-
-  any first in @start..@end() {
-    any last in first + @timeline.rate..@end() {
-      @difference(station, other, first) is not none
-        and @difference(station, other, last) is not none
-        and @stays_within(station, other, last - first)
-    }
-  }
-}
-
-// Between some two of their meetings, they stayed within the ordinary pace.
-pub spec fn Window.kept_pace(self, station: Int, other: Int) -> Bool {
-  opaque
-
-  any first in @start..@end() {
-    any last in first + 1..@end() {
-      @difference(station, other, first) is some(from)
-        and @difference(station, other, last) is some(to)
-        and is_ordinary(to - from, last - first, @timeline.rate)
-    }
-  }
-}
-
-pub proof fn steadiness_keeps_pace(window: Window, station: Int, other: Int) {
-  require window.holds_steady(station, other)
-  claim window.kept_pace(station, other) and window.kept_pace(other, station)
-}
-
-pub spec fn Window.stays_within(self, station: Int, other: Int, instants: Int) -> Bool {
-  every one in @start..@end() {
-    every another in @start..@end() {
-      if @difference(station, other, one) is some(from)
-          and @difference(station, other, another) is some(to) {
-        is_ordinary(to - from, instants, @timeline.rate)
-      }
-    }
-  }
-}
-
-// It holds just the angles that were seen, and none from before a station was lost.
-pub spec fn Window.is_from(self, history: History) -> Bool {
-  opaque
-
-  0 <= @start and @end() <= history.size and every station: Int {
-    every at in @start..@end() {
-      @angle(station, at) == followed(history, station, at, @end())
-    }
-  }
-}
-
-pub proof fn steadiness_was_seen(window: Window, history: History) {
-  spec (end, rate) = (window.end(), window.timeline.rate)
-
-  require window.is_from(history)
-
-  claim every station: Int, other: Int {
-    if window.holds_steady(station, other) { kept_pace(history, station, other, end, rate) }
-  }
-
-  claim every station: Int, other: Int {
-    if window.holds_steady(station, other) and window.start == end - 2 * rate {
-      held_steady(history, station, other, end, rate)
-    }
-  }
-
-  claim every station: Int, other: Int {
-    if window.kept_pace(station, other) and window.start == end - 2 * rate {
-      kept_pace_lately(history, station, other, end, rate)
-    }
-  }
-}
-
-// Every difference is just what the offsets say, but for the wild ones at one instant.
-pub spec fn Window.is_calm(self, offsets: Offsets, wild_at: Int) -> Bool {
-  opaque
-
-  every station: Size, other: Size {
-    every at in @start..@end() {
-      if @difference(station, other, at) is some(met) {
-        is_excused(met - between(offsets, station, other), at == wild_at)
-      }
-    }
-  }
-}
-
-pub proof fn calm_was_seen(window: Window, history: History, truth: Truth) {
-  spec last = window.end() - 1
-
-  require window.is_from(history), is_in_step(history, truth)
-
-  claim if last >= 0 { window.is_calm(truth.offsets[last], truth.wild_at) }
-
-  prove every station: Size {
-    every at in window.start..window.end() {
-      if window.angle(station, at) is not none {
-        truth.offsets[at].get(station) == truth.offsets[last].get(station)
-      }
-    }
-  } by {
-    offsets_last(history, truth, station, at, last)
-  }
-}
-
-proof fn smaller_moves_are_ordinary(range: Int, instants: Int, rate: Int) {
-  require range >= 0, instants > 0, rate > 0
-  claim if range * rate / instants <= ordinary_pace {
-    every move in -range..=range { is_ordinary(move, instants, rate) }
-  }
 }
 
 pub fn Window.new(timeline: Timeline, station_count: Size) -> Window {
@@ -310,8 +189,6 @@ pub fn Window.is_mostly_over(self, station: Size, other: Size, bound: Int) -> Bo
   2 * over > sightings
 }
 
-pub fn Window.has_watched(self, station: Size) -> Bool { @compare(station, station) is not none }
-
 pub fn Window.span(self, station: Size, other: Size) -> Span? {
   claim if result is some(Span { first, last, .. }) {
     first.at <= last.at
@@ -447,117 +324,4 @@ pub fn Window.last_differences(self, station: Size, other: Size, count: Int) -> 
 spec fn is_outvoted(differences: [Int], usual: Int, max_wild: Int) -> Bool {
   differences.count(each => each != usual) <= max_wild
     and every each in differences { is_excused(each - usual, true) }
-}
-
-// Compares a station's angle with another's. Returns none unless the instants at which both were
-// seen span half of the window, and they have a usual difference. It also gives up as soon as their
-// pace is sure to be over `max_pace`.
-pub fn Window.compare(
-  self,
-  station: Size,
-  other: Size,
-  skips_glitches: Bool = false,
-  max_pace: Int? = none,
-) -> Comparison? {
-  claim if not skips_glitches and result is some(comparison) and comparison.pace <= ordinary_pace {
-    @holds_steady(station, other)
-  }
-
-  claim if result is not none { @has_seen(station) }
-
-  var first: Int? = none, last = 0, difference = 0, low = Int.max_value(), high = Int.min_value()
-  var meetings = 0  // It's only counted up to three.
-  max_range = max_pace.map(pace => (pace + 1) * @size / @timeline.rate) else Int.max_value()
-  for at, angle in @trails[station] {
-    invariant if first is some(earliest) {
-      0 <= earliest <= last < at
-        and low <= high
-        and @difference(station, other, @start + earliest) is not none
-        and @difference(station, other, @start + last) is not none
-    }
-
-    invariant every done in @start..@start + at {
-      if @difference(station, other, done) is some(met) and not skips_glitches {
-        low <= met <= high
-      }
-    }
-
-    if skips_glitches and @has_glitch(station, other, at) { continue }
-    difference = (angle else continue) - (@trails[other][at] else continue)
-    if meetings <= 2 and not @has_glitch(station, other, at) { meetings += 1 }
-    low = min(low, difference)
-    high = max(high, difference)
-    if high - low > max_range { return none }
-    first = first else at
-    last = at
-  }
-
-  span = last - try first
-  if span < @timeline.count_in(length / 2) { return none }
-  if meetings < 2 or (meetings == 2 and high - low > max_disagreement) { return none }
-  proof smaller_moves_are_ordinary(high - low, span, @timeline.rate)
-
-  Comparison { pace: (high - low) * @timeline.rate / span, difference }
-}
-
-pub fn Window.is_steady(self, station: Size, other: Size, skips_glitches: Bool = false) -> Bool {
-  claim if result and not skips_glitches { @holds_steady(station, other) }
-
-  // For most stations that slip, the two ends are enough to tell.
-  first = @first_meeting(station, other) else return false
-  last = @last_meeting(station, other, before: @size) else panic("they met")
-  if (last.difference - first.difference).abs() * @timeline.rate / @size > ordinary_pace {
-    return false
-  }
-
-  @compare(station, other, skips_glitches, ordinary_pace) is some(comparison)
-    and comparison.pace <= ordinary_pace
-}
-
-// Like `is_steady`, but half a second of meetings will do. If the two stayed together on balance, a
-// glitch of any size is also excused, though if it `is_strict`, only one that's over.
-pub fn Window.is_nearly_steady(self, station: Size, other: Size, is_strict: Bool = false) -> Bool {
-  first = @first_meeting(station, other) else return false
-  last = @last_meeting(station, other, before: @size) else panic("they met")
-  instants = last.at - first.at
-  if 2 * instants < @timeline.rate { return false }
-
-  // A wild reading is one that's far from the line through the ends of their span.
-  too_wide = ((ordinary_pace + 1) * instants).ceil_div(@timeline.rate)
-  Span { first: early, last: late, .. } = @span(station, other) else panic("they met")
-  (rise, run) = (late.difference - early.difference, late.at - early.at)
-  is_excusable = not is_too_fast(early, late, @timeline)
-    and not (is_strict and (last.difference - early.difference).abs() >= too_wide)
-
-  // For most stations that slip, the two ends are enough to tell.
-  var low = min(first.difference, last.difference), high = max(first.difference, last.difference)
-  var wild = 0
-  (others, max_wild) = (@trails[other], @timeline.most_in(max_glitch))
-  for at, angle in @trails[station] {
-    difference = (angle else continue) - (others[at] else continue)
-    if @has_glitch(station, other, at) { continue }
-    low = min(low, difference)
-    high = max(high, difference)
-    off_line = (difference - early.difference) * run - (@start + at - early.at) * rise
-    if 2 * off_line.abs() >= too_wide * run { wild += 1 }
-    if high - low >= too_wide and (wild > max_wild or not is_excusable) { return false }
-  }
-
-  true
-}
-
-// Whether two stations stayed within the ordinary pace on balance, though they may have swung.
-pub fn Window.stays_with(self, station: Size, other: Size) -> Bool {
-  claim if result { @kept_pace(station, other) }
-
-  Span { first, last, .. } = @span(station, other) else return false
-  first.at < last.at and not is_too_fast(first, last, @timeline)
-}
-
-pub fn is_too_fast(first: Meeting, last: Meeting, timeline: Timeline) -> Bool {
-  claim if first.at < last.at and not result {
-    is_ordinary(last.difference - first.difference, last.at - first.at, timeline.rate)
-  }
-
-  (last.difference - first.difference).abs() * timeline.rate > ordinary_pace * (last.at - first.at)
 }

@@ -64,26 +64,28 @@ test "a tenth of a second of wild readings is outvoted at every rate" {
 test "no glitch changes whether a station stays with another" {
   (wild_at, error, step) = (each(0..20), each(-13_000, 13_000), each(0, 700))
   window = full_window(at => seen(at * step + Int(at == wild_at) * error))
-  expect window.stays_with(1, 0) == (step == 0)
+  expect window.is_steady_on_balance(1, 0) == (step == 0)
 }
 
 type Jitter = Int where -1_600 <= it <= 1_600
 
 test "two stations that are steady are nearly steady" (jitters: [Jitter?; 20]) {
   window = full_window(at => jitters[at].map(seen) else :missed)
-  expect window.is_nearly_steady(1, 0) or not window.is_steady(1, 0)
+  expect window.is_nearly_steady(1, 0, :any_glitch) or not window.is_steady(1, 0)
 }
 
 test "one wild reading leaves two stations nearly steady just when their pace is ordinary" {
   (step, wild_at, error) = (each(0, 150, -151, 700), each(0..20), each(0, 5_000, -60_000))
   window = full_window(at => seen(at * step + Int(at == wild_at) * error))
-  expect window.is_nearly_steady(1, 0) == (step.abs() <= 150)
+  expect window.is_nearly_steady(1, 0, :any_glitch) == (step.abs() <= 150)
 }
 
 test "a swing isn't nearly steady, and nor is less than half a second" {
-  expect not full_window(at => seen((at - 10).abs() * 500)).is_nearly_steady(1, 0)
-  expect full_window(at => if at < 14 { :lost } else { seen(0) }).is_nearly_steady(1, 0)
-  expect not full_window(at => if at < 15 { :lost } else { seen(0) }).is_nearly_steady(1, 0)
+  expect not full_window(at => seen((at - 10).abs() * 500)).is_nearly_steady(1, 0, :any_glitch)
+  expect full_window(at => if at < 14 { :lost } else { seen(0) })
+    .is_nearly_steady(1, 0, :any_glitch)
+  expect not full_window(at => if at < 15 { :lost } else { seen(0) })
+    .is_nearly_steady(1, 0, :any_glitch)
 }
 
 test "the last second reaches back into the earlier window" {

@@ -52,7 +52,9 @@ fn Groups.drop_guesses(edit self) {
   for station in @stations_where(station => not @sides.is_certain(station)) {
     // One that's waiting on a side that's out of sight mustn't be guessed to be that side.
     if not @is_in_sight(@places[station]?.group else continue) { continue }
-    if is_side_back or certain.any(other => @is_steady(station, other)) { @places[station] = none }
+    if is_side_back or certain.any(other => @window.is_steady(station, other)) {
+      @places[station] = none
+    }
   }
 
   @forget_waits()
@@ -73,7 +75,8 @@ fn Groups.bring_back_islands(edit self) {
       @sides.known(station) is some(side) and side != id and not @is_waiting(station)
     })
 
-    slipping = returning.filter(station => not outsiders.any(other => @is_steady(station, other)))
+    slipping =
+      returning.filter(station => not outsiders.any(other => @window.is_steady(station, other)))
     steady = returning.filter(station => not slipping.has(station))
     is_all_back = slipping.is_empty()
       or returning.any(station => @is_steady_across_wide_corridor(station, outsiders))
@@ -88,7 +91,7 @@ fn Groups.place_in(edit self, id: GroupId, station: Size) {
   claim @keeps_rules(old self)
 
   members = @members(id)
-  match members.first_where(member => @is_steady(station, member)) else members.first() {
+  match members.first_where(member => @window.is_steady(station, member)) else members.first() {
     some(member) => @place_beside(station, @partner(station, member) else return)
     none => @places[station] = Place { group: id, anchor: 0, is_waiting: true }
   }
@@ -101,16 +104,16 @@ fn Groups.place_in(edit self, id: GroupId, station: Size) {
 // known to turn with none of the others. Otherwise two stations that turn together, but were last
 // seen at different instants, could get drifts that are far apart.
 fn Groups.partner(self, station: Size, closest: Size) -> Size? {
-  if @is_steady(station, closest) { return closest }
+  if @window.is_steady(station, closest) { return closest }
   members = @members(@place(closest).group)
-  if members.all(member => @window.compare(station, member) is not none) { return closest }
+  if members.all(member => @window.can_compare(station, member)) { return closest }
   @companion(station, members)
 }
 
 // One of the members that the station was seen to stay with, however briefly.
 fn Groups.companion(self, station: Size, members: [Size]) -> Size? {
   members.first_where(member => {
-    (@balance.has_moved(station, member) == false or @is_steady(station, member))
+    (@balance.has_moved(station, member) == false or @window.is_steady(station, member))
       and @window.usual_difference(station, member) is not none
   })
 }
@@ -142,7 +145,7 @@ fn Groups.place_newcomer(edit self, station: Size, open_sides: [GroupId]) {
   )
 
   // To be closest means little if the station is slipping, and its own side may be unseen.
-  is_steady = closest is some(other) and @is_steady(station, other)
+  is_steady = closest is some(other) and @window.is_steady(station, other)
   possible = if is_steady or open_sides.is_empty() {
     []
   } else if is_new {
@@ -151,7 +154,7 @@ fn Groups.place_newcomer(edit self, station: Size, open_sides: [GroupId]) {
     @sides.possible(station)
   }
 
-  unseen = possible.filter(id => not @can_compare(station, id))
+  unseen = possible.filter(id => not @can_compare_with_side(station, id))
   if not is_new and not unseen.is_empty() {
     if (@sides.known(station) else @guess_side(station, unseen)) is some(id) {
       @place_in(id, station)
@@ -214,12 +217,13 @@ fn Groups.is_kept_from(self, station: Size, rival: Size) -> Bool {
   if side == @place(rival).group { return false }
   members = @known_members(side)
   if members.is_empty() { return false }
-  [station, rival].any(each => members.any(member => @window.is_nearly_steady(each, member)))
-    or not [station, rival].any(each => @can_compare(each, side))
+  both = [station, rival]
+  both.any(each => members.any(member => @window.is_nearly_steady(each, member, :any_glitch)))
+    or not both.any(each => @can_compare_with_side(each, side))
 }
 
-fn Groups.can_compare(self, station: Size, id: GroupId) -> Bool {
-  @known_members(id).any(member => @window.compare(station, member) is not none)
+fn Groups.can_compare_with_side(self, station: Size, id: GroupId) -> Bool {
+  @known_members(id).any(member => @window.can_compare(station, member))
 }
 
 // Gives a station the group and the drift of a member. It waits there until it's reviewed.
@@ -251,8 +255,8 @@ fn Groups.review_waiting(edit self, station: Size) {
     ) else return
 
     // As for a newcomer, to be closest means little while the station's own side may be unseen.
-    is_side_unseen = @sides.possible(station).any(id => not @can_compare(station, id))
-    if is_side_unseen and not @is_steady(station, other) { return }
+    is_side_unseen = @sides.possible(station).any(id => not @can_compare_with_side(station, id))
+    if is_side_unseen and not @window.is_steady(station, other) { return }
     prove any member: Size {
       shown_in(@places, member) is some(id)
         and shown_in(@places, other) == id
@@ -289,7 +293,7 @@ fn Groups.keeps_pace(self, station: Size, shown: [Size]) -> Bool {
 
   verdicts = shown.filter_map(member => @balance.has_moved(station, member))
   2 * verdicts.count(has_moved => has_moved) < verdicts.size
-    or shown.any(member => @is_steady(station, member))
+    or shown.any(member => @window.is_steady(station, member))
 }
 
 fn Groups.show(edit self, station: Size) {
@@ -326,8 +330,7 @@ fn Groups.take_in_stranded(edit self) {
 }
 
 fn Groups.is_slipping(self, station: Size, shown: [Size]) -> Bool {
-  shown.any(member => @window.compare(station, member) is not none)
-    and not @keeps_pace(station, shown)
+  shown.any(member => @window.can_compare(station, member)) and not @keeps_pace(station, shown)
 }
 
 fn Groups.wait_on_closest(edit self, station: Size) {

@@ -48,7 +48,7 @@ fn Groups.rejoin_steady_groups(edit self, barriers: [Link]) -> List<Change> {
 }
 
 fn Groups.can_rejoin(self, witness: Size, host: Size, barriers: [Link]) -> Bool {
-  @is_steady(witness, host) and not @is_barred(witness, host, barriers)
+  @window.is_steady(witness, host) and not @is_barred(witness, host, barriers)
 }
 
 // The member that was seen most often speaks for the group. It's never one that's there by a guess,
@@ -65,9 +65,8 @@ fn Groups.speaker(self, id: GroupId) -> Size? {
 
 // Whether a member has held steady against at least half of the others that are `shown`.
 fn Groups.is_backed(self, station: Size, shown: [Size]) -> Bool {
-  backers = shown.count(
-    other => other != station and @window.is_steady(station, other, skips_glitches: true)
-  )
+  backers =
+    shown.count(other => other != station and @window.is_steady_but_for_glitches(station, other))
   2 * backers >= shown.size - 1
 }
 
@@ -129,7 +128,7 @@ fn Groups.hold_back_slipping(edit self, speaker: Size, other: Size) {
         or @window.kept_pace(members[done], other)
     }
 
-    if station == speaker or @window.stays_with(station, other) { continue }
+    if station == speaker or @window.is_steady_on_balance(station, other) { continue }
     @place(station).is_waiting = true
     @balance.restart(station)
   }

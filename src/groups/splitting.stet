@@ -176,9 +176,11 @@ fn Groups.sides_by_pace(
   stations = members.map(member => member.station)
   second = @recording.last_second(@window, sights)
 
-  // A slip that has only just been seen can pass for a glitch, and so link the two sides.
-  for is_strict in [false, true] {
-    cohorts = Cohorts(@places.size, stations, second, is_strict)
+  // A glitch that's still going on mustn't part an island, so at first any is excused. But a slip
+  // that has only just been seen can pass for one, and link the two sides. If that leaves no rift
+  // between cohorts, they're made again with less excused.
+  for excuse in [Excuse.any_glitch, :finished_glitch] {
+    cohorts = Cohorts(@places.size, stations, second, excuse)
     if low.all(slow => high.all(fast => cohorts.parts(slow, fast))) { return none }
 
     // The sides still have to have slipped apart. The oldest rift is least likely to be a glitch.

@@ -23,7 +23,7 @@ fn Groups.is_steady_across_wide_corridor(self, station: Size, outsiders: [Size])
     other = corridor.opposite(station) else return false
     outsiders.has(other)
       and @is_wide(corridor)
-      and @window.is_steady(station, other, skips_glitches: true)
+      and @window.is_steady_but_for_glitches(station, other)
   })
 }
 
@@ -69,9 +69,9 @@ fn Groups.is_standoff(self, barrier: Link, speakers: [Size]) -> Bool {
   was_standoff = @standoffs.has(barrier)
   own = ends.filter_map(end => speakers.first_where(each => @last_group(each) == @last_group(end)))
   [one, another] = own else return was_standoff
-  if @window.compare(one, another) is none { return was_standoff }
+  if not @window.can_compare(one, another) { return was_standoff }
   one != another
-    and @window.is_steady(one, another, skips_glitches: true)
+    and @window.is_steady_but_for_glitches(one, another)
     and (was_standoff or ends.all(end => @is_shown(end)))
 }
 
@@ -81,7 +81,7 @@ fn Groups.groups_across_standoffs(self, station: Size) -> List<GroupId> {
   @standoffs.filter_map(corridor => {
     other = try corridor.opposite(station)
     id = try @last_group(other)
-    has_closed = @window.compare(station, other) is not none and not @is_wide(corridor)
+    has_closed = @window.can_compare(station, other) and not @is_wide(corridor)
     if has_closed or @sides.possible(station).has(id) { none } else { id }
   })
 }
