@@ -1,13 +1,11 @@
 // A station's last few samples, for taking back any turns that a glitch seemed to make.
+// glitch.stet says why a track needs both this and a lean.
 part rules/courses
 
 import ./angle { degree, half_turn, turn }
-import ./glitch { max_glitch }
+import ./glitch { max_glitch, max_step }
 import ./timeline { Timeline }
 import ./track { Sample }
-
-// A step that's further than this from what the frequency explains is a jump.
-const max_step = 90 * degree
 
 // After a glitch, the angle is back within this much of its course.
 const tolerance = 4 * degree

@@ -5,6 +5,7 @@ import ./angle { degree, turn }
 import ./course { Course }
 import ./frame { Millihertz }
 import ./glitch { max_glitch }
+import ./lean { Lean }
 import ./report { Era, Reading, Report }
 import ./timeline { Instant, Timeline }
 
@@ -101,46 +102,36 @@ proof fn quotient_is_near(total: Int, rate: Int, near: Int) {
   claim (total / rate - near).abs() <= 10
 }
 
-// How far a sample was from where it was expected, or from its course before a recent jump.
-pub type Surprise = Int where -190 * degree <= it <= 190 * degree
-
 fn Sample.advance(
   self,
-  surprise: Surprise,
+  lean: Lean,
   instant: Instant,
   reading: Reading,
   timeline: Timeline,
 ) -> Sample {
   claim (result.angle - reading.angle) % turn == 0
 
-  // From a wild reading that's half a turn out, the way back is no shorter than the way on. Leaning
-  // back a little keeps it from counting as a whole turn.
-  expected = @expected_angle(instant, reading.frequency, timeline) - surprise / 20
+  expected = @expected_angle(instant, reading.frequency, timeline) + lean.angle()
   Sample { instant, frequency: reading.frequency, angle: angle.unwrap(reading.angle, expected) }
 }
 
 // Within 2 Hz of nominal, a move of up to 90° from one instant to the next is followed exactly,
 // wherever on the circle it happens.
-pub proof fn wrapping_is_no_jump(
-  last: Sample,
-  surprise: Surprise,
-  actual: Sample,
-  timeline: Timeline,
-) {
+pub proof fn wrapping_is_no_jump(last: Sample, lean: Lean, actual: Sample, timeline: Timeline) {
   require actual.instant == last.instant + 1
   require -90 * degree <= actual.angle - last.angle <= 90 * degree
   require -2_000 <= actual.frequency - timeline.nominal_hz * 1_000 <= 2_000
 
   spec reading = Reading { frequency: actual.frequency, angle: angle.wrap(actual.angle) }
 
-  claim last.advance(surprise, actual.instant, reading, timeline).angle == actual.angle
+  claim last.advance(lean, actual.instant, reading, timeline).angle == actual.angle
 }
 
 // Across half a second of lost frames, and at any frequency, every turn is counted if the frequency
 // at each end explains the move to within 170°.
 pub proof fn lost_frames_lose_no_turn(
   last: Sample,
-  surprise: Surprise,
+  lean: Lean,
   actual: Sample,
   timeline: Timeline,
 ) {
@@ -152,14 +143,13 @@ pub proof fn lost_frames_lose_no_turn(
 
   spec reading = Reading { frequency: actual.frequency, angle: angle.wrap(actual.angle) }
 
-  claim last.advance(surprise, actual.instant, reading, timeline).angle == actual.angle
+  claim last.advance(lean, actual.instant, reading, timeline).angle == actual.angle
 }
 
 pub type Track {
   course: Course = Course(),
   era: Era = 0,  // of every sample in the course
-  surprise: Surprise = 0,
-  surprised_at: Instant = 0,
+  lean: Lean = Lean(),
 }
 
 pub fn Track.new() -> Track { Track {} }
@@ -196,7 +186,7 @@ pub fn Track.follow(edit self, instant: Instant, report: Report, timeline: Timel
   claim if report is :good(reading)
       and reading.era == old @era
       and old @course.last() is some(last) {
-    next = last.advance(old @surprise, instant, reading, timeline)
+    next = last.advance(old @lean, instant, reading, timeline)
     @course.keeps_turns(old @course, next, timeline)
       and @course.ends_glitches(old @course, next, timeline)
   }
@@ -207,36 +197,38 @@ pub fn Track.follow(edit self, instant: Instant, report: Report, timeline: Timel
     :lost => @course.last() is none
   }
 
-  if report.reading() is some(reading) {
-    is_restart = @course.last() is not none and reading.era != @era
-    if is_restart { self = Track() }
-    @era = reading.era
-    var sample = Sample { instant, frequency: reading.frequency, angle: reading.angle }
-    if @course.last() is some(last) {
-      sample = last.advance(@surprise, instant, reading, timeline)
-      moved = last.departure(sample, timeline)
-
-      // A jump is kept in mind for as long as it may be a glitch.
-      if @surprise.abs() > 90 * degree and instant - @surprised_at <= timeline.most_in(max_glitch) {
-        @surprise = (@surprise + moved).clamp(-190 * degree, 190 * degree)
-      } else {
-        @surprise = moved
-        @surprised_at = instant
-      }
+  match report {
+    :good(reading) if @is_following(reading.era) => :seen(@extend(instant, reading, timeline))
+    :good(reading) => @begin(instant, reading, timeline)
+    :absent if @is_briefly_silent(instant, timeline) => :missed
+    :absent | :bad_clock => {
+      self = Track()
+      :lost
     }
-
-    sample = @course.add(sample, timeline)
-    return if is_restart { :restarted(sample) } else { :seen(sample) }
   }
+}
 
-  if report is :absent
-      and @course.last() is some(last)
-      and instant - last.instant < timeline.count_in(max_silence) {
-    return :missed
-  }
+fn Track.is_following(self, era: Era) -> Bool { @course.last() is not none and @era == era }
 
-  self = Track()
-  :lost
+fn Track.is_briefly_silent(self, instant: Instant, timeline: Timeline) -> Bool {
+  @course.last() is some(last) and instant - last.instant < timeline.count_in(max_silence)
+}
+
+// Counts turns afresh from this reading. If another era was being followed, that's a restart.
+fn Track.begin(edit self, instant: Instant, reading: Reading, timeline: Timeline) -> Sight {
+  is_restart = @course.last() is not none
+  self = Track { era: reading.era }
+  first = Sample { instant, frequency: reading.frequency, angle: reading.angle }
+  sample = @course.add(first, timeline)
+  if is_restart { :restarted(sample) } else { :seen(sample) }
+}
+
+// Unwraps the reading from the last sample, less the turns of any glitch that it ends.
+fn Track.extend(edit self, instant: Instant, reading: Reading, timeline: Timeline) -> Sample {
+  last = @course.last() else panic("it's being followed")
+  sample = last.advance(@lean, instant, reading, timeline)
+  @lean.update(last.departure(sample, timeline), instant, timeline)
+  @course.add(sample, timeline)
 }
 
 // Whatever a station with a bad clock sends, it's lost, and nothing of its past is kept.
