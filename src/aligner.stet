@@ -1,8 +1,8 @@
 // Gathers reports into instants, and decides when each is published. Only the server's clock moves
 // it forward, so no station's timestamps can hurry it or hold it up.
-import ./frame { Frame, Timestamp }
+import ./frame { Content, Timestamp }
 import ./grid { Grid }
-import ./report { Era, Report }
+import ./report { Era, Reading, Report }
 import ./timeline { Instant, Timeline }
 
 // How far ahead of the server's clock a report may be.
@@ -111,23 +111,30 @@ spec fn Aligner.has_taken(
     }
 }
 
-pub fn Aligner.offer(edit self, station: Size, frame: Frame, now: Moment) -> Outcome {
+pub fn Aligner.offer(edit self, station: Size, content: Content, now: Moment) -> Outcome {
   require station < @station_count
-  spec target = if frame.has_bad_clock {
-    old @instant_for_warning(station, frame.time, now)
-  } else {
-    (old @timeline).nearest_to(frame.time)
+  spec target = match content {
+    :good(phasor) => (old @timeline).nearest_to(phasor.time)
+    :bad_clock(time) => (old self).instant_for_warning(station, time, now)
   }
 
-  spec sent = report.of(frame, (old @eras)[station], old @timeline)
+  spec sent = match content {
+    :good(phasor) => Report.good(Reading(phasor, (old @eras)[station], old @timeline))
+    :bad_clock(_) => Report.bad_clock
+  }
+
   claim @has_taken(old self, station, sent, target, now, result)
 
-  if frame.has_bad_clock { return @offer_warning(station, frame.time, now) }
-  @hold(station, report.of(frame, @eras[station], @timeline), @timeline.nearest_to(frame.time), now)
+  match content {
+    :good(phasor) => {
+      reading = Reading(phasor, @eras[station], @timeline)
+      @hold(station, :good(reading), @timeline.nearest_to(phasor.time), now)
+    }
+    :bad_clock(time) => @offer_warning(station, time, now)
+  }
 }
 
-// Takes a bad clock's frame, of which only the time matters.
-pub fn Aligner.offer_warning(edit self, station: Size, time: Timestamp?, now: Moment) -> Outcome {
+fn Aligner.offer_warning(edit self, station: Size, time: Timestamp?, now: Moment) -> Outcome {
   require station < @station_count
   spec target = old @instant_for_warning(station, time, now)
   claim @has_taken(old self, station, :bad_clock, target, now, result)

@@ -1,5 +1,5 @@
+import ./frame { Phasor }
 import ./grid { Station }
-import ./report { Reading }
 
 // Instant n is at n tenths of a second, and waits for a quarter of a second.
 fn new_aligner() -> Aligner {
@@ -9,8 +9,9 @@ fn new_aligner() -> Aligner {
 
 fn at(ms: Int) -> Moment { Moment.from_ms(ms) }
 
-fn frame_at(ms: Int, angle: Int = 0, has_bad_clock: Bool = false) -> Frame {
-  Frame { station_id: 0, time: at(ms), has_bad_clock, frequency: 50_000, angle }
+fn frame_at(ms: Int, angle: Int = 0, has_bad_clock: Bool = false) -> Content {
+  if has_bad_clock { return :bad_clock(at(ms)) }
+  :good(Phasor { time: at(ms), frequency: 50_000, angle })
 }
 
 fn good(angle: Int) -> Report { :good(Reading { frequency: 50_000, angle }) }

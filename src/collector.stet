@@ -81,16 +81,13 @@ fn Collector.take_waiting_datagrams(edit self, socket: net.Socket, limit: Size) 
 }
 
 fn Collector.take_datagram(edit self, bytes: [u8]) {
-  received = frame.decode(bytes) else return @take_invalid(bytes)
-  station = @positions.get(received.station_id) else return Intake.count_unknown()
-  Intake.count_frame(station, @aligner.offer(station, received, Clock.now()))
-}
-
-// It's damaged, unless it's a known station's warning of a bad clock.
-fn Collector.take_invalid(edit self, bytes: [u8]) {
-  warning = frame.decode_warning(bytes) else return Intake.count_damaged()
-  station = @positions.get(warning.station_id) else return Intake.count_damaged()
-  Intake.count_frame(station, @aligner.offer_warning(station, warning.time, Clock.now()))
+  received = frame.decode(bytes) else return Intake.count_damaged()
+  match @positions.get(received.station_id) {
+    some(station) =>
+      Intake.count_frame(station, @aligner.offer(station, received.content, Clock.now()))
+    none if received.is_in_range => Intake.count_unknown()
+    none => Intake.count_damaged()
+  }
 }
 
 fn Collector.share(edit self, publication: Publication) {

@@ -1,6 +1,6 @@
-// Turns a frame into a station's report for one instant.
+// What a station reported for one instant.
 import ./angle { Angle }
-import ./frame { Frame, Millihertz }
+import ./frame { Millihertz, Phasor }
 import ./timeline { Instant, Timeline }
 
 // How many bad clock frames had arrived from a station before a reading did. The clock may have
@@ -13,23 +13,17 @@ pub data Reading { frequency: Millihertz, angle: Angle, era: Era = 0 }
 // `bad_clock` holds no numbers, and no later step can mistake them for evidence.
 pub type Report = absent | bad_clock | good(Reading)
 
-pub fn of(frame: Frame, era: Era, timeline: Timeline) -> Report {
-  claim (result is :bad_clock) == frame.has_bad_clock
-  claim result is not :absent
-  claim if result is :good(reading) { reading.era == era }
+pub fn Reading.new(phasor: Phasor, era: Era, timeline: Timeline) -> Reading {
+  claim result.era == era
 
   // The frequency is the frame's own, and so is the angle of a frame that's exactly on its instant.
-  claim if result is :good(reading) {
-    reading.frequency == frame.frequency
-      and if frame.time.micros() * timeline.rate % 1_000_000 == 0 { reading.angle == frame.angle }
-  }
-
-  if frame.has_bad_clock { return :bad_clock }
+  claim result.frequency == phasor.frequency
+  claim if phasor.time.micros() * timeline.rate % 1_000_000 == 0 { result.angle == phasor.angle }
 
   // Carry the angle from the frame's own time to the instant's, so that stations can be compared.
-  until_instant = timeline.time_of(timeline.nearest_to(frame.time)) - frame.time
-  gained = timeline.angle_gained(frame.frequency, until_instant)
-  :good(Reading { frequency: frame.frequency, angle: angle.wrap(frame.angle + gained), era })
+  until_instant = timeline.time_of(timeline.nearest_to(phasor.time)) - phasor.time
+  gained = timeline.angle_gained(phasor.frequency, until_instant)
+  Reading { frequency: phasor.frequency, angle: angle.wrap(phasor.angle + gained), era }
 }
 
 pub fn Report.reading(self) -> Reading? {

@@ -26,7 +26,7 @@ fn play(
     for sent in simulator.step() {
       bytes = Frame { ..sent, has_bad_clock: sent.has_bad_clock and is_flag_sent }.encode()
       received = frame.decode(bytes) else panic("a simulated frame is valid")
-      expect aligner.offer(received.station_id, received, now) == :accepted
+      expect aligner.offer(received.station_id, received.content, now) == :accepted
     }
 
     while aligner.publish(now) is some(:row(row)) {

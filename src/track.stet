@@ -231,17 +231,10 @@ fn Track.extend(edit self, instant: Instant, reading: Reading, timeline: Timelin
   @course.add(sample, timeline)
 }
 
-// Whatever a station with a bad clock sends, it's lost, and nothing of its past is kept.
-pub fn bad_clock_starts_afresh(
-  track: Track,
-  instant: Instant,
-  frame: frame.Frame,
-  era: Era,
-  timeline: Timeline,
-) -> Bool {
-  require frame.has_bad_clock
+// A station with a bad clock is lost, and nothing of its past is kept. The server never calls this.
+pub fn bad_clock_starts_afresh(track: Track, instant: Instant, timeline: Timeline) -> Bool {
   claim result
 
   var flagged = copy track
-  flagged.follow(instant, report.of(frame, era, timeline), timeline) is :lost and flagged == Track()
+  flagged.follow(instant, :bad_clock, timeline) is :lost and flagged == Track()
 }
