@@ -267,18 +267,50 @@ test "a reader can resume where it left off, but not from what's gone or still t
   })
 }
 
+// A reader sends a command, and then reads nothing for a while, which mustn't hold up any instant
+// from `first` on. Returns what it then finds before its error, and the instant that the error says
+// isn't kept.
+fn stall(command: Str, first: Int, time: Duration) -> (List<Message>, Int?) {
+  var stream = write_bytes("slow", "{command}\n", 1s).bytes()
+  wait(time)
+  expect latest().instant >= first + 10 * time.seconds()
+  stream.extend(write_bytes_until("slow", "", 5s, _ => false).bytes())
+  var messages = messages_in(stream)
+  some(:error(problem)) = messages.pop() else panic("the stream ends with an error")
+  (instant, rest) = problem.reason.cut_text(" isn't kept")
+  expect rest is not none
+  (messages, instant.to_int())
+}
+
 test "a reader that stops reading holds nobody up, and is told rather than skipped ahead" {
   set_time_limit(120s)
   with_server(() => {
     first = coming_instant()
-    var stream = write_bytes("slow", "watch {first}\n", 1s).bytes()
-    wait(90s)
-    expect latest().instant >= first + 890
-    stream.extend(write_bytes_until("slow", "", 5s, _ => false).bytes())
-    messages = stream.utf8_lossy().lines().map(line => json.decode<Message>(line))
-    next = expect_unbroken(messages[..messages.size - 1], first)
-    expect messages.last() is some(:error(problem))
-      and problem.reason.starts_with("{next} isn't kept")
+    (messages, gone) = stall("watch {first}", first, 90s)
+    expect gone == expect_unbroken(messages, first)
+  })
+}
+
+test "a corridor's reader that stops reading is told rather than skipped ahead" {
+  set_time_limit(120s)
+  with_server_on(grid_with(tie), () => {
+    first = coming_instant()
+    (messages, gone) = stall("corridor tie", first, 100s)
+    expect gone == expect_unbroken(messages, first)
+  })
+}
+
+test "a trend's reader that stops reading is told rather than skipped ahead" {
+  set_time_limit(120s)
+  with_server_on(grid_with(tie), () => {
+    first = (coming_instant() / 10 + 2) * 10
+    wait_until(first * 100 + 450)
+
+    // The connection takes about 460 s to fill, and is dropped once it has been full for a minute.
+    (messages, gone) = stall("trend tie", first, 500s)
+    expect seconds_in(messages).map(second => second.first - first)
+      == List.filled_by(messages.size, at => 10 * at)
+    expect gone == first + 10 * messages.size
   })
 }
 
@@ -565,21 +597,6 @@ test "a corridor's stream has gaps and heartbeats" {
   })
 }
 
-test "a corridor's reader that stops reading is told rather than skipped ahead" {
-  set_time_limit(120s)
-  with_server_on(grid_with(tie), () => {
-    first = coming_instant()
-    var stream = write_bytes("slow", "corridor tie\n", 1s).bytes()
-    wait(100s)
-    expect latest().instant >= first + 990
-    stream.extend(write_bytes_until("slow", "", 5s, _ => false).bytes())
-    messages = stream.utf8_lossy().lines().map(line => json.decode<Message>(line))
-    next = expect_unbroken(messages[..messages.size - 1], first)
-    expect messages.last() is some(:error(problem))
-      and problem.reason.starts_with("{next} isn't kept")
-  })
-}
-
 fn seconds_in(messages: [Message]) -> List<NamedSecond> {
   messages.filter_map(message => if message is :trend(second) { second } else { none })
 }
@@ -764,25 +781,5 @@ test "a trend has a heartbeat after five quiet seconds" {
     expect seconds_in(messages).map(second => second.first - first)
       == List.filled_by(8, at => 10 * at)
     expect messages.count(message => message is :heartbeat) == heartbeats
-  })
-}
-
-test "a trend's reader that stops reading is told rather than skipped ahead" {
-  set_time_limit(120s)
-  with_server_on(grid_with(tie), () => {
-    first = (coming_instant() / 10 + 2) * 10
-    wait_until(first * 100 + 450)
-    var stream = write_bytes("slow", "trend tie\n", 1s).bytes()
-
-    // The connection takes about 460 s to fill, and is dropped once it has been full for a minute.
-    wait(500s)
-    expect latest().instant >= first + 5_000
-    stream.extend(write_bytes_until("slow", "", 5s, _ => false).bytes())
-    messages = stream.utf8_lossy().lines().map(line => json.decode<Message>(line))
-    count = messages.size - 1
-    expect seconds_in(messages).map(second => second.first - first)
-      == List.filled_by(count, at => 10 * at)
-    expect messages[count] is :error(problem)
-      and problem.reason.starts_with("{first + 10 * count} isn't kept")
   })
 }

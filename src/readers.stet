@@ -50,21 +50,37 @@ fn parse_command(line: [u8]) -> Command? {
   }
 }
 
+// A reader that's refused is told why, and then its connection closes.
+type Refusal { reason: Text }
+
 pub fn handle_connection(edit connection: listener.Connection, grid: Grid) {
+  answer_commands(edit connection, grid) catch Refusal { reason } {
+    connection.send(messages.error(reason).line())
+  }
+}
+
+// A command that begins a stream is the last that's read, since a stream only ends by failing.
+fn answer_commands(edit connection: listener.Connection, grid: Grid) {
   loop {
     connection.mark_idle()
     line = connection.read_line(max_line_size)
 
     // A bad line closes the connection, since the client may be speaking some other protocol.
-    command = parse_command(line) else return refuse(edit connection, "unknown command")
+    command = parse_command(line) else fail Refusal { reason: "unknown command" }
     match command {
       :grid => connection.send(Message.grid(copy grid).line())
       :status => connection.send(Message.status(Intake.current()).line())
       :latest => connection.send(latest_line())
-      :watch(from) => return watch(edit connection, from)
-      :events => return follow(edit connection, :events, oldest(:events))
-      :corridor(name) => return watch_corridor(edit connection, grid, name)
-      :trend(name) => return watch_trend(edit connection, grid, name)
+      :watch(from) => follow(edit connection, :snapshots, start_of_watch(from))
+      :events => follow(edit connection, :events, oldest(:events))
+      :corridor(name) => {
+        stream = Stream.corridor(find_corridor(grid, name))
+        follow(edit connection, stream, next(stream))
+      }
+      :trend(name) => {
+        corridor = find_corridor(grid, name)
+        follow_trend(edit connection, grid, corridor, next(:corridor(corridor)))
+      }
     }
   }
 }
@@ -74,26 +90,17 @@ fn latest_line() -> Text {
     else messages.error("nothing is published yet").line()
 }
 
-fn watch(edit connection: listener.Connection, from: Instant?) {
+fn start_of_watch(from: Instant?) -> Instant {
   coming = next(:snapshots)
   wanted = from else coming
-  if wanted > coming {
-    return refuse(edit connection, "the next instant is {coming}")
-  }
+  if wanted > coming { fail Refusal { reason: "the next instant is {coming}" } }
 
   // It may be in the middle of a gap.
-  start = shared_state.read(Published, state => state.snapshots.start_of(wanted)) else wanted
-  follow(edit connection, :snapshots, start)
+  shared_state.read(Published, state => state.snapshots.start_of(wanted)) else wanted
 }
 
-fn watch_corridor(edit connection: listener.Connection, grid: Grid, name: Str) {
-  at = grid.corridor_named(name) else return refuse(edit connection, "unknown corridor")
-  follow(edit connection, :corridor(at), next(:corridor(at)))
-}
-
-fn watch_trend(edit connection: listener.Connection, grid: Grid, name: Str) {
-  at = grid.corridor_named(name) else return refuse(edit connection, "unknown corridor")
-  follow_trend(edit connection, grid, at, next(:corridor(at)))
+fn find_corridor(grid: Grid, name: Str) -> Size {
+  grid.corridor_named(name) else fail Refusal { reason: "unknown corridor" }
 }
 
 // Sends every line from `start` on. If one is no longer kept, the stream ends rather than skip it.
@@ -105,19 +112,15 @@ fn follow(edit connection: listener.Connection, stream: Stream, start: Int) {
       and send_entry.calls.size + 1 == entry_at.calls.size
   }
 
-  claim never uses listener.Connection.send except [send_entry, send_heartbeat, refuse]
+  claim never uses listener.Connection.send except [send_entry, send_heartbeat]
 
-  var position = start, last_sent = Clock.monotonic()
+  var position = start, follower = Follower { stream }
   loop {
-    if poll(edit connection, stream, position) {
-      entry = entry_at(stream, position) else return refuse(edit connection, gone(stream, position))
-      send_entry(edit connection, entry)
-      position = entry.next
-      last_sent = Clock.monotonic()
-    } else if Clock.monotonic() - last_sent >= heartbeat_interval {
-      send_heartbeat(edit connection)
-      last_sent = Clock.monotonic()
-    }
+    follower.wait_for(edit connection, position)
+    entry = entry_at(stream, position) else fail follower.gone(position)
+    send_entry(edit connection, entry)
+    follower.note_sent()
+    position = entry.next
   }
 }
 
@@ -157,23 +160,14 @@ fn follow_trend(edit connection: listener.Connection, grid: Grid, corridor: Size
     last status_at returned some(entry) and added == entry
   }
 
-  stream = Stream.corridor(corridor)
-  var trend = Trend(grid.reports_per_second, start), last_sent = Clock.monotonic()
+  var trend = Trend(grid.reports_per_second, start)
+  var follower = Follower { stream: :corridor(corridor) }
   loop {
-    position = trend.next
-    if poll(edit connection, stream, position) {
-      entry =
-        status_at(corridor, position) else return refuse(edit connection, gone(stream, position))
-      for message in add_to_trend(edit trend, entry, grid, corridor) {
-        connection.send(message.line())
-        last_sent = Clock.monotonic()
-      }
-    }
-
-    // It can be quiet though instants are arriving, since most of them end no second.
-    if Clock.monotonic() - last_sent >= heartbeat_interval {
-      send_heartbeat(edit connection)
-      last_sent = Clock.monotonic()
+    follower.wait_for(edit connection, trend.next)
+    entry = status_at(corridor, trend.next) else fail follower.gone(trend.next)
+    for message in add_to_trend(edit trend, entry, grid, corridor) {
+      connection.send(message.line())
+      follower.note_sent()
     }
   }
 }
@@ -220,17 +214,31 @@ fn status_at(corridor: Size, instant: Instant) -> Entry<Status?>? {
   Entry { item: entry.item.map(statuses => statuses[corridor]), next: entry.next }
 }
 
-// Waits a little for the stream to reach `position`, and returns whether it has.
-fn poll(edit connection: listener.Connection, stream: Stream, position: Int) -> Bool {
-  connection.flush()
-  connection.mark_idle()
-  if listener.is_draining() { fail listener.EndReason.draining }
-  _ = connection.wait_for(feed.changed, shutdown_poll_interval, () => position < next(stream))
-  position < next(stream)
+// What every stream does between its lines. `quiet_since` is none if one has just been sent.
+type Follower { stream: Stream, quiet_since: MonotonicTime? = none }
+
+fn Follower.note_sent(edit self) { @quiet_since = none }
+
+// Returns once the stream has reached `position`. A heartbeat may be due even if it already has,
+// since most instants give a trend nothing to send.
+fn Follower.wait_for(edit self, edit connection: listener.Connection, position: Int) {
+  loop {
+    if @quiet_since is some(since) and Clock.monotonic() - since >= heartbeat_interval {
+      send_heartbeat(edit connection)
+      @note_sent()
+    }
+
+    if @quiet_since is none { @quiet_since = Clock.monotonic() }
+    connection.flush()
+    connection.mark_idle()
+    if listener.is_draining() { fail listener.EndReason.draining }
+    _ = connection.wait_for(feed.changed, shutdown_poll_interval, () => position < next(@stream))
+    if position < next(@stream) { return }
+  }
 }
 
-fn gone(stream: Stream, position: Int) -> Text {
-  "{position} isn't kept, and the oldest is {oldest(stream)}"
+fn Follower.gone(self, position: Int) -> Refusal {
+  Refusal { reason: "{position} isn't kept, and the oldest is {oldest(@stream)}" }
 }
 
 fn send_heartbeat(edit connection: listener.Connection) {
@@ -243,10 +251,6 @@ fn oldest(stream: Stream) -> Int {
 
 fn next(stream: Stream) -> Int {
   shared_state.read(Published, state => state.journal(stream).next)
-}
-
-fn refuse(edit connection: listener.Connection, reason: Str) {
-  connection.send(messages.error(reason).line())
 }
 
 pub fn send_goodbye(socket: net.Conn, reason: listener.EndReason) {
