@@ -130,7 +130,8 @@ fn Window.is_steady_by(self, readings: Readings, station: Size, other: Size) -> 
     and comparison.pace <= ordinary_pace
 }
 
-fn Window.compare_by(
+// It's inline so that each caller's loop is compiled for its own readings and limit.
+inline fn Window.compare_by(
   self,
   readings: Readings,
   station: Size,
@@ -146,6 +147,7 @@ fn Window.compare_by(
   var first: Int? = none, last = 0, difference = 0, low = Int.max_value(), high = Int.min_value()
   var meetings = 0  // It's only counted up to three.
   max_range = max_pace.map(pace => (pace + 1) * @size / @timeline.rate) else Int.max_value()
+  others = @trails[other]
   for at, angle in @trails[station] {
     invariant if first is some(earliest) {
       0 <= earliest <= last < at
@@ -162,7 +164,7 @@ fn Window.compare_by(
     }
 
     if readings is :sound and @has_glitch(station, other, at) { continue }
-    difference = (angle else continue) - (@trails[other][at] else continue)
+    difference = (angle else continue) - (others[at] else continue)
     if meetings <= 2 and not @has_glitch(station, other, at) { meetings += 1 }
     low = min(low, difference)
     high = max(high, difference)
