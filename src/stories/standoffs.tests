@@ -300,7 +300,7 @@ fn Return.lag(self, since: Duration) -> Int {
 type Position = Size where it < 6
 
 // A second corridor stays in sight, since a speaker that swings while `tie` is unseen ends the
-// standoff. That's bug 2 of the first review in REVIEWS.md.
+// standoff. README.md has that among its limits.
 test "no station is ever shown in the other island of a standoff, however it comes back" (
   odd_return: Return,
   odd: Position,
