@@ -43,9 +43,10 @@ README.md defines the words that are used here.
 - A `split` names the waiting stations among its sides, and a `rejoined` doesn't.
 
 ### Placing
-- A station that's new, was lost, or was unseen at the instant of a split waits on the group of the station that it has kept closest pace with, unless it brings back a side or is kept on its known side.
+- A station that's new, was lost, or was unseen at the instant of a split is first judged within three seconds. It then waits on the group of the station that it has kept closest pace with, unless it brings back a side or is kept on its known side.
 - Its slip counts from the median of its last 0.2 seconds' worth of differences from the station that it's placed beside. If the two met just twice in two seconds, and those differences are over 3° apart, they aren't compared.
 - It's left for the next judgment if it holds steady against nobody and can't be compared with all of a group, unless it was seen to stay with one of them. Its slip doesn't count until then. A wild reading may also leave it waiting until the next judgment.
+- A station has moved against a group on balance if it has moved against at least half of the stations shown there. Each pair counts from when both were in sight, or from about the split that one of them missed. Each end of that is the median of three meetings a tenth of a second apart, if there were enough.
 - A station is kept on its known side, if that's in sight, while it holds steady against a station shown there, or a station of the other group does (the closest, or the first once it's waiting), or neither can be compared with one. For that, half a second of meetings is enough, and a glitch is excused as in choosing a split's sides. One that holds steady against nobody also waits on its known side if that was in sight too briefly to compare it with.
 - A waiting station is placed in another group if it keeps pace with that one and not with its own, unless it's kept on its known side. While a side that it may be on is unseen, it has to hold steady against the other group. During a split, it stays in no group while no group at all is shown.
 - A station that waits on none of the groups shown only begins to wait on the closest once it can be compared with each of them. It begins with no slip, unless it has stayed with a station that's there already, whose slip it then shares. If that isn't its known side, and it's lost or placed again before it's shown, it counts as a new station. Otherwise, to wait on another group doesn't cost a station its known side, unless it's shown there or its own side splits meanwhile.
